@@ -1,0 +1,115 @@
+// The antennas as they were pasted, and which of them are neighbors.
+import json { Json }
+import ./pool { Code }
+import ./position { Position, Units, meters_between }
+
+// An antenna is known by its place in the network's list.
+pub type AntennaId = Size
+
+// Degrees clockwise from north.
+pub type Bearing = F64 where 0.0 <= it <= 360.0
+
+// `code` is the one that it has on the air today, and `listed` is its own neighbor list.
+pub data Antenna {
+  name: Text,
+  tower: Text,
+  position: Position,
+  bearing: Bearing? = none,
+  code: Code? = none,
+  listed: List<AntennaId> = [],
+}
+
+Antenna is Json
+
+// Two antennas are neighbors if either one lists the other.
+pub spec fn are_neighbors(antennas: [Antenna], a: AntennaId, b: AntennaId) -> Bool {
+  a < antennas.size
+    and b < antennas.size
+    and a != b
+    and (antennas[a].listed.has(b) or antennas[b].listed.has(a))
+}
+
+pub type Network {
+  pub readonly units: Units,
+  pub readonly antennas: List<Antenna>,
+  pub readonly neighbors: List<Set<AntennaId>>,
+}
+  claim @neighbors.size == @antennas.size
+  claim every a in 0..@antennas.size {
+    every b: AntennaId { @neighbors[a].has(b) == are_neighbors(@antennas, a, b) }
+  }
+
+pub fn Network.new(units: Units, take antennas: List<Antenna>) -> Network {
+  claim result.units == units and identical(result.antennas, antennas)
+
+  var neighbors = List.filled(antennas.size, Set<AntennaId>())
+  for a, antenna in antennas {
+    invariant neighbors.size == antennas.size
+    invariant every x in 0..antennas.size {
+      every y: AntennaId {
+        neighbors[x].has(y)
+          == (y < antennas.size
+            and x != y
+            and (x < a and antennas[x].listed.has(y) or y < a and antennas[y].listed.has(x)))
+      }
+    }
+
+    spec before = neighbors
+    for at, b in antenna.listed {
+      invariant neighbors.size == antennas.size
+      invariant every x in 0..antennas.size {
+        every y: AntennaId {
+          neighbors[x].has(y)
+            == (before[x].has(y)
+              or y < antennas.size
+                and x != y
+                and (x == a and antenna.listed[..at].has(y)
+                  or y == a and antenna.listed[..at].has(x)))
+        }
+      }
+
+      if b == a or b >= antennas.size { continue }
+      neighbors[a].add(b)
+      neighbors[b].add(a)
+    }
+  }
+
+  Network { units, antennas, neighbors }
+}
+
+// The antennas whose codes this one mustn't share: its neighbors, and theirs.
+pub fn Network.within_two_hops(self, antenna: AntennaId) -> Set<AntennaId> {
+  require antenna < @antennas.size
+  claim every other: AntennaId {
+    result.has(other) == is_within_two_hops(@antennas, antenna, other)
+  }
+
+  var found = Set<AntennaId>()
+  around = @neighbors[antenna].keys()
+  for at, neighbor in around {
+    invariant every other: AntennaId {
+      found.has(other)
+        == any via in around[..at] { other == via or are_neighbors(@antennas, via, other) }
+    }
+
+    found.add(neighbor)
+    found.add_all(@neighbors[neighbor])
+  }
+
+  found.swap_remove(antenna)
+  found
+}
+
+pub spec fn is_within_two_hops(antennas: [Antenna], a: AntennaId, b: AntennaId) -> Bool {
+  a != b
+    and (are_neighbors(antennas, a, b) or any via in 0..antennas.size {
+      are_neighbors(antennas, a, via) and are_neighbors(antennas, via, b)
+    })
+}
+
+pub fn Network.meters_apart(self, a: AntennaId, b: AntennaId) -> Int {
+  meters_between(@antennas[a].position, @antennas[b].position, @units)
+}
+
+// Each link counts once, whether one of its ends lists it or both do.
+pub fn Network.link_count(self) -> Int { @neighbors.sum(around => around.size) / 2 }

@@ -1,0 +1,12 @@
+import ./sketch { row_of }
+
+test "a link counts at both ends, however many times it's listed" {
+  network = row_of([none, none, none], [(0, 1), (2, 1), (1, 2), (1, 2), (0, 0)])
+  expect network.neighbors.map(around => around.keys().sorted()) == [[1], [0, 2], [1]]
+  expect network.link_count() == 2
+}
+
+test "two hops are followed against the direction of the lists, and a third isn't" {
+  network = row_of([none, none, none, none], [(1, 0), (2, 1), (3, 2)])
+  expect network.within_two_hops(0).keys().sorted() == [1, 2]
+}
