@@ -1,0 +1,142 @@
+// Works out which codes an antenna could take, and ranks them by reuse distance.
+import ./conflicts { Codes, Conflict, exists }
+import ./network { Antenna, AntennaId, Network, is_within_two_hops }
+import ./pool { Code, Pool, highest_code }
+
+// The nearest other antenna that has some code.
+pub data Reuse { antenna: AntennaId, meters: Int }
+
+// `reuse` is none if no other antenna has the code.
+pub data Suggestion { key code: Code, reuse: Reuse? }
+
+pub spec fn is_free(antennas: [Antenna], codes: Codes, antenna: AntennaId, code: Code) -> Bool {
+  every other in 0..codes.size {
+    not (is_within_two_hops(antennas, antenna, other) and codes[other] == code)
+  }
+}
+
+pub spec fn is_nearest(
+  reuse: Reuse?,
+  network: Network,
+  codes: Codes,
+  antenna: AntennaId,
+  code: Code,
+) -> Bool {
+  (if reuse is some(found) {
+    found.antenna < codes.size
+      and found.antenna != antenna
+      and codes[found.antenna] == code
+      and found.meters == network.meters_apart(antenna, found.antenna)
+  })
+    and every other in 0..codes.size {
+      if other != antenna and codes[other] == code {
+        reuse is some(found) and found.meters <= network.meters_apart(antenna, other)
+      }
+    }
+}
+
+// A code that nobody else has is the best of all.
+pub spec fn is_as_good(a: Suggestion, b: Suggestion) -> Bool {
+  a.reuse is none
+    or (a.reuse is some(first) and b.reuse is some(second) and first.meters >= second.meters)
+}
+
+// Every code that the antenna could take, best first. Of two that tie, the lower comes first.
+pub fn suggest(network: Network, codes: Codes, pool: Pool, antenna: AntennaId) -> List<Suggestion> {
+  require antenna < codes.size and codes.size == network.antennas.size
+  claim every offer in result {
+    pool.allows(offer.code)
+      and is_free(network.antennas, codes, antenna, offer.code)
+      and is_nearest(offer.reuse, network, codes, antenna, offer.code)
+  }
+
+  claim every code: Code {
+    if pool.allows(code) and is_free(network.antennas, codes, antenna, code) {
+      any offer in result { offer.code == code }
+    }
+  }
+
+  claim every i in 1..result.size { is_as_good(result[i - 1], result[i]) }
+
+  taken = codes_nearby(network, codes, antenna)
+  nearest = nearest_reuses(network, codes, antenna)
+  var offers = List<Suggestion>()
+  for code in 0..=highest_code {
+    invariant every lower in 0..code {
+      if pool.allows(lower) and not taken.has(lower) {
+        offers.has(Suggestion { code: lower, reuse: nearest[lower] })
+      }
+    }
+
+    if pool.allows(code) and not taken.has(code) {
+      offers.push(Suggestion { code, reuse: nearest[code] })
+    }
+  }
+
+  offers.sort_by(rank)
+  offers
+}
+
+fn rank(offer: Suggestion) -> (Bool, Int) {
+  reuse = offer.reuse else return (false, 0)
+  (true, -reuse.meters)
+}
+
+// The codes of the antenna's neighbors, and of theirs.
+fn codes_nearby(network: Network, codes: Codes, antenna: AntennaId) -> Set<Code> {
+  require antenna < codes.size and codes.size == network.antennas.size
+  claim every code: Code {
+    result.has(code) == not is_free(network.antennas, codes, antenna, code)
+  }
+
+  nearby = network.within_two_hops(antenna).keys()
+  var taken = Set<Code>()
+  for at, other in nearby {
+    invariant every code: Code {
+      taken.has(code) == any id in nearby[..at] { codes[id] == code }
+    }
+
+    if codes[other] is some(code) { taken.add(code) }
+  }
+
+  taken
+}
+
+// For each code from 0 up, the nearest other antenna that has it.
+pub fn nearest_reuses(network: Network, codes: Codes, antenna: AntennaId) -> List<Reuse?> {
+  require antenna < codes.size and codes.size == network.antennas.size
+  claim result.size == highest_code + 1
+  claim every code: Code { is_nearest(result[code], network, codes, antenna, code) }
+
+  var nearest: List<Reuse?> = List.filled(highest_code + 1, none)
+  for other in 0..codes.size {
+    code = codes[other] else continue
+    if other == antenna { continue }
+    meters = network.meters_apart(antenna, other)
+    if nearest[code] is some(best) and best.meters <= meters { continue }
+    nearest[code] = Reuse { antenna: other, meters }
+  }
+
+  nearest
+}
+
+// This is the harm that a suggestion must never do. Whichever one is taken, any conflict that there
+// is afterward was there before.
+pub proof fn suggestion_adds_no_conflict(
+  network: Network,
+  before: Codes,
+  after: Codes,
+  pool: Pool,
+  antenna: AntennaId,
+  offer: Suggestion,
+) {
+  require before.size == network.antennas.size
+    and after.size == before.size
+    and antenna < before.size
+  require suggest(network, before, pool, antenna).has(offer)
+  require after[antenna] == offer.code
+  require every id in 0..after.size { id == antenna or after[id] == before[id] }
+  claim every conflict: Conflict {
+    if exists(conflict, network.antennas, after) { exists(conflict, network.antennas, before) }
+  }
+}

@@ -1,0 +1,31 @@
+import ./pool { Span }
+import ./sketch { row_of }
+
+const eight_codes = Pool {
+  range: Span { first: 0, last: 7 },
+  reserved: [Span { first: 6, last: 6 }],
+}
+
+test "unused codes come first, and then those whose nearest user is farthest" {
+  codes: Codes = [none, 0, 1, 2, 3, 4, 2]
+  network = row_of(codes, [(1, 0), (2, 1), (3, 2)])
+  expect suggest(network, codes, eight_codes, 0) == [
+    Suggestion { code: 5, reuse: none },
+    Suggestion { code: 7, reuse: none },
+    Suggestion { code: 4, reuse: Reuse { antenna: 5, meters: 5000 } },
+    Suggestion { code: 3, reuse: Reuse { antenna: 4, meters: 4000 } },
+    Suggestion { code: 2, reuse: Reuse { antenna: 3, meters: 3000 } },
+  ]
+}
+
+test "an antenna isn't its own nearest reuse" {
+  codes: Codes = [0, none, 0]
+  offers = suggest(row_of(codes, []), codes, eight_codes, 0)
+  expect offers.last() == Suggestion { code: 0, reuse: Reuse { antenna: 2, meters: 2000 } }
+}
+
+test "nothing is suggested once every code is reserved or nearby" {
+  codes: Codes = [none, 5, 7]
+  pool = Pool { ..eight_codes, range: Span { first: 5, last: 7 } }
+  expect suggest(row_of(codes, [(1, 0), (1, 2)]), codes, pool, 0).is_empty()
+}
