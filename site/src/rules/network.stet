@@ -1,5 +1,6 @@
 // The antennas as they were pasted, and which of them are neighbors.
 import json { Json }
+import unicode
 import ./pool { Code }
 import ./position { Position, Units, meters_between }
 
@@ -113,3 +114,13 @@ pub fn Network.meters_apart(self, a: AntennaId, b: AntennaId) -> Int {
 
 // Each link counts once, whether one of its ends lists it or both do.
 pub fn Network.link_count(self) -> Int { @neighbors.sum(around => around.size) / 2 }
+
+// Names are compared by this, so that a list may write "mill-1" for "Mill-1".
+pub fn name_key(name: Str) -> Text { unicode.name_key(name) }
+
+// The keys are those of `name_key`.
+pub fn Network.ids_by_name(self) -> Map<Text, AntennaId> {
+  var ids = Map<Text, AntennaId>()
+  for id, antenna in @antennas { ids[name_key(antenna.name)] = id }
+  ids
+}

@@ -1,0 +1,126 @@
+// A network, and the code that each of its antennas is planned to have.
+import ./conflicts { Codes, Conflict, exists }
+import ./network { AntennaId, Network, name_key }
+import ./pool { Code, Pool }
+import ./suggestions { Suggestion }
+
+// The network is frozen so that every step of Undo can share it.
+pub type Plan {
+  pub readonly network: Frozen<Network>,
+  pub readonly pool: Pool,
+  pub readonly codes: Codes,
+}
+  claim @codes.size == @network.antennas.size
+
+// An antenna whose planned code isn't the one that it was pasted with.
+pub data Change { key antenna: AntennaId, before: Code?, after: Code? }
+
+pub fn Plan.new(take network: Network, take pool: Pool) -> Plan {
+  claim every id, code in result.codes { code == result.network.antennas[id].code }
+
+  codes = network.antennas.map(antenna => antenna.code)
+  Plan { network: Frozen.of(network), pool, codes }
+}
+
+pub fn Plan.conflicts(self) -> Set<Conflict> { conflicts.find_all(@network, @codes) }
+
+pub fn Plan.suggest(self, antenna: AntennaId) -> List<Suggestion> {
+  require antenna < @codes.size
+
+  suggestions.suggest(@network, @codes, @pool, antenna)
+}
+
+// Returns false if the code is reserved or outside the pool. One that conflicts is accepted, since
+// it may be half of a swap.
+pub fn Plan.assign(edit self, antenna: AntennaId, code: Code) -> ignorable Bool {
+  require antenna < @codes.size
+  claim identical(self, Plan { ..old self, codes: @codes })
+  claim result == @pool.allows(code)
+  claim @codes[antenna] == if result { some(code) } else { (old @codes)[antenna] }
+  claim every id in 0..@codes.size { id == antenna or @codes[id] == (old @codes)[id] }
+
+  if not @pool.allows(code) { return false }
+  @codes[antenna] = code
+  true
+}
+
+// Gives the antenna back the code that it was pasted with, or none if it had none.
+pub fn Plan.revert(edit self, antenna: AntennaId) {
+  require antenna < @codes.size
+  claim identical(self, Plan { ..old self, codes: @codes })
+  claim @codes[antenna] == @network.antennas[antenna].code
+  claim every id in 0..@codes.size { id == antenna or @codes[id] == (old @codes)[id] }
+
+  @codes[antenna] = @network.antennas[antenna].code
+}
+
+// Gives each of these antennas that has no code its best suggestion, if it has any. They're done
+// one at a time, so that each steers clear of the codes that the others have just taken.
+pub fn Plan.fill_blanks(edit self, antennas: [AntennaId]) {
+  require every id in antennas { id < @codes.size }
+  claim identical(self, Plan { ..old self, codes: @codes })
+  claim only_fills(old @codes, @codes, @pool, antennas)
+  claim every conflict: Conflict {
+    if exists(conflict, @network.antennas, @codes) {
+      exists(conflict, @network.antennas, old @codes)
+    }
+  }
+
+  for antenna in antennas {
+    invariant identical(self, Plan { ..old self, codes: @codes })
+    invariant only_fills(old @codes, @codes, @pool, antennas)
+    invariant every conflict: Conflict {
+      if exists(conflict, @network.antennas, @codes) {
+        exists(conflict, @network.antennas, old @codes)
+      }
+    }
+
+    if @codes[antenna] is not none { continue }
+    offers = @suggest(antenna)
+    best = offers.first() else continue
+    spec before = @codes
+    @assign(antenna, best.code)
+    proof suggestions.suggestion_adds_no_conflict(@network, before, @codes, @pool, antenna, best)
+  }
+}
+
+// Whatever changed was one of these antennas, had no code, and now has one that the pool allows.
+spec fn only_fills(before: Codes, after: Codes, pool: Pool, antennas: [AntennaId]) -> Bool {
+  before.size == after.size and every id in 0..after.size {
+    after[id] == before[id]
+      or (antennas.has(id) and before[id] is none and after[id] is some(code) and pool.allows(code))
+  }
+}
+
+// Exactly the antennas whose codes changed, once each, in the order that they were pasted.
+pub fn Plan.changes(self) -> List<Change> {
+  claim every id in 0..@codes.size {
+    (any change in result { change.antenna == id }) == (@codes[id] != @network.antennas[id].code)
+  }
+
+  claim every change in result {
+    change.antenna < @codes.size
+      and change.before == @network.antennas[change.antenna].code
+      and change.after == @codes[change.antenna]
+  }
+
+  claim every i in 1..result.size { result[i - 1].antenna < result[i].antenna }
+
+  var changes = List<Change>()
+  for id, after in @codes {
+    before = @network.antennas[id].code
+    if after != before { changes.push(Change { antenna: id, before, after }) }
+  }
+
+  changes
+}
+
+// Takes over the changes of an earlier plan, matching antennas by name. A change is dropped if its
+// antenna has gone, or has a different code in the new data, since somebody has then recoded it.
+pub fn Plan.carry_over(edit self, earlier: Plan) {
+  ids = @network.ids_by_name()
+  for change in earlier.changes() {
+    id = ids.get(name_key(earlier.network.antennas[change.antenna].name)) else continue
+    if @network.antennas[id].code == change.before { @codes[id] = change.after }
+  }
+}

@@ -1,0 +1,29 @@
+import ./pool { Span, lte_pool }
+import ./sketch { row_of }
+
+test "an antenna that ends up with the code that it began with hasn't changed" {
+  var plan = Plan(row_of([1, 2, 3, none, none], []), lte_pool)
+  plan.assign(3, 0)
+  plan.assign(0, 9)
+  plan.assign(1, 9)
+  plan.assign(1, 2)
+  plan.assign(2, 9)
+  plan.revert(2)
+  expect plan.changes()
+    == [Change { antenna: 0, before: 1, after: 9 }, Change { antenna: 3, before: none, after: 0 }]
+}
+
+test "blanks are filled in turn, until the free codes run out" {
+  pool = Pool { range: Span { first: 0, last: 3 }, reserved: [Span { first: 0, last: 0 }] }
+  var plan = Plan(row_of([2, none, none, none, none], [(1, 0), (2, 0), (3, 0)]), pool)
+  plan.fill_blanks([0, 1, 2, 3])
+  expect plan.codes == [2, 1, 3, none, none]
+}
+
+test "a change is carried over by name, unless its antenna has gone or been recoded" {
+  var earlier = Plan(row_of([1, 2, 3], []), lte_pool)
+  for id in 0..3 { earlier.assign(id, 10 + id) }
+  var plan = Plan(Network(:meters, row_of([1, 5], []).antennas.reversed()), lte_pool)
+  plan.carry_over(earlier)
+  expect plan.codes == [5, 10]
+}
