@@ -1,0 +1,184 @@
+// Reads and writes the table of antennas, as a spreadsheet or a planning tool has it.
+import csv
+import ../rules/network { Antenna, Bearing, name_key }
+import ../rules/pool { Code, highest_code, parse_code }
+import ../rules/position { Position, Units, max_grid_meters }
+import ./columns { Column, Columns }
+import ./lines { Problem, numbered_lines }
+
+// The antennas that could be read, with empty neighbor lists, and what's wrong with the rest.
+pub data AntennaTable {
+  units: Units = :degrees,
+  antennas: List<Antenna> = [],
+  ignored_columns: List<Text> = [],
+  problems: List<Problem> = [],
+}
+
+data BadRow { reason: Text }
+
+pub fn read(text: Str) -> AntennaTable {
+  lines = numbered_lines(text)
+  (first_number, first_line) = lines.first() else return AntennaTable {}
+  separator = separator_in(first_line)
+  first_row = split_cells(first_line, separator) catch _ { List<Text>() }
+  has_header = first_row.all(cell => parse_number(cell) is none)
+  columns = if has_header { Columns.from_header(first_row) } else { Columns.usual() }
+  if not columns.places.has(:antenna) or columns.units() is none {
+    message =
+      "The header needs an “antenna” column, and “latitude” and “longitude”, or “x” and “y”."
+    return AntennaTable { problems: [Problem { line: first_number, message }] }
+  }
+
+  read_rows(lines[if has_header { 1 } else { 0 }..], separator, columns)
+}
+
+fn read_rows(lines: [(Size, Text)], separator: csv.Separator, columns: Columns) -> AntennaTable {
+  var table = AntennaTable {
+    units: columns.units() else panic("the header was checked"),
+    ignored_columns: columns.ignored,
+  }
+
+  var line_of_name = Map<Text, Size>()
+  for (line, text) in lines {
+    antenna = read_antenna(split_cells(text, separator), columns, table.units) catch bad {
+      table.problems.push(Problem { line, message: bad.reason })
+      continue
+    }
+
+    first_line = line_of_name.get_or_insert(name_key(antenna.name), line)
+    if first_line == line {
+      table.antennas.push(antenna)
+    } else {
+      table.problems.push(Problem {
+        line,
+        message: "“{antenna.name}” is already on line {first_line}.",
+      })
+    }
+  }
+
+  name_towers(edit table.antennas)
+  table
+}
+
+fn separator_in(line: Str) -> csv.Separator {
+  if line.has('\t') { return '\t' }
+  if line.has(';') { return ';' }
+  if line.has(',') { ',' } else { ' ' }
+}
+
+fn split_cells(line: Str, separator: csv.Separator) -> List<Text> {
+  if separator == ' ' { return line.words().list().map(word => "{word}") }
+  rows = csv.rows(line, separator) catch _ {
+    fail BadRow { reason: "A quotation mark is out of place." }
+  }
+
+  rows.flat_map(row => row.map(cell => "{cell.trim()}"))
+}
+
+fn read_antenna(row: [Text], columns: Columns, units: Units) -> Antenna {
+  // An unquoted comma would push every later cell into the wrong column.
+  if row.size > columns.count and row[columns.count..].any(cell => not cell.is_empty()) {
+    fail BadRow { reason: "There are {row.size} cells, but only {columns.count} columns." }
+  }
+
+  Antenna {
+    name: read_name(columns.cell(row, :antenna)),
+    tower: columns.cell(row, :tower),
+    position: read_position(row, columns, units),
+    code: read_code(columns.cell(row, :code)),
+    bearing: read_bearing(columns.cell(row, :bearing)),
+  }
+}
+
+// Whether a neighbor list could name this antenna without being misread.
+pub fn is_usable_name(name: Str) -> Bool {
+  not name.is_blank()
+    and not name.starts_with("#")
+    and not name.bytes.any(c => c is ',' | ';' | '"' | '\t')
+}
+
+fn read_name(cell: Str) -> Text {
+  if cell.is_empty() { fail BadRow { reason: "The antenna has no name." } }
+  if not is_usable_name(cell) {
+    fail BadRow {
+      reason: "A name can't begin with #, or have a comma, a semicolon or a quotation mark.",
+    }
+  }
+
+  cell
+}
+
+fn read_position(row: [Text], columns: Columns, units: Units) -> Position {
+  match units {
+    :degrees => Position {
+      north: read_coordinate(row, columns, :latitude, 90.0),
+      east: read_coordinate(row, columns, :longitude, 180.0),
+    }
+    :meters => Position {
+      east: read_coordinate(row, columns, :x, max_grid_meters),
+      north: read_coordinate(row, columns, :y, max_grid_meters),
+    }
+  }
+}
+
+fn read_coordinate(row: [Text], columns: Columns, column: Column, limit: F64) -> F64 {
+  cell = columns.cell(row, column)
+  if cell.is_empty() { fail BadRow { reason: "The {column.name} is missing." } }
+  if parse_number(cell) is some(number) and number.abs() <= limit { return number }
+  bound = limit.to_fixed(0)
+  fail BadRow { reason: "The {column.name} “{cell}” isn't a number from -{bound} to {bound}." }
+}
+
+fn read_code(cell: Str) -> Code? {
+  if cell is "" | "-" | "?" { return none }
+  code = parse_code(cell)
+    else fail BadRow { reason: "The code “{cell}” isn't a whole number from 0 to {highest_code}." }
+  code
+}
+
+fn read_bearing(cell: Str) -> Bearing? {
+  if cell is "" | "-" { return none }
+  if parse_number(cell) is some(number) and Bearing.of(number) is some(bearing) { return bearing }
+  fail BadRow { reason: "The bearing “{cell}” isn't a number from 0 to 360." }
+}
+
+// Much of the world writes a decimal comma.
+fn parse_number(cell: Str) -> F64? {
+  number = try cell.replace(",", ".").to_float()
+  if number.is_finite() { number } else { none }
+}
+
+// An antenna with no tower joins those at the same spot, and the first of them lends its name.
+fn name_towers(edit antennas: List<Antenna>) {
+  var tower_at = Map<(u64, u64), Text>()
+  for edit antenna in antennas {
+    spot = (antenna.position.east.bits(), antenna.position.north.bits())
+    own = if antenna.tower.is_empty() { antenna.name } else { antenna.tower }
+    shared = tower_at.get_or_insert(spot, own)
+    if antenna.tower.is_empty() { antenna.tower = shared }
+  }
+}
+
+pub fn write(antennas: [Antenna], units: Units) -> Text {
+  (first, second) = if units == :degrees { ("latitude", "longitude") } else { ("x", "y") }
+  var out = csv.Writer.for_programs(',', line_ending: :lf)
+  out.write_row(["antenna", first, second, "code", "bearing", "tower"])
+  for antenna in antennas {
+    (east, north) = (write_number(antenna.position.east), write_number(antenna.position.north))
+    out.write_row([
+      antenna.name,
+      if units == :degrees { north } else { east },
+      if units == :degrees { east } else { north },
+      antenna.code.map(code => "{code}") else "",
+      antenna.bearing.map(bearing => write_number(bearing)) else "",
+      antenna.tower,
+    ])
+  }
+
+  out.take_text()
+}
+
+fn write_number(number: F64) -> Text {
+  text = number.without_exponent()
+  text.strip_suffix(".0") else text
+}

@@ -1,0 +1,71 @@
+const mill = Antenna {
+  name: "Mill-1",
+  tower: "Mill",
+  position: Position { east: -1.25, north: 52.5 },
+  bearing: 120.0,
+  code: 7,
+}
+
+fn complaints(text: Str) -> List<Text> {
+  read(text).problems.map(problem => "{problem.line}: {problem.message}")
+}
+
+test "a row is read whatever separates its cells, with or without a header" {
+  text = each(
+    "Mill-1, 52.5, -1.25, 7, 120, Mill",
+    "Mill-1   52.5  -1.25 7 120 Mill\r",
+    "\u{feff}Site\tPCI\tCell_Name\tLon\tLat\tAzimuth (deg)\r\nMill\t7\tMill-1\t-1.25\t52.5\t120\r\n",
+    "# Exported today\n\nname;lat;long;code;az;tower\n\"Mill-1\";52,5;-1,25;7;120;Mill;;",
+  )
+  expect read(text) == AntennaTable { antennas: [mill] }
+}
+
+test "x and y are meters, and columns that mean nothing here are named" {
+  table = read("cell id,cell name,y,x,band\n41,A,2000,500,n78")
+  expect table.units == :meters and table.ignored_columns == ["cell id", "band"]
+  expect table.antennas
+    == [Antenna { name: "A", tower: "A", position: Position { east: 500.0, north: 2000.0 } }]
+}
+
+test "antennas at one spot share a tower, and 0 is a code while a blank isn't" {
+  antennas = read("A,1,1,0\nB,1,2,\nC,1,1,?\nD,1,2").antennas
+  expect antennas.map(antenna => antenna.tower) == ["A", "B", "A", "B"]
+  expect antennas.map(antenna => antenna.code) == [0, none, none, none]
+}
+
+test "each bad row is reported, by its line" {
+  rows =
+    "A,1,1\n\na,2,2\nB,91,1\nC,1\nD,1,1,1008\nE,1,1,1,361\n,1,1\nF,nan,1\n\"G,1,1\nH,1,5,2,5,3,0,T"
+  expect complaints(rows) == [
+    "3: “a” is already on line 1.",
+    "4: The latitude “91” isn't a number from -90 to 90.",
+    "5: The longitude is missing.",
+    "6: The code “1008” isn't a whole number from 0 to 1007.",
+    "7: The bearing “361” isn't a number from 0 to 360.",
+    "8: The antenna has no name.",
+    "9: The latitude “nan” isn't a number from -90 to 90.",
+    "10: A quotation mark is out of place.",
+    "11: There are 8 cells, but only 6 columns.",
+  ]
+}
+
+test "a header needs a name and both coordinates" {
+  table = read("{each("name,lat,code", "lat,lon,code", "name,lat,x")}\nA,1,1")
+  expect table.antennas.is_empty() and table.problems.map(problem => problem.line) == [1]
+}
+
+test "a written table reads back" (
+  east: i32,
+  north: i32,
+  code: Code?,
+  bearing: Bearing?,
+  units: Units,
+) {
+  position = Position { east: F64(east) / 3.0e7, north: F64(north) / 7.0e7 }
+  antenna = Antenna { name: "Old Mill 1", tower: "Mill, \"old\"", position, code, bearing }
+  expect read(write([antenna], units)) == AntennaTable { units, antennas: [antenna] }
+}
+
+test "any text is read without a panic" (text: Text) {
+  expect read(text).antennas.all(antenna => is_usable_name(antenna.name))
+}

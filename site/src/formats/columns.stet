@@ -1,0 +1,57 @@
+// Works out what's in each column of a pasted table, from its header.
+import ../rules/position { Units }
+
+// The headings that each column goes by. If a table has several of them, the earliest here wins.
+pub table Column | headings: Str {
+  antenna        | "antenna antennaname cellname name cell sector id cellid"
+  latitude       | "latitude lat"
+  longitude      | "longitude lon lng long"
+  x              | "x easting east"
+  y              | "y northing north"
+  code           | "code pci psc bsic physicalcellid physcellid nrpci"
+  bearing        | "bearing azimuth direction az"
+  tower          | "tower towername sitename site siteid"
+}
+
+// Where each column is. `ignored` has the headings that mean nothing to this page.
+pub data Columns { places: Map<Column, Size>, count: Size, ignored: List<Text> = [] }
+
+// The order that's assumed when there's no header.
+pub fn Columns.usual() -> Columns {
+  Columns.from_header(["antenna", "latitude", "longitude", "code", "bearing", "tower"])
+}
+
+pub fn Columns.from_header(cells: [Text]) -> Columns {
+  keys = cells.map(heading_key)
+  var places = Map<Column, Size>()
+  for column in Column.all {
+    found =
+      column.headings.words().list().filter_map(heading => keys.find_where(key => key == heading))
+    if found.first() is some(place) { places[column] = place }
+  }
+
+  var ignored = List<Text>()
+  for place, cell in cells {
+    if not cell.is_empty() and not places.values().has(place) { ignored.push(cell) }
+  }
+
+  Columns { places, count: cells.size, ignored }
+}
+
+// "Cell_Name" and "cell name" are the same heading, and so are "Azimuth (deg)" and "azimuth".
+fn heading_key(heading: Str) -> Text {
+  heading.cut('(').0.lower_ascii().replace(" ", "").replace("_", "").replace("-", "")
+}
+
+// This is none unless there's a whole pair of coordinates.
+pub fn Columns.units(self) -> Units? {
+  if @places.has(:latitude) and @places.has(:longitude) { return Units.degrees }
+  if @places.has(:x) and @places.has(:y) { return Units.meters }
+  none
+}
+
+// A row may leave off its last cells, which are then empty.
+pub fn Columns.cell(self, row: [Text], column: Column) -> Text {
+  place = @places.get(column) else return ""
+  row.get(place) else ""
+}
