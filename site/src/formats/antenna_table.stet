@@ -92,19 +92,18 @@ fn read_antenna(row: [Text], columns: Columns, units: Units) -> Antenna {
 
 // Whether a neighbor list could name this antenna without being misread.
 pub fn is_usable_name(name: Str) -> Bool {
-  not name.is_blank()
+  not name_key(name).is_empty()
     and not name.starts_with("#")
+    and not name.contains(": ")
+    and not name.ends_with(":")
     and not name.bytes.any(c => c is ',' | ';' | '"' | '\t')
 }
 
+pub const name_rule = "A name can't begin with #, or have a comma, a semicolon, a quotation mark or a colon that ends a word."
+
 fn read_name(cell: Str) -> Text {
   if cell.is_empty() { fail BadRow { reason: "The antenna has no name." } }
-  if not is_usable_name(cell) {
-    fail BadRow {
-      reason: "A name can't begin with #, or have a comma, a semicolon or a quotation mark.",
-    }
-  }
-
+  if not is_usable_name(cell) { fail BadRow { reason: name_rule } }
   cell
 }
 
