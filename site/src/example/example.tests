@@ -1,0 +1,12 @@
+test "the example reads cleanly" {
+  reading = draft.read(antennas, neighbors)
+  expect reading.problems.is_empty() and reading.strangers.is_empty()
+  expect reading.network.antennas.size == 69
+}
+
+test "a plan's draft gives the same plan back" {
+  plan = example_plan()
+  written = Draft.of(plan)
+  expect written.pool() == plan.pool
+  expect draft.read(written.antennas, written.neighbors).network.antennas == plan.network.antennas
+}

@@ -1,0 +1,17 @@
+import ../rules/pool { lte_pool }
+import ./draft
+
+test "the file has a row for each change, and none for the other antennas" {
+  table = "A,1,1,5,0,\"Mill, old\"\nB,1,2,6\n=C,1,3\nD,1,4"
+  var plan = Plan(draft.read(table, "").network, lte_pool)
+  expect write(plan) == "antenna,tower,old_code,new_code\r\n"
+
+  plan.assign(2, 0)
+  plan.assign(1, 6)
+  plan.assign(0, 8)
+  expect csv.rows(write(plan), ',') == [
+    ["antenna", "tower", "old_code", "new_code"],
+    ["A", "Mill, old", "5", "8"],
+    ["'=C", "'=C", "", "0"],
+  ]
+}

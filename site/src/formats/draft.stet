@@ -1,0 +1,49 @@
+// Everything that's pasted or typed to describe a network, and the plan that it makes.
+import ../rules/network { Network }
+import ../rules/plan { Plan }
+import ../rules/pool { Pool, lte_pool, parse_span, parse_spans, write_spans }
+import ./antenna_table { AntennaTable }
+import ./lines { Problem }
+import ./neighbor_lists
+
+pub data Draft {
+  antennas: Text = "",
+  neighbors: Text = "",
+  range: Text = lte_pool.range.written(),
+  reserved: Text = "",
+}
+
+// What a draft's two texts come to. `network` has whatever could be read.
+pub data Reading {
+  network: Network,
+  problems: List<Problem>,
+  strangers: List<Problem>,
+  ignored_columns: List<Text>,
+}
+
+pub fn Draft.of(plan: Plan) -> Draft {
+  Draft {
+    antennas: antenna_table.write(plan.network.antennas, plan.network.units),
+    neighbors: neighbor_lists.write(plan.network.antennas),
+    range: plan.pool.range.written(),
+    reserved: write_spans(plan.pool.reserved),
+  }
+}
+
+pub fn Draft.pool(self) -> Pool? {
+  Pool { range: try parse_span(@range), reserved: try parse_spans(@reserved) }
+}
+
+pub fn read(antennas_text: Str, neighbors_text: Str) -> Reading {
+  table = antenna_table.read(antennas_text)
+  found = neighbor_lists.read(neighbors_text, Network(table.units, table.antennas).ids_by_name())
+  var antennas = table.antennas
+  for id, listed in found.lists { antennas[id].listed = listed }
+
+  Reading {
+    network: Network(table.units, antennas),
+    problems: table.problems,
+    strangers: found.strangers,
+    ignored_columns: table.ignored_columns,
+  }
+}
