@@ -1,0 +1,138 @@
+// Where the diagram puts each antenna, and the patch of ground that it draws for it. The patches
+// only show which antenna is nearest. Who is a neighbor always comes from the lists.
+import ../rules/network { Antenna, AntennaId, Network }
+import ./geometry { Point, circle, encloses, nearer_part }
+import ./projection { Projection }
+
+// Antennas of one tower that are this near are drawn from one mast, as on a roof's corners.
+const same_mast_meters = 100.0
+
+// The room that a mast is given if it's the only one.
+const lone_mast_room = 1000.0
+
+// Badges that are fewer degrees apart than this are fanned out.
+const least_angle = 40.0
+
+// `room` is the distance to the nearest other mast, and `gap` is the least angle between its
+// badges.
+pub data Mast {
+  key id: Size,
+  name: Text,
+  at: Point,
+  antennas: List<AntennaId>,
+  room: F64 = lone_mast_room,
+  gap: F64 = 360.0,
+}
+
+// `facing` is the direction that the antenna is drawn in.
+pub data Sector { mast: Size = 0, facing: F64 = 0.0, patch: List<Point> = [] }
+
+// `sectors` has one for each antenna, and `spacing` is the usual distance between masts.
+pub data Layout { projection: Projection, masts: List<Mast>, sectors: List<Sector>, spacing: F64 }
+
+pub fn Layout.new(network: Network) -> Layout {
+  require not network.antennas.is_empty()
+
+  projection = Projection { origin: network.antennas[0].position, units: network.units }
+  var masts = find_masts(network.antennas, projection)
+  measure_rooms(edit masts)
+  spacing = masts.map(mast => mast.room).sorted_by(room => room.ordered_bits())[masts.size / 2]
+
+  var sectors = List.filled(network.antennas.size, Sector {})
+  for id in 0..masts.size {
+    mast = copy masts[id]
+    facings = facings_for(mast.antennas.map(antenna => network.antennas[antenna].bearing else 0.0))
+    ground = ground_of(mast, masts, spacing)
+    for i, antenna in mast.antennas {
+      sectors[antenna] = Sector {
+        mast: id,
+        facing: facings[i],
+        patch: slice_of(ground, mast, facings, i),
+      }
+    }
+
+    masts[id].gap = least_gap(facings)
+  }
+
+  Layout { projection, masts, sectors, spacing }
+}
+
+fn find_masts(antennas: [Antenna], projection: Projection) -> List<Mast> {
+  var masts = List<Mast>(), by_tower = Map<Text, Size>(), by_spot = Map<(Int, Int), Size>()
+  for id, antenna in antennas {
+    at = projection.point_of(antenna.position)
+    spot = ((at.x * 10.0).round().to_int_clamped(), (at.y * 10.0).round().to_int_clamped())
+    own = by_tower.get(antenna.tower)
+    is_near_own = own is some(known) and masts[known].at.distance_to(at) <= same_mast_meters
+    mast = copy ((if is_near_own { own } else { by_spot.get(spot) }) else masts.size)
+    if mast == masts.size {
+      masts.push(Mast { id: mast, name: antenna.tower, at, antennas: [] })
+      by_spot[spot] = mast
+    }
+
+    masts[mast].antennas.push(id)
+    by_tower[antenna.tower] = mast
+  }
+
+  masts
+}
+
+fn measure_rooms(edit masts: List<Mast>) {
+  if masts.size == 1 { return }
+  points = masts.map(mast => mast.at)
+  for edit mast in masts {
+    mast.room = F64.infinity()
+    for other, point in points {
+      if other != mast.id { mast.room = min(mast.room, mast.at.distance_to(point)) }
+    }
+  }
+}
+
+// Antennas face their bearings, unless some would cover others, as when they have no bearings. Then
+// they're spread evenly, in the same order, and turned to stay as near their bearings as they can.
+fn facings_for(bearings: [F64]) -> List<F64> {
+  if least_gap(bearings) >= least_angle { return bearings }
+  order = List.filled_by(bearings.size, i => i).sorted_by(i => bearings[i].ordered_bits())
+  step = 360.0 / F64(bearings.size)
+  turn = (bearings.sum() - step * F64(order.sum())) / F64(bearings.size)
+  var facings = List.filled(bearings.size, 0.0)
+  for place, i in order { facings[i] = (turn + step * F64(place)).floor_mod(360.0) }
+  facings
+}
+
+fn least_gap(bearings: [F64]) -> F64 {
+  in_order = bearings.sorted_by(bearing => bearing.ordered_bits())
+  var gap = 360.0 + in_order[0] - in_order[in_order.size - 1]
+  for i in 1..in_order.size { gap = min(gap, in_order[i] - in_order[i - 1]) }
+  gap
+}
+
+// The ground that's nearer to this mast than to any other, out to a plausible reach.
+fn ground_of(mast: Mast, masts: [Mast], spacing: F64) -> List<Point> {
+  reach = 0.85 * mast.room.clamp(spacing, 4.0 * spacing)
+  var ground = circle(mast.at, reach)
+  for other in masts {
+    if other.id != mast.id and mast.at.distance_to(other.at) < 2.0 * reach {
+      ground = nearer_part(ground, mast.at, other.at)
+    }
+  }
+
+  ground
+}
+
+// The part of a mast's ground that the antenna at `own` faces more squarely than the others do.
+fn slice_of(take ground: List<Point>, mast: Mast, facings: [F64], own: Size) -> List<Point> {
+  for other, facing in facings {
+    if other == own { continue }
+    ground = nearer_part(ground, mast.at.moved(facings[own], 1.0), mast.at.moved(facing, 1.0))
+  }
+
+  ground
+}
+
+pub fn Layout.mast_of(self, antenna: AntennaId) -> read Mast { @masts[@sectors[antenna].mast] }
+
+// The antenna whose patch has this point.
+pub fn Layout.antenna_at(self, point: Point) -> AntennaId? {
+  @sectors.find_where(sector => encloses(sector.patch, point))
+}

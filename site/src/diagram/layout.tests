@@ -1,0 +1,26 @@
+import ../formats/draft
+
+fn layout_of(table: Str) -> Layout { Layout(draft.read(table, "").network) }
+
+test "north is up, and the ground goes to the nearest mast's antenna that faces it" {
+  layout = layout_of("name,x,y,bearing\nN,0,0,0\nE,0,0,120\nW,0,0,240\nFar,0,1000,")
+  expect layout.mast_of(3).at == Point { x: 0.0, y: -1000.0 } and layout.spacing == 1000.0
+  points = [(0.0, -490.0), (0.0, -510.0), (300.0, 0.0), (-10.0, 300.0), (0.0, 900.0)]
+  expect points.map(((x, y)) => layout.antenna_at(Point { x, y })) == [0, 3, 1, 2, none]
+}
+
+test "a tower's antennas share a mast, unless they're far apart" {
+  layout = layout_of("name,x,y,tower\nA,0,0,T\nB,20,5,T\nC,900,0,T\nD,0,0,Other")
+  expect layout.masts.map(mast => mast.antennas) == [[0, 1, 3], [2]]
+}
+
+test "antennas that face the same way are fanned out around it" {
+  expect facings_for([10.0, 250.0, 130.0]) == [10.0, 250.0, 130.0]
+  expect facings_for([90.0, 270.0, 90.0, 270.0]) == [45.0, 225.0, 135.0, 315.0]
+  expect facings_for([0.0, 0.0, 0.0]) == [240.0, 0.0, 120.0]
+}
+
+test "a network stays in one piece across the date line" {
+  layout = layout_of("A,0,179.995\nB,0,-179.995")
+  expect layout.mast_of(1).at.x.is_near(1112.0, 0.5)
+}
