@@ -1,0 +1,93 @@
+// What part of the diagram is on the screen, and what's under the pointer there.
+import extra/gestures { Motion, Placement }
+import ../rules/network { AntennaId }
+import ./geometry { Point }
+import ./layout { Layout, Mast }
+
+// These are in pixels.
+pub const badge_radius = 12.0
+const room_for_badges = 66.0
+const comfortable_room = 110.0
+const closest_room = 400.0
+const edge_margin = 50.0
+
+pub data Camera { place: Placement, width: F64, height: F64 }
+
+// The placement that shows the whole network in a frame of this size.
+pub fn fitted(layout: Layout, width: F64, height: F64) -> Placement {
+  var low = layout.masts[0].at, high = layout.masts[0].at
+  for mast in layout.masts {
+    low = Point { x: min(low.x, mast.at.x), y: min(low.y, mast.at.y) }
+    high = Point { x: max(high.x, mast.at.x), y: max(high.y, mast.at.y) }
+  }
+
+  margin = 1.8 * layout.spacing
+  scale = min(width / (high.x - low.x + margin), height / (high.y - low.y + margin))
+  centered(low.toward(high, 0.5), scale, width, height)
+}
+
+fn centered(middle: Point, scale: F64, width: F64, height: F64) -> Placement {
+  Placement { x: width / 2.0 - middle.x * scale, y: height / 2.0 - middle.y * scale, scale }
+}
+
+// The scale at which even the two closest masts are well apart.
+pub fn closest_scale(layout: Layout) -> F64 {
+  var least_room = layout.spacing
+  for mast in layout.masts { least_room = min(least_room, mast.room) }
+  closest_room / max(least_room, 0.1)
+}
+
+pub fn Camera.on_screen(self, point: Point) -> Point {
+  Point { x: @place.x + point.x * @place.scale, y: @place.y + point.y * @place.scale }
+}
+
+pub fn Camera.under(self, pixel: Point) -> Point {
+  (x, y) = @place.point_under(pixel.x, pixel.y)
+  Point { x, y }
+}
+
+// Whether the point is in the frame, by at least `inset` pixels.
+fn Camera.shows(self, point: Point, inset: F64) -> Bool {
+  pixel = @on_screen(point)
+  inset <= pixel.x <= @width - inset and inset <= pixel.y <= @height - inset
+}
+
+// A mast gets its badges when it's in view and has room for them. That also limits how many shapes
+// are drawn, however large the network is.
+pub fn Camera.shows_badges(self, mast: Mast) -> Bool {
+  mast.room * @place.scale >= room_for_badges and @shows(mast.at, -edge_margin)
+}
+
+// Returns a placement in which the mast's badges can be read, or none if they already can.
+pub fn Camera.reveal(self, mast: Mast) -> Placement? {
+  if @shows_badges(mast) and @shows(mast.at, edge_margin) { return none }
+  centered(mast.at, max(@place.scale, comfortable_room / max(mast.room, 0.1)), @width, @height)
+}
+
+// Where an antenna's badge is, in pixels from its mast. Crowded badges stand farther out.
+pub fn badge_offset(layout: Layout, antenna: AntennaId) -> Point {
+  half_gap = min(layout.mast_of(antenna).gap, 180.0).to_radians() / 2.0
+  stem = max(22.0, (badge_radius + 1.0) / half_gap.sin())
+  Point { x: 0.0, y: 0.0 }.moved(layout.sectors[antenna].facing, stem)
+}
+
+// Where lines to an antenna end: at its badge if that's drawn, and otherwise at its mast.
+pub fn Camera.anchor(self, layout: Layout, antenna: AntennaId) -> Point {
+  mast = layout.mast_of(antenna)
+  pixel = @on_screen(mast.at)
+  if not @shows_badges(mast) { return pixel }
+  offset = badge_offset(layout, antenna)
+  Point { x: pixel.x + offset.x, y: pixel.y + offset.y }
+}
+
+// A badge comes first, since it may reach over another antenna's ground.
+pub fn Camera.antenna_at(self, layout: Layout, pixel: Point) -> AntennaId? {
+  for mast in layout.masts {
+    if not @shows_badges(mast) { continue }
+    for antenna in mast.antennas {
+      if @anchor(layout, antenna).distance_to(pixel) <= badge_radius { return antenna }
+    }
+  }
+
+  layout.antenna_at(@under(pixel))
+}

@@ -1,0 +1,62 @@
+// The diagram: its frame, its gestures and its legend.
+import browser
+import extra/gestures
+import extra/zoomable/buttons
+import ../diagram/geometry { Point }
+import ../state/viewport
+import ../state/workspace
+import ./ground { Ground }
+import ./masts { Masts }
+
+pub view Diagram() {
+  var pointers = gestures.Pointers.new()
+  var is_measured = false
+
+  fn measure(element: HTMLElement) {
+    ResizeObserver(_ => {
+      box = element.get_bounding_client_rect()
+      viewport.resize(box.width, box.height)
+      @is_measured = true
+    }).observe(element)
+  }
+
+  task follow_selection {
+    run while @is_measured
+    restart on workspace.selected
+
+    viewport.reveal_selection()
+  }
+
+  fn tap(event: PointerEvent) {
+    workspace.select(viewport.camera.antenna_at(viewport.layout, Point { x: event.x, y: event.y }))
+  }
+
+  fn press_key(event: KeyEvent) {
+    motion = gestures.key(event, viewport.camera.width, viewport.camera.height) else return
+    event.prevent_default()
+    viewport.follow(motion)
+  }
+
+  <div class="diagram" on.mount={measure(element)}>
+    <svg
+      id="diagram"
+      role="img"
+      tabindex="0"
+      aria-label="Diagram of the antennas. The arrow keys pan, and + and - zoom."
+      on.pointerdown={if event.button == 0 { @pointers.press(event) }}
+      on.pointermove={if @pointers.move(event) is some(motion) { viewport.follow(motion) }}
+      on.pointerup={if @pointers.lift(event) { tap(event) }}
+      on.pointercancel={@pointers.cancel(event)}
+      on.wheel.prevent={viewport.follow(gestures.wheel(event, always_zooms: true))}
+      on.keydown={press_key(event)}
+    >
+      <Ground/>
+      <Masts/>
+    </svg>
+    <buttons.Buttons
+      can_zoom_in={viewport.can_zoom_in}
+      can_zoom_out={viewport.can_zoom_out}
+      on.zoom={viewport.zoom(value)}
+    />
+  </div>
+}

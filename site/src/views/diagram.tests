@@ -1,0 +1,45 @@
+import test_tabs { css, open_tab }
+import ./steps { badge, is_drawn_for, pick }
+
+with test_tabs
+
+test "the page opens on the new tower, with its neighbors and theirs shaded" {
+  tab = open_tab("/")
+  expect is_drawn_for(tab, ".antenna.blank", ["Market-1", "Market-2", "Market-3"])
+  expect is_drawn_for(tab, ".antenna.selected", ["Market-1"])
+  expect is_drawn_for(tab, ".one-hop", ["College-3", "Market-2", "Market-3", "Canal-3", "Arcade-1"])
+  expect tab.count(css(".two-hops")) == 12
+  expect tab.texts(css(".antenna[data-antenna^='Canal'] text")) == ["23", "10", "7"]
+}
+
+test "a click selects an antenna, and one on bare ground selects nothing" {
+  tab = open_tab("/")
+  pick(tab, "Weir-2")
+  expect is_drawn_for(tab, ".antenna.selected", ["Weir-2"])
+  tab.point_at(css("#diagram"), 5.0, 200.0)
+  tab.pointer_down()
+  tab.pointer_up()
+  expect tab.count(css(".antenna.selected")) == 0 and tab.count(css(".one-hop")) == 0
+}
+
+test "a drag pans without selecting, and Show all undoes it" {
+  tab = open_tab("/")
+  before = tab.bounding_box(badge("Weir-2"))
+  tab.point_at(css("#diagram"), 300.0, 300.0)
+  tab.pointer_down()
+  tab.point_at(css("#diagram"), 360.0, 300.0)
+  tab.pointer_up()
+  expect tab.bounding_box(badge("Weir-2")).x.is_near(before.x + 60.0, 0.1)
+  expect is_drawn_for(tab, ".antenna.selected", ["Market-1"])
+  tab.click("Show all")
+  expect tab.bounding_box(badge("Weir-2")) == before
+}
+
+test "a touch that's interrupted selects nothing, and the next tap still works" {
+  tab = open_tab("/")
+  tab.finger_down(css("#diagram"), 300.0, 300.0)
+  tab.cancel_touch()
+  expect is_drawn_for(tab, ".antenna.selected", ["Market-1"])
+  pick(tab, "Elm-1")
+  expect is_drawn_for(tab, ".antenna.selected", ["Elm-1"])
+}

@@ -1,0 +1,26 @@
+// The diagram's background, shaded by how many hops each antenna is from the selected one.
+import ../diagram/geometry { outline }
+import ../state/viewport
+import ../state/workspace
+
+// Each layer is one path in meters, so a pan or a zoom changes only the transform.
+pub view Ground() {
+  live patches = viewport.layout.sectors.map(sector => outline(sector.patch)).join("")
+  live dots = viewport.layout.masts.map(mast => "M{mast.at.written()}h0").join("")
+  live place = viewport.camera.place
+
+  <g class="ground" transform="translate({@place.x} {@place.y}) scale({@place.scale})">
+    <path class="patches" d={@patches}/>
+    for antenna in workspace.nearby {
+      <path
+        class={if workspace.neighbors.has(antenna) { "one-hop" } else { "two-hops" }}
+        data-antenna={workspace.name_of(antenna)}
+        d={outline(viewport.layout.sectors[antenna].patch)}
+      />
+    }
+    if workspace.selected is some(antenna) {
+      <path class="own" d={outline(viewport.layout.sectors[antenna].patch)}/>
+    }
+    <path class="dots" d={@dots}/>
+  </g>
+}

@@ -1,0 +1,26 @@
+text { text-anchor: middle }
+
+.pole { fill: var(--foreground) }
+.tower-name { font-size: 11px; font-weight: 500; fill: var(--muted-foreground) }
+
+.antenna {
+  --edge: var(--badge-edge);
+  --face: var(--card);
+  --ink: var(--foreground);
+}
+
+.antenna line { stroke: var(--edge); stroke-width: 2.5 }
+.antenna circle { fill: var(--face); stroke: var(--edge); stroke-width: 1.25; transition: fill 0.2s }
+
+.antenna text {
+  font-size: 12px;
+  font-weight: 600;
+  fill: var(--ink);
+  dominant-baseline: central;
+}
+
+.antenna text.long { font-size: 10px; letter-spacing: -0.03em }
+
+.blank { --edge: var(--primary-text); --ink: var(--primary-text) }
+.blank circle { stroke-dasharray: 3 2.4; stroke-width: 1.75 }
+.antenna.selected circle { stroke: var(--foreground); stroke-width: 3; stroke-dasharray: none }

@@ -1,0 +1,47 @@
+// The towers on the diagram. Each antenna is a badge that points its way and shows its code.
+import ../diagram/camera { badge_offset, badge_radius }
+import ../diagram/layout { Mast }
+import ../rules/network { AntennaId }
+import ../state/viewport
+import ../state/workspace
+
+pub view Masts() {
+  live shown = viewport.layout.masts.filter(mast => viewport.camera.shows_badges(mast))
+
+  for mast in @shown {
+    <g class="mast" transform="translate({viewport.camera.on_screen(mast.at).written()})">
+      for antenna in mast.antennas { <Badge antenna={antenna}/> }
+      <circle class="pole" r="3.5"/>
+      <text class="tower-name" y={name_height(mast)}>{mast.name}</text>
+    </g>
+  }
+}
+
+// The name goes under the lowest badge.
+fn name_height(mast: Mast) -> F64 {
+  var lowest = 0.0
+  for antenna in mast.antennas {
+    lowest = max(lowest, badge_offset(viewport.layout, antenna).y)
+  }
+
+  lowest + badge_radius + 13.0
+}
+
+view Badge(antenna: AntennaId) {
+  live at = badge_offset(viewport.layout, antenna)
+  live code = workspace.plan.codes[antenna]
+
+  <g
+    class="antenna"
+    class.blank={@code is none}
+    class.selected={workspace.selected == antenna}
+    data-antenna={workspace.name_of(antenna)}
+  >
+    <title>{workspace.name_of(antenna)}</title>
+    <line x2={@at.x} y2={@at.y}/>
+    <circle cx={@at.x} cy={@at.y} r={badge_radius}/>
+    <text x={@at.x} y={@at.y} class.long={(@code else 0) >= 100}>
+      if @code is some(code) { "{code}" } else { "?" }
+    </text>
+  </g>
+}

@@ -1,0 +1,22 @@
+// Steps and questions that the page's tests share.
+import test_tabs { BrowserTab, css }
+
+pub fn badge(name: Str) -> Text { css(".antenna[data-antenna='{name}'] circle") }
+
+// Clicks the diagram where the antenna's badge is.
+pub fn pick(tab: BrowserTab, name: Str) {
+  (frame, box) = (tab.bounding_box(css("#diagram")), tab.bounding_box(badge(name)))
+  tab.point_at(
+    css("#diagram"),
+    box.x + box.width / 2.0 - frame.x,
+    box.y + box.height / 2.0 - frame.y,
+  )
+  tab.pointer_down()
+  tab.pointer_up()
+}
+
+// Whether the diagram's shapes of this kind belong to just these antennas.
+pub fn is_drawn_for(tab: BrowserTab, selector: Str, names: [Str]) -> Bool {
+  tab.count(css(selector)) == names.size
+    and names.all(name => tab.count(css("{selector}[data-antenna='{name}']")) == 1)
+}
