@@ -12,6 +12,7 @@
   --one-hop: light-dark(#a5d9e1, #1a515d);
   --own: light-dark(#5fbccb, #1f7b8c);
   --badge-edge: light-dark(#74878f, #72868f);
+  --reuse: light-dark(#7048c8, #b49af5);
 }
 
 .planner {
@@ -20,7 +21,7 @@
   height: 100dvh;
 }
 
-.planner > main { display: grid }
+.planner > main { display: grid; grid-template-columns: minmax(0, 1fr) 26rem }
 
 .top-bar {
   display: flex;
@@ -34,3 +35,30 @@
 .top-bar hgroup { flex: 1; min-width: 0 }
 .top-bar h1 { font-size: 1rem; line-height: 1.25 }
 .top-bar p { margin: 0; font-size: 0.8rem }
+
+aside {
+  display: flex;
+  flex-direction: column;
+  min-height: 0;
+  border-left: 1px solid var(--border);
+}
+
+.panel {
+  display: flex;
+  flex: 1;
+  flex-direction: column;
+  gap: 1.1rem;
+  margin: 0;
+  padding: 1rem;
+  overflow-y: auto;
+  overflow-wrap: anywhere;
+}
+
+.panel section { display: grid; grid-template-columns: minmax(0, 1fr); gap: 0.5rem; outline: none }
+.panel header { display: flex; align-items: center; justify-content: space-between; gap: 0.5rem }
+.panel header button { flex: none }
+.panel h2 { font-size: 1.2rem; line-height: 2rem }
+.panel h3 { font-size: 0.95rem }
+.panel .hint { color: var(--muted-foreground); font-size: 0.85rem }
+.panel header + .hint { margin-top: -0.4rem }
+.chips { display: flex; flex-wrap: wrap; align-items: center; gap: 0.35rem }

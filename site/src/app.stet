@@ -1,5 +1,7 @@
 import icons { Icon }
+import widgets/toasts
 import ./state/workspace
+import ./views/antenna_panel { AntennaPanel }
 import ./views/diagram { Diagram }
 
 view Page() {
@@ -14,6 +16,10 @@ view Page() {
         </p>
       </hgroup>
     </header>
-    <main><Diagram/></main>
+    <main>
+      <Diagram/>
+      <aside><div class="panel"><AntennaPanel/></div></aside>
+    </main>
+    <toasts.ToastList/>
   </div>
 }

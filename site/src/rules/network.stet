@@ -124,3 +124,14 @@ pub fn Network.ids_by_name(self) -> Map<Text, AntennaId> {
   for id, antenna in @antennas { ids[name_key(antenna.name)] = id }
   ids
 }
+
+// All the antennas on this one's tower, including itself.
+pub fn Network.tower_of(self, antenna: AntennaId) -> List<AntennaId> {
+  tower = @antennas[antenna].tower
+  var found = List<AntennaId>()
+  for id, other in @antennas {
+    if other.tower == tower { found.push(id) }
+  }
+
+  found
+}

@@ -24,6 +24,16 @@ pub fn Plan.new(take network: Network, take pool: Pool) -> Plan {
 
 pub fn Plan.conflicts(self) -> Set<Conflict> { conflicts.find_all(@network, @codes) }
 
+// The antennas that have no code.
+pub fn Plan.blanks(self) -> List<AntennaId> {
+  var blanks = List<AntennaId>()
+  for id, code in @codes {
+    if code is none { blanks.push(id) }
+  }
+
+  blanks
+}
+
 pub fn Plan.suggest(self, antenna: AntennaId) -> List<Suggestion> {
   require antenna < @codes.size
 

@@ -33,5 +33,7 @@ fn great_circle_meters(a: Position, b: Position) -> F64 {
 }
 
 pub fn write_distance(meters: Int) -> Text {
-  if meters < 1000 { "{meters} m" } else { "{(F64(meters) / 1000.0).to_fixed(2)} km" }
+  if meters < 1000 { return "{meters} m" }
+  hundredths = (meters + 5) / 10
+  "{hundredths / 100}.{(hundredths % 100).zero_pad(2)} km"
 }

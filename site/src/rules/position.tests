@@ -15,4 +15,4 @@ test "distances cross the date line, and reach the far side of the Earth" {
   expect meters_between(at(90.0, 0.0), at(-90.0, 0.0), :degrees) == 20_015_114
 }
 
-expect write_distance(999) == "999 m" and write_distance(2468) == "2.47 km"
+expect write_distance(999) == "999 m" and write_distance(2015) == "2.02 km"

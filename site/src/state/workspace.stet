@@ -2,9 +2,10 @@
 import ../example/example { example_plan }
 import ../rules/network { AntennaId }
 import ../rules/plan { Plan }
+import ../rules/pool { Code }
 
 pub var plan = example_plan()
-pub var selected: AntennaId? = first_blank(@plan)
+pub var selected: AntennaId? = @plan.blanks().first()
 
 pub live network = @plan.network
 
@@ -16,8 +17,29 @@ pub live nearby = if @selected is some(id) {
   Set<AntennaId>()
 }
 
-fn first_blank(plan: Plan) -> AntennaId? { plan.codes.find_where(code => code is none) }
-
 pub fn name_of(antenna: AntennaId) -> Text { @network.antennas[antenna].name }
 
 pub fn select(antenna: AntennaId?) { @selected = antenna }
+
+// Every change to the plan goes through here.
+fn commit(take next: Plan) { @plan = next }
+
+// Returns false if the code is reserved or outside the pool.
+pub fn assign(antenna: AntennaId, code: Code) -> ignorable Bool {
+  var next = @plan
+  is_allowed = next.assign(antenna, code)
+  commit(next)
+  is_allowed
+}
+
+pub fn revert(antenna: AntennaId) {
+  var next = @plan
+  next.revert(antenna)
+  commit(next)
+}
+
+pub fn fill_blanks(antennas: [AntennaId]) {
+  var next = @plan
+  next.fill_blanks(antennas)
+  commit(next)
+}

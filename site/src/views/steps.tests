@@ -20,3 +20,15 @@ pub fn is_drawn_for(tab: BrowserTab, selector: Str, names: [Str]) -> Bool {
   tab.count(css(selector)) == names.size
     and names.all(name => tab.count(css("{selector}[data-antenna='{name}']")) == 1)
 }
+
+// The codes that the diagram shows on a tower.
+pub fn codes_on(tab: BrowserTab, tower: Str) -> List<Text> {
+  tab.texts(css(".antenna[data-antenna^='{tower}'] text"))
+}
+
+pub fn type_code(tab: BrowserTab, code: Str) {
+  tab.type("Another code", code)
+  tab.press("enter")
+}
+
+pub const best_offer = css(".ranking li:first-child .offer")

@@ -1,0 +1,96 @@
+// The panel for the selected antenna, where its code is chosen.
+import icons { Icon }
+import widgets/toasts
+import ../rules/network { AntennaId }
+import ../rules/pool { parse_code }
+import ../state/workspace
+import ./parts { AntennaButton }
+import ./ranking { Ranking }
+
+pub view AntennaPanel() {
+  if workspace.selected is some(antenna) {
+    <Tower antenna={antenna}/>
+    <Ranking key={antenna} antenna={antenna}/>
+    <CodeForm key={antenna} antenna={antenna}/>
+  } else {
+    <NothingSelected/>
+  }
+}
+
+view NothingSelected() {
+  live blanks = workspace.plan.blanks()
+
+  <div class="empty">
+    <Icon name={icons.mouse_pointer_click}/>
+    <p>"Pick an antenna on the diagram to see which codes it could take."</p>
+  </div>
+  if @blanks.first() is some(first) {
+    <button on.click={workspace.select(first)}>"Go to an antenna that needs a code"</button>
+  }
+}
+
+view Tower(antenna: AntennaId) {
+  live siblings = workspace.network.tower_of(antenna)
+  live blanks = @siblings.filter(id => workspace.plan.codes[id] is none)
+
+  fn fill() {
+    workspace.fill_blanks(copy @blanks)
+    if not @blanks.is_empty() {
+      names = @blanks.map(id => workspace.name_of(id)).join(", ")
+      toasts.show("No code is free for {names}.", kind: :warning)
+    }
+  }
+
+  <section class="tower" tabindex="-1">
+    <header>
+      <h2>"Tower {workspace.network.antennas[antenna].tower}"</h2>
+      if not @blanks.is_empty() {
+        <button class="primary small" on.click={fill()}>
+          <Icon name={icons.wand_sparkles}/>
+          "Fill {@blanks.size.with_noun("blank", "blanks")}"
+        </button>
+      }
+    </header>
+    <div class="chips">
+      for sibling in @siblings { <AntennaButton antenna={sibling}/> }
+    </div>
+  </section>
+}
+
+view CodeForm(antenna: AntennaId) {
+  var typed = ""
+  var complaint = ""
+  live pasted = workspace.network.antennas[antenna].code
+
+  fn submit() {
+    range = workspace.plan.pool.range
+    code = parse_code(@typed)
+    if code is some(number) and workspace.assign(antenna, number) {
+      (@typed, @complaint) = ("", "")
+    } else if code is some(number) and range.has(number) {
+      @complaint = "{number} is reserved."
+    } else {
+      @complaint = "Enter a whole number from {range.first} to {range.last}."
+    }
+  }
+
+  <form class="code-form" on.submit={submit()}>
+    <input
+      aria-label="Another code"
+      placeholder="Another code"
+      inputmode="numeric"
+      autocomplete="off"
+      aria-invalid={not @complaint.is_empty()}
+      value={edit @typed}
+      on.input={@complaint = ""}
+    />
+    <button>"Assign"</button>
+    if workspace.plan.codes[antenna] != @pasted {
+      <button type="button" class="ghost" on.click={workspace.revert(antenna)}>
+        <Icon name={icons.rotate_ccw}/>
+        if @pasted is some(code) { "Back to {code}" } else { "Clear" }
+      </button>
+    }
+    if not @complaint.is_empty() { <p class="danger" role="alert">{@complaint}</p> }
+  </form>
+}

@@ -1,0 +1,63 @@
+// The codes and distances here were worked out from the example's files, apart from this program.
+import test_tabs { css, open_tab, role }
+import ./steps { best_offer, codes_on, pick, type_code }
+
+with test_tabs
+
+test "free codes are ranked by the distance to their nearest user" {
+  tab = open_tab("/")
+  expect tab.texts(css(".offer"))[..2]
+    == ["13 also on Orchard-1 2.22 km", "17 also on Beacon-1 2.20 km"]
+  expect tab.count(css(".offer")) == 5
+  tab.click("Show all 16")
+  expect tab.texts(css(".offer .code-tag")).join(" ")
+    == "13 17 11 21 27 19 3 14 15 32 5 25 8 28 20 26"
+  expect tab.texts(css(".offer")).last() == "26 also on Chapel-3 927 m"
+}
+
+test "a code that one antenna takes is no longer offered to its neighbor" {
+  tab = open_tab("/")
+  tab.click(best_offer)
+  tab.click(best_offer)
+  expect codes_on(tab, "Market") == ["13", "?", "?"]
+  tab.click("Select Market-2")
+  expect tab.texts(best_offer) == ["17 also on Beacon-1 2.20 km"]
+}
+
+test "filling a tower leaves alone the code that was chosen by hand" {
+  tab = open_tab("/")
+  type_code(tab, "8")
+  tab.click("Fill 2 blanks")
+  expect codes_on(tab, "Market") == ["8", "13", "17"]
+}
+
+test "a reserved code, or one that isn't in the pool, is refused with the reason" {
+  tab = open_tab("/")
+  type_code(tab, "33")
+  expect tab.texts(css(".code-form p")) == ["33 is reserved."]
+  for mistake in ["36", "", "-1", "1.5", "99999999999999999999"] {
+    type_code(tab, mistake)
+    expect tab.texts(css(".code-form p")) == ["Enter a whole number from 0 to 35."]
+  }
+
+  expect codes_on(tab, "Market") == ["?", "?", "?"]
+}
+
+test "a half-typed code doesn't follow the selection to another antenna" {
+  tab = open_tab("/")
+  tab.type("Another code", "1")
+  tab.click("Select Market-3")
+  expect tab.value("Another code") == ""
+}
+
+test "an antenna can go back to the code that it was pasted with" {
+  tab = open_tab("/")
+  tab.click(best_offer)
+  tab.click("Clear")
+  expect codes_on(tab, "Market") == ["?", "?", "?"]
+  pick(tab, "Canal-1")
+  type_code(tab, "30")
+  expect codes_on(tab, "Canal") == ["30", "10", "7"]
+  tab.click("Back to 23")
+  expect codes_on(tab, "Canal") == ["23", "10", "7"]
+}

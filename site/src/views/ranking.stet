@@ -1,0 +1,68 @@
+// The codes that are free for an antenna, best first.
+import ../rules/network { AntennaId }
+import ../rules/position { write_distance }
+import ../rules/suggestions { Suggestion }
+import ../state/workspace
+import ./parts { CodeTag }
+
+const shortlist_size = 5
+
+pub view Ranking(antenna: AntennaId) {
+  var shows_all = false
+  live offers = workspace.plan.suggest(antenna)
+  live farthest = @offers.filter_map(offer => offer.reuse?.meters).max() else 0
+  live shown_count = if @shows_all { @offers.size } else { min(@offers.size, shortlist_size) }
+
+  <section>
+    <header>
+      <h3>"Free codes for {workspace.name_of(antenna)}"</h3>
+      if @offers.size > shortlist_size {
+        <button class="link" on.click={@shows_all = not @shows_all}>
+          if @shows_all { "Show the best {shortlist_size}" } else { "Show all {@offers.size}" }
+        </button>
+      }
+    </header>
+    if workspace.network.neighbors[antenna].is_empty() {
+      <p class="alert warning">
+        "No list links this antenna to any other, so nothing rules a code out. Check the neighbor lists."
+      </p>
+    }
+    if @offers.is_empty() {
+      <p class="alert warning">
+        "No code is free. Each one is reserved, or in use within two hops. Widen the pool, or recode a nearby antenna first."
+      </p>
+    } else {
+      <p class="hint">"The farther away a code's nearest user is, the better."</p>
+      <ol class="ranking">
+        for offer in @offers[..@shown_count] {
+          <li><Offer antenna={antenna} offer={offer} farthest={@farthest}/></li>
+        }
+      </ol>
+    }
+  </section>
+}
+
+view Offer(antenna: AntennaId, offer: Suggestion, farthest: Int) {
+  live is_current = workspace.plan.codes[antenna] == offer.code
+  live percent = if offer.reuse is some(reuse) {
+    100 * reuse.meters / max(farthest, 1)
+  } else {
+    100
+  }
+
+  <button
+    class="offer plain"
+    aria-pressed={@is_current}
+    on.click={workspace.assign(antenna, offer.code)}
+  >
+    <CodeTag code={offer.code}/>
+    if offer.reuse is some(reuse) {
+      <span class="user">"also on {workspace.name_of(reuse.antenna)}"</span>
+      <strong>{write_distance(reuse.meters)}</strong>
+    } else {
+      <span class="user">"on no other antenna"</span>
+      <strong>"Unused"</strong>
+    }
+    <span class="bar" style.width="{@percent}%"></span>
+  </button>
+}
