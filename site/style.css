@@ -12,6 +12,9 @@
   --one-hop: light-dark(#a5d9e1, #1a515d);
   --own: light-dark(#5fbccb, #1f7b8c);
   --badge-edge: light-dark(#74878f, #72868f);
+  --collision: light-dark(#d12b3a, #ff7a84);
+  --confusion: light-dark(#f7b733, #f2b640);
+  --confusion-text: light-dark(#9a5f00, #f2b640);
   --reuse: light-dark(#7048c8, #b49af5);
 }
 
@@ -62,3 +65,5 @@ aside {
 .panel .hint { color: var(--muted-foreground); font-size: 0.85rem }
 .panel header + .hint { margin-top: -0.4rem }
 .chips { display: flex; flex-wrap: wrap; align-items: center; gap: 0.35rem }
+aside [role="tablist"] { flex: none; padding-inline: 1rem }
+aside [role="tab"] { min-height: 2.75rem }

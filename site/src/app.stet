@@ -1,8 +1,8 @@
 import icons { Icon }
 import widgets/toasts
 import ./state/workspace
-import ./views/antenna_panel { AntennaPanel }
 import ./views/diagram { Diagram }
+import ./views/side_panel { SidePanel }
 
 view Page() {
   <div class="planner">
@@ -18,7 +18,7 @@ view Page() {
     </header>
     <main>
       <Diagram/>
-      <aside><div class="panel"><AntennaPanel/></div></aside>
+      <SidePanel/>
     </main>
     <toasts.ToastList/>
   </div>

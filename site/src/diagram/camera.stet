@@ -52,6 +52,14 @@ fn Camera.shows(self, point: Point, inset: F64) -> Bool {
   inset <= pixel.x <= @width - inset and inset <= pixel.y <= @height - inset
 }
 
+// This is false if both ends of a line are off the same side of the frame.
+pub fn Camera.may_show_line(self, start: Point, end: Point) -> Bool {
+  max(start.x, end.x) >= 0.0
+    and min(start.x, end.x) <= @width
+    and max(start.y, end.y) >= 0.0
+    and min(start.y, end.y) <= @height
+}
+
 // A mast gets its badges when it's in view and has room for them. That also limits how many shapes
 // are drawn, however large the network is.
 pub fn Camera.shows_badges(self, mast: Mast) -> Bool {

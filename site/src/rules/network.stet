@@ -135,3 +135,7 @@ pub fn Network.tower_of(self, antenna: AntennaId) -> List<AntennaId> {
 
   found
 }
+
+pub fn Network.is_listed_both_ways(self, a: AntennaId, b: AntennaId) -> Bool {
+  @antennas[a].listed.has(b) and @antennas[b].listed.has(a)
+}

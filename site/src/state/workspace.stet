@@ -1,9 +1,13 @@
 // The plan that's being worked on, and the antenna that's selected in it.
 import ../example/example { example_plan }
+import ../rules/flags { Flags }
 import ../rules/network { AntennaId }
 import ../rules/plan { Plan }
 import ../rules/pool { Code }
 
+pub type Pane = antenna | conflicts
+
+pub var pane = Pane.antenna
 pub var plan = example_plan()
 pub var selected: AntennaId? = @plan.blanks().first()
 
@@ -17,9 +21,16 @@ pub live nearby = if @selected is some(id) {
   Set<AntennaId>()
 }
 
+pub live flags = Flags.of(@plan)
+
 pub fn name_of(antenna: AntennaId) -> Text { @network.antennas[antenna].name }
 
-pub fn select(antenna: AntennaId?) { @selected = antenna }
+pub fn select(antenna: AntennaId?) {
+  @selected = antenna
+  if antenna is not none { @pane = :antenna }
+}
+
+pub fn show(pane: Pane) { @pane = pane }
 
 // Every change to the plan goes through here.
 fn commit(take next: Plan) { @plan = next }

@@ -4,14 +4,17 @@ import widgets/toasts
 import ../rules/network { AntennaId }
 import ../rules/pool { parse_code }
 import ../state/workspace
+import ./conflict_list { ConflictCards }
 import ./parts { AntennaButton }
 import ./ranking { Ranking }
 
 pub view AntennaPanel() {
   if workspace.selected is some(antenna) {
     <Tower antenna={antenna}/>
+    <Verdict antenna={antenna}/>
     <Ranking key={antenna} antenna={antenna}/>
     <CodeForm key={antenna} antenna={antenna}/>
+    <NeighborList antenna={antenna}/>
   } else {
     <NothingSelected/>
   }
@@ -54,6 +57,45 @@ view Tower(antenna: AntennaId) {
     <div class="chips">
       for sibling in @siblings { <AntennaButton antenna={sibling}/> }
     </div>
+  </section>
+}
+
+// What's wrong with the antenna's code, or that nothing is.
+view Verdict(antenna: AntennaId) {
+  live flags = workspace.flags.all.filter(flag => flag.involves(antenna))
+  live code = workspace.plan.codes[antenna]
+
+  if @code is some(code) and not workspace.plan.pool.allows(code) {
+    <p class="alert warning">"Code {code} is reserved, or outside the pool."</p>
+  }
+  if not @flags.is_empty() {
+    <ConflictCards flags={@flags}/>
+  } else if @code is some(code) {
+    <p class="verdict success">
+      <Icon name={icons.circle_check}/>
+      "No other antenna within two hops has {code}."
+    </p>
+  }
+}
+
+view NeighborList(antenna: AntennaId) {
+  live neighbors = workspace.neighbors.keys().sorted()
+  live one_way =
+    @neighbors.filter(other => not workspace.network.is_listed_both_ways(antenna, other))
+
+  <section class="neighbors">
+    <h3>
+      "{@neighbors.size.with_noun("neighbor", "neighbors")}, and {workspace.nearby.size - @neighbors.size} more within two hops"
+    </h3>
+    <div class="chips">
+      for neighbor in @neighbors { <AntennaButton antenna={neighbor}/> }
+    </div>
+    if not @one_way.is_empty() {
+      <p class="hint">
+        "Listed in only one direction, and checked in both: "
+        "{@one_way.map(id => workspace.name_of(id)).join(", ")}."
+      </p>
+    }
   </section>
 }
 

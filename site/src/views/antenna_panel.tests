@@ -1,6 +1,6 @@
 // The codes and distances here were worked out from the example's files, apart from this program.
 import test_tabs { css, open_tab, role }
-import ./steps { best_offer, codes_on, pick, type_code }
+import ./steps { best_offer, codes_on, on_tower, pick, type_code }
 
 with test_tabs
 
@@ -20,7 +20,7 @@ test "a code that one antenna takes is no longer offered to its neighbor" {
   tab.click(best_offer)
   tab.click(best_offer)
   expect codes_on(tab, "Market") == ["13", "?", "?"]
-  tab.click("Select Market-2")
+  tab.click(on_tower("Market-2"))
   expect tab.texts(best_offer) == ["17 also on Beacon-1 2.20 km"]
 }
 
@@ -46,7 +46,7 @@ test "a reserved code, or one that isn't in the pool, is refused with the reason
 test "a half-typed code doesn't follow the selection to another antenna" {
   tab = open_tab("/")
   tab.type("Another code", "1")
-  tab.click("Select Market-3")
+  tab.click(on_tower("Market-3"))
   expect tab.value("Another code") == ""
 }
 

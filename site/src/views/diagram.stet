@@ -6,6 +6,7 @@ import ../diagram/geometry { Point }
 import ../state/viewport
 import ../state/workspace
 import ./ground { Ground }
+import ./lines { ConflictLines, LinkLines }
 import ./masts { Masts }
 
 pub view Diagram() {
@@ -51,6 +52,8 @@ pub view Diagram() {
       on.keydown={press_key(event)}
     >
       <Ground/>
+      <LinkLines/>
+      <ConflictLines/>
       <Masts/>
     </svg>
     <buttons.Buttons

@@ -21,6 +21,9 @@ text { text-anchor: middle }
 
 .antenna text.long { font-size: 10px; letter-spacing: -0.03em }
 
+.changed { --edge: var(--primary); --face: var(--primary); --ink: var(--primary-foreground) }
+.confusing { --edge: var(--confusion-text); --face: var(--confusion); --ink: #231500 }
+.colliding { --edge: var(--collision); --face: var(--collision); --ink: light-dark(#fff, #2a0508) }
 .blank { --edge: var(--primary-text); --ink: var(--primary-text) }
 .blank circle { stroke-dasharray: 3 2.4; stroke-width: 1.75 }
 .antenna.selected circle { stroke: var(--foreground); stroke-width: 3; stroke-dasharray: none }

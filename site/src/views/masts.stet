@@ -34,6 +34,9 @@ view Badge(antenna: AntennaId) {
   <g
     class="antenna"
     class.blank={@code is none}
+    class.changed={@code != workspace.network.antennas[antenna].code}
+    class.colliding={workspace.flags.status_of(antenna) == :collision}
+    class.confusing={workspace.flags.status_of(antenna) == :confusion}
     class.selected={workspace.selected == antenna}
     data-antenna={workspace.name_of(antenna)}
   >

@@ -32,3 +32,6 @@ pub fn type_code(tab: BrowserTab, code: Str) {
 }
 
 pub const best_offer = css(".ranking li:first-child .offer")
+
+// The panel's button for one of the selected tower's antennas.
+pub fn on_tower(name: Str) -> Text { css(".tower [aria-label='Select {name}']") }

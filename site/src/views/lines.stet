@@ -1,0 +1,41 @@
+// The lines on the diagram, for the selected antenna's links and for conflicts.
+import ../diagram/geometry { Point }
+import ../rules/network { AntennaId }
+import ../state/viewport
+import ../state/workspace
+
+// A line bows to one side, so that it clears the masts and other lines between the same towers.
+fn curve(from: AntennaId, to: AntennaId, bow: F64) -> Text {
+  start = viewport.camera.anchor(viewport.layout, from)
+  end = viewport.camera.anchor(viewport.layout, to)
+  if not viewport.camera.may_show_line(start, end) { return "" }
+  middle = start.toward(end, 0.5)
+  bend = Point { x: middle.x + (end.y - start.y) * bow, y: middle.y - (end.x - start.x) * bow }
+  "M{start.written()}Q{bend.written()} {end.written()}"
+}
+
+pub view LinkLines() {
+  if workspace.selected is some(antenna) {
+    for neighbor in workspace.neighbors {
+      <path
+        class="link-line"
+        class.one-way={not workspace.network.is_listed_both_ways(antenna, neighbor)}
+        data-antenna={workspace.name_of(neighbor)}
+        d={curve(antenna, neighbor, 0.0)}
+      />
+    }
+  }
+}
+
+// Each kind is one path, since a badly planned network can have thousands.
+pub view ConflictLines() {
+  live collisions = workspace.flags.all
+    .filter(flag => flag.conflict is :collision(_, _, _))
+    .flat_map(flag => flag.links())
+  live confusions = workspace.flags.all
+    .filter(flag => flag.conflict is :confusion(_, _))
+    .flat_map(flag => flag.links())
+
+  <path class="confusion-lines" d={@confusions.map(((a, b)) => curve(a, b, 0.12)).join("")}/>
+  <path class="collision-lines" d={@collisions.map(((a, b)) => curve(a, b, -0.12)).join("")}/>
+}
