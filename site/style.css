@@ -57,6 +57,7 @@ aside {
   overflow-wrap: anywhere;
 }
 
+.panel :is(h2, h3, p) { margin-block: 0 }
 .panel section { display: grid; grid-template-columns: minmax(0, 1fr); gap: 0.5rem; outline: none }
 .panel header { display: flex; align-items: center; justify-content: space-between; gap: 0.5rem }
 .panel header button { flex: none }

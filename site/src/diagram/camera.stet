@@ -16,13 +16,14 @@ pub data Camera { place: Placement, width: F64, height: F64 }
 // The placement that shows the whole network in a frame of this size.
 pub fn fitted(layout: Layout, width: F64, height: F64) -> Placement {
   var low = layout.masts[0].at, high = layout.masts[0].at
-  for mast in layout.masts {
-    low = Point { x: min(low.x, mast.at.x), y: min(low.y, mast.at.y) }
-    high = Point { x: max(high.x, mast.at.x), y: max(high.y, mast.at.y) }
+  for sector in layout.sectors {
+    for corner in sector.patch {
+      low = Point { x: min(low.x, corner.x), y: min(low.y, corner.y) }
+      high = Point { x: max(high.x, corner.x), y: max(high.y, corner.y) }
+    }
   }
 
-  margin = 1.8 * layout.spacing
-  scale = min(width / (high.x - low.x + margin), height / (high.y - low.y + margin))
+  scale = 0.98 * min(width / (high.x - low.x), height / (high.y - low.y))
   centered(low.toward(high, 0.5), scale, width, height)
 }
 

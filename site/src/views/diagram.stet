@@ -6,7 +6,8 @@ import ../diagram/geometry { Point }
 import ../state/viewport
 import ../state/workspace
 import ./ground { Ground }
-import ./lines { ConflictLines, LinkLines }
+import ./legend { Legend, ReuseCaption }
+import ./lines { ConflictLines, LinkLines, ReuseRing }
 import ./masts { Masts }
 
 pub view Diagram() {
@@ -52,10 +53,13 @@ pub view Diagram() {
       on.keydown={press_key(event)}
     >
       <Ground/>
+      <ReuseRing/>
       <LinkLines/>
       <ConflictLines/>
       <Masts/>
     </svg>
+    <ReuseCaption/>
+    <Legend/>
     <buttons.Buttons
       can_zoom_in={viewport.can_zoom_in}
       can_zoom_out={viewport.can_zoom_out}

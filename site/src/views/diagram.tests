@@ -1,5 +1,5 @@
 import test_tabs { css, open_tab }
-import ./steps { badge, is_drawn_for, pick }
+import ./steps { badge, best_offer, is_drawn_for, pick, type_code }
 
 with test_tabs
 
@@ -42,4 +42,21 @@ test "a touch that's interrupted selects nothing, and the next tap still works" 
   expect is_drawn_for(tab, ".antenna.selected", ["Market-1"])
   pick(tab, "Elm-1")
   expect is_drawn_for(tab, ".antenna.selected", ["Elm-1"])
+}
+
+test "pointing at a suggestion shows who else has it, and a ring out to the nearest" {
+  tab = open_tab("/")
+  tab.hover(best_offer)
+  expect tab.texts(css(".caption")) == ["Code 13 is next used 2.22 km away, on Orchard-1"]
+  expect is_drawn_for(tab, ".antenna.same-code", ["Orchard-1", "Weir-1"])
+
+  market = tab.bounding_box(css(".mast:has([data-antenna='Market-1']) .pole"))
+  orchard = tab.bounding_box(css(".mast:has([data-antenna='Orchard-1']) .pole"))
+  radius = tab.attribute(css(".reuse circle"), "r")?.to_float() else 0.0
+  expect radius.is_near((orchard.x - market.x).hypot(orchard.y - market.y), 0.5)
+
+  tab.hover(css("h1"))
+  expect tab.count(css(".caption")) == 0 and tab.count(css(".reuse")) == 0
+  type_code(tab, "26")
+  expect tab.texts(css(".caption")) == ["Code 26 is next used 927 m away, on Chapel-3"]
 }

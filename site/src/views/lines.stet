@@ -1,6 +1,7 @@
-// The lines on the diagram, for the selected antenna's links and for conflicts.
+// The lines on the diagram, for the selected antenna's links, for conflicts and for reuse.
 import ../diagram/geometry { Point }
 import ../rules/network { AntennaId }
+import ../state/preview
 import ../state/viewport
 import ../state/workspace
 
@@ -38,4 +39,17 @@ pub view ConflictLines() {
 
   <path class="confusion-lines" d={@confusions.map(((a, b)) => curve(a, b, 0.12)).join("")}/>
   <path class="collision-lines" d={@collisions.map(((a, b)) => curve(a, b, -0.12)).join("")}/>
+}
+
+// A ring round the selected antenna, inside which no other has the previewed code.
+pub view ReuseRing() {
+  antenna = workspace.selected else return
+  reuse = preview.nearest else return
+  center = viewport.camera.on_screen(viewport.layout.mast_of(antenna).at)
+  edge = viewport.camera.on_screen(viewport.layout.mast_of(reuse.antenna).at)
+
+  <g class="reuse">
+    <circle cx={center.x} cy={center.y} r={center.distance_to(edge)}/>
+    <path d="M{center.written()}L{edge.written()}"/>
+  </g>
 }

@@ -26,4 +26,5 @@ text { text-anchor: middle }
 .colliding { --edge: var(--collision); --face: var(--collision); --ink: light-dark(#fff, #2a0508) }
 .blank { --edge: var(--primary-text); --ink: var(--primary-text) }
 .blank circle { stroke-dasharray: 3 2.4; stroke-width: 1.75 }
+.antenna.same-code circle { stroke: var(--reuse); stroke-width: 4 }
 .antenna.selected circle { stroke: var(--foreground); stroke-width: 3; stroke-dasharray: none }

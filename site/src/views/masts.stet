@@ -2,6 +2,7 @@
 import ../diagram/camera { badge_offset, badge_radius }
 import ../diagram/layout { Mast }
 import ../rules/network { AntennaId }
+import ../state/preview
 import ../state/viewport
 import ../state/workspace
 
@@ -37,6 +38,7 @@ view Badge(antenna: AntennaId) {
     class.changed={@code != workspace.network.antennas[antenna].code}
     class.colliding={workspace.flags.status_of(antenna) == :collision}
     class.confusing={workspace.flags.status_of(antenna) == :confusion}
+    class.same-code={@code is not none and @code == preview.code and workspace.selected != antenna}
     class.selected={workspace.selected == antenna}
     data-antenna={workspace.name_of(antenna)}
   >

@@ -2,6 +2,7 @@
 import ../rules/network { AntennaId }
 import ../rules/position { write_distance }
 import ../rules/suggestions { Suggestion }
+import ../state/preview
 import ../state/workspace
 import ./parts { CodeTag }
 
@@ -54,6 +55,10 @@ view Offer(antenna: AntennaId, offer: Suggestion, farthest: Int) {
     class="offer plain"
     aria-pressed={@is_current}
     on.click={workspace.assign(antenna, offer.code)}
+    on.pointerenter={preview.point_at(offer.code)}
+    on.pointerleave={preview.point_at(none)}
+    on.focus={preview.point_at(offer.code)}
+    on.blur={preview.point_at(none)}
   >
     <CodeTag code={offer.code}/>
     if offer.reuse is some(reuse) {
