@@ -14,6 +14,8 @@ pub view AntennaPanel() {
     <Verdict antenna={antenna}/>
     <Ranking key={antenna} antenna={antenna}/>
     <CodeForm key={antenna} antenna={antenna}/>
+    flags = workspace.flags.all.filter(flag => flag.involves(antenna))
+    if not flags.is_empty() { <ConflictCards flags={flags}/> }
     <NeighborList antenna={antenna}/>
   } else {
     <NothingSelected/>
@@ -60,22 +62,27 @@ view Tower(antenna: AntennaId) {
   </section>
 }
 
-// What's wrong with the antenna's code, or that nothing is.
+// This is always one line, so that the suggestions don't move from under the pointer at a click.
 view Verdict(antenna: AntennaId) {
-  live flags = workspace.flags.all.filter(flag => flag.involves(antenna))
-  live code = workspace.plan.codes[antenna]
+  live conflict_count = workspace.flags.all.count(flag => flag.sharers.has(antenna))
 
-  if @code is some(code) and not workspace.plan.pool.allows(code) {
-    <p class="alert warning">"Code {code} is reserved, or outside the pool."</p>
-  }
-  if not @flags.is_empty() {
-    <ConflictCards flags={@flags}/>
-  } else if @code is some(code) {
-    <p class="verdict success">
-      <Icon name={icons.circle_check}/>
-      "No other antenna within two hops has {code}."
-    </p>
-  }
+  <p class="verdict" role="status">
+    if workspace.plan.codes[antenna] is some(code) {
+      if @conflict_count > 0 {
+        <Icon name={icons.triangle_alert} class="danger"/>
+        "Code {code} is part of {@conflict_count.with_noun("conflict", "conflicts")}."
+      } else if not workspace.plan.pool.allows(code) {
+        <Icon name={icons.triangle_alert} class="warning"/>
+        "Code {code} is reserved, or outside the pool."
+      } else {
+        <Icon name={icons.circle_check} class="success"/>
+        "No other antenna within two hops has {code}."
+      }
+    } else {
+      <Icon name={icons.circle_dashed} class="muted"/>
+      "This antenna needs a code."
+    }
+  </p>
 }
 
 view NeighborList(antenna: AntennaId) {

@@ -61,3 +61,11 @@ test "an antenna can go back to the code that it was pasted with" {
   tab.click("Back to 23")
   expect codes_on(tab, "Canal") == ["23", "10", "7"]
 }
+
+test "the suggestions stay where they are when one is taken" {
+  tab = open_tab("/")
+  pick(tab, "Dairy-2")
+  before = tab.bounding_box(best_offer)
+  tab.click(best_offer)
+  expect tab.bounding_box(best_offer) == before
+}

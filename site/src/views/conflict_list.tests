@@ -35,7 +35,7 @@ test "taking suggestions clears every conflict" {
   tab.click("Select Heath-1")
   tab.click(best_offer)
   pick(tab, "Dairy-2")
-  expect tab.count(css(".conflict")) == 2
+  expect tab.count(css(".conflict")) == 2 and tab.is_visible("Code 27 is part of 2 conflicts.")
   tab.click(best_offer)
   tab.click("Conflicts 0")
   expect tab.is_visible("No neighbors share a code, and no antenna has two neighbors that do.")
