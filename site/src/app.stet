@@ -1,5 +1,6 @@
 import icons { Icon }
 import widgets/toasts
+import widgets/tooltips
 import ./state/workspace
 import ./views/diagram { Diagram }
 import ./views/side_panel { SidePanel }
@@ -21,5 +22,6 @@ view Page() {
       <SidePanel/>
     </main>
     <toasts.ToastList/>
+    <tooltips.Tooltips/>
   </div>
 }

@@ -5,7 +5,7 @@ import ../rules/network { AntennaId }
 import ../rules/plan { Plan }
 import ../rules/pool { Code }
 
-pub type Pane = antenna | conflicts
+pub type Pane = antenna | conflicts | changes
 
 pub var pane = Pane.antenna
 pub var plan = example_plan()
@@ -22,6 +22,7 @@ pub live nearby = if @selected is some(id) {
 }
 
 pub live flags = Flags.of(@plan)
+pub live changes = @plan.changes()
 
 pub fn name_of(antenna: AntennaId) -> Text { @network.antennas[antenna].name }
 

@@ -2,6 +2,7 @@
 import widgets/tabs
 import ../state/workspace { Pane }
 import ./antenna_panel { AntennaPanel }
+import ./change_panel { ChangePanel }
 import ./conflict_list { ConflictPanel }
 
 pub view SidePanel() {
@@ -22,6 +23,10 @@ pub view SidePanel() {
             "Conflicts "
             <span class="badge" class.danger={@conflict_count > 0}>"{@conflict_count}"</span>
           }
+          :changes => {
+            "Export "
+            <span class="badge" class.primary={not workspace.changes.is_empty()}>"{workspace.changes.size}"</span>
+          }
         }
       }
     </tabs.Tabs>
@@ -29,6 +34,7 @@ pub view SidePanel() {
       match workspace.pane {
         :antenna => <AntennaPanel/>
         :conflicts => <ConflictPanel/>
+        :changes => <ChangePanel/>
       }
     </tabs.Panel>
   </aside>

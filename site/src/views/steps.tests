@@ -35,3 +35,11 @@ pub const best_offer = css(".ranking li:first-child .offer")
 
 // The panel's button for one of the selected tower's antennas.
 pub fn on_tower(name: Str) -> Text { css(".tower [aria-label='Select {name}']") }
+
+// Downloads the export, and returns its rows without the header.
+pub fn exported_rows(tab: BrowserTab) -> List<Text> {
+  tab.click(css("aside [role=tab]", showing: "Export"))
+  tab.click("Download CSV")
+  file = tab.downloads().last() else panic("nothing was downloaded")
+  file.text().lines()[1..].map(line => "{line.trim()}")
+}
