@@ -26,19 +26,6 @@
 
 .planner > main { display: grid; grid-template-columns: minmax(0, 1fr) 26rem }
 
-.top-bar {
-  display: flex;
-  align-items: center;
-  gap: 0.5rem;
-  padding: 0.6rem 1rem;
-  border-bottom: 1px solid var(--border);
-}
-
-.top-bar .logo { width: 1.75rem; height: 1.75rem; margin-right: 0.25rem; color: var(--primary-text) }
-.top-bar hgroup { flex: 1; min-width: 0 }
-.top-bar h1 { font-size: 1rem; line-height: 1.25 }
-.top-bar p { margin: 0; font-size: 0.8rem }
-
 aside {
   display: flex;
   flex-direction: column;

@@ -1,22 +1,43 @@
-import icons { Icon }
+import widgets/shortcuts { Command }
 import widgets/toasts
 import widgets/tooltips
 import ./state/workspace
 import ./views/diagram { Diagram }
 import ./views/side_panel { SidePanel }
+import ./views/top_bar { TopBar }
+
+type Shortcut = undo | redo
+
+const commands: List<Command<Shortcut>> = [
+  Command { id: Shortcut.undo, label: "Undo", keys: "mod+z" },
+  Command { id: Shortcut.redo, label: "Redo", keys: "mod+shift+z" },
+]
+
+fn run(shortcut: Shortcut) {
+  match shortcut {
+    :undo => workspace.undo()
+    :redo => workspace.redo()
+  }
+}
+
+task report_unreadable_save {
+  run while workspace.was_save_unreadable
+
+  toasts.show(
+    "The saved plan couldn't be read, so this is the example.",
+    kind: :error,
+    duration: 0s,
+  )
+}
 
 view Page() {
-  <div class="planner">
-    <header class="top-bar">
-      <Icon name={icons.radio_tower} class="logo"/>
-      <hgroup>
-        <h1>"Cell Identity Code Planner"</h1>
-        <p>
-          "{workspace.network.antennas.size.with_noun("antenna", "antennas")} · "
-          {workspace.network.link_count().with_noun("link", "links")}
-        </p>
-      </hgroup>
-    </header>
+  var listener = shortcuts.Listener()
+
+  <div
+    class="planner"
+    on.keydown={if @listener.press(event, commands) is some(shortcut) { run(shortcut) }}
+  >
+    <TopBar/>
     <main>
       <Diagram/>
       <SidePanel/>

@@ -1,7 +1,61 @@
-import test_tabs { css, open_tab }
+import test_tabs { css, open_blank_tab, open_tab }
+import ./views/steps { best_offer, codes_on, exported_rows, type_code }
 
-test "the example town is drawn" with test_tabs {
+with test_tabs
+
+test "the example town is drawn" {
   tab = open_tab("/")
   expect tab.is_visible("69 antennas · 168 links")
   expect tab.count(css(".antenna")) == 69
+}
+
+test "Undo takes back one step at a time, and a click that changed nothing isn't one" {
+  tab = open_tab("/")
+  tab.click(best_offer)
+  tab.click(best_offer)
+  tab.click("Fill 2 blanks")
+  tab.press("ctrl+z")
+  expect codes_on(tab, "Market") == ["13", "?", "?"]
+  tab.click("Undo")
+  expect codes_on(tab, "Market") == ["?", "?", "?"] and tab.is_disabled("Undo")
+  tab.press("ctrl+shift+z")
+  tab.click("Redo")
+  expect codes_on(tab, "Market") == ["13", "17", "11"] and tab.is_disabled("Redo")
+}
+
+test "a reload keeps the changes, and what was undone stays undone" {
+  tab = open_tab("/")
+  type_code(tab, "8")
+  tab.click("Fill 2 blanks")
+  tab.click("Undo")
+  tab.reload()
+  expect exported_rows(tab) == ["Market-1,Market,,8"]
+}
+
+test "two tabs work on one plan, and neither can undo the other's change" {
+  (first, second) = (open_tab("/"), open_tab("/"))
+  type_code(first, "8")
+  second.click("Fill 2 blanks")
+  expect codes_on(first, "Market") == ["8", "13", "17"] and first.is_disabled("Undo")
+}
+
+test "a damaged save is reported, and the example takes its place" {
+  tab = open_blank_tab()
+  antenna = `{"name":"A","tower":"A","position":{"east":0,"north":0},"listed":[4]}`
+  pool = `{"range":{"first":0,"last":9}}`
+  tab.store(
+    :local,
+    "plan",
+    `{"units":"meters","antennas":[` + antenna + `],"pool":` + pool + `,"codes":[1]}`,
+  )
+  tab.visit("/")
+  expect tab.is_visible("The saved plan couldn't be read, so this is the example.")
+  expect tab.is_visible("69 antennas · 168 links")
+}
+
+test "work goes on when the browser can't save it" {
+  tab = open_tab("/")
+  tab.set_storage_full(true)
+  tab.click("Fill 3 blanks")
+  expect exported_rows(tab).size == 3
 }

@@ -22,6 +22,13 @@ pub fn Plan.new(take network: Network, take pool: Pool) -> Plan {
   Plan { network: Frozen.of(network), pool, codes }
 }
 
+// A plan that was begun earlier, with the codes that it had reached.
+pub fn Plan.resume(take network: Network, take pool: Pool, take codes: Codes) -> Plan {
+  require codes.size == network.antennas.size
+
+  Plan { network: Frozen.of(network), pool, codes }
+}
+
 pub fn Plan.conflicts(self) -> Set<Conflict> { conflicts.find_all(@network, @codes) }
 
 // The antennas that have no code.

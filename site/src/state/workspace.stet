@@ -1,15 +1,28 @@
 // The plan that's being worked on, and the antenna that's selected in it.
+import extra/undo
+import storage
 import ../example/example { example_plan }
+import ../formats/saved_plan { SavedPlan }
 import ../rules/flags { Flags }
-import ../rules/network { AntennaId }
+import ../rules/network { AntennaId, name_key }
 import ../rules/plan { Plan }
 import ../rules/pool { Code }
 
 pub type Pane = antenna | conflicts | changes
 
+const undo_steps = 200
+
+live saved = storage.slot("plan", SavedPlan.of(example_plan()), on.outside_change: take_over_saved_plan())
+
+var history = undo.History<Plan>.new(max_steps: undo_steps)
+
 pub var pane = Pane.antenna
-pub var plan = example_plan()
+pub var plan = @saved.value.plan()
 pub var selected: AntennaId? = @plan.blanks().first()
+
+pub live can_undo = @history.can_undo()
+pub live can_redo = @history.can_redo()
+pub live was_save_unreadable = @saved.is_unreadable
 
 pub live network = @plan.network
 
@@ -33,8 +46,42 @@ pub fn select(antenna: AntennaId?) {
 
 pub fn show(pane: Pane) { @pane = pane }
 
-// Every change to the plan goes through here.
-fn commit(take next: Plan) { @plan = next }
+// The plan may be of another network, so the selected antenna is found again by its name.
+fn switch_to(take next: Plan) {
+  if @selected is some(id) and next.network.antennas.get(id)?.name != name_of(id) {
+    @selected = next.network.ids_by_name().get(name_key(name_of(id)))
+  }
+
+  @plan = next
+}
+
+fn switch_and_save(take next: Plan) {
+  switch_to(next)
+  @saved.set(SavedPlan.of(@plan))
+}
+
+// Makes a change as one step of Undo.
+fn commit(take next: Plan) {
+  if next == @plan { return }
+  @history.record(@plan)
+  switch_and_save(next)
+}
+
+pub fn undo() {
+  var earlier = @plan
+  if @history.undo(edit earlier) { switch_and_save(earlier) }
+}
+
+pub fn redo() {
+  var later = @plan
+  if @history.redo(edit later) { switch_and_save(later) }
+}
+
+// Another tab has saved. This one's history goes, since Undo would erase that tab's work.
+fn take_over_saved_plan() {
+  @history.clear()
+  switch_to(@saved.value.plan())
+}
 
 // Returns false if the code is reserved or outside the pool.
 pub fn assign(antenna: AntennaId, code: Code) -> ignorable Bool {

@@ -1,0 +1,26 @@
+// A plan as the browser keeps it between visits.
+import json { Json }
+import ../rules/conflicts { Codes }
+import ../rules/network { Antenna, Network }
+import ../rules/plan { Plan }
+import ../rules/pool { Pool }
+import ../rules/position { Units, max_grid_meters }
+
+// Saved text can be edited by hand, so this says all that the page takes for granted about it.
+pub data SavedPlan { units: Units, antennas: List<Antenna>, pool: Pool, codes: Codes }
+  where antennas.size > 0 and codes.size == antennas.size
+    and antennas.all(antenna => is_sound(antenna, antennas.size))
+
+SavedPlan is Json
+
+fn is_sound(antenna: Antenna, antenna_count: Size) -> Bool {
+  antenna.listed.all(id => id < antenna_count)
+    and antenna.position.east.abs() <= max_grid_meters
+    and antenna.position.north.abs() <= max_grid_meters
+}
+
+pub fn SavedPlan.of(plan: Plan) -> SavedPlan {
+  SavedPlan { units: plan.network.units, antennas: plan.network.antennas, pool: plan.pool, codes: plan.codes }
+}
+
+pub fn SavedPlan.plan(self) -> Plan { Plan.resume(Network(@units, @antennas), @pool, @codes) }

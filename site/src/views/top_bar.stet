@@ -1,0 +1,22 @@
+// The page's title, and the buttons that act on the whole plan.
+import icons { Icon }
+import ../state/workspace
+
+pub view TopBar() {
+  <header class="top-bar">
+    <Icon name={icons.radio_tower} class="logo"/>
+    <hgroup>
+      <h1>"Cell Identity Code Planner"</h1>
+      <p>
+        "{workspace.network.antennas.size.with_noun("antenna", "antennas")} · "
+        {workspace.network.link_count().with_noun("link", "links")}
+      </p>
+    </hgroup>
+    <button class="ghost icon" aria-label="Undo" data-tip="Undo" disabled={not workspace.can_undo} on.click={workspace.undo()}>
+      <Icon name={icons.undo_2}/>
+    </button>
+    <button class="ghost icon" aria-label="Redo" data-tip="Redo" disabled={not workspace.can_redo} on.click={workspace.redo()}>
+      <Icon name={icons.redo_2}/>
+    </button>
+  </header>
+}
