@@ -47,3 +47,28 @@ pub fn read(antennas_text: Str, neighbors_text: Str) -> Reading {
     ignored_columns: table.ignored_columns,
   }
 }
+
+// Things that don't stop a draft from being used, but may mean that it isn't what was meant.
+pub fn Reading.cautions(self, pool: Pool?) -> List<Text> {
+  var cautions = List<Text>()
+  if not @ignored_columns.is_empty() {
+    cautions.push("These columns aren't used: {@ignored_columns.join(", ")}.")
+  }
+
+  if not @network.antennas.is_empty() and @network.antennas.all(antenna => antenna.code is none) {
+    cautions.push("No antenna has a code. If some should, head their column “code” or “pci”.")
+  }
+
+  alone = @network.neighbors.count(around => around.is_empty())
+  if alone > 0 {
+    cautions.push("{alone.with_noun("antenna has", "antennas have")} no neighbors, so no conflict can be found there.")
+  }
+
+  range = pool?.range else return cautions
+  outside = @network.antennas.count(antenna => antenna.code is some(code) and not range.has(code))
+  if outside > 0 {
+    cautions.push("{outside.with_noun("antenna has", "antennas have")} a code outside {range.written()}.")
+  }
+
+  cautions
+}

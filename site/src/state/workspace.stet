@@ -102,3 +102,9 @@ pub fn fill_blanks(antennas: [AntennaId]) {
   next.fill_blanks(antennas)
   commit(next)
 }
+
+// Puts another plan in this one's place, and goes to the first antenna that needs a code.
+pub fn load(take next: Plan) {
+  commit(next)
+  if @plan.blanks().first() is some(blank) { select(blank) }
+}

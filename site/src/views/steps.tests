@@ -43,3 +43,19 @@ pub fn exported_rows(tab: BrowserTab) -> List<Text> {
   file = tab.downloads().last() else panic("nothing was downloaded")
   file.text().lines()[1..].map(line => "{line.trim()}")
 }
+
+// Fills in the open dialog's two lists, in place of what they had.
+pub fn enter_lists(tab: BrowserTab, antennas: Str, neighbors: Str) {
+  for (label, text) in [("Antennas", antennas), ("Neighbor lists", neighbors)] {
+    field = css("textarea[aria-label='{label}']")
+    tab.type(field, "")
+    tab.paste(field, text)
+  }
+}
+
+pub fn paste_network(tab: BrowserTab, antennas: Str, neighbors: Str, pool: Str = "0-503") {
+  tab.click("Paste network")
+  enter_lists(tab, antennas, neighbors)
+  tab.type("Pool of codes", pool)
+  tab.click("Use this network")
+}

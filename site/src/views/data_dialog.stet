@@ -1,0 +1,168 @@
+// The dialog where a network is pasted or corrected, and its pool of codes is set.
+import widgets/dialog
+import ../example/example { example_draft }
+import ../formats/draft { Draft, Reading }
+import ../rules/plan { Plan }
+import ../rules/pool { Pool, highest_code, parse_span, parse_spans }
+import ../state/workspace
+import ./paste_field { PasteField }
+
+const sample_antennas = "antenna, latitude, longitude, code, bearing, tower\nMill-1, 52.401, -1.531, 17, 0, Mill\nNew-1, 52.409, -1.520, , 240, New"
+const sample_neighbors = "New-1: Mill-1, Mill-2\nMill-1: Mill-2"
+
+pub view DataDialog(title: Str, start: Draft, on.close) {
+  var typed = start
+  var skips_strangers = false
+  var keeps_changes = true
+
+  live antennas_text = @typed.antennas
+  live neighbors_text = @typed.neighbors
+  live reading = draft.read(@antennas_text, @neighbors_text)
+  live strangers = @reading.strangers
+  live keepable_count = plan_of(@reading, workspace.plan.pool, keeps_changes: true).changes().size
+  live is_ready = not @reading.network.antennas.is_empty()
+    and @reading.problems.is_empty()
+    and (@strangers.is_empty() or @skips_strangers)
+    and @typed.pool() is not none
+
+  // A yes to skipping some names isn't a yes to skipping others.
+  task ask_again {
+    restart on @strangers
+
+    @skips_strangers = false
+  }
+
+  fn submit() {
+    if not @is_ready { return }
+    pool = @typed.pool() else return
+    workspace.load(plan_of(@reading, pool, @keeps_changes))
+    on.close()
+  }
+
+  action cancel() {
+    skip if running
+
+    if @typed == start
+        or await dialog.confirm(
+          "Discard what you've entered?",
+          accept: "Discard",
+          decline: "Keep editing",
+          is_destructive: true,
+        ) {
+      await on.close()
+    }
+  }
+
+  <dialog.AlertDialog class="data-dialog" aria-label={title} on.close={cancel()}>
+    <form on.submit={submit()}>
+      <h2>{title}</h2>
+      <div class="pair">
+        <PasteField
+          label="Antennas"
+          placeholder={sample_antennas}
+          text={edit @typed.antennas}
+          problems={@reading.problems}
+        >
+          "A row for each, from a spreadsheet or a CSV file. Give latitude and longitude, or x and y in meters. Leave a new antenna's code blank."
+        </PasteField>
+        <PasteField
+          label="Neighbor lists"
+          placeholder={sample_neighbors}
+          text={edit @typed.neighbors}
+          problems={@strangers}
+        >
+          "Each line has an antenna and then its neighbors. A link needs to be listed at only one of its ends."
+        </PasteField>
+      </div>
+      <PoolFields range={edit @typed.range} reserved={edit @typed.reserved}/>
+      <Summary
+        reading={@reading}
+        pool={@typed.pool()}
+        lost_count={workspace.changes.size - @keepable_count}
+      />
+      if not @strangers.is_empty() {
+        <label>
+          <input type="checkbox" checked={edit @skips_strangers}/>
+          "Leave out {@strangers.size.with_noun("unknown name", "unknown names")}, and any conflicts there"
+        </label>
+      }
+      if @keepable_count > 0 {
+        <label>
+          <input type="checkbox" checked={edit @keeps_changes}/>
+          "Keep {@keepable_count.with_noun("planned change", "planned changes")}"
+        </label>
+      }
+      <footer>
+        <button type="button" class="ghost example" on.click={@typed = example_draft()}>
+          "Fill in the example"
+        </button>
+        <button type="button" on.click={cancel()}>"Cancel"</button>
+        <button class="primary" disabled={not @is_ready}>"Use this network"</button>
+      </footer>
+    </form>
+  </dialog.AlertDialog>
+}
+
+fn plan_of(reading: Reading, pool: Pool, keeps_changes: Bool) -> Plan {
+  var plan = Plan(reading.network, pool)
+  if keeps_changes { plan.carry_over(workspace.plan) }
+  plan
+}
+
+view PoolFields(edit range: Text, edit reserved: Text) {
+  live is_range_bad = parse_span(@range) is none
+  live is_reserved_bad = parse_spans(@reserved) is none
+
+  <div class="pair">
+    <label>
+      "Pool of codes"
+      <input
+        aria-label="Pool of codes"
+        autocomplete="off"
+        aria-invalid={@is_range_bad}
+        value={edit @range}
+      />
+      if @is_range_bad {
+        <small class="danger">"Write one range, within 0-{highest_code}."</small>
+      } else {
+        <small>"LTE has 0-503, and 5G has 0-1007."</small>
+      }
+    </label>
+    <label>
+      "Reserved codes"
+      <input
+        aria-label="Reserved codes"
+        autocomplete="off"
+        aria-invalid={@is_reserved_bad}
+        value={edit @reserved}
+      />
+      if @is_reserved_bad {
+        <small class="danger">
+          "Write codes or ranges with commas between them, as in 0-5, 17."
+        </small>
+      } else {
+        <small>"These are never suggested. Write them as in 0-5, 17."</small>
+      }
+    </label>
+  </div>
+}
+
+view Summary(reading: Reading, pool: Pool?, lost_count: Int) {
+  antennas = reading.network.antennas
+
+  if antennas.is_empty() { return }
+
+  <div class="summary" role="status">
+    <strong>
+      "{antennas.size.with_noun("antenna", "antennas")}, "
+      "{antennas.count(antenna => antenna.code is none)} with no code, and "
+      "{reading.network.link_count().with_noun("link", "links")}."
+    </strong>
+    for caution in reading.cautions(pool) { <span class="warning">{caution}</span> }
+    if lost_count > 0 {
+      <span class="warning">
+        "{lost_count.with_noun("planned change", "planned changes")} will be dropped, for antennas that are gone or have been recoded."
+      </span>
+    }
+  </div>
+}

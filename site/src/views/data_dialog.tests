@@ -1,0 +1,131 @@
+import test_tabs { css, open_tab }
+import ./steps { best_offer, codes_on, enter_lists, exported_rows, paste_network, pick, type_code }
+
+with test_tabs
+
+const street = "name\tx\ty\tpci\nNew\t0\t0\t\nB\t300\t400\t1\nC\t1000\t0\t2\nD\t1500\t0\t3\n"
+const street_lists = "B: New\nC: B\nD: C"
+
+test "a pasted network is planned and exported, with links that all point one way" {
+  tab = open_tab("/")
+  tab.click("Paste network")
+  enter_lists(tab, street, street_lists)
+  tab.type("Pool of codes", "0-4")
+  tab.type("Reserved codes", "0")
+  expect tab.texts(css(".summary")) == ["4 antennas, 1 with no code, and 3 links."]
+  tab.click("Use this network")
+  expect tab.texts(css(".offer")) == ["4 on no other antenna Unused", "3 also on D 1.50 km"]
+  tab.click(best_offer)
+  expect exported_rows(tab) == ["New,New,,4"]
+}
+
+test "the page says so when no code is free" {
+  tab = open_tab("/")
+  paste_network(tab, street, street_lists, pool: "1-2")
+  expect tab.count(css(".offer")) == 0 and tab.has_text(css(".panel .alert"), "No code is free.")
+  tab.click("Fill 1 blank")
+  expect tab.is_visible("No code is free for New.") and tab.is_disabled("Redo")
+}
+
+test "a lone antenna with no lists is drawn, with a warning" {
+  tab = open_tab("/")
+  paste_network(tab, "Only, 52, 1", "")
+  expect codes_on(tab, "Only") == ["?"] and tab.is_visible("Show all 504")
+  expect tab.has_text(css(".panel .alert"), "No list links this antenna to any other")
+}
+
+test "a bad row or a bad pool keeps the network from being used" {
+  tab = open_tab("/")
+  tab.click("Paste network")
+  expect tab.is_disabled("Use this network")
+  enter_lists(tab, "{street}E\t1\tnorth\t4", street_lists)
+  expect tab.has_text(css(".problems"), "Line 6: The y “north” isn't a number")
+  tab.press_in("Pool of codes", "enter")
+  expect tab.is_disabled("Use this network")
+  enter_lists(tab, street, street_lists)
+  expect tab.is_enabled("Use this network")
+  tab.type("Reserved codes", "9-1")
+  expect tab.is_disabled("Use this network")
+}
+
+test "unknown neighbors are left out only by choice, and a new one asks again" {
+  tab = open_tab("/")
+  tab.click("Paste network")
+  enter_lists(tab, street, "{street_lists}, Far")
+  expect tab.texts(css(".problems li")) == ["Line 3: “Far” isn't among the antennas."]
+  expect tab.is_disabled("Use this network")
+  tab.click("Leave out 1 unknown name, and any conflicts there")
+  expect tab.is_enabled("Use this network")
+  enter_lists(tab, street, "{street_lists}, Farr")
+  expect tab.is_disabled("Use this network")
+}
+
+test "a column of codes under an unknown heading doesn't go unnoticed" {
+  tab = open_tab("/")
+  tab.click("Paste network")
+  enter_lists(tab, street.replace("pci", "ident"), "B: C")
+  expect tab.texts(css(".summary .warning")) == [
+    "These columns aren't used: ident.",
+    "No antenna has a code. If some should, head their column “code” or “pci”.",
+    "2 antennas have no neighbors, so no conflict can be found there.",
+  ]
+}
+
+test "reserving a planned code keeps the change, warns of it and stops suggesting it" {
+  tab = open_tab("/")
+  tab.click(best_offer)
+  tab.click("Edit data")
+  tab.type("Reserved codes", "0-2, 13, 33-35")
+  expect tab.is_checked("Keep 1 planned change")
+  tab.click("Use this network")
+  tab.click(css(".tower [aria-label='Select Market-1']"))
+  expect tab.is_visible("Code 13 is reserved, or outside the pool.")
+  expect tab.texts(best_offer) == ["17 also on Beacon-1 2.20 km"]
+  expect exported_rows(tab) == ["Market-1,Market,,13"]
+  expect tab.is_visible("1 new code is now reserved, or outside the pool.")
+}
+
+test "planned changes can be thrown away" {
+  tab = open_tab("/")
+  tab.click("Fill 3 blanks")
+  tab.click("Edit data")
+  tab.click("Keep 3 planned changes")
+  tab.click("Use this network")
+  expect tab.is_visible("Export 0")
+}
+
+test "Undo brings back the network that a paste replaced, with its changes" {
+  tab = open_tab("/")
+  tab.click("Fill 3 blanks")
+  pick(tab, "Harbor-3")
+  tab.click("Zoom in")
+  tab.click("Paste network")
+  enter_lists(tab, street, street_lists)
+  expect tab.has_text(css(".summary"), "3 planned changes will be dropped")
+  tab.click("Use this network")
+  expect tab.count(css(".antenna")) == 4 and tab.is_visible("Export 0")
+  tab.click("Undo")
+  expect exported_rows(tab).size == 3
+  tab.click("Redo")
+  expect tab.is_visible("4 antennas · 3 links")
+}
+
+test "Escape asks before it throws away a paste" {
+  tab = open_tab("/")
+  tab.click("Paste network")
+  enter_lists(tab, street, "")
+  tab.press_in("Pool of codes", "escape")
+  tab.click("Keep editing")
+  expect tab.value(css("textarea[aria-label='Antennas']")) == street
+  tab.click("Cancel")
+  tab.click("Discard")
+  expect tab.count(css("dialog")) == 0 and tab.is_visible("69 antennas · 168 links")
+}
+
+test "a list can be opened from a file" {
+  tab = open_tab("/")
+  tab.add_file("cells.tsv", "text/plain", street.bytes)
+  tab.click("Paste network")
+  tab.type(css(".paste-field:first-child input[type=file]"), "cells.tsv")
+  expect tab.has_text(css(".summary"), "4 antennas")
+}
