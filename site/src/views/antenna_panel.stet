@@ -4,6 +4,7 @@ import widgets/toasts
 import ../rules/network { AntennaId }
 import ../rules/pool { parse_code }
 import ../state/workspace
+import ./code_board { CodeBoard }
 import ./conflict_list { ConflictCards }
 import ./parts { AntennaButton }
 import ./ranking { Ranking }
@@ -13,7 +14,10 @@ pub view AntennaPanel() {
     <Tower antenna={antenna}/>
     <Verdict antenna={antenna}/>
     <Ranking key={antenna} antenna={antenna}/>
-    <CodeForm key={antenna} antenna={antenna}/>
+    <section>
+      <CodeBoard antenna={antenna}/>
+      <CodeForm key={antenna} antenna={antenna}/>
+    </section>
     flags = workspace.flags.all.filter(flag => flag.involves(antenna))
     if not flags.is_empty() { <ConflictCards flags={flags}/> }
     <NeighborList antenna={antenna}/>

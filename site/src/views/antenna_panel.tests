@@ -69,3 +69,13 @@ test "the suggestions stay where they are when one is taken" {
   tab.click(best_offer)
   expect tab.bounding_box(best_offer) == before
 }
+
+test "the board says why each code is or isn't free, and assigns one at a click" {
+  tab = open_tab("/")
+  expect tab.texts(css(".board .is-on_neighbor")) == ["7", "24", "29"]
+  expect tab.texts(css(".tally li"))
+    == ["Free 16", "On a neighbor 3", "Two hops away 11", "Reserved 6"]
+  expect tab.is_disabled("Code 33: Reserved")
+  tab.click("Code 28: Free")
+  expect codes_on(tab, "Market") == ["28", "?", "?"]
+}
