@@ -8,7 +8,7 @@ import ../rules/network { AntennaId, name_key }
 import ../rules/plan { Plan }
 import ../rules/pool { Code }
 
-pub type Pane = antenna | conflicts | changes
+pub type Pane = antenna | conflicts | changes | directory
 
 const undo_steps = 200
 

@@ -4,6 +4,7 @@ import ../state/workspace { Pane }
 import ./antenna_panel { AntennaPanel }
 import ./change_panel { ChangePanel }
 import ./conflict_list { ConflictPanel }
+import ./directory { Directory }
 
 pub view SidePanel() {
   live conflict_count = workspace.flags.all.size
@@ -19,6 +20,7 @@ pub view SidePanel() {
       view label(pane) {
         match pane {
           :antenna => "Assign"
+          :directory => "Find"
           :conflicts => {
             "Conflicts "
             <span class="badge" class.danger={@conflict_count > 0}>"{@conflict_count}"</span>
@@ -35,6 +37,7 @@ pub view SidePanel() {
         :antenna => <AntennaPanel/>
         :conflicts => <ConflictPanel/>
         :changes => <ChangePanel/>
+        :directory => <Directory/>
       }
     </tabs.Panel>
   </aside>

@@ -1,0 +1,33 @@
+import test_tabs { css, open_tab }
+import ./steps { best_offer, is_drawn_for }
+
+with test_tabs
+
+const search = css("input[type=search]")
+
+test "each antenna is listed with its code and its state" {
+  tab = open_tab("/")
+  tab.click(best_offer)
+  tab.click("Find")
+  tab.type(search, "mar")
+  expect tab.texts(css(".directory tbody tr")) == [
+    "Market-1 13 Changed",
+    "Market-2 ? Needs a code",
+    "Market-3 ? Needs a code",
+    "Marsh-1 32 Fine",
+    "Marsh-2 27 Collision",
+    "Marsh-3 21 Fine",
+  ]
+}
+
+test "picking an antenna that's out of view brings it onto the diagram" {
+  tab = open_tab("/")
+  tab.click("Zoom in")
+  tab.click("Zoom in")
+  expect tab.count(css(".antenna[data-antenna='Elm-2']")) == 0
+  tab.click("Find")
+  tab.type(search, "elm")
+  tab.click("Elm-2")
+  expect is_drawn_for(tab, ".antenna.selected", ["Elm-2"])
+    and tab.is_visible("Free codes for Elm-2")
+}
