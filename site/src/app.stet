@@ -2,22 +2,26 @@ import widgets/dialog
 import widgets/shortcuts { Command }
 import widgets/toasts
 import widgets/tooltips
+import ./state/editor
 import ./state/workspace
+import ./views/data_dialog { DataDialog }
 import ./views/diagram { Diagram }
 import ./views/side_panel { SidePanel }
 import ./views/top_bar { TopBar }
 
-type Shortcut = undo | redo
+type Shortcut = undo | redo | stop_placing
 
 const commands: List<Command<Shortcut>> = [
   Command { id: Shortcut.undo, label: "Undo", keys: "mod+z" },
   Command { id: Shortcut.redo, label: "Redo", keys: "mod+shift+z" },
+  Command { id: Shortcut.stop_placing, label: "Stop adding a tower", keys: "escape" },
 ]
 
 fn run(shortcut: Shortcut) {
   match shortcut {
     :undo => workspace.undo()
     :redo => workspace.redo()
+    :stop_placing => editor.set_placing(false)
   }
 }
 
@@ -43,6 +47,9 @@ view Page() {
       <Diagram/>
       <SidePanel/>
     </main>
+    if editor.opened is some(form) {
+      <DataDialog title={form.title} start={form.start} on.close={editor.close()}/>
+    }
     <dialog.ConfirmDialog/>
     <toasts.ToastList/>
     <tooltips.Tooltips/>

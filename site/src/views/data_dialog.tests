@@ -129,3 +129,32 @@ test "a list can be opened from a file" {
   tab.type(css(".paste-field:first-child input[type=file]"), "cells.tsv")
   expect tab.has_text(css(".summary"), "4 antennas")
 }
+
+test "a tower is added where the diagram is clicked, once its rows have been checked" {
+  tab = open_tab("/")
+  tab.click("Fill 3 blanks")
+  tab.click("Add tower")
+  pick(tab, "Weir-3")
+  expect tab.value(css("textarea[aria-label='Neighbor lists']"))
+    .starts_with("New-1: New-2, New-3, ")
+  tab.click("Use this network")
+  expect tab.is_visible("Free codes for New-1")
+
+  // The click was on Weir-3's badge, so that antenna is just beside the new tower.
+  tab.hover(css(".board button", text: "8"))
+  expect tab.has_text(css(".caption"), " m away, on Weir-3")
+  tab.click("Fill 3 blanks")
+  expect exported_rows(tab).size == 6
+}
+
+test "Escape stops a tower from being placed, and Enter places it without a pointer" {
+  tab = open_tab("/")
+  tab.click("Add tower")
+  tab.press("escape")
+  pick(tab, "Weir-3")
+  expect tab.count(css("dialog")) == 0 and tab.is_visible("Free codes for Weir-3")
+  tab.click("Add tower")
+  tab.press("enter")
+  tab.click("Cancel")
+  expect tab.is_visible("69 antennas · 168 links")
+}

@@ -15,3 +15,5 @@ svg {
   user-select: none;
   outline-offset: -2px;
 }
+
+svg.placing { cursor: crosshair }

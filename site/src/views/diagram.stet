@@ -3,10 +3,11 @@ import browser
 import extra/gestures
 import extra/zoomable/buttons
 import ../diagram/geometry { Point }
+import ../state/editor
 import ../state/viewport
 import ../state/workspace
 import ./ground { Ground }
-import ./legend { Legend, ReuseCaption }
+import ./legend { Legend, PlacingCaption, ReuseCaption }
 import ./lines { ConflictLines, LinkLines, ReuseRing }
 import ./masts { Masts }
 
@@ -30,10 +31,24 @@ pub view Diagram() {
   }
 
   fn tap(event: PointerEvent) {
-    workspace.select(viewport.camera.antenna_at(viewport.layout, Point { x: event.x, y: event.y }))
+    pixel = Point { x: event.x, y: event.y }
+    if editor.is_placing {
+      place_tower(pixel)
+    } else {
+      workspace.select(viewport.camera.antenna_at(viewport.layout, pixel))
+    }
+  }
+
+  fn place_tower(pixel: Point) {
+    editor.add_tower(viewport.layout.projection.position_of(viewport.camera.under(pixel)))
   }
 
   fn press_key(event: KeyEvent) {
+    if event.key == "Enter" and editor.is_placing {
+      event.prevent_default()
+      return place_tower(Point { x: viewport.camera.width / 2.0, y: viewport.camera.height / 2.0 })
+    }
+
     motion = gestures.key(event, viewport.camera.width, viewport.camera.height) else return
     event.prevent_default()
     viewport.follow(motion)
@@ -42,6 +57,7 @@ pub view Diagram() {
   <div class="diagram" on.mount={measure(element)}>
     <svg
       id="diagram"
+      class.placing={editor.is_placing}
       role="img"
       tabindex="0"
       aria-label="Diagram of the antennas. The arrow keys pan, and + and - zoom."
@@ -58,7 +74,7 @@ pub view Diagram() {
       <ConflictLines/>
       <Masts/>
     </svg>
-    <ReuseCaption/>
+    if editor.is_placing { <PlacingCaption/> } else { <ReuseCaption/> }
     <Legend/>
     <buttons.Buttons
       can_zoom_in={viewport.can_zoom_in}

@@ -14,6 +14,12 @@ pub view Legend() {
   </ul>
 }
 
+pub view PlacingCaption() {
+  <p class="caption" role="status">
+    "Click where the new tower stands, or press Enter for the middle. Escape cancels."
+  </p>
+}
+
 pub view ReuseCaption() {
   code = preview.code else return
 

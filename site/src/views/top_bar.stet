@@ -1,13 +1,9 @@
 // The page's title, and the buttons that act on the whole plan.
 import icons { Icon }
-import ../formats/draft { Draft }
+import ../state/editor
 import ../state/workspace
-import ./data_dialog { DataDialog }
 
 pub view TopBar() {
-  // The title and the first contents of the dialog, while it's open.
-  var opened: (Text, Draft)? = none
-
   <header class="top-bar">
     <Icon name={icons.radio_tower} class="logo"/>
     <hgroup>
@@ -23,16 +19,17 @@ pub view TopBar() {
     <button class="ghost icon" aria-label="Redo" data-tip="Redo" disabled={not workspace.can_redo} on.click={workspace.redo()}>
       <Icon name={icons.redo_2}/>
     </button>
-    <button on.click={@opened = ("Edit the data", Draft.of(workspace.plan))}>
+    <button aria-pressed={editor.is_placing} on.click={editor.set_placing(not editor.is_placing)}>
+      <Icon name={icons.map_pin_plus}/>
+      "Add tower"
+    </button>
+    <button on.click={editor.edit_data()}>
       <Icon name={icons.pencil}/>
       "Edit data"
     </button>
-    <button on.click={@opened = ("Paste a network", Draft {})}>
+    <button on.click={editor.paste_network()}>
       <Icon name={icons.clipboard_paste}/>
       "Paste network"
     </button>
   </header>
-  if @opened is some((title, start)) {
-    <DataDialog title={title} start={start} on.close={@opened = none}/>
-  }
 }

@@ -1,0 +1,51 @@
+// Sketches a new tower, and guesses its neighbors from the diagram.
+import ../rules/network { Antenna, AntennaId, Bearing, Network, name_key }
+import ../rules/position { Position }
+import ./layout { Layout }
+
+const bearings: List<Bearing> = [0.0, 120.0, 240.0]
+
+// The tower's antennas go first, where they'll be seen, and list those whose ground they touch.
+pub fn added_to(network: Network, position: Position) -> Network {
+  tower = unused_name(network)
+  var antennas = List<Antenna>()
+  for i, bearing in bearings {
+    antennas.push(Antenna { name: "{tower}-{i + 1}", tower, position, bearing })
+  }
+
+  for antenna in network.antennas {
+    antennas.push(Antenna { ..antenna, listed: antenna.listed.map(id => id + bearings.size) })
+  }
+
+  layout = Layout(Network(network.units, antennas))
+  for id in 0..bearings.size { antennas[id].listed = touching(layout, id) }
+  Network(network.units, antennas)
+}
+
+fn unused_name(network: Network) -> Text {
+  var name = "New", number = 1
+  while network.antennas.any(
+    antenna => name_key(antenna.tower) == name_key(name)
+      or name_key(antenna.name).starts_with(name_key("{name}-"))
+  ) {
+    number += 1
+    name = "New{number}"
+  }
+
+  name
+}
+
+// Looks just beyond the edge of the antenna's patch, at several points along each side.
+fn touching(layout: Layout, antenna: AntennaId) -> List<AntennaId> {
+  (mast, patch) = (layout.mast_of(antenna), layout.sectors[antenna].patch)
+  var found = Set.of(mast.antennas)
+  for i, corner in patch {
+    for share in [0.05, 0.25, 0.5, 0.75, 0.95] {
+      edge = corner.toward(patch[(i + 1) % patch.size], share)
+      if layout.antenna_at(mast.at.toward(edge, 1.01)) is some(other) { found.add(other) }
+    }
+  }
+
+  found.swap_remove(antenna)
+  found.keys().sorted()
+}
