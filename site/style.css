@@ -55,3 +55,13 @@ aside {
 .chips { display: flex; flex-wrap: wrap; align-items: center; gap: 0.35rem }
 aside [role="tablist"] { flex: none; padding-inline: 1rem }
 aside [role="tab"] { min-height: 2.75rem }
+
+/* On a phone the diagram stays in view, and the panel scrolls under it. */
+@media (max-width: 52rem) {
+  .planner { display: block; height: auto }
+  .planner > main { display: block }
+  .planner .diagram { position: sticky; top: 0; z-index: 2; height: 42dvh }
+  aside { min-height: 58dvh; border-left: none; border-top: 1px solid var(--border) }
+  .panel { overflow-y: visible }
+  html { scroll-padding-top: 44dvh }
+}

@@ -59,3 +59,15 @@ test "work goes on when the browser can't save it" {
   tab.click("Fill 3 blanks")
   expect exported_rows(tab).size == 3
 }
+
+test "every panel and the dialog fit a phone, and the selected tower's codes can be read" {
+  tab = open_blank_tab()
+  tab.resize(390, 800)
+  tab.visit("/")
+  tab.click("Fill 3 blanks")
+  expect codes_on(tab, "Market") == ["13", "17", "11"]
+  for name in ["Conflicts 3", "Export 3", "Find", "Assign", "Edit data"] {
+    tab.click(name)
+    expect not tab.overflows_horizontally(css("html, .panel, .changes, .directory, dialog"))
+  }
+}

@@ -25,6 +25,7 @@ pub live can_redo = @history.can_redo()
 pub live was_save_unreadable = @saved.is_unreadable
 
 pub live network = @plan.network
+pub live is_example = @network == example_plan().network
 
 pub live neighbors = if @selected is some(id) { @network.neighbors[id] } else { Set<AntennaId>() }
 

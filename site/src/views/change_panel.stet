@@ -84,9 +84,9 @@ view ChangeTable() {
   })
 
   live columns = [
-    data_table.column("antenna", "Antenna"),
-    data_table.column("before", "Was"),
-    data_table.column("after", "Now"),
+    data_table.column("antenna", "Antenna", width: 130),
+    data_table.column("before", "Was", width: 76),
+    data_table.column("after", "Now", width: 76),
     data_table.actions_column("Revert"),
   ]
   live table = data_table.table(@rows, row => "{row.id}", @columns, is_paged: false)

@@ -7,7 +7,7 @@ import ../rules/pool { Pool, highest_code, parse_span, parse_spans }
 import ../state/workspace
 import ./paste_field { PasteField }
 
-const sample_antennas = "antenna, latitude, longitude, code, bearing, tower\nMill-1, 52.401, -1.531, 17, 0, Mill\nNew-1, 52.409, -1.520, , 240, New"
+const sample_antennas = "antenna, latitude, longitude, code, bearing, tower\nMill-1, 52.401, -1.531, 17, 0, Mill\nMill-2, 52.401, -1.531, 18, 120, Mill\nNew-1, 52.409, -1.520, , 240, New"
 const sample_neighbors = "New-1: Mill-1, Mill-2\nMill-1: Mill-2"
 
 pub view DataDialog(title: Str, start: Draft, on.close) {
@@ -59,6 +59,7 @@ pub view DataDialog(title: Str, start: Draft, on.close) {
       <div class="pair">
         <PasteField
           label="Antennas"
+          is_first={true}
           placeholder={sample_antennas}
           text={edit @typed.antennas}
           problems={@reading.problems}
@@ -93,9 +94,11 @@ pub view DataDialog(title: Str, start: Draft, on.close) {
         </label>
       }
       <footer>
-        <button type="button" class="ghost example" on.click={@typed = example_draft()}>
-          "Fill in the example"
-        </button>
+        if @typed.antennas.is_blank() and @typed.neighbors.is_blank() {
+          <button type="button" class="ghost example" on.click={@typed = example_draft()}>
+            "Fill in the example"
+          </button>
+        }
         <button type="button" on.click={cancel()}>"Cancel"</button>
         <button class="primary" disabled={not @is_ready}>"Use this network"</button>
       </footer>

@@ -27,9 +27,9 @@ fn row_for(id: AntennaId) -> AntennaRow {
 pub view Directory() {
   live rows = List.filled_by(workspace.plan.codes.size, id => row_for(id))
   live columns = [
-    data_table.column("antenna", "Antenna", also_shows: ["tower"]),
-    data_table.column("code", "Code"),
-    data_table.column("state", "State", filter: true),
+    data_table.column("antenna", "Antenna", width: 140, also_shows: ["tower"]),
+    data_table.column("code", "Code", width: 76),
+    data_table.column("state", "State", filter: true, width: 124),
   ]
   live table = data_table.table(@rows, row => "{row.id}", @columns, is_paged: false)
 

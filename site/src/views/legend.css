@@ -32,3 +32,9 @@ i { width: 0.8rem; height: 0.8rem; border-radius: 2px }
 
 .caption { inset: 0.6rem auto auto 0.6rem; max-width: calc(100% - 1.2rem); border-color: var(--reuse) }
 .caption strong { color: var(--reuse) }
+
+@media (max-width: 52rem) {
+  .legend { gap: 0 0.5rem; padding: 0.2rem 0.4rem; max-width: calc(100% - 10.5rem); font-size: 0.65rem }
+  .caption { font-size: 0.8rem }
+  i { width: 0.6rem; height: 0.6rem }
+}

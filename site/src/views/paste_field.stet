@@ -6,7 +6,7 @@ import ../formats/lines { Problem }
 
 const most_listed = 4
 
-pub view PasteField(label: Str, placeholder: Str, edit text: Text, problems: [Problem], children: view()) {
+pub view PasteField(label: Str, placeholder: Str, edit text: Text, problems: [Problem], is_first: Bool = false, children: view()) {
   action open_file(file: File) {
     queue if running
 
@@ -29,7 +29,7 @@ pub view PasteField(label: Str, placeholder: Str, edit text: Text, problems: [Pr
       >"Open a file"</uploads.FileButton>
     </header>
     <p class="muted">children()</p>
-    <CodeField aria-label={label} placeholder={placeholder} value={edit @text} marks={marks_for(@text, problems)}/>
+    <CodeField aria-label={label} autofocus={is_first} placeholder={placeholder} value={edit @text} marks={marks_for(@text, problems)}/>
     if not problems.is_empty() {
       <ul class="problems danger">
         for i, problem in problems[..min(problems.size, most_listed)] key i {

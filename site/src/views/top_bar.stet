@@ -9,27 +9,42 @@ pub view TopBar() {
     <hgroup>
       <h1>"Cell Identity Code Planner"</h1>
       <p>
-        "{workspace.network.antennas.size.with_noun("antenna", "antennas")} · "
-        {workspace.network.link_count().with_noun("link", "links")}
+        if workspace.is_example { <span class="badge">"Example"</span> }
+        <span>
+          "{workspace.network.antennas.size.with_noun("antenna", "antennas")} · "
+          {workspace.network.link_count().with_noun("link", "links")}
+        </span>
       </p>
     </hgroup>
-    <button class="ghost icon" aria-label="Undo" data-tip="Undo" disabled={not workspace.can_undo} on.click={workspace.undo()}>
+    <button
+      class="ghost icon"
+      aria-label="Undo"
+      data-tip="Undo"
+      disabled={not workspace.can_undo}
+      on.click={workspace.undo()}
+    >
       <Icon name={icons.undo_2}/>
     </button>
-    <button class="ghost icon" aria-label="Redo" data-tip="Redo" disabled={not workspace.can_redo} on.click={workspace.redo()}>
+    <button
+      class="ghost icon"
+      aria-label="Redo"
+      data-tip="Redo"
+      disabled={not workspace.can_redo}
+      on.click={workspace.redo()}
+    >
       <Icon name={icons.redo_2}/>
     </button>
     <button aria-pressed={editor.is_placing} on.click={editor.set_placing(not editor.is_placing)}>
       <Icon name={icons.map_pin_plus}/>
-      "Add tower"
+      <span class="words">"Add tower"</span>
     </button>
     <button on.click={editor.edit_data()}>
       <Icon name={icons.pencil}/>
-      "Edit data"
+      <span class="words">"Edit data"</span>
     </button>
     <button on.click={editor.paste_network()}>
       <Icon name={icons.clipboard_paste}/>
-      "Paste network"
+      <span class="words">"Paste network"</span>
     </button>
   </header>
 }
