@@ -1,17 +1,12 @@
 // Everything that's pasted or typed to describe a network, and the plan that it makes.
 import ../rules/network { Network }
 import ../rules/plan { Plan }
-import ../rules/pool { Pool, lte_pool, parse_span, parse_spans, write_spans }
+import ../rules/pool { Pool, parse_span, parse_spans, write_spans }
 import ./antenna_table { AntennaTable }
 import ./lines { Problem }
 import ./neighbor_lists
 
-pub data Draft {
-  antennas: Text = "",
-  neighbors: Text = "",
-  range: Text = lte_pool.range.written(),
-  reserved: Text = "",
-}
+pub data Draft { antennas: Text, neighbors: Text, range: Text, reserved: Text }
 
 // What a draft's two texts come to. `network` has whatever could be read.
 pub data Reading {
@@ -21,12 +16,15 @@ pub data Reading {
   ignored_columns: List<Text>,
 }
 
+pub fn Draft.blank(pool: Pool) -> Draft {
+  Draft { antennas: "", neighbors: "", range: pool.range.written(), reserved: write_spans(pool.reserved) }
+}
+
 pub fn Draft.of(plan: Plan) -> Draft {
   Draft {
+    ..Draft.blank(plan.pool),
     antennas: antenna_table.write(plan.network.antennas, plan.network.units),
     neighbors: neighbor_lists.write(plan.network.antennas),
-    range: plan.pool.range.written(),
-    reserved: write_spans(plan.pool.reserved),
   }
 }
 

@@ -2,6 +2,7 @@
 import ../diagram/new_tower
 import ../formats/draft { Draft }
 import ../rules/plan { Plan }
+import ../rules/pool { lte_pool }
 import ../rules/position { Position }
 import ./workspace
 
@@ -20,7 +21,10 @@ fn open(title: Str, take start: Draft) {
 
 pub fn close() { @opened = none }
 
-pub fn paste_network() { open("Paste a network", Draft {}) }
+// A fresh paste is usually of the same carrier's network, so its reserved codes mustn't be forgotten.
+pub fn paste_network() {
+  open("Paste a network", Draft.blank(if workspace.is_example { lte_pool } else { workspace.plan.pool }))
+}
 
 pub fn edit_data() { open("Edit the data", Draft.of(workspace.plan)) }
 

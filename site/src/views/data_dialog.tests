@@ -158,3 +158,18 @@ test "Escape stops a tower from being placed, and Enter places it without a poin
   tab.click("Cancel")
   expect tab.is_visible("69 antennas · 168 links")
 }
+
+test "a second paste remembers the reserved codes, and can bring back the example" {
+  tab = open_tab("/")
+  tab.click("Paste network")
+  expect tab.value("Pool of codes") == "0-503" and tab.value("Reserved codes") == ""
+  enter_lists(tab, street, street_lists)
+  tab.type("Reserved codes", "0-9, 12")
+  tab.click("Use this network")
+  expect not tab.is_visible("Example")
+  tab.click("Paste network")
+  expect tab.value("Reserved codes") == "0-9, 12"
+  tab.click("Fill in the example")
+  tab.click("Use this network")
+  expect tab.is_visible("Example")
+}
