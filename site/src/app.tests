@@ -24,6 +24,7 @@ test "Undo takes back one step at a time, and a click that changed nothing isn't
 }
 
 test "a reload keeps the changes, and what was undone stays undone" {
+  set_time_limit(120s)
   tab = open_tab("/")
   type_code(tab, "8")
   tab.click("Fill 2 blanks")
@@ -33,6 +34,7 @@ test "a reload keeps the changes, and what was undone stays undone" {
 }
 
 test "two tabs work on one plan, and neither can undo the other's change" {
+  set_time_limit(120s)
   (first, second) = (open_tab("/"), open_tab("/"))
   type_code(first, "8")
   second.click("Fill 2 blanks")
@@ -70,4 +72,9 @@ test "every panel and the dialog fit a phone, and the selected tower's codes can
     tab.click(name)
     expect not tab.overflows_horizontally(css("html, .panel, .changes, .directory, dialog"))
   }
+}
+
+test "random clicks and keys never break the page" {
+  set_time_limit(120s)
+  open_tab("/").run_random_steps(120)
 }

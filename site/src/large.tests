@@ -1,0 +1,48 @@
+// The page with a whole city in it.
+import test_tabs { css, open_tab }
+import ./views/steps { best_offer, codes_on, exported_rows, paste_network }
+
+with test_tabs
+
+const side = 32
+
+// Three antennas on each tower of a grid. Each lists its own tower and those to the east and south.
+// The codes repeat every ten towers, so none conflict, and the tower at (15, 15) is new.
+fn city() -> (Text, Text) {
+  var antennas = "antenna,x,y,code,bearing,tower\n", lists = ""
+  for row in 0..side {
+    for column in 0..side {
+      tower = "T{row}x{column}"
+      around = [(row, column), (row, column + 1), (row + 1, column)].filter(
+        ((r, c)) => r < side and c < side
+      )
+      names = around.flat_map(((r, c)) => [0, 1, 2].map(sector => "T{r}x{c}-{sector}")).join(", ")
+      for sector in 0..3 {
+        code = if row == 15 and column == 15 {
+          ""
+        } else {
+          "{row % 10 * 30 + column % 10 * 3 + sector}"
+        }
+
+        antennas.add("{tower}-{sector},{column * 500},{row * -500},{code},{sector * 120},{tower}\n")
+        lists.add("{tower}-{sector}: {names}\n")
+      }
+    }
+  }
+
+  (antennas, lists)
+}
+
+test "a tower is planned among three thousand antennas" {
+  set_time_limit(120s)
+  (antennas, lists) = city()
+  tab = open_tab("/")
+  paste_network(tab, antennas, lists, pool: "0-299")
+  expect tab.is_visible("Conflicts 0") and tab.count(css(".antenna")) < 600
+  expect tab.texts(best_offer) == ["165 also on T5x15-0 5.00 km"]
+  tab.click("Fill 3 blanks")
+  tab.click("Show all")
+  tab.reload()
+  expect exported_rows(tab)
+    == ["T15x15-0,T15x15,,165", "T15x15-1,T15x15,,166", "T15x15-2,T15x15,,167"]
+}
