@@ -40,8 +40,9 @@ test "a tower is planned among three thousand antennas" {
   paste_network(tab, antennas, lists, pool: "0-299")
   expect tab.is_visible("Conflicts 0") and tab.count(css(".antenna")) < 600
   expect tab.texts(best_offer) == ["165 also on T5x15-0 5.00 km"]
-  tab.click("Fill 3 blanks")
   tab.click("Show all")
+  expect tab.is_visible("Zoom in on a tower, or click it, to see its codes.")
+  tab.click("Fill 3 blanks")
   tab.reload()
   expect exported_rows(tab)
     == ["T15x15-0,T15x15,,165", "T15x15-1,T15x15,,166", "T15x15-2,T15x15,,167"]

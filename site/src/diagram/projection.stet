@@ -18,7 +18,10 @@ pub fn Projection.point_of(self, position: Position) -> Point {
 // The position is rounded to about a meter, so that it reads well in the table.
 pub fn Projection.position_of(self, point: Point) -> Position {
   match @units {
-    :meters => Position { east: (@origin.east + point.x).round(), north: (@origin.north - point.y).round() }
+    :meters => Position {
+      east: (@origin.east + point.x).round(),
+      north: (@origin.north - point.y).round(),
+    }
     :degrees => Position {
       east: wrapped(@origin.east + point.x / @meters_per_degree_east()).round_to(5),
       north: (@origin.north - point.y / meters_per_degree).round_to(5),

@@ -3,7 +3,7 @@ import csv
 import ../rules/network { Antenna, Bearing, name_key }
 import ../rules/pool { Code, highest_code, parse_code }
 import ../rules/position { Position, Units, max_grid_meters }
-import ./columns { Column, Columns }
+import ./columns { Column, Columns, usual_header }
 import ./lines { Problem, numbered_lines }
 
 // The antennas that could be read, with empty neighbor lists, and what's wrong with the rest.
@@ -16,20 +16,32 @@ pub data AntennaTable {
 
 data BadRow { reason: Text }
 
+// Whether the columns have to be assumed, since the table doesn't begin with their headings.
+pub fn lacks_header(text: Str) -> Bool {
+  lines = numbered_lines(text)
+  (_, first_line) = lines.first() else return false
+  not is_header(first_row_of(first_line))
+}
+
+fn is_header(row: [Text]) -> Bool { row.all(cell => parse_number(cell) is none) }
+
+fn first_row_of(line: Str) -> List<Text> {
+  split_cells(line, separator_in(line)) catch _ { List<Text>() }
+}
+
 pub fn read(text: Str) -> AntennaTable {
   lines = numbered_lines(text)
   (first_number, first_line) = lines.first() else return AntennaTable {}
-  separator = separator_in(first_line)
-  first_row = split_cells(first_line, separator) catch _ { List<Text>() }
-  has_header = first_row.all(cell => parse_number(cell) is none)
-  columns = if has_header { Columns.from_header(first_row) } else { Columns.usual() }
+  first_row = first_row_of(first_line)
+  has_header = is_header(first_row)
+  columns = Columns.from_header(if has_header { first_row } else { usual_header })
   if not columns.places.has(:antenna) or columns.units() is none {
     message =
       "The header needs an “antenna” column, and “latitude” and “longitude”, or “x” and “y”."
     return AntennaTable { problems: [Problem { line: first_number, message }] }
   }
 
-  read_rows(lines[if has_header { 1 } else { 0 }..], separator, columns)
+  read_rows(lines[if has_header { 1 } else { 0 }..], separator_in(first_line), columns)
 }
 
 fn read_rows(lines: [(Size, Text)], separator: csv.Separator, columns: Columns) -> AntennaTable {
@@ -123,9 +135,20 @@ fn read_position(row: [Text], columns: Columns, units: Units) -> Position {
 fn read_coordinate(row: [Text], columns: Columns, column: Column, limit: F64) -> F64 {
   cell = columns.cell(row, column)
   if cell.is_empty() { fail BadRow { reason: "The {column.name} is missing." } }
+  if column is :x | :y and may_have_thousands_comma(cell) {
+    fail BadRow {
+      reason: "The comma in “{cell}” could be for thousands or decimals. Leave it out, or use a point.",
+    }
+  }
+
   if parse_number(cell) is some(number) and number.abs() <= limit { return number }
   bound = limit.to_fixed(0)
   fail BadRow { reason: "The {column.name} “{cell}” isn't a number from -{bound} to {bound}." }
+}
+
+fn may_have_thousands_comma(cell: Str) -> Bool {
+  (whole, some(rest)) = (cell.strip_prefix("-") else cell).cut(',') else return false
+  whole.size <= 3 and rest.size == 3
 }
 
 fn read_code(cell: Str) -> Code? {

@@ -69,3 +69,9 @@ test "a written table reads back" (
 test "any text is read without a panic" (text: Text) {
   expect read(text).antennas.all(antenna => is_usable_name(antenna.name))
 }
+
+test "a comma that could be for thousands is refused, and one that can't be is a decimal" {
+  table = read("name\tx\ty\nA\t512,345\t0\nB\t512345,678\t12,5")
+  expect table.problems.map(problem => problem.line) == [2]
+  expect table.antennas[0].position == Position { east: 512345.678, north: 12.5 }
+}

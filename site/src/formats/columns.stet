@@ -17,9 +17,9 @@ pub table Column | headings: Str {
 pub data Columns { places: Map<Column, Size>, count: Size, ignored: List<Text> = [] }
 
 // The order that's assumed when there's no header.
-pub fn Columns.usual() -> Columns {
-  Columns.from_header(["antenna", "latitude", "longitude", "code", "bearing", "tower"])
-}
+pub const usual_header: List<Text> = [
+  "antenna", "latitude", "longitude", "code", "bearing", "tower",
+]
 
 pub fn Columns.from_header(cells: [Text]) -> Columns {
   keys = cells.map(heading_key)

@@ -3,6 +3,7 @@ import ../rules/network { Network }
 import ../rules/plan { Plan }
 import ../rules/pool { Pool, parse_span, parse_spans, write_spans }
 import ./antenna_table { AntennaTable }
+import ./columns { usual_header }
 import ./lines { Problem }
 import ./neighbor_lists
 
@@ -14,10 +15,16 @@ pub data Reading {
   problems: List<Problem>,
   strangers: List<Problem>,
   ignored_columns: List<Text>,
+  lacks_header: Bool,
 }
 
 pub fn Draft.blank(pool: Pool) -> Draft {
-  Draft { antennas: "", neighbors: "", range: pool.range.written(), reserved: write_spans(pool.reserved) }
+  Draft {
+    antennas: "",
+    neighbors: "",
+    range: pool.range.written(),
+    reserved: write_spans(pool.reserved),
+  }
 }
 
 pub fn Draft.of(plan: Plan) -> Draft {
@@ -43,12 +50,17 @@ pub fn read(antennas_text: Str, neighbors_text: Str) -> Reading {
     problems: table.problems,
     strangers: found.strangers,
     ignored_columns: table.ignored_columns,
+    lacks_header: antenna_table.lacks_header(antennas_text),
   }
 }
 
 // Things that don't stop a draft from being used, but may mean that it isn't what was meant.
 pub fn Reading.cautions(self, pool: Pool?) -> List<Text> {
   var cautions = List<Text>()
+  if @lacks_header {
+    cautions.push("With no header, the columns are read as {usual_header.join(", ")}.")
+  }
+
   if not @ignored_columns.is_empty() {
     cautions.push("These columns aren't used: {@ignored_columns.join(", ")}.")
   }
@@ -59,13 +71,17 @@ pub fn Reading.cautions(self, pool: Pool?) -> List<Text> {
 
   alone = @network.neighbors.count(around => around.is_empty())
   if alone > 0 {
-    cautions.push("{alone.with_noun("antenna has", "antennas have")} no neighbors, so no conflict can be found there.")
+    cautions.push(
+      "{alone.with_noun("antenna has", "antennas have")} no neighbors, so no conflict can be found there."
+    )
   }
 
   range = pool?.range else return cautions
   outside = @network.antennas.count(antenna => antenna.code is some(code) and not range.has(code))
   if outside > 0 {
-    cautions.push("{outside.with_noun("antenna has", "antennas have")} a code outside {range.written()}.")
+    cautions.push(
+      "{outside.with_noun("antenna has", "antennas have")} a code outside {range.written()}."
+    )
   }
 
   cautions

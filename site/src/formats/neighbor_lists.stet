@@ -10,6 +10,13 @@ pub data NeighborLists { lists: List<List<AntennaId>>, strangers: List<Problem> 
 pub fn read(text: Str, ids: Map<Text, AntennaId>) -> NeighborLists {
   var lists = List.filled(ids.size, Set<AntennaId>()), strangers = Map<Text, Problem>()
   for index, (line, written) in numbered_lines(text) {
+    // A spreadsheet's merged cells paste like this, and the first neighbor would pass for the
+    // owner.
+    if lacks_first_cell(written) {
+      _ = strangers.get_or_insert("", Problem { line, message: "The first cell names no antenna." })
+      continue
+    }
+
     names = split_names(written, ids)
     found = names.map(name => ids.get(name_key(name)))
     if index == 0 and found.all(id => id is none) and is_header(written) { continue }
@@ -24,6 +31,11 @@ pub fn read(text: Str, ids: Map<Text, AntennaId>) -> NeighborLists {
   }
 
   NeighborLists { lists: lists.map(list => list.keys()), strangers: strangers.values() }
+}
+
+fn lacks_first_cell(line: Str) -> Bool {
+  cells = line.replace(";", ",").replace("\t", ",").split(',').list().map(cell => cell.is_blank())
+  cells[0] and cells.has(false) and not line.contains(": ")
 }
 
 fn is_header(line: Str) -> Bool {

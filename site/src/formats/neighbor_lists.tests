@@ -39,3 +39,9 @@ test "written lists read back, for any names that the table accepts" (first: Tex
   found = read(write(antennas), Network(:meters, antennas).ids_by_name())
   expect found == NeighborLists { lists: [[1], [0]], strangers: [] }
 }
+
+test "a row whose first cell is empty is reported, and links nothing" {
+  found = read("A\tB\n\tOld Mill\tB\n,,\n\tB: A", ids)
+  expect found.lists == [[1], [0], [], []]
+  expect found.strangers == [Problem { line: 2, message: "The first cell names no antenna." }]
+}

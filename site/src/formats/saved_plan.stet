@@ -8,7 +8,8 @@ import ../rules/position { Units, max_grid_meters }
 
 // Saved text can be edited by hand, so this says all that the page takes for granted about it.
 pub data SavedPlan { units: Units, antennas: List<Antenna>, pool: Pool, codes: Codes }
-  where antennas.size > 0 and codes.size == antennas.size
+  where antennas.size > 0
+    and codes.size == antennas.size
     and antennas.all(antenna => is_sound(antenna, antennas.size))
 
 SavedPlan is Json
@@ -20,7 +21,12 @@ fn is_sound(antenna: Antenna, antenna_count: Size) -> Bool {
 }
 
 pub fn SavedPlan.of(plan: Plan) -> SavedPlan {
-  SavedPlan { units: plan.network.units, antennas: plan.network.antennas, pool: plan.pool, codes: plan.codes }
+  SavedPlan {
+    units: plan.network.units,
+    antennas: plan.network.antennas,
+    pool: plan.pool,
+    codes: plan.codes,
+  }
 }
 
 pub fn SavedPlan.plan(self) -> Plan { Plan.resume(Network(@units, @antennas), @pool, @codes) }

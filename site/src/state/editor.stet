@@ -21,9 +21,13 @@ fn open(title: Str, take start: Draft) {
 
 pub fn close() { @opened = none }
 
-// A fresh paste is usually of the same carrier's network, so its reserved codes mustn't be forgotten.
+// A fresh paste is usually of the same carrier's network, so its reserved codes mustn't be
+// forgotten.
 pub fn paste_network() {
-  open("Paste a network", Draft.blank(if workspace.is_example { lte_pool } else { workspace.plan.pool }))
+  open(
+    "Paste a network",
+    Draft.blank(if workspace.is_example { lte_pool } else { workspace.plan.pool }),
+  )
 }
 
 pub fn edit_data() { open("Edit the data", Draft.of(workspace.plan)) }
@@ -36,5 +40,8 @@ pub fn set_placing(is_on: Bool) {
 // The tower's neighbors are only a guess, so it goes through the dialog to be checked.
 pub fn add_tower(position: Position) {
   network = new_tower.added_to(workspace.network, position)
-  open("Check the new tower's rows and guessed neighbors, at the top", Draft.of(Plan(network, workspace.plan.pool)))
+  open(
+    "Check the new tower's rows and guessed neighbors, at the top",
+    Draft.of(Plan(network, workspace.plan.pool)),
+  )
 }

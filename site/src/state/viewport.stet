@@ -2,15 +2,25 @@
 import extra/gestures { Motion, Placement }
 import ../diagram/camera { Camera, closest_scale, fitted }
 import ../diagram/layout { Layout }
+import ../diagram/projection { Projection }
 import ./workspace
 
 var width = 800.0
 var height = 600.0
 
-// This is none while the whole network is shown, so that it goes on fitting if the window changes.
-var moved_to: Placement? = none
+// Where the diagram was last moved to, and the projection that it had then.
+var last_move: (Placement, Projection)? = none
 
 pub live layout = Layout(workspace.network)
+
+// This is none while the whole network is shown, so that it goes on fitting if the window changes.
+// A move means nothing once a network from somewhere else has been loaded.
+live moved_to: Placement? = if @last_move is some((place, projection))
+    and projection == @layout.projection {
+  place
+} else {
+  none
+}
 
 live whole = fitted(@layout, @width, @height)
 live most_scale = max(closest_scale(@layout), @whole.scale)
@@ -24,16 +34,18 @@ pub fn resize(new_width: F64, new_height: F64) {
   if new_width >= 1.0 and new_height >= 1.0 { (@width, @height) = (new_width, new_height) }
 }
 
+fn move_to(place: Placement) { @last_move = (place, @layout.projection) }
+
 pub fn follow(motion: Motion) {
-  var place = @camera.place
+  var place = copy @camera.place
   place.follow(motion, min_scale: @whole.scale, max_scale: @most_scale)
   is_all_the_way_out = motion.scale < 1.0 and place.scale <= @whole.scale
-  @moved_to = if is_all_the_way_out { none } else { place }
+  if is_all_the_way_out { @last_move = none } else { move_to(place) }
 }
 
 pub fn zoom(factor: F64) {
   if factor == 0.0 {
-    @moved_to = none
+    @last_move = none
   } else {
     follow(Motion { x: @width / 2.0, y: @height / 2.0, scale: factor })
   }
@@ -41,5 +53,5 @@ pub fn zoom(factor: F64) {
 
 pub fn reveal_selection() {
   antenna = workspace.selected else return
-  if @camera.reveal(@layout.mast_of(antenna)) is some(place) { @moved_to = place }
+  if @camera.reveal(@layout.mast_of(antenna)) is some(place) { move_to(place) }
 }

@@ -1,6 +1,6 @@
 // The plan that's being worked on, and the antenna that's selected in it.
-import extra/undo
 import storage
+import extra/undo
 import ../example/example { example_plan }
 import ../formats/saved_plan { SavedPlan }
 import ../rules/flags { Flags }
@@ -12,13 +12,17 @@ pub type Pane = antenna | conflicts | changes | directory
 
 const undo_steps = 200
 
-live saved = storage.slot("plan", SavedPlan.of(example_plan()), on.outside_change: take_over_saved_plan())
+live saved =
+  storage.slot("plan", SavedPlan.of(example_plan()), on.outside_change: take_over_saved_plan())
 
 var history = undo.History<Plan>.new(max_steps: undo_steps)
 
 pub var pane = Pane.antenna
 pub var plan = @saved.value.plan()
 pub var selected: AntennaId? = @plan.blanks().first()
+
+// This goes up even if the same antenna is selected again, so that the diagram returns to it.
+pub var selection_count = 0
 
 pub live can_undo = @history.can_undo()
 pub live can_redo = @history.can_redo()
@@ -42,6 +46,7 @@ pub fn name_of(antenna: AntennaId) -> Text { @network.antennas[antenna].name }
 
 pub fn select(antenna: AntennaId?) {
   @selected = antenna
+  @selection_count += 1
   if antenna is not none { @pane = :antenna }
 }
 

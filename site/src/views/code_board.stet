@@ -8,7 +8,12 @@ import ../state/workspace
 pub view CodeBoard(antenna: AntennaId) {
   live board = standings.standings(workspace.plan, antenna)
 
-  <div class="board" role="group" aria-label="Every code in the pool" on.pointerleave={preview.point_at(none)}>
+  <div
+    class="board"
+    role="group"
+    aria-label="Every code in the pool"
+    on.pointerleave={preview.point_at(none)}
+  >
     for code, standing in @board {
       <button
         class="plain is-{standing.name}"
@@ -18,12 +23,17 @@ pub view CodeBoard(antenna: AntennaId) {
         disabled={standing == :reserved}
         on.pointerenter={preview.point_at(code)}
         on.click={workspace.assign(antenna, code)}
-      >"{code}"</button>
+      >
+        "{code}"
+      </button>
     }
   </div>
   <ul class="tally">
     for standing in Standing.all {
-      <li><i class="is-{standing.name}"></i>"{standing.label} {@board.count((_, other) => other == standing)}"</li>
+      <li>
+        <i class="is-{standing.name}"></i>
+        "{standing.label} {@board.count((_, other) => other == standing)}"
+      </li>
     }
   </ul>
 }

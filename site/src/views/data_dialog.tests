@@ -173,3 +173,11 @@ test "a second paste remembers the reserved codes, and can bring back the exampl
   tab.click("Use this network")
   expect tab.is_visible("Example")
 }
+
+test "a network from somewhere else is shown whole, however the last one was zoomed" {
+  tab = open_tab("/")
+  tab.click("Zoom in")
+  tab.click("Zoom in")
+  paste_network(tab, street.replace("0\t0\t\n", "0\t0\t9\n"), street_lists)
+  expect tab.count(css(".antenna")) == 4 and tab.is_disabled("Zoom out")
+}

@@ -7,7 +7,7 @@ import ../state/editor
 import ../state/viewport
 import ../state/workspace
 import ./ground { Ground }
-import ./legend { Legend, PlacingCaption, ReuseCaption }
+import ./legend { Caption, Legend }
 import ./lines { ConflictLines, LinkLines, ReuseRing }
 import ./masts { Masts }
 
@@ -25,7 +25,7 @@ pub view Diagram() {
 
   task follow_selection {
     run while @is_measured
-    restart on workspace.selected
+    restart on workspace.selection_count
 
     viewport.reveal_selection()
   }
@@ -74,7 +74,7 @@ pub view Diagram() {
       <ConflictLines/>
       <Masts/>
     </svg>
-    if editor.is_placing { <PlacingCaption/> } else { <ReuseCaption/> }
+    <Caption/>
     <Legend/>
     <buttons.Buttons
       can_zoom_in={viewport.can_zoom_in}

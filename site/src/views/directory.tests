@@ -1,5 +1,5 @@
 import test_tabs { css, open_tab }
-import ./steps { best_offer, is_drawn_for }
+import ./steps { best_offer, is_drawn_for, on_tower }
 
 with test_tabs
 
@@ -30,4 +30,13 @@ test "picking an antenna that's out of view brings it onto the diagram" {
   tab.click("Elm-2")
   expect is_drawn_for(tab, ".antenna.selected", ["Elm-2"])
     and tab.is_visible("Free codes for Elm-2")
+}
+
+test "picking the antenna that's already selected brings it back into view" {
+  tab = open_tab("/")
+  tab.click("Zoom in")
+  for _ in 0..9 { tab.press_in(css("#diagram"), "left") }
+  expect tab.count(css(".antenna.selected")) == 0
+  tab.click(on_tower("Market-1"))
+  expect is_drawn_for(tab, ".antenna.selected", ["Market-1"])
 }

@@ -1,6 +1,8 @@
 // The words that lie over the diagram.
 import ../rules/position { write_distance }
+import ../state/editor
 import ../state/preview
+import ../state/viewport
 import ../state/workspace
 
 pub view Legend() {
@@ -14,22 +16,24 @@ pub view Legend() {
   </ul>
 }
 
-pub view PlacingCaption() {
-  <p class="caption" role="status">
-    "Click where the new tower stands, or press Enter for the middle. Escape cancels."
-  </p>
-}
+pub view Caption() {
+  live has_badges = viewport.layout.masts.any(mast => viewport.camera.shows_badges(mast))
 
-pub view ReuseCaption() {
-  code = preview.code else return
-
-  <p class="caption">
-    if preview.nearest is some(reuse) {
-      "Code {code} is next used "
-      <strong>{write_distance(reuse.meters)}</strong>
-      " away, on {workspace.name_of(reuse.antenna)}"
-    } else {
-      "No other antenna has code {code}"
-    }
-  </p>
+  if editor.is_placing {
+    <p class="caption" role="status">
+      "Click where the new tower stands, or press Enter for the middle. Escape cancels."
+    </p>
+  } else if preview.code is some(code) {
+    <p class="caption">
+      if preview.nearest is some(reuse) {
+        "Code {code} is next used "
+        <strong>{write_distance(reuse.meters)}</strong>
+        " away, on {workspace.name_of(reuse.antenna)}"
+      } else {
+        "No other antenna has code {code}"
+      }
+    </p>
+  } else if not @has_badges {
+    <p class="caption">"Zoom in on a tower, or click it, to see its codes."</p>
+  }
 }

@@ -1,12 +1,19 @@
 // A field for a pasted table, with its bad lines marked and explained.
-import extra/code_view { CodeField, Mark }
 import uploads
+import extra/code_view { CodeField, Mark }
 import widgets/toasts
 import ../formats/lines { Problem }
 
 const most_listed = 4
 
-pub view PasteField(label: Str, placeholder: Str, edit text: Text, problems: [Problem], is_first: Bool = false, children: view()) {
+pub view PasteField(
+  label: Str,
+  placeholder: Str,
+  edit text: Text,
+  problems: [Problem],
+  is_first: Bool = false,
+  children: view(),
+) {
   action open_file(file: File) {
     queue if running
 
@@ -26,10 +33,18 @@ pub view PasteField(label: Str, placeholder: Str, edit text: Text, problems: [Pr
         accept=".csv,.tsv,.txt"
         multiple={false}
         on.files={for file in value { open_file(file) }}
-      >"Open a file"</uploads.FileButton>
+      >
+        "Open a file"
+      </uploads.FileButton>
     </header>
     <p class="muted">children()</p>
-    <CodeField aria-label={label} autofocus={is_first} placeholder={placeholder} value={edit @text} marks={marks_for(@text, problems)}/>
+    <CodeField
+      aria-label={label}
+      autofocus={is_first}
+      placeholder={placeholder}
+      value={edit @text}
+      marks={marks_for(@text, problems)}
+    />
     if not problems.is_empty() {
       <ul class="problems danger">
         for i, problem in problems[..min(problems.size, most_listed)] key i {
@@ -43,5 +58,9 @@ pub view PasteField(label: Str, placeholder: Str, edit text: Text, problems: [Pr
 
 fn marks_for(text: Str, problems: [Problem]) -> List<Mark> {
   lines = text.lines()
-  problems.filter_map(problem => Mark { line: problem.line, start: 0, end: (try lines.get(problem.line - 1)).size })
+  problems.filter_map(problem => Mark {
+    line: problem.line,
+    start: 0,
+    end: (try lines.get(problem.line - 1)).size,
+  })
 }

@@ -27,7 +27,9 @@ pub view SidePanel() {
           }
           :changes => {
             "Export "
-            <span class="badge" class.primary={not workspace.changes.is_empty()}>"{workspace.changes.size}"</span>
+            <span class="badge" class.primary={not workspace.changes.is_empty()}>
+              "{workspace.changes.size}"
+            </span>
           }
         }
       }

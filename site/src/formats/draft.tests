@@ -1,0 +1,8 @@
+import ../rules/pool { lte_pool }
+
+test "assumed columns and codes beyond the pool are pointed out" {
+  expect read("A,1,1,504\nB,1,2,503", "A: B").cautions(lte_pool) == [
+    "With no header, the columns are read as antenna, latitude, longitude, code, bearing, tower.",
+    "1 antenna has a code outside 0-503.",
+  ]
+}
