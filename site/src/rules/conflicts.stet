@@ -67,6 +67,7 @@ fn find_at(network: Network, codes: Codes, antenna: AntennaId) -> Set<Conflict> 
   var found = Set<Conflict>(), seen = Set<Code>()
   around = network.neighbors[antenna].keys()
   for at, neighbor in around {
+    // `found` has only real conflicts, and has all of those among the neighbors so far.
     invariant every code: Code {
       seen.has(code) == any i in 0..at { codes[around[i]] == code }
     }

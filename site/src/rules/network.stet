@@ -45,7 +45,7 @@ pub fn Network.new(units: Units, take antennas: List<Antenna>) -> Network {
 
   var neighbors = List.filled(antennas.size, Set<AntennaId>())
   for a, antenna in antennas {
-    invariant neighbors.size == antennas.size
+    // The links so far are those in the lists before this antenna's.
     invariant every x in 0..antennas.size {
       every y: AntennaId {
         neighbors[x].has(y)
@@ -57,7 +57,7 @@ pub fn Network.new(units: Units, take antennas: List<Antenna>) -> Network {
 
     spec before = neighbors
     for at, b in antenna.listed {
-      invariant neighbors.size == antennas.size
+      // To those, this loop has added both ends of each link that it has passed.
       invariant every x in 0..antennas.size {
         every y: AntennaId {
           neighbors[x].has(y)

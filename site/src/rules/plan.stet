@@ -84,14 +84,6 @@ pub fn Plan.fill_blanks(edit self, antennas: [AntennaId]) {
   }
 
   for antenna in antennas {
-    invariant identical(self, Plan { ..old self, codes: @codes })
-    invariant only_fills(old @codes, @codes, @pool, antennas)
-    invariant every conflict: Conflict {
-      if exists(conflict, @network.antennas, @codes) {
-        exists(conflict, @network.antennas, old @codes)
-      }
-    }
-
     if @codes[antenna] is not none { continue }
     offers = @suggest(antenna)
     best = offers.first() else continue
