@@ -79,3 +79,10 @@ test "the board says why each code is or isn't free, and assigns one at a click"
   tab.click("Code 28: Free")
   expect codes_on(tab, "Market") == ["28", "?", "?"]
 }
+
+test "each bar's length is its distance, as a share of the farthest" {
+  tab = open_tab("/")
+  tab.click("Show all 16")
+  bars = tab.bounding_boxes(css(".offer .bar"))
+  expect (bars[15].width / bars[0].width).is_near(927.0 / 2215.0, 0.01)
+}

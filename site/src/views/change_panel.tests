@@ -1,5 +1,5 @@
 import test_tabs { css, open_tab }
-import ./steps { codes_on, exported_rows, pick, type_code }
+import ./steps { codes_on, exported_rows, paste_network, pick, type_code }
 
 with test_tabs
 
@@ -43,4 +43,13 @@ test "the export warns of conflicts and of blanks" {
   tab.click("Export 1")
   expect tab.texts(css(".alert"))
     == ["1 new code is in a conflict.", "2 antennas have no code yet, and won't be exported."]
+}
+
+test "a file that has accents is marked as UTF-8 for Excel, and a plain one isn't" {
+  tab = open_tab("/")
+  (name, start) = each(("Été", "\u{feff}antenna,"), ("Ete", "antenna,"))
+  paste_network(tab, "{name}, 48, 2", "")
+  tab.click("Fill 1 blank")
+  expect exported_rows(tab) == ["{name},{name},,0"]
+  expect tab.downloads()[0].body.starts_with(start)
 }
