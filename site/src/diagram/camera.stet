@@ -67,10 +67,13 @@ pub fn Camera.shows_badges(self, mast: Mast) -> Bool {
   mast.room * @place.scale >= room_for_badges and @shows(mast.at, -edge_margin)
 }
 
-// Returns a placement in which the mast's badges can be read, or none if they already can.
-pub fn Camera.reveal(self, mast: Mast) -> Placement? {
+// Returns a placement in which the mast's badges can be read, or none if they already can. A mast
+// that's unusually close to another gets the least zoom that will do, to keep its surroundings.
+pub fn Camera.reveal(self, mast: Mast, spacing: F64) -> Placement? {
   if @shows_badges(mast) and @shows(mast.at, edge_margin) { return none }
-  centered(mast.at, max(@place.scale, comfortable_room / max(mast.room, 0.1)), @width, @height)
+  scale =
+    max(comfortable_room / max(mast.room, spacing), 1.05 * room_for_badges / max(mast.room, 0.1))
+  centered(mast.at, max(@place.scale, scale), @width, @height)
 }
 
 // Where an antenna's badge is, in pixels from its mast. Crowded badges stand farther out.

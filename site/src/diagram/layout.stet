@@ -109,7 +109,7 @@ fn least_gap(bearings: [F64]) -> F64 {
 
 // The ground that's nearer to this mast than to any other, out to a plausible reach.
 fn ground_of(mast: Mast, masts: [Mast], spacing: F64) -> List<Point> {
-  reach = 0.85 * mast.room.clamp(spacing, 4.0 * spacing)
+  reach = reach_of(mast, masts, spacing)
   var ground = circle(mast.at, reach)
   for other in masts {
     if other.id != mast.id and mast.at.distance_to(other.at) < 2.0 * reach {
@@ -118,6 +118,20 @@ fn ground_of(mast: Mast, masts: [Mast], spacing: F64) -> List<Point> {
   }
 
   ground
+}
+
+// A mast reaches most of the way to the third nearest other, so that an uneven network has few
+// holes.
+fn reach_of(mast: Mast, masts: [Mast], spacing: F64) -> F64 {
+  var nearest = List<F64>()
+  for other in masts {
+    distance = mast.at.distance_to(other.at)
+    if other.id == mast.id or (nearest.size == 3 and distance >= nearest[2]) { continue }
+    nearest.insert(nearest.count(known => known < distance), distance)
+    nearest.truncate(3)
+  }
+
+  (0.68 * (nearest.last() else spacing)).clamp(0.85 * spacing, 5.0 * spacing)
 }
 
 // The part of a mast's ground that the antenna at `own` faces more squarely than the others do.

@@ -24,3 +24,8 @@ test "a network stays in one piece across the date line" {
   layout = layout_of("A,0,179.995\nB,0,-179.995")
   expect layout.mast_of(1).at.x.is_near(1112.0, 0.5)
 }
+
+test "there's no hole between two close pairs of masts" {
+  layout = layout_of("name,x,y\nA,0,0\nB,0,400\nC,1500,0\nD,1500,400")
+  expect layout.antenna_at(Point { x: 740.0, y: 0.0 }) == 0
+}

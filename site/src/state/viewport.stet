@@ -53,5 +53,5 @@ pub fn zoom(factor: F64) {
 
 pub fn reveal_selection() {
   antenna = workspace.selected else return
-  if @camera.reveal(@layout.mast_of(antenna)) is some(place) { move_to(place) }
+  if @camera.reveal(@layout.mast_of(antenna), @layout.spacing) is some(place) { move_to(place) }
 }
