@@ -22,11 +22,13 @@ The first visit shows a made-up town, with a new tower and three conflicts to me
 3. **Conflicts** lists what's still wrong, and **Export** gives the changes as CSV.
 
 **Add tower** sketches three antennas where you click, and guesses their neighbors for you to check.
-Ctrl+Z undoes any change.
+Ctrl+Z undoes a change, even a paste.
+
+The antennas look like this, with a blank code for a new one:
 
 ```
-antenna, latitude, longitude, code, bearing, tower        New-1: Mill-1, Mill-2
-Mill-1,  52.401,   -1.531,    17,   0,       Mill         Mill-1: Mill-2
+antenna, latitude, longitude, code, bearing, tower
+Mill-1,  52.401,   -1.531,    17,   0,       Mill
 Mill-2,  52.401,   -1.531,    18,   120,     Mill
 New-1,   52.409,   -1.520,    ,     240,     New
 ```
@@ -34,7 +36,7 @@ New-1,   52.409,   -1.520,    ,     240,     New
 Columns can be in any order, with commas, semicolons or tabs between them, and under usual headings
 such as `pci`, `azimuth` and `site`. Only the name and the position are needed, and `x` and `y` in
 meters will do for that. A line of the neighbor lists has nothing but names: an antenna, and then
-one or more of its neighbors.
+one or more of its neighbors, as in `New-1: Mill-1, Mill-2` or `New-1,Mill-1`.
 
 ## The rules that it keeps
 
