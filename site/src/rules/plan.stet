@@ -2,7 +2,7 @@
 import ./conflicts { Codes, Conflict, exists }
 import ./network { AntennaId, Network, name_key }
 import ./pool { Code, Pool }
-import ./suggestions { Suggestion }
+import ./suggestions { Suggestion, is_ranking }
 
 // The network is frozen so that every step of Undo can share it.
 pub type Plan {
@@ -16,6 +16,9 @@ pub type Plan {
 pub data Change { key antenna: AntennaId, before: Code?, after: Code? }
 
 pub fn Plan.new(take network: Network, take pool: Pool) -> Plan {
+  claim identical(result.network.antennas, network.antennas)
+    and result.network.units == network.units
+  claim result.pool == pool
   claim every id, code in result.codes { code == result.network.antennas[id].code }
 
   codes = network.antennas.map(antenna => antenna.code)
@@ -29,10 +32,18 @@ pub fn Plan.resume(take network: Network, take pool: Pool, take codes: Codes) ->
   Plan { network: Frozen.of(network), pool, codes }
 }
 
-pub fn Plan.conflicts(self) -> Set<Conflict> { conflicts.find_all(@network, @codes) }
+pub fn Plan.conflicts(self) -> Set<Conflict> {
+  claim every conflict: Conflict {
+    result.has(conflict) == exists(conflict, @network.antennas, @codes)
+  }
+
+  conflicts.find_all(@network, @codes)
+}
 
 // The antennas that have no code.
 pub fn Plan.blanks(self) -> List<AntennaId> {
+  claim every id: AntennaId { result.has(id) == (id < @codes.size and @codes[id] is none) }
+
   var blanks = List<AntennaId>()
   for id, code in @codes {
     if code is none { blanks.push(id) }
@@ -43,6 +54,7 @@ pub fn Plan.blanks(self) -> List<AntennaId> {
 
 pub fn Plan.suggest(self, antenna: AntennaId) -> List<Suggestion> {
   require antenna < @codes.size
+  claim is_ranking(result, @network, @codes, @pool, antenna)
 
   suggestions.suggest(@network, @codes, @pool, antenna)
 }

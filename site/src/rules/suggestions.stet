@@ -35,28 +35,45 @@ pub spec fn is_nearest(
     }
 }
 
-// A code that nobody else has is the best of all.
-pub spec fn is_as_good(a: Suggestion, b: Suggestion) -> Bool {
-  a.reuse is none
-    or (a.reuse is some(first) and b.reuse is some(second) and first.meters >= second.meters)
+// A code that nobody else has is the best of all. Of two that tie, the lower comes first.
+pub spec fn comes_before(a: Suggestion, b: Suggestion) -> Bool {
+  match (a.reuse, b.reuse) {
+    (none, none) => a.code < b.code
+    (none, some(_)) => true
+    (some(_), none) => false
+    (some(first), some(second)) =>
+      first.meters > second.meters or (first.meters == second.meters and a.code < b.code)
+  }
 }
 
-// Every code that the antenna could take, best first. Of two that tie, the lower comes first.
-pub fn suggest(network: Network, codes: Codes, pool: Pool, antenna: AntennaId) -> List<Suggestion> {
-  require antenna < codes.size and codes.size == network.antennas.size
-  claim every offer in result {
+// Every code that the antenna could take, once each and best first, with its nearest other user.
+pub spec fn is_ranking(
+  offers: [Suggestion],
+  network: Network,
+  codes: Codes,
+  pool: Pool,
+  antenna: AntennaId,
+) -> Bool {
+  (every offer in offers {
     pool.allows(offer.code)
       and is_free(network.antennas, codes, antenna, offer.code)
       and is_nearest(offer.reuse, network, codes, antenna, offer.code)
-  }
-
-  claim every code: Code {
-    if pool.allows(code) and is_free(network.antennas, codes, antenna, code) {
-      any offer in result { offer.code == code }
+  })
+    and (every code: Code {
+      if pool.allows(code) and is_free(network.antennas, codes, antenna, code) {
+        any offer in offers { offer.code == code }
+      }
+    })
+    and every later in 0..offers.size {
+      every earlier in 0..later {
+        comes_before(offers[earlier], offers[later]) and offers[earlier].code != offers[later].code
+      }
     }
-  }
+}
 
-  claim every i in 1..result.size { is_as_good(result[i - 1], result[i]) }
+pub fn suggest(network: Network, codes: Codes, pool: Pool, antenna: AntennaId) -> List<Suggestion> {
+  require antenna < codes.size and codes.size == network.antennas.size
+  claim is_ranking(result, network, codes, pool, antenna)
 
   taken = codes_nearby(network, codes, antenna)
   nearest = nearest_reuses(network, codes, antenna)
@@ -66,6 +83,12 @@ pub fn suggest(network: Network, codes: Codes, pool: Pool, antenna: AntennaId) -
       if pool.allows(lower) and not taken.has(lower) {
         offers.has(Suggestion { code: lower, reuse: nearest[lower] })
       }
+    }
+
+    // The sort keeps codes that tie in this order.
+    invariant every later in 0..offers.size {
+      offers[later].code < code
+        and every earlier in 0..later { offers[earlier].code < offers[later].code }
     }
 
     if pool.allows(code) and not taken.has(code) {

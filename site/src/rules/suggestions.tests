@@ -29,3 +29,9 @@ test "nothing is suggested once every code is reserved or nearby" {
   pool = Pool { ..eight_codes, range: Span { first: 5, last: 7 } }
   expect suggest(row_of(codes, [(1, 0), (1, 2)]), codes, pool, 0).is_empty()
 }
+
+test "of two codes whose nearest users are equally far, the lower comes first" {
+  codes: Codes = each([3, 1, none, 0, 2], [2, 0, none, 1, 3])
+  pool = Pool { range: Span { first: 0, last: 3 } }
+  expect suggest(row_of(codes, []), codes, pool, 2).map(offer => offer.code) == [2, 3, 0, 1]
+}
