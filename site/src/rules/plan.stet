@@ -2,7 +2,7 @@
 import ./conflicts { Codes, Conflict, exists }
 import ./network { AntennaId, Network, name_key }
 import ./pool { Code, Pool }
-import ./suggestions { Suggestion, is_ranking }
+import ./suggestions { Suggestion, is_best, is_free, is_ranking }
 
 // The network is frozen so that every step of Undo can share it.
 pub type Plan {
@@ -95,14 +95,68 @@ pub fn Plan.fill_blanks(edit self, antennas: [AntennaId]) {
     }
   }
 
-  for antenna in antennas {
-    if @codes[antenna] is not none { continue }
-    offers = @suggest(antenna)
-    best = offers.first() else continue
-    spec before = @codes
-    @assign(antenna, best.code)
-    proof suggestions.suggestion_adds_no_conflict(@network, before, @codes, @pool, antenna, best)
+  // Each blank gets the code that's best for it when its turn comes.
+  claim every turn, id in antennas {
+    if (old @codes)[id] is none and not antennas[..turn].has(id) {
+      is_best(@codes[id], @network, midway(old @codes, @codes, antennas[..turn]), @pool, id)
+    }
   }
+
+  // No antenna is left blank while there's a code that it could have.
+  claim every id in antennas {
+    if @codes[id] is none {
+      every code: Code {
+        not (@pool.allows(code) and is_free(@network.antennas, @codes, id, code))
+      }
+    }
+  }
+
+  for at, antenna in antennas {
+    invariant only_fills(old @codes, @codes, @pool, antennas[..at])
+    invariant every id in antennas[..at] {
+      if @codes[id] is none {
+        every code: Code {
+          not (@pool.allows(code) and is_free(@network.antennas, @codes, id, code))
+        }
+      }
+    }
+
+    invariant every turn in 0..at {
+      if (old @codes)[antennas[turn]] is none and not antennas[..turn].has(antennas[turn]) {
+        is_best(
+          @codes[antennas[turn]],
+          @network,
+          midway(old @codes, @codes, antennas[..turn]),
+          @pool,
+          antennas[turn],
+        )
+      }
+    }
+
+    prove identical(midway(old @codes, @codes, antennas[..at]), @codes[..])
+    if @codes[antenna] is not none { continue }
+    code = suggestions.best_code(@network, @codes, @pool, antenna) else continue
+    spec before = @codes
+    prove not antennas[..at].has(antenna)
+    @assign(antenna, code)
+    prove every turn in 0..=at {
+      identical(
+        midway(old @codes, @codes, antennas[..turn]),
+        midway(old @codes, before, antennas[..turn]),
+      )
+    }
+  }
+}
+
+// The codes partway through a fill, when only these antennas have had their turns.
+spec fn midway(before: Codes, after: Codes, done: [AntennaId]) -> [Code?] {
+  require after.size == before.size
+  claim result.size == before.size
+  claim every id in 0..before.size {
+    result[id] == if done.has(id) { after[id] } else { before[id] }
+  }
+
+  range_list(0, before.size).map(id => if done.has(id) { after[id] } else { before[id] })
 }
 
 // Whatever changed was one of these antennas, had no code, and now has one that the pool allows.

@@ -20,6 +20,13 @@ test "blanks are filled in turn, until the free codes run out" {
   expect plan.codes == [2, 1, 3, none, none]
 }
 
+test "a fill takes the farthest code, and counts the one that it has just given out" {
+  pool = Pool { range: Span { first: 0, last: 1 } }
+  var plan = Plan(row_of([none, none, none, 0, 1], []), pool)
+  plan.fill_blanks([0, 1, 0])
+  expect plan.codes == [1, 0, none, 0, 1]
+}
+
 test "a change is carried over by name, unless its antenna has gone or been recoded" {
   var earlier = Plan(row_of([1, 2, 3], []), lte_pool)
   for id in 0..3 { earlier.assign(id, 10 + id) }

@@ -9,7 +9,7 @@ pub data Reuse { antenna: AntennaId, meters: Int }
 // `reuse` is none if no other antenna has the code.
 pub data Suggestion { key code: Code, reuse: Reuse? }
 
-pub spec fn is_free(antennas: [Antenna], codes: Codes, antenna: AntennaId, code: Code) -> Bool {
+pub spec fn is_free(antennas: [Antenna], codes: [Code?], antenna: AntennaId, code: Code) -> Bool {
   every other in 0..codes.size {
     not (is_within_two_hops(antennas, antenna, other) and codes[other] == code)
   }
@@ -141,6 +141,53 @@ pub fn nearest_reuses(network: Network, codes: Codes, antenna: AntennaId) -> Lis
   }
 
   nearest
+}
+
+// The code that an antenna should get: the free one that beats every other, or none if none is
+// free.
+pub spec fn is_best(
+  choice: Code?,
+  network: Network,
+  codes: [Code?],
+  pool: Pool,
+  antenna: AntennaId,
+) -> Bool {
+  (if choice is some(code) {
+    pool.allows(code) and is_free(network.antennas, codes, antenna, code)
+  })
+    and every rival: Code {
+      if pool.allows(rival) and is_free(network.antennas, codes, antenna, rival) {
+        choice is some(code)
+          and is_reused_as_far(network, codes, antenna, code, rival)
+          and (code <= rival or not is_reused_as_far(network, codes, antenna, rival, code))
+      }
+    }
+}
+
+// Whether each other user of `code` is at least as far from the antenna as some user of `rival`.
+spec fn is_reused_as_far(
+  network: Network,
+  codes: [Code?],
+  antenna: AntennaId,
+  code: Code,
+  rival: Code,
+) -> Bool {
+  every user in 0..codes.size {
+    if user != antenna and codes[user] == code {
+      any other in 0..codes.size {
+        other != antenna
+          and codes[other] == rival
+          and network.meters_apart(antenna, other) <= network.meters_apart(antenna, user)
+      }
+    }
+  }
+}
+
+pub fn best_code(network: Network, codes: Codes, pool: Pool, antenna: AntennaId) -> Code? {
+  require antenna < codes.size and codes.size == network.antennas.size
+  claim is_best(result, network, codes, pool, antenna)
+
+  suggest(network, codes, pool, antenna).first()?.code
 }
 
 // This is the harm that a suggestion must never do. Whichever one is taken, any conflict that there
