@@ -118,8 +118,19 @@ pub fn Network.link_count(self) -> Int { @neighbors.sum(around => around.size) /
 // Names are compared by this, so that a list may write "mill-1" for "Mill-1".
 pub fn name_key(name: Str) -> Text { unicode.name_key(name) }
 
+pub spec fn has_unique_names(antennas: [Antenna]) -> Bool {
+  every later in 0..antennas.size {
+    every earlier in 0..later {
+      name_key(antennas[earlier].name) != name_key(antennas[later].name)
+    }
+  }
+}
+
 // The keys are those of `name_key`.
 pub fn Network.ids_by_name(self) -> Map<Text, AntennaId> {
+  claim every key, id in result { id < @antennas.size and key == name_key(@antennas[id].name) }
+  claim every antenna in @antennas { result.has(name_key(antenna.name)) }
+
   var ids = Map<Text, AntennaId>()
   for id, antenna in @antennas { ids[name_key(antenna.name)] = id }
   ids

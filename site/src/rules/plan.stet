@@ -1,6 +1,6 @@
 // A network, and the code that each of its antennas is planned to have.
 import ./conflicts { Codes, Conflict, exists }
-import ./network { AntennaId, Network, name_key }
+import ./network { Antenna, AntennaId, Network, has_unique_names, name_key }
 import ./pool { Code, Pool }
 import ./suggestions { Suggestion, is_best, is_free, is_ranking }
 
@@ -193,9 +193,48 @@ pub fn Plan.changes(self) -> List<Change> {
 // Takes over the changes of an earlier plan, matching antennas by name. A change is dropped if its
 // antenna has gone, or has a different code in the new data, since somebody has then recoded it.
 pub fn Plan.carry_over(edit self, earlier: Plan) {
+  claim identical(self, Plan { ..old self, codes: @codes })
+
+  // Nothing is invented: a code only changes to the one that was planned for that antenna.
+  claim every id in 0..@codes.size {
+    @codes[id] == (old @codes)[id] or any was in 0..earlier.codes.size {
+      still_applies(earlier, was, @network.antennas[id]) and @codes[id] == earlier.codes[was]
+    }
+  }
+
+  // Nothing is lost.
+  claim if has_unique_names(@network.antennas) and has_unique_names(earlier.network.antennas) {
+    every id in 0..@codes.size {
+      every was in 0..earlier.codes.size {
+        if still_applies(earlier, was, @network.antennas[id]) { @codes[id] == earlier.codes[was] }
+      }
+    }
+  }
+
   ids = @network.ids_by_name()
-  for change in earlier.changes() {
+  changes = earlier.changes()
+  for at, change in changes {
+    invariant if has_unique_names(@network.antennas)
+        and has_unique_names(earlier.network.antennas) {
+      every done in changes[..at] {
+        every id in 0..@codes.size {
+          if still_applies(earlier, done.antenna, @network.antennas[id]) {
+            @codes[id] == earlier.codes[done.antenna]
+          }
+        }
+      }
+    }
+
     id = ids.get(name_key(earlier.network.antennas[change.antenna].name)) else continue
     if @network.antennas[id].code == change.before { @codes[id] = change.after }
   }
+}
+
+// Whether the earlier plan changes its antenna `was`, and this is that antenna, with the same code
+// on the air.
+spec fn still_applies(earlier: Plan, was: AntennaId, antenna: Antenna) -> Bool {
+  was < earlier.codes.size
+    and earlier.codes[was] != earlier.network.antennas[was].code
+    and name_key(antenna.name) == name_key(earlier.network.antennas[was].name)
+    and antenna.code == earlier.network.antennas[was].code
 }
