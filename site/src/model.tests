@@ -36,6 +36,11 @@ fn Model.status(self, a: Int) -> Status {
   if @collides(a, code) { :collision } else if @confuses(a, code) { :confusion } else { :clear }
 }
 
+fn Model.is_confused(self, via: Int) -> Bool {
+  around = everyone().filter(id => @is_linked(via, id)).filter_map(id => @codes[id])
+  Set.of(around).size < around.size
+}
+
 fn Model.reuse(self, a: Int, code: Int) -> Int? {
   users = everyone().filter(b => b != a and @codes[b] == code)
   users.map(b => (Int(@places[a]) - Int(@places[b])).abs()).min()
@@ -91,6 +96,7 @@ test "a session agrees with the model" (
   flags = Flags.of(plan)
   for id in 0..count {
     expect flags.status_of(id) == model.status(id)
+    expect flags.is_confused(id) == model.is_confused(id)
     expect plan.suggest(id).map(offer => (Int(offer.code), offer.reuse?.meters))
       == model.ranking(id)
   }

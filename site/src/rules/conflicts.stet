@@ -114,8 +114,25 @@ pub fn Conflict.code(self) -> Code {
 
 // The antennas that share the code. To end the conflict, all but one of them need another.
 pub fn Conflict.sharers(self, network: Network, codes: Codes) -> List<AntennaId> {
+  require @place() < codes.size and codes.size == network.antennas.size
+  claim every id: AntennaId {
+    result.has(id) == is_sharer(self, network.antennas, codes, id)
+  }
+
   match self {
     :collision(a, b, _) => [a, b]
     :confusion(via, code) => network.neighbors[via].keys().filter(id => codes[id] == code).sorted()
+  }
+}
+
+pub spec fn is_sharer(
+  conflict: Conflict,
+  antennas: [Antenna],
+  codes: Codes,
+  antenna: AntennaId,
+) -> Bool {
+  match conflict {
+    :collision(a, b, _) => antenna == a or antenna == b
+    :confusion(via, code) => has_neighbor_on(antennas, codes, via, antenna, code)
   }
 }

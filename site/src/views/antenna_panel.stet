@@ -78,6 +78,9 @@ view Verdict(antenna: AntennaId) {
       } else if not workspace.plan.pool.allows(code) {
         <Icon name={icons.triangle_alert} class="warning"/>
         "Code {code} is reserved, or outside the pool."
+      } else if workspace.flags.is_confused(antenna) {
+        <Icon name={icons.triangle_alert} class="warning"/>
+        "Two of its neighbors share a code."
       } else {
         <Icon name={icons.circle_check} class="success"/>
         "No other antenna within two hops has {code}."

@@ -24,9 +24,25 @@ test "the example's conflicts are listed and drawn, though Heath-3 doesn't list 
   ]
   expect is_drawn_for(tab, ".colliding", ["Dairy-2", "Marsh-2"])
   expect is_drawn_for(tab, ".confusing", ["Quarry-1", "Heath-1"])
+  expect is_drawn_for(tab, ".confused", ["Heath-3", "Marsh-3"])
   expect has_line_to(tab, ".collision-lines", "Marsh-2")
     and has_line_to(tab, ".confusion-lines", "Quarry-1")
   expect not has_line_to(tab, ".collision-lines", "Quarry-1")
+}
+
+test "an antenna whose neighbors share a code is marked until one of them is recoded" {
+  tab = open_tab("/")
+  pick(tab, "Heath-3")
+  expect tab.texts(css(".verdict")) == ["Two of its neighbors share a code."]
+  tab.click(best_offer)
+  expect is_drawn_for(tab, ".confused", ["Heath-3", "Marsh-3"])
+
+  // Heath-3's own new code isn't in the conflict, so the export has nothing to say against it.
+  tab.click("Export 1")
+  expect tab.texts(css(".alert")) == ["3 antennas have no code yet, and won't be exported."]
+  pick(tab, "Quarry-1")
+  tab.click(best_offer)
+  expect is_drawn_for(tab, ".confused", ["Marsh-3"])
 }
 
 test "taking suggestions clears every conflict" {

@@ -1,6 +1,7 @@
 // Every antenna in a table, to search or to go through without a pointer.
 import fields
 import extra/data_table
+import ../rules/flags { State }
 import ../rules/network { AntennaId }
 import ../rules/pool { Code }
 import ../state/workspace
@@ -13,23 +14,16 @@ AntennaRow is fields.Fields
 fn row_for(id: AntennaId) -> AntennaRow {
   antenna = workspace.network.antennas[id]
   code = workspace.plan.codes[id]
-  state = match workspace.flags.status_of(id) {
-    :collision => "Collision"
-    :confusion => "Confusion"
-    :clear if code is none => "Needs a code"
-    :clear if code != antenna.code => "Changed"
-    :clear => "Fine"
-  }
-
+  state = workspace.flags.state_of(workspace.plan, id).label
   AntennaRow { id, antenna: antenna.name, tower: antenna.tower, code, state }
 }
 
 pub view Directory() {
   live rows = List.filled_by(workspace.plan.codes.size, id => row_for(id))
   live columns = [
-    data_table.column("antenna", "Antenna", width: 140, also_shows: ["tower"]),
+    data_table.column("antenna", "Antenna", width: 124, also_shows: ["tower"]),
     data_table.column("code", "Code", width: 76),
-    data_table.column("state", "State", filter: true, width: 124),
+    data_table.column("state", "State", filter: true, width: 156),
   ]
   live table = data_table.table(@rows, row => "{row.id}", @columns, is_paged: false)
 
@@ -43,9 +37,9 @@ pub view Directory() {
         "antenna" => <button class="link" on.click={workspace.select(row.id)}>{row.antenna}</button>
         "code" => <CodeTag code={row.code}/>
         else => <span
-          class.danger={row.state == "Collision"}
-          class.warning={row.state == "Confusion"}
-          class.muted={row.state == "Fine"}
+          class.danger={row.state == State.collision.label}
+          class.warning={row.state == State.confusion.label or row.state == State.confused.label}
+          class.muted={row.state == State.fine.label}
         >
           {row.state}
         </span>

@@ -16,7 +16,7 @@ test "each antenna is listed with its code and its state" {
     "Market-3 ? Needs a code",
     "Marsh-1 32 Fine",
     "Marsh-2 27 Collision",
-    "Marsh-3 21 Fine",
+    "Marsh-3 21 Can't hand over",
   ]
 }
 

@@ -13,7 +13,7 @@
   inset: auto auto 0.6rem 0.6rem;
   display: flex;
   flex-wrap: wrap;
-  gap: 0.1rem 0.9rem;
+  gap: 0.1rem 0.65rem;
   max-width: calc(100% - 9.5rem);
   font-size: 0.8rem;
   list-style: none;
@@ -29,6 +29,7 @@ i { width: 0.8rem; height: 0.8rem; border-radius: 2px }
 .key-same-code { box-shadow: inset 0 0 0 2px var(--reuse) }
 .key-colliding { background: var(--collision) }
 .key-confusing { background: var(--confusion) }
+.key-confused { background: var(--confusion); clip-path: polygon(50% 0, 100% 100%, 0 100%) }
 
 .caption { inset: 0.6rem auto auto 0.6rem; max-width: calc(100% - 1.2rem); border-color: var(--reuse) }
 .caption strong { color: var(--reuse) }

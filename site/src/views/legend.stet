@@ -1,4 +1,5 @@
 // The words that lie over the diagram.
+import ../rules/flags { State }
 import ../rules/position { write_distance }
 import ../state/editor
 import ../state/preview
@@ -13,6 +14,7 @@ pub view Legend() {
     <li><i class="round key-same-code"></i>"Same code"</li>
     <li><i class="round key-colliding"></i>"Collision"</li>
     <li><i class="round key-confusing"></i>"Confusion"</li>
+    <li><i class="key-confused"></i>{State.confused.label}</li>
   </ul>
 }
 

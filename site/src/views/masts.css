@@ -28,3 +28,5 @@ text { text-anchor: middle }
 .blank circle { stroke-dasharray: 3 2.4; stroke-width: 1.75 }
 .antenna.same-code circle { stroke: var(--reuse); stroke-width: 4 }
 .antenna.selected circle { stroke: var(--foreground); stroke-width: 3; stroke-dasharray: none }
+
+.confused { fill: var(--confusion); stroke: #231500; stroke-width: 1.2; stroke-linecap: round; stroke-linejoin: round }

@@ -48,5 +48,13 @@ view Badge(antenna: AntennaId) {
     <text x={@at.x} y={@at.y} class.long={(@code else 0) >= 100}>
       if @code is some(code) { "{code}" } else { "?" }
     </text>
+    if workspace.flags.is_confused(antenna) {
+      <path
+        class="confused"
+        data-antenna={workspace.name_of(antenna)}
+        transform="translate({@at.x + badge_radius - 1.0} {@at.y - badge_radius + 1.0})"
+        d="M0 -7L7 5H-7ZM0 -2.5V0.5M0 2.8h0"
+      />
+    }
   </g>
 }
