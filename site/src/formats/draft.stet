@@ -16,6 +16,7 @@ pub data Reading {
   strangers: List<Problem>,
   ignored_columns: List<Text>,
   lacks_header: Bool,
+  lists_header: Text?,
 }
 
 pub fn Draft.blank(pool: Pool) -> Draft {
@@ -51,6 +52,7 @@ pub fn read(antennas_text: Str, neighbors_text: Str) -> Reading {
     strangers: found.strangers,
     ignored_columns: table.ignored_columns,
     lacks_header: antenna_table.lacks_header(antennas_text),
+    lists_header: found.header,
   }
 }
 
@@ -59,6 +61,10 @@ pub fn Reading.cautions(self, pool: Pool?) -> List<Text> {
   var cautions = List<Text>()
   if @lacks_header {
     cautions.push("With no header, the columns are read as {usual_header.join(", ")}.")
+  }
+
+  if @lists_header is some(header) {
+    cautions.push("The neighbor lists begin with “{header}”, which is taken for headings.")
   }
 
   if not @ignored_columns.is_empty() {

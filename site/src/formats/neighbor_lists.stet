@@ -3,58 +3,167 @@
 import ../rules/network { Antenna, AntennaId, name_key }
 import ./lines { Problem, numbered_lines }
 
-// `lists` has one for each antenna. `strangers` has each name that isn't an antenna's, once.
-pub data NeighborLists { lists: List<List<AntennaId>>, strangers: List<Problem> }
+const indent = ascii_set(" ,")
+
+// A longer word comes before any that it contains.
+const heading_words = "neighbouring neighboring neighbours neighbors neighbour neighbor targets target source serving antennas antenna sectors sector cells cell names name list id _ -"
+
+// `lists` has one for each antenna. `strangers` has each name that isn't an antenna's, once, and
+// each line that lacks its first. `header` is the first line, if it was taken for headings.
+pub data NeighborLists {
+  lists: List<List<AntennaId>>,
+  strangers: List<Problem>,
+  header: Text? = none,
+}
+
+// The names on a line. `owner` is empty if the line's first cell is.
+data Row { line: Size, owner: Text, neighbors: List<Text> }
 
 // `ids` finds an antenna by its `name_key`.
 pub fn read(text: Str, ids: Map<Text, AntennaId>) -> NeighborLists {
-  var lists = List.filled(ids.size, Set<AntennaId>()), strangers = Map<Text, Problem>()
-  for index, (line, written) in numbered_lines(text) {
-    // A spreadsheet's merged cells paste like this, and the first neighbor would pass for the
-    // owner.
-    if lacks_first_cell(written) {
-      _ = strangers.get_or_insert("", Problem { line, message: "The first cell names no antenna." })
-      continue
+  lines = numbered_lines(text)
+  var rows = split_rows(lines, ids)
+  var header: Text? = none
+  if rows.first() is some(first) and is_header(first, ids) {
+    header = lines[0].1.trim()
+    rows.remove(0)
+  }
+
+  NeighborLists { lists: link(rows, ids), strangers: find_strangers(rows, ids), header }
+}
+
+fn id_of(name: Str, ids: Map<Text, AntennaId>) -> AntennaId? { ids.get(name_key(name)) }
+
+// Whether some row begins with one of these antennas, and goes on to name the other.
+spec fn says(rows: [Row], ids: Map<Text, AntennaId>, owner: AntennaId, id: AntennaId) -> Bool {
+  id != owner and any row in rows {
+    id_of(row.owner, ids) == owner and any name in row.neighbors { id_of(name, ids) == id }
+  }
+}
+
+fn link(rows: [Row], ids: Map<Text, AntennaId>) -> List<List<AntennaId>> {
+  claim result.size == ids.size
+  claim every owner in 0..ids.size {
+    every id: AntennaId { result[owner].has(id) == says(rows, ids, owner, id) }
+  }
+
+  var lists = List.filled(ids.size, Set<AntennaId>())
+  for at, row in rows {
+    invariant every owner in 0..ids.size {
+      every id: AntennaId { lists[owner].has(id) == says(rows[..at], ids, owner, id) }
     }
 
-    names = split_names(written, ids)
-    found = names.map(name => ids.get(name_key(name)))
-    if index == 0 and found.all(id => id is none) and is_header(written) { continue }
+    owner = id_of(row.owner, ids) else continue
+    lists[owner].add_all(others_in(row.neighbors, owner, ids))
+  }
 
+  lists.map(list => list.keys())
+}
+
+fn others_in(names: [Text], owner: AntennaId, ids: Map<Text, AntennaId>) -> Set<AntennaId> {
+  claim every id: AntennaId {
+    result.has(id) == (id != owner and any name in names { id_of(name, ids) == id })
+  }
+
+  var found = Set<AntennaId>()
+  for name in names {
+    if id_of(name, ids) is some(id) and id != owner { found.add(id) }
+  }
+
+  found
+}
+
+spec fn are_known(names: [Text], ids: Map<Text, AntennaId>) -> Bool {
+  every name in names { id_of(name, ids) is not none }
+}
+
+fn find_strangers(rows: [Row], ids: Map<Text, AntennaId>) -> List<Problem> {
+  claim result.is_empty() == every row in rows { are_known([row.owner] + row.neighbors, ids) }
+
+  var strangers = List<Problem>(), reported = Set<Text>()
+  for at, row in rows {
+    invariant strangers.is_empty()
+      == every done in rows[..at] { are_known([done.owner] + done.neighbors, ids) }
+    invariant if strangers.is_empty() { reported.is_empty() }
+
+    spec was_empty = strangers.is_empty()
+    names = [row.owner] + row.neighbors
     for place, name in names {
-      if found[place] is some(id) {
-        if found[0] is some(owner) and owner != id { lists[owner].add(id) }
-      } else if not strangers.has(name_key(name)) {
-        strangers[name_key(name)] = Problem { line, message: "“{name}” isn't among the antennas." }
+      invariant strangers.is_empty() == (was_empty and are_known(names[..place], ids))
+      invariant if strangers.is_empty() { reported.is_empty() }
+
+      if id_of(name, ids) is not none { continue }
+      if name.is_empty() or reported.add(name_key(name)) {
+        strangers.push(Problem { line: row.line, message: complaint_about(name, ids) })
       }
     }
   }
 
-  NeighborLists { lists: lists.map(list => list.keys()), strangers: strangers.values() }
+  strangers
 }
 
-fn lacks_first_cell(line: Str) -> Bool {
-  cells = line.replace(";", ",").replace("\t", ",").split(',').list().map(cell => cell.is_blank())
-  cells[0] and cells.has(false) and not line.contains(": ")
+fn complaint_about(name: Str, ids: Map<Text, AntennaId>) -> Text {
+  // A spreadsheet's merged cells paste like this, and the first neighbor would pass for the owner.
+  if name.is_empty() { return "The first cell names no antenna." }
+  may_be_several = name.words().list().count(word => id_of(word, ids) is not none) > 1
+  "“{name}” isn't among the antennas.{if may_be_several { " If it's several, put commas between them." } else { "" }}"
 }
 
-fn is_header(line: Str) -> Bool {
-  words = line.lower_ascii()
-  words.contains("neighbo") or words.contains("target")
+// Spaces only separate names where nothing else does, and no antenna's name has one. Otherwise an
+// unknown "Old Mill" would pass for the antennas "Old" and "Mill".
+fn split_rows(lines: [(Size, Text)], ids: Map<Text, AntennaId>) -> List<Row> {
+  plain =
+    lines.map(((line, text)) => (line, text.replace("\"", "").replace(";", ",").replace("\t", ",")))
+  is_spaced = not ids.any((key, _) => key.has(' '))
+    and plain.all(((_, text)) => not text.has(',') and cut_at_colon(text, ids) is none)
+  plain.filter_map(
+    ((line, text)) => split_row(
+      line,
+      if is_spaced { text.words().list().join(",") } else { text },
+      ids,
+    )
+  )
 }
 
-fn split_names(line: Str, ids: Map<Text, AntennaId>) -> List<Text> {
-  plain = line.replace("\"", "").replace(";", ",").replace("\t", ",").replace(": ", ",")
-  plain.split(',').list().flat_map(cell => names_in(cell.trim(), ids))
+// This is none if all of the line's cells are empty.
+fn split_row(line: Size, text: Str, ids: Map<Text, AntennaId>) -> Row? {
+  (owner, list) = cut_at_colon(text, ids) else cut_at_comma(text)
+  neighbors: List<Text> =
+    list.split(',').list().filter(cell => not cell.is_blank()).map(cell => "{cell.trim()}")
+  if owner.is_blank() and neighbors.is_empty() { return none }
+  Row { line, owner: owner.trim(), neighbors }
 }
 
-// A name may have a colon or a space in it, so those only split what isn't already a name.
-fn names_in(cell: Str, ids: Map<Text, AntennaId>) -> List<Text> {
-  if ids.has(name_key(cell)) { return [cell] }
-  bare = cell.strip_suffix(":") else cell
-  if ids.has(name_key(bare)) { return [bare] }
-  words: List<Text> = bare.replace(":", " ").words().list().map(word => "{word}")
-  if words.is_empty() or words.any(word => ids.has(name_key(word))) { words } else { [bare] }
+fn cut_at_comma(text: Str) -> (Text, Text) {
+  (owner, list) = text.cut(',')
+  (owner, list else "")
+}
+
+// A name may have a colon inside it, so a colon with no space after it only ends the owner's name
+// if that's an antenna's and the whole cell isn't.
+fn cut_at_colon(text: Str, ids: Map<Text, AntennaId>) -> (Text, Text)? {
+  padded = "{text} ".replace(":,", ": ")
+  if padded.cut_text(": ") is (owner, some(list)) { return (owner.trim_start_chars(indent), list) }
+  (owner, some(list)) = text.cut(':') else return none
+  if id_of(owner, ids) is none or id_of(text.cut(',').0, ids) is not none { return none }
+  (owner, list)
+}
+
+// Headings are such as "Source cell, Neighbor 1, Neighbor 2". Anything else is reported as names.
+fn is_header(row: Row, ids: Map<Text, AntennaId>) -> Bool {
+  cells = [row.owner] + row.neighbors
+  cells.all(cell => id_of(cell, ids) is none)
+    and cells.any(
+      cell => cell.lower_ascii().contains("neighbo") or cell.lower_ascii().contains("target")
+    )
+    and without_heading_words(row.owner).is_empty()
+    and row.neighbors.all(cell => without_heading_words(cell).bytes.all(c => c.is_digit()))
+}
+
+fn without_heading_words(cell: Str) -> Text {
+  var rest = cell.lower_ascii()
+  for word in heading_words.words() { rest = rest.replace(word, "") }
+  rest.replace(" ", "")
 }
 
 pub fn write(antennas: [Antenna]) -> Text {

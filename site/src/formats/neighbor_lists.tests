@@ -8,11 +8,63 @@ test "a list is read however it's laid out" {
   text = each(
     "A: B, Old Mill, 310:7",
     "a\tb\told mill\t310:7\t\t",
-    "Source,Target\r\nA,B\r\n\"A\",\"Old Mill\"\r\nA;310:7\r\nA,B\r\n",
-    "A:B A\n# A: C\nA: Old Mill\nA,310:7\nB:",
-    "A B\nA:\tOld Mill, 310:7",
+    "A,B\r\n\"A\",\"Old Mill\"\r\nA;310:7\r\nA,B\r\n",
+    "A:B,A\n# A: C\nA: Old Mill\nA,310:7\nB:",
+    "A : B\nA:\tOld Mill, 310:7",
+    "A,\"B, Old Mill\"\nA:310:7",
   )
   expect read(text, ids) == NeighborLists { lists: [[1, 2, 3], [], [], []], strangers: [] }
+}
+
+const short_ids: Map<Text, AntennaId> = Map.of_pairs([("old", 0), ("mill", 1), ("310:7", 2)])
+
+fn unknown_on(found: NeighborLists) -> List<Size> { found.strangers.map(problem => problem.line) }
+
+test "spaces separate names where nothing else does" {
+  expect read("Old  Mill Old\r\n 310:7 Mill ", short_ids)
+    == NeighborLists { lists: [[1], [], [1]], strangers: [] }
+}
+
+test "an unknown name isn't taken for the antennas that its words name" {
+  text = each(
+    "Old: Old Mill",
+    "Old:Old Mill",
+    "310:7,Old Mill",
+    "Old Mill\t310:7",
+    "Old Mill:",
+    "Old Mill\n310:7,",
+  )
+  expect read(text, short_ids) == NeighborLists {
+    lists: [[], [], []],
+    strangers: [
+      Problem {
+        line: 1,
+        message: "“Old Mill” isn't among the antennas. If it's several, put commas between them.",
+      },
+    ],
+  }
+}
+
+test "spaces separate nothing if an antenna's name has one" {
+  found = read("Old Old Mill", Map.of_pairs([("old", 0), ("mill", 1), ("old mill", 2)]))
+  expect found.lists == [[], [], []] and unknown_on(found) == [1]
+}
+
+test "a second list on a line isn't added to the first" {
+  found = read("A: B; Old Mill: 310:7", ids)
+  expect found.lists == [[1], [], [], []] and unknown_on(found) == [1]
+}
+
+test "a first line of headings is passed over, and handed back" {
+  header = each("Source,Target", "Cell Name\tNeighbour_1\tNeighbour_2", "antenna: neighbors")
+  expect read("{header}\r\nA,B", ids)
+    == NeighborLists { lists: [[1], [], [], []], strangers: [], header }
+}
+
+test "unknown names aren't taken for headings" {
+  text = each("Target-1: Target-2", "Target-A,Target-B", "Far: Neighborhood", "Cell,Name")
+  expect unknown_on(read(text, ids)) == [1, 1]
+  expect unknown_on(read("A,B\nSource,Target", ids)) == [2, 2]
 }
 
 test "an unknown name is reported once, and the rest of its line is kept" {
@@ -44,4 +96,44 @@ test "a row whose first cell is empty is reported, and links nothing" {
   found = read("A\tB\n\tOld Mill\tB\n,,\n\tB: A", ids)
   expect found.lists == [[1], [0], [], []]
   expect found.strangers == [Problem { line: 2, message: "The first cell names no antenna." }]
+}
+
+test "every row that lacks its antenna is reported, however the gap is written" {
+  row = each(": A, B", "\"\",A,B", " ;A;B")
+  found = read("{row}\n{row}", ids)
+  expect found.lists == [[], [], [], []] and unknown_on(found) == [1, 2]
+}
+
+// The first four are antennas. The others are made of their names, or look like headings.
+const spellings: List<Text> = [
+  "Old", "Mill", "Target-1", "310:7", "Old Mill", "Target-2", "Mill 310:7", "310:8",
+]
+
+type Name = Size where it < 8
+type Layout = colon | commas | tabs | quoted
+
+fn Layout.write(self, owner: Name, neighbors: [Name]) -> Text {
+  (first, rest) = (spellings[owner], neighbors.map(name => spellings[name]))
+  match self {
+    :colon => "{first}: {rest.join(", ")}"
+    :commas => "{first},{rest.join(",")}"
+    :tabs => "{first.upper_ascii()}\t{rest.join("\t")}\r"
+    :quoted => "\"{first}\";\"{rest.join("\";\"")}\""
+  }
+}
+
+test "every name that's written is linked or reported, and no other" (
+  rows: List<(Layout, Name, List<Name>)>,
+) {
+  text = rows.map(((layout, owner, neighbors)) => layout.write(owner, neighbors)).join("\n")
+  found = read(text, Map.of_pairs(List.filled_by(4, id => (name_key(spellings[id]), id))))
+  for a in 0..4 {
+    for b in 0..4 {
+      expect found.lists[a].has(b) == (a != b and rows.any(row => row.1 == a and row.2.has(b)))
+    }
+  }
+
+  unknown = Set.of(rows.flat_map(row => [row.1] + row.2).filter(name => name >= 4))
+  expect found.strangers.map(problem => name_key(problem.message.cut_text("”").0))
+    == unknown.keys().map(name => name_key("“{spellings[name]}"))
 }
