@@ -1,6 +1,6 @@
 // Reads and writes the table of antennas, as a spreadsheet or a planning tool has it.
 import csv
-import ../rules/network { Antenna, Bearing, name_key }
+import ../rules/network { Antenna, Bearing, has_unique_names, name_key }
 import ../rules/pool { Code, highest_code, parse_code }
 import ../rules/position { Position, Units, max_grid_meters }
 import ./columns { Column, Columns, usual_header }
@@ -30,6 +30,15 @@ fn first_row_of(line: Str) -> List<Text> {
 }
 
 pub fn read(text: Str) -> AntennaTable {
+  claim has_unique_names(result.antennas)
+
+  // If nothing is reported, there's an antenna for every line but the header.
+  claim if result.problems.is_empty() {
+    result.antennas.size
+        + (if lacks_header(text) or numbered_lines(text).is_empty() { 0 } else { 1 })
+      == numbered_lines(text).size
+  }
+
   lines = numbered_lines(text)
   (first_number, first_line) = lines.first() else return AntennaTable {}
   first_row = first_row_of(first_line)
@@ -45,6 +54,9 @@ pub fn read(text: Str) -> AntennaTable {
 }
 
 fn read_rows(lines: [(Size, Text)], separator: csv.Separator, columns: Columns) -> AntennaTable {
+  claim has_unique_names(result.antennas)
+  claim result.antennas.size + result.problems.size == lines.size
+
   var table = AntennaTable {
     units: columns.units() else panic("the header was checked"),
     ignored_columns: columns.ignored,
@@ -52,19 +64,23 @@ fn read_rows(lines: [(Size, Text)], separator: csv.Separator, columns: Columns) 
 
   var line_of_name = Map<Text, Size>()
   for (line, text) in lines {
+    invariant has_unique_names(table.antennas)
+    invariant every antenna in table.antennas { line_of_name.has(name_key(antenna.name)) }
+
     antenna = read_antenna(split_cells(text, separator), columns, table.units) catch bad {
       table.problems.push(Problem { line, message: bad.reason })
       continue
     }
 
-    first_line = line_of_name.get_or_insert(name_key(antenna.name), line)
-    if first_line == line {
-      table.antennas.push(antenna)
-    } else {
+    key = name_key(antenna.name)
+    if line_of_name.get(key) is some(first_line) {
       table.problems.push(Problem {
         line,
         message: "“{antenna.name}” is already on line {first_line}.",
       })
+    } else {
+      line_of_name[key] = line
+      table.antennas.push(antenna)
     }
   }
 
@@ -172,6 +188,9 @@ fn parse_number(cell: Str) -> F64? {
 
 // An antenna with no tower joins those at the same spot, and the first of them lends its name.
 fn name_towers(edit antennas: List<Antenna>) {
+  claim antennas.size == (old antennas).size
+  claim every id, antenna in antennas { antenna.name == (old antennas)[id].name }
+
   var tower_at = Map<(u64, u64), Text>()
   for edit antenna in antennas {
     spot = (antenna.position.east.bits(), antenna.position.north.bits())

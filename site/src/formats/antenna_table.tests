@@ -75,3 +75,8 @@ test "a comma that could be for thousands is refused, and one that can't be is a
   expect table.problems.map(problem => problem.line) == [2]
   expect table.antennas[0].position == Position { east: 512345.678, north: 12.5 }
 }
+
+test "a column that's headed # doesn't make its header a comment" {
+  table = read("#,name,y,x\n1,A,2000,500".replace(",", each(",", "\t")))
+  expect table.ignored_columns == ["#"] and table.antennas.map(antenna => antenna.name) == ["A"]
+}

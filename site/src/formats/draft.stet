@@ -1,10 +1,10 @@
 // Everything that's pasted or typed to describe a network, and the plan that it makes.
-import ../rules/network { Network }
+import ../rules/network { Network, has_unique_names }
 import ../rules/plan { Plan }
 import ../rules/pool { Pool, parse_span, parse_spans, write_spans }
 import ./antenna_table { AntennaTable }
 import ./columns { usual_header }
-import ./lines { Problem }
+import ./lines { Problem, comments }
 import ./neighbor_lists
 
 pub data Draft { antennas: Text, neighbors: Text, range: Text, reserved: Text }
@@ -17,6 +17,7 @@ pub data Reading {
   ignored_columns: List<Text>,
   lacks_header: Bool,
   lists_header: Text?,
+  comments: List<Text>,
 }
 
 pub fn Draft.blank(pool: Pool) -> Draft {
@@ -41,6 +42,8 @@ pub fn Draft.pool(self) -> Pool? {
 }
 
 pub fn read(antennas_text: Str, neighbors_text: Str) -> Reading {
+  claim has_unique_names(result.network.antennas)
+
   table = antenna_table.read(antennas_text)
   found = neighbor_lists.read(neighbors_text, Network(table.units, table.antennas).ids_by_name())
   var antennas = table.antennas
@@ -53,6 +56,7 @@ pub fn read(antennas_text: Str, neighbors_text: Str) -> Reading {
     ignored_columns: table.ignored_columns,
     lacks_header: antenna_table.lacks_header(antennas_text),
     lists_header: found.header,
+    comments: comments(antennas_text) + comments(neighbors_text),
   }
 }
 
@@ -65,6 +69,12 @@ pub fn Reading.cautions(self, pool: Pool?) -> List<Text> {
 
   if @lists_header is some(header) {
     cautions.push("The neighbor lists begin with “{header}”, which is taken for headings.")
+  }
+
+  if @comments.first() is some(first) {
+    cautions.push(
+      "{@comments.size.with_noun("line is", "lines are")} skipped for beginning with #, such as “{first}”."
+    )
   }
 
   if not @ignored_columns.is_empty() {

@@ -11,3 +11,15 @@ test "a line of the lists that's taken for headings is pointed out" {
   expect read("name,lat,lon,pci\nA,1,1,5\nB,1,2,6", "Source,Target\nA,B").cautions(lte_pool)
     == ["The neighbor lists begin with “Source,Target”, which is taken for headings."]
 }
+
+test "an antenna whose name begins with # stops the paste, and so does its list" {
+  reading = read("name,lat,lon\nA,1,1\n#1,1,2", "#1: A")
+  expect reading.problems == [Problem { line: 3, message: antenna_table.name_rule }]
+  expect reading.strangers == [Problem { line: 1, message: "“#1” isn't among the antennas." }]
+}
+
+test "comments are counted, in case one was meant as a row" {
+  expect read("name,lat,lon,pci\n# 1,1,2,7\nA,1,1,5\n\nB,1,2,6", "###\n # 1: A\nA: B")
+      .cautions(lte_pool)
+    == ["3 lines are skipped for beginning with #, such as “# 1,1,2,7”."]
+}

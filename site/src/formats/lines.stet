@@ -3,13 +3,24 @@
 // Something that's wrong with a line. Lines count from 1.
 pub data Problem { line: Size, message: Text }
 
-// Returns the lines that have something to say, each with its number. A # begins a comment.
+// Returns the lines that have something to say, each with its number.
 pub fn numbered_lines(text: Str) -> List<(Size, Text)> {
+  written_lines(text).filter(((_, line)) => not is_comment(line))
+}
+
+// The lines that `numbered_lines` passes over, apart from the blank ones.
+pub fn comments(text: Str) -> List<Text> {
+  written_lines(text).filter(((_, line)) => is_comment(line)).map(((_, line)) => "{line.trim()}")
+}
+
+// A comment's # has a space after it, since "#1" is likelier to be somebody's antenna.
+fn is_comment(line: Str) -> Bool { line.trim().cut(' ').0.bytes.all(c => c == '#') }
+
+fn written_lines(text: Str) -> List<(Size, Text)> {
   plain = text.replace("\u{feff}", "").replace("\r\n", "\n").replace("\r", "\n")
   var lines = List<(Size, Text)>()
   for index, line in plain.lines() {
-    if line.is_blank() or line.trim().starts_with("#") { continue }
-    lines.push((index + 1, line))
+    if not line.is_blank() { lines.push((index + 1, line)) }
   }
 
   lines
