@@ -14,6 +14,9 @@ pub data AntennaTable {
   problems: List<Problem> = [],
 }
 
+// A row has at least a name and two coordinates.
+const needed_cells = 3
+
 data BadRow { reason: Text }
 
 // Whether the columns have to be assumed, since the table doesn't begin with their headings.
@@ -50,10 +53,21 @@ pub fn read(text: Str) -> AntennaTable {
     return AntennaTable { problems: [Problem { line: first_number, message }] }
   }
 
-  read_rows(lines[if has_header { 1 } else { 0 }..], separator_in(first_line), columns)
+  read_rows(
+    lines[if has_header { 1 } else { 0 }..],
+    separator_in(first_line),
+    columns,
+    first_row.size,
+  )
 }
 
-fn read_rows(lines: [(Size, Text)], separator: csv.Separator, columns: Columns) -> AntennaTable {
+// `first_width` is the number of cells on the table's first line.
+fn read_rows(
+  lines: [(Size, Text)],
+  separator: csv.Separator,
+  columns: Columns,
+  first_width: Size,
+) -> AntennaTable {
   claim has_unique_names(result.antennas)
   claim result.antennas.size + result.problems.size == lines.size
 
@@ -62,12 +76,18 @@ fn read_rows(lines: [(Size, Text)], separator: csv.Separator, columns: Columns) 
     ignored_columns: columns.ignored,
   }
 
+  full_width = if separator == ' ' { max(first_width, most_words(lines)) } else { 0 }
   var line_of_name = Map<Text, Size>()
   for (line, text) in lines {
     invariant has_unique_names(table.antennas)
     invariant every antenna in table.antennas { line_of_name.has(name_key(antenna.name)) }
 
-    antenna = read_antenna(split_cells(text, separator), columns, table.units) catch bad {
+    antenna = read_antenna(
+      split_cells(text, separator),
+      columns,
+      table.units,
+      full_width,
+    ) catch bad {
       table.problems.push(Problem { line, message: bad.reason })
       continue
     }
@@ -88,6 +108,10 @@ fn read_rows(lines: [(Size, Text)], separator: csv.Separator, columns: Columns) 
   table
 }
 
+fn most_words(lines: [(Size, Text)]) -> Size {
+  lines.map(((_, text)) => text.words().list().size).max() else 0
+}
+
 fn separator_in(line: Str) -> csv.Separator {
   if line.has('\t') { return '\t' }
   if line.has(';') { return ';' }
@@ -103,7 +127,15 @@ fn split_cells(line: Str, separator: csv.Separator) -> List<Text> {
   rows.flat_map(row => row.map(cell => "{cell.trim()}"))
 }
 
-fn read_antenna(row: [Text], columns: Columns, units: Units) -> Antenna {
+// `full_width` is 0 unless spaces separate the cells, and then it's the most that any line has.
+fn read_antenna(row: [Text], columns: Columns, units: Units, full_width: Size) -> Antenna {
+  // A blank code would let the bearing slide into its place.
+  if needed_cells < row.size < full_width {
+    fail BadRow {
+      reason: "With spaces between the cells, an empty one can't be seen. Write - for it.",
+    }
+  }
+
   // An unquoted comma would push every later cell into the wrong column.
   if row.size > columns.count and row[columns.count..].any(cell => not cell.is_empty()) {
     fail BadRow { reason: "There are {row.size} cells, but only {columns.count} columns." }
@@ -111,7 +143,7 @@ fn read_antenna(row: [Text], columns: Columns, units: Units) -> Antenna {
 
   Antenna {
     name: read_name(columns.cell(row, :antenna)),
-    tower: columns.cell(row, :tower),
+    tower: read_tower(columns.cell(row, :tower)),
     position: read_position(row, columns, units),
     code: read_code(columns.cell(row, :code)),
     bearing: read_bearing(columns.cell(row, :bearing)),
@@ -133,6 +165,10 @@ fn read_name(cell: Str) -> Text {
   if cell.is_empty() { fail BadRow { reason: "The antenna has no name." } }
   if not is_usable_name(cell) { fail BadRow { reason: name_rule } }
   cell
+}
+
+fn read_tower(cell: Str) -> Text {
+  if cell == "-" { "" } else { cell }
 }
 
 fn read_position(row: [Text], columns: Columns, units: Units) -> Position {

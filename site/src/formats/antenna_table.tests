@@ -80,3 +80,15 @@ test "a column that's headed # doesn't make its header a comment" {
   table = read("#,name,y,x\n1,A,2000,500".replace(",", each(",", "\t")))
   expect table.ignored_columns == ["#"] and table.antennas.map(antenna => antenna.name) == ["A"]
 }
+
+test "between spaces, a bearing doesn't slide into a blank code's place" {
+  rows = each("name lat lon code bearing\n", "#\n") + "A 1 1 7 0\nNew 1 2   120\nBare 1 3"
+  expect complaints(rows)
+    == ["3: With spaces between the cells, an empty one can't be seen. Write - for it."]
+}
+
+test "a dash is an empty cell, so it doesn't put two antennas on one tower" {
+  antennas = read("A 1 1 7 - -\nNew 1 2 - 120 -").antennas
+  expect antennas.map(antenna => (antenna.code, antenna.bearing, antenna.tower))
+    == [(7, none, "A"), (none, 120.0, "New")]
+}
