@@ -7,6 +7,8 @@ import ./columns { usual_header }
 import ./lines { Problem, comments }
 import ./neighbor_lists
 
+pub const degrees_caution = "These positions look like degrees, but “x” and “y” are read as meters, so reuse distances mean nothing. Head them “longitude” and “latitude”."
+
 pub data Draft { antennas: Text, neighbors: Text, range: Text, reserved: Text }
 
 // What a draft's two texts come to. `network` has whatever could be read.
@@ -67,6 +69,7 @@ pub fn Reading.cautions(self, pool: Pool?) -> List<Text> {
     cautions.push("With no header, the columns are read as {usual_header.join(", ")}.")
   }
 
+  if @network.may_be_misread_degrees() { cautions.push(degrees_caution) }
   if @lists_header is some(header) {
     cautions.push("The neighbor lists begin with “{header}”, which is taken for headings.")
   }

@@ -23,3 +23,15 @@ test "comments are counted, in case one was meant as a row" {
       .cautions(lte_pool)
     == ["3 lines are skipped for beginning with #, such as “# 1,1,2,7”."]
 }
+
+test "degrees under x and y are pointed out, and meters aren't" {
+  (first, second, is_suspect) = each(
+    ("-1.53,52.40", "-1.50,52.42", true),
+    ("-33.87,151.21", "-33.86,151.2", true),
+    ("358,52", "359,52", true),
+    ("0,0", "0,-400", false),
+    ("0,0", "-400,0", false),
+  )
+  reading = read("name,x,y,pci\nA,{first},1\nB,{second},2", "A: B")
+  expect reading.cautions(lte_pool) == if is_suspect { [degrees_caution] } else { List<Text>() }
+}

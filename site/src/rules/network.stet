@@ -112,6 +112,13 @@ pub fn Network.meters_apart(self, a: AntennaId, b: AntennaId) -> Int {
   meters_between(@antennas[a].position, @antennas[b].position, @units)
 }
 
+// Degrees that were headed x and y make a network of next to no size, with every distance 0.
+pub fn Network.may_be_misread_degrees(self) -> Bool {
+  @units == :meters
+    and not @antennas.is_empty()
+    and @antennas.all(antenna => antenna.position.east.abs() <= 360.0 and antenna.position.north.abs() <= 360.0)
+}
+
 // Each link counts once, whether one of its ends lists it or both do.
 pub fn Network.link_count(self) -> Int { @neighbors.sum(around => around.size) / 2 }
 

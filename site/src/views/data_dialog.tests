@@ -71,6 +71,19 @@ test "a column of codes under an unknown heading doesn't go unnoticed" {
   ]
 }
 
+test "degrees under x and y are warned of in the dialog and the ranking, until they're renamed" {
+  table = "name,x,y,pci\nNew,-1.53,52.40,\nB,-1.50,52.42,1\nC,-1.52,52.40,2"
+  tab = open_tab("/")
+  tab.click("Paste network")
+  enter_lists(tab, table, "New: C")
+  expect tab.has_text(css(".summary"), "These positions look like degrees")
+  tab.type("Pool of codes", "1-2")
+  tab.click("Use this network")
+  expect tab.has_text(css(".panel .alert"), "These positions look like degrees")
+  paste_network(tab, table.replace("x,y", "longitude,latitude"), "New: C", pool: "1-2")
+  expect tab.count(css(".panel .alert")) == 0 and tab.texts(best_offer) == ["1 also on B 3.01 km"]
+}
+
 test "reserving a planned code keeps the change, warns of it and stops suggesting it" {
   tab = open_tab("/")
   tab.click(best_offer)

@@ -1,4 +1,5 @@
 // The codes that are free for an antenna, best first.
+import ../formats/draft { degrees_caution }
 import ../rules/network { AntennaId }
 import ../rules/position { write_distance }
 import ../rules/suggestions { Suggestion }
@@ -28,6 +29,7 @@ pub view Ranking(antenna: AntennaId) {
         "No list links this antenna to any other, so nothing rules a code out. Check the neighbor lists."
       </p>
     }
+    if workspace.network.may_be_misread_degrees() { <p class="alert warning">{degrees_caution}</p> }
     if @offers.is_empty() {
       <p class="alert warning">
         "No code is free. Each one is reserved, or in use within two hops. Widen the pool, or recode a nearby antenna first."
