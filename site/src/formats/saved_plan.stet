@@ -30,3 +30,15 @@ pub fn SavedPlan.of(plan: Plan) -> SavedPlan {
 }
 
 pub fn SavedPlan.plan(self) -> Plan { Plan.resume(Network(@units, @antennas), @pool, @codes) }
+
+// Apart from the trip through JSON, a reload gives back the plan that was saved.
+pub proof fn saving_loses_nothing(plan: Plan) {
+  claim if SavedPlan.of(plan) returns saved {
+    if saved.plan() returns back {
+      identical(back.network.antennas, plan.network.antennas)
+        and back.network.units == plan.network.units
+        and back.pool == plan.pool
+        and back.codes == plan.codes
+    }
+  }
+}

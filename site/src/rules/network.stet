@@ -116,7 +116,9 @@ pub fn Network.meters_apart(self, a: AntennaId, b: AntennaId) -> Int {
 pub fn Network.may_be_misread_degrees(self) -> Bool {
   @units == :meters
     and not @antennas.is_empty()
-    and @antennas.all(antenna => antenna.position.east.abs() <= 360.0 and antenna.position.north.abs() <= 360.0)
+    and @antennas.all(
+      antenna => antenna.position.east.abs() <= 360.0 and antenna.position.north.abs() <= 360.0
+    )
 }
 
 // Each link counts once, whether one of its ends lists it or both do.
@@ -145,6 +147,11 @@ pub fn Network.ids_by_name(self) -> Map<Text, AntennaId> {
 
 // All the antennas on this one's tower, including itself.
 pub fn Network.tower_of(self, antenna: AntennaId) -> List<AntennaId> {
+  require antenna < @antennas.size
+  claim every id: AntennaId {
+    result.has(id) == (id < @antennas.size and @antennas[id].tower == @antennas[antenna].tower)
+  }
+
   tower = @antennas[antenna].tower
   var found = List<AntennaId>()
   for id, other in @antennas {

@@ -28,6 +28,9 @@ pub fn Plan.new(take network: Network, take pool: Pool) -> Plan {
 // A plan that was begun earlier, with the codes that it had reached.
 pub fn Plan.resume(take network: Network, take pool: Pool, take codes: Codes) -> Plan {
   require codes.size == network.antennas.size
+  claim identical(result.network.antennas, network.antennas)
+    and result.network.units == network.units
+  claim result.pool == pool and result.codes == codes
 
   Plan { network: Frozen.of(network), pool, codes }
 }
