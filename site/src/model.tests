@@ -1,21 +1,48 @@
-// Goes from pasted text to the flags, the suggestions and the exported file, and compares each with
-// a slow, plain model. That covers the steps on either side of the proved rules.
+// A slow, plain model of a session, from the pasted text to the exported file. Comparing with it
+// covers the steps on either side of the proved rules.
+import json
 import ./formats/change_list
-import ./formats/draft
+import ./formats/draft { Draft }
+import ./formats/saved_plan { SavedPlan }
 import ./rules/flags { Flags, Status }
 import ./rules/plan { Plan }
-import ./rules/pool { Pool, Span }
 
 // There are few antennas and few codes, so that they often meet.
-const count = 7
+pub const count = 7
 
-type Few = Int where 0 <= it < count
-type Step = assign(Few, Few) | revert(Few) | fill(Few)
+pub type Few = Int where 0 <= it < count
 
-data Model { codes: List<Int?>, places: [u8; 7], links: List<(Few, Few)>, reserved: Few }
+// How a new paste differs from the last. `turn` moves that many rows from the top to the bottom.
+pub data Repaste {
+  gone: Few?,
+  recoded: (Few, Few?)?,
+  turn: Few,
+  is_lower_case: Bool,
+  reserved: Few,
+  keeps_changes: Bool,
+}
+
+// An antenna keeps its number here, wherever a paste puts it. `rows` has those that were pasted.
+pub data Model {
+  rows: List<Int>,
+  on_air: List<Int?>,
+  codes: List<Int?>,
+  places: [u8; 7],
+  links: List<(Few, Few)>,
+  reserved: Few,
+  is_lower_case: Bool = false,
+}
+
+pub fn Model.new(codes: [Few?; 7], places: [u8; 7], links: [(Few, Few)], reserved: Few) -> Model {
+  on_air: List<Int?> = codes.map(code => Int(try code))
+  Model { rows: everyone(), on_air, codes: on_air, places, links, reserved }
+}
 
 fn Model.is_linked(self, a: Int, b: Int) -> Bool {
-  a != b and @links.any(((x, y)) => (x == a and y == b) or (x == b and y == a))
+  a != b
+    and @rows.has(a)
+    and @rows.has(b)
+    and @links.any(((x, y)) => (x == a and y == b) or (x == b and y == a))
 }
 
 fn everyone() -> List<Int> { List.filled_by(count, id => id) }
@@ -42,11 +69,11 @@ fn Model.is_confused(self, via: Int) -> Bool {
 }
 
 fn Model.reuse(self, a: Int, code: Int) -> Int? {
-  users = everyone().filter(b => b != a and @codes[b] == code)
+  users = @rows.filter(b => b != a and @codes[b] == code)
   users.map(b => (Int(@places[a]) - Int(@places[b])).abs()).min()
 }
 
-fn Model.ranking(self, a: Int) -> List<(Int, Int?)> {
+pub fn Model.ranking(self, a: Int) -> List<(Int, Int?)> {
   free = everyone()
     .filter(code => code != @reserved and not @collides(a, code) and not @confuses(a, code))
   free
@@ -54,16 +81,91 @@ fn Model.ranking(self, a: Int) -> List<(Int, Int?)> {
     .sorted_by(((code, meters)) => (-(meters else 999), code))
 }
 
+pub fn Model.state(self, a: Int) -> Text {
+  if @status(a) == :collision { return "Collision" }
+  if @status(a) == :confusion { return "Confusion" }
+  if @is_confused(a) { return "Can't hand over" }
+  if @codes[a] is none { return "Needs a code" }
+  if @codes[a] == @on_air[a] { "Fine" } else { "Changed" }
+}
+
+pub fn Model.assign(edit self, a: Int, code: Int) {
+  if code != @reserved { @codes[a] = code }
+}
+
+pub fn Model.revert(edit self, a: Int) { @codes[a] = @on_air[a] }
+
+fn tower(a: Int) -> Text { "T{a / 3}" }
+
+pub fn Model.fill_tower(edit self, a: Int) {
+  for id in copy @rows {
+    if tower(id) == tower(a) and @codes[id] is none { @codes[id] = @ranking(id).first()?.0 }
+  }
+}
+
+pub fn Model.paste_again(edit self, paste: Repaste) {
+  before = copy self
+  @rows = everyone().map(row => (row + paste.turn) % count).filter(id => paste.gone != id)
+  (@reserved, @is_lower_case) = (paste.reserved, paste.is_lower_case)
+  if paste.recoded is some((id, code)) { @on_air[id] = code.map(it => Int(it)) }
+  for id in 0..count {
+    is_kept = paste.keeps_changes
+      and before.rows.has(id)
+      and @rows.has(id)
+      and before.on_air[id] == @on_air[id]
+    if not is_kept { @revert(id) }
+  }
+}
+
 fn cell(code: Int?) -> Text { "{code else return ""}" }
 
-fn Model.pasted(self) -> Plan {
-  rows = everyone().map(id => "A{id},{@places[id]},0,{cell(@codes[id])},T{id}")
-  lists = @links.map(((from, to)) => "A{from}: A{to}")
-  network = draft.read("name,x,y,code,tower\n{rows.join("\n")}", lists.join("\n")).network
-  Plan(network, Pool {
-    range: Span { first: 0, last: count - 1 },
-    reserved: [Span { first: @reserved, last: @reserved }],
-  })
+pub fn Model.name(self, a: Int) -> Text {
+  if @is_lower_case { "a{a}" } else { "A{a}" }
+}
+
+pub fn Model.draft(self) -> Draft {
+  rows = @rows.map(id => "{@name(id)},{@places[id]},0,{cell(@on_air[id])},{tower(id)}")
+  links = @links.filter(((from, to)) => @rows.has(from) and @rows.has(to))
+  Draft {
+    antennas: "name,x,y,code,tower\n{rows.join("\n")}",
+    neighbors: links.map(((from, to)) => "A{from}: A{to}").join("\n"),
+    range: "0-{count - 1}",
+    reserved: "{@reserved}",
+  }
+}
+
+pub fn Model.exported_rows(self) -> List<Text> {
+  changed = @rows.filter(id => @codes[id] != @on_air[id])
+  changed.map(id => "{@name(id)},{tower(id)},{cell(@on_air[id])},{cell(@codes[id])}")
+}
+
+// These steps take the place of a row, and not an antenna's number.
+type Step = assign(Few, Few) | revert(Few) | fill(Few) | paste(Repaste) | edit_nothing | reload
+
+fn plan_of(typed: Draft) -> Plan {
+  reading = draft.read(typed.antennas, typed.neighbors)
+  expect reading.problems.is_empty() and reading.strangers.is_empty()
+  Plan(reading.network, typed.pool() else panic("the pool can be read"))
+}
+
+fn pasted_over(earlier: Plan, typed: Draft) -> Plan {
+  var plan = plan_of(typed)
+  plan.carry_over(earlier)
+  plan
+}
+
+fn expect_agreement(plan: Plan, model: Model) {
+  flags = Flags.of(plan)
+  for row, id in model.rows {
+    expect flags.status_of(row) == model.status(id)
+    expect flags.is_confused(row) == model.is_confused(id)
+    expect flags.state_of(plan, row).label == model.state(id)
+    expect plan.suggest(row).map(offer => (Int(offer.code), offer.reuse?.meters))
+      == model.ranking(id)
+  }
+
+  rows = model.exported_rows().map(row => "{row}\r\n")
+  expect change_list.write(plan) == "antenna,tower,old_code,new_code\r\n{rows.join("")}"
 }
 
 test "a session agrees with the model" (
@@ -73,35 +175,35 @@ test "a session agrees with the model" (
   reserved: Few,
   steps: List<Step>,
 ) {
-  start: List<Int?> = codes.map(code => Int(try code))
-  var model = Model { codes: start, places, links, reserved }
-  var plan = model.pasted()
+  var model = Model(codes, places, links, reserved)
+  var plan = plan_of(model.draft())
   for step in steps {
+    size = model.rows.size
     match step {
-      :assign(id, code) => {
-        plan.assign(id, code)
-        if code != reserved { model.codes[id] = code }
+      :assign(row, code) => {
+        plan.assign(row % size, code)
+        model.assign(model.rows[row % size], code)
       }
-      :revert(id) => {
-        plan.revert(id)
-        model.codes[id] = start[id]
+      :revert(row) => {
+        plan.revert(row % size)
+        model.revert(model.rows[row % size])
       }
-      :fill(id) => {
-        plan.fill_blanks([id])
-        if model.codes[id] is none { model.codes[id] = model.ranking(id).first()?.0 }
+      :fill(row) => {
+        plan.fill_blanks(plan.network.tower_of(row % size))
+        model.fill_tower(model.rows[row % size])
       }
+      :paste(paste) => {
+        model.paste_again(paste)
+        plan = if paste.keeps_changes {
+          pasted_over(plan, model.draft())
+        } else {
+          plan_of(model.draft())
+        }
+      }
+      :edit_nothing => plan = pasted_over(plan, Draft.of(plan))
+      :reload => plan = json.decode<SavedPlan>(json.encode(SavedPlan.of(plan))).plan()
     }
   }
 
-  flags = Flags.of(plan)
-  for id in 0..count {
-    expect flags.status_of(id) == model.status(id)
-    expect flags.is_confused(id) == model.is_confused(id)
-    expect plan.suggest(id).map(offer => (Int(offer.code), offer.reuse?.meters))
-      == model.ranking(id)
-  }
-
-  changed = everyone().filter(id => model.codes[id] != start[id])
-  rows = changed.map(id => "A{id},T{id},{cell(start[id])},{cell(model.codes[id])}\r\n")
-  expect change_list.write(plan) == "antenna,tower,old_code,new_code\r\n{rows.join("")}"
+  expect_agreement(plan, model)
 }
