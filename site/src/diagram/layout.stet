@@ -1,6 +1,6 @@
 // Where the diagram puts each antenna, and the patch of ground that it draws for it. The patches
 // only show which antenna is nearest. Who is a neighbor always comes from the lists.
-import ../rules/network { Antenna, AntennaId, Network }
+import ../rules/network { Antenna, AntennaId, Network, name_key }
 import ./geometry { Point, circle, encloses, nearer_part }
 import ./projection { Projection }
 
@@ -62,7 +62,7 @@ fn find_masts(antennas: [Antenna], projection: Projection) -> List<Mast> {
   for id, antenna in antennas {
     at = projection.point_of(antenna.position)
     spot = ((at.x * 10.0).round().to_int_clamped(), (at.y * 10.0).round().to_int_clamped())
-    own = by_tower.get(antenna.tower)
+    own = by_tower.get(name_key(antenna.tower))
     is_near_own = own is some(known) and masts[known].at.distance_to(at) <= same_mast_meters
     mast = copy ((if is_near_own { own } else { by_spot.get(spot) }) else masts.size)
     if mast == masts.size {
@@ -71,7 +71,7 @@ fn find_masts(antennas: [Antenna], projection: Projection) -> List<Mast> {
     }
 
     masts[mast].antennas.push(id)
-    by_tower[antenna.tower] = mast
+    by_tower[name_key(antenna.tower)] = mast
   }
 
   masts

@@ -14,6 +14,12 @@ test "a tower's antennas share a mast, unless they're far apart" {
   expect layout.masts.map(mast => mast.antennas) == [[0, 1, 3], [2]]
 }
 
+test "a tower's name ignores case" {
+  network = draft.read("name,x,y,tower\nA,0,0,Mill\nB,20,5,MILL\nC,40,0,Mills", "").network
+  expect network.tower_of(1) == [0, 1]
+  expect Layout(network).masts.map(mast => mast.antennas) == [[0, 1], [2]]
+}
+
 test "antennas that face the same way are fanned out around it" {
   expect facings_for([10.0, 250.0, 130.0]) == [10.0, 250.0, 130.0]
   expect facings_for([90.0, 270.0, 90.0, 270.0]) == [45.0, 225.0, 135.0, 315.0]

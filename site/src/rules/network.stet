@@ -149,13 +149,13 @@ pub fn Network.ids_by_name(self) -> Map<Text, AntennaId> {
 pub fn Network.tower_of(self, antenna: AntennaId) -> List<AntennaId> {
   require antenna < @antennas.size
   claim every id: AntennaId {
-    result.has(id) == (id < @antennas.size and @antennas[id].tower == @antennas[antenna].tower)
+    result.has(id) == (id < @antennas.size and name_key(@antennas[id].tower) == name_key(@antennas[antenna].tower))
   }
 
-  tower = @antennas[antenna].tower
+  tower = name_key(@antennas[antenna].tower)
   var found = List<AntennaId>()
   for id, other in @antennas {
-    if other.tower == tower { found.push(id) }
+    if name_key(other.tower) == tower { found.push(id) }
   }
 
   found
