@@ -98,6 +98,19 @@ test "reserving a planned code keeps the change, warns of it and stops suggestin
   expect tab.is_visible("1 new code is now reserved, or outside the pool.")
 }
 
+test "an edit that only adds a link is taken, and flags a code that was free when it was chosen" {
+  tab = open_tab("/")
+  paste_network(tab, street, street_lists, pool: "1-3")
+  tab.click(best_offer)
+  expect tab.is_visible("Conflicts 0")
+  tab.click("Edit data")
+  tab.type(css("textarea[aria-label='Neighbor lists']"), "{street_lists}, New")
+  tab.click("Use this network")
+  tab.reload()
+  expect exported_rows(tab) == ["New,New,,3"]
+  expect tab.texts(css(".alert")) == ["1 new code is in a conflict."]
+}
+
 test "planned changes can be thrown away" {
   tab = open_tab("/")
   tab.click("Fill 3 blanks")
