@@ -21,6 +21,9 @@ The first visit shows a made-up town, with a new tower and three conflicts to me
    fill the tower's blanks.
 3. **Conflicts** lists what's still wrong, and **Export** gives the changes as CSV.
 
+An antenna whose own code is in a conflict has a red or amber badge. One whose neighbors share a
+code has a warning triangle, and Find says that it **can't hand over**.
+
 **Add tower** sketches three antennas where you click, and guesses their neighbors for you to check.
 Ctrl+Z undoes a change, even a paste.
 
@@ -36,30 +39,55 @@ New-1,   52.409,   -1.520,    ,     240,     New
 Columns can be in any order, with commas, semicolons or tabs between them, and under usual headings
 such as `pci`, `azimuth` and `site`. Only the name and the position are needed, and `x` and `y` in
 meters will do for that. A line of the neighbor lists has nothing but names: an antenna, and then
-one or more of its neighbors, as in `New-1: Mill-1, Mill-2` or `New-1,Mill-1`.
+one or more of its neighbors, as in `New-1: Mill-1, Mill-2` or `New-1,Mill-1`. In either text, a line
+that begins with `#` and a space is a comment.
 
 ## The rules that it keeps
 
-These are **proved**, for any network, of the functions in site/src/rules:
+These are **proved**, for any network, of the functions in site/src/rules that the page calls:
 
 - Two antennas are neighbors exactly when either one lists the other.
-- Every collision and every confusion is found, and nothing else is.
+- Every collision and every confusion is found and listed once, with just the antennas that share
+  its code, and nothing else is.
+- An antenna is marked exactly when a neighbor has its code, a neighbor's neighbor does, or two of
+  its own neighbors share one. Find's state for it is then never "Fine", "Changed" or "Needs a code".
 - A suggested code is in the pool, isn't reserved, and is on no neighbor or neighbor's neighbor.
-  Every such code is suggested.
-- Taking a suggestion never creates a conflict. Nor does filling a tower's blanks, which also never
-  uses a reserved code or changes an antenna that had one.
+  Every such code is suggested once, and the board of codes calls just those free.
 - Suggestions are in order of the distance to their nearest other user, farthest first, after any
-  that nobody uses. The formula for a distance is only tested.
+  that nobody uses. Of two that tie, the lower comes first.
+- Filling a tower gives each blank, in turn, the best code that's free for it by that order, and
+  leaves it blank only if none is. Another order of turns might have filled more.
+- Taking a suggestion never creates a conflict. Nor does filling, which also never uses a reserved
+  code or changes an antenna that had one.
 - The list of changes has exactly the antennas whose code differs from the pasted one, once each,
   with the old code and the new.
+- Keeping changes through a new paste changes no code but those that were planned, on an antenna of
+  the same name and the same old code. It keeps all of those, provided that no two antennas have
+  one name. That's proved of a paste, but isn't checked of a save that was edited by hand.
+
+And these, of the functions in site/src/formats:
+
+- Each line of the antennas that isn't blank, a comment or the header becomes an antenna, or else a
+  problem is reported.
+- Once the neighbor lists are split into names, an antenna lists exactly the other antennas that its
+  lines name, and a problem is reported exactly when some name is unknown.
+- The record that's saved gives back the same antennas, lists, pool and codes.
+
+The proofs are about calls that return, so they don't rule out a panic. They take the distance
+between two antennas, and which spellings are one name, as given.
 
 These are **only tested**:
 
-- Reading the pasted text, marking the antennas in each conflict, choosing the best code for a
-  blank, and writing the list of changes as CSV. Generated sessions are compared with a plain model,
-  from the text to the file.
-- All that the page draws and does, including Undo, saving, two tabs at once, keeping changes
-  through a new paste, and a network of 3,072 antennas.
+- Splitting the text into lines, cells and names, telling headings and comments from data, reading
+  numbers and the pool, and putting each list on its antenna. Also the cautions about a paste, and
+  that a reported problem stops it.
+- The formula for a distance, which is compared with another one for generated places.
+- Writing the changes as CSV, and the save as JSON. Thousands of generated sessions, which also
+  paste again and reload, are compared with a plain model, from the text to the file.
+- All that the page draws and does, including two tabs at once and a network of 3,072 antennas.
+  Eight random sessions in the page are compared with that model, with Undo, Redo and reloads.
+
+A save is **checked at run time** as it's loaded, and one that's damaged is reported.
 
 ## What was decided
 
@@ -67,12 +95,21 @@ These are **only tested**:
   is nearest, and aren't a prediction of coverage.
 - Codes go up to 1007, as in 5G. The page knows nothing of frequencies or of rules such as LTE's
   "mod 3", so paste one frequency layer at a time.
-- Reuse distance is along the ground, to the meter. Of two codes that tie, the lower comes first.
+- Reuse distance is along the ground, to the meter.
+- `x` and `y` are always meters. If none is beyond 360, the dialog and the ranking warn that they
+  look like degrees.
+- Find shows one state for an antenna, the first that's true of Collision, Confusion, Can't hand
+  over, Needs a code, Changed and Fine.
 - A code that conflicts can be assigned by hand, as half of a swap, and is flagged. A reserved one
   can't. A pasted code is left as it is, even if it's reserved.
 - Conflicts don't stop an export, but it warns of any that a new code is in.
 - A neighbor that isn't among the antennas stops a paste until you choose to leave it out, since
   conflicts there can't be seen.
+- Spaces separate the names in the lists only if nothing else does anywhere in that text, and no
+  antenna's name has a space. So `Old: Old Mill` names one neighbor, and `A: B C` needs its comma.
+- Spaces can separate the antennas' cells too, with `-` for an empty one.
+- The lists can begin with plain headings, such as `Source,Target`. The dialog says when it has
+  passed over those, or any comments. A row for an antenna named `#1` is refused.
 - Names ignore case. In the export, one that a spreadsheet would run as a formula gets a `'` first.
 - A new paste can keep your planned changes, by name, unless the antenna has gone or been recoded.
 
