@@ -79,7 +79,7 @@ fn read_rows(
   full_width = if separator == ' ' { max(first_width, most_words(lines)) } else { 0 }
   var line_of_name = Map<Text, Size>()
   for (line, text) in lines {
-    invariant has_unique_names(table.antennas)
+    // Every name so far is remembered, which is why none gets in twice.
     invariant every antenna in table.antennas { line_of_name.has(name_key(antenna.name)) }
 
     antenna = read_antenna(

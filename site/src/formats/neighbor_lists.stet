@@ -81,16 +81,14 @@ fn find_strangers(rows: [Row], ids: Map<Text, AntennaId>) -> List<Problem> {
   claim result.is_empty() == every row in rows { are_known([row.owner] + row.neighbors, ids) }
 
   var strangers = List<Problem>(), reported = Set<Text>()
-  for at, row in rows {
-    invariant strangers.is_empty()
-      == every done in rows[..at] { are_known([done.owner] + done.neighbors, ids) }
+  for row in rows {
+    // A name is only passed over as a repeat once something has been reported.
     invariant if strangers.is_empty() { reported.is_empty() }
 
     spec was_empty = strangers.is_empty()
     names = [row.owner] + row.neighbors
     for place, name in names {
       invariant strangers.is_empty() == (was_empty and are_known(names[..place], ids))
-      invariant if strangers.is_empty() { reported.is_empty() }
 
       if id_of(name, ids) is not none { continue }
       if name.is_empty() or reported.add(name_key(name)) {

@@ -193,6 +193,7 @@ pub fn Flag.links(self) -> List<(AntennaId, AntennaId)> {
   }
 }
 
+// These three tie each mark's meaning to the list of flags, by naming the conflict that it implies.
 proof fn collisions_are_listed(flags: [Flag], plan: Plan, id: AntennaId) {
   require lists_conflicts(flags, plan) and id < plan.codes.size
   claim collides(plan, id) == any flag in flags {

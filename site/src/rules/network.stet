@@ -149,7 +149,9 @@ pub fn Network.ids_by_name(self) -> Map<Text, AntennaId> {
 pub fn Network.tower_of(self, antenna: AntennaId) -> List<AntennaId> {
   require antenna < @antennas.size
   claim every id: AntennaId {
-    result.has(id) == (id < @antennas.size and name_key(@antennas[id].tower) == name_key(@antennas[antenna].tower))
+    result.has(id)
+      == (id < @antennas.size
+        and name_key(@antennas[id].tower) == name_key(@antennas[antenna].tower))
   }
 
   tower = name_key(@antennas[antenna].tower)

@@ -136,6 +136,7 @@ pub fn Plan.fill_blanks(edit self, antennas: [AntennaId]) {
       }
     }
 
+    // This turn sees the codes as they are now, and changes nothing that an earlier one saw.
     prove identical(midway(old @codes, @codes, antennas[..at]), @codes[..])
     if @codes[antenna] is not none { continue }
     code = suggestions.best_code(@network, @codes, @pool, antenna) else continue
