@@ -50,7 +50,7 @@ These are **proved**, for any network, of the functions in site/src/rules that t
 - Every collision and every confusion is found and listed once, with just the antennas that share
   its code, and nothing else is.
 - An antenna is marked exactly when a neighbor has its code, a neighbor's neighbor does, or two of
-  its own neighbors share one. Find's state for it is then never "Fine", "Changed" or "Needs a code".
+  its own neighbors share one. Its state is then never "Fine", "Changed" or "Needs a code".
 - A suggested code is in the pool, isn't reserved, and is on no neighbor or neighbor's neighbor.
   Every such code is suggested once, and the board of codes calls just those free.
 - Suggestions are in order of the distance to their nearest other user, farthest first, after any
@@ -63,12 +63,12 @@ These are **proved**, for any network, of the functions in site/src/rules that t
   with the old code and the new.
 - Keeping changes through a new paste changes no code but those that were planned, on an antenna of
   the same name and the same old code. It keeps all of those, provided that no two antennas have
-  one name. That's proved of a paste, but isn't checked of a save that was edited by hand.
+  one name, which only a save that was edited by hand could break.
 
 And these, of the functions in site/src/formats:
 
-- Each line of the antennas that isn't blank, a comment or the header becomes an antenna, or else a
-  problem is reported.
+- Unless a problem is reported, there are as many antennas as lines that aren't blank, comments or
+  the header. No two have one name.
 - Once the neighbor lists are split into names, an antenna lists exactly the other antennas that its
   lines name, and a problem is reported exactly when some name is unknown.
 - The record that's saved gives back the same antennas, lists, pool and codes.
