@@ -207,3 +207,13 @@ test "a network from somewhere else is shown whole, however the last one was zoo
   paste_network(tab, street.replace("0\t0\t\n", "0\t0\t9\n"), street_lists)
   expect tab.count(css(".antenna")) == 4 and tab.is_disabled("Zoom out")
 }
+
+test "a list that runs on to another line stops the paste, until it's on one" {
+  tab = open_tab("/")
+  tab.click("Paste network")
+  enter_lists(tab, street, each("New: B,\n  D\nC: D", "New\t\"B\nD\"\nC\tD"))
+  expect tab.is_disabled("Use this network") and tab.has_text(css(".problems"), "Line 2: ")
+  expect tab.count(css("dialog input[type=checkbox]")) == 0
+  enter_lists(tab, street, "New: B, D\nC: D")
+  expect tab.is_enabled("Use this network")
+}
