@@ -62,6 +62,13 @@ pub fn read(antennas_text: Str, neighbors_text: Str) -> Reading {
   }
 }
 
+// Whether a plan may be made of it. Only the user can say to leave out the unknown names.
+pub fn Reading.is_usable(self, skips_strangers: Bool) -> Bool {
+  not @network.antennas.is_empty()
+    and @problems.is_empty()
+    and (@strangers.is_empty() or skips_strangers)
+}
+
 // Things that don't stop a draft from being used, but may mean that it isn't what was meant.
 pub fn Reading.cautions(self, pool: Pool?) -> List<Text> {
   var cautions = List<Text>()

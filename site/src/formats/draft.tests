@@ -35,3 +35,40 @@ test "degrees under x and y are pointed out, and meters aren't" {
   reading = read("name,x,y,pci\nA,{first},1\nB,{second},2", "A: B")
   expect reading.cautions(lte_pool) == if is_suspect { [degrees_caution] } else { List<Text>() }
 }
+
+type Name = Size where it < 5
+
+// How a list is written. Each way has its own gap, in which the list may go on to another line.
+table Style | start: Str | between: Str | gap: Str | end: Str {
+  wrapped   | ": "       | ", "         | ",\n"    | ""
+  hanging   | ": "       | ", "         | "\n  "   | ""
+  below     | ":\n"      | ", "         | ",\n"    | ""
+  indented  | ","        | ","          | ",\n  "  | ""
+  one_cell  | "\t\""     | ", "         | "\r\n"   | "\""
+}
+
+// Each of the `others` says whether it begins a new line.
+data Listing { style: Style, owner: Name, first: Name, others: List<(Bool, Name)> }
+
+fn Listing.written(self) -> Text {
+  others =
+    @others.map(((breaks, name)) => "{if breaks { @style.gap } else { @style.between }}A{name}")
+  "A{@owner}{@style.start}A{@first}{others.join("")}{@style.end}"
+}
+
+fn Listing.names(self, name: Size) -> Bool { @first == name or @others.any(it => it.1 == name) }
+
+test "however the lists are broken into lines, a paste that's taken has just their links" (
+  listings: List<Listing>,
+) {
+  table = List.filled_by(5, id => "A{id},1,{id}").join("\n")
+  text = listings.map(listing => listing.written()).join("\n")
+  reading = read(table, text)
+  if text.lines().size == listings.size { expect reading.is_usable(skips_strangers: false) }
+  if not reading.is_usable(skips_strangers: true) { return }
+  for a, antenna in reading.network.antennas {
+    for b in 0..5 {
+      expect antenna.listed.has(b) == (a != b and listings.any(it => it.owner == a and it.names(b)))
+    }
+  }
+}

@@ -20,10 +20,7 @@ pub view DataDialog(title: Str, start: Draft, on.close) {
   live reading = draft.read(@antennas_text, @neighbors_text)
   live strangers = @reading.strangers
   live keepable_count = plan_of(@reading, workspace.plan.pool, keeps_changes: true).changes().size
-  live is_ready = not @reading.network.antennas.is_empty()
-    and @reading.problems.is_empty()
-    and (@strangers.is_empty() or @skips_strangers)
-    and @typed.pool() is not none
+  live is_ready = @reading.is_usable(@skips_strangers) and @typed.pool() is not none
 
   // A yes to skipping some names isn't a yes to skipping others.
   task ask_again {
