@@ -107,6 +107,9 @@ A save is **checked at run time** as it's loaded, and one that's damaged is repo
   conflicts there can't be seen.
 - Spaces separate the names in the lists only if nothing else does anywhere in that text, and no
   antenna's name has a space. So `Old: Old Mill` names one neighbor, and `A: B C` needs its comma.
+- Each list is on one line. A line that seems to go on with the one above stops a paste: one with an
+  unmatched quotation mark, or one with no colon under a list that has one, if it's indented or that
+  list ends in a comma or the colon. Under a list with no colon, it takes both the comma and the indent.
 - Spaces can separate the antennas' cells too, with `-` for an empty one.
 - The lists can begin with plain headings, such as `Source,Target`. The dialog says when it has
   passed over those, or any comments. A row for an antenna named `#1` is refused.

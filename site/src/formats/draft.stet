@@ -16,6 +16,7 @@ pub data Reading {
   network: Network,
   problems: List<Problem>,
   strangers: List<Problem>,
+  run_ons: List<Problem>,
   ignored_columns: List<Text>,
   lacks_header: Bool,
   lists_header: Text?,
@@ -55,6 +56,7 @@ pub fn read(antennas_text: Str, neighbors_text: Str) -> Reading {
     network: Network(table.units, antennas),
     problems: table.problems,
     strangers: found.strangers,
+    run_ons: found.run_ons,
     ignored_columns: table.ignored_columns,
     lacks_header: antenna_table.lacks_header(antennas_text),
     lists_header: found.header,
@@ -66,6 +68,7 @@ pub fn read(antennas_text: Str, neighbors_text: Str) -> Reading {
 pub fn Reading.is_usable(self, skips_strangers: Bool) -> Bool {
   not @network.antennas.is_empty()
     and @problems.is_empty()
+    and @run_ons.is_empty()
     and (@strangers.is_empty() or skips_strangers)
 }
 

@@ -9,10 +9,12 @@ const indent = ascii_set(" ,")
 const heading_words = "neighbouring neighboring neighbours neighbors neighbour neighbor targets target source serving antennas antenna sectors sector cells cell names name list id _ -"
 
 // `lists` has one for each antenna. `strangers` has each name that isn't an antenna's, once, and
-// each line that lacks its first. `header` is the first line, if it was taken for headings.
+// each line that lacks its first. `run_ons` has the lines that seem to be only part of a list.
+// `header` is the first line, if it was taken for headings.
 pub data NeighborLists {
   lists: List<List<AntennaId>>,
   strangers: List<Problem>,
+  run_ons: List<Problem> = [],
   header: Text? = none,
 }
 
@@ -29,7 +31,12 @@ pub fn read(text: Str, ids: Map<Text, AntennaId>) -> NeighborLists {
     rows.remove(0)
   }
 
-  NeighborLists { lists: link(rows, ids), strangers: find_strangers(rows, ids), header }
+  NeighborLists {
+    lists: link(rows, ids),
+    strangers: find_strangers(rows, ids),
+    run_ons: find_run_ons(lines, ids),
+    header,
+  }
 }
 
 fn id_of(name: Str, ids: Map<Text, AntennaId>) -> AntennaId? { ids.get(name_key(name)) }
@@ -107,11 +114,40 @@ fn complaint_about(name: Str, ids: Map<Text, AntennaId>) -> Text {
   "“{name}” isn't among the antennas.{if may_be_several { " If it's several, put commas between them." } else { "" }}"
 }
 
+// The rest of a list would pass for a list of its own, and its links would be lost.
+fn find_run_ons(lines: [(Size, Text)], ids: Map<Text, AntennaId>) -> List<Problem> {
+  var found = List<Problem>()
+  for at, (line, text) in lines {
+    if text.bytes.count(c => c == '"') % 2 == 1 {
+      found.push(Problem {
+        line,
+        message: "A quotation mark has no partner. Keep each list on one line.",
+      })
+    } else if at > 0 and seems_to_continue(with_commas(lines[at - 1].1), with_commas(text), ids) {
+      found.push(Problem {
+        line,
+        message: "This looks like more of the list above. Join it to that, or put a colon after its first name.",
+      })
+    }
+  }
+
+  found
+}
+
+// Where lines have no colon, a last comma or an indent alone may be a table's padding.
+fn seems_to_continue(above: Str, line: Str, ids: Map<Text, AntennaId>) -> Bool {
+  is_left_open = above.trim().ends_with(",") or above.trim().ends_with(":")
+  is_indented = line.size - line.trim_start().size > above.size - above.trim_start().size
+  if not (is_left_open or is_indented) or cut_at_colon(line, ids) is not none { return false }
+  (is_left_open and is_indented) or cut_at_colon(above, ids) is not none
+}
+
+fn with_commas(line: Str) -> Text { line.replace("\"", "").replace(";", ",").replace("\t", ",") }
+
 // Spaces only separate names where nothing else does, and no antenna's name has one. Otherwise an
 // unknown "Old Mill" would pass for the antennas "Old" and "Mill".
 fn split_rows(lines: [(Size, Text)], ids: Map<Text, AntennaId>) -> List<Row> {
-  plain =
-    lines.map(((line, text)) => (line, text.replace("\"", "").replace(";", ",").replace("\t", ",")))
+  plain = lines.map(((line, text)) => (line, with_commas(text)))
   is_spaced = not ids.any((key, _) => key.has(' '))
     and plain.all(((_, text)) => not text.has(',') and cut_at_colon(text, ids) is none)
   plain.filter_map(

@@ -137,3 +137,8 @@ test "every name that's written is linked or reported, and no other" (
   expect found.strangers.map(problem => name_key(problem.message.cut_text("”").0))
     == unknown.keys().map(name => name_key("“{spellings[name]}"))
 }
+
+test "a table's padding isn't taken for a list that runs on" {
+  text = each("A,B,,\nB,A,,", "Old Mill, A\n       A, B", "  A: B,\n    B: A", "A:,B,,\nB:,A,,")
+  expect read(text, ids).run_ons.is_empty()
+}

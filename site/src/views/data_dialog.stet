@@ -67,7 +67,7 @@ pub view DataDialog(title: Str, start: Draft, on.close) {
           label="Neighbor lists"
           placeholder={sample_neighbors}
           text={edit @typed.neighbors}
-          problems={@strangers}
+          problems={@reading.run_ons + @strangers}
         >
           "Each line has an antenna and then its neighbors. A link needs to be listed at only one of its ends."
         </PasteField>
