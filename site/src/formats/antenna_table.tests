@@ -92,3 +92,8 @@ test "a dash is an empty cell, so it doesn't put two antennas on one tower" {
   expect antennas.map(antenna => (antenna.code, antenna.bearing, antenna.tower))
     == [(7, none, "A"), (none, 120.0, "New")]
 }
+
+test "a stray comma doesn't give a new antenna a code, though its last cell is blank" {
+  expect complaints("name,lat,lon,tower,pci\nA,1,1,Mill,5\nNew,1,2,Mill St, 12,")
+    == ["3: There are 6 cells, but only 5 columns."]
+}
