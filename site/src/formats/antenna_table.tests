@@ -97,3 +97,28 @@ test "a stray comma doesn't give a new antenna a code, though its last cell is b
   expect complaints("name,lat,lon,tower,pci\nA,1,1,Mill,5\nNew,1,2,Mill St, 12,")
     == ["3: There are 6 cells, but only 5 columns."]
 }
+
+type Padding = Size where it <= 2
+type Place = Size where it < 5
+
+test "a row with a separator too many is refused, wherever it is and however the table is padded" (
+  code: Code?,
+  bearing: Bearing?,
+  stray: Place,
+  padding: Padding,
+) {
+  separator = each(",", ";", "\t")
+  cells: List<Text> = [
+    "B",
+    "1",
+    "2",
+    code.map(it => "{it}") else "",
+    bearing.map(it => write_number(it)) else "",
+  ]
+  var split = copy cells
+  split.insert(stray + 1, "7")
+  rows = [cells, ["C"] + split[1..]].map(row => row.join(separator) + separator.repeat(padding))
+  table = read("name,x,y,code,bearing\n".replace(",", separator) + rows.join("\n"))
+  expect table.antennas.map(antenna => (antenna.code, antenna.bearing)) == [(code, bearing)]
+  expect table.problems.map(problem => problem.line) == [3]
+}
