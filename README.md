@@ -110,6 +110,7 @@ A save is **checked at run time** as it's loaded, and one that's damaged is repo
 - Each list is on one line. A line that seems to go on with the one above stops a paste: one with an
   unmatched quotation mark, or one with no colon under a list that has one, if it's indented or that
   list ends in a comma or the colon. Under a list with no colon, it takes both the comma and the indent.
+- A row can have more cells than there are columns only if they're empty, and every row has as many.
 - Spaces can separate the antennas' cells too, with `-` for an empty one.
 - The lists can begin with plain headings, such as `Source,Target`. The dialog says when it has
   passed over those, or any comments. A row for an antenna named `#1` is refused.

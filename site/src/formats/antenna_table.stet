@@ -77,6 +77,7 @@ fn read_rows(
   }
 
   full_width = if separator == ' ' { max(first_width, most_words(lines)) } else { 0 }
+  padded_width = max(columns.count, fewest_cells(lines, separator))
   var line_of_name = Map<Text, Size>()
   for (line, text) in lines {
     // Every name so far is remembered, which is why none gets in twice.
@@ -87,6 +88,7 @@ fn read_rows(
       columns,
       table.units,
       full_width,
+      padded_width,
     ) catch bad {
       table.problems.push(Problem { line, message: bad.reason })
       continue
@@ -112,6 +114,12 @@ fn most_words(lines: [(Size, Text)]) -> Size {
   lines.map(((_, text)) => text.words().list().size).max() else 0
 }
 
+// A line that can't be split is reported when it's read.
+fn fewest_cells(lines: [(Size, Text)], separator: csv.Separator) -> Size {
+  lines.filter_map(((_, text)) => some(split_cells(text, separator).size) catch _ { none }).min()
+    else 0
+}
+
 fn separator_in(line: Str) -> csv.Separator {
   if line.has('\t') { return '\t' }
   if line.has(';') { return ';' }
@@ -128,7 +136,14 @@ fn split_cells(line: Str, separator: csv.Separator) -> List<Text> {
 }
 
 // `full_width` is 0 unless spaces separate the cells, and then it's the most that any line has.
-fn read_antenna(row: [Text], columns: Columns, units: Units, full_width: Size) -> Antenna {
+// `padded_width` counts the columns, and any cells beyond them that every row has.
+fn read_antenna(
+  row: [Text],
+  columns: Columns,
+  units: Units,
+  full_width: Size,
+  padded_width: Size,
+) -> Antenna {
   // A blank code would let the bearing slide into its place.
   if needed_cells < row.size < full_width {
     fail BadRow {
@@ -136,8 +151,10 @@ fn read_antenna(row: [Text], columns: Columns, units: Units, full_width: Size) -
     }
   }
 
-  // An unquoted comma would push every later cell into the wrong column.
-  if row.size > columns.count and row[columns.count..].any(cell => not cell.is_empty()) {
+  // An unquoted comma would push every later cell into the wrong column. The last may well be
+  // blank.
+  if row.size > padded_width
+      or (row.size > columns.count and row[columns.count..].any(cell => not cell.is_empty())) {
     fail BadRow { reason: "There are {row.size} cells, but only {columns.count} columns." }
   }
 
