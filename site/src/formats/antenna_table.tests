@@ -122,3 +122,8 @@ test "a row with a separator too many is refused, wherever it is and however the
   expect table.antennas.map(antenna => (antenna.code, antenna.bearing)) == [(code, bearing)]
   expect table.problems.map(problem => problem.line) == [3]
 }
+
+test "positions that are headed as kilometers aren't taken for meters" {
+  expect complaints("name,x (km),y (km)\nA,500.1,5800.1\nB,500.4,5800.2")
+    == ["1: “x (km)” would be read as meters. Convert the column, or correct its heading."]
+}
