@@ -127,3 +127,26 @@ test "positions that are headed as kilometers aren't taken for meters" {
   expect complaints("name,x (km),y (km)\nA,500.1,5800.1\nB,500.4,5800.2")
     == ["1: “x (km)” would be read as meters. Convert the column, or correct its heading."]
 }
+
+test "a position is read only in the unit that its heading names" {
+  (first, second, units) = each(("Easting", "y", Units.meters), ("lat", "Longitude", Units.degrees))
+  (note, named) = each(
+    ("m", some(Units.meters)),
+    ("Metres, UTM 30N", some(Units.meters)),
+    ("°", some(Units.degrees)),
+    ("decimal degrees", some(Units.degrees)),
+    ("WGS84", some(units)),
+    ("KM", none),
+    ("US survey ft", none),
+    ("miles", none),
+    ("rad", none),
+  )
+  header = each("{first} ({note})\t{second}", "{first}\t{second}({note})")
+  table = read("name\t{header}\nA\t1\t2")
+  expect table.antennas.size == if named == units { 1 } else { 0 }
+  expect table.problems.size == 1 - table.antennas.size
+}
+
+test "the unit of a column that isn't used doesn't matter" {
+  expect complaints("name,lat,lon,x (km),y (km),height (ft)\nA,1,2,3,4,5").is_empty()
+}
