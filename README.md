@@ -97,7 +97,7 @@ A save is **checked at run time** as it's loaded, and one that's damaged is repo
   "mod 3", so paste one frequency layer at a time.
 - Reuse distance is along the ground, to the meter.
 - `x` and `y` are always meters. If none is beyond 360, the dialog and the ranking warn that they
-  look like degrees.
+  look like degrees. A position that's headed with another usual unit, as in `x (km)`, is refused.
 - Find shows one state for an antenna, the first that's true of Collision, Confusion, Can't hand
   over, Needs a code, Changed and Fine.
 - A code that conflicts can be assigned by hand, as half of a swap, and is flagged. A reserved one

@@ -47,9 +47,15 @@ pub fn read(text: Str) -> AntennaTable {
   first_row = first_row_of(first_line)
   has_header = is_header(first_row)
   columns = Columns.from_header(if has_header { first_row } else { usual_header })
-  if not columns.places.has(:antenna) or columns.units() is none {
+  (true, some(units)) = (columns.places.has(:antenna), columns.units()) else {
     message =
       "The header needs an “antenna” column, and “latitude” and “longitude”, or “x” and “y”."
+    return AntennaTable { problems: [Problem { line: first_number, message }] }
+  }
+
+  if has_header and columns.heading_in_other_unit(first_row) is some(heading) {
+    message =
+      "“{heading}” would be read as {units.name}. Convert the column, or correct its heading."
     return AntennaTable { problems: [Problem { line: first_number, message }] }
   }
 

@@ -50,6 +50,28 @@ pub fn Columns.units(self) -> Units? {
   none
 }
 
+// The units that a heading may name, other than the one that its column is read in.
+const never_read = "km kilometers kilometres ft feet foot yd yards mi miles rad radians grad gon"
+
+table wrong_units(units: Units) -> Str {
+  :meters => "° deg degree degrees"
+  :degrees => "m meter meters metre metres"
+}
+
+// The heading of a coordinate that says it's in some other unit, as "x (km)" does.
+pub fn Columns.heading_in_other_unit(self, header: [Text]) -> Text? {
+  units = try @units()
+  pair = if units == :degrees { [Column.latitude, Column.longitude] } else { [Column.x, Column.y] }
+  wrong = "{never_read} {wrong_units(units)}"
+  for column in pair {
+    heading = @cell(header, column)
+    note = (heading.cut('(').1 else "").lower_ascii().replace(")", " ").replace(",", " ")
+    if note.words().list().any(word => wrong.words().list().has(word)) { return heading }
+  }
+
+  none
+}
+
 // A row may leave off its last cells, which are then empty.
 pub fn Columns.cell(self, row: [Text], column: Column) -> Text {
   place = @places.get(column) else return ""
