@@ -150,3 +150,8 @@ test "a position is read only in the unit that its heading names" {
 test "the unit of a column that isn't used doesn't matter" {
   expect complaints("name,lat,lon,x (km),y (km),height (ft)\nA,1,2,3,4,5").is_empty()
 }
+
+test "a new antenna joins the tower at its spot, though it's listed first" {
+  antennas = read("name,x,y,tower\nNew,0,0,\nMill-1,0,0,Mill").antennas
+  expect antennas.map(antenna => antenna.tower) == ["Mill", "Mill"]
+}
