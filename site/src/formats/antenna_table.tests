@@ -155,3 +155,18 @@ test "a new antenna joins the tower at its spot, though it's listed first" {
   antennas = read("name,x,y,tower\nNew,0,0,\nMill-1,0,0,Mill").antennas
   expect antennas.map(antenna => antenna.tower) == ["Mill", "Mill"]
 }
+
+type Few = Size where it < 3
+
+test "a blank tower is the first that's named at its spot, or else its first antenna's name" (
+  rows: List<(Few, Few?)>,
+) {
+  towers = rows.map(((_, tower)) => tower.map(it => "T{it}"))
+  lines = List.filled_by(rows.size, id => "A{id},{rows[id].0},0,{towers[id] else ""}")
+  antennas = read("name,x,y,tower\n{lines.join("\n")}").antennas
+  for id, (spot, _) in rows {
+    there = List.filled_by(rows.size, it => it).filter(other => rows[other].0 == spot)
+    named = there.filter_map(other => towers[other])
+    expect antennas[id].tower == (towers[id] else named.first() else "A{there[0]}")
+  }
+}
