@@ -245,18 +245,26 @@ fn parse_number(cell: Str) -> F64? {
   if number.is_finite() { number } else { none }
 }
 
-// An antenna with no tower joins those at the same spot, and the first of them lends its name.
+// An antenna with no tower joins the one at its spot. If none is named there, the spot's first
+// antenna lends its name.
 fn name_towers(edit antennas: List<Antenna>) {
   claim antennas.size == (old antennas).size
   claim every id, antenna in antennas { antenna.name == (old antennas)[id].name }
 
   var tower_at = Map<(u64, u64), Text>()
-  for edit antenna in antennas {
-    spot = (antenna.position.east.bits(), antenna.position.north.bits())
-    own = if antenna.tower.is_empty() { antenna.name } else { antenna.tower }
-    shared = tower_at.get_or_insert(spot, own)
-    if antenna.tower.is_empty() { antenna.tower = shared }
+  for antenna in antennas {
+    if not antenna.tower.is_empty() { _ = tower_at.get_or_insert(spot_of(antenna), antenna.tower) }
   }
+
+  for edit antenna in antennas {
+    if antenna.tower.is_empty() {
+      antenna.tower = tower_at.get_or_insert(spot_of(antenna), antenna.name)
+    }
+  }
+}
+
+fn spot_of(antenna: Antenna) -> (u64, u64) {
+  (antenna.position.east.bits(), antenna.position.north.bits())
 }
 
 pub fn write(antennas: [Antenna], units: Units) -> Text {
