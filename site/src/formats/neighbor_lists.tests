@@ -142,3 +142,7 @@ test "a table's padding isn't taken for a list that runs on" {
   text = each("A,B,,\nB,A,,", "Old Mill, A\n       A, B", "  A: B,\n    B: A", "A:,B,,\nB:,A,,")
   expect read(text, ids).run_ons.is_empty()
 }
+
+test "the headings that are handed back are the ones that were passed over" {
+  expect read(",,\nSource,Target\nA,B", ids).header == "Source,Target"
+}
