@@ -146,3 +146,20 @@ test "a table's padding isn't taken for a list that runs on" {
 test "the headings that are handed back are the ones that were passed over" {
   expect read(",,\nSource,Target\nA,B", ids).header == "Source,Target"
 }
+
+type Filler = blank | commas | quotes | comment
+
+test "lines that name nothing change nothing, wherever they are" (fillers: List<(Name, Filler)>) {
+  var lines: List<Text> = ["Source,Target", "A,B", "B:,Old Mill,", "310:7: A"]
+  plain = read(lines.join("\n"), ids)
+  for (place, filler) in fillers {
+    lines.insert(place % lines.size, match filler {
+      :blank => " "
+      :commas => ",,"
+      :quotes => "\"\";\"\""
+      :comment => "# A: 310:7"
+    })
+  }
+
+  expect read(lines.join("\n"), ids) == plain
+}
