@@ -23,7 +23,7 @@ data Row { line: Size, owner: Text, neighbors: List<Text> }
 
 // `ids` finds an antenna by its `name_key`.
 pub fn read(text: Str, ids: Map<Text, AntennaId>) -> NeighborLists {
-  lines = numbered_lines(text)
+  lines = numbered_lines(text).filter(((_, line)) => has_a_name(line))
   var rows = split_rows(lines, ids)
   var header: Text? = none
   if rows.first() is some(first) and is_header(first, ids) {
@@ -37,6 +37,11 @@ pub fn read(text: Str, ids: Map<Text, AntennaId>) -> NeighborLists {
     run_ons: find_run_ons(lines, ids),
     header,
   }
+}
+
+// A spreadsheet's empty row is written as separators alone.
+fn has_a_name(line: Str) -> Bool {
+  not with_commas(line).replace(",", "").replace(":", "").is_blank()
 }
 
 fn id_of(name: Str, ids: Map<Text, AntennaId>) -> AntennaId? { ids.get(name_key(name)) }
@@ -150,7 +155,7 @@ fn split_rows(lines: [(Size, Text)], ids: Map<Text, AntennaId>) -> List<Row> {
   plain = lines.map(((line, text)) => (line, with_commas(text)))
   is_spaced = not ids.any((key, _) => key.has(' '))
     and plain.all(((_, text)) => not text.has(',') and cut_at_colon(text, ids) is none)
-  plain.filter_map(
+  plain.map(
     ((line, text)) => split_row(
       line,
       if is_spaced { text.words().list().join(",") } else { text },
@@ -159,12 +164,10 @@ fn split_rows(lines: [(Size, Text)], ids: Map<Text, AntennaId>) -> List<Row> {
   )
 }
 
-// This is none if all of the line's cells are empty.
-fn split_row(line: Size, text: Str, ids: Map<Text, AntennaId>) -> Row? {
+fn split_row(line: Size, text: Str, ids: Map<Text, AntennaId>) -> Row {
   (owner, list) = cut_at_colon(text, ids) else cut_at_comma(text)
   neighbors: List<Text> =
     list.split(',').list().filter(cell => not cell.is_blank()).map(cell => "{cell.trim()}")
-  if owner.is_blank() and neighbors.is_empty() { return none }
   Row { line, owner: owner.trim(), neighbors }
 }
 
