@@ -40,3 +40,12 @@ test "picking the antenna that's already selected brings it back into view" {
   tab.click(on_tower("Market-1"))
   expect is_drawn_for(tab, ".antenna.selected", ["Market-1"])
 }
+
+test "Escape closes the filter's list" {
+  tab = open_tab("/")
+  tab.click("Find")
+  tab.click(css(".filters button"))
+  expect tab.count(css(".filters :popover-open")) == 1
+  tab.press("escape")
+  expect tab.count(css(".filters :popover-open")) == 0
+}
