@@ -11,11 +11,17 @@ import ./views/top_bar { TopBar }
 
 type Shortcut = undo | redo | stop_placing
 
-const commands: List<Command<Shortcut>> = [
+const history_commands: List<Command<Shortcut>> = [
   Command { id: Shortcut.undo, label: "Undo", keys: "mod+z" },
   Command { id: Shortcut.redo, label: "Redo", keys: "mod+shift+z" },
+]
+
+const placing_commands: List<Command<Shortcut>> = [
   Command { id: Shortcut.stop_placing, label: "Stop adding a tower", keys: "escape" },
 ]
+
+// The browser doesn't act on a listed key, and it needs Escape to close what pops up.
+live commands = if editor.is_placing { history_commands + placing_commands } else { history_commands }
 
 fn run(shortcut: Shortcut) {
   match shortcut {
@@ -40,7 +46,7 @@ view Page() {
 
   <div
     class="planner"
-    on.keydown={if @listener.press(event, commands) is some(shortcut) { run(shortcut) }}
+    on.keydown={if @listener.press(event, @commands) is some(shortcut) { run(shortcut) }}
   >
     <TopBar/>
     <main>
