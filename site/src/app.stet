@@ -21,7 +21,11 @@ const placing_commands: List<Command<Shortcut>> = [
 ]
 
 // The browser doesn't act on a listed key, and it needs Escape to close what pops up.
-live commands = if editor.is_placing { history_commands + placing_commands } else { history_commands }
+live commands = if editor.is_placing {
+  history_commands + placing_commands
+} else {
+  history_commands
+}
 
 fn run(shortcut: Shortcut) {
   match shortcut {

@@ -78,3 +78,16 @@ test "random clicks and keys never break the page" {
   set_time_limit(120s)
   open_tab("/").run_random_steps(120)
 }
+
+test "a dialog that was left open doesn't quietly free a code that another tab has reserved" {
+  set_time_limit(120s)
+  (first, second) = (open_tab("/"), open_tab("/"))
+  first.click("Edit data")
+  second.click("Edit data")
+  second.type("Reserved codes", "0-2, 13, 33-35")
+  second.click("Use this network")
+  expect first.is_disabled("Use this network")
+  first.click("Replace the data that another tab has saved since this was opened")
+  first.click("Use this network")
+  expect second.texts(best_offer) == ["13 also on Orchard-1 2.22 km"]
+}
