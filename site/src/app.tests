@@ -1,5 +1,5 @@
-import test_tabs { css, open_blank_tab, open_tab }
-import ./views/steps { best_offer, codes_on, exported_rows, type_code }
+import test_tabs { BrowserTab, css, open_blank_tab, open_tab }
+import ./views/steps { best_offer, codes_on, enter_lists, exported_rows, type_code }
 
 with test_tabs
 
@@ -90,4 +90,41 @@ test "a dialog that was left open doesn't quietly free a code that another tab h
   first.click("Replace the data that another tab has saved since this was opened")
   first.click("Use this network")
   expect second.texts(best_offer) == ["13 also on Orchard-1 2.22 km"]
+}
+
+type Opening = paste | edit_data | add_tower
+
+fn open_dialog(tab: BrowserTab, opening: Opening) {
+  match opening {
+    :paste => {
+      tab.click("Paste network")
+      enter_lists(tab, "A,1,1", "")
+    }
+    :edit_data => tab.click("Edit data")
+    :add_tower => {
+      tab.click("Add tower")
+      tab.press("enter")
+    }
+  }
+}
+
+test "every dialog asks before it replaces another tab's data, and asks again after more" {
+  set_time_limit(120s)
+  (first, second) = (open_tab("/"), open_tab("/"))
+  open_dialog(first, each(Opening.paste, Opening.edit_data, Opening.add_tower))
+
+  // Planned codes aren't in the dialog, so it takes them as they are when it's sent.
+  type_code(second, "8")
+  expect first.is_enabled("Use this network")
+
+  open_dialog(second, :add_tower)
+  second.click("Use this network")
+  expect first.is_disabled("Use this network")
+  first.click("Replace the data that another tab has saved since this was opened")
+  expect first.is_enabled("Use this network")
+
+  open_dialog(second, :edit_data)
+  second.type("Pool of codes", "0-40")
+  second.click("Use this network")
+  expect first.is_disabled("Use this network")
 }
