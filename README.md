@@ -116,6 +116,8 @@ A save is **checked at run time** as it's loaded, and one that's damaged is repo
   passed over those, or any comments. A row for an antenna named `#1` is refused.
 - Names ignore case. In the export, one that a spreadsheet would run as a formula gets a `'` first.
 - A new paste can keep your planned changes, by name, unless the antenna has gone or been recoded.
+- If another tab changes the network or the pool while the dialog is open, the dialog asks before it
+  replaces them.
 
 ## The code
 

@@ -14,19 +14,29 @@ pub view DataDialog(title: Str, start: Draft, on.close) {
   var typed = start
   var skips_strangers = false
   var keeps_changes = true
+  var data_at_opening = (workspace.network, workspace.plan.pool)
+  var replaces_newer_data = false
 
   live antennas_text = @typed.antennas
   live neighbors_text = @typed.neighbors
   live reading = draft.read(@antennas_text, @neighbors_text)
   live strangers = @reading.strangers
   live keepable_count = plan_of(@reading, workspace.plan.pool, keeps_changes: true).changes().size
-  live is_ready = @reading.is_usable(@skips_strangers) and @typed.pool() is not none
+  live data_now = (workspace.network, workspace.plan.pool)
+  live is_overtaken = @data_now != @data_at_opening
+  live is_ready = @reading.is_usable(@skips_strangers) and (not @is_overtaken or @replaces_newer_data) and @typed.pool() is not none
 
   // A yes to skipping some names isn't a yes to skipping others.
-  task ask_again {
+  task ask_again_about_strangers {
     restart on @strangers
 
     @skips_strangers = false
+  }
+
+  task ask_again_about_newer_data {
+    restart on @data_now
+
+    @replaces_newer_data = false
   }
 
   fn submit() {
@@ -88,6 +98,12 @@ pub view DataDialog(title: Str, start: Draft, on.close) {
         <label>
           <input type="checkbox" checked={edit @keeps_changes}/>
           "Keep {@keepable_count.with_noun("planned change", "planned changes")}"
+        </label>
+      }
+      if @is_overtaken {
+        <label class="warning">
+          <input type="checkbox" checked={edit @replaces_newer_data}/>
+          "Replace the data that another tab has saved since this was opened"
         </label>
       }
       <footer>
