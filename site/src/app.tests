@@ -128,3 +128,27 @@ test "every dialog asks before it replaces another tab's data, and asks again af
   second.click("Use this network")
   expect first.is_disabled("Use this network")
 }
+
+test "a tab that couldn't save doesn't erase what another has saved since" {
+  set_time_limit(120s)
+  (first, second) = (open_tab("/"), open_tab("/"))
+  first.set_storage_full(true)
+  type_code(first, "8")
+  first.set_storage_full(false)
+  second.click("Fill 3 blanks")
+  type_code(first, "26")
+  expect codes_on(first, "Market") == ["26", "?", "?"]
+  second.reload()
+  expect codes_on(second, "Market") == ["13", "17", "11"]
+  expect first.has_text(css("body"), "Your changes couldn't be saved on this device.")
+}
+
+test "a tab that couldn't save catches up at its next change" {
+  tab = open_tab("/")
+  tab.set_storage_full(true)
+  type_code(tab, "8")
+  tab.set_storage_full(false)
+  tab.click("Fill 2 blanks")
+  tab.reload()
+  expect codes_on(tab, "Market") == ["8", "13", "17"]
+}
