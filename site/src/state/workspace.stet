@@ -63,7 +63,10 @@ fn switch_to(take next: Plan) {
 
 fn switch_and_save(take next: Plan) {
   switch_to(next)
-  @saved.set(SavedPlan.of(@plan))
+
+  // After a failed save, this tab may be behind another, whose work `set` would overwrite.
+  latest = SavedPlan.of(@plan)
+  @saved.change(it => it = copy latest)
 }
 
 // Makes a change as one step of Undo.
