@@ -152,3 +152,10 @@ test "a tab that couldn't save catches up at its next change" {
   tab.reload()
   expect codes_on(tab, "Market") == ["8", "13", "17"]
 }
+
+test "the browser asks before a reload throws away what's been entered in the dialog" {
+  tab = open_tab("/")
+  open_dialog(tab, :paste)
+  tab.reload()
+  expect tab.browser_messages() == ["Leave site?"]
+}
