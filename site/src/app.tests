@@ -159,3 +159,30 @@ test "the browser asks before a reload throws away what's been entered in the di
   tab.reload()
   expect tab.browser_messages() == ["Leave site?"]
 }
+
+type Ending = planned | opened | entered | discarded | used | unsaved | caught_up
+
+test "the browser asks before leaving just when something would be lost" {
+  set_time_limit(120s)
+  ending = Ending.all[each(0..7)]
+  tab = open_tab("/")
+  tab.set_storage_full(ending is :unsaved | :caught_up)
+  type_code(tab, "8")
+  if ending is :opened | :entered | :discarded | :used { tab.click("Edit data") }
+  if ending is :entered | :discarded | :used { tab.type("Reserved codes", "5") }
+  match ending {
+    :discarded => {
+      tab.click("Cancel")
+      tab.click("Discard")
+    }
+    :used => tab.click("Use this network")
+    :caught_up => {
+      tab.set_storage_full(false)
+      type_code(tab, "26")
+    }
+    else => {}
+  }
+
+  tab.reload()
+  expect tab.browser_messages().has("Leave site?") == (ending is :entered | :unsaved)
+}
