@@ -118,6 +118,8 @@ A save is **checked at run time** as it's loaded, and one that's damaged is repo
 - A new paste can keep your planned changes, by name, unless the antenna has gone or been recoded.
 - If another tab changes the network or the pool while the dialog is open, the dialog asks before it
   replaces them.
+- A tab that couldn't save says so, and tries again at its next change, unless another tab has saved
+  since. The browser asks before it leaves such a tab, or a dialog with something entered in it.
 
 ## The code
 

@@ -1,4 +1,5 @@
 // The plan that's being worked on, and the antenna that's selected in it.
+import router
 import storage
 import extra/undo
 import ../example/example { example_plan }
@@ -67,6 +68,12 @@ fn switch_and_save(take next: Plan) {
   // After a failed save, this tab may be behind another, whose work `set` would overwrite.
   latest = SavedPlan.of(@plan)
   @saved.change(it => it = copy latest)
+}
+
+task guard_unsaved_plan {
+  run while @saved.has_failed
+
+  await router.ask_before_leaving("Your changes couldn't be saved. Leave anyway?")
 }
 
 // Makes a change as one step of Undo.

@@ -1,4 +1,5 @@
 // The dialog where a network is pasted or corrected, and its pool of codes is set.
+import router
 import widgets/dialog
 import ../example/example { example_draft }
 import ../formats/draft { Draft, Reading }
@@ -37,6 +38,12 @@ pub view DataDialog(title: Str, start: Draft, on.close) {
     restart on @data_now
 
     @replaces_newer_data = false
+  }
+
+  task guard_entries {
+    run while @typed != start
+
+    await router.ask_before_leaving("Discard what you've entered?")
   }
 
   fn submit() {
