@@ -54,7 +54,7 @@ pub fn Columns.units(self) -> Units? {
 const never_read = "km kilometers kilometres ft feet foot yd yards mi miles rad radians grad gon"
 
 table wrong_units(units: Units) -> Str {
-  :meters => "° deg degree degrees"
+  :meters  => "° deg degree degrees"
   :degrees => "m meter meters metre metres"
 }
 

@@ -25,7 +25,9 @@ pub view DataDialog(title: Str, start: Draft, on.close) {
   live keepable_count = plan_of(@reading, workspace.plan.pool, keeps_changes: true).changes().size
   live data_now = (workspace.network, workspace.plan.pool)
   live is_overtaken = @data_now != @data_at_opening
-  live is_ready = @reading.is_usable(@skips_strangers) and (not @is_overtaken or @replaces_newer_data) and @typed.pool() is not none
+  live is_ready = @reading.is_usable(@skips_strangers)
+    and (not @is_overtaken or @replaces_newer_data)
+    and @typed.pool() is not none
 
   // A yes to skipping some names isn't a yes to skipping others.
   task ask_again_about_strangers {
