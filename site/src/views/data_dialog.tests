@@ -217,3 +217,17 @@ test "a list that runs on to another line stops the paste, until it's on one" {
   enter_lists(tab, street, "New: B, D\nC: D")
   expect tab.is_enabled("Use this network")
 }
+
+test "a code that's typed into a new tower's row is pointed out, since it won't be exported" {
+  tab = open_tab("/")
+  tab.click("Add tower")
+  tab.press("enter")
+  field = css("textarea[aria-label='Antennas']")
+  expect tab.count(css(".summary .warning")) == 0
+  edited = tab.value(field).replace(",,0,New", ",7,0,New")
+  tab.type(field, "")
+  tab.paste(field, edited)
+  expect tab.texts(css(".summary .warning")) == [
+    "1 code was edited here, so it counts as on the air and won't be exported. To plan a change, use Assign.",
+  ]
+}
