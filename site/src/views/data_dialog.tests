@@ -231,3 +231,21 @@ test "a code that's typed into a new tower's row is pointed out, since it won't 
     "1 code was edited here, so it counts as on the air and won't be exported. To plan a change, use Assign.",
   ]
 }
+
+test "every code that's edited in the dialog is counted, and no other edit is" {
+  set_time_limit(120s)
+  tab = open_tab("/")
+  paste_network(tab, street, street_lists)
+  tab.click(best_offer)
+  tab.click("Edit data")
+  for (rows, counted) in [
+    ("New,0,0,9\nB,300,400,1\nC,1000,0,2\nD,1500,0,3", "1 code was"),
+    ("d,1500,0,4\nC,1000,0,\nB,300,400,1\nNew,0,0,", "2 codes were"),
+    ("D,1500,0,3\nc,1000,9,2\nB,300,400,1\nNew,0,0,\nExtra,0,900,", ""),
+    ("New,0,0,\nB,300,400,1\nC,1000,0,2\nD,1500,0,3\nExtra,0,900,8", "1 code was"),
+  ] {
+    tab.type(css("textarea[aria-label='Antennas']"), "name,x,y,code\n{rows}")
+    warning = tab.texts(css(".summary .warning")).first_where(text => text.contains(" edited here"))
+    expect (warning else "").cut_text(" edited here").0 == counted
+  }
+}
