@@ -1,5 +1,5 @@
 // Everything that's pasted or typed to describe a network, and the plan that it makes.
-import ../rules/network { Network, has_unique_names }
+import ../rules/network { Antenna, Network, has_unique_names, name_key }
 import ../rules/plan { Plan }
 import ../rules/pool { Pool, parse_span, parse_spans, write_spans }
 import ./antenna_table { AntennaTable }
@@ -70,6 +70,12 @@ pub fn Reading.is_usable(self, skips_strangers: Bool) -> Bool {
     and @problems.is_empty()
     and @run_ons.is_empty()
     and (@strangers.is_empty() or skips_strangers)
+}
+
+// How many antennas have another code than they had in `earlier`, where one that's new had none.
+pub fn Reading.recoded_count(self, earlier: [Antenna]) -> Int {
+  codes = Map.of(earlier, antenna => (name_key(antenna.name), antenna.code))
+  @network.antennas.count(antenna => antenna.code != (codes.get(name_key(antenna.name)) else none))
 }
 
 // Things that don't stop a draft from being used, but may mean that it isn't what was meant.

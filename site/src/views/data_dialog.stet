@@ -2,6 +2,7 @@
 import router
 import widgets/dialog
 import ../example/example { example_draft }
+import ../formats/antenna_table
 import ../formats/draft { Draft, Reading }
 import ../rules/plan { Plan }
 import ../rules/pool { Pool, highest_code, parse_span, parse_spans }
@@ -23,6 +24,15 @@ pub view DataDialog(title: Str, start: Draft, on.close) {
   live reading = draft.read(@antennas_text, @neighbors_text)
   live strangers = @reading.strangers
   live keepable_count = plan_of(@reading, workspace.plan.pool, keeps_changes: true).changes().size
+
+  // A fresh paste starts with no antennas, and its codes are meant to be those on the air.
+  live antennas_at_opening = antenna_table.read(start.antennas).antennas
+  live recoded_count = if @antennas_at_opening.is_empty() {
+    0
+  } else {
+    @reading.recoded_count(@antennas_at_opening)
+  }
+
   live data_now = (workspace.network, workspace.plan.pool)
   live is_overtaken = @data_now != @data_at_opening
   live is_ready = @reading.is_usable(@skips_strangers)
@@ -96,6 +106,7 @@ pub view DataDialog(title: Str, start: Draft, on.close) {
         reading={@reading}
         pool={@typed.pool()}
         lost_count={workspace.changes.size - @keepable_count}
+        recoded_count={@recoded_count}
       />
       if not @strangers.is_empty() {
         <label>
@@ -172,7 +183,7 @@ view PoolFields(edit range: Text, edit reserved: Text) {
   </div>
 }
 
-view Summary(reading: Reading, pool: Pool?, lost_count: Int) {
+view Summary(reading: Reading, pool: Pool?, lost_count: Int, recoded_count: Int) {
   antennas = reading.network.antennas
 
   if antennas.is_empty() { return }
@@ -184,6 +195,11 @@ view Summary(reading: Reading, pool: Pool?, lost_count: Int) {
       "{reading.network.link_count().with_noun("link", "links")}."
     </strong>
     for caution in reading.cautions(pool) { <span class="warning">{caution}</span> }
+    if recoded_count > 0 {
+      <span class="warning">
+        "{recoded_count.with_noun("code was", "codes were")} edited here, so {if recoded_count == 1 { "it counts" } else { "they count" }} as on the air and won't be exported. To plan a change, use Assign."
+      </span>
+    }
     if lost_count > 0 {
       <span class="warning">
         "{lost_count.with_noun("planned change", "planned changes")} will be dropped, for antennas that are gone or have been recoded."
