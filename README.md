@@ -10,6 +10,31 @@ It's written in Stet, whose pages are experimental. It has only been tried in Ch
     stet prove --thorough && stet test --thorough --scripts
     stet release        # writes the site to site/dist
 
+## Questions for the owner
+
+The spec doesn't settle these. The first four can put a bad code on the air, or leave one out of the
+export, so answer them before a release.
+
+1. **Should a neighbor that's left out still count as a hop?** With `Far: New, B` and no row for Far,
+   the user may leave Far out. New is then offered B's code, which would confuse Far, and nothing
+   says so once the dialog has closed. Such names could be kept as antennas with no position or code.
+2. **Are antennas on one tower always neighbors?** Today only the lists say so. If they leave those
+   links out, two of its antennas can share a code unflagged, and a fill does that when no other is
+   free. They could be linked automatically, which would be wrong for two frequency layers.
+3. **Is a code that's typed under Edit data or Add tower a planned change?** Today it corrects what's
+   on the air, and the dialog warns that it won't be exported. It could be planned instead.
+4. **Should the lists keep to one layout?** Today they may mix several, so two things are misread
+   with no error: a list that's wrapped with none of the signs given below, and an extra column whose
+   values are also antennas' names, as row numbers may be. One layout would refuse more real files.
+5. **Should a fill try other orders?** It goes row by row, so it can leave a blank, and say so, where
+   another choice for an earlier antenna would have filled it. A search would cost reuse distance.
+6. **Should `x` and `y` that look like degrees be refused?** Today they get a warning, and a ranking
+   that means nothing. To refuse them would also refuse a real grid that's under 360 meters.
+7. **Should a save be guarded more closely?** One that's edited by hand to repeat a name is loaded,
+   and both antennas are exported under it. To refuse it means giving up the recorded layout in
+   saved/. A browser that's killed may also lose its last minute of saves, which storage's `:unsent`
+   area would prevent. Either needs a migration of the plans that people have saved.
+
 ## Using it
 
 The first visit shows a made-up town, with a new tower and three conflicts to mend.
@@ -25,7 +50,7 @@ An antenna whose own code is in a conflict has a red or amber badge. One whose n
 code has a warning triangle, and Find says that it **can't hand over**.
 
 **Add tower** sketches three antennas where you click, and guesses their neighbors for you to check.
-Ctrl+Z undoes a change, even a paste.
+Ctrl+Z undoes a change, even a paste, unless the cursor is in a text field.
 
 The antennas look like this, with a blank code for a new one:
 
@@ -79,15 +104,16 @@ between two antennas, and which spellings are one name, as given.
 These are **only tested**:
 
 - Splitting the text into lines, cells and names, telling headings and comments from data, reading
-  numbers and the pool, and putting each list on its antenna. Also the cautions about a paste, and
-  that a reported problem stops it.
+  numbers and the pool, and putting each list on its antenna. Also the cautions about a paste,
+  that a reported problem stops it, and that a good table has none.
 - The formula for a distance, which is compared with another one for generated places.
 - Writing the changes as CSV, and the save as JSON. Thousands of generated sessions, which also
   paste again and reload, are compared with a plain model, from the text to the file.
 - All that the page draws and does, including two tabs at once and a network of 3,072 antennas.
   Eight random sessions in the page are compared with that model, with Undo, Redo and reloads.
 
-A save is **checked at run time** as it's loaded, and one that's damaged is reported.
+A save is **checked at run time** as it's loaded, and one that's damaged is reported. Its names
+aren't checked.
 
 ## What was decided
 
