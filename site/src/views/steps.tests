@@ -59,3 +59,13 @@ pub fn paste_network(tab: BrowserTab, antennas: Str, neighbors: Str, pool: Str =
   tab.type("Pool of codes", pool)
   tab.click("Use this network")
 }
+
+// The dialog's question about names that aren't among the antennas.
+pub const unknown_names = css("dialog label", showing: "unknown name")
+
+// Opens the dialog, and enters rows that have a name, x, y, a code and a tower.
+pub fn enter_district(tab: BrowserTab, rows: Str, neighbors: Str, pool: Str = "0-9") {
+  tab.click("Paste network")
+  enter_lists(tab, "antenna,x,y,code,tower\n{rows}", neighbors)
+  tab.type("Pool of codes", pool)
+}
