@@ -12,9 +12,10 @@ pub const count = 7
 
 pub type Few = Int where 0 <= it < count
 
-// How a new paste differs from the last. `turn` moves that many rows from the top to the bottom.
+// How a new paste differs from the last. Those that are `gone` have no row, but the lists still
+// name them. `turn` moves that many rows from the top to the bottom.
 pub data Repaste {
-  gone: Few?,
+  gone: [Few?; 2],
   recoded: (Few, Few?)?,
   turn: Few,
   is_lower_case: Bool,
@@ -39,22 +40,20 @@ pub fn Model.new(codes: [Few?; 7], places: [u8; 7], links: [(Few, Few)], reserve
 }
 
 fn Model.is_linked(self, a: Int, b: Int) -> Bool {
-  a != b
-    and @rows.has(a)
-    and @rows.has(b)
-    and @links.any(((x, y)) => (x == a and y == b) or (x == b and y == a))
+  a != b and @links.any(((x, y)) => (x == a and y == b) or (x == b and y == a))
 }
 
 fn everyone() -> List<Int> { List.filled_by(count, id => id) }
 
 fn Model.collides(self, a: Int, code: Int) -> Bool {
-  everyone().any(b => @is_linked(a, b) and @codes[b] == code)
+  @rows.any(b => @is_linked(a, b) and @codes[b] == code)
 }
 
 fn Model.confuses(self, a: Int, code: Int) -> Bool {
   everyone().any(
-    via => everyone()
-      .any(b => b != a and @is_linked(a, via) and @is_linked(via, b) and @codes[b] == code)
+    via => @rows.any(
+      b => b != a and @is_linked(a, via) and @is_linked(via, b) and @codes[b] == code
+    )
   )
 }
 
@@ -63,9 +62,20 @@ fn Model.status(self, a: Int) -> Status {
   if @collides(a, code) { :collision } else if @confuses(a, code) { :confusion } else { :clear }
 }
 
-fn Model.is_confused(self, via: Int) -> Bool {
-  around = everyone().filter(id => @is_linked(via, id)).filter_map(id => @codes[id])
-  Set.of(around).size < around.size
+// How many codes are on more than one of its neighbors.
+fn Model.confusions_at(self, via: Int) -> Int {
+  everyone().count(code => @rows.count(id => @is_linked(via, id) and @codes[id] == code) > 1)
+}
+
+fn Model.is_confused(self, via: Int) -> Bool { @confusions_at(via) > 0 }
+
+pub fn Model.conflict_count(self) -> Int {
+  collisions = @rows.sum(
+    a => @rows.count(
+      b => a < b and @is_linked(a, b) and @codes[a] is not none and @codes[a] == @codes[b]
+    )
+  )
+  collisions + everyone().sum(via => @confusions_at(via))
 }
 
 fn Model.reuse(self, a: Int, code: Int) -> Int? {
@@ -105,7 +115,9 @@ pub fn Model.fill_tower(edit self, a: Int) {
 
 pub fn Model.paste_again(edit self, paste: Repaste) {
   before = copy self
-  @rows = everyone().map(row => (row + paste.turn) % count).filter(id => paste.gone != id)
+  @rows = everyone()
+    .map(row => (row + paste.turn) % count)
+    .filter(id => paste.gone.all(gone => gone != id))
   (@reserved, @is_lower_case) = (paste.reserved, paste.is_lower_case)
   if paste.recoded is some((id, code)) { @on_air[id] = code.map(it => Int(it)) }
   for id in 0..count {
@@ -125,10 +137,9 @@ pub fn Model.name(self, a: Int) -> Text {
 
 pub fn Model.draft(self) -> Draft {
   rows = @rows.map(id => "{@name(id)},{@places[id]},0,{cell(@on_air[id])},{tower(id)}")
-  links = @links.filter(((from, to)) => @rows.has(from) and @rows.has(to))
   Draft {
     antennas: "name,x,y,code,tower\n{rows.join("\n")}",
-    neighbors: links.map(((from, to)) => "A{from}: A{to}").join("\n"),
+    neighbors: @links.map(((from, to)) => "A{from}: A{to}").join("\n"),
     range: "0-{count - 1}",
     reserved: "{@reserved}",
   }
@@ -144,7 +155,7 @@ type Step = assign(Few, Few) | revert(Few) | fill(Few) | paste(Repaste) | edit_n
 
 fn plan_of(typed: Draft) -> Plan {
   reading = draft.read(typed.antennas, typed.neighbors)
-  expect reading.problems.is_empty() and reading.strangers.is_empty()
+  expect reading.is_usable(true)
   Plan(reading.network, typed.pool() else panic("the pool can be read"))
 }
 
@@ -156,6 +167,7 @@ fn pasted_over(earlier: Plan, typed: Draft) -> Plan {
 
 fn expect_agreement(plan: Plan, model: Model) {
   flags = Flags.of(plan)
+  expect flags.all.size == model.conflict_count()
   for row, id in model.rows {
     expect flags.status_of(row) == model.status(id)
     expect flags.is_confused(row) == model.is_confused(id)

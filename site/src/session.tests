@@ -3,7 +3,7 @@
 import random { Rng }
 import test_tabs { BrowserTab, css, open_tab }
 import ./model { Few, Model, Repaste, count }
-import ./views/steps { enter_lists, exported_rows, type_code }
+import ./views/steps { enter_lists, exported_rows, type_code, unknown_names }
 
 with test_tabs
 
@@ -38,7 +38,8 @@ fn paste(tab: BrowserTab, model: Model, keeps_changes: Bool) {
   enter_lists(tab, typed.antennas, typed.neighbors)
   tab.type("Pool of codes", typed.range)
   tab.type("Reserved codes", typed.reserved)
-  if not keeps_changes { click_if_there(tab, css("dialog input[type=checkbox]")) }
+  click_if_there(tab, unknown_names)
+  if not keeps_changes { click_if_there(tab, css("dialog label", showing: "planned change")) }
   tab.click("Use this network")
 }
 
@@ -107,6 +108,7 @@ fn Session.expect_shown(self, tab: BrowserTab) {
   expect tab.texts(css(".directory tbody tr")) == @now.rows.map(
     id => "{@now.name(id)} {@now.codes[id].map(code => "{code}") else "?"} {@now.state(id)}"
   )
+  expect tab.is_visible("Conflicts {@now.conflict_count()}")
   expect tab.is_disabled("Undo") == @past.is_empty()
     and tab.is_disabled("Redo") == @undone.is_empty()
 }
@@ -147,7 +149,7 @@ fn draw_step(edit rng: Rng) -> Step {
     3 => :revert(few(edit rng))
     4 => :fill(few(edit rng))
     5..=7 => :paste(Repaste {
-      gone: few_or_none(edit rng),
+      gone: [few_or_none(edit rng), few_or_none(edit rng)],
       recoded: (few(edit rng), few_or_none(edit rng)),
       turn: few(edit rng),
       is_lower_case: rng.chance(0.5),
@@ -187,7 +189,7 @@ test "changes outlast a reordered paste, Undo, Redo and a reload, unless they're
     0,
   )
   moved = Repaste {
-    gone: 4,
+    gone: [4, none],
     recoded: (5, 6),
     turn: 3,
     is_lower_case: true,
