@@ -39,7 +39,10 @@ fn paste(tab: BrowserTab, model: Model, keeps_changes: Bool) {
   tab.type("Pool of codes", typed.range)
   tab.type("Reserved codes", typed.reserved)
   click_if_there(tab, unknown_names)
-  if not keeps_changes { click_if_there(tab, css("dialog label", showing: "planned change")) }
+  if not keeps_changes {
+    click_if_there(tab, css("dialog label", showing: "planned change"))
+  }
+
   tab.click("Use this network")
 }
 

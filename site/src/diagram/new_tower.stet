@@ -1,5 +1,5 @@
 // Sketches a new tower, and guesses its neighbors from the diagram.
-import ../rules/network { Antenna, AntennaId, Bearing, Network, name_key }
+import ../rules/network { Antenna, AntennaId, Bearing, Network, OutsideAntenna, name_key }
 import ../rules/position { Position }
 import ./layout { Layout }
 
@@ -14,20 +14,24 @@ pub fn added_to(network: Network, position: Position) -> Network {
   }
 
   for antenna in network.antennas {
-    antennas.push(Antenna { ..antenna, listed: antenna.listed.map(id => id + bearings.size) })
+    antennas.push(Antenna { ..antenna, listed: renumbered(antenna.listed) })
   }
 
-  layout = Layout(Network(network.units, antennas))
+  outside =
+    network.outside.map(antenna => OutsideAntenna { ..antenna, listed: renumbered(antenna.listed) })
+  layout = Layout(Network(network.units, antennas, outside))
   for id in 0..bearings.size { antennas[id].listed = touching(layout, id) }
-  Network(network.units, antennas)
+  Network(network.units, antennas, outside)
 }
 
+fn renumbered(listed: [AntennaId]) -> List<AntennaId> { listed.map(id => id + bearings.size) }
+
+// An outside antenna's name is in use too, since a row of that name would take over its links.
 fn unused_name(network: Network) -> Text {
+  keys = List.filled_by(network.neighbors.size, id => name_key(network.name_of(id)))
   var name = "New", number = 1
-  while network.antennas.any(
-    antenna => name_key(antenna.tower) == name_key(name)
-      or name_key(antenna.name).starts_with(name_key("{name}-"))
-  ) {
+  while network.antennas.any(antenna => name_key(antenna.tower) == name_key(name))
+      or keys.any(key => key.starts_with(name_key("{name}-"))) {
     number += 1
     name = "New{number}"
   }

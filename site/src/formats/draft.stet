@@ -48,12 +48,13 @@ pub fn read(antennas_text: Str, neighbors_text: Str) -> Reading {
   claim has_unique_names(result.network.antennas)
 
   table = antenna_table.read(antennas_text)
-  found = neighbor_lists.read(neighbors_text, Network(table.units, table.antennas).ids_by_name())
+  found =
+    neighbor_lists.read(neighbors_text, Network(table.units, table.antennas, []).ids_by_name())
   var antennas = table.antennas
   for id, listed in found.lists { antennas[id].listed = listed }
 
   Reading {
-    network: Network(table.units, antennas),
+    network: Network(table.units, antennas, []),
     problems: table.problems,
     strangers: found.strangers,
     run_ons: found.run_ons,

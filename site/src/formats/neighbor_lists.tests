@@ -88,7 +88,7 @@ test "written lists read back, for any names that the table accepts" (first: Tex
     Antenna { name: names[0], tower: "T", position, listed: [1] },
     Antenna { name: names[1], tower: "T", position, listed: [0] },
   ]
-  found = read(write(antennas), Network(:meters, antennas).ids_by_name())
+  found = read(write(antennas), Network(:meters, antennas, []).ids_by_name())
   expect found == NeighborLists { lists: [[1], [0]], strangers: [] }
 }
 

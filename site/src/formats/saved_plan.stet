@@ -1,16 +1,23 @@
 // A plan as the browser keeps it between visits.
 import json { Json }
 import ../rules/conflicts { Codes }
-import ../rules/network { Antenna, Network }
+import ../rules/network { Antenna, Network, OutsideAntenna }
 import ../rules/plan { Plan }
 import ../rules/pool { Pool }
 import ../rules/position { Units, max_grid_meters }
 
 // Saved text can be edited by hand, so this says all that the page takes for granted about it.
-pub data SavedPlan { units: Units, antennas: List<Antenna>, pool: Pool, codes: Codes }
+pub data SavedPlan {
+  units: Units,
+  antennas: List<Antenna>,
+  pool: Pool,
+  codes: Codes,
+  outside: List<OutsideAntenna> = [],
+}
   where antennas.size > 0
     and codes.size == antennas.size
-    and antennas.all(antenna => is_sound(antenna, antennas.size))
+    and antennas.all(antenna => is_sound(antenna, antennas.size + outside.size))
+    and outside.all(antenna => antenna.listed.all(id => id < antennas.size + outside.size))
 
 SavedPlan is Json
 
@@ -26,16 +33,20 @@ pub fn SavedPlan.of(plan: Plan) -> SavedPlan {
     antennas: plan.network.antennas,
     pool: plan.pool,
     codes: plan.codes,
+    outside: plan.network.outside,
   }
 }
 
-pub fn SavedPlan.plan(self) -> Plan { Plan.resume(Network(@units, @antennas), @pool, @codes) }
+pub fn SavedPlan.plan(self) -> Plan {
+  Plan.resume(Network(@units, @antennas, @outside), @pool, @codes)
+}
 
 // Apart from the trip through JSON, a reload gives back the plan that was saved.
 pub proof fn saving_loses_nothing(plan: Plan) {
   claim if SavedPlan.of(plan) returns saved {
     if saved.plan() returns back {
       identical(back.network.antennas, plan.network.antennas)
+        and identical(back.network.outside, plan.network.outside)
         and back.network.units == plan.network.units
         and back.pool == plan.pool
         and back.codes == plan.codes

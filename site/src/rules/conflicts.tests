@@ -33,3 +33,12 @@ test "three neighbors on one code are one confusion" {
   network = row_of(codes, [(0, 4), (0, 3), (0, 2), (1, 0)])
   expect find_all(network, codes).map(conflict => conflict.sharers(network, codes)) == [[1, 2, 4]]
 }
+
+test "an outside antenna is confused like any other, whichever way its links are listed" {
+  left: (AntennaId, AntennaId) = each((0, 3), (3, 0))
+  right: (AntennaId, AntennaId) = each((1, 3), (3, 1))
+  codes: Codes = [7, 7, 7]
+  network = row_of(codes, [left, right, (3, 4), (4, 2)], outside_count: 2)
+  expect find_all(network, codes).keys() == [:confusion(3, 7)]
+  expect Conflict.confusion(3, 7).sharers(network, codes) == [0, 1]
+}

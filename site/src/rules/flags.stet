@@ -20,13 +20,13 @@ pub type Flags {
 // A neighbor has the antenna's code.
 spec fn collides(plan: Plan, antenna: AntennaId) -> Bool {
   any other in 0..plan.codes.size {
-    are_neighbors(plan.network.antennas, antenna, other) and share_a_code(plan, antenna, other)
+    are_neighbors(plan.network, antenna, other) and share_a_code(plan, antenna, other)
   }
 }
 
 // One of the antenna's neighbors has another neighbor with its code.
 spec fn confuses(plan: Plan, antenna: AntennaId) -> Bool {
-  any via in 0..plan.codes.size {
+  any via in 0..plan.network.neighbors.size {
     any other in 0..plan.codes.size { cannot_tell_apart(plan, via, antenna, other) }
   }
 }
@@ -39,8 +39,8 @@ spec fn has_twin_neighbors(plan: Plan, antenna: AntennaId) -> Bool {
 }
 
 spec fn cannot_tell_apart(plan: Plan, via: AntennaId, a: AntennaId, b: AntennaId) -> Bool {
-  are_neighbors(plan.network.antennas, via, a)
-    and are_neighbors(plan.network.antennas, via, b)
+  are_neighbors(plan.network, via, a)
+    and are_neighbors(plan.network, via, b)
     and share_a_code(plan, a, b)
 }
 
@@ -113,15 +113,14 @@ pub fn Flags.of(plan: Plan) -> Flags {
 // Every conflict is there once, with just the antennas that share its code, and nothing else is.
 spec fn lists_conflicts(flags: [Flag], plan: Plan) -> Bool {
   (every conflict: Conflict {
-    (any flag in flags { flag.conflict == conflict })
-      == exists(conflict, plan.network.antennas, plan.codes)
+    (any flag in flags { flag.conflict == conflict }) == exists(conflict, plan.network, plan.codes)
   })
     and (every later in 0..flags.size {
       every earlier in 0..later { flags[earlier].conflict != flags[later].conflict }
     })
     and every flag in flags {
       every id: AntennaId {
-        flag.sharers.has(id) == is_sharer(flag.conflict, plan.network.antennas, plan.codes, id)
+        flag.sharers.has(id) == is_sharer(flag.conflict, plan.network, plan.codes, id)
       }
     }
 }
@@ -172,9 +171,8 @@ pub fn Flags.state_of(self, plan: Plan, antenna: AntennaId) -> State {
 
 // This is the harm that the marks must never do: to pass over an antenna that a conflict names.
 pub proof fn no_conflict_goes_unmarked(plan: Plan, conflict: Conflict, antenna: AntennaId) {
-  require antenna < plan.codes.size and exists(conflict, plan.network.antennas, plan.codes)
-  require antenna == conflict.place()
-    or is_sharer(conflict, plan.network.antennas, plan.codes, antenna)
+  require antenna < plan.codes.size and exists(conflict, plan.network, plan.codes)
+  require antenna == conflict.place() or is_sharer(conflict, plan.network, plan.codes, antenna)
   claim if Flags.of(plan) returns flags {
     flags.state_of(plan, antenna) is :collision | :confusion | :confused
   }
@@ -185,7 +183,7 @@ pub fn Flag.involves(self, antenna: AntennaId) -> Bool {
   @conflict.place() == antenna or @sharers.has(antenna)
 }
 
-// The pairs of neighbors that the conflict runs through.
+// The pairs of neighbors that the conflict runs through. The first may be an outside antenna.
 pub fn Flag.links(self) -> List<(AntennaId, AntennaId)> {
   match @conflict {
     :collision(a, b, _) => [(a, b)]
@@ -201,10 +199,10 @@ proof fn collisions_are_listed(flags: [Flag], plan: Plan, id: AntennaId) {
   }
 
   prove every other in 0..plan.codes.size {
-    if are_neighbors(plan.network.antennas, id, other)
+    if are_neighbors(plan.network, id, other)
         and share_a_code(plan, id, other)
         and plan.codes[id] is some(code) {
-      exists(:collision(min(id, other), max(id, other), code), plan.network.antennas, plan.codes)
+      exists(:collision(min(id, other), max(id, other), code), plan.network, plan.codes)
     }
   }
 }
@@ -214,10 +212,10 @@ proof fn confusions_are_listed(flags: [Flag], plan: Plan, id: AntennaId) {
   claim confuses(plan, id)
     == any flag in flags { flag.conflict is :confusion(_, _) and flag.sharers.has(id) }
 
-  prove every via in 0..plan.codes.size {
+  prove every via in 0..plan.network.neighbors.size {
     every other in 0..plan.codes.size {
       if cannot_tell_apart(plan, via, id, other) and plan.codes[id] is some(code) {
-        exists(:confusion(via, code), plan.network.antennas, plan.codes)
+        exists(:confusion(via, code), plan.network, plan.codes)
       }
     }
   }
@@ -231,7 +229,7 @@ proof fn confused_are_listed(flags: [Flag], plan: Plan, id: AntennaId) {
   prove every a in 0..plan.codes.size {
     every b in 0..plan.codes.size {
       if cannot_tell_apart(plan, id, a, b) and plan.codes[a] is some(code) {
-        exists(:confusion(id, code), plan.network.antennas, plan.codes)
+        exists(:confusion(id, code), plan.network, plan.codes)
       }
     }
   }

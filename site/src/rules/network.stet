@@ -4,7 +4,8 @@ import unicode
 import ./pool { Code }
 import ./position { Position, Units, meters_between }
 
-// An antenna is known by its place in the network's list.
+// An antenna is known by its place in the network's list. The outside ones are numbered after
+// those.
 pub type AntennaId = Size
 
 // Degrees clockwise from north.
@@ -20,69 +21,122 @@ pub data Antenna {
   listed: List<AntennaId> = [],
 }
 
-Antenna is Json
+// One that the lists name, but that has no row. It counts as a hop, and its own code isn't known.
+pub data OutsideAntenna { name: Text, listed: List<AntennaId> = [] }
 
-// Two antennas are neighbors if either one lists the other.
-pub spec fn are_neighbors(antennas: [Antenna], a: AntennaId, b: AntennaId) -> Bool {
-  a < antennas.size
-    and b < antennas.size
-    and a != b
-    and (antennas[a].listed.has(b) or antennas[b].listed.has(a))
+Antenna is Json
+OutsideAntenna is Json
+
+pub spec fn are_neighbors(network: Network, a: AntennaId, b: AntennaId) -> Bool {
+  are_linked(network.antennas, network.outside, a, b)
 }
 
+// Two antennas are neighbors if either one lists the other.
+spec fn are_linked(
+  antennas: [Antenna],
+  outside: [OutsideAntenna],
+  a: AntennaId,
+  b: AntennaId,
+) -> Bool {
+  a < antennas.size + outside.size
+    and b < antennas.size + outside.size
+    and a != b
+    and (lists(antennas, outside, a, b) or lists(antennas, outside, b, a))
+}
+
+spec fn lists(antennas: [Antenna], outside: [OutsideAntenna], a: AntennaId, b: AntennaId) -> Bool {
+  if a < antennas.size {
+    antennas[a].listed.has(b)
+  } else {
+    a - antennas.size < outside.size and outside[a - antennas.size].listed.has(b)
+  }
+}
+
+// `neighbors` has a set for each id, including the outside antennas'.
 pub type Network {
   pub readonly units: Units,
   pub readonly antennas: List<Antenna>,
+  pub readonly outside: List<OutsideAntenna>,
   pub readonly neighbors: List<Set<AntennaId>>,
 }
-  claim @neighbors.size == @antennas.size
-  claim every a in 0..@antennas.size {
-    every b: AntennaId { @neighbors[a].has(b) == are_neighbors(@antennas, a, b) }
+  claim @neighbors.size == @antennas.size + @outside.size
+  claim every a in 0..@neighbors.size {
+    every b: AntennaId {
+      @neighbors[a].has(b) == are_linked(@antennas, @outside, a, b)
+    }
   }
 
-pub fn Network.new(units: Units, take antennas: List<Antenna>) -> Network {
-  claim result.units == units and identical(result.antennas, antennas)
+pub fn Network.new(
+  units: Units,
+  take antennas: List<Antenna>,
+  take outside: List<OutsideAntenna>,
+) -> Network {
+  claim result.units == units
+    and identical(result.antennas, antennas)
+    and identical(result.outside, outside)
 
-  var neighbors = List.filled(antennas.size, Set<AntennaId>())
-  for a, antenna in antennas {
+  neighbors =
+    both_ways(antennas.map(antenna => antenna.listed) + outside.map(antenna => antenna.listed))
+  Network { units, antennas, outside, neighbors }
+}
+
+fn both_ways(listed: [List<AntennaId>]) -> List<Set<AntennaId>> {
+  claim result.size == listed.size
+  claim every x in 0..listed.size {
+    every y: AntennaId {
+      result[x].has(y) == (y < listed.size and x != y and (listed[x].has(y) or listed[y].has(x)))
+    }
+  }
+
+  var neighbors = List.filled(listed.size, Set<AntennaId>())
+  for a, list in listed {
     // The links so far are those in the lists before this antenna's.
-    invariant every x in 0..antennas.size {
+    invariant every x in 0..listed.size {
       every y: AntennaId {
         neighbors[x].has(y)
-          == (y < antennas.size
+          == (y < listed.size
             and x != y
-            and (x < a and antennas[x].listed.has(y) or y < a and antennas[y].listed.has(x)))
+            and (x < a and listed[x].has(y) or y < a and listed[y].has(x)))
       }
     }
 
     spec before = neighbors
-    for at, b in antenna.listed {
+    for at, b in list {
       // To those, this loop has added both ends of each link that it has passed.
-      invariant every x in 0..antennas.size {
+      invariant every x in 0..listed.size {
         every y: AntennaId {
           neighbors[x].has(y)
             == (before[x].has(y)
-              or y < antennas.size
+              or y < listed.size
                 and x != y
-                and (x == a and antenna.listed[..at].has(y)
-                  or y == a and antenna.listed[..at].has(x)))
+                and (x == a and list[..at].has(y) or y == a and list[..at].has(x)))
         }
       }
 
-      if b == a or b >= antennas.size { continue }
+      if b == a or b >= listed.size { continue }
       neighbors[a].add(b)
       neighbors[b].add(a)
     }
   }
 
-  Network { units, antennas, neighbors }
+  neighbors
+}
+
+pub fn Network.is_outside(self, id: AntennaId) -> Bool { id >= @antennas.size }
+
+pub fn Network.name_of(self, id: AntennaId) -> Text {
+  if @is_outside(id) { @outside[id - @antennas.size].name } else { @antennas[id].name }
+}
+
+pub fn Network.listed_by(self, id: AntennaId) -> [AntennaId] {
+  if @is_outside(id) { @outside[id - @antennas.size].listed } else { @antennas[id].listed }
 }
 
 // The antennas whose codes this one mustn't share: its neighbors, and theirs.
 pub fn Network.within_two_hops(self, antenna: AntennaId) -> Set<AntennaId> {
   require antenna < @antennas.size
   claim every other: AntennaId {
-    result.has(other) == is_within_two_hops(@antennas, antenna, other)
+    result.has(other) == is_within_two_hops(self, antenna, other)
   }
 
   var found = Set<AntennaId>()
@@ -90,7 +144,7 @@ pub fn Network.within_two_hops(self, antenna: AntennaId) -> Set<AntennaId> {
   for at, neighbor in around {
     invariant every other: AntennaId {
       found.has(other)
-        == any via in around[..at] { other == via or are_neighbors(@antennas, via, other) }
+        == any via in around[..at] { other == via or are_neighbors(self, via, other) }
     }
 
     found.add(neighbor)
@@ -101,10 +155,10 @@ pub fn Network.within_two_hops(self, antenna: AntennaId) -> Set<AntennaId> {
   found
 }
 
-pub spec fn is_within_two_hops(antennas: [Antenna], a: AntennaId, b: AntennaId) -> Bool {
+pub spec fn is_within_two_hops(network: Network, a: AntennaId, b: AntennaId) -> Bool {
   a != b
-    and (are_neighbors(antennas, a, b) or any via in 0..antennas.size {
-      are_neighbors(antennas, a, via) and are_neighbors(antennas, via, b)
+    and (are_neighbors(network, a, b) or any via in 0..network.neighbors.size {
+      are_neighbors(network, a, via) and are_neighbors(network, via, b)
     })
 }
 
@@ -164,5 +218,5 @@ pub fn Network.tower_of(self, antenna: AntennaId) -> List<AntennaId> {
 }
 
 pub fn Network.is_listed_both_ways(self, a: AntennaId, b: AntennaId) -> Bool {
-  @antennas[a].listed.has(b) and @antennas[b].listed.has(a)
+  @listed_by(a).has(b) and @listed_by(b).has(a)
 }

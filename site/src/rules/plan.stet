@@ -17,6 +17,7 @@ pub data Change { key antenna: AntennaId, before: Code?, after: Code? }
 
 pub fn Plan.new(take network: Network, take pool: Pool) -> Plan {
   claim identical(result.network.antennas, network.antennas)
+    and identical(result.network.outside, network.outside)
     and result.network.units == network.units
   claim result.pool == pool
   claim every id, code in result.codes { code == result.network.antennas[id].code }
@@ -29,6 +30,7 @@ pub fn Plan.new(take network: Network, take pool: Pool) -> Plan {
 pub fn Plan.resume(take network: Network, take pool: Pool, take codes: Codes) -> Plan {
   require codes.size == network.antennas.size
   claim identical(result.network.antennas, network.antennas)
+    and identical(result.network.outside, network.outside)
     and result.network.units == network.units
   claim result.pool == pool and result.codes == codes
 
@@ -36,9 +38,7 @@ pub fn Plan.resume(take network: Network, take pool: Pool, take codes: Codes) ->
 }
 
 pub fn Plan.conflicts(self) -> Set<Conflict> {
-  claim every conflict: Conflict {
-    result.has(conflict) == exists(conflict, @network.antennas, @codes)
-  }
+  claim every conflict: Conflict { result.has(conflict) == exists(conflict, @network, @codes) }
 
   conflicts.find_all(@network, @codes)
 }
@@ -93,9 +93,7 @@ pub fn Plan.fill_blanks(edit self, antennas: [AntennaId]) {
   claim identical(self, Plan { ..old self, codes: @codes })
   claim only_fills(old @codes, @codes, @pool, antennas)
   claim every conflict: Conflict {
-    if exists(conflict, @network.antennas, @codes) {
-      exists(conflict, @network.antennas, old @codes)
-    }
+    if exists(conflict, @network, @codes) { exists(conflict, @network, old @codes) }
   }
 
   // Each blank gets the code that's best for it when its turn comes.
@@ -109,7 +107,7 @@ pub fn Plan.fill_blanks(edit self, antennas: [AntennaId]) {
   claim every id in antennas {
     if @codes[id] is none {
       every code: Code {
-        not (@pool.allows(code) and is_free(@network.antennas, @codes, id, code))
+        not (@pool.allows(code) and is_free(@network, @codes, id, code))
       }
     }
   }
@@ -119,7 +117,7 @@ pub fn Plan.fill_blanks(edit self, antennas: [AntennaId]) {
     invariant every id in antennas[..at] {
       if @codes[id] is none {
         every code: Code {
-          not (@pool.allows(code) and is_free(@network.antennas, @codes, id, code))
+          not (@pool.allows(code) and is_free(@network, @codes, id, code))
         }
       }
     }

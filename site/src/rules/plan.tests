@@ -30,7 +30,7 @@ test "a fill takes the farthest code, and counts the one that it has just given 
 test "a change is carried over by name, unless its antenna has gone or been recoded" {
   var earlier = Plan(row_of([1, 2, 3], []), lte_pool)
   for id in 0..3 { earlier.assign(id, 10 + id) }
-  var plan = Plan(Network(:meters, row_of([1, 5], []).antennas.reversed()), lte_pool)
+  var plan = Plan(Network(:meters, row_of([1, 5], []).antennas.reversed(), []), lte_pool)
   plan.carry_over(earlier)
   expect plan.codes == [5, 10]
 }

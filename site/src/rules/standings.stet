@@ -1,4 +1,5 @@
 // Why each code in the pool is or isn't free for an antenna.
+import ./conflicts { known_code }
 import ./network { AntennaId }
 import ./plan { Plan }
 import ./pool { Code }
@@ -17,7 +18,7 @@ pub fn standings(plan: Plan, antenna: AntennaId) -> Map<Code, Standing> {
   require antenna < plan.codes.size
   claim every code: Code {
     (result.get(code) == some(:free))
-      == (plan.pool.allows(code) and is_free(plan.network.antennas, plan.codes, antenna, code))
+      == (plan.pool.allows(code) and is_free(plan.network, plan.codes, antenna, code))
   }
 
   var found = Map<Code, Standing>()
@@ -33,10 +34,11 @@ pub fn standings(plan: Plan, antenna: AntennaId) -> Map<Code, Standing> {
   for at, other in nearby {
     invariant every code: Code {
       (found.get(code) == some(:free))
-        == (plan.pool.allows(code) and every id in nearby[..at] { plan.codes[id] != code })
+        == (plan.pool.allows(code)
+          and every id in nearby[..at] { known_code(plan.codes, id) != code })
     }
 
-    code = plan.codes[other] else continue
+    code = known_code(plan.codes, other) else continue
     if found.get(code) is some(:free | :two_hops_away) {
       found[code] = if plan.network.neighbors[antenna].has(other) {
         :on_neighbor

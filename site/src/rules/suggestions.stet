@@ -1,6 +1,6 @@
 // Works out which codes an antenna could take, and ranks them by reuse distance.
-import ./conflicts { Codes, Conflict, exists }
-import ./network { Antenna, AntennaId, Network, is_within_two_hops }
+import ./conflicts { Codes, Conflict, exists, known_code }
+import ./network { AntennaId, Network, is_within_two_hops }
 import ./pool { Code, Pool, highest_code }
 
 // The nearest other antenna that has some code.
@@ -9,9 +9,9 @@ pub data Reuse { antenna: AntennaId, meters: Int }
 // `reuse` is none if no other antenna has the code.
 pub data Suggestion { key code: Code, reuse: Reuse? }
 
-pub spec fn is_free(antennas: [Antenna], codes: [Code?], antenna: AntennaId, code: Code) -> Bool {
+pub spec fn is_free(network: Network, codes: [Code?], antenna: AntennaId, code: Code) -> Bool {
   every other in 0..codes.size {
-    not (is_within_two_hops(antennas, antenna, other) and codes[other] == code)
+    not (is_within_two_hops(network, antenna, other) and codes[other] == code)
   }
 }
 
@@ -56,11 +56,11 @@ pub spec fn is_ranking(
 ) -> Bool {
   (every offer in offers {
     pool.allows(offer.code)
-      and is_free(network.antennas, codes, antenna, offer.code)
+      and is_free(network, codes, antenna, offer.code)
       and is_nearest(offer.reuse, network, codes, antenna, offer.code)
   })
     and (every code: Code {
-      if pool.allows(code) and is_free(network.antennas, codes, antenna, code) {
+      if pool.allows(code) and is_free(network, codes, antenna, code) {
         any offer in offers { offer.code == code }
       }
     })
@@ -109,17 +109,17 @@ fn rank(offer: Suggestion) -> (Bool, Int) {
 fn codes_nearby(network: Network, codes: Codes, antenna: AntennaId) -> Set<Code> {
   require antenna < codes.size and codes.size == network.antennas.size
   claim every code: Code {
-    result.has(code) == not is_free(network.antennas, codes, antenna, code)
+    result.has(code) == not is_free(network, codes, antenna, code)
   }
 
   nearby = network.within_two_hops(antenna).keys()
   var taken = Set<Code>()
   for at, other in nearby {
     invariant every code: Code {
-      taken.has(code) == any id in nearby[..at] { codes[id] == code }
+      taken.has(code) == any id in nearby[..at] { known_code(codes, id) == code }
     }
 
-    if codes[other] is some(code) { taken.add(code) }
+    if known_code(codes, other) is some(code) { taken.add(code) }
   }
 
   taken
@@ -152,11 +152,9 @@ pub spec fn is_best(
   pool: Pool,
   antenna: AntennaId,
 ) -> Bool {
-  (if choice is some(code) {
-    pool.allows(code) and is_free(network.antennas, codes, antenna, code)
-  })
+  (if choice is some(code) { pool.allows(code) and is_free(network, codes, antenna, code) })
     and every rival: Code {
-      if pool.allows(rival) and is_free(network.antennas, codes, antenna, rival) {
+      if pool.allows(rival) and is_free(network, codes, antenna, rival) {
         choice is some(code)
           and is_reused_as_far(network, codes, antenna, code, rival)
           and (code <= rival or not is_reused_as_far(network, codes, antenna, rival, code))
@@ -207,6 +205,6 @@ pub proof fn suggestion_adds_no_conflict(
   require after[antenna] == offer.code
   require every id in 0..after.size { id == antenna or after[id] == before[id] }
   claim every conflict: Conflict {
-    if exists(conflict, network.antennas, after) { exists(conflict, network.antennas, before) }
+    if exists(conflict, network, after) { exists(conflict, network, before) }
   }
 }

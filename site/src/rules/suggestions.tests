@@ -35,3 +35,10 @@ test "of two codes whose nearest users are equally far, the lower comes first" {
   pool = Pool { range: Span { first: 0, last: 3 } }
   expect suggest(row_of(codes, []), codes, pool, 2).map(offer => offer.code) == [2, 3, 0, 1]
 }
+
+test "a code isn't suggested through one outside antenna, but is through two" {
+  codes: Codes = [none, 0, 1]
+  network = row_of(codes, [(3, 0), (3, 1), (3, 4), (4, 2)], outside_count: 2)
+  pool = Pool { range: Span { first: 0, last: 1 } }
+  expect suggest(network, codes, pool, 0).map(offer => offer.code) == [1]
+}
