@@ -154,8 +154,8 @@ pub fn Model.exported_rows(self) -> List<Text> {
 type Step = assign(Few, Few) | revert(Few) | fill(Few) | paste(Repaste) | edit_nothing | reload
 
 fn plan_of(typed: Draft) -> Plan {
-  reading = draft.read(typed.antennas, typed.neighbors)
-  expect reading.is_usable(true)
+  reading = draft.read(typed.antennas, typed.neighbors, typed.kept)
+  expect reading.is_usable(keeps_strangers: typed.kept.is_empty())
   Plan(reading.network, typed.pool() else panic("the pool can be read"))
 }
 

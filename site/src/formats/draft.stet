@@ -1,5 +1,5 @@
 // Everything that's pasted or typed to describe a network, and the plan that it makes.
-import ../rules/network { Antenna, Network, has_unique_names, name_key }
+import ../rules/network { Antenna, Network, OutsideAntenna, has_unique_names, name_key }
 import ../rules/plan { Plan }
 import ../rules/pool { Pool, parse_span, parse_spans, write_spans }
 import ./antenna_table { AntennaTable }
@@ -9,14 +9,23 @@ import ./neighbor_lists
 
 pub const degrees_caution = "These positions look like degrees, but “x” and “y” are read as meters, so reuse distances mean nothing. Head them “longitude” and “latitude”."
 
-pub data Draft { antennas: Text, neighbors: Text, range: Text, reserved: Text }
+// `kept` has the outside antennas' names, which needn't be asked about again.
+pub data Draft {
+  antennas: Text,
+  neighbors: Text,
+  range: Text,
+  reserved: Text,
+  kept: List<Text> = [],
+}
 
-// What a draft's two texts come to. `network` has whatever could be read.
+// What a draft's two texts come to. `network` has whatever could be read, with every unknown name
+// as an outside antenna.
 pub data Reading {
   network: Network,
   problems: List<Problem>,
   strangers: List<Problem>,
-  run_ons: List<Problem>,
+  ownerless: List<Problem>,
+  list_problems: List<Problem>,
   ignored_columns: List<Text>,
   lacks_header: Bool,
   lists_header: Text?,
@@ -36,7 +45,8 @@ pub fn Draft.of(plan: Plan) -> Draft {
   Draft {
     ..Draft.blank(plan.pool),
     antennas: antenna_table.write(plan.network.antennas, plan.network.units),
-    neighbors: neighbor_lists.write(plan.network.antennas),
+    neighbors: neighbor_lists.write(plan.network),
+    kept: plan.network.outside.map(antenna => antenna.name),
   }
 }
 
@@ -44,20 +54,25 @@ pub fn Draft.pool(self) -> Pool? {
   Pool { range: try parse_span(@range), reserved: try parse_spans(@reserved) }
 }
 
-pub fn read(antennas_text: Str, neighbors_text: Str) -> Reading {
+pub fn read(antennas_text: Str, neighbors_text: Str, kept: [Text] = []) -> Reading {
   claim has_unique_names(result.network.antennas)
 
   table = antenna_table.read(antennas_text)
-  found =
-    neighbor_lists.read(neighbors_text, Network(table.units, table.antennas, []).ids_by_name())
+  ids = Network(table.units, table.antennas, []).ids_by_name()
+  found = neighbor_lists.read(neighbors_text, ids, kept)
   var antennas = table.antennas
-  for id, listed in found.lists { antennas[id].listed = listed }
+  for id in 0..antennas.size { antennas[id].listed = found.lists[id] }
+  outside = List.filled_by(found.outside.size, at => OutsideAntenna {
+    name: found.outside[at],
+    listed: found.lists[antennas.size + at],
+  })
 
   Reading {
-    network: Network(table.units, antennas, []),
+    network: Network(table.units, antennas, outside),
     problems: table.problems,
     strangers: found.strangers,
-    run_ons: found.run_ons,
+    ownerless: found.ownerless,
+    list_problems: found.problems,
     ignored_columns: table.ignored_columns,
     lacks_header: antenna_table.lacks_header(antennas_text),
     lists_header: found.header,
@@ -65,12 +80,14 @@ pub fn read(antennas_text: Str, neighbors_text: Str) -> Reading {
   }
 }
 
-// Whether a plan may be made of it. Only the user can say to leave out the unknown names.
-pub fn Reading.is_usable(self, skips_strangers: Bool) -> Bool {
+// Whether a plan may be made of it. Only the user can say to keep the unknown names, which may be
+// typing slips, or to leave out a line.
+pub fn Reading.is_usable(self, keeps_strangers: Bool, skips_ownerless: Bool = false) -> Bool {
   not @network.antennas.is_empty()
     and @problems.is_empty()
-    and @run_ons.is_empty()
-    and (@strangers.is_empty() or skips_strangers)
+    and @list_problems.is_empty()
+    and (@strangers.is_empty() or keeps_strangers)
+    and (@ownerless.is_empty() or skips_ownerless)
 }
 
 // How many antennas have another code than they had in `earlier`, where one that's new had none.
@@ -105,7 +122,7 @@ pub fn Reading.cautions(self, pool: Pool?) -> List<Text> {
     cautions.push("No antenna has a code. If some should, head their column “code” or “pci”.")
   }
 
-  alone = @network.neighbors.count(around => around.is_empty())
+  alone = @network.neighbors[..@network.antennas.size].count(around => around.is_empty())
   if alone > 0 {
     cautions.push(
       "{alone.with_noun("antenna has", "antennas have")} no neighbors, so no conflict can be found there."

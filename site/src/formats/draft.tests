@@ -64,11 +64,39 @@ test "however the lists are broken into lines, a paste that's taken has just the
   table = List.filled_by(5, id => "A{id},1,{id}").join("\n")
   text = listings.map(listing => listing.written()).join("\n")
   reading = read(table, text)
-  if text.lines().size == listings.size { expect reading.is_usable(skips_strangers: false) }
-  if not reading.is_usable(skips_strangers: true) { return }
+  if text.lines().size == listings.size { expect reading.is_usable(keeps_strangers: false) }
+  if not reading.is_usable(keeps_strangers: true, skips_ownerless: true) { return }
   for a, antenna in reading.network.antennas {
     for b in 0..5 {
       expect antenna.listed.has(b) == (a != b and listings.any(it => it.owner == a and it.names(b)))
     }
   }
+}
+
+// Besides the antennas A and B, these look like headings, comments or parts of other names.
+const odd_names: List<Text> = [
+  "A", "B", "Far", "FAR", "Source", "Target", "Serving 2", "#1", "# 1", "A:B", "A:", "B: A",
+  "Old Mill", "",
+]
+
+type OddName = Size where it < 14
+
+test "whatever is kept comes back the same in the dialog, which asks nothing" (
+  rows: List<(OddName, Bool, List<OddName>)>,
+) {
+  lines = rows.map(
+    ((owner, has_colon, names)) => odd_names[owner]
+      + (if has_colon { ": " } else { "," })
+      + names.map(name => odd_names[name]).join(",")
+  )
+  reading = read("name,x,y\nA,0,0\nB,0,900", lines.join("\n"))
+  if not reading.is_usable(keeps_strangers: true, skips_ownerless: true) { return }
+  written = Draft.of(Plan(reading.network, lte_pool))
+  again = read(written.antennas, written.neighbors, written.kept)
+  expect again.network == reading.network and again.is_usable(keeps_strangers: false)
+}
+
+test "an outside antenna isn't counted among those that have no neighbors" {
+  expect read("name,x,y,pci\nA,0,0,1\nB,0,900,2", "A: Far\nYon:").cautions(lte_pool)
+    == ["1 antenna has no neighbors, so no conflict can be found there."]
 }

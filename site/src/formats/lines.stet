@@ -14,7 +14,7 @@ pub fn comments(text: Str) -> List<Text> {
 }
 
 // A comment's # has a space after it, since "#1" is likelier to be somebody's antenna.
-fn is_comment(line: Str) -> Bool { line.trim().cut(' ').0.bytes.all(c => c == '#') }
+pub fn is_comment(line: Str) -> Bool { line.trim().cut(' ').0.bytes.all(c => c == '#') }
 
 fn written_lines(text: Str) -> List<(Size, Text)> {
   plain = text.replace("\u{feff}", "").replace("\r\n", "\n").replace("\r", "\n")

@@ -1,42 +1,92 @@
 // Reads and writes neighbor lists. Each line has an antenna and then any number of its neighbors,
 // so "A: B, C" says the same as the two lines "A,B" and "A,C".
-import ../rules/network { Antenna, AntennaId, name_key }
-import ./lines { Problem, numbered_lines }
+import ../rules/network { AntennaId, Network, name_key }
+import ./lines { Problem, is_comment, numbered_lines }
 
 const indent = ascii_set(" ,")
 
 // A longer word comes before any that it contains.
 const heading_words = "neighbouring neighboring neighbours neighbors neighbour neighbor targets target source serving antennas antenna sectors sector cells cell names name list id _ -"
 
-// `lists` has one for each antenna. `strangers` has each name that isn't an antenna's, once, and
-// each line that lacks its first. `run_ons` has the lines that seem to be only part of a list.
+// `outside` has each name that isn't an antenna's. `lists` has one for each antenna, and then one
+// for each of those. `strangers` reports the ones that haven't been kept before, and `ownerless`
+// the lines that lack their first name. `problems` has the lines that can't be used as they are.
 // `header` is the first line, if it was taken for headings.
 pub data NeighborLists {
   lists: List<List<AntennaId>>,
+  outside: List<Text> = [],
   strangers: List<Problem>,
-  run_ons: List<Problem> = [],
+  ownerless: List<Problem> = [],
+  problems: List<Problem> = [],
   header: Text? = none,
 }
 
 // The names on a line. `owner` is empty if the line's first cell is.
 data Row { line: Size, owner: Text, neighbors: List<Text> }
 
-// `ids` finds an antenna by its `name_key`.
-pub fn read(text: Str, ids: Map<Text, AntennaId>) -> NeighborLists {
+fn Row.names(self) -> List<Text> { [@owner] + @neighbors }
+
+// `ids` finds an antenna by its `name_key`. `kept` has the names that are already outside
+// antennas'.
+pub fn read(text: Str, ids: Map<Text, AntennaId>, kept: [Text] = []) -> NeighborLists {
+  known = with_names(ids, kept)
   lines = numbered_lines(text).filter(((_, line)) => has_a_name(line))
-  var rows = split_rows(lines, ids)
+  var rows = split_rows(lines, known)
   var header: Text? = none
-  if rows.first() is some(first) and is_header(first, ids) {
+  if rows.first() is some(first) and is_header(first, known) {
     header = lines[0].1.trim()
     rows.remove(0)
   }
 
+  var problems = find_run_ons(lines, known), ownerless = List<Problem>(), usable = List<Row>()
+  for row in take rows {
+    if row.owner.is_empty() {
+      // A spreadsheet's merged cells paste like this, and the first neighbor would pass for the
+      // owner.
+      ownerless.push(Problem { line: row.line, message: "The first cell names no antenna." })
+    } else if row.names().first_where(name => not can_be_written(name)) is some(name) {
+      problems.push(Problem {
+        line: row.line,
+        message: "“{name}” can't be an antenna's name. Check the punctuation.",
+      })
+    } else {
+      usable.push(row)
+    }
+  }
+
+  outside = find_outside(usable, ids)
   NeighborLists {
-    lists: link(rows, ids),
-    strangers: find_strangers(rows, ids),
-    run_ons: find_run_ons(lines, ids),
+    lists: link(usable, with_names(ids, outside)),
+    outside,
+    strangers: find_strangers(usable, known),
+    ownerless,
+    problems,
     header,
   }
+}
+
+// An outside antenna lives in the lists, so its name has to read back from what `write` gives.
+fn can_be_written(name: Str) -> Bool {
+  not (name_key(name).is_empty() or is_comment(name) or name.has(',') or "{name} ".contains(": "))
+}
+
+// Gives the next id to each of these names that has none.
+fn with_names(ids: Map<Text, AntennaId>, names: [Text]) -> Map<Text, AntennaId> {
+  var all = ids
+  for name in names { _ = all.get_or_insert(name_key(name), all.size) }
+  all
+}
+
+// They're sorted, so that their ids don't depend on the order of the lines.
+fn find_outside(rows: [Row], ids: Map<Text, AntennaId>) -> List<Text> {
+  var found = Map<Text, Text>()
+  for row in rows {
+    for name in row.names() {
+      if id_of(name, ids) is none { _ = found.get_or_insert(name_key(name), name) }
+    }
+  }
+
+  found.values().sorted_by(name => name_key(name))
 }
 
 // A spreadsheet's empty row is written as separators alone.
@@ -90,7 +140,7 @@ spec fn are_known(names: [Text], ids: Map<Text, AntennaId>) -> Bool {
 }
 
 fn find_strangers(rows: [Row], ids: Map<Text, AntennaId>) -> List<Problem> {
-  claim result.is_empty() == every row in rows { are_known([row.owner] + row.neighbors, ids) }
+  claim result.is_empty() == every row in rows { are_known(row.names(), ids) }
 
   var strangers = List<Problem>(), reported = Set<Text>()
   for row in rows {
@@ -98,12 +148,12 @@ fn find_strangers(rows: [Row], ids: Map<Text, AntennaId>) -> List<Problem> {
     invariant if strangers.is_empty() { reported.is_empty() }
 
     spec was_empty = strangers.is_empty()
-    names = [row.owner] + row.neighbors
+    names = row.names()
     for place, name in names {
       invariant strangers.is_empty() == (was_empty and are_known(names[..place], ids))
 
       if id_of(name, ids) is not none { continue }
-      if name.is_empty() or reported.add(name_key(name)) {
+      if reported.add(name_key(name)) {
         strangers.push(Problem { line: row.line, message: complaint_about(name, ids) })
       }
     }
@@ -113,8 +163,6 @@ fn find_strangers(rows: [Row], ids: Map<Text, AntennaId>) -> List<Problem> {
 }
 
 fn complaint_about(name: Str, ids: Map<Text, AntennaId>) -> Text {
-  // A spreadsheet's merged cells paste like this, and the first neighbor would pass for the owner.
-  if name.is_empty() { return "The first cell names no antenna." }
   may_be_several = name.words().list().count(word => id_of(word, ids) is not none) > 1
   "“{name}” isn't among the antennas.{if may_be_several { " If it's several, put commas between them." } else { "" }}"
 }
@@ -188,7 +236,7 @@ fn cut_at_colon(text: Str, ids: Map<Text, AntennaId>) -> (Text, Text)? {
 
 // Headings are such as "Source cell, Neighbor 1, Neighbor 2". Anything else is reported as names.
 fn is_header(row: Row, ids: Map<Text, AntennaId>) -> Bool {
-  cells = [row.owner] + row.neighbors
+  cells = row.names()
   cells.all(cell => id_of(cell, ids) is none)
     and cells.any(
       cell => cell.lower_ascii().contains("neighbo") or cell.lower_ascii().contains("target")
@@ -203,12 +251,16 @@ fn without_heading_words(cell: Str) -> Text {
   rest.replace(" ", "")
 }
 
-pub fn write(antennas: [Antenna]) -> Text {
+pub fn write(network: Network) -> Text {
   var text = ""
-  for antenna in antennas {
-    if antenna.listed.is_empty() { continue }
-    names = antenna.listed.map(id => antennas[id].name)
-    text.add("{antenna.name}: {names.join(", ")}\n")
+  for id, around in network.neighbors {
+    names = network.listed_by(id).map(other => network.name_of(other))
+    if not names.is_empty() {
+      text.add("{network.name_of(id)}: {names.join(", ")}\n")
+    } else if network.is_outside(id) and around.is_empty() {
+      // With no row and no link, nothing else would name it.
+      text.add("{network.name_of(id)}:\n")
+    }
   }
 
   text

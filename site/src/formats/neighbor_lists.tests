@@ -1,4 +1,4 @@
-import ../rules/network { Network }
+import ../rules/network { Antenna }
 import ../rules/position { Position }
 import ./antenna_table { is_usable_name }
 
@@ -18,7 +18,9 @@ test "a list is read however it's laid out" {
 
 const short_ids: Map<Text, AntennaId> = Map.of_pairs([("old", 0), ("mill", 1), ("310:7", 2)])
 
-fn unknown_on(found: NeighborLists) -> List<Size> { found.strangers.map(problem => problem.line) }
+fn lines_of(problems: [Problem]) -> List<Size> { problems.map(problem => problem.line) }
+
+fn unknown_on(found: NeighborLists) -> List<Size> { lines_of(found.strangers) }
 
 test "spaces separate names where nothing else does" {
   expect read("Old  Mill Old\r\n 310:7 Mill ", short_ids)
@@ -26,16 +28,17 @@ test "spaces separate names where nothing else does" {
 }
 
 test "an unknown name isn't taken for the antennas that its words name" {
-  text = each(
-    "Old: Old Mill",
-    "Old:Old Mill",
-    "310:7,Old Mill",
-    "Old Mill\t310:7",
-    "Old Mill:",
-    "Old Mill\n310:7,",
+  (text, lists): (Str, List<List<AntennaId>>) = each(
+    ("Old: Old Mill", [[3], [], [], []]),
+    ("Old:Old Mill", [[3], [], [], []]),
+    ("310:7,Old Mill", [[], [], [3], []]),
+    ("Old Mill\t310:7", [[], [], [], [2]]),
+    ("Old Mill:", [[], [], [], []]),
+    ("Old Mill\n310:7,", [[], [], [], []]),
   )
   expect read(text, short_ids) == NeighborLists {
-    lists: [[], [], []],
+    lists,
+    outside: ["Old Mill"],
     strangers: [
       Problem {
         line: 1,
@@ -47,12 +50,18 @@ test "an unknown name isn't taken for the antennas that its words name" {
 
 test "spaces separate nothing if an antenna's name has one" {
   found = read("Old Old Mill", Map.of_pairs([("old", 0), ("mill", 1), ("old mill", 2)]))
-  expect found.lists == [[], [], []] and unknown_on(found) == [1]
+  expect found.lists == [[], [], [], []] and unknown_on(found) == [1]
 }
 
 test "a second list on a line isn't added to the first" {
   found = read("A: B; Old Mill: 310:7", ids)
-  expect found.lists == [[1], [], [], []] and unknown_on(found) == [1]
+  expect found.lists == [[], [], [], []]
+    and found.problems == [
+      Problem {
+        line: 1,
+        message: "“Old Mill: 310:7” can't be an antenna's name. Check the punctuation.",
+      },
+    ]
 }
 
 test "a first line of headings is passed over, and handed back" {
@@ -67,15 +76,21 @@ test "unknown names aren't taken for headings" {
   expect unknown_on(read("A,B\nSource,Target", ids)) == [2, 2]
 }
 
-test "an unknown name is reported once, and the rest of its line is kept" {
+test "an unknown name is reported once, and is one outside antenna in any case" {
   found = read("A: New Mill, B\nB: new mill", ids)
-  expect found.lists == [[1], [], [], []]
+  expect found.lists == [[4, 1], [4], [], [], []] and found.outside == ["New Mill"]
   expect found.strangers == [Problem { line: 1, message: "“New Mill” isn't among the antennas." }]
 }
 
 test "an unknown antenna's neighbors don't become each other's" {
   found = read("C: A, B", ids)
-  expect found.lists == [[], [], [], []] and found.strangers.size == 1
+  expect found.lists == [[], [], [], [], [0, 1]] and found.strangers.size == 1
+}
+
+test "a name that was kept isn't reported again, and is outside only while it's named and has no row" {
+  found = read("A: far, B\nYon: Far", ids, kept: ["B", "Gone", "Far"])
+  expect found.outside == ["far", "Yon"] and unknown_on(found) == [2]
+  expect found.lists == [[4, 1], [], [], [], [], [4]]
 }
 
 test "written lists read back, for any names that the table accepts" (first: Text, second: Text) {
@@ -88,20 +103,22 @@ test "written lists read back, for any names that the table accepts" (first: Tex
     Antenna { name: names[0], tower: "T", position, listed: [1] },
     Antenna { name: names[1], tower: "T", position, listed: [0] },
   ]
-  found = read(write(antennas), Network(:meters, antennas, []).ids_by_name())
+  network = Network(:meters, antennas, [])
+  found = read(write(network), network.ids_by_name())
   expect found == NeighborLists { lists: [[1], [0]], strangers: [] }
 }
 
 test "a row whose first cell is empty is reported, and links nothing" {
-  found = read("A\tB\n\tOld Mill\tB\n,,\n\tB: A", ids)
+  found = read("A\tB\n\tOld Mill\tB\tFar\n,,\n\tB: A", ids)
   expect found.lists == [[1], [0], [], []]
-  expect found.strangers == [Problem { line: 2, message: "The first cell names no antenna." }]
+  expect found.strangers.is_empty()
+  expect found.ownerless == [Problem { line: 2, message: "The first cell names no antenna." }]
 }
 
 test "every row that lacks its antenna is reported, however the gap is written" {
   row = each(": A, B", "\"\",A,B", " ;A;B")
   found = read("{row}\n{row}", ids)
-  expect found.lists == [[], [], [], []] and unknown_on(found) == [1, 2]
+  expect found.lists == [[], [], [], []] and lines_of(found.ownerless) == [1, 2]
 }
 
 // The first four are antennas. The others are made of their names, or look like headings.
@@ -122,25 +139,29 @@ fn Layout.write(self, owner: Name, neighbors: [Name]) -> Text {
   }
 }
 
-test "every name that's written is linked or reported, and no other" (
+test "every name that's written is linked, and no other, and the unknown ones are reported" (
   rows: List<(Layout, Name, List<Name>)>,
 ) {
   text = rows.map(((layout, owner, neighbors)) => layout.write(owner, neighbors)).join("\n")
   found = read(text, Map.of_pairs(List.filled_by(4, id => (name_key(spellings[id]), id))))
-  for a in 0..4 {
-    for b in 0..4 {
-      expect found.lists[a].has(b) == (a != b and rows.any(row => row.1 == a and row.2.has(b)))
+  unknown = Set.of(rows.flat_map(row => [row.1] + row.2).filter(name => name >= 4))
+  outside = unknown.keys().sorted_by(name => name_key(spellings[name]))
+  expect found.outside.map(name_key) == outside.map(name => name_key(spellings[name]))
+
+  names: List<Name> = [0, 1, 2, 3] + outside
+  for owner, a in names {
+    for id, b in names {
+      expect found.lists[owner].has(id) == (a != b and rows.any(row => row.1 == a and row.2.has(b)))
     }
   }
 
-  unknown = Set.of(rows.flat_map(row => [row.1] + row.2).filter(name => name >= 4))
   expect found.strangers.map(problem => name_key(problem.message.cut_text("”").0))
     == unknown.keys().map(name => name_key("“{spellings[name]}"))
 }
 
 test "a table's padding isn't taken for a list that runs on" {
   text = each("A,B,,\nB,A,,", "Old Mill, A\n       A, B", "  A: B,\n    B: A", "A:,B,,\nB:,A,,")
-  expect read(text, ids).run_ons.is_empty()
+  expect read(text, ids).problems.is_empty()
 }
 
 test "the headings that are handed back are the ones that were passed over" {

@@ -32,18 +32,26 @@ pub live was_save_unreadable = @saved.is_unreadable
 pub live network = @plan.network
 pub live is_example = @network == example_plan().network
 
-pub live neighbors = if @selected is some(id) { @network.neighbors[id] } else { Set<AntennaId>() }
-
-pub live nearby = if @selected is some(id) {
-  @network.within_two_hops(id)
+live all_neighbors: List<AntennaId> = if @selected is some(id) {
+  @network.neighbors[id].keys()
 } else {
-  Set<AntennaId>()
+  []
 }
+
+live all_nearby: List<AntennaId> = if @selected is some(id) {
+  @network.within_two_hops(id).keys()
+} else {
+  []
+}
+
+// These leave out the outside antennas, which can't be drawn or selected.
+pub live neighbors = Set.of(@all_neighbors.filter(id => not @network.is_outside(id)))
+pub live nearby = Set.of(@all_nearby.filter(id => not @network.is_outside(id)))
 
 pub live flags = Flags.of(@plan)
 pub live changes = @plan.changes()
 
-pub fn name_of(antenna: AntennaId) -> Text { @network.antennas[antenna].name }
+pub fn name_of(antenna: AntennaId) -> Text { @network.name_of(antenna) }
 
 pub fn select(antenna: AntennaId?) {
   @selected = antenna

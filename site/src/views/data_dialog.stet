@@ -14,15 +14,17 @@ const sample_neighbors = "New-1: Mill-1, Mill-2\nMill-1: Mill-2"
 
 pub view DataDialog(title: Str, start: Draft, on.close) {
   var typed = start
-  var skips_strangers = false
+  var keeps_strangers = false
+  var skips_ownerless = false
   var keeps_changes = true
   var data_at_opening = (workspace.network, workspace.plan.pool)
   var replaces_newer_data = false
 
   live antennas_text = @typed.antennas
   live neighbors_text = @typed.neighbors
-  live reading = draft.read(@antennas_text, @neighbors_text)
+  live reading = draft.read(@antennas_text, @neighbors_text, start.kept)
   live strangers = @reading.strangers
+  live ownerless = @reading.ownerless
   live keepable_count = plan_of(@reading, workspace.plan.pool, keeps_changes: true).changes().size
 
   // A fresh paste starts with no antennas, and its codes are meant to be those on the air.
@@ -35,15 +37,21 @@ pub view DataDialog(title: Str, start: Draft, on.close) {
 
   live data_now = (workspace.network, workspace.plan.pool)
   live is_overtaken = @data_now != @data_at_opening
-  live is_ready = @reading.is_usable(@skips_strangers)
+  live is_ready = @reading.is_usable(@keeps_strangers, @skips_ownerless)
     and (not @is_overtaken or @replaces_newer_data)
     and @typed.pool() is not none
 
-  // A yes to skipping some names isn't a yes to skipping others.
+  // A yes to keeping some names isn't a yes to keeping others.
   task ask_again_about_strangers {
     restart on @strangers
 
-    @skips_strangers = false
+    @keeps_strangers = false
+  }
+
+  task ask_again_about_ownerless_lines {
+    restart on @ownerless
+
+    @skips_ownerless = false
   }
 
   task ask_again_about_newer_data {
@@ -96,7 +104,7 @@ pub view DataDialog(title: Str, start: Draft, on.close) {
           label="Neighbor lists"
           placeholder={sample_neighbors}
           text={edit @typed.neighbors}
-          problems={@reading.run_ons + @strangers}
+          problems={@reading.list_problems + @ownerless + @strangers}
         >
           "Each line has an antenna and then its neighbors. A link needs to be listed at only one of its ends."
         </PasteField>
@@ -110,8 +118,14 @@ pub view DataDialog(title: Str, start: Draft, on.close) {
       />
       if not @strangers.is_empty() {
         <label>
-          <input type="checkbox" checked={edit @skips_strangers}/>
-          "Leave out {@strangers.size.with_noun("unknown name", "unknown names")}, and any conflicts there"
+          <input type="checkbox" checked={edit @keeps_strangers}/>
+          "Keep {@strangers.size.with_noun("unknown name as an outside antenna", "unknown names as outside antennas")}"
+        </label>
+      }
+      if not @ownerless.is_empty() {
+        <label>
+          <input type="checkbox" checked={edit @skips_ownerless}/>
+          "Leave out {@ownerless.size.with_noun("line that lacks its antenna", "lines that lack their antenna")}, and any conflicts there"
         </label>
       }
       if @keepable_count > 0 {

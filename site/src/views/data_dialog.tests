@@ -48,15 +48,27 @@ test "a bad row or a bad pool keeps the network from being used" {
   expect tab.is_disabled("Use this network")
 }
 
-test "unknown neighbors are left out only by choice, and a new one asks again" {
+test "unknown neighbors are kept only by choice, and a new one asks again" {
   tab = open_tab("/")
   tab.click("Paste network")
   enter_lists(tab, street, "{street_lists}, Far")
   expect tab.texts(css(".problems li")) == ["Line 3: “Far” isn't among the antennas."]
   expect tab.is_disabled("Use this network")
-  tab.click("Leave out 1 unknown name, and any conflicts there")
+  tab.click("Keep 1 unknown name as an outside antenna")
   expect tab.is_enabled("Use this network")
   enter_lists(tab, street, "{street_lists}, Farr")
+  expect tab.is_disabled("Use this network")
+}
+
+test "a line whose first cell is empty can only be left out, and a new one asks again" {
+  tab = open_tab("/")
+  tab.click("Paste network")
+  enter_lists(tab, street, "B: Far\n,New,Yon")
+  tab.click("Keep 1 unknown name as an outside antenna")
+  expect tab.is_disabled("Use this network")
+  tab.click("Leave out 1 line that lacks its antenna, and any conflicts there")
+  expect tab.is_enabled("Use this network") and tab.has_text(css(".summary"), " and 1 link.")
+  enter_lists(tab, street, "B: C\n,New,Yon\n,C")
   expect tab.is_disabled("Use this network")
 }
 

@@ -28,13 +28,14 @@ pub view LinkLines() {
   }
 }
 
-// Each kind is one path, since a badly planned network can have thousands.
+// Each kind is one path, since a badly planned network can have thousands. An outside antenna has
+// nowhere to draw a line from.
 pub view ConflictLines() {
   live collisions = workspace.flags.all
     .filter(flag => flag.conflict is :collision(_, _, _))
     .flat_map(flag => flag.links())
   live confusions = workspace.flags.all
-    .filter(flag => flag.conflict is :confusion(_, _))
+    .filter(flag => flag.conflict is :confusion(via, _) and not workspace.network.is_outside(via))
     .flat_map(flag => flag.links())
 
   <path class="confusion-lines" d={@confusions.map(((a, b)) => curve(a, b, 0.12)).join("")}/>
