@@ -49,6 +49,12 @@ The first visit shows a made-up town, with a new tower and three conflicts to me
 An antenna whose own code is in a conflict has a red or amber badge. One whose neighbors share a
 code has a warning triangle, and Find says that it **can't hand over**.
 
+The lists may name antennas that have no row, as those over a district's border. Such an **outside
+antenna** has a name and links, but no position, code or tower. It counts as a hop, so two of its
+neighbors that share a code are a confusion, listed under its name. It's counted apart, and is never
+drawn, selected, filled, exported or shown under Find. Assign names the selected antenna's outside
+neighbors, whose own codes couldn't be checked. Give one a row, and it's an ordinary antenna.
+
 **Add tower** sketches three antennas where you click, and guesses their neighbors for you to check.
 Ctrl+Z undoes a change, even a paste, unless the cursor is in a text field.
 
@@ -129,8 +135,13 @@ aren't checked.
 - A code that conflicts can be assigned by hand, as half of a swap, and is flagged. A reserved one
   can't. A pasted code is left as it is, even if it's reserved.
 - Conflicts don't stop an export, but it warns of any that a new code is in.
-- A neighbor that isn't among the antennas stops a paste until you choose to leave it out, since
-  conflicts there can't be seen.
+- A name that isn't among the antennas may be a typing slip, so it stops a paste until you choose to
+  keep it as an outside antenna. Edit data and Add tower ask only about new names. Paste network
+  starts afresh, and asks about them all.
+- A line whose first cell is empty can only be left out. A name that the lists couldn't write back
+  stops the paste: one with a comma, a colon that ends a word, or `#` as its first word.
+- An outside antenna lasts while some list names it. Its links are in the count of links. Add tower
+  won't take its name.
 - Spaces separate the names in the lists only if nothing else does anywhere in that text, and no
   antenna's name has a space. So `Old: Old Mill` names one neighbor, and `A: B C` needs its comma.
 - Each list is on one line. A line that seems to go on with the one above stops a paste: one with an

@@ -48,6 +48,9 @@ live all_nearby: List<AntennaId> = if @selected is some(id) {
 pub live neighbors = Set.of(@all_neighbors.filter(id => not @network.is_outside(id)))
 pub live nearby = Set.of(@all_nearby.filter(id => not @network.is_outside(id)))
 
+pub live outside_neighbors = @all_neighbors.filter(id => @network.is_outside(id)).sorted()
+pub live has_outside_nearby = @all_nearby.any(id => @network.is_outside(id))
+
 pub live flags = Flags.of(@plan)
 pub live changes = @plan.changes()
 

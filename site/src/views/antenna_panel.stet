@@ -81,6 +81,9 @@ view Verdict(antenna: AntennaId) {
       } else if workspace.flags.is_confused(antenna) {
         <Icon name={icons.triangle_alert} class="warning"/>
         "Two of its neighbors share a code."
+      } else if workspace.has_outside_nearby {
+        <Icon name={icons.circle_check} class="success"/>
+        "No other known code within two hops is {code}."
       } else {
         <Icon name={icons.circle_check} class="success"/>
         "No other antenna within two hops has {code}."
@@ -99,7 +102,11 @@ view NeighborList(antenna: AntennaId) {
 
   <section class="neighbors">
     <h3>
-      "{@neighbors.size.with_noun("neighbor", "neighbors")}, and {workspace.nearby.size - @neighbors.size} more within two hops"
+      "{@neighbors.size.with_noun("neighbor", "neighbors")}, "
+      if not workspace.outside_neighbors.is_empty() {
+        "{workspace.outside_neighbors.size.with_noun("outside neighbor", "outside neighbors")}, "
+      }
+      "and {workspace.nearby.size - @neighbors.size} more within two hops"
     </h3>
     <div class="chips">
       for neighbor in @neighbors { <AntennaButton antenna={neighbor}/> }

@@ -205,8 +205,11 @@ view Summary(reading: Reading, pool: Pool?, lost_count: Int, recoded_count: Int)
   <div class="summary" role="status">
     <strong>
       "{antennas.size.with_noun("antenna", "antennas")}, "
-      "{antennas.count(antenna => antenna.code is none)} with no code, and "
-      "{reading.network.link_count().with_noun("link", "links")}."
+      "{antennas.count(antenna => antenna.code is none)} with no code, "
+      if not reading.network.outside.is_empty() {
+        "{reading.network.outside.size.with_noun("outside antenna", "outside antennas")}, "
+      }
+      "and {reading.network.link_count().with_noun("link", "links")}."
     </strong>
     for caution in reading.cautions(pool) { <span class="warning">{caution}</span> }
     if recoded_count > 0 {

@@ -29,6 +29,7 @@ pub view Ranking(antenna: AntennaId) {
         "No list links this antenna to any other, so nothing rules a code out. Check the neighbor lists."
       </p>
     }
+    if not workspace.outside_neighbors.is_empty() { <UncheckedNeighbors/> }
     if workspace.network.may_be_misread_degrees() { <p class="alert warning">{degrees_caution}</p> }
     if @offers.is_empty() {
       <p class="alert warning">
@@ -43,6 +44,18 @@ pub view Ranking(antenna: AntennaId) {
       </ol>
     }
   </section>
+}
+
+view UncheckedNeighbors() {
+  live names = workspace.outside_neighbors.map(id => workspace.name_of(id))
+
+  <p class="alert warning unchecked">
+    if @names.size == 1 {
+      "{@names[0]} is an outside neighbor, so its own code couldn't be checked."
+    } else {
+      "{@names.join(", ")} are outside neighbors, so their own codes couldn't be checked."
+    }
+  </p>
 }
 
 view Offer(antenna: AntennaId, offer: Suggestion, farthest: Int) {

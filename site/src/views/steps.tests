@@ -69,3 +69,8 @@ pub fn enter_district(tab: BrowserTab, rows: Str, neighbors: Str, pool: Str = "0
   enter_lists(tab, "antenna,x,y,code,tower\n{rows}", neighbors)
   tab.type("Pool of codes", pool)
 }
+
+pub fn conflicts_listed(tab: BrowserTab) -> List<Text> {
+  tab.click(css("aside [role=tab]", showing: "Conflicts"))
+  tab.texts(css(".conflict"))
+}
