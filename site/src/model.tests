@@ -40,7 +40,8 @@ pub fn Model.new(codes: [Few?; 7], places: [u8; 7], links: [(Few, Few)], reserve
 }
 
 fn Model.is_linked(self, a: Int, b: Int) -> Bool {
-  a != b and @links.any(((x, y)) => (x == a and y == b) or (x == b and y == a))
+  is_listed = @links.any(((x, y)) => (x == a and y == b) or (x == b and y == a))
+  a != b and (is_listed or (@rows.has(a) and @rows.has(b) and tower(a) == tower(b)))
 }
 
 fn everyone() -> List<Int> { List.filled_by(count, id => id) }

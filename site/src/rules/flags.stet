@@ -1,6 +1,6 @@
 // A plan's conflicts, in the form that the page shows them.
 import ./conflicts { Conflict, exists, is_sharer }
-import ./network { AntennaId, are_neighbors }
+import ./network { AntennaId, are_neighbors, name_key }
 import ./plan { Plan }
 
 // `sharers` are the antennas that have the conflict's code.
@@ -176,6 +176,13 @@ pub proof fn no_conflict_goes_unmarked(plan: Plan, conflict: Conflict, antenna: 
   claim if Flags.of(plan) returns flags {
     flags.state_of(plan, antenna) is :collision | :confusion | :confused
   }
+}
+
+// Nor may they pass over a tower that has one code twice, whatever the lists say.
+pub proof fn no_tower_repeats_a_code_unmarked(plan: Plan, a: AntennaId, b: AntennaId) {
+  require share_a_code(plan, a, b)
+  require name_key(plan.network.antennas[a].tower) == name_key(plan.network.antennas[b].tower)
+  claim if Flags.of(plan) returns flags { flags.state_of(plan, a) == :collision }
 }
 
 // Whether the antenna shares the code, or is the one that's confused by it.
