@@ -77,7 +77,7 @@ that begins with `#` and a space is a comment.
 
 These are **proved**, for any network, of the functions in site/src/rules that the page calls:
 
-- Two antennas are neighbors exactly when either one lists the other.
+- Two antennas are neighbors exactly when either one lists the other, or they're on one tower.
 - Every collision and every confusion is found and listed once, with just the antennas that share
   its code, and nothing else is.
 - An antenna is marked exactly when a neighbor has its code, a neighbor's neighbor does, or two of
@@ -123,8 +123,12 @@ aren't checked.
 
 ## What was decided
 
-- Only the lists say who is a neighbor, even on one tower. The diagram's patches show which antenna
-  is nearest, and aren't a prediction of coverage.
+- Antennas on one tower are always neighbors, and otherwise only the lists say who is. The page
+  doesn't write a tower's links into the lists, even for Add tower, so they go when an antenna moves
+  to another. One that you listed yourself stays. Neither is called listed in only one direction.
+- An antenna with no tower is on the tower at its exact position, so it's those antennas' neighbor.
+- Assign warns if no list links the selected antenna's tower to any other.
+- The diagram's patches show which antenna is nearest, and aren't a prediction of coverage.
 - Codes go up to 1007, as in 5G. The page knows nothing of frequencies or of rules such as LTE's
   "mod 3", so paste one frequency layer at a time.
 - Reuse distance is along the ground, to the meter.

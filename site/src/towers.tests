@@ -1,6 +1,6 @@
 // The page with lists that leave out the links within a tower.
-import test_tabs { css, open_tab }
-import ./views/steps { enter_district, exported_rows }
+import test_tabs { css, open_blank_tab, open_tab }
+import ./views/steps { conflicts_listed, enter_district, exported_rows, is_drawn_for }
 
 with test_tabs
 
@@ -18,4 +18,47 @@ test "a code that would confuse another antenna on the tower isn't offered" {
   enter_district(tab, "T-1,0,0,1,T\nT-2,0,0,,T\nD,5000,0,2,D\nE,1000,0,3,E", "T-1: D", pool: "1-3")
   tab.click("Use this network")
   expect tab.texts(css(".offer")) == ["3 also on E 1.00 km"]
+  expect tab.count(css(".panel .alert")) == 0
+}
+
+const collision = "Collision. These neighbors both have 5. 5 T-1 5 T-2"
+
+test "a tower's antennas collide with no list, until one moves to another tower" {
+  tab = open_tab("/")
+  enter_district(tab, "T-1,0,0,5,T\nT-2,0,0,5,t\nD,900,0,1,D", "")
+  tab.click("Use this network")
+  expect conflicts_listed(tab) == [collision] and tab.is_visible("3 antennas · 1 link")
+  tab.click("Edit data")
+  expect tab.value(css("textarea[aria-label='Neighbor lists']")) == ""
+  field = css("textarea[aria-label='Antennas']")
+  tab.type(field, tab.value(field).replace(",,t\n", ",,U\n"))
+  tab.click("Use this network")
+  expect conflicts_listed(tab).is_empty() and tab.is_visible("3 antennas · 0 links")
+}
+
+// The page wrote this before it knew of outside antennas or of links within a tower.
+const old_save = `{"units":"meters","antennas":[{"name":"T-1","tower":"T","position":{"east":0,"north":0},"code":5,"listed":[]},{"name":"T-2","tower":"t","position":{"east":0,"north":0},"code":5,"listed":[]},{"name":"D","tower":"D","position":{"east":900,"north":0},"code":1,"listed":[]}],"pool":{"range":{"first":0,"last":9},"reserved":[]},"codes":[5,5,2]}`
+
+test "an old save opens with its planned change, and its tower's collision is flagged" {
+  tab = open_blank_tab()
+  tab.store(:local, "plan", old_save)
+  tab.visit("/")
+  expect conflicts_listed(tab) == [collision] and exported_rows(tab) == ["D,D,1,2"]
+}
+
+test "a link within a tower is never called one-way, even if just one end lists it" {
+  tab = open_tab("/")
+  enter_district(tab, "T-1,0,0,,T\nT-2,0,0,1,T\nT-3,0,0,2,T\nD,900,0,3,D", "T-1: T-2, D")
+  tab.click("Use this network")
+  expect tab.is_visible("3 neighbors, and 0 more within two hops")
+  expect tab.is_visible("Listed in only one direction, and checked in both: D.")
+  expect is_drawn_for(tab, ".link-line", ["T-2", "T-3", "D"])
+    and is_drawn_for(tab, ".one-way", ["D"])
+}
+
+test "a tower that the lists forget is still warned of, though its antennas have neighbors" {
+  tab = open_tab("/")
+  enter_district(tab, "T-1,0,0,,T\nT-2,0,0,,T\nD,900,0,3,D", "")
+  tab.click("Use this network")
+  expect tab.has_text(css(".panel .alert"), "No list links this tower to any other")
 }

@@ -1,5 +1,5 @@
 // Where the diagram puts each antenna, and the patch of ground that it draws for it. The patches
-// only show which antenna is nearest. Who is a neighbor always comes from the lists.
+// only show which antenna is nearest. Who is a neighbor comes from the lists and the towers.
 import ../rules/network { Antenna, AntennaId, Network, name_key }
 import ./geometry { Point, circle, encloses, nearer_part }
 import ./projection { Projection }

@@ -6,6 +6,7 @@ import ./layout { Layout }
 const bearings: List<Bearing> = [0.0, 120.0, 240.0]
 
 // The tower's antennas go first, where they'll be seen, and list those whose ground they touch.
+// They don't list each other, or they'd stay linked if one moved to another tower.
 pub fn added_to(network: Network, position: Position) -> Network {
   tower = unused_name(network)
   var antennas = List<Antenna>()
@@ -50,6 +51,5 @@ fn touching(layout: Layout, antenna: AntennaId) -> List<AntennaId> {
     }
   }
 
-  found.swap_remove(antenna)
-  found.keys().sorted()
+  found.keys().filter(id => id >= bearings.size).sorted()
 }

@@ -3,11 +3,11 @@ import ../formats/neighbor_lists
 
 const middle = Position { east: 0.0, north: 0.0 }
 
-test "each new antenna lists its own tower and those that it faces, and old lists are kept" {
+test "each new antenna lists those that it faces but not its own tower, and old lists are kept" {
   table = "name,x,y\nN,0,1000\nSE,866,-500\nSW,-866,-500\nFar,0,2000"
   network = added_to(draft.read(table, "Far: N").network, middle)
-  expect neighbor_lists.write(network).lines()
-    == ["New-1: New-2, New-3, N", "New-2: New-1, New-3, SE", "New-3: New-1, New-2, SW", "Far: N"]
+  expect neighbor_lists.write(network).lines() == ["New-1: N", "New-2: SE", "New-3: SW", "Far: N"]
+  expect network.neighbors[0].keys().sorted() == [1, 2, 3]
 }
 
 test "a new tower's name isn't one that's in use" {

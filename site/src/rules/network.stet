@@ -31,7 +31,7 @@ pub spec fn are_neighbors(network: Network, a: AntennaId, b: AntennaId) -> Bool 
   are_linked(network.antennas, network.outside, a, b)
 }
 
-// Two antennas are neighbors if either one lists the other.
+// Two antennas are neighbors if either one lists the other, or they're on one tower.
 spec fn are_linked(
   antennas: [Antenna],
   outside: [OutsideAntenna],
@@ -41,7 +41,16 @@ spec fn are_linked(
   a < antennas.size + outside.size
     and b < antennas.size + outside.size
     and a != b
-    and (lists(antennas, outside, a, b) or lists(antennas, outside, b, a))
+    and (lists(antennas, outside, a, b)
+      or lists(antennas, outside, b, a)
+      or share_a_tower(antennas, a, b))
+}
+
+// An outside antenna has no tower.
+pub fn share_a_tower(antennas: [Antenna], a: AntennaId, b: AntennaId) -> Bool {
+  a < antennas.size
+    and b < antennas.size
+    and name_key(antennas[a].tower) == name_key(antennas[b].tower)
 }
 
 spec fn lists(antennas: [Antenna], outside: [OutsideAntenna], a: AntennaId, b: AntennaId) -> Bool {
@@ -75,9 +84,25 @@ pub fn Network.new(
     and identical(result.antennas, antennas)
     and identical(result.outside, outside)
 
-  neighbors =
-    both_ways(antennas.map(antenna => antenna.listed) + outside.map(antenna => antenna.listed))
+  neighbors = both_ways(lists_with_towers(antennas) + outside.map(antenna => antenna.listed))
   Network { units, antennas, outside, neighbors }
+}
+
+// Each antenna's own list, and then all that are on its tower.
+fn lists_with_towers(antennas: [Antenna]) -> List<List<AntennaId>> {
+  claim result.size == antennas.size
+  claim every a in 0..antennas.size {
+    every b: AntennaId {
+      result[a].has(b) == (antennas[a].listed.has(b) or share_a_tower(antennas, a, b))
+    }
+  }
+
+  var towers = Map<Text, List<AntennaId>>()
+  for id, antenna in antennas { towers.get_or_insert(name_key(antenna.tower), []).push(id) }
+  antennas.map(
+    antenna => antenna.listed
+      + (towers.get(name_key(antenna.tower)) else panic("every tower was added"))
+  )
 }
 
 fn both_ways(listed: [List<AntennaId>]) -> List<Set<AntennaId>> {
@@ -175,7 +200,7 @@ pub fn Network.may_be_misread_degrees(self) -> Bool {
     )
 }
 
-// Each link counts once, whether one of its ends lists it or both do.
+// Each link counts once, whether one of its ends lists it, both do or it's within a tower.
 pub fn Network.link_count(self) -> Int { @neighbors.sum(around => around.size) / 2 }
 
 // Names are compared by this, so that a list may write "mill-1" for "Mill-1".
@@ -217,6 +242,7 @@ pub fn Network.tower_of(self, antenna: AntennaId) -> List<AntennaId> {
   found
 }
 
-pub fn Network.is_listed_both_ways(self, a: AntennaId, b: AntennaId) -> Bool {
-  @listed_by(a).has(b) and @listed_by(b).has(a)
+// A link within a tower needs no list, so it's never one-way.
+pub fn Network.is_one_way(self, a: AntennaId, b: AntennaId) -> Bool {
+  @listed_by(a).has(b) != @listed_by(b).has(a) and not share_a_tower(@antennas, a, b)
 }

@@ -97,8 +97,7 @@ view Verdict(antenna: AntennaId) {
 
 view NeighborList(antenna: AntennaId) {
   live neighbors = workspace.neighbors.keys().sorted()
-  live one_way =
-    @neighbors.filter(other => not workspace.network.is_listed_both_ways(antenna, other))
+  live one_way = @neighbors.filter(other => workspace.network.is_one_way(antenna, other))
 
   <section class="neighbors">
     <h3>

@@ -174,7 +174,7 @@ test "a tower is added where the diagram is clicked, once its rows have been che
   tab.click("Add tower")
   pick(tab, "Weir-3")
   expect tab.value(css("textarea[aria-label='Neighbor lists']"))
-    .starts_with("New-1: New-2, New-3, ")
+    .starts_with("New-1: Moor-2, Moor-3, Abbey-2, Abbey-3, Weir-1\n")
   tab.click("Use this network")
   expect tab.is_visible("Free codes for New-1")
 

@@ -20,7 +20,7 @@ pub view LinkLines() {
     for neighbor in workspace.neighbors {
       <path
         class="link-line"
-        class.one-way={not workspace.network.is_listed_both_ways(antenna, neighbor)}
+        class.one-way={workspace.network.is_one_way(antenna, neighbor)}
         data-antenna={workspace.name_of(neighbor)}
         d={curve(antenna, neighbor, 0.0)}
       />

@@ -1,6 +1,6 @@
 // The codes that are free for an antenna, best first.
 import ../formats/draft { degrees_caution }
-import ../rules/network { AntennaId }
+import ../rules/network { AntennaId, share_a_tower }
 import ../rules/position { write_distance }
 import ../rules/suggestions { Suggestion }
 import ../state/preview
@@ -14,6 +14,8 @@ pub view Ranking(antenna: AntennaId) {
   live offers = workspace.plan.suggest(antenna)
   live farthest = @offers.filter_map(offer => offer.reuse?.meters).max() else 0
   live shown_count = if @shows_all { @offers.size } else { min(@offers.size, shortlist_size) }
+  live is_tower_cut_off = not workspace.has_outside_nearby
+    and workspace.nearby.all(other => share_a_tower(workspace.network.antennas, antenna, other))
 
   <section>
     <header>
@@ -27,6 +29,10 @@ pub view Ranking(antenna: AntennaId) {
     if workspace.network.neighbors[antenna].is_empty() {
       <p class="alert warning">
         "No list links this antenna to any other, so nothing rules a code out. Check the neighbor lists."
+      </p>
+    } else if @is_tower_cut_off {
+      <p class="alert warning">
+        "No list links this tower to any other, so only its own codes are ruled out. Check the neighbor lists."
       </p>
     }
     if not workspace.outside_neighbors.is_empty() { <UncheckedNeighbors/> }

@@ -12,7 +12,9 @@ pub view TopBar() {
         if workspace.is_example { <span class="badge">"Example"</span> }
         <span>
           "{workspace.network.antennas.size.with_noun("antenna", "antennas")} · "
-          if not workspace.network.outside.is_empty() { "{workspace.network.outside.size} outside · " }
+          if not workspace.network.outside.is_empty() {
+            "{workspace.network.outside.size} outside · "
+          }
           {workspace.network.link_count().with_noun("link", "links")}
         </span>
       </p>
