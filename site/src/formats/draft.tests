@@ -100,3 +100,60 @@ test "an outside antenna isn't counted among those that have no neighbors" {
   expect read("name,x,y,pci\nA,0,0,1\nB,0,900,2", "A: Far\nYon:").cautions(lte_pool)
     == ["1 antenna has no neighbors, so no conflict can be found there."]
 }
+
+table Separator | mark: Str {
+  comma         | ","
+  semicolon     | ";"
+  tab           | "\t"
+  space         | " "
+}
+
+// What an unused column may hold. Each but the last has an antenna's name in it.
+type Extra = number(Name) | decimal(Name) | note(Name) | blank
+
+fn Extra.written(self, separator: Separator) -> Text {
+  cell = match self {
+    :number(name) => "{name}"
+    // Spaces only separate cells where nothing else does.
+    :decimal(name) | :note(name) if separator == :space => "{name} 1"
+    :decimal(name) => "{name},1"
+    :note(name) => "{name}: 2; 3,"
+    :blank => ""
+  }
+
+  needs_quotes = cell.contains(separator.mark) or (separator == :space and cell.is_empty())
+  if needs_quotes { "\"{cell}\"" } else { cell }
+}
+
+// Puts the source and the target among the other cells.
+fn table_row(take cells: List<Text>, source: Str, target: Str, places: (Name, Name)) -> List<Text> {
+  cells.insert(places.0 % (cells.size + 1), source)
+  cells.insert(places.1 % (cells.size + 1), target)
+  cells
+}
+
+test "a table has just its sources' links to their targets, whatever its other columns hold" (
+  separator: Separator,
+  places: (Name, Name),
+  wording: Name,
+  rows: List<(Name, Name, [Extra; 2])>,
+) {
+  source = ["Source", "SERVING_CELL", "sourceId"][wording % 3]
+  target = ["Target", "Neighbor", "NEIGHBOUR_CELL", "targets", "Best-Neighbor"][wording]
+  var lines: List<Text> = [
+    table_row(["ID", "Attempts"], source, target, places).join(separator.mark),
+  ]
+  for (from, to, extras) in rows {
+    cells = table_row(extras.map(extra => extra.written(separator)), "{from}", "{to}", places)
+    lines.push(cells.join(separator.mark))
+  }
+
+  reading = read(List.filled_by(5, id => "{id},1,{id}").join("\n"), lines.join("\n"))
+  for a, antenna in reading.network.antennas {
+    for b in 0..5 {
+      expect antenna.listed.has(b) == (a != b and rows.any(row => row.0 == a and row.1 == b))
+    }
+  }
+
+  expect reading.is_usable(keeps_strangers: false)
+}
