@@ -73,6 +73,12 @@ meters will do for that. A line of the neighbor lists has nothing but names: an 
 one or more of its neighbors, as in `New-1: Mill-1, Mill-2` or `New-1,Mill-1`. In either text, a line
 that begins with `#` and a space is a comment.
 
+The neighbors can also be a **table of handovers**, such as one under `ID,Source,Target,Attempts`.
+The first line heads a table if it names no antenna and has three cells or more, of which just one
+has "source" or "serving", and just one other has "target", "neighbor" or "neighbour", in any case.
+Only those two columns are then read, and the dialog names the rest as unused. A row with anything
+beyond the last heading stops the paste.
+
 ## The rules that it keeps
 
 These are **proved**, for any network, of the functions in site/src/rules that the page calls:
@@ -155,6 +161,9 @@ aren't checked.
 - Spaces can separate the antennas' cells too, with `-` for an empty one.
 - The lists can begin with plain headings, such as `Source,Target`. The dialog says when it has
   passed over those, or any comments. A row for an antenna named `#1` is refused.
+- In a table of handovers, the first line's separator is every row's, and an empty cell counts, so
+  `Source,Target,` heads one. A target's cell may have several names. A row with no source can only
+  be left out. Where spaces separate the cells, a row with too few stops the paste.
 - Names ignore case. In the export, one that a spreadsheet would run as a formula gets a `'` first.
 - A new paste can keep your planned changes, by name, unless the antenna has gone or been recoded.
 - If another tab changes the network or the pool while the dialog is open, the dialog asks before it

@@ -4,7 +4,7 @@ import ../rules/network { Antenna, Bearing, has_unique_names, name_key }
 import ../rules/pool { Code, highest_code, parse_code }
 import ../rules/position { Position, Units, max_grid_meters }
 import ./columns { Column, Columns, usual_header }
-import ./lines { Problem, numbered_lines }
+import ./lines { Problem, numbered_lines, separator_in }
 
 // The antennas that could be read, with empty neighbor lists, and what's wrong with the rest.
 pub data AntennaTable {
@@ -124,12 +124,6 @@ fn most_words(lines: [(Size, Text)]) -> Size {
 fn fewest_cells(lines: [(Size, Text)], separator: csv.Separator) -> Size {
   lines.filter_map(((_, text)) => some(split_cells(text, separator).size) catch _ { none }).min()
     else 0
-}
-
-fn separator_in(line: Str) -> csv.Separator {
-  if line.has('\t') { return '\t' }
-  if line.has(';') { return ';' }
-  if line.has(',') { ',' } else { ' ' }
 }
 
 fn split_cells(line: Str, separator: csv.Separator) -> List<Text> {

@@ -29,6 +29,7 @@ pub data Reading {
   ignored_columns: List<Text>,
   lacks_header: Bool,
   lists_header: Text?,
+  unused_list_columns: List<Text>,
   comments: List<Text>,
 }
 
@@ -76,6 +77,7 @@ pub fn read(antennas_text: Str, neighbors_text: Str, kept: [Text] = []) -> Readi
     ignored_columns: table.ignored_columns,
     lacks_header: antenna_table.lacks_header(antennas_text),
     lists_header: found.header,
+    unused_list_columns: found.unused_columns,
     comments: comments(antennas_text) + comments(neighbors_text),
   }
 }
@@ -106,6 +108,12 @@ pub fn Reading.cautions(self, pool: Pool?) -> List<Text> {
   if @network.may_be_misread_degrees() { cautions.push(degrees_caution) }
   if @lists_header is some(header) {
     cautions.push("The neighbor lists begin with “{header}”, which is taken for headings.")
+  }
+
+  if not @unused_list_columns.is_empty() {
+    cautions.push(
+      "These columns of the neighbor lists aren't used: {@unused_list_columns.join(", ")}."
+    )
   }
 
   if @comments.first() is some(first) {

@@ -1,4 +1,5 @@
 // What the readers of pasted text have in common.
+import csv
 
 // Something that's wrong with a line. Lines count from 1.
 pub data Problem { line: Size, message: Text }
@@ -24,4 +25,16 @@ fn written_lines(text: Str) -> List<(Size, Text)> {
   }
 
   lines
+}
+
+pub fn separator_in(line: Str) -> csv.Separator {
+  if line.has('\t') { return '\t' }
+  if line.has(';') { return ';' }
+  if line.has(',') { ',' } else { ' ' }
+}
+
+// A spreadsheet's cell of several lines pastes with one mark on its first, and one on its last.
+pub fn unmatched_quote(line: Size, text: Str) -> Problem? {
+  if text.bytes.count(c => c == '"') % 2 == 0 { return none }
+  Problem { line, message: "A quotation mark has no partner. Keep each list on one line." }
 }

@@ -1,7 +1,9 @@
 // Reads and writes neighbor lists. Each line has an antenna and then any number of its neighbors,
-// so "A: B, C" says the same as the two lines "A,B" and "A,C".
+// so "A: B, C" says the same as the two lines "A,B" and "A,C". Under a table's headings, only two
+// of a line's cells are read.
 import ../rules/network { AntennaId, Network, name_key }
-import ./lines { Problem, is_comment, numbered_lines }
+import ./handover_table
+import ./lines { Problem, is_comment, numbered_lines, unmatched_quote }
 
 const indent = ascii_set(" ,")
 
@@ -19,10 +21,21 @@ pub data NeighborLists {
   ownerless: List<Problem> = [],
   problems: List<Problem> = [],
   header: Text? = none,
+  unused_columns: List<Text> = [],
 }
 
-// The names on a line. `owner` is empty if the line's first cell is.
+// The names on a line. `owner` is empty if its cell is.
 data Row { line: Size, owner: Text, neighbors: List<Text> }
+
+// A text that's been split into names. `owner_cell` is what to call the cell that a row's owner is
+// in.
+data Split {
+  rows: List<Row>,
+  owner_cell: Text,
+  problems: List<Problem>,
+  header: Text?,
+  unused_columns: List<Text> = [],
+}
 
 fn Row.names(self) -> List<Text> { [@owner] + @neighbors }
 
@@ -31,19 +44,18 @@ fn Row.names(self) -> List<Text> { [@owner] + @neighbors }
 pub fn read(text: Str, ids: Map<Text, AntennaId>, kept: [Text] = []) -> NeighborLists {
   known = with_names(ids, kept)
   lines = numbered_lines(text).filter(((_, line)) => has_a_name(line))
-  var rows = split_rows(lines, known)
-  var header: Text? = none
-  if rows.first() is some(first) and is_header(first, known) {
-    header = lines[0].1.trim()
-    rows.remove(0)
-  }
+  by_spaces = is_spaced(lines, known)
+  split = split_table(lines, known, by_spaces) else split_lists(lines, known, by_spaces)
 
-  var problems = find_run_ons(lines, known), ownerless = List<Problem>(), usable = List<Row>()
-  for row in take rows {
+  var problems = split.problems, ownerless = List<Problem>(), usable = List<Row>()
+  for row in split.rows {
     if row.owner.is_empty() {
       // A spreadsheet's merged cells paste like this, and the first neighbor would pass for the
       // owner.
-      ownerless.push(Problem { line: row.line, message: "The first cell names no antenna." })
+      ownerless.push(Problem {
+        line: row.line,
+        message: "The {split.owner_cell} cell names no antenna.",
+      })
     } else if row.names().first_where(name => not can_be_written(name)) is some(name) {
       problems.push(Problem {
         line: row.line,
@@ -61,7 +73,8 @@ pub fn read(text: Str, ids: Map<Text, AntennaId>, kept: [Text] = []) -> Neighbor
     strangers: find_strangers(usable, known),
     ownerless,
     problems,
-    header,
+    header: split.header,
+    unused_columns: split.unused_columns,
   }
 }
 
@@ -171,11 +184,8 @@ fn complaint_about(name: Str, ids: Map<Text, AntennaId>) -> Text {
 fn find_run_ons(lines: [(Size, Text)], ids: Map<Text, AntennaId>) -> List<Problem> {
   var found = List<Problem>()
   for at, (line, text) in lines {
-    if text.bytes.count(c => c == '"') % 2 == 1 {
-      found.push(Problem {
-        line,
-        message: "A quotation mark has no partner. Keep each list on one line.",
-      })
+    if unmatched_quote(line, text) is some(problem) {
+      found.push(problem)
     } else if at > 0 and seems_to_continue(with_commas(lines[at - 1].1), with_commas(text), ids) {
       found.push(Problem {
         line,
@@ -199,24 +209,51 @@ fn with_commas(line: Str) -> Text { line.replace("\"", "").replace(";", ",").rep
 
 // Spaces only separate names where nothing else does, and no antenna's name has one. Otherwise an
 // unknown "Old Mill" would pass for the antennas "Old" and "Mill".
-fn split_rows(lines: [(Size, Text)], ids: Map<Text, AntennaId>) -> List<Row> {
-  plain = lines.map(((line, text)) => (line, with_commas(text)))
-  is_spaced = not ids.any((key, _) => key.has(' '))
-    and plain.all(((_, text)) => not text.has(',') and cut_at_colon(text, ids) is none)
-  plain.map(
-    ((line, text)) => split_row(
-      line,
-      if is_spaced { text.words().list().join(",") } else { text },
-      ids,
-    )
-  )
+fn is_spaced(lines: [(Size, Text)], ids: Map<Text, AntennaId>) -> Bool {
+  plain = lines.map(((_, text)) => with_commas(text))
+  not ids.any((key, _) => key.has(' '))
+    and plain.all(text => not text.has(',') and cut_at_colon(text, ids) is none)
 }
 
-fn split_row(line: Size, text: Str, ids: Map<Text, AntennaId>) -> Row {
-  (owner, list) = cut_at_colon(text, ids) else cut_at_comma(text)
-  neighbors: List<Text> =
-    list.split(',').list().filter(cell => not cell.is_blank()).map(cell => "{cell.trim()}")
-  Row { line, owner: owner.trim(), neighbors }
+// This is none unless the first line heads a table, and names no antenna however it's split.
+fn split_table(lines: [(Size, Text)], ids: Map<Text, AntennaId>, by_spaces: Bool) -> Split? {
+  table = try handover_table.read(lines, by_spaces)
+  (line, header) = lines[0]
+  names = table.headings + split_row(line, header, ids, by_spaces).names()
+  if names.any(name => id_of(name, ids) is not none) { return none }
+
+  Split {
+    rows: table.rows.map(row => Row {
+      line: row.line,
+      owner: with_commas(row.source),
+      neighbors: names_in(with_commas(row.target)),
+    }),
+    owner_cell: "source",
+    problems: table.problems,
+    header: header.trim(),
+    unused_columns: table.unused,
+  }
+}
+
+fn split_lists(lines: [(Size, Text)], ids: Map<Text, AntennaId>, by_spaces: Bool) -> Split {
+  var rows = lines.map(((line, text)) => split_row(line, text, ids, by_spaces))
+  var header: Text? = none
+  if rows.first() is some(first) and is_header(first, ids) {
+    header = lines[0].1.trim()
+    rows.remove(0)
+  }
+
+  Split { rows, owner_cell: "first", problems: find_run_ons(lines, ids), header }
+}
+
+fn split_row(line: Size, text: Str, ids: Map<Text, AntennaId>, by_spaces: Bool) -> Row {
+  plain = if by_spaces { with_commas(text).words().list().join(",") } else { with_commas(text) }
+  (owner, list) = cut_at_colon(plain, ids) else cut_at_comma(plain)
+  Row { line, owner: owner.trim(), neighbors: names_in(list) }
+}
+
+fn names_in(list: Str) -> List<Text> {
+  list.split(',').list().filter(cell => not cell.is_blank()).map(cell => "{cell.trim()}")
 }
 
 fn cut_at_comma(text: Str) -> (Text, Text) {

@@ -184,3 +184,56 @@ test "lines that name nothing change nothing, wherever they are" (fillers: List<
 
   expect read(lines.join("\n"), ids) == plain
 }
+
+test "a table is read however it's laid out" {
+  (header, rows, unused_columns): (Str, Str, List<Text>) = each(
+    (",Source,Target,,", "0,A,B,,\n,A,Old Mill\n2,B", ["column 1"]),
+    ("\"Note\", \"Serving\", \"Neighbor\"", "\"B, 310:7\", \"A\", \"B, Old Mill\"", ["Note"]),
+    (
+      "Height,Width,Source,Target,Note",
+      "1\",2\",A,B,see: B,\n ,,a,old mill,",
+      ["Height", "Width", "Note"],
+    ),
+    ("Target\tRate\tServing neighbor", "B; Old Mill\t0,5\tA", ["Rate"]),
+  )
+  expect read("{header}\n{rows}", ids)
+    == NeighborLists { lists: [[1, 2], [], [], []], strangers: [], header, unused_columns }
+}
+
+test "any other first line heads no table" {
+  first_line = each(
+    "Source,Target",
+    "Source,Neighbor 1,Neighbor 2",
+    "Source,Serving,Target",
+    "Source or target,ID,Count",
+    "Source,Target,310:7",
+    "Source: 310:7, Target, Far",
+  )
+  found = read("{first_line}\nA,B,Old Mill", ids)
+  expect found.lists[0] == [1, 2] and found.unused_columns.is_empty()
+}
+
+test "a line that names an outside antenna heads no table" {
+  found = read("Source,Target,Far\nA,B,Old Mill", ids, kept: ["Far"])
+  expect found.lists[0] == [1, 2] and unknown_on(found) == [1, 1]
+}
+
+test "a table's unknown names and empty sources are reported as a list's are" {
+  found = read("ID,Source,Target\n1,Far,A\n2,,B", ids)
+  expect found.outside == ["Far"]
+    and found.lists == [[], [], [], [], [0]]
+    and unknown_on(found) == [2]
+  expect found.ownerless == [Problem { line: 3, message: "The source cell names no antenna." }]
+}
+
+test "a row that can't be matched with the headings is refused" {
+  text = each(
+    "Source,Target,\nOld,Mill,310:7",
+    "Source,Target,Count,,\nOld,Mill,3,,4",
+    "Source,Target,Note\nOld,Mill,\"a",
+    "Source,Target,Count\nOld;Mill;3",
+    "ID Source Target\nOld Mill",
+  )
+  found = read(text, short_ids)
+  expect lines_of(found.problems) == [2] and found.lists == [[], [], []]
+}
