@@ -1,5 +1,7 @@
 import test_tabs { BrowserTab, css, open_blank_tab, open_tab }
-import ./views/steps { best_offer, codes_on, enter_lists, exported_rows, type_code }
+import ./views/steps {
+  best_offer, codes_on, enter_district, enter_lists, exported_rows, type_code, unknown_names,
+}
 
 with test_tabs
 
@@ -53,6 +55,27 @@ test "a damaged save is reported, and the example takes its place" {
   tab.visit("/")
   expect tab.is_visible("The saved plan couldn't be read, so this is the example.")
   expect tab.is_visible("69 antennas · 168 links")
+}
+
+const shows_example = "The saved plan couldn't be read, so this is the example."
+const kept_own_plan = "The saved plan couldn't be read, so this tab has kept its own plan."
+
+fn paste_border(tab: BrowserTab) {
+  enter_district(tab, "New,0,0,,New\nB,5000,0,1,B\nC,1000,0,2,C", "Far: New, B", pool: "1-2")
+  tab.click(unknown_names)
+  tab.click("Use this network")
+}
+
+test "a tab keeps its plan when another's save can't be read, and says so" {
+  set_time_limit(120s)
+  tab = open_tab("/")
+  paste_border(tab)
+  tab.click("Fill 1 blank")
+  tab.store(:local, "plan", "damaged")
+  expect exported_rows(tab) == ["New,New,,2"]
+  expect not tab.is_visible(shows_example) and tab.is_visible(kept_own_plan)
+  fresh = open_tab("/")
+  expect fresh.is_visible(shows_example) and fresh.is_visible("69 antennas · 168 links")
 }
 
 test "work goes on when the browser can't save it" {
