@@ -78,6 +78,30 @@ test "a tab keeps its plan when another's save can't be read, and says so" {
   expect fresh.is_visible(shows_example) and fresh.is_visible("69 antennas · 168 links")
 }
 
+type Work = nothing | planned_on_example | pasted
+
+fn Work.do_in(self, tab: BrowserTab) {
+  match self {
+    :nothing => {}
+    :planned_on_example => tab.click("Fill 3 blanks")
+    :pasted => paste_border(tab)
+  }
+}
+
+test "a tab says that it's the example just while that's all it shows" {
+  set_time_limit(120s)
+  work = each(Work.nothing, Work.planned_on_example, Work.pasted)
+  damage_comes_first = each(false, true)
+  tab = open_tab("/")
+  if not damage_comes_first { work.do_in(tab) }
+  tab.store(:local, "plan", "damaged")
+  if damage_comes_first { work.do_in(tab) }
+
+  // Work that comes after the damage is saved over it, which leaves nothing to say.
+  expect tab.is_visible(shows_example) == (work == :nothing)
+  expect tab.is_visible(kept_own_plan) == (work != :nothing and not damage_comes_first)
+}
+
 test "work goes on when the browser can't save it" {
   tab = open_tab("/")
   tab.set_storage_full(true)
