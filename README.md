@@ -168,6 +168,8 @@ aren't checked.
 - A new paste can keep your planned changes, by name, unless the antenna has gone or been recoded.
 - If another tab changes the network or the pool while the dialog is open, the dialog asks before it
   replaces them.
+- If the save can't be read, a tab that's open keeps its plan and a new one shows the example, and
+  each says which. The message goes once a plan has been saved over the damage.
 - A tab that couldn't save says so, and tries again at its next change, unless another tab has saved
   since. The browser asks before it leaves such a tab, or a dialog with something entered in it.
 

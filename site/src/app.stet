@@ -37,9 +37,18 @@ fn run(shortcut: Shortcut) {
 
 task report_unreadable_save {
   run while workspace.was_save_unreadable
+  restart on workspace.is_untouched_example
 
-  toasts.show(
-    "The saved plan couldn't be read, so this is the example.",
+  outcome = if workspace.is_untouched_example {
+    "this is the example"
+  } else {
+    "this tab has kept its own plan"
+  }
+
+  // A toast with a button goes when its task stops, so it can't outlast what it says.
+  _ = await toasts.show_with_button(
+    "The saved plan couldn't be read, so {outcome}.",
+    "OK",
     kind: :error,
     duration: 0s,
   )

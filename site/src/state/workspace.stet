@@ -31,6 +31,7 @@ pub live was_save_unreadable = @saved.is_unreadable
 
 pub live network = @plan.network
 pub live is_example = @network == example_plan().network
+pub live is_untouched_example = @is_example and @plan == example_plan()
 
 live all_neighbors: List<AntennaId> = if @selected is some(id) {
   @network.neighbors[id].keys()
