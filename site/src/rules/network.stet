@@ -28,13 +28,14 @@ Antenna is Json
 OutsideAntenna is Json
 
 pub spec fn are_neighbors(network: Network, a: AntennaId, b: AntennaId) -> Bool {
-  are_linked(network.antennas, network.outside, a, b)
+  are_linked(network.antennas, network.outside, network.towers, a, b)
 }
 
 // Two antennas are neighbors if either one lists the other, or they're on one tower.
 spec fn are_linked(
   antennas: [Antenna],
   outside: [OutsideAntenna],
+  towers: [Text],
   a: AntennaId,
   b: AntennaId,
 ) -> Bool {
@@ -43,14 +44,7 @@ spec fn are_linked(
     and a != b
     and (lists(antennas, outside, a, b)
       or lists(antennas, outside, b, a)
-      or share_a_tower(antennas, a, b))
-}
-
-// An outside antenna has no tower.
-pub fn share_a_tower(antennas: [Antenna], a: AntennaId, b: AntennaId) -> Bool {
-  a < antennas.size
-    and b < antennas.size
-    and name_key(antennas[a].tower) == name_key(antennas[b].tower)
+      or (a < towers.size and b < towers.size and towers[a] == towers[b]))
 }
 
 spec fn lists(antennas: [Antenna], outside: [OutsideAntenna], a: AntennaId, b: AntennaId) -> Bool {
@@ -61,17 +55,21 @@ spec fn lists(antennas: [Antenna], outside: [OutsideAntenna], a: AntennaId, b: A
   }
 }
 
-// `neighbors` has a set for each id, including the outside antennas'.
+// `towers` has the key of each antenna's tower. `neighbors` has a set for each id, including the
+// outside antennas'.
 pub type Network {
   pub readonly units: Units,
   pub readonly antennas: List<Antenna>,
   pub readonly outside: List<OutsideAntenna>,
+  pub readonly towers: List<Text>,
   pub readonly neighbors: List<Set<AntennaId>>,
 }
+  claim @towers.size == @antennas.size
+  claim every id, antenna in @antennas { @towers[id] == name_key(antenna.tower) }
   claim @neighbors.size == @antennas.size + @outside.size
   claim every a in 0..@neighbors.size {
     every b: AntennaId {
-      @neighbors[a].has(b) == are_linked(@antennas, @outside, a, b)
+      @neighbors[a].has(b) == are_linked(@antennas, @outside, @towers, a, b)
     }
   }
 
@@ -84,25 +82,36 @@ pub fn Network.new(
     and identical(result.antennas, antennas)
     and identical(result.outside, outside)
 
-  neighbors = both_ways(lists_with_towers(antennas) + outside.map(antenna => antenna.listed))
-  Network { units, antennas, outside, neighbors }
+  towers = antennas.map(antenna => name_key(antenna.tower))
+  neighbors =
+    both_ways(lists_with_towers(antennas, towers) + outside.map(antenna => antenna.listed))
+  Network { units, antennas, outside, towers, neighbors }
 }
 
-// Each antenna's own list, and then all that are on its tower.
-fn lists_with_towers(antennas: [Antenna]) -> List<List<AntennaId>> {
+// Each antenna's own list, and then those before it on its tower.
+fn lists_with_towers(antennas: [Antenna], towers: [Text]) -> List<List<AntennaId>> {
+  require towers.size == antennas.size
   claim result.size == antennas.size
   claim every a in 0..antennas.size {
     every b: AntennaId {
-      result[a].has(b) == (antennas[a].listed.has(b) or share_a_tower(antennas, a, b))
+      result[a].has(b) == (antennas[a].listed.has(b) or (b < a and towers[b] == towers[a]))
     }
   }
 
-  var towers = Map<Text, List<AntennaId>>()
-  for id, antenna in antennas { towers.get_or_insert(name_key(antenna.tower), []).push(id) }
-  antennas.map(
-    antenna => antenna.listed
-      + (towers.get(name_key(antenna.tower)) else panic("every tower was added"))
-  )
+  var listed = List<List<AntennaId>>(), on_tower = Map<Text, List<AntennaId>>()
+  for id, antenna in antennas {
+    invariant every tower: Text {
+      every b: AntennaId {
+        (on_tower.get(tower) is some(ids) and ids.has(b)) == (b < id and towers[b] == tower)
+      }
+    }
+
+    edit earlier = on_tower.get_or_insert(towers[id], [])
+    listed.push(antenna.listed + earlier)
+    earlier.push(id)
+  }
+
+  listed
 }
 
 fn both_ways(listed: [List<AntennaId>]) -> List<Set<AntennaId>> {
@@ -233,16 +242,20 @@ pub fn Network.tower_of(self, antenna: AntennaId) -> List<AntennaId> {
         and name_key(@antennas[id].tower) == name_key(@antennas[antenna].tower))
   }
 
-  tower = name_key(@antennas[antenna].tower)
   var found = List<AntennaId>()
-  for id, other in @antennas {
-    if name_key(other.tower) == tower { found.push(id) }
+  for id, tower in @towers {
+    if tower == @towers[antenna] { found.push(id) }
   }
 
   found
 }
 
+// An outside antenna has no tower.
+pub fn Network.share_a_tower(self, a: AntennaId, b: AntennaId) -> Bool {
+  not @is_outside(a) and not @is_outside(b) and @towers[a] == @towers[b]
+}
+
 // A link within a tower needs no list, so it's never one-way.
 pub fn Network.is_one_way(self, a: AntennaId, b: AntennaId) -> Bool {
-  @listed_by(a).has(b) != @listed_by(b).has(a) and not share_a_tower(@antennas, a, b)
+  @listed_by(a).has(b) != @listed_by(b).has(a) and not @share_a_tower(a, b)
 }

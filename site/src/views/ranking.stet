@@ -1,6 +1,6 @@
 // The codes that are free for an antenna, best first.
 import ../formats/draft { degrees_caution }
-import ../rules/network { AntennaId, share_a_tower }
+import ../rules/network { AntennaId }
 import ../rules/position { write_distance }
 import ../rules/suggestions { Suggestion }
 import ../state/preview
@@ -15,7 +15,7 @@ pub view Ranking(antenna: AntennaId) {
   live farthest = @offers.filter_map(offer => offer.reuse?.meters).max() else 0
   live shown_count = if @shows_all { @offers.size } else { min(@offers.size, shortlist_size) }
   live is_tower_cut_off = not workspace.has_outside_nearby
-    and workspace.nearby.all(other => share_a_tower(workspace.network.antennas, antenna, other))
+    and workspace.nearby.all(other => workspace.network.share_a_tower(antenna, other))
 
   <section>
     <header>
