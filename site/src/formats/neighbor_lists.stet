@@ -85,6 +85,9 @@ fn can_be_written(name: Str) -> Bool {
 
 // Gives the next id to each of these names that has none.
 fn with_names(ids: Map<Text, AntennaId>, names: [Text]) -> Map<Text, AntennaId> {
+  claim every key, id in ids { result.get(key) == id }
+  claim are_known(names, result)
+
   var all = ids
   for name in names { _ = all.get_or_insert(name_key(name), all.size) }
   all
@@ -92,14 +95,44 @@ fn with_names(ids: Map<Text, AntennaId>, names: [Text]) -> Map<Text, AntennaId> 
 
 // They're sorted, so that their ids don't depend on the order of the lines.
 fn find_outside(rows: [Row], ids: Map<Text, AntennaId>) -> List<Text> {
+  claim every name in result { id_of(name, ids) is none }
+
+  // No name is dropped, so no link is.
+  claim every row in rows {
+    every name in row.names() {
+      if name_key(name) returns key {
+        ids.has(key) or any other in result { name_key(other) == key }
+      }
+    }
+  }
+
   var found = Map<Text, Text>()
-  for row in rows {
-    for name in row.names() {
+  for at, row in rows {
+    invariant every key, name in found { key == name_key(name) and not ids.has(key) }
+    invariant every done in rows[..at] {
+      every name in done.names() { ids.has(name_key(name)) or found.has(name_key(name)) }
+    }
+
+    spec before = found
+    names = row.names()
+    for place, name in names {
+      invariant every key, other in found { key == name_key(other) and not ids.has(key) }
+      invariant every key, _ in before { found.has(key) }
+      invariant every done in names[..place] {
+        ids.has(name_key(done)) or found.has(name_key(done))
+      }
+
       if id_of(name, ids) is none { _ = found.get_or_insert(name_key(name), name) }
     }
   }
 
-  found.values().sorted_by(name => name_key(name))
+  outside = found.values().sorted_by(name => name_key(name))
+  prove every _, name in found { outside.has(name) }
+  prove every key, _ in found {
+    any other in outside { name_key(other) == key }
+  }
+
+  outside
 }
 
 // A spreadsheet's empty row is written as separators alone.

@@ -185,6 +185,18 @@ pub proof fn no_tower_repeats_a_code_unmarked(plan: Plan, a: AntennaId, b: Anten
   claim if Flags.of(plan) returns flags { flags.state_of(plan, a) == :collision }
 }
 
+// Nor over two antennas with one code that are linked to one outside, whichever end lists each
+// link.
+pub proof fn no_border_hides_a_confusion(plan: Plan, at: Size, a: AntennaId, b: AntennaId) {
+  require share_a_code(plan, a, b) and at < plan.network.outside.size
+  require every id in [a, b] {
+    plan.network.outside[at].listed.has(id)
+      or plan.network.antennas[id].listed.has(plan.codes.size + at)
+  }
+
+  claim if Flags.of(plan) returns flags { flags.state_of(plan, a) is :collision | :confusion }
+}
+
 // Whether the antenna shares the code, or is the one that's confused by it.
 pub fn Flag.involves(self, antenna: AntennaId) -> Bool {
   @conflict.place() == antenna or @sharers.has(antenna)
