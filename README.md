@@ -10,30 +10,32 @@ It's written in Stet, whose pages are experimental. It has only been tried in Ch
     stet prove --thorough && stet test --thorough --scripts
     stet release        # writes the site to site/dist
 
-## Questions for the owner
+## Decisions and limits
 
-The spec doesn't settle these. The first four can put a bad code on the air, or leave one out of the
-export, so answer them before a release.
+The owner has settled these:
 
-1. **Should a neighbor that's left out still count as a hop?** With `Far: New, B` and no row for Far,
-   the user may leave Far out. New is then offered B's code, which would confuse Far, and nothing
-   says so once the dialog has closed. Such names could be kept as antennas with no position or code.
-2. **Are antennas on one tower always neighbors?** Today only the lists say so. If they leave those
-   links out, two of its antennas can share a code unflagged, and a fill does that when no other is
-   free. They could be linked automatically, which would be wrong for two frequency layers.
-3. **Is a code that's typed under Edit data or Add tower a planned change?** Today it corrects what's
-   on the air, and the dialog warns that it won't be exported. It could be planned instead.
-4. **Should the lists keep to one layout?** Today they may mix several, so two things are misread
-   with no error: a list that's wrapped with none of the signs given below, and an extra column whose
-   values are also antennas' names, as row numbers may be. One layout would refuse more real files.
-5. **Should a fill try other orders?** It goes row by row, so it can leave a blank, and say so, where
-   another choice for an earlier antenna would have filled it. A search would cost reuse distance.
-6. **Should `x` and `y` that look like degrees be refused?** Today they get a warning, and a ranking
-   that means nothing. To refuse them would also refuse a real grid that's under 360 meters.
-7. **Should a save be guarded more closely?** One that's edited by hand to repeat a name is loaded,
-   and both antennas are exported under it. To refuse it means giving up the recorded layout in
-   saved/. A browser that's killed may also lose its last minute of saves, which storage's `:unsent`
-   area would prevent. Either needs a migration of the plans that people have saved.
+- **A neighbor with no row counts as a hop,** once it's kept as an outside antenna.
+- **Antennas on one tower are always neighbors.** So paste one frequency layer at a time.
+- **A table of handovers is known by its headings,** and only its sources and targets are read.
+- **A code that's typed under Edit data or Add tower is what's on the air.** The dialog warns that it
+  won't be exported.
+- **A fill goes row by row.** So it can leave a blank, and say so, where another choice for an earlier
+  antenna would have filled it.
+- **Degrees under `x` and `y` get a warning,** and a ranking that means nothing. They aren't refused.
+- **Saves are guarded as they are.** One that's edited by hand to repeat a name is loaded, and both
+  antennas are exported under it. A browser that's killed may lose its last minute of saves.
+
+These limits remain:
+
+- **An outside antenna's own code isn't known,** so a conflict with that code can't be seen. Nor can
+  one through a link that no pasted list has. A typing slip that's kept hides the link that was meant.
+- **Lists that aren't a table of handovers are read as nothing but names.** An extra column there
+  becomes links, with no error if its values are also antennas' names. That's so with no headings,
+  with only two, or with two that fit, as in `Source,Target,Target PCI`.
+- **A list that's wrapped with none of the signs given below** is misread, with no error.
+- **A stand-in for a tower's name, such as `N/A`, is one tower,** whose antennas are all neighbors.
+  Hundreds on one tower make so many conflicts that the page stalls, for 20 seconds with 363 of them
+  and for minutes with 675. Leave the cell empty instead.
 
 ## Using it
 
@@ -84,8 +86,11 @@ beyond the last heading stops the paste.
 These are **proved**, for any network, of the functions in site/src/rules that the page calls:
 
 - Two antennas are neighbors exactly when either one lists the other, or they're on one tower.
-- Every collision and every confusion is found and listed once, with just the antennas that share
-  its code, and nothing else is.
+- Every collision and every confusion among known codes is found and listed once, with just the
+  antennas that share its code, and nothing else is. Here and below, an outside antenna is a neighbor
+  like any other, with no code.
+- A tower that has one code twice is always marked. So are two antennas that have one code and are
+  linked to one outside antenna, whichever end lists each link.
 - An antenna is marked exactly when a neighbor has its code, a neighbor's neighbor does, or two of
   its own neighbors share one. Its state is then never "Fine", "Changed" or "Needs a code".
 - A suggested code is in the pool, isn't reserved, and is on no neighbor or neighbor's neighbor.
@@ -106,18 +111,21 @@ And these, of the functions in site/src/formats:
 
 - Unless a problem is reported, there are as many antennas as lines that aren't blank, comments or
   the header. No two have one name.
-- Once the neighbor lists are split into names, an antenna lists exactly the other antennas that its
-  lines name, and a problem is reported exactly when some name is unknown.
-- The record that's saved gives back the same antennas, lists, pool and codes.
+- Once the neighbor lists are split into names, and the bad lines are set aside, each name that has
+  no row is found as an outside antenna's, and none that has one is. An antenna lists exactly the
+  others that its lines name. An unknown name is reported exactly when some name has no row and
+  hasn't been kept.
+- The record that's saved gives back the same antennas, outside antennas, lists, pool and codes.
 
 The proofs are about calls that return, so they don't rule out a panic. They take the distance
 between two antennas, and which spellings are one name, as given.
 
 These are **only tested**:
 
-- Splitting the text into lines, cells and names, telling headings and comments from data, reading
-  numbers and the pool, and putting each list on its antenna. Also the cautions about a paste,
-  that a reported problem stops it, and that a good table has none.
+- Splitting the text into lines, cells and names, telling headings and comments from data, and
+  reading numbers, the pool and a table of handovers. Setting bad lines aside, numbering the outside
+  antennas, putting each list on its antenna, and writing the lists back for Edit data. Also the
+  cautions about a paste, that a reported problem stops it, and that a good table has none.
 - The formula for a distance, which is compared with another one for generated places.
 - Writing the changes as CSV, and the save as JSON. Thousands of generated sessions, which also
   paste again and reload, are compared with a plain model, from the text to the file.
@@ -127,7 +135,7 @@ These are **only tested**:
 A save is **checked at run time** as it's loaded, and one that's damaged is reported. Its names
 aren't checked.
 
-## What was decided
+## Smaller decisions
 
 - Antennas on one tower are always neighbors, and otherwise only the lists say who is. The page
   doesn't write a tower's links into the lists, even for Add tower, so they go when an antenna moves
@@ -136,7 +144,7 @@ aren't checked.
 - Assign warns if no list links the selected antenna's tower to any other.
 - The diagram's patches show which antenna is nearest, and aren't a prediction of coverage.
 - Codes go up to 1007, as in 5G. The page knows nothing of frequencies or of rules such as LTE's
-  "mod 3", so paste one frequency layer at a time.
+  "mod 3".
 - Reuse distance is along the ground, to the meter.
 - `x` and `y` are always meters. If none is beyond 360, the dialog and the ranking warn that they
   look like degrees. A position that's headed with another usual unit, as in `x (km)`, is refused.
@@ -161,6 +169,8 @@ aren't checked.
 - Spaces can separate the antennas' cells too, with `-` for an empty one.
 - The lists can begin with plain headings, such as `Source,Target`. The dialog says when it has
   passed over those, or any comments. A row for an antenna named `#1` is refused.
+- A colon with no space after it only ends a name that's known. So until Far is kept, `Far:New` is
+  reported as one name.
 - In a table of handovers, the first line's separator is every row's, and an empty cell counts, so
   `Source,Target,` heads one. A target's cell may have several names. A row with no source can only
   be left out. Where spaces separate the cells, a row with too few stops the paste.

@@ -27,8 +27,7 @@ pub data NeighborLists {
 // The names on a line. `owner` is empty if its cell is.
 data Row { line: Size, owner: Text, neighbors: List<Text> }
 
-// A text that's been split into names. `owner_cell` is what to call the cell that a row's owner is
-// in.
+// A text that's been split into names. `owner_cell` is a message's word for where an owner goes.
 data Split {
   rows: List<Row>,
   owner_cell: Text,
@@ -39,8 +38,7 @@ data Split {
 
 fn Row.names(self) -> List<Text> { [@owner] + @neighbors }
 
-// `ids` finds an antenna by its `name_key`. `kept` has the names that are already outside
-// antennas'.
+// `ids` finds an antenna by its `name_key`. `kept` names the outside antennas so far.
 pub fn read(text: Str, ids: Map<Text, AntennaId>, kept: [Text] = []) -> NeighborLists {
   known = with_names(ids, kept)
   lines = numbered_lines(text).filter(((_, line)) => has_a_name(line))
@@ -50,8 +48,7 @@ pub fn read(text: Str, ids: Map<Text, AntennaId>, kept: [Text] = []) -> Neighbor
   var problems = split.problems, ownerless = List<Problem>(), usable = List<Row>()
   for row in split.rows {
     if row.owner.is_empty() {
-      // A spreadsheet's merged cells paste like this, and the first neighbor would pass for the
-      // owner.
+      // Merged cells paste like this, and the first neighbor would pass for the owner.
       ownerless.push(Problem {
         line: row.line,
         message: "The {split.owner_cell} cell names no antenna.",

@@ -185,8 +185,7 @@ pub proof fn no_tower_repeats_a_code_unmarked(plan: Plan, a: AntennaId, b: Anten
   claim if Flags.of(plan) returns flags { flags.state_of(plan, a) == :collision }
 }
 
-// Nor over two antennas with one code that are linked to one outside, whichever end lists each
-// link.
+// Nor over one code on two neighbors of an outside antenna, whichever end lists each link.
 pub proof fn no_border_hides_a_confusion(plan: Plan, at: Size, a: AntennaId, b: AntennaId) {
   require share_a_code(plan, a, b) and at < plan.network.outside.size
   require every id in [a, b] {

@@ -4,8 +4,7 @@ import unicode
 import ./pool { Code }
 import ./position { Position, Units, meters_between }
 
-// An antenna is known by its place in the network's list. The outside ones are numbered after
-// those.
+// An antenna is known by its place in the network's list. The outside ones come after the rest.
 pub type AntennaId = Size
 
 // Degrees clockwise from north.
