@@ -2,7 +2,8 @@
 
 A page for giving identity codes to mobile antennas. It flags a **collision**, where two neighbors
 share a code, and a **confusion**, where an antenna has two neighbors that do, and so can't tell
-where to hand a call. It has no server, and keeps the plan in your browser.
+where to hand a call. It plans all of a network's frequency layers together. It has no server, and
+keeps the plan in your browser.
 
 It's written in Stet, whose pages are experimental. It has only been tried in Chromium.
 
@@ -15,7 +16,8 @@ It's written in Stet, whose pages are experimental. It has only been tried in Ch
 The owner has settled these:
 
 - **A neighbor with no row counts as a hop,** once it's kept as an outside antenna.
-- **Antennas on one tower are always neighbors.** So paste one frequency layer at a time.
+- **Antennas on one tower are always neighbors,** whatever their layers.
+- **Only antennas on one layer conflict.** The layers share one pool and its reserved codes.
 - **A table of handovers is known by its headings,** and only its sources and targets are read.
 - **A code that's typed under Edit data or Add tower is what's on the air.** The dialog warns that it
   won't be exported.
@@ -34,8 +36,11 @@ These limits remain:
   with only two, or with two that fit, as in `Source,Target,Target PCI`.
 - **A list that's wrapped with none of the signs given below** is misread, with no error.
 - **A stand-in for a tower's name, such as `N/A`, is one tower,** whose antennas are all neighbors.
-  Hundreds on one tower make so many conflicts that the page stalls, for 20 seconds with 363 of them
-  and for minutes with 675. Leave the cell empty instead.
+  Leave the cell empty instead. More than 60 antennas on one tower, on all layers together, stop a
+  paste.
+- **Saves aren't checked for that limit of 60.** An older one with hundreds on a tower can stall the
+  page as it opens, for 20 seconds with 363 of them and for minutes with 675. Edit data and Add tower
+  refuse such a network until the tower is corrected.
 
 ## Using it
 
@@ -49,7 +54,8 @@ The first visit shows a made-up town, with a new tower and three conflicts to me
 3. **Conflicts** lists what's still wrong, and **Export** gives the changes as CSV.
 
 An antenna whose own code is in a conflict has a red or amber badge. One whose neighbors share a
-code has a warning triangle, and Find says that it **can't hand over**.
+code has a warning triangle, and Find says that it **can't hand over**. A tower with no room for its
+badges is a dot, but the selected one always has its badges and its name, with nothing covering them.
 
 The lists may name antennas that have no row, as those over a district's border. Such an **outside
 antenna** has a name and links, but no position, code or tower. It counts as a hop, so two of its
@@ -80,6 +86,32 @@ The first line heads a table if it names no antenna and has three cells or more,
 has "source" or "serving", and just one other has "target", "neighbor" or "neighbour", in any case.
 Only those two columns are then read, and the dialog names the rest as unused. A row with anything
 beyond the last heading stops the paste.
+
+### Frequency layers
+
+A column can give each antenna's **layer**. Its headings, first preferred, are `layer`, `earfcn`,
+`nrarfcn`, `arfcn`, `frequency` and `band`. A layer is any text, compared as names are, and spelled as
+in its first row. If no row has one, the network is a single layer, and the page shows none. If only
+some rows have one, the paste stops, and names the lines without.
+
+- Links may join layers. A collision is two neighbors with the same code and layer. A confusion is an
+  antenna, on any layer or outside, whose neighbors share both. Each code and layer there is one
+  conflict, and every conflict names the layer of those that share the code.
+- A code is free unless an antenna of the same layer has it within two hops, through any layer or
+  outside antenna. Reuse distance, "Unused", the ring, the board and Assign's verdict count only that
+  layer's codes.
+- A fill covers the tower's blanks on every layer, row by row.
+- The diagram shows one layer at a time. The switch above it lists the layers in pasted order, each
+  with its count of conflicts. Switching keeps the view's place and zoom, and clears a selection on
+  another layer. Selecting an antenna anywhere shows its layer.
+- A line to another layer ends at that antenna's tower, which is a dot if it has nothing on the shown
+  layer.
+- Conflicts, Export and Find always cover every layer. Find shows and searches the layer, and Assign
+  groups the tower's antennas and the neighbors by it.
+- Add tower puts its antennas on the shown layer, and guesses their neighbors from that layer.
+- The export has a last column, `layer`. A change of layer alone is never exported.
+- A new paste drops the planned change of an antenna that moved from one layer to another, and the
+  dialog says so. Going from no layers to layers, or back, keeps it.
 
 ## The rules that it keeps
 
@@ -143,8 +175,7 @@ aren't checked.
 - An antenna with no tower is on the tower at its exact position, so it's those antennas' neighbor.
 - Assign warns if no list links the selected antenna's tower to any other.
 - The diagram's patches show which antenna is nearest, and aren't a prediction of coverage.
-- Codes go up to 1007, as in 5G. The page knows nothing of frequencies or of rules such as LTE's
-  "mod 3".
+- Codes go up to 1007, as in 5G. The page knows nothing of rules such as LTE's "mod 3".
 - Reuse distance is along the ground, to the meter.
 - `x` and `y` are always meters. If none is beyond 360, the dialog and the ranking warn that they
   look like degrees. A position that's headed with another usual unit, as in `x (km)`, is refused.
@@ -175,7 +206,8 @@ aren't checked.
   `Source,Target,` heads one. A target's cell may have several names. A row with no source can only
   be left out. Where spaces separate the cells, a row with too few stops the paste.
 - Names ignore case. In the export, one that a spreadsheet would run as a formula gets a `'` first.
-- A new paste can keep your planned changes, by name, unless the antenna has gone or been recoded.
+- A new paste can keep your planned changes, by name, unless the antenna has gone, been recoded or
+  moved to another layer.
 - If another tab changes the network or the pool while the dialog is open, the dialog asks before it
   replaces them.
 - If the save can't be read, a tab that's open keeps its plan and a new one shows the example, and
