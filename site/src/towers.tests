@@ -62,3 +62,26 @@ test "a tower that the lists forget is still warned of, though its antennas have
   tab.click("Use this network")
   expect tab.has_text(css(".panel .alert"), "No list links this tower to any other")
 }
+
+fn rows_on_one_tower(count: Size) -> Text {
+  List.filled_by(count, id => "A{id},{id * 500},0,{id % 500},N/A").join("\n")
+}
+
+test "sixty antennas on a tower are accepted, and a sixty-first stops the paste" {
+  tab = open_tab("/")
+  enter_district(tab, rows_on_one_tower(60), "")
+  tab.click("Use this network")
+  expect tab.is_visible("60 antennas · 1,770 links")
+  enter_district(tab, "{rows_on_one_tower(60)}\nB,0,900,1,B\nLast,0,500,1,n/a", "")
+  expect tab.is_disabled("Use this network")
+  expect tab.texts(css(".problems li")) == [
+    "Line 63: The tower “n/a” has more than 60 antennas. If that name is a stand-in, leave its cells empty.",
+  ]
+}
+
+test "a city on one tower is refused at once, with just that said" {
+  tab = open_tab("/")
+  enter_district(tab, rows_on_one_tower(5000), "A1: A4999")
+  expect tab.is_disabled("Use this network") and tab.count(css(".problems li")) == 1
+  expect tab.has_text(css(".problems"), "Line 62: The tower “N/A”")
+}

@@ -7,12 +7,17 @@ import ./columns { Column, Columns, usual_header }
 import ./lines { Problem, numbered_lines, separator_in }
 
 // The antennas that could be read, with empty neighbor lists, and what's wrong with the rest.
+// `has_crowded_tower` is true if one of the problems is a tower with too many.
 pub data AntennaTable {
   units: Units = :degrees,
   antennas: List<Antenna> = [],
   ignored_columns: List<Text> = [],
   problems: List<Problem> = [],
+  has_crowded_tower: Bool = false,
 }
+
+// A tower's antennas are all neighbors, so hundreds under a stand-in such as N/A stall the page.
+const most_on_a_tower = 60
 
 // A row has at least a name and two coordinates.
 const needed_cells = 3
@@ -59,23 +64,52 @@ pub fn read(text: Str) -> AntennaTable {
     return AntennaTable { problems: [Problem { line: first_number, message }] }
   }
 
-  read_rows(
+  (table, line_of_name) = read_rows(
     lines[if has_header { 1 } else { 0 }..],
     separator_in(first_line),
     columns,
     first_row.size,
   )
+
+  crowded = crowded_towers(table.antennas, line_of_name)
+  AntennaTable {
+    ..table,
+    problems: (table.problems + crowded).sorted_by(problem => problem.line),
+    has_crowded_tower: not crowded.is_empty(),
+  }
 }
 
-// `first_width` is the number of cells on the table's first line.
+// Each is reported once, at its first antenna too many.
+fn crowded_towers(antennas: [Antenna], line_of_name: Map<Text, Size>) -> List<Problem> {
+  var counts = Map<Text, Int>(), problems = List<Problem>()
+  for antenna in antennas {
+    edit count = counts.get_or_insert(name_key(antenna.tower), 0)
+    count += 1
+    if count == most_on_a_tower + 1 {
+      problems.push(Problem {
+        line: line_of(antenna, line_of_name),
+        message: "The tower “{antenna.tower}” has more than {most_on_a_tower} antennas. If that name is a stand-in, leave its cells empty.",
+      })
+    }
+  }
+
+  problems
+}
+
+fn line_of(antenna: Antenna, line_of_name: Map<Text, Size>) -> Size {
+  line_of_name.get(name_key(antenna.name)) else panic("every antenna came from a line")
+}
+
+// `first_width` is the number of cells on the table's first line. This also returns each antenna's
+// line, by the key of its name.
 fn read_rows(
   lines: [(Size, Text)],
   separator: csv.Separator,
   columns: Columns,
   first_width: Size,
-) -> AntennaTable {
-  claim has_unique_names(result.antennas)
-  claim result.antennas.size + result.problems.size == lines.size
+) -> (AntennaTable, Map<Text, Size>) {
+  claim has_unique_names(result.0.antennas)
+  claim result.0.antennas.size + result.0.problems.size == lines.size
 
   var table = AntennaTable {
     units: columns.units() else panic("the header was checked"),
@@ -113,7 +147,7 @@ fn read_rows(
   }
 
   name_towers(edit table.antennas)
-  table
+  (table, line_of_name)
 }
 
 fn most_words(lines: [(Size, Text)]) -> Size {

@@ -59,9 +59,11 @@ pub fn read(antennas_text: Str, neighbors_text: Str, kept: [Text] = []) -> Readi
   claim has_unique_names(result.network.antennas)
 
   table = antenna_table.read(antennas_text)
-  ids = Network(table.units, table.antennas, []).ids_by_name()
-  found = neighbor_lists.read(neighbors_text, ids, kept)
-  var antennas = table.antennas
+
+  // Even linking a crowded tower's antennas would stall the page, so no network is made of them.
+  var antennas: List<Antenna> = if table.has_crowded_tower { [] } else { table.antennas }
+  ids = Network(table.units, antennas, []).ids_by_name()
+  found = neighbor_lists.read(if table.has_crowded_tower { "" } else { neighbors_text }, ids, kept)
   for id in 0..antennas.size { antennas[id].listed = found.lists[id] }
   outside = List.filled_by(found.outside.size, at => OutsideAntenna {
     name: found.outside[at],
