@@ -1,6 +1,8 @@
 // Reads and writes the table of antennas, as a spreadsheet or a planning tool has it.
 import csv
-import ../rules/network { Antenna, Bearing, has_unique_names, name_key }
+import ../rules/network {
+  Antenna, Bearing, agree_on_layers, has_layers, has_unique_names, name_key,
+}
 import ../rules/pool { Code, highest_code, parse_code }
 import ../rules/position { Position, Units, max_grid_meters }
 import ./columns { Column, Columns, usual_header }
@@ -39,6 +41,7 @@ fn first_row_of(line: Str) -> List<Text> {
 
 pub fn read(text: Str) -> AntennaTable {
   claim has_unique_names(result.antennas)
+  claim if result.problems.is_empty() { agree_on_layers(result.antennas) }
 
   // If nothing is reported, there's an antenna for every line but the header.
   claim if result.problems.is_empty() {
@@ -72,11 +75,20 @@ pub fn read(text: Str) -> AntennaTable {
   )
 
   crowded = crowded_towers(table.antennas, line_of_name)
+  problems = table.problems + crowded + missing_layers(table.antennas, line_of_name)
   AntennaTable {
     ..table,
-    problems: (table.problems + crowded).sorted_by(problem => problem.line),
+    problems: problems.sorted_by(problem => problem.line),
     has_crowded_tower: not crowded.is_empty(),
   }
+}
+
+fn missing_layers(antennas: [Antenna], line_of_name: Map<Text, Size>) -> List<Problem> {
+  if agree_on_layers(antennas) { return [] }
+  antennas.filter(antenna => not antenna.has_layer()).map(antenna => Problem {
+    line: line_of(antenna, line_of_name),
+    message: "“{antenna.name}” has no layer, though other rows have one.",
+  })
 }
 
 // Each is reported once, at its first antenna too many.
@@ -147,6 +159,7 @@ fn read_rows(
   }
 
   name_towers(edit table.antennas)
+  spell_layers_alike(edit table.antennas)
   (table, line_of_name)
 }
 
@@ -198,6 +211,7 @@ fn read_antenna(
     position: read_position(row, columns, units),
     code: read_code(columns.cell(row, :code)),
     bearing: read_bearing(columns.cell(row, :bearing)),
+    layer: read_layer(columns.cell(row, :layer)),
   }
 }
 
@@ -220,6 +234,10 @@ fn read_name(cell: Str) -> Text {
 
 fn read_tower(cell: Str) -> Text {
   if cell == "-" { "" } else { cell }
+}
+
+fn read_layer(cell: Str) -> Text {
+  if name_key(cell) is "" | "-" { "" } else { cell }
 }
 
 fn read_position(row: [Text], columns: Columns, units: Units) -> Position {
@@ -291,6 +309,17 @@ fn name_towers(edit antennas: List<Antenna>) {
   }
 }
 
+// A layer is spelled as in its first row.
+fn spell_layers_alike(edit antennas: List<Antenna>) {
+  claim antennas.size == (old antennas).size
+  claim every id, antenna in antennas { antenna.name == (old antennas)[id].name }
+
+  var spellings = Map<Text, Text>()
+  for edit antenna in antennas {
+    antenna.layer = spellings.get_or_insert(name_key(antenna.layer), antenna.layer)
+  }
+}
+
 fn spot_of(antenna: Antenna) -> (u64, u64) {
   (antenna.position.east.bits(), antenna.position.north.bits())
 }
@@ -298,17 +327,21 @@ fn spot_of(antenna: Antenna) -> (u64, u64) {
 pub fn write(antennas: [Antenna], units: Units) -> Text {
   (first, second) = if units == :degrees { ("latitude", "longitude") } else { ("x", "y") }
   var out = csv.Writer.for_programs(',', line_ending: :lf)
-  out.write_row(["antenna", first, second, "code", "bearing", "tower"])
+  header: List<Text> = ["antenna", first, second, "code", "bearing", "tower", "layer"]
+  width = if has_layers(antennas) { header.size } else { header.size - 1 }
+  out.write_row(header[..width])
   for antenna in antennas {
     (east, north) = (write_number(antenna.position.east), write_number(antenna.position.north))
-    out.write_row([
+    cells: List<Text> = [
       antenna.name,
       if units == :degrees { north } else { east },
       if units == :degrees { east } else { north },
       antenna.code.map(code => "{code}") else "",
       antenna.bearing.map(bearing => write_number(bearing)) else "",
       antenna.tower,
-    ])
+      antenna.layer,
+    ]
+    out.write_row(cells[..width])
   }
 
   out.take_text()

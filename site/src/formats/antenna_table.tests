@@ -21,8 +21,8 @@ test "a row is read whatever separates its cells, with or without a header" {
 }
 
 test "x and y are meters, and columns that mean nothing here are named" {
-  table = read("cell id,cell name,y,x,band\n41,A,2000,500,n78")
-  expect table.units == :meters and table.ignored_columns == ["cell id", "band"]
+  table = read("cell id,cell name,y,x,vendor\n41,A,2000,500,Acme")
+  expect table.units == :meters and table.ignored_columns == ["cell id", "vendor"]
   expect table.antennas
     == [Antenna { name: "A", tower: "A", position: Position { east: 500.0, north: 2000.0 } }]
 }
@@ -62,7 +62,8 @@ test "a written table reads back" (
   units: Units,
 ) {
   position = Position { east: F64(east) / 3.0e7, north: F64(north) / 7.0e7 }
-  antenna = Antenna { name: "Old Mill 1", tower: "Mill, \"old\"", position, code, bearing }
+  layer = each("", "L800", "# 3,5 \"GHz\"; low")
+  antenna = Antenna { name: "Old Mill 1", tower: "Mill, \"old\"", position, code, bearing, layer }
   expect read(write([antenna], units)) == AntennaTable { units, antennas: [antenna] }
 }
 
@@ -169,4 +170,37 @@ test "a blank tower is the first that's named at its spot, or else its first ant
     named = there.filter_map(other => towers[other])
     expect antennas[id].tower == (towers[id] else named.first() else "A{there[0]}")
   }
+}
+
+fn layers_in(text: Str) -> List<Text> { read(text).antennas.map(antenna => antenna.layer) }
+
+test "the layer comes from the first of its headings that the table has" {
+  headings = ["Layer", "EARFCN", "NR-ARFCN", "arfcn", "Frequency (MHz)", "band"]
+  best = each(0..6)
+  cells = headings[best..].reversed().join(",")
+  expect layers_in("name,x,y,{cells}\nA,0,0,{cells}") == [headings[best]]
+}
+
+test "a layer is spelled as in its first row" {
+  expect layers_in("name,x,y,layer\nA,0,0,Été\nB,0,0,l800\nC,0,0,éTÉ\nD,0,0,L800")
+    == ["Été", "l800", "Été", "l800"]
+}
+
+test "rows with no layer are reported, unless no row has one" {
+  blank = each("", ",", ",-", ",\u{a0}")
+  rows = "name,x,y,layer\nA,0,0{blank}\n\nB,0,0{blank}"
+  expect complaints(rows).is_empty() and layers_in(rows) == ["", ""]
+  expect complaints("{rows}\nC,0,0,L800") == [
+    "2: “A” has no layer, though other rows have one.",
+    "4: “B” has no layer, though other rows have one.",
+  ]
+}
+
+test "a tower's limit counts every layer, and the antennas that join it by their spot" {
+  rows = List.filled_by(60, id => "A{id},{id},0,N/A,L{id % 3}").join("\n")
+  sixty = "name,x,y,tower,layer\n{rows}"
+  expect complaints(sixty).is_empty()
+  expect complaints("{sixty}\nLast,0,0,{each("N/A", "")},{each("L0", "L9")}") == [
+    "62: The tower “N/A” has more than 60 antennas. If that name is a stand-in, leave its cells empty.",
+  ]
 }

@@ -15,3 +15,10 @@ test "the file has a row for each change, and none for the other antennas" {
     ["'=C", "'=C", "", "0"],
   ]
 }
+
+test "the layer comes last, and is guarded like the names" {
+  var plan = Plan(draft.read("name,x,y,layer\nA,0,0,=L8\nB,0,0,=l8", "").network, lte_pool)
+  plan.assign(1, 6)
+  expect csv.rows(write(plan), ',')
+    == [["antenna", "tower", "old_code", "new_code", "layer"], ["B", "A", "", "6", "'=L8"]]
+}

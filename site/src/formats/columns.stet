@@ -11,6 +11,7 @@ pub table Column | headings: Str {
   code           | "code pci psc bsic physicalcellid physcellid nrpci"
   bearing        | "bearing azimuth direction az"
   tower          | "tower towername sitename site siteid"
+  layer          | "layer earfcn nrarfcn arfcn frequency band"
 }
 
 // Where each column is. `ignored` has the headings that mean nothing to this page.

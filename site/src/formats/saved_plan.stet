@@ -1,7 +1,7 @@
 // A plan as the browser keeps it between visits.
 import json { Json }
 import ../rules/conflicts { Codes }
-import ../rules/network { Antenna, Network, OutsideAntenna }
+import ../rules/network { Antenna, Network, OutsideAntenna, agree_on_layers }
 import ../rules/plan { Plan }
 import ../rules/pool { Pool }
 import ../rules/position { Units, max_grid_meters }
@@ -16,6 +16,7 @@ pub data SavedPlan {
 }
   where antennas.size > 0
     and codes.size == antennas.size
+    and agree_on_layers(antennas)
     and antennas.all(antenna => is_sound(antenna, antennas.size + outside.size))
     and outside.all(antenna => antenna.listed.all(id => id < antennas.size + outside.size))
 

@@ -10,10 +10,12 @@ pub type AntennaId = Size
 // Degrees clockwise from north.
 pub type Bearing = F64 where 0.0 <= it <= 360.0
 
-// `code` is the one that it has on the air today, and `listed` is its own neighbor list.
+// `code` is the one that it has on the air today, and `listed` is its own neighbor list. `layer` is
+// its frequency layer, and is empty in a network that has none.
 pub data Antenna {
   name: Text,
   tower: Text,
+  layer: Text = "",
   position: Position,
   bearing: Bearing? = none,
   code: Code? = none,
@@ -153,6 +155,15 @@ fn both_ways(listed: [List<AntennaId>]) -> List<Set<AntennaId>> {
   }
 
   neighbors
+}
+
+pub fn Antenna.has_layer(self) -> Bool { not @layer.is_empty() }
+
+pub fn has_layers(antennas: [Antenna]) -> Bool { antennas.any(antenna => antenna.has_layer()) }
+
+// Either every antenna has a layer or none does. One that lacked it would have its conflicts hidden.
+pub fn agree_on_layers(antennas: [Antenna]) -> Bool {
+  not has_layers(antennas) or antennas.all(antenna => antenna.has_layer())
 }
 
 pub fn Network.is_outside(self, id: AntennaId) -> Bool { id >= @antennas.size }
