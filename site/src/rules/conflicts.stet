@@ -1,5 +1,5 @@
 // Finds the two ways in which a reused code goes wrong.
-import ./network { AntennaId, Network, are_neighbors }
+import ./network { AntennaId, LayerKey, Network, are_neighbors }
 import ./pool { Code }
 
 // The code of each antenna, by its id. A new antenna has none.
@@ -10,23 +10,31 @@ pub fn known_code(codes: [Code?], antenna: AntennaId) -> Code? {
   if antenna < codes.size { codes[antenna] } else { none }
 }
 
+// A code on another layer counts for nothing.
+pub fn code_on_layer(network: Network, codes: [Code?], antenna: AntennaId, layer: Str) -> Code? {
+  is_on_layer = antenna < network.layers.size and network.layers[antenna] == layer
+  if is_on_layer { known_code(codes, antenna) } else { none }
+}
+
 pub type Conflict =
-  // Two neighbors have the same code. The lower id comes first.
+  // Two neighbors have the same code and layer. The lower id comes first.
   | collision(a: AntennaId, b: AntennaId, code: Code)
-  // Several neighbors of `via` have this code, so it can't tell which one to hand a call to.
-  | confusion(via: AntennaId, code: Code)
+  // Several neighbors of `via` have this code and layer, so it can't tell which one to hand a call
+  // to. Its own layer doesn't matter.
+  | confusion(via: AntennaId, code: Code, layer: LayerKey)
 
 // What it means for a conflict to exist, in terms of the lists as they were pasted.
 pub spec fn exists(conflict: Conflict, network: Network, codes: Codes) -> Bool {
   match conflict {
     :collision(a, b, code) => a < b
-      and has_neighbor_on(network, codes, a, b, code)
-      and has_neighbor_on(network, codes, b, a, code)
-    :confusion(via, code) => any a in 0..codes.size {
+      and b < network.layers.size
+      and has_neighbor_on(network, codes, a, b, code, network.layers[a])
+      and has_neighbor_on(network, codes, b, a, code, network.layers[b])
+    :confusion(via, code, layer) => any a in 0..codes.size {
       any b in 0..codes.size {
         a != b
-          and has_neighbor_on(network, codes, via, a, code)
-          and has_neighbor_on(network, codes, via, b, code)
+          and has_neighbor_on(network, codes, via, a, code, layer)
+          and has_neighbor_on(network, codes, via, b, code, layer)
       }
     }
   }
@@ -38,8 +46,13 @@ pub spec fn has_neighbor_on(
   antenna: AntennaId,
   neighbor: AntennaId,
   code: Code,
+  layer: LayerKey,
 ) -> Bool {
-  are_neighbors(network, antenna, neighbor) and neighbor < codes.size and codes[neighbor] == code
+  are_neighbors(network, antenna, neighbor)
+    and neighbor < codes.size
+    and codes[neighbor] == code
+    and neighbor < network.layers.size
+    and network.layers[neighbor] == layer
 }
 
 pub fn find_all(network: Network, codes: Codes) -> Set<Conflict> {
@@ -65,12 +78,15 @@ fn find_at(network: Network, codes: Codes, antenna: AntennaId) -> Set<Conflict> 
     result.has(conflict) == (conflict.place() == antenna and exists(conflict, network, codes))
   }
 
-  var found = Set<Conflict>(), seen = Set<Code>()
+  var found = Set<Conflict>(), seen = Set<(Code, LayerKey)>()
   around = network.neighbors[antenna].keys()
   for at, neighbor in around {
     // `found` has only real conflicts, and has all of those among the neighbors so far.
     invariant every code: Code {
-      seen.has(code) == any i in 0..at { known_code(codes, around[i]) == code }
+      every layer: LayerKey {
+        seen.has((code, layer))
+          == any i in 0..at { code_on_layer(network, codes, around[i], layer) == code }
+      }
     }
 
     invariant every conflict in found {
@@ -79,21 +95,25 @@ fn find_at(network: Network, codes: Codes, antenna: AntennaId) -> Set<Conflict> 
 
     invariant every i in 0..at {
       if known_code(codes, around[i]) is some(code) {
-        (if antenna < around[i] and known_code(codes, antenna) == code {
+        layer = network.layers[around[i]]
+        (if antenna < around[i] and code_on_layer(network, codes, antenna, layer) == code {
           found.has(:collision(antenna, around[i], code))
         })
           and every j in 0..i {
-            if known_code(codes, around[j]) == code { found.has(:confusion(antenna, code)) }
+            if code_on_layer(network, codes, around[j], layer) == code {
+              found.has(:confusion(antenna, code, layer))
+            }
           }
       }
     }
 
     code = known_code(codes, neighbor) else continue
-    if antenna < neighbor and known_code(codes, antenna) == code {
+    layer = network.layers[neighbor]
+    if antenna < neighbor and code_on_layer(network, codes, antenna, layer) == code {
       found.add(:collision(antenna, neighbor, code))
     }
 
-    if not seen.add(code) { found.add(:confusion(antenna, code)) }
+    if not seen.add((code, layer)) { found.add(:confusion(antenna, code, layer)) }
   }
 
   found
@@ -103,13 +123,13 @@ fn find_at(network: Network, codes: Codes, antenna: AntennaId) -> Set<Conflict> 
 pub fn Conflict.place(self) -> AntennaId {
   match self {
     :collision(a, _, _) => a
-    :confusion(via, _) => via
+    :confusion(via, _, _) => via
   }
 }
 
 pub fn Conflict.code(self) -> Code {
   match self {
-    :collision(_, _, code) | :confusion(_, code) => code
+    :collision(_, _, code) | :confusion(_, code, _) => code
   }
 }
 
@@ -120,8 +140,9 @@ pub fn Conflict.sharers(self, network: Network, codes: Codes) -> List<AntennaId>
 
   match self {
     :collision(a, b, _) => [a, b]
-    :confusion(via, code) =>
-      network.neighbors[via].keys().filter(id => known_code(codes, id) == code).sorted()
+    :confusion(via, code, layer) => network.neighbors[via].keys()
+      .filter(id => code_on_layer(network, codes, id, layer) == code)
+      .sorted()
   }
 }
 
@@ -133,6 +154,6 @@ pub spec fn is_sharer(
 ) -> Bool {
   match conflict {
     :collision(a, b, _) => antenna == a or antenna == b
-    :confusion(via, code) => has_neighbor_on(network, codes, via, antenna, code)
+    :confusion(via, code, layer) => has_neighbor_on(network, codes, via, antenna, code, layer)
   }
 }

@@ -1,4 +1,4 @@
-import ./sketch { row_of }
+import ./sketch { on_layers, row_of }
 
 fn conflicts_in(codes: Codes, links: [(AntennaId, AntennaId)]) -> List<Conflict> {
   find_all(row_of(codes, links), codes).keys()
@@ -12,11 +12,11 @@ test "neighbors on one code collide, whichever of them lists the other" {
 test "two neighbors on one code confuse an antenna, whichever way the links are listed" {
   left: (AntennaId, AntennaId) = each((0, 1), (1, 0))
   right: (AntennaId, AntennaId) = each((1, 2), (2, 1))
-  expect conflicts_in([7, 3, 7], [left, right]) == [:confusion(1, 7)]
+  expect conflicts_in([7, 3, 7], [left, right]) == [:confusion(1, 7, "")]
 }
 
 test "an antenna with no code can be confused, but antennas with no code don't conflict" {
-  expect conflicts_in([7, none, 7], [(0, 1), (1, 2)]) == [:confusion(1, 7)]
+  expect conflicts_in([7, none, 7], [(0, 1), (1, 2)]) == [:confusion(1, 7, "")]
   expect conflicts_in([none, none, none], [(0, 1), (1, 2)]).is_empty()
 }
 
@@ -39,6 +39,21 @@ test "an outside antenna is confused like any other, whichever way its links are
   right: (AntennaId, AntennaId) = each((1, 3), (3, 1))
   codes: Codes = [7, 7, 7]
   network = row_of(codes, [left, right, (3, 4), (4, 2)], outside_count: 2)
-  expect find_all(network, codes).keys() == [:confusion(3, 7)]
-  expect Conflict.confusion(3, 7).sharers(network, codes) == [0, 1]
+  expect find_all(network, codes).keys() == [:confusion(3, 7, "")]
+  expect Conflict.confusion(3, 7, "").sharers(network, codes) == [0, 1]
+}
+
+test "one code on several layers is no conflict" {
+  codes: Codes = [7, 7, 7]
+  network = row_of(codes, [(0, 1), (0, 2)])
+  expect find_all(on_layers(network, ["a", "b", "c"]), codes).is_empty()
+  expect find_all(on_layers(network, ["a", "b", "A"]), codes).keys() == [:collision(0, 2, 7)]
+}
+
+test "an antenna is confused once for each code and layer, whatever its own layer" {
+  codes: Codes = [7, 7, 7, 7, 7]
+  network = on_layers(row_of(codes, [(0, 1), (2, 0), (0, 3), (4, 0)]), ["v", "a", "a", "b", "b"])
+  found = find_all(network, codes).keys()
+  expect found == [:confusion(0, 7, "a"), :confusion(0, 7, "b")]
+  expect found.map(conflict => conflict.sharers(network, codes)) == [[1, 2], [3, 4]]
 }

@@ -3,7 +3,7 @@ import ./conflicts { Conflict, exists, is_sharer }
 import ./network { AntennaId, are_neighbors, name_key }
 import ./plan { Plan }
 
-// `sharers` are the antennas that have the conflict's code.
+// `sharers` are the antennas that have the conflict's code and layer.
 pub data Flag { key conflict: Conflict, sharers: List<AntennaId> }
 
 // The worst that an antenna's own code does.
@@ -44,12 +44,14 @@ spec fn cannot_tell_apart(plan: Plan, via: AntennaId, a: AntennaId, b: AntennaId
     and share_a_code(plan, a, b)
 }
 
+// Wherever this file speaks of sharing a code, it means on one layer.
 spec fn share_a_code(plan: Plan, a: AntennaId, b: AntennaId) -> Bool {
   a != b
     and a < plan.codes.size
     and b < plan.codes.size
     and plan.codes[a] is not none
     and plan.codes[a] == plan.codes[b]
+    and name_key(plan.network.antennas[a].layer) == name_key(plan.network.antennas[b].layer)
 }
 
 pub fn Flags.of(plan: Plan) -> Flags {
@@ -77,18 +79,19 @@ pub fn Flags.of(plan: Plan) -> Flags {
     }
 
     invariant every id: AntennaId {
-      confusing.has(id)
-        == any done in all[..at] { done.conflict is :confusion(_, _) and done.sharers.has(id) }
+      confusing.has(id) == any done in all[..at] {
+        done.conflict is :confusion(_, _, _) and done.sharers.has(id)
+      }
     }
 
     invariant every id: AntennaId {
       confused.has(id)
-        == any done in all[..at] { done.conflict is :confusion(via, _) and via == id }
+        == any done in all[..at] { done.conflict is :confusion(via, _, _) and via == id }
     }
 
     match flag.conflict {
       :collision(_, _, _) => colliding.add_all(Set.of(flag.sharers))
-      :confusion(via, _) => {
+      :confusion(via, _, _) => {
         confusing.add_all(Set.of(flag.sharers))
         confused.add(via)
       }
@@ -205,7 +208,7 @@ pub fn Flag.involves(self, antenna: AntennaId) -> Bool {
 pub fn Flag.links(self) -> List<(AntennaId, AntennaId)> {
   match @conflict {
     :collision(a, b, _) => [(a, b)]
-    :confusion(via, _) => @sharers.map(sharer => (via, sharer))
+    :confusion(via, _, _) => @sharers.map(sharer => (via, sharer))
   }
 }
 
@@ -227,13 +230,14 @@ proof fn collisions_are_listed(flags: [Flag], plan: Plan, id: AntennaId) {
 
 proof fn confusions_are_listed(flags: [Flag], plan: Plan, id: AntennaId) {
   require lists_conflicts(flags, plan) and id < plan.codes.size
-  claim confuses(plan, id)
-    == any flag in flags { flag.conflict is :confusion(_, _) and flag.sharers.has(id) }
+  claim confuses(plan, id) == any flag in flags {
+    flag.conflict is :confusion(_, _, _) and flag.sharers.has(id)
+  }
 
   prove every via in 0..plan.network.neighbors.size {
     every other in 0..plan.codes.size {
       if cannot_tell_apart(plan, via, id, other) and plan.codes[id] is some(code) {
-        exists(:confusion(via, code), plan.network, plan.codes)
+        exists(:confusion(via, code, plan.network.layers[id]), plan.network, plan.codes)
       }
     }
   }
@@ -242,12 +246,12 @@ proof fn confusions_are_listed(flags: [Flag], plan: Plan, id: AntennaId) {
 proof fn confused_are_listed(flags: [Flag], plan: Plan, id: AntennaId) {
   require lists_conflicts(flags, plan) and id < plan.codes.size
   claim has_twin_neighbors(plan, id)
-    == any flag in flags { flag.conflict is :confusion(via, _) and via == id }
+    == any flag in flags { flag.conflict is :confusion(via, _, _) and via == id }
 
   prove every a in 0..plan.codes.size {
     every b in 0..plan.codes.size {
       if cannot_tell_apart(plan, id, a, b) and plan.codes[a] is some(code) {
-        exists(:confusion(id, code), plan.network, plan.codes)
+        exists(:confusion(id, code, plan.network.layers[a]), plan.network, plan.codes)
       }
     }
   }

@@ -7,6 +7,9 @@ import ./position { Position, Units, meters_between }
 // An antenna is known by its place in the network's list. The outside ones come after the rest.
 pub type AntennaId = Size
 
+// A layer is known by the `name_key` of its name. A network with no layers has just the empty key.
+pub type LayerKey = Text
+
 // Degrees clockwise from north.
 pub type Bearing = F64 where 0.0 <= it <= 360.0
 
@@ -56,17 +59,20 @@ spec fn lists(antennas: [Antenna], outside: [OutsideAntenna], a: AntennaId, b: A
   }
 }
 
-// `towers` has the key of each antenna's tower. `neighbors` has a set for each id, including the
-// outside antennas'.
+// `towers` and `layers` have the keys of each antenna's tower and layer. `neighbors` has a set for
+// each id, including the outside antennas'.
 pub type Network {
   pub readonly units: Units,
   pub readonly antennas: List<Antenna>,
   pub readonly outside: List<OutsideAntenna>,
   pub readonly towers: List<Text>,
+  pub readonly layers: List<LayerKey>,
   pub readonly neighbors: List<Set<AntennaId>>,
 }
   claim @towers.size == @antennas.size
   claim every id, antenna in @antennas { @towers[id] == name_key(antenna.tower) }
+  claim @layers.size == @antennas.size
+  claim every id, antenna in @antennas { @layers[id] == name_key(antenna.layer) }
   claim @neighbors.size == @antennas.size + @outside.size
   claim every a in 0..@neighbors.size {
     every b: AntennaId {
@@ -84,9 +90,10 @@ pub fn Network.new(
     and identical(result.outside, outside)
 
   towers = antennas.map(antenna => name_key(antenna.tower))
+  layers = antennas.map(antenna => name_key(antenna.layer))
   neighbors =
     both_ways(lists_with_towers(antennas, towers) + outside.map(antenna => antenna.listed))
-  Network { units, antennas, outside, towers, neighbors }
+  Network { units, antennas, outside, towers, layers, neighbors }
 }
 
 // Each antenna's own list, and then those before it on its tower.
@@ -161,7 +168,8 @@ pub fn Antenna.has_layer(self) -> Bool { not @layer.is_empty() }
 
 pub fn has_layers(antennas: [Antenna]) -> Bool { antennas.any(antenna => antenna.has_layer()) }
 
-// Either every antenna has a layer or none does. One that lacked it would have its conflicts hidden.
+// Either every antenna has a layer or none does. One that lacked it would have its conflicts
+// hidden.
 pub fn agree_on_layers(antennas: [Antenna]) -> Bool {
   not has_layers(antennas) or antennas.all(antenna => antenna.has_layer())
 }

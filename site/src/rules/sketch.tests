@@ -24,3 +24,10 @@ pub fn row_of(codes: [Code?], links: [(AntennaId, AntennaId)], outside_count: Si
 fn list_of(id: AntennaId, links: [(AntennaId, AntennaId)]) -> List<AntennaId> {
   links.filter(link => link.0 == id).map(link => link.1)
 }
+
+// The same network, with a layer for each antenna.
+pub fn on_layers(network: Network, layers: [Str]) -> Network {
+  antennas =
+    List.filled_by(layers.size, id => Antenna { ..network.antennas[id], layer: layers[id] })
+  Network(:meters, antennas, network.outside)
+}

@@ -1,5 +1,5 @@
 // Why each code in the pool is or isn't free for an antenna.
-import ./conflicts { known_code }
+import ./conflicts { code_on_layer }
 import ./network { AntennaId }
 import ./plan { Plan }
 import ./pool { Code }
@@ -30,15 +30,17 @@ pub fn standings(plan: Plan, antenna: AntennaId) -> Map<Code, Standing> {
     found[code] = if plan.pool.is_reserved(code) { :reserved } else { :free }
   }
 
+  layer = plan.network.layers[antenna]
   nearby = plan.network.within_two_hops(antenna).keys()
   for at, other in nearby {
     invariant every code: Code {
       (found.get(code) == some(:free))
-        == (plan.pool.allows(code)
-          and every id in nearby[..at] { known_code(plan.codes, id) != code })
+        == (plan.pool.allows(code) and every id in nearby[..at] {
+          code_on_layer(plan.network, plan.codes, id, layer) != code
+        })
     }
 
-    code = known_code(plan.codes, other) else continue
+    code = code_on_layer(plan.network, plan.codes, other, layer) else continue
     if found.get(code) is some(:free | :two_hops_away) {
       found[code] = if plan.network.neighbors[antenna].has(other) {
         :on_neighbor

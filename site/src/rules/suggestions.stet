@@ -1,17 +1,35 @@
-// Works out which codes an antenna could take, and ranks them by reuse distance.
-import ./conflicts { Codes, Conflict, exists, known_code }
+// Works out which codes an antenna could take, and ranks them by reuse distance. Only the codes on
+// its own layer count, though the hops to them may be through any.
+import ./conflicts { Codes, Conflict, code_on_layer, exists }
 import ./network { AntennaId, Network, is_within_two_hops }
 import ./pool { Code, Pool, highest_code }
 
-// The nearest other antenna that has some code.
+// The nearest other antenna on the layer that has some code.
 pub data Reuse { antenna: AntennaId, meters: Int }
 
-// `reuse` is none if no other antenna has the code.
+// `reuse` is none if no other antenna on the layer has the code.
 pub data Suggestion { key code: Code, reuse: Reuse? }
+
+// Whether `other` is another antenna on this one's layer, and has the code.
+spec fn is_other_user(
+  network: Network,
+  codes: [Code?],
+  antenna: AntennaId,
+  other: AntennaId,
+  code: Code,
+) -> Bool {
+  other != antenna
+    and other < codes.size
+    and codes[other] == code
+    and antenna < network.layers.size
+    and other < network.layers.size
+    and network.layers[other] == network.layers[antenna]
+}
 
 pub spec fn is_free(network: Network, codes: [Code?], antenna: AntennaId, code: Code) -> Bool {
   every other in 0..codes.size {
-    not (is_within_two_hops(network, antenna, other) and codes[other] == code)
+    not (is_within_two_hops(network, antenna, other)
+      and is_other_user(network, codes, antenna, other, code))
   }
 }
 
@@ -23,13 +41,11 @@ pub spec fn is_nearest(
   code: Code,
 ) -> Bool {
   (if reuse is some(found) {
-    found.antenna < codes.size
-      and found.antenna != antenna
-      and codes[found.antenna] == code
+    is_other_user(network, codes, antenna, found.antenna, code)
       and found.meters == network.meters_apart(antenna, found.antenna)
   })
     and every other in 0..codes.size {
-      if other != antenna and codes[other] == code {
+      if is_other_user(network, codes, antenna, other, code) {
         reuse is some(found) and found.meters <= network.meters_apart(antenna, other)
       }
     }
@@ -105,27 +121,28 @@ fn rank(offer: Suggestion) -> (Bool, Int) {
   (true, -reuse.meters)
 }
 
-// The codes of the antenna's neighbors, and of theirs.
+// The codes of the antenna's neighbors, and of theirs, on its layer.
 fn codes_nearby(network: Network, codes: Codes, antenna: AntennaId) -> Set<Code> {
   require antenna < codes.size and codes.size == network.antennas.size
   claim every code: Code {
     result.has(code) == not is_free(network, codes, antenna, code)
   }
 
+  layer = network.layers[antenna]
   nearby = network.within_two_hops(antenna).keys()
   var taken = Set<Code>()
   for at, other in nearby {
     invariant every code: Code {
-      taken.has(code) == any id in nearby[..at] { known_code(codes, id) == code }
+      taken.has(code) == any id in nearby[..at] { code_on_layer(network, codes, id, layer) == code }
     }
 
-    if known_code(codes, other) is some(code) { taken.add(code) }
+    if code_on_layer(network, codes, other, layer) is some(code) { taken.add(code) }
   }
 
   taken
 }
 
-// For each code from 0 up, the nearest other antenna that has it.
+// For each code from 0 up, the nearest other antenna on the layer that has it.
 pub fn nearest_reuses(network: Network, codes: Codes, antenna: AntennaId) -> List<Reuse?> {
   require antenna < codes.size and codes.size == network.antennas.size
   claim result.size == highest_code + 1
@@ -134,7 +151,7 @@ pub fn nearest_reuses(network: Network, codes: Codes, antenna: AntennaId) -> Lis
   var nearest: List<Reuse?> = List.filled(highest_code + 1, none)
   for other in 0..codes.size {
     code = codes[other] else continue
-    if other == antenna { continue }
+    if other == antenna or network.layers[other] != network.layers[antenna] { continue }
     meters = network.meters_apart(antenna, other)
     if nearest[code] is some(best) and best.meters <= meters { continue }
     nearest[code] = Reuse { antenna: other, meters }
@@ -171,10 +188,9 @@ spec fn is_reused_as_far(
   rival: Code,
 ) -> Bool {
   every user in 0..codes.size {
-    if user != antenna and codes[user] == code {
+    if is_other_user(network, codes, antenna, user, code) {
       any other in 0..codes.size {
-        other != antenna
-          and codes[other] == rival
+        is_other_user(network, codes, antenna, other, rival)
           and network.meters_apart(antenna, other) <= network.meters_apart(antenna, user)
       }
     }

@@ -1,5 +1,5 @@
 import ./pool { Span }
-import ./sketch { row_of }
+import ./sketch { on_layers, row_of }
 
 const eight_codes = Pool {
   range: Span { first: 0, last: 7 },
@@ -41,4 +41,13 @@ test "a code isn't suggested through one outside antenna, but is through two" {
   network = row_of(codes, [(3, 0), (3, 1), (3, 4), (4, 2)], outside_count: 2)
   pool = Pool { range: Span { first: 0, last: 1 } }
   expect suggest(network, codes, pool, 0).map(offer => offer.code) == [1]
+}
+
+test "only the layer's own codes count, though the hops to them are through another" {
+  codes: Codes = [none, 0, 1, 2, 2]
+  network = on_layers(row_of(codes, [(0, 1), (1, 2), (0, 3)]), ["a", "b", "a", "b", "a"])
+  expect suggest(network, codes, Pool { range: Span { first: 0, last: 2 } }, 0) == [
+    Suggestion { code: 0, reuse: none },
+    Suggestion { code: 2, reuse: Reuse { antenna: 4, meters: 4000 } },
+  ]
 }

@@ -31,7 +31,7 @@ pub view ConflictCards(flags: [Flag]) {
               <strong>"Collision. "</strong>
               "These neighbors both have {code}."
             }
-            :confusion(via, code) => {
+            :confusion(via, code, _) => {
               <strong>"Confusion. "</strong>
               "{workspace.name_of(via)} can't tell where to hand a call, since these neighbors of it share {code}."
             }

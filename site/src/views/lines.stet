@@ -35,7 +35,9 @@ pub view ConflictLines() {
     .filter(flag => flag.conflict is :collision(_, _, _))
     .flat_map(flag => flag.links())
   live confusions = workspace.flags.all
-    .filter(flag => flag.conflict is :confusion(via, _) and not workspace.network.is_outside(via))
+    .filter(
+      flag => flag.conflict is :confusion(via, _, _) and not workspace.network.is_outside(via)
+    )
     .flat_map(flag => flag.links())
 
   <path class="confusion-lines" d={@confusions.map(((a, b)) => curve(a, b, 0.12)).join("")}/>
