@@ -11,9 +11,11 @@ import ./rules/plan { Plan }
 pub const count = 7
 
 pub type Few = Int where 0 <= it < count
+pub type Layer = Int where 0 <= it < 3
 
 // How a new paste differs from the last. Those that are `gone` have no row, but the lists still
-// name them. `turn` moves that many rows from the top to the bottom.
+// name them. `turn` moves that many rows from the top to the bottom. `moved` puts an antenna on
+// a layer.
 pub data Repaste {
   gone: [Few?; 2],
   recoded: (Few, Few?)?,
@@ -21,9 +23,12 @@ pub data Repaste {
   is_lower_case: Bool,
   reserved: Few,
   keeps_changes: Bool,
+  has_layers: Bool = false,
+  moved: (Few, Layer)? = none,
 }
 
 // An antenna keeps its number here, wherever a paste puts it. `rows` has those that were pasted.
+// `layers` means nothing unless the paste `has_layers`.
 pub data Model {
   rows: List<Int>,
   on_air: List<Int?>,
@@ -32,6 +37,8 @@ pub data Model {
   links: List<(Few, Few)>,
   reserved: Few,
   is_lower_case: Bool = false,
+  has_layers: Bool = false,
+  layers: [Layer; 7] = [0; 7],
 }
 
 pub fn Model.new(codes: [Few?; 7], places: [u8; 7], links: [(Few, Few)], reserved: Few) -> Model {
@@ -46,16 +53,17 @@ fn Model.is_linked(self, a: Int, b: Int) -> Bool {
 
 fn everyone() -> List<Int> { List.filled_by(count, id => id) }
 
-fn Model.collides(self, a: Int, code: Int) -> Bool {
-  @rows.any(b => @is_linked(a, b) and @codes[b] == code)
+fn Model.share_a_layer(self, a: Int, b: Int) -> Bool { not @has_layers or @layers[a] == @layers[b] }
+
+// The others on its layer that have this code.
+fn Model.users(self, a: Int, code: Int) -> List<Int> {
+  @rows.filter(b => b != a and @share_a_layer(a, b) and @codes[b] == code)
 }
 
+fn Model.collides(self, a: Int, code: Int) -> Bool { @users(a, code).any(b => @is_linked(a, b)) }
+
 fn Model.confuses(self, a: Int, code: Int) -> Bool {
-  everyone().any(
-    via => @rows.any(
-      b => b != a and @is_linked(a, via) and @is_linked(via, b) and @codes[b] == code
-    )
-  )
+  everyone().any(via => @users(a, code).any(b => @is_linked(a, via) and @is_linked(via, b)))
 }
 
 fn Model.status(self, a: Int) -> Status {
@@ -63,9 +71,12 @@ fn Model.status(self, a: Int) -> Status {
   if @collides(a, code) { :collision } else if @confuses(a, code) { :confusion } else { :clear }
 }
 
-// How many codes are on more than one of its neighbors.
+// How many pairs of a code and a layer are on more than one of its neighbors.
 fn Model.confusions_at(self, via: Int) -> Int {
-  everyone().count(code => @rows.count(id => @is_linked(via, id) and @codes[id] == code) > 1)
+  pairs = @rows
+    .filter(id => @is_linked(via, id) and @codes[id] is not none)
+    .map(id => "{cell(@codes[id])} {@layer(id) else ""}")
+  Set.of(pairs).keys().count(pair => pairs.count(other => other == pair) > 1)
 }
 
 fn Model.is_confused(self, via: Int) -> Bool { @confusions_at(via) > 0 }
@@ -73,15 +84,18 @@ fn Model.is_confused(self, via: Int) -> Bool { @confusions_at(via) > 0 }
 pub fn Model.conflict_count(self) -> Int {
   collisions = @rows.sum(
     a => @rows.count(
-      b => a < b and @is_linked(a, b) and @codes[a] is not none and @codes[a] == @codes[b]
+      b => a < b
+        and @is_linked(a, b)
+        and @share_a_layer(a, b)
+        and @codes[a] is not none
+        and @codes[a] == @codes[b]
     )
   )
   collisions + everyone().sum(via => @confusions_at(via))
 }
 
 fn Model.reuse(self, a: Int, code: Int) -> Int? {
-  users = @rows.filter(b => b != a and @codes[b] == code)
-  users.map(b => (Int(@places[a]) - Int(@places[b])).abs()).min()
+  @users(a, code).map(b => (Int(@places[a]) - Int(@places[b])).abs()).min()
 }
 
 pub fn Model.ranking(self, a: Int) -> List<(Int, Int?)> {
@@ -121,8 +135,12 @@ pub fn Model.paste_again(edit self, paste: Repaste) {
     .filter(id => paste.gone.all(gone => gone != id))
   (@reserved, @is_lower_case) = (paste.reserved, paste.is_lower_case)
   if paste.recoded is some((id, code)) { @on_air[id] = code.map(it => Int(it)) }
+  @has_layers = paste.has_layers
+  if paste.moved is some((id, layer)) { @layers[id] = layer }
   for id in 0..count {
+    has_moved = before.has_layers and @has_layers and before.layers[id] != @layers[id]
     is_kept = paste.keeps_changes
+      and not has_moved
       and before.rows.has(id)
       and @rows.has(id)
       and before.on_air[id] == @on_air[id]
@@ -136,10 +154,21 @@ pub fn Model.name(self, a: Int) -> Text {
   if @is_lower_case { "a{a}" } else { "A{a}" }
 }
 
+pub fn Model.layer(self, a: Int) -> Text? {
+  if @has_layers { "L{@layers[a]}" } else { none }
+}
+
+fn Model.with_layer(self, row: Str, a: Int) -> Text { "{row},{@layer(a) else return row}" }
+
+fn Model.with_heading(self, header: Str) -> Text {
+  if @has_layers { "{header},layer" } else { header }
+}
+
 pub fn Model.draft(self) -> Draft {
-  rows = @rows.map(id => "{@name(id)},{@places[id]},0,{cell(@on_air[id])},{tower(id)}")
+  rows =
+    @rows.map(id => @with_layer("{@name(id)},{@places[id]},0,{cell(@on_air[id])},{tower(id)}", id))
   Draft {
-    antennas: "name,x,y,code,tower\n{rows.join("\n")}",
+    antennas: "{@with_heading("name,x,y,code,tower")}\n{rows.join("\n")}",
     neighbors: @links.map(((from, to)) => "A{from}: A{to}").join("\n"),
     range: "0-{count - 1}",
     reserved: "{@reserved}",
@@ -148,7 +177,9 @@ pub fn Model.draft(self) -> Draft {
 
 pub fn Model.exported_rows(self) -> List<Text> {
   changed = @rows.filter(id => @codes[id] != @on_air[id])
-  changed.map(id => "{@name(id)},{tower(id)},{cell(@on_air[id])},{cell(@codes[id])}")
+  changed.map(
+    id => @with_layer("{@name(id)},{tower(id)},{cell(@on_air[id])},{cell(@codes[id])}", id)
+  )
 }
 
 // These steps take the place of a row, and not an antenna's number.
@@ -178,7 +209,8 @@ fn expect_agreement(plan: Plan, model: Model) {
   }
 
   rows = model.exported_rows().map(row => "{row}\r\n")
-  expect change_list.write(plan) == "antenna,tower,old_code,new_code\r\n{rows.join("")}"
+  expect change_list.write(plan)
+    == "{model.with_heading("antenna,tower,old_code,new_code")}\r\n{rows.join("")}"
 }
 
 test "a session agrees with the model" (
@@ -186,9 +218,15 @@ test "a session agrees with the model" (
   places: [u8; 7],
   links: List<(Few, Few)>,
   reserved: Few,
+  layers: [Layer; 7],
   steps: List<Step>,
 ) {
-  var model = Model(codes, places, links, reserved)
+  var model = Model {
+    ..Model(codes, places, links, reserved),
+    layers,
+    has_layers: each(false, true),
+  }
+
   var plan = plan_of(model.draft())
   for step in steps {
     size = model.rows.size

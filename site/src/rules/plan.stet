@@ -193,7 +193,8 @@ pub fn Plan.changes(self) -> List<Change> {
 }
 
 // Takes over the changes of an earlier plan, matching antennas by name. A change is dropped if its
-// antenna has gone, or has a different code in the new data, since somebody has then recoded it.
+// antenna has gone, has moved to another layer, or has a different code in the new data, since
+// somebody has then recoded it.
 pub fn Plan.carry_over(edit self, earlier: Plan) {
   claim identical(self, Plan { ..old self, codes: @codes })
 
@@ -227,16 +228,23 @@ pub fn Plan.carry_over(edit self, earlier: Plan) {
       }
     }
 
-    id = ids.get(name_key(earlier.network.antennas[change.antenna].name)) else continue
-    if @network.antennas[id].code == change.before { @codes[id] = change.after }
+    was = earlier.network.antennas[change.antenna]
+    id = ids.get(name_key(was.name)) else continue
+    has_moved = was.has_layer()
+      and @network.antennas[id].has_layer()
+      and @network.layers[id] != earlier.network.layers[change.antenna]
+    if @network.antennas[id].code == change.before and not has_moved { @codes[id] = change.after }
   }
 }
 
 // Whether the earlier plan changes its antenna `was`, and this is that antenna, with the same code
-// on the air.
+// on the air. If it had a layer and still has one, that's the same too.
 spec fn still_applies(earlier: Plan, was: AntennaId, antenna: Antenna) -> Bool {
   was < earlier.codes.size
     and earlier.codes[was] != earlier.network.antennas[was].code
     and name_key(antenna.name) == name_key(earlier.network.antennas[was].name)
     and antenna.code == earlier.network.antennas[was].code
+    and (antenna.layer.is_empty()
+      or earlier.network.antennas[was].layer.is_empty()
+      or name_key(antenna.layer) == name_key(earlier.network.antennas[was].layer))
 }

@@ -1,5 +1,5 @@
 import ./pool { Span, lte_pool }
-import ./sketch { row_of }
+import ./sketch { on_layers, row_of }
 
 test "an antenna that ends up with the code that it began with hasn't changed" {
   var plan = Plan(row_of([1, 2, 3, none, none], []), lte_pool)
@@ -33,4 +33,14 @@ test "a change is carried over by name, unless its antenna has gone or been reco
   var plan = Plan(Network(:meters, row_of([1, 5], []).antennas.reversed(), []), lte_pool)
   plan.carry_over(earlier)
   expect plan.codes == [5, 10]
+}
+
+test "a change is dropped if its antenna moves between layers, but not if layers come or go" {
+  (before, after, is_kept) =
+    each(("a", "b", false), ("a", "A", true), ("", "b", true), ("a", "", true))
+  var earlier = Plan(on_layers(row_of([1], []), [before]), lte_pool)
+  earlier.assign(0, 2)
+  var plan = Plan(on_layers(row_of([1], []), [after]), lte_pool)
+  plan.carry_over(earlier)
+  expect plan.codes[0] == if is_kept { 2 } else { 1 }
 }

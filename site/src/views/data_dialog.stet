@@ -4,6 +4,7 @@ import widgets/dialog
 import ../example/example { example_draft }
 import ../formats/antenna_table
 import ../formats/draft { Draft, Reading }
+import ../rules/network { has_layers }
 import ../rules/plan { Plan }
 import ../rules/pool { Pool, highest_code, parse_span, parse_spans }
 import ../state/workspace
@@ -98,7 +99,7 @@ pub view DataDialog(title: Str, start: Draft, on.close) {
           text={edit @typed.antennas}
           problems={@reading.problems}
         >
-          "A row for each, from a spreadsheet or a CSV file. Give latitude and longitude, or x and y in meters. Leave a new antenna's code blank."
+          "A row for each, from a spreadsheet or a CSV file. Give latitude and longitude, or x and y in meters. Leave a new antenna's code blank. A layer column keeps frequencies apart."
         </PasteField>
         <PasteField
           label="Neighbor lists"
@@ -219,7 +220,12 @@ view Summary(reading: Reading, pool: Pool?, lost_count: Int, recoded_count: Int)
     }
     if lost_count > 0 {
       <span class="warning">
-        "{lost_count.with_noun("planned change", "planned changes")} will be dropped, for antennas that are gone or have been recoded."
+        "{lost_count.with_noun("planned change", "planned changes")} will be dropped, for antennas that "
+        if has_layers(antennas) and has_layers(workspace.network.antennas) {
+          "are gone, have been recoded or have moved to another layer."
+        } else {
+          "are gone or have been recoded."
+        }
       </span>
     }
   </div>
