@@ -25,6 +25,7 @@
 }
 
 .planner > main { display: grid; grid-template-columns: minmax(0, 1fr) 26rem }
+.stage { display: flex; flex-direction: column; min-height: 0 }
 
 aside {
   display: flex;
@@ -60,7 +61,7 @@ aside [role="tab"] { min-height: 2.75rem }
 @media (max-width: 52rem) {
   .planner { display: block; height: auto }
   .planner > main { display: block }
-  .planner .diagram { position: sticky; top: 0; z-index: 2; height: 42dvh }
+  .stage { position: sticky; top: 0; z-index: 2; height: 42dvh }
   aside { min-height: 58dvh; border-left: none; border-top: 1px solid var(--border) }
   .panel { overflow-y: visible }
   html { scroll-padding-top: 44dvh }

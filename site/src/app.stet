@@ -6,6 +6,7 @@ import ./state/editor
 import ./state/workspace
 import ./views/data_dialog { DataDialog }
 import ./views/diagram { Diagram }
+import ./views/layer_switch { LayerSwitch }
 import ./views/side_panel { SidePanel }
 import ./views/top_bar { TopBar }
 
@@ -63,7 +64,10 @@ view Page() {
   >
     <TopBar/>
     <main>
-      <Diagram/>
+      <div class="stage">
+        if workspace.has_layers { <LayerSwitch/> }
+        <Diagram/>
+      </div>
       <SidePanel/>
     </main>
     if editor.opened is some(form) {

@@ -1,8 +1,8 @@
 // What part of the diagram is on the screen, and what's under the pointer there.
 import extra/gestures { Motion, Placement }
-import ../rules/network { AntennaId }
+import ../rules/network { AntennaId, LayerKey }
 import ./geometry { Point }
-import ./layout { Layout, Mast }
+import ./layout { Layout, Mast, most_reach }
 
 // These are in pixels.
 pub const badge_radius = 12.0
@@ -11,15 +11,20 @@ const comfortable_room = 110.0
 const closest_room = 400.0
 const edge_margin = 50.0
 
-pub data Camera { place: Placement, width: F64, height: F64 }
+pub data Camera { place: Placement, width: F64, height: F64, layer: LayerKey }
 
-// The placement that shows the whole network in a frame of this size.
+// The placement that shows the whole network in a frame of this size. It takes in every layer, so
+// that a switch doesn't move it, but not all of a sparse layer's wide patches.
 pub fn fitted(layout: Layout, width: F64, height: F64) -> Placement {
+  reach = most_reach * layout.spacing
   var low = layout.masts[0].at, high = layout.masts[0].at
   for sector in layout.sectors {
+    at = layout.masts[sector.mast].at
     for corner in sector.patch {
-      low = Point { x: min(low.x, corner.x), y: min(low.y, corner.y) }
-      high = Point { x: max(high.x, corner.x), y: max(high.y, corner.y) }
+      x = corner.x.clamp(at.x - reach, at.x + reach)
+      y = corner.y.clamp(at.y - reach, at.y + reach)
+      low = Point { x: min(low.x, x), y: min(low.y, y) }
+      high = Point { x: max(high.x, x), y: max(high.y, y) }
     }
   }
 
@@ -64,7 +69,9 @@ pub fn Camera.may_show_line(self, start: Point, end: Point) -> Bool {
 // A mast gets its badges when it's in view and has room for them. That also limits how many shapes
 // are drawn, however large the network is.
 pub fn Camera.shows_badges(self, mast: Mast) -> Bool {
-  mast.room * @place.scale >= room_for_badges and @shows(mast.at, -edge_margin)
+  mast.room * @place.scale >= room_for_badges
+    and @shows(mast.at, -edge_margin)
+    and mast.layer == @layer
 }
 
 // Returns a placement in which the mast's badges can be read, or none if they already can. A mast
@@ -101,5 +108,5 @@ pub fn Camera.antenna_at(self, layout: Layout, pixel: Point) -> AntennaId? {
     }
   }
 
-  layout.antenna_at(@under(pixel))
+  layout.antenna_at(@under(pixel), @layer)
 }

@@ -1,6 +1,7 @@
 // Where the diagram puts each antenna, and the patch of ground that it draws for it. The patches
 // only show which antenna is nearest. Who is a neighbor comes from the lists and the towers.
-import ../rules/network { Antenna, AntennaId, Network, name_key }
+// Each layer has its own masts and patches, on the same ground as the others'.
+import ../rules/network { Antenna, AntennaId, LayerKey, Network, name_key }
 import ./geometry { Point, circle, encloses, nearer_part }
 import ./projection { Projection }
 
@@ -10,16 +11,20 @@ const same_mast_meters = 100.0
 // The room that a mast is given if it's the only one.
 const lone_mast_room = 1000.0
 
+// No patch reaches farther than this many times the usual distance between masts.
+pub const most_reach = 5.0
+
 // Badges that are fewer degrees apart than this are fanned out.
 const least_angle = 40.0
 
-// `room` is the distance to the nearest other mast, and `gap` is the least angle between its
-// badges.
+// `room` is the distance to the nearest other mast on its layer, and `gap` is the least angle
+// between its badges.
 pub data Mast {
   key id: Size,
   name: Text,
   at: Point,
   antennas: List<AntennaId>,
+  layer: LayerKey = "",
   room: F64 = lone_mast_room,
   gap: F64 = 360.0,
 }
@@ -34,27 +39,46 @@ pub fn Layout.new(network: Network) -> Layout {
   require not network.antennas.is_empty()
 
   projection = Projection { origin: network.antennas[0].position, units: network.units }
-  var masts = find_masts(network.antennas, projection)
-  measure_rooms(edit masts)
-  spacing = masts.map(mast => mast.room).sorted_by(room => room.ordered_bits())[masts.size / 2]
-
-  var sectors = List.filled(network.antennas.size, Sector {})
-  for id in 0..masts.size {
-    mast = copy masts[id]
-    facings = facings_for(mast.antennas.map(antenna => network.antennas[antenna].bearing else 0.0))
-    ground = ground_of(mast, masts, spacing)
-    for i, antenna in mast.antennas {
-      sectors[antenna] = Sector {
-        mast: id,
-        facing: facings[i],
-        patch: slice_of(ground, mast, facings, i),
+  var masts = List<Mast>(), sectors = List.filled(network.antennas.size, Sector {})
+  for on_layer in split_by_layer(find_masts(network.antennas, projection), network) {
+    spacing = spacing_of(on_layer)
+    for mast in on_layer {
+      facings =
+        facings_for(mast.antennas.map(antenna => network.antennas[antenna].bearing else 0.0))
+      ground = ground_of(mast, on_layer, spacing)
+      for i, antenna in mast.antennas {
+        sectors[antenna] = Sector {
+          mast: masts.size,
+          facing: facings[i],
+          patch: slice_of(ground, mast, facings, i),
+        }
       }
-    }
 
-    masts[id].gap = least_gap(facings)
+      masts.push(Mast { ..mast, id: masts.size, gap: least_gap(facings) })
+    }
   }
 
-  Layout { projection, masts, sectors, spacing }
+  Layout { projection, masts, sectors, spacing: spacing_of(masts) }
+}
+
+fn spacing_of(masts: [Mast]) -> F64 {
+  masts.map(mast => mast.room).sorted_by(room => room.ordered_bits())[masts.size / 2]
+}
+
+// Masts are found before they're split, so that a tower stands at one point on all of its layers.
+fn split_by_layer(masts: [Mast], network: Network) -> List<List<Mast>> {
+  var by_layer = Map<LayerKey, List<Mast>>()
+  for mast in masts {
+    for layer, antennas in network.by_layer(mast.antennas) {
+      name = network.antennas[antennas[0]].tower
+      edit on_layer = by_layer.get_or_insert(layer, [])
+      on_layer.push(Mast { id: on_layer.size, name, at: mast.at, antennas, layer })
+    }
+  }
+
+  var layers = by_layer.values()
+  for edit on_layer in layers { measure_rooms(edit on_layer) }
+  layers
 }
 
 fn find_masts(antennas: [Antenna], projection: Projection) -> List<Mast> {
@@ -131,7 +155,7 @@ fn reach_of(mast: Mast, masts: [Mast], spacing: F64) -> F64 {
     nearest.truncate(3)
   }
 
-  (0.68 * (nearest.last() else spacing)).clamp(0.85 * spacing, 5.0 * spacing)
+  (0.68 * (nearest.last() else spacing)).clamp(0.85 * spacing, most_reach * spacing)
 }
 
 // The part of a mast's ground that the antenna at `own` faces more squarely than the others do.
@@ -146,7 +170,9 @@ fn slice_of(take ground: List<Point>, mast: Mast, facings: [F64], own: Size) -> 
 
 pub fn Layout.mast_of(self, antenna: AntennaId) -> read Mast { @masts[@sectors[antenna].mast] }
 
-// The antenna whose patch has this point.
-pub fn Layout.antenna_at(self, point: Point) -> AntennaId? {
-  @sectors.find_where(sector => encloses(sector.patch, point))
+// The antenna on this layer whose patch has the point.
+pub fn Layout.antenna_at(self, point: Point, layer: Str) -> AntennaId? {
+  @sectors.find_where(
+    sector => encloses(sector.patch, point) and @masts[sector.mast].layer == layer
+  )
 }

@@ -6,7 +6,7 @@ test "north is up, and the ground goes to the nearest mast's antenna that faces 
   layout = layout_of("name,x,y,bearing\nN,0,0,0\nE,0,0,120\nW,0,0,240\nFar,0,1000,")
   expect layout.mast_of(3).at == Point { x: 0.0, y: -1000.0 } and layout.spacing == 1000.0
   points = [(0.0, -490.0), (0.0, -510.0), (300.0, 0.0), (-10.0, 300.0), (0.0, 900.0)]
-  expect points.map(((x, y)) => layout.antenna_at(Point { x, y })) == [0, 3, 1, 2, none]
+  expect points.map(((x, y)) => layout.antenna_at(Point { x, y }, "")) == [0, 3, 1, 2, none]
 }
 
 test "a tower's antennas share a mast, unless they're far apart" {
@@ -33,5 +33,18 @@ test "a network stays in one piece across the date line" {
 
 test "there's no hole between two close pairs of masts" {
   layout = layout_of("name,x,y\nA,0,0\nB,0,400\nC,1500,0\nD,1500,400")
-  expect layout.antenna_at(Point { x: 740.0, y: 0.0 }) == 0
+  expect layout.antenna_at(Point { x: 740.0, y: 0.0 }, "") == 0
+}
+
+test "each layer shares out the ground among its own masts" {
+  layout = layout_of("name,x,y,layer\nA,0,0,a\nB,400,0,b\nC,1000,0,a")
+  point = Point { x: 400.0, y: 0.0 }
+  expect layout.antenna_at(point, "a") == 0 and layout.antenna_at(point, "b") == 1
+  expect layout.mast_of(0).room == 1000.0
+}
+
+test "a tower stands at one point on every layer, and its layers don't crowd each other" {
+  layout = layout_of("name,x,y,bearing,tower,layer\nA,0,0,90,T,a\nB,20,5,90,T,b\nC,0,0,90,U,c")
+  expect layout.masts.map(mast => (mast.name, mast.at.x)) == [("T", 0.0), ("T", 0.0), ("U", 0.0)]
+  expect layout.sectors.all(sector => sector.facing == 90.0)
 }

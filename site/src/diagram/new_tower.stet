@@ -47,7 +47,9 @@ fn touching(layout: Layout, antenna: AntennaId) -> List<AntennaId> {
   for i, corner in patch {
     for share in [0.05, 0.25, 0.5, 0.75, 0.95] {
       edge = corner.toward(patch[(i + 1) % patch.size], share)
-      if layout.antenna_at(mast.at.toward(edge, 1.01)) is some(other) { found.add(other) }
+      if layout.antenna_at(mast.at.toward(edge, 1.01), mast.layer) is some(other) {
+        found.add(other)
+      }
     }
   }
 

@@ -12,8 +12,7 @@ pub fn known_code(codes: [Code?], antenna: AntennaId) -> Code? {
 
 // A code on another layer counts for nothing.
 pub fn code_on_layer(network: Network, codes: [Code?], antenna: AntennaId, layer: Str) -> Code? {
-  is_on_layer = antenna < network.layers.size and network.layers[antenna] == layer
-  if is_on_layer { known_code(codes, antenna) } else { none }
+  if network.is_on_layer(antenna, layer) { known_code(codes, antenna) } else { none }
 }
 
 pub type Conflict =

@@ -1,6 +1,6 @@
 // A plan's conflicts, in the form that the page shows them.
 import ./conflicts { Conflict, exists, is_sharer }
-import ./network { AntennaId, are_neighbors, name_key }
+import ./network { AntennaId, LayerKey, Network, are_neighbors, name_key }
 import ./plan { Plan }
 
 // `sharers` are the antennas that have the conflict's code and layer.
@@ -203,6 +203,9 @@ pub proof fn no_border_hides_a_confusion(plan: Plan, at: Size, a: AntennaId, b: 
 pub fn Flag.involves(self, antenna: AntennaId) -> Bool {
   @conflict.place() == antenna or @sharers.has(antenna)
 }
+
+// The layer of those that share the code. The antenna that they confuse may be on another.
+pub fn Flag.layer(self, network: Network) -> LayerKey { network.layers[@sharers[0]] }
 
 // The pairs of neighbors that the conflict runs through. The first may be an outside antenna.
 pub fn Flag.links(self) -> List<(AntennaId, AntennaId)> {

@@ -174,6 +174,27 @@ pub fn agree_on_layers(antennas: [Antenna]) -> Bool {
   not has_layers(antennas) or antennas.all(antenna => antenna.has_layer())
 }
 
+// Each layer's name, in pasted order. It's empty if there are no layers.
+pub fn Network.layer_names(self) -> Map<LayerKey, Text> {
+  var names = Map<LayerKey, Text>()
+  for id, antenna in @antennas {
+    if antenna.has_layer() { _ = names.get_or_insert(@layers[id], antenna.layer) }
+  }
+
+  names
+}
+
+pub fn Network.by_layer(self, antennas: [AntennaId]) -> Map<LayerKey, List<AntennaId>> {
+  var groups = Map<LayerKey, List<AntennaId>>()
+  for id in antennas { groups.get_or_insert(@layers[id], []).push(id) }
+  groups
+}
+
+// An outside antenna isn't on any layer.
+pub fn Network.is_on_layer(self, id: AntennaId, layer: Str) -> Bool {
+  not @is_outside(id) and @layers[id] == layer
+}
+
 pub fn Network.is_outside(self, id: AntennaId) -> Bool { id >= @antennas.size }
 
 pub fn Network.name_of(self, id: AntennaId) -> Text {

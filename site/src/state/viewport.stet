@@ -25,7 +25,7 @@ live moved_to: Placement? = if @last_move is some((place, projection))
 live whole = fitted(@layout, @width, @height)
 live most_scale = max(closest_scale(@layout), @whole.scale)
 
-pub live camera = Camera { place: @moved_to else @whole, width: @width, height: @height }
+pub live camera = Camera { place: @moved_to else @whole, width: @width, height: @height, layer: workspace.shown_layer }
 pub live can_zoom_in = @camera.place.scale < @most_scale
 pub live can_zoom_out = @moved_to is not none
 

@@ -5,7 +5,7 @@ import extra/undo
 import ../example/example { example_plan }
 import ../formats/saved_plan { SavedPlan }
 import ../rules/flags { Flags }
-import ../rules/network { AntennaId, name_key }
+import ../rules/network { AntennaId, LayerKey, name_key }
 import ../rules/plan { Plan }
 import ../rules/pool { Code }
 
@@ -25,6 +25,9 @@ pub var selected: AntennaId? = @plan.blanks().first()
 // This goes up even if the same antenna is selected again, so that the diagram returns to it.
 pub var selection_count = 0
 
+// The layer to show while nothing is selected. It may have gone since.
+var chosen_layer: LayerKey = ""
+
 pub live can_undo = @history.can_undo()
 pub live can_redo = @history.can_redo()
 pub live was_save_unreadable = @saved.is_unreadable
@@ -32,6 +35,18 @@ pub live was_save_unreadable = @saved.is_unreadable
 pub live network = @plan.network
 pub live is_example = @network == example_plan().network
 pub live is_untouched_example = @is_example and @plan == example_plan()
+
+pub live layer_names = @network.layer_names()
+pub live has_layers = not @layer_names.is_empty()
+
+// This follows the selection, so an antenna can't be selected on a layer that's hidden.
+pub live shown_layer: LayerKey = if @selected is some(id) {
+  @network.layers[id]
+} else if @layer_names.has(@chosen_layer) {
+  @chosen_layer
+} else {
+  @layer_names.keys().first() else ""
+}
 
 live all_neighbors: List<AntennaId> = if @selected is some(id) {
   @network.neighbors[id].keys()
@@ -57,7 +72,15 @@ pub live changes = @plan.changes()
 
 pub fn name_of(antenna: AntennaId) -> Text { @network.name_of(antenna) }
 
+pub fn is_shown(antenna: AntennaId) -> Bool { @network.is_on_layer(antenna, @shown_layer) }
+
+pub fn show_layer(layer: Str) {
+  if layer != @shown_layer { @selected = none }
+  @chosen_layer = layer
+}
+
 pub fn select(antenna: AntennaId?) {
+  @chosen_layer = @shown_layer
   @selected = antenna
   @selection_count += 1
   if antenna is not none { @pane = :antenna }
@@ -67,6 +90,7 @@ pub fn show(pane: Pane) { @pane = pane }
 
 // The plan may be of another network, so the selected antenna is found again by its name.
 fn switch_to(take next: Plan) {
+  @chosen_layer = @shown_layer
   if @selected is some(id) and next.network.antennas.get(id)?.name != name_of(id) {
     @selected = next.network.ids_by_name().get(name_key(name_of(id)))
   }

@@ -1,5 +1,6 @@
 .diagram {
   position: relative;
+  flex: 1;
   min-height: 0;
   overflow: hidden;
   background: var(--paper);

@@ -1,5 +1,6 @@
 // The lines on the diagram, for the selected antenna's links, for conflicts and for reuse.
 import ../diagram/geometry { Point }
+import ../rules/flags { Flag }
 import ../rules/network { AntennaId }
 import ../state/preview
 import ../state/viewport
@@ -28,17 +29,22 @@ pub view LinkLines() {
   }
 }
 
+// A line is drawn if either of its ends is on the shown layer.
+fn shown_links(flag: Flag) -> List<(AntennaId, AntennaId)> {
+  flag.links().filter(((a, b)) => workspace.is_shown(a) or workspace.is_shown(b))
+}
+
 // Each kind is one path, since a badly planned network can have thousands. An outside antenna has
 // nowhere to draw a line from.
 pub view ConflictLines() {
   live collisions = workspace.flags.all
     .filter(flag => flag.conflict is :collision(_, _, _))
-    .flat_map(flag => flag.links())
+    .flat_map(flag => shown_links(flag))
   live confusions = workspace.flags.all
     .filter(
       flag => flag.conflict is :confusion(via, _, _) and not workspace.network.is_outside(via)
     )
-    .flat_map(flag => flag.links())
+    .flat_map(flag => shown_links(flag))
 
   <path class="confusion-lines" d={@confusions.map(((a, b)) => curve(a, b, 0.12)).join("")}/>
   <path class="collision-lines" d={@collisions.map(((a, b)) => curve(a, b, -0.12)).join("")}/>

@@ -74,3 +74,22 @@ pub fn conflicts_listed(tab: BrowserTab) -> List<Text> {
   tab.click(css("aside [role=tab]", showing: "Conflicts"))
   tab.texts(css(".conflict"))
 }
+
+// Like `enter_district`, for rows that end with a layer.
+pub fn enter_layers(tab: BrowserTab, rows: Str, neighbors: Str, pool: Str = "0-9") {
+  tab.click("Paste network")
+  enter_lists(tab, "antenna,x,y,code,tower,layer\n{rows}", neighbors)
+  tab.type("Pool of codes", pool)
+}
+
+pub fn paste_layers(tab: BrowserTab, rows: Str, neighbors: Str, pool: Str = "0-9") {
+  enter_layers(tab, rows, neighbors, pool: pool)
+  tab.click("Use this network")
+}
+
+pub const layer_buttons = css(".layer-switch button")
+pub const shown_layer = css(".layer-switch [aria-pressed=true]")
+
+pub fn show_layer(tab: BrowserTab, name: Str) {
+  tab.click(css(".layer-switch [aria-label^='{name},']"))
+}
