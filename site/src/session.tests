@@ -109,7 +109,7 @@ fn travel(
 fn Session.expect_shown(self, tab: BrowserTab) {
   show(tab, "Find")
   expect tab.texts(css(".directory tbody tr")) == @now.rows.map(
-    id => "{@now.name(id)} {@now.codes[id].map(code => "{code}") else "?"} {@now.state(id)}"
+    id => "{@now.name(id)} {@now.layer(id).map(layer => "{layer} ") else ""}{@now.codes[id].map(code => "{code}") else "?"} {@now.state(id)}"
   )
   expect tab.is_visible("Conflicts {@now.conflict_count()}")
   expect tab.is_disabled("Undo") == @past.is_empty()
@@ -146,7 +146,7 @@ fn few_or_none(edit rng: Rng) -> Few? {
   if rng.chance(0.5) { few(edit rng) } else { none }
 }
 
-fn draw_step(edit rng: Rng) -> Step {
+fn draw_step(edit rng: Rng, has_layers: Bool) -> Step {
   match rng.below(14) {
     0..=2 => :assign(few(edit rng), few(edit rng))
     3 => :revert(few(edit rng))
@@ -158,6 +158,8 @@ fn draw_step(edit rng: Rng) -> Step {
       is_lower_case: rng.chance(0.5),
       reserved: few(edit rng),
       keeps_changes: rng.chance(0.8),
+      has_layers: has_layers and rng.chance(0.8),
+      moved: if has_layers { (few(edit rng), rng.below(3)) } else { none },
     })
     8 => :edit_nothing
     9..=10 => :undo
@@ -168,9 +170,8 @@ fn draw_step(edit rng: Rng) -> Step {
 
 // A session takes seconds in Chromium, so these are drawn from a few seeds. For a longer search,
 // add more.
-test "a session in the page agrees with the model" {
-  set_time_limit(120s)
-  var rng = random.new(each(0..8))
+fn play_from_seed(seed: u64, has_layers: Bool) {
+  var rng = random.new(seed)
   var codes: [Few?; 7] = [none; 7], places: [u8; 7] = [0; 7], links = List<(Few, Few)>()
   for id in 0..count {
     codes[id] = few_or_none(edit rng)
@@ -179,8 +180,19 @@ test "a session in the page agrees with the model" {
   }
 
   var steps = List<Step>()
-  for _ in 0..20 { steps.push(draw_step(edit rng)) }
-  play(Model(codes, places, links, few(edit rng)), steps)
+  for _ in 0..20 { steps.push(draw_step(edit rng, has_layers)) }
+  model = Model(codes, places, links, few(edit rng))
+  play(Model { ..model, has_layers, layers: [0, 1, 0, 1, 0, 1, 1] }, steps)
+}
+
+test "a session in the page agrees with the model" {
+  set_time_limit(120s)
+  play_from_seed(u64(each(0..8)), has_layers: false)
+}
+
+test "a session with layers agrees with the model" {
+  set_time_limit(120s)
+  play_from_seed(u64(each(8..12)), has_layers: true)
 }
 
 test "changes outlast a reordered paste, Undo, Redo and a reload, unless they're overtaken" {

@@ -48,6 +48,11 @@ pub live shown_layer: LayerKey = if @selected is some(id) {
   @layer_names.keys().first() else ""
 }
 
+pub live on_layer = words_for(@shown_layer)
+
+// What to add to a sentence that's true of only one layer. It's nothing if there are no layers.
+pub fn words_for(layer: Str) -> Text { " on layer {@layer_names.get(layer) else return ""}" }
+
 live all_neighbors: List<AntennaId> = if @selected is some(id) {
   @network.neighbors[id].keys()
 } else {

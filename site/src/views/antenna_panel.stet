@@ -6,7 +6,7 @@ import ../rules/pool { parse_code }
 import ../state/workspace
 import ./code_board { CodeBoard }
 import ./conflict_list { ConflictCards }
-import ./parts { AntennaButton }
+import ./parts { AntennaChips }
 import ./ranking { Ranking }
 
 pub view AntennaPanel() {
@@ -60,17 +60,33 @@ view Tower(antenna: AntennaId) {
         </button>
       }
     </header>
-    <div class="chips">
-      for sibling in @siblings { <AntennaButton antenna={sibling}/> }
-    </div>
+    <ByLayer antennas={@siblings}/>
   </section>
 }
 
-// This is always one line, so that the suggestions don't move from under the pointer at a click.
+view ByLayer(antennas: [AntennaId]) {
+  live groups = workspace.network.by_layer(antennas)
+
+  if workspace.has_layers {
+    <div class="layer-groups">
+      for layer, name in workspace.layer_names {
+        group = @groups.get(layer) else continue
+        <div class="layer-group" role="group" aria-label="Layer {name}">
+          <span class="hint">{name}</span>
+          <AntennaChips antennas={group}/>
+        </div>
+      }
+    </div>
+  } else {
+    <AntennaChips antennas={antennas}/>
+  }
+}
+
+// This keeps one height, so that the suggestions don't move from under the pointer at a click.
 view Verdict(antenna: AntennaId) {
   live conflict_count = workspace.flags.all.count(flag => flag.sharers.has(antenna))
 
-  <p class="verdict" role="status">
+  <p class="verdict" class.layered={workspace.has_layers} role="status">
     if workspace.plan.codes[antenna] is some(code) {
       if @conflict_count > 0 {
         <Icon name={icons.triangle_alert} class="danger"/>
@@ -83,10 +99,10 @@ view Verdict(antenna: AntennaId) {
         "Two of its neighbors share a code."
       } else if workspace.has_outside_nearby {
         <Icon name={icons.circle_check} class="success"/>
-        "No other known code within two hops is {code}."
+        "No other known code{workspace.on_layer} within two hops is {code}."
       } else {
         <Icon name={icons.circle_check} class="success"/>
-        "No other antenna within two hops has {code}."
+        "No other antenna{workspace.on_layer} within two hops has {code}."
       }
     } else {
       <Icon name={icons.circle_dashed} class="muted"/>
@@ -107,9 +123,7 @@ view NeighborList(antenna: AntennaId) {
       }
       "and {workspace.nearby.size - @neighbors.size} more within two hops"
     </h3>
-    <div class="chips">
-      for neighbor in @neighbors { <AntennaButton antenna={neighbor}/> }
-    </div>
+    <ByLayer antennas={@neighbors}/>
     if not @one_way.is_empty() {
       <p class="hint">
         "Listed in only one direction, and checked in both: "

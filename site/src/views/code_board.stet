@@ -11,7 +11,7 @@ pub view CodeBoard(antenna: AntennaId) {
   <div
     class="board"
     role="group"
-    aria-label="Every code in the pool"
+    aria-label="Every code in the pool{workspace.on_layer}"
     on.pointerleave={preview.point_at(none)}
   >
     for code, standing in @board {

@@ -2,15 +2,16 @@
 import icons { Icon }
 import ../rules/flags { Flag }
 import ../state/workspace
-import ./parts { AntennaButton }
+import ./parts { AntennaChips }
 
 pub view ConflictPanel() {
   live blank_count = workspace.plan.blanks().size
+  live shared = if workspace.has_layers { "both a code and a layer" } else { "a code" }
 
   if workspace.flags.all.is_empty() {
     <div class="empty">
       <Icon name={icons.circle_check}/>
-      <p>"No neighbors share a code, and no antenna has two neighbors that do."</p>
+      <p>"No neighbors share {@shared}, and no antenna has two neighbors that do."</p>
     </div>
   } else {
     <p class="hint">"Pick an antenna in a conflict to give it another code."</p>
@@ -24,22 +25,21 @@ pub view ConflictPanel() {
 pub view ConflictCards(flags: [Flag]) {
   <ul class="conflicts" tabindex="-1">
     for flag in flags row_height 96 {
+      on_layer = workspace.words_for(flag.layer(workspace.network))
       <li class="conflict" class.collision={flag.conflict is :collision(_, _, _)}>
         <p>
           match flag.conflict {
             :collision(_, _, code) => {
-              <strong>"Collision. "</strong>
+              <strong>"Collision{on_layer}. "</strong>
               "These neighbors both have {code}."
             }
             :confusion(via, code, _) => {
-              <strong>"Confusion. "</strong>
+              <strong>"Confusion{on_layer}. "</strong>
               "{workspace.name_of(via)} can't tell where to hand a call, since these neighbors of it share {code}."
             }
           }
         </p>
-        <div class="chips">
-          for antenna in flag.sharers { <AntennaButton antenna={antenna}/> }
-        </div>
+        <AntennaChips antennas={flag.sharers}/>
       </li>
     }
   </ul>

@@ -28,11 +28,11 @@ pub view Caption() {
   } else if preview.code is some(code) {
     <p class="caption">
       if preview.nearest is some(reuse) {
-        "Code {code} is next used "
+        "Code {code}{workspace.on_layer} is next used "
         <strong>{write_distance(reuse.meters)}</strong>
         " away, on {workspace.name_of(reuse.antenna)}"
       } else {
-        "No other antenna has code {code}"
+        "No other antenna{workspace.on_layer} has code {code}"
       }
     </p>
   } else if not @has_badges {

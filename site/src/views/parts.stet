@@ -9,8 +9,14 @@ pub view CodeTag(code: Code?) {
   </span>
 }
 
+pub view AntennaChips(antennas: [AntennaId]) {
+  <div class="chips">
+    for antenna in antennas { <AntennaButton antenna={antenna}/> }
+  </div>
+}
+
 // An antenna's name and code, which selects it.
-pub view AntennaButton(antenna: AntennaId) {
+view AntennaButton(antenna: AntennaId) {
   <button
     type="button"
     class="antenna-button plain"

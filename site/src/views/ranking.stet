@@ -39,10 +39,12 @@ pub view Ranking(antenna: AntennaId) {
     if workspace.network.may_be_misread_degrees() { <p class="alert warning">{degrees_caution}</p> }
     if @offers.is_empty() {
       <p class="alert warning">
-        "No code is free. Each one is reserved, or in use within two hops. Widen the pool, or recode a nearby antenna first."
+        "No code is free. Each one is reserved, or in use{workspace.on_layer} within two hops. Widen the pool, or recode a nearby antenna first."
       </p>
     } else {
-      <p class="hint">"The farther away a code's nearest user is, the better."</p>
+      <p class="hint">
+        "The farther away a code's nearest user{workspace.on_layer} is, the better."
+      </p>
       <ol class="ranking">
         for offer in @offers[..@shown_count] {
           <li><Offer antenna={antenna} offer={offer} farthest={@farthest}/></li>
@@ -86,7 +88,7 @@ view Offer(antenna: AntennaId, offer: Suggestion, farthest: Int) {
       <span class="user">"also on {workspace.name_of(reuse.antenna)}"</span>
       <strong>{write_distance(reuse.meters)}</strong>
     } else {
-      <span class="user">"on no other antenna"</span>
+      <span class="user">"on no other antenna{workspace.on_layer}"</span>
       <strong>"Unused"</strong>
     }
     <span class="bar" style.width="{@percent}%"></span>
