@@ -196,3 +196,37 @@ test "a plan with no layers is as it was, and keeps its change when layers are p
   paste_layers(tab, street, street_lists, pool: "1-4")
   expect exported_rows(tab) == ["N8,N,,4,L800"]
 }
+
+test "a new tower goes on the shown layer, and the switch keeps its order" {
+  set_time_limit(120s)
+  tab = open_street()
+
+  // N is at x 0, and B at x 9000.
+  frame = tab.bounding_box(css("#diagram"))
+  near = tab.bounding_box(css(".mast:has([data-antenna='N8']) .pole"))
+  far = tab.bounding_box(css(".mast:has([data-antenna='B']) .pole"))
+  show_layer(tab, "L1800")
+  tab.click("Add tower")
+  tab.point_at(
+    css("#diagram"),
+    near.x + near.width / 2.0 + (far.x - near.x) / 6.0 - frame.x,
+    near.y + near.height / 2.0 - frame.y,
+  )
+  tab.pointer_down()
+  tab.pointer_up()
+  rows =
+    tab.value(antennas_field).lines().filter(row => row.starts_with("New-")).map(row => "{row}")
+  expect rows.size == 3 and rows.all(row => row.ends_with(",New,L1800"))
+  lists = tab.value(css("textarea[aria-label='Neighbor lists']"))
+  guesses = lists.lines().filter(line => line.starts_with("New-"))
+  expect not guesses.is_empty() and guesses.all(line => line.ends_with(": D"))
+
+  tab.click("Use this network")
+  expect tab.texts(shown_layer) == ["L1800 0"]
+  tab.reload()
+  tab.click("Edit data")
+  tab.click("Use this network")
+  expect tab.texts(layer_buttons) == ["L800 0", "L1800 0"] and tab.is_disabled("Undo")
+  paste_layers(tab, "A,0,0,1,A,L1800\nB,0,0,1,A,L800", "")
+  expect tab.texts(layer_buttons) == ["L1800 0", "L800 0"]
+}

@@ -5,13 +5,13 @@ import ./layout { Layout }
 
 const bearings: List<Bearing> = [0.0, 120.0, 240.0]
 
-// The tower's antennas go first, where they'll be seen, and list those whose ground they touch.
-// They don't list each other, or they'd stay linked if one moved to another tower.
-pub fn added_to(network: Network, position: Position) -> Network {
+// The tower's antennas go first, where they'll be seen, and list those whose ground they touch on
+// their layer. They don't list each other, or they'd stay linked if one moved to another tower.
+pub fn added_to(network: Network, position: Position, layer: Str) -> Network {
   tower = unused_name(network)
   var antennas = List<Antenna>()
   for i, bearing in bearings {
-    antennas.push(Antenna { name: "{tower}-{i + 1}", tower, position, bearing })
+    antennas.push(Antenna { name: "{tower}-{i + 1}", tower, layer, position, bearing })
   }
 
   for antenna in network.antennas {
@@ -22,7 +22,9 @@ pub fn added_to(network: Network, position: Position) -> Network {
     network.outside.map(antenna => OutsideAntenna { ..antenna, listed: renumbered(antenna.listed) })
   layout = Layout(Network(network.units, antennas, outside))
   for id in 0..bearings.size { antennas[id].listed = touching(layout, id) }
-  Network(network.units, antennas, outside)
+
+  // Going first mustn't take their layer to the front of the switch.
+  Network(network.units, antennas, outside, layer_order: network.layer_names().keys())
 }
 
 fn renumbered(listed: [AntennaId]) -> List<AntennaId> { listed.map(id => id + bearings.size) }

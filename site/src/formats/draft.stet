@@ -1,5 +1,5 @@
 // Everything that's pasted or typed to describe a network, and the plan that it makes.
-import ../rules/network { Antenna, Network, OutsideAntenna, has_unique_names, name_key }
+import ../rules/network { Antenna, LayerKey, Network, OutsideAntenna, has_unique_names, name_key }
 import ../rules/plan { Plan }
 import ../rules/pool { Pool, parse_span, parse_spans, write_spans }
 import ./antenna_table { AntennaTable }
@@ -9,13 +9,15 @@ import ./neighbor_lists
 
 pub const degrees_caution = "These positions look like degrees, but “x” and “y” are read as meters, so reuse distances mean nothing. Head them “longitude” and “latitude”."
 
-// `kept` has the outside antennas' names, which needn't be asked about again.
+// `kept` has the outside antennas' names, which needn't be asked about again. `layer_order` is the
+// network's, which the texts can't hold.
 pub data Draft {
   antennas: Text,
   neighbors: Text,
   range: Text,
   reserved: Text,
   kept: List<Text> = [],
+  layer_order: List<LayerKey> = [],
 }
 
 // What a draft's two texts come to. `network` has whatever could be read, with every unknown name
@@ -48,6 +50,7 @@ pub fn Draft.of(plan: Plan) -> Draft {
     antennas: antenna_table.write(plan.network.antennas, plan.network.units),
     neighbors: neighbor_lists.write(plan.network),
     kept: plan.network.outside.map(antenna => antenna.name),
+    layer_order: plan.network.layer_order,
   }
 }
 
@@ -55,7 +58,12 @@ pub fn Draft.pool(self) -> Pool? {
   Pool { range: try parse_span(@range), reserved: try parse_spans(@reserved) }
 }
 
-pub fn read(antennas_text: Str, neighbors_text: Str, kept: [Text] = []) -> Reading {
+pub fn read(
+  antennas_text: Str,
+  neighbors_text: Str,
+  kept: [Text] = [],
+  layer_order: [LayerKey] = [],
+) -> Reading {
   claim has_unique_names(result.network.antennas)
 
   table = antenna_table.read(antennas_text)
@@ -71,7 +79,7 @@ pub fn read(antennas_text: Str, neighbors_text: Str, kept: [Text] = []) -> Readi
   })
 
   Reading {
-    network: Network(table.units, antennas, outside),
+    network: Network(table.units, antennas, outside, layer_order: layer_order),
     problems: table.problems,
     strangers: found.strangers,
     ownerless: found.ownerless,

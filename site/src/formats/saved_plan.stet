@@ -1,7 +1,7 @@
 // A plan as the browser keeps it between visits.
 import json { Json }
 import ../rules/conflicts { Codes }
-import ../rules/network { Antenna, Network, OutsideAntenna, agree_on_layers }
+import ../rules/network { Antenna, LayerKey, Network, OutsideAntenna, agree_on_layers }
 import ../rules/plan { Plan }
 import ../rules/pool { Pool }
 import ../rules/position { Units, max_grid_meters }
@@ -13,6 +13,7 @@ pub data SavedPlan {
   pool: Pool,
   codes: Codes,
   outside: List<OutsideAntenna> = [],
+  layer_order: List<LayerKey> = [],
 }
   where antennas.size > 0
     and codes.size == antennas.size
@@ -35,11 +36,12 @@ pub fn SavedPlan.of(plan: Plan) -> SavedPlan {
     pool: plan.pool,
     codes: plan.codes,
     outside: plan.network.outside,
+    layer_order: plan.network.layer_order,
   }
 }
 
 pub fn SavedPlan.plan(self) -> Plan {
-  Plan.resume(Network(@units, @antennas, @outside), @pool, @codes)
+  Plan.resume(Network(@units, @antennas, @outside, layer_order: @layer_order), @pool, @codes)
 }
 
 // Apart from the trip through JSON, a reload gives back the plan that was saved.
@@ -48,6 +50,7 @@ pub proof fn saving_loses_nothing(plan: Plan) {
     if saved.plan() returns back {
       identical(back.network.antennas, plan.network.antennas)
         and identical(back.network.outside, plan.network.outside)
+        and back.network.layer_order == plan.network.layer_order
         and back.network.units == plan.network.units
         and back.pool == plan.pool
         and back.codes == plan.codes

@@ -60,11 +60,13 @@ spec fn lists(antennas: [Antenna], outside: [OutsideAntenna], a: AntennaId, b: A
 }
 
 // `towers` and `layers` have the keys of each antenna's tower and layer. `neighbors` has a set for
-// each id, including the outside antennas'.
+// each id, including the outside antennas'. `layer_order` is empty unless a tower has been added, after
+// which the rows no longer give the order that the layers were pasted in.
 pub type Network {
   pub readonly units: Units,
   pub readonly antennas: List<Antenna>,
   pub readonly outside: List<OutsideAntenna>,
+  pub readonly layer_order: List<LayerKey>,
   pub readonly towers: List<Text>,
   pub readonly layers: List<LayerKey>,
   pub readonly neighbors: List<Set<AntennaId>>,
@@ -84,16 +86,18 @@ pub fn Network.new(
   units: Units,
   take antennas: List<Antenna>,
   take outside: List<OutsideAntenna>,
+  take layer_order: List<LayerKey> = [],
 ) -> Network {
   claim result.units == units
     and identical(result.antennas, antennas)
     and identical(result.outside, outside)
+    and result.layer_order == layer_order
 
   towers = antennas.map(antenna => name_key(antenna.tower))
   layers = antennas.map(antenna => name_key(antenna.layer))
   neighbors =
     both_ways(lists_with_towers(antennas, towers) + outside.map(antenna => antenna.listed))
-  Network { units, antennas, outside, towers, layers, neighbors }
+  Network { units, antennas, outside, layer_order, towers, layers, neighbors }
 }
 
 // Each antenna's own list, and then those before it on its tower.
@@ -177,10 +181,9 @@ pub fn agree_on_layers(antennas: [Antenna]) -> Bool {
 // Each layer's name, in pasted order. It's empty if there are no layers.
 pub fn Network.layer_names(self) -> Map<LayerKey, Text> {
   var names = Map<LayerKey, Text>()
-  for id, antenna in @antennas {
-    if antenna.has_layer() { _ = names.get_or_insert(@layers[id], antenna.layer) }
-  }
-
+  for layer in @layer_order { names[layer] = "" }
+  for id, antenna in @antennas { names[@layers[id]] = antenna.layer }
+  names.retain((_, name) => not name.is_empty())
   names
 }
 

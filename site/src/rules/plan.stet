@@ -18,6 +18,7 @@ pub data Change { key antenna: AntennaId, before: Code?, after: Code? }
 pub fn Plan.new(take network: Network, take pool: Pool) -> Plan {
   claim identical(result.network.antennas, network.antennas)
     and identical(result.network.outside, network.outside)
+    and result.network.layer_order == network.layer_order
     and result.network.units == network.units
   claim result.pool == pool
   claim every id, code in result.codes { code == result.network.antennas[id].code }
@@ -31,6 +32,7 @@ pub fn Plan.resume(take network: Network, take pool: Pool, take codes: Codes) ->
   require codes.size == network.antennas.size
   claim identical(result.network.antennas, network.antennas)
     and identical(result.network.outside, network.outside)
+    and result.network.layer_order == network.layer_order
     and result.network.units == network.units
   claim result.pool == pool and result.codes == codes
 

@@ -39,7 +39,8 @@ pub fn set_placing(is_on: Bool) {
 
 // The tower's neighbors are only a guess, so it goes through the dialog to be checked.
 pub fn add_tower(position: Position) {
-  network = new_tower.added_to(workspace.network, position)
+  layer = workspace.layer_names.get(workspace.shown_layer) else ""
+  network = new_tower.added_to(workspace.network, position, layer)
   open(
     "Check the new tower's rows and guessed neighbors, at the top",
     Draft.of(Plan(network, workspace.plan.pool)),

@@ -23,7 +23,7 @@ pub view DataDialog(title: Str, start: Draft, on.close) {
 
   live antennas_text = @typed.antennas
   live neighbors_text = @typed.neighbors
-  live reading = draft.read(@antennas_text, @neighbors_text, start.kept)
+  live reading = draft.read(@antennas_text, @neighbors_text, start.kept, start.layer_order)
   live strangers = @reading.strangers
   live ownerless = @reading.ownerless
   live keepable_count = plan_of(@reading, workspace.plan.pool, keeps_changes: true).changes().size
