@@ -1,21 +1,25 @@
-// What part of the diagram is on the screen, and what's under the pointer there.
+// What part of the diagram is on the screen.
 import extra/gestures { Motion, Placement }
-import ../rules/network { AntennaId, LayerKey }
+import ../rules/network { LayerKey }
 import ./geometry { Point }
 import ./layout { Layout, Mast, most_reach }
 
 // These are in pixels.
-pub const badge_radius = 12.0
 const room_for_badges = 66.0
 const comfortable_room = 110.0
 const closest_room = 400.0
-const edge_margin = 50.0
+pub const edge_margin = 50.0
+
+// This far from the frame's edge, a tower's badges and name are clear of the legend and the
+// caption.
+const clear_margin = 115.0
 
 pub data Camera { place: Placement, width: F64, height: F64, layer: LayerKey }
 
 // The placement that shows the whole network in a frame of this size. It takes in every layer, so
-// that a switch doesn't move it, but not all of a sparse layer's wide patches.
-pub fn fitted(layout: Layout, width: F64, height: F64) -> Placement {
+// that a switch doesn't move it, but not all of a sparse layer's wide patches. It leaves room
+// round the masts at `kept_clear`.
+pub fn fitted(layout: Layout, width: F64, height: F64, kept_clear: [Point]) -> Placement {
   reach = most_reach * layout.spacing
   var low = layout.masts[0].at, high = layout.masts[0].at
   for sector in layout.sectors {
@@ -28,7 +32,19 @@ pub fn fitted(layout: Layout, width: F64, height: F64) -> Placement {
     }
   }
 
-  scale = 0.98 * min(width / (high.x - low.x), height / (high.y - low.y))
+  var scale = 0.98 * min(width / (high.x - low.x), height / (high.y - low.y))
+  margin = min(clear_margin, min(width, height) / 2.0)
+  for at in kept_clear {
+    scale = min(scale, (width - margin) / max(at.x - low.x, high.x - at.x))
+    scale = min(scale, (height - margin) / max(at.y - low.y, high.y - at.y))
+  }
+
+  room = margin / scale
+  for at in kept_clear {
+    low = Point { x: min(low.x, at.x - room), y: min(low.y, at.y - room) }
+    high = Point { x: max(high.x, at.x + room), y: max(high.y, at.y + room) }
+  }
+
   centered(low.toward(high, 0.5), scale, width, height)
 }
 
@@ -53,7 +69,7 @@ pub fn Camera.under(self, pixel: Point) -> Point {
 }
 
 // Whether the point is in the frame, by at least `inset` pixels.
-fn Camera.shows(self, point: Point, inset: F64) -> Bool {
+pub fn Camera.shows(self, point: Point, inset: F64) -> Bool {
   pixel = @on_screen(point)
   inset <= pixel.x <= @width - inset and inset <= pixel.y <= @height - inset
 }
@@ -81,32 +97,4 @@ pub fn Camera.reveal(self, mast: Mast, spacing: F64) -> Placement? {
   scale =
     max(comfortable_room / max(mast.room, spacing), 1.05 * room_for_badges / max(mast.room, 0.1))
   centered(mast.at, max(@place.scale, scale), @width, @height)
-}
-
-// Where an antenna's badge is, in pixels from its mast. Crowded badges stand farther out.
-pub fn badge_offset(layout: Layout, antenna: AntennaId) -> Point {
-  half_gap = min(layout.mast_of(antenna).gap, 180.0).to_radians() / 2.0
-  stem = max(22.0, (badge_radius + 1.0) / half_gap.sin())
-  Point { x: 0.0, y: 0.0 }.moved(layout.sectors[antenna].facing, stem)
-}
-
-// Where lines to an antenna end: at its badge if that's drawn, and otherwise at its mast.
-pub fn Camera.anchor(self, layout: Layout, antenna: AntennaId) -> Point {
-  mast = layout.mast_of(antenna)
-  pixel = @on_screen(mast.at)
-  if not @shows_badges(mast) { return pixel }
-  offset = badge_offset(layout, antenna)
-  Point { x: pixel.x + offset.x, y: pixel.y + offset.y }
-}
-
-// A badge comes first, since it may reach over another antenna's ground.
-pub fn Camera.antenna_at(self, layout: Layout, pixel: Point) -> AntennaId? {
-  for mast in layout.masts {
-    if not @shows_badges(mast) { continue }
-    for antenna in mast.antennas {
-      if @anchor(layout, antenna).distance_to(pixel) <= badge_radius { return antenna }
-    }
-  }
-
-  layout.antenna_at(@under(pixel), @layer)
 }

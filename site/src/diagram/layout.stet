@@ -17,8 +17,7 @@ pub const most_reach = 5.0
 // Badges that are fewer degrees apart than this are fanned out.
 const least_angle = 40.0
 
-// `room` is the distance to the nearest other mast on its layer, and `gap` is the least angle
-// between its badges.
+// `room` is the distance to the nearest other mast on its layer.
 pub data Mast {
   key id: Size,
   name: Text,
@@ -26,7 +25,6 @@ pub data Mast {
   antennas: List<AntennaId>,
   layer: LayerKey = "",
   room: F64 = lone_mast_room,
-  gap: F64 = 360.0,
 }
 
 // `facing` is the direction that the antenna is drawn in.
@@ -54,7 +52,7 @@ pub fn Layout.new(network: Network) -> Layout {
         }
       }
 
-      masts.push(Mast { ..mast, id: masts.size, gap: least_gap(facings) })
+      masts.push(Mast { ..mast, id: masts.size })
     }
   }
 
@@ -114,7 +112,7 @@ fn measure_rooms(edit masts: List<Mast>) {
 
 // Antennas face their bearings, unless some would cover others, as when they have no bearings. Then
 // they're spread evenly, in the same order, and turned to stay as near their bearings as they can.
-fn facings_for(bearings: [F64]) -> List<F64> {
+pub fn facings_for(bearings: [F64]) -> List<F64> {
   if least_gap(bearings) >= least_angle { return bearings }
   order = List.filled_by(bearings.size, i => i).sorted_by(i => bearings[i].ordered_bits())
   step = 360.0 / F64(bearings.size)
@@ -124,7 +122,7 @@ fn facings_for(bearings: [F64]) -> List<F64> {
   facings
 }
 
-fn least_gap(bearings: [F64]) -> F64 {
+pub fn least_gap(bearings: [F64]) -> F64 {
   in_order = bearings.sorted_by(bearing => bearing.ordered_bits())
   var gap = 360.0 + in_order[0] - in_order[in_order.size - 1]
   for i in 1..in_order.size { gap = min(gap, in_order[i] - in_order[i - 1]) }

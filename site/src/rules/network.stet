@@ -60,8 +60,8 @@ spec fn lists(antennas: [Antenna], outside: [OutsideAntenna], a: AntennaId, b: A
 }
 
 // `towers` and `layers` have the keys of each antenna's tower and layer. `neighbors` has a set for
-// each id, including the outside antennas'. `layer_order` is empty unless a tower has been added, after
-// which the rows no longer give the order that the layers were pasted in.
+// each id, including the outside antennas'. `layer_order` is empty unless a tower has been added,
+// after which the rows no longer give the order that the layers were pasted in.
 pub type Network {
   pub readonly units: Units,
   pub readonly antennas: List<Antenna>,

@@ -18,3 +18,4 @@ svg {
 }
 
 svg.placing { cursor: crosshair }
+svg.on-top { z-index: 1; pointer-events: none }

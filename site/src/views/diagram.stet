@@ -35,7 +35,7 @@ pub view Diagram() {
     if editor.is_placing {
       place_tower(pixel)
     } else {
-      workspace.select(viewport.camera.antenna_at(viewport.layout, pixel))
+      workspace.select(viewport.scene.antenna_at(viewport.layout, pixel))
     }
   }
 
@@ -81,5 +81,7 @@ pub view Diagram() {
       can_zoom_out={viewport.can_zoom_out}
       on.zoom={viewport.zoom(value)}
     />
+    // This paints the selected tower again, over the caption, the legend and the buttons.
+    <svg class="on-top" aria-hidden="true"><use href="#selected-tower"/></svg>
   </div>
 }

@@ -8,8 +8,8 @@ import ../state/workspace
 
 // A line bows to one side, so that it clears the masts and other lines between the same towers.
 fn curve(from: AntennaId, to: AntennaId, bow: F64) -> Text {
-  start = viewport.camera.anchor(viewport.layout, from)
-  end = viewport.camera.anchor(viewport.layout, to)
+  start = viewport.scene.anchor(viewport.layout, from)
+  end = viewport.scene.anchor(viewport.layout, to)
   if not viewport.camera.may_show_line(start, end) { return "" }
   middle = start.toward(end, 0.5)
   bend = Point { x: middle.x + (end.y - start.y) * bow, y: middle.y - (end.x - start.x) * bow }

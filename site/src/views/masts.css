@@ -3,6 +3,17 @@ text { text-anchor: middle }
 .pole { fill: var(--foreground) }
 .tower-name { font-size: 11px; font-weight: 500; fill: var(--muted-foreground) }
 
+/* Its outline hides the dots and lines behind it. */
+.selected-tower .tower-name {
+  font-weight: 700;
+  fill: var(--foreground);
+  stroke: var(--card);
+  stroke-width: 6;
+  stroke-linejoin: round;
+  paint-order: stroke;
+  translate: 0 2px;
+}
+
 .antenna {
   --edge: var(--badge-edge);
   --face: var(--card);

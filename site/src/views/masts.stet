@@ -1,35 +1,34 @@
 // The towers on the diagram. Each antenna is a badge that points its way and shows its code.
-import ../diagram/camera { badge_offset, badge_radius }
-import ../diagram/layout { Mast }
+import ../diagram/geometry { Point }
+import ../diagram/scene { Sign, badge_radius }
 import ../rules/network { AntennaId }
 import ../state/preview
 import ../state/viewport
 import ../state/workspace
 
 pub view Masts() {
-  live shown = viewport.layout.masts.filter(mast => viewport.camera.shows_badges(mast))
+  for sign in viewport.scene.others { <MastSign sign={sign}/> }
+  <g id="selected-tower" class="selected-tower">
+    for sign in viewport.scene.selected { <MastSign sign={sign}/> }
+  </g>
+}
 
-  for mast in @shown {
-    <g class="mast" transform="translate({viewport.camera.on_screen(mast.at).written()})">
-      for antenna in mast.antennas { <Badge antenna={antenna}/> }
-      <circle class="pole" r="3.5"/>
-      <text class="tower-name" y={name_height(mast)}>{mast.name}</text>
-    </g>
-  }
+view MastSign(sign: Sign) {
+  <g class="mast" transform="translate({sign.at.written()})">
+    for badge in sign.badges { <Badge antenna={badge.antenna} at={badge.offset}/> }
+    <circle class="pole" r="3.5"/>
+    <text class="tower-name" y={name_height(sign)}>{sign.name}</text>
+  </g>
 }
 
 // The name goes under the lowest badge.
-fn name_height(mast: Mast) -> F64 {
+fn name_height(sign: Sign) -> F64 {
   var lowest = 0.0
-  for antenna in mast.antennas {
-    lowest = max(lowest, badge_offset(viewport.layout, antenna).y)
-  }
-
+  for badge in sign.badges { lowest = max(lowest, badge.offset.y) }
   lowest + badge_radius + 13.0
 }
 
-view Badge(antenna: AntennaId) {
-  live at = badge_offset(viewport.layout, antenna)
+view Badge(antenna: AntennaId, at: Point) {
   live code = workspace.plan.codes[antenna]
 
   <g
@@ -43,16 +42,16 @@ view Badge(antenna: AntennaId) {
     data-antenna={workspace.name_of(antenna)}
   >
     <title>{workspace.name_of(antenna)}</title>
-    <line x2={@at.x} y2={@at.y}/>
-    <circle cx={@at.x} cy={@at.y} r={badge_radius}/>
-    <text x={@at.x} y={@at.y} class.long={(@code else 0) >= 100}>
+    <line x2={at.x} y2={at.y}/>
+    <circle cx={at.x} cy={at.y} r={badge_radius}/>
+    <text x={at.x} y={at.y} class.long={(@code else 0) >= 100}>
       if @code is some(code) { "{code}" } else { "?" }
     </text>
     if workspace.flags.is_confused(antenna) {
       <path
         class="confused"
         data-antenna={workspace.name_of(antenna)}
-        transform="translate({@at.x + badge_radius - 1.0} {@at.y - badge_radius + 1.0})"
+        transform="translate({at.x + badge_radius - 1.0} {at.y - badge_radius + 1.0})"
         d="M0 -7L7 5H-7ZM0 -2.5V0.5M0 2.8h0"
       />
     }
