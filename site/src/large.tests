@@ -1,6 +1,8 @@
 // The page with a whole city in it.
 import test_tabs { css, open_tab }
-import ./views/steps { best_offer, codes_on, exported_rows, paste_network }
+import ./views/steps {
+  best_offer, codes_on, exported_rows, layer_buttons, on_tower, paste_network, type_code,
+}
 
 with test_tabs
 
@@ -46,4 +48,33 @@ test "a tower is planned among three thousand antennas" {
   tab.reload()
   expect exported_rows(tab)
     == ["T15x15-0,T15x15,,165", "T15x15-1,T15x15,,166", "T15x15-2,T15x15,,167"]
+}
+
+// The same city on three layers, where a sector has one code on all of them.
+fn layered_city() -> (Text, Text) {
+  (table, lists) = city()
+  var antennas = "antenna,x,y,code,bearing,tower,layer\n", all_lists = ""
+  for layer in ["L800", "L1800", "L2600"] {
+    for row in table.lines()[1..] { antennas.add("{layer}-{row},{layer}\n") }
+    all_lists.add(lists.replace("T", "{layer}-T"))
+  }
+
+  (antennas, all_lists)
+}
+
+test "a tower is planned on three layers, among nine thousand antennas" {
+  set_time_limit(120s)
+  (antennas, lists) = layered_city()
+  tab = open_tab("/")
+  paste_network(tab, antennas, lists, pool: "0-299")
+  tab.click("Fill 9 blanks")
+  expect tab.texts(layer_buttons) == ["L800 0", "L1800 0", "L2600 0"]
+
+  // That collides with its sibling, and confuses their seven other siblings and twelve neighbors.
+  tab.click(on_tower("L1800-T15x15-1"))
+  type_code(tab, "165")
+  tab.reload()
+  expect tab.texts(layer_buttons) == ["L800 0", "L1800 20", "L2600 0"]
+  rows = exported_rows(tab)
+  expect rows.size == 9 and rows[8] == "L2600-T15x15-2,T15x15,,167,L2600"
 }
