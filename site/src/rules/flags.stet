@@ -51,7 +51,7 @@ spec fn share_a_code(plan: Plan, a: AntennaId, b: AntennaId) -> Bool {
     and b < plan.codes.size
     and plan.codes[a] is not none
     and plan.codes[a] == plan.codes[b]
-    and name_key(plan.network.antennas[a].layer) == name_key(plan.network.antennas[b].layer)
+    and plan.network.layers[a] == plan.network.layers[b]
 }
 
 pub fn Flags.of(plan: Plan) -> Flags {
@@ -197,6 +197,19 @@ pub proof fn no_border_hides_a_confusion(plan: Plan, at: Size, a: AntennaId, b: 
   }
 
   claim if Flags.of(plan) returns flags { flags.state_of(plan, a) is :collision | :confusion }
+}
+
+// The opposite harm is a false alarm. Those that a flag says share a code are all on the layer that
+// it names.
+pub proof fn layers_never_conflict(plan: Plan, at: Size, antenna: AntennaId) {
+  claim if Flags.of(plan) returns flags {
+    if at < flags.all.size and flags.all[at].sharers.has(antenna) {
+      antenna < plan.codes.size
+        and if flags.all[at].layer(plan.network) returns layer {
+          name_key(plan.network.antennas[antenna].layer) == layer
+        }
+    }
+  }
 }
 
 // Whether the antenna shares the code, or is the one that's confused by it.

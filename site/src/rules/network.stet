@@ -175,6 +175,10 @@ pub fn has_layers(antennas: [Antenna]) -> Bool { antennas.any(antenna => antenna
 // Either every antenna has a layer or none does. One that lacked it would have its conflicts
 // hidden.
 pub fn agree_on_layers(antennas: [Antenna]) -> Bool {
+  claim result == every a in antennas {
+    every b in antennas { a.layer.is_empty() == b.layer.is_empty() }
+  }
+
   not has_layers(antennas) or antennas.all(antenna => antenna.has_layer())
 }
 

@@ -1,7 +1,7 @@
 // Works out which codes an antenna could take, and ranks them by reuse distance. Only the codes on
 // its own layer count, though the hops to them may be through any.
 import ./conflicts { Codes, Conflict, code_on_layer, exists }
-import ./network { AntennaId, Network, is_within_two_hops }
+import ./network { AntennaId, Network, is_within_two_hops, name_key }
 import ./pool { Code, Pool, highest_code }
 
 // The nearest other antenna on the layer that has some code.
@@ -222,5 +222,25 @@ pub proof fn suggestion_adds_no_conflict(
   require every id in 0..after.size { id == antenna or after[id] == before[id] }
   claim every conflict: Conflict {
     if exists(conflict, network, after) { exists(conflict, network, before) }
+  }
+}
+
+// However the codes on other layers change, an antenna's ranking stays right.
+pub proof fn other_layers_change_no_ranking(
+  network: Network,
+  before: Codes,
+  after: Codes,
+  pool: Pool,
+  antenna: AntennaId,
+) {
+  require before.size == network.antennas.size
+    and after.size == before.size
+    and antenna < before.size
+  require every id, other in network.antennas {
+    after[id] == before[id] or name_key(other.layer) != name_key(network.antennas[antenna].layer)
+  }
+
+  claim if suggest(network, before, pool, antenna) returns offers {
+    is_ranking(offers, network, after, pool, antenna)
   }
 }
