@@ -230,3 +230,32 @@ test "a new tower goes on the shown layer, and the switch keeps its order" {
   paste_layers(tab, "A,0,0,1,A,L1800\nB,0,0,1,A,L800", "")
   expect tab.texts(layer_buttons) == ["L1800 0", "L800 0"]
 }
+
+test "Find outlasts the layers that it was sorted by" {
+  tab = open_street()
+  tab.click("Find")
+  tab.click(css(".directory th button", showing: "Layer"))
+  tab.click("Undo")
+  tab.type(css("input[type=search]"), "Marsh-1")
+  expect tab.texts(css(".directory tbody tr")) == ["Marsh-1 32 Fine"]
+}
+
+test "many layers with long names fit a phone" {
+  tab = open_blank_tab()
+  tab.resize(390, 800)
+  tab.visit("/")
+  rows = List.filled_by(
+    16,
+    id => "A{id},0,0,{if id == 0 { "" } else { "1" }},T,NR 3500 MHz carrier {id % 8}",
+  )
+  paste_layers(tab, rows.join("\n"), "")
+  for name in ["Fill 1 blank", "Conflicts 105", "Find"] {
+    tab.click(name)
+    expect not tab.overflows_horizontally(css("html, .panel, .directory"))
+  }
+}
+
+test "random clicks and keys never break a page with layers" {
+  set_time_limit(120s)
+  open_street().run_random_steps(120)
+}
