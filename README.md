@@ -121,14 +121,17 @@ These are **proved**, for any network, of the functions in site/src/rules that t
 - Every collision and every confusion among known codes is found and listed once, with just the
   antennas that share its code, and nothing else is. Here and below, an outside antenna is a neighbor
   like any other, with no code.
-- A tower that has one code twice is always marked. So are two antennas that have one code and are
-  linked to one outside antenna, whichever end lists each link.
-- An antenna is marked exactly when a neighbor has its code, a neighbor's neighbor does, or two of
-  its own neighbors share one. Its state is then never "Fine", "Changed" or "Needs a code".
-- A suggested code is in the pool, isn't reserved, and is on no neighbor or neighbor's neighbor.
-  Every such code is suggested once, and the board of codes calls just those free.
-- Suggestions are in order of the distance to their nearest other user, farthest first, after any
-  that nobody uses. Of two that tie, the lower comes first.
+- Antennas on different layers never conflict: those that are listed as sharing a code are all on the
+  conflict's layer.
+- A tower that has one code twice on a layer is always marked. So are two antennas that have one code
+  and layer and are linked to one outside antenna, whichever end lists each link.
+- An antenna is marked exactly when a neighbor has its code and layer, a neighbor's neighbor does, or
+  two of its own neighbors share both. Its state is then never "Fine", "Changed" or "Needs a code".
+- A suggested code is in the pool, isn't reserved, and is on no neighbor or neighbor's neighbor of
+  the same layer. Every such code is suggested once, and the board of codes calls just those free.
+- Suggestions are in order of the distance to their nearest other user on the layer, farthest first,
+  after any that nobody there uses. Of two that tie, the lower comes first. No change to another
+  layer's codes changes the codes that are offered, their order or their distances.
 - Filling a tower gives each blank, in turn, the best code that's free for it by that order, and
   leaves it blank only if none is. Another order of turns might have filled more.
 - Taking a suggestion never creates a conflict. Nor does filling, which also never uses a reserved
@@ -136,18 +139,19 @@ These are **proved**, for any network, of the functions in site/src/rules that t
 - The list of changes has exactly the antennas whose code differs from the pasted one, once each,
   with the old code and the new.
 - Keeping changes through a new paste changes no code but those that were planned, on an antenna of
-  the same name and the same old code. It keeps all of those, provided that no two antennas have
-  one name, which only a save that was edited by hand could break.
+  the same name and the same old code that hasn't moved between layers. It keeps all of those,
+  provided that no two antennas have one name, which only a save that was edited by hand could break.
 
 And these, of the functions in site/src/formats:
 
 - Unless a problem is reported, there are as many antennas as lines that aren't blank, comments or
-  the header. No two have one name.
+  the header, and either all have a layer or none does. No two have one name.
 - Once the neighbor lists are split into names, and the bad lines are set aside, each name that has
   no row is found as an outside antenna's, and none that has one is. An antenna lists exactly the
   others that its lines name. An unknown name is reported exactly when some name has no row and
   hasn't been kept.
-- The record that's saved gives back the same antennas, outside antennas, lists, pool and codes.
+- The record that's saved gives back the same antennas, layers, outside antennas, lists, pool and
+  codes.
 
 The proofs are about calls that return, so they don't rule out a panic. They take the distance
 between two antennas, and which spellings are one name, as given.
@@ -158,14 +162,16 @@ These are **only tested**:
   reading numbers, the pool and a table of handovers. Setting bad lines aside, numbering the outside
   antennas, putting each list on its antenna, and writing the lists back for Edit data. Also the
   cautions about a paste, that a reported problem stops it, and that a good table has none.
+- Finding the layer's column, its spelling, the layers' order and the limit of 60 on a tower.
 - The formula for a distance, which is compared with another one for generated places.
 - Writing the changes as CSV, and the save as JSON. Thousands of generated sessions, which also
   paste again and reload, are compared with a plain model, from the text to the file.
-- All that the page draws and does, including two tabs at once and a network of 3,072 antennas.
-  Eight random sessions in the page are compared with that model, with Undo, Redo and reloads.
+- All that the page draws and does, including the switch and its counts, two tabs at once and a
+  network of 9,216 antennas on three layers. Twelve random sessions in the page, four of them with
+  layers, are compared with that model, with Undo, Redo and reloads.
 
-A save is **checked at run time** as it's loaded, and one that's damaged is reported. Its names
-aren't checked.
+A save is **checked at run time** as it's loaded, and one that's damaged is reported, as is one in
+which only some antennas have a layer. Its names aren't checked.
 
 ## Smaller decisions
 
@@ -173,7 +179,18 @@ aren't checked.
   doesn't write a tower's links into the lists, even for Add tower, so they go when an antenna moves
   to another. One that you listed yourself stays. Neither is called listed in only one direction.
 - An antenna with no tower is on the tower at its exact position, so it's those antennas' neighbor.
-- Assign warns if no list links the selected antenna's tower to any other.
+- Assign warns if no list links the selected antenna's tower to any other. A link on any layer
+  counts, so there's no warning if the lists lack just one of the tower's layers.
+- A layer of `-` is an empty cell, as in the other columns. A table with no header has no layers.
+- Rows with no layer are reported like other bad lines: the first four by number, and all by a mark.
+- A crowded tower is reported at its sixty-first row. The lists aren't read until it's corrected.
+- A conflict's line is drawn if either of its ends is on the shown layer. So an antenna that can't hand
+  over has its lines, though the switch counts that conflict on its neighbors' layer.
+- Add tower's rows go at the top, but the switch keeps its order, from then until the next Paste
+  network. Which layer is shown isn't saved.
+- "Show all" fits every layer at once, and leaves room round the selected tower. Elsewhere that tower
+  is painted over the legend and the caption. If it has masts that would cover each other, they're
+  drawn as one.
 - The diagram's patches show which antenna is nearest, and aren't a prediction of coverage.
 - Codes go up to 1007, as in 5G. The page knows nothing of rules such as LTE's "mod 3".
 - Reuse distance is along the ground, to the meter.
@@ -221,10 +238,12 @@ In site/src, rules/ has the rules and their claims, formats/ reads and writes te
 the geometry. None of those has vars or views. state/ has the page's vars, and views/ draws them.
 
 The page uses Stet's look, data_table, code_view, gestures, undo, uploads, icons, dialog, tabs,
-toasts, tooltips and shortcuts. Three parts that might have fitted were left out:
+toasts, tooltips and shortcuts. Four parts that might have fitted were left out:
 
 - zoomable, apart from its buttons, enlarges a whole picture. Here the badges have to stay one size,
   and be drawn only where there's room, so the diagram uses gestures directly.
+- tabs isn't used for the layer switch, since the diagram is no tab's panel when there are no layers.
+  The switch is the look's segmented buttons.
 - combobox would repeat the search in the table under Find.
 - panes keeps its panes in one direction, and on a phone the panel has to go under the diagram and
   scroll with the page.
