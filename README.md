@@ -13,6 +13,13 @@ It's written in Stet, whose pages are experimental. It has only been tried in Ch
 
 ## Decisions and limits
 
+One question is open, for the owner:
+
+- **Should a fill give a blank its sector's code even if that's reserved, outside the pool or would
+  create a conflict?** Today it doesn't, since a fill must never do those things. The blank gets its
+  best suggestion, and the message after the fill names it. A code that conflicts can still be
+  assigned by hand.
+
 The owner has settled these:
 
 - **A neighbor with no row counts as a hop,** once it's kept as an outside antenna.
@@ -26,6 +33,7 @@ The owner has settled these:
 - **Degrees under `x` and `y` get a warning,** and a ranking that means nothing. They aren't refused.
 - **Saves are guarded as they are.** One that's edited by hand to repeat a name is loaded, and both
   antennas are exported under it. A browser that's killed may lose its last minute of saves.
+- **A save needn't open in an older page.**
 
 These limits remain:
 
@@ -100,7 +108,16 @@ some rows have one, the paste stops, and names the lines without.
 - A code is free unless an antenna of the same layer has it within two hops, through any layer or
   outside antenna. Reuse distance, "Unused", the ring, the board and Assign's verdict count only that
   layer's codes.
-- A fill covers the tower's blanks on every layer, row by row.
+- A **sector** is the antennas of one tower that have the same bearing, where 360 is the same as 0. An
+  antenna with no bearing is in no sector.
+- A fill covers the tower's blanks on every layer, row by row, as one step of Undo. Each blank gets
+  its sector's code, which is that of the sector's first row, on another layer, that has one. Planned
+  codes count, as does one given earlier in the same fill. If there's no such code, or it isn't among
+  the blank's suggestions, the blank gets its best suggestion.
+- After a fill, one message names each antenna that it filled whose code differs from another in its
+  sector, on another layer.
+- Assign warns, and names the selected antenna's layer, if no list links any of the tower's antennas
+  on that layer to another tower or an outside antenna.
 - The diagram shows one layer at a time. The switch above it lists the layers in pasted order, each
   with its count of conflicts. Switching keeps the view's place and zoom, and clears a selection on
   another layer. Selecting an antenna anywhere shows its layer.
@@ -179,8 +196,12 @@ which only some antennas have a layer. Its names aren't checked.
   doesn't write a tower's links into the lists, even for Add tower, so they go when an antenna moves
   to another. One that you listed yourself stays. Neither is called listed in only one direction.
 - An antenna with no tower is on the tower at its exact position, so it's those antennas' neighbor.
-- Assign warns if no list links the selected antenna's tower to any other. A link on any layer
-  counts, so there's no warning if the lists lack just one of the tower's layers.
+- Assign warns if no list links the selected antenna's tower to any other. With layers, the far end
+  of a link can be on any layer, and a tower's only antenna gets the same warning as any other.
+- Bearings have to match exactly, so 90 and 90.5 are two sectors.
+- If a sector's code can't be taken, a fill doesn't try the codes of the sector's later rows. Nor does
+  it hold a code back for a later blank's sector.
+- The message after a fill goes by the codes as the fill leaves them. A blank differs from nothing.
 - A layer of `-` is an empty cell, as in the other columns. A table with no header has no layers.
 - Rows with no layer are reported like other bad lines: the first four by number, and all by a mark.
 - A crowded tower is reported at its sixty-first row. The lists aren't read until it's corrected.
