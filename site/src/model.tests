@@ -13,6 +13,9 @@ pub const count = 7
 pub type Few = Int where 0 <= it < count
 pub type Layer = Int where 0 <= it < 3
 
+// A bearing, in half turns.
+pub type Facing = Int where 0 <= it <= 2
+
 // How a new paste differs from the last. Those that are `gone` have no row, but the lists still
 // name them. `turn` moves that many rows from the top to the bottom. `moved` puts an antenna on
 // a layer.
@@ -39,6 +42,7 @@ pub data Model {
   is_lower_case: Bool = false,
   has_layers: Bool = false,
   layers: [Layer; 7] = [0; 7],
+  facings: [Facing?; 7] = [none; 7],
 }
 
 pub fn Model.new(codes: [Few?; 7], places: [u8; 7], links: [(Few, Few)], reserved: Few) -> Model {
@@ -122,9 +126,22 @@ pub fn Model.revert(edit self, a: Int) { @codes[a] = @on_air[a] }
 
 fn tower(a: Int) -> Text { "T{a / 3}" }
 
+fn Model.bearing(self, a: Int) -> Int? { 180 * try @facings[a] }
+
+fn Model.sector(self, a: Int) -> Text? { "{tower(a)} {(try @bearing(a)) % 360}" }
+
+// The codes that its sector has on other layers, row by row.
+fn Model.sector_codes(self, a: Int) -> List<Int> {
+  @rows
+    .filter(b => @sector(a) is not none and @sector(b) == @sector(a) and not @share_a_layer(a, b))
+    .filter_map(b => @codes[b])
+}
+
 pub fn Model.fill_tower(edit self, a: Int) {
-  for id in copy @rows {
-    if tower(id) == tower(a) and @codes[id] is none { @codes[id] = @ranking(id).first()?.0 }
+  for id in @rows.filter(id => tower(id) == tower(a) and @codes[id] is none) {
+    offered = @ranking(id).map(offer => offer.0)
+    wanted = @sector_codes(id).first()
+    @codes[id] = if wanted is some(code) and offered.has(code) { code } else { offered.first() }
   }
 }
 
@@ -165,10 +182,14 @@ fn Model.with_heading(self, header: Str) -> Text {
 }
 
 pub fn Model.draft(self) -> Draft {
-  rows =
-    @rows.map(id => @with_layer("{@name(id)},{@places[id]},0,{cell(@on_air[id])},{tower(id)}", id))
+  rows = @rows.map(
+    id => @with_layer(
+      "{@name(id)},{@places[id]},0,{cell(@on_air[id])},{cell(@bearing(id))},{tower(id)}",
+      id,
+    )
+  )
   Draft {
-    antennas: "{@with_heading("name,x,y,code,tower")}\n{rows.join("\n")}",
+    antennas: "{@with_heading("name,x,y,code,bearing,tower")}\n{rows.join("\n")}",
     neighbors: @links.map(((from, to)) => "A{from}: A{to}").join("\n"),
     range: "0-{count - 1}",
     reserved: "{@reserved}",
@@ -219,11 +240,13 @@ test "a session agrees with the model" (
   links: List<(Few, Few)>,
   reserved: Few,
   layers: [Layer; 7],
+  facings: [Facing?; 7],
   steps: List<Step>,
 ) {
   var model = Model {
     ..Model(codes, places, links, reserved),
     layers,
+    facings,
     has_layers: each(false, true),
   }
 

@@ -182,7 +182,10 @@ fn play_from_seed(seed: u64, has_layers: Bool) {
   var steps = List<Step>()
   for _ in 0..20 { steps.push(draw_step(edit rng, has_layers)) }
   model = Model(codes, places, links, few(edit rng))
-  play(Model { ..model, has_layers, layers: [0, 1, 0, 1, 0, 1, 1] }, steps)
+  play(
+    Model { ..model, has_layers, layers: [0, 1, 0, 1, 0, 1, 1], facings: [0, 2, 0, 1, 1, none, 1] },
+    steps,
+  )
 }
 
 test "a session in the page agrees with the model" {

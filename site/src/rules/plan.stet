@@ -2,7 +2,8 @@
 import ./conflicts { Codes, Conflict, exists }
 import ./network { Antenna, AntennaId, Network, has_unique_names, name_key }
 import ./pool { Code, Pool }
-import ./suggestions { Suggestion, is_best, is_free, is_ranking }
+import ./sectors { is_right_fill }
+import ./suggestions { Suggestion, is_free, is_ranking }
 
 // The network is frozen so that every step of Undo can share it.
 pub type Plan {
@@ -88,8 +89,9 @@ pub fn Plan.revert(edit self, antenna: AntennaId) {
   @codes[antenna] = @network.antennas[antenna].code
 }
 
-// Gives each of these antennas that has no code its best suggestion, if it has any. They're done
-// one at a time, so that each steers clear of the codes that the others have just taken.
+// Gives each of these antennas that has no code its sector's, or else its best suggestion, if it
+// has any. They're done one at a time, so that each counts the codes that the others have just
+// taken.
 pub fn Plan.fill_blanks(edit self, antennas: [AntennaId]) {
   require every id in antennas { id < @codes.size }
   claim identical(self, Plan { ..old self, codes: @codes })
@@ -98,10 +100,10 @@ pub fn Plan.fill_blanks(edit self, antennas: [AntennaId]) {
     if exists(conflict, @network, @codes) { exists(conflict, @network, old @codes) }
   }
 
-  // Each blank gets the code that's best for it when its turn comes.
+  // Each blank gets the code that's right for it when its turn comes.
   claim every turn, id in antennas {
     if (old @codes)[id] is none and not antennas[..turn].has(id) {
-      is_best(@codes[id], @network, midway(old @codes, @codes, antennas[..turn]), @pool, id)
+      is_right_fill(@codes[id], @network, midway(old @codes, @codes, antennas[..turn]), @pool, id)
     }
   }
 
@@ -126,7 +128,7 @@ pub fn Plan.fill_blanks(edit self, antennas: [AntennaId]) {
 
     invariant every turn in 0..at {
       if (old @codes)[antennas[turn]] is none and not antennas[..turn].has(antennas[turn]) {
-        is_best(
+        is_right_fill(
           @codes[antennas[turn]],
           @network,
           midway(old @codes, @codes, antennas[..turn]),
@@ -139,7 +141,7 @@ pub fn Plan.fill_blanks(edit self, antennas: [AntennaId]) {
     // This turn sees the codes as they are now, and changes nothing that an earlier one saw.
     prove identical(midway(old @codes, @codes, antennas[..at]), @codes[..])
     if @codes[antenna] is not none { continue }
-    code = suggestions.best_code(@network, @codes, @pool, antenna) else continue
+    code = sectors.fill_code(@network, @codes, @pool, antenna) else continue
     spec before = @codes
     prove not antennas[..at].has(antenna)
     @assign(antenna, code)

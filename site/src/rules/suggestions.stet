@@ -122,7 +122,7 @@ fn rank(offer: Suggestion) -> (Bool, Int) {
 }
 
 // The codes of the antenna's neighbors, and of theirs, on its layer.
-fn codes_nearby(network: Network, codes: Codes, antenna: AntennaId) -> Set<Code> {
+pub fn codes_nearby(network: Network, codes: Codes, antenna: AntennaId) -> Set<Code> {
   require antenna < codes.size and codes.size == network.antennas.size
   claim every code: Code {
     result.has(code) == not is_free(network, codes, antenna, code)

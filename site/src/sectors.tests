@@ -1,0 +1,92 @@
+// The page with sectors that span several layers.
+import test_tabs { BrowserTab, css, open_tab }
+import ./views/steps { enter_lists, exported_rows, on_tower, type_code }
+
+with test_tabs
+
+fn open_with(rows: Str, lists: Str, reserved: Str = "") -> BrowserTab {
+  tab = open_tab("/")
+  tab.click("Paste network")
+  enter_lists(tab, "antenna,x,y,code,bearing,tower,layer\n{rows}", lists)
+  tab.type("Pool of codes", "0-9")
+  tab.type("Reserved codes", reserved)
+  tab.click("Use this network")
+  tab
+}
+
+fn select(tab: BrowserTab, name: Str) {
+  tab.click("Find")
+  tab.click(css(".directory button", text: name))
+}
+
+const new_layer = """
+  A8-1,0,0,5,0,A,L800
+  A8-2,0,0,6,120,A,L800
+  A18-1,0,0,,0,A,L1800
+  A18-2,0,0,,120,A,L1800
+  B18,3000,0,0,0,B,L1800
+  C18,9000,0,5,0,C,L1800
+  """
+
+test "a new layer gets its sectors' codes as one step, though they aren't ranked first" {
+  tab = open_with(new_layer, "A18-1: B18")
+  tab.click("Show all 9")
+  offers = tab.texts(css(".offer"))
+  expect offers.first() == "1 on no other antenna on layer L1800 Unused"
+  expect offers.last() == "5 also on C18 9.00 km"
+  tab.click("Fill 2 blanks")
+  expect exported_rows(tab) == ["A18-1,A,,5,L1800", "A18-2,A,,6,L1800"]
+  tab.click("Undo")
+  expect tab.is_visible("Export 0")
+}
+
+const new_tower = """
+  N8-1,0,0,,0,N,L800
+  N8-2,0,0,,120,N,L800
+  N18-1,0,0,,0,N,L1800
+  N18-2,0,0,,120,N,L1800
+  D,900,0,0,0,D,L800
+  """
+
+test "a code that's given earlier in the fill counts, whichever antenna is selected" {
+  tab = open_with(new_tower, "N8-1: D")
+  tab.click(on_tower(each("N8-1", "N8-2", "N18-1", "N18-2")))
+  tab.click("Fill 4 blanks")
+  expect exported_rows(tab)
+    == ["N8-1,N,,1,L800", "N8-2,N,,2,L800", "N18-1,N,,1,L1800", "N18-2,N,,2,L1800"]
+}
+
+const split_sector = "S26,0,0,,0,S,L2600\nS8,0,0,7,360,S,L800\nS18,0,0,4,0,S,L1800"
+
+test "a sector with two codes gives that of its first row, and 360 is the same as 0" {
+  tab = open_with(split_sector, "")
+  tab.click("Fill 1 blank")
+  expect exported_rows(tab) == ["S26,S,,7,L2600"]
+}
+
+test "a code that's assigned by hand changes no other antenna, but a fill follows it" {
+  tab = open_with(split_sector, "")
+  tab.click(on_tower("S8"))
+  type_code(tab, "8")
+  expect exported_rows(tab) == ["S8,S,7,8,L800"]
+  select(tab, "S8")
+  tab.click("Fill 1 blank")
+  expect exported_rows(tab) == ["S26,S,,8,L2600", "S8,S,7,8,L800"]
+}
+
+test "antennas with no bearing, or with bearings that are only near, aren't a sector" {
+  rows = "P8,0,0,5,,P,L800\nP18,0,0,,,P,L1800\nQ8,2000,0,6,90,Q,L800\nQ18,2000,0,,95,Q,L1800"
+  tab = open_with(rows, "P8: Q8")
+  tab.click("Fill 1 blank")
+  select(tab, "Q18")
+  tab.click("Fill 1 blank")
+  expect exported_rows(tab) == ["P18,P,,0,L1800", "Q18,Q,,1,L1800"]
+}
+
+test "a sector's code isn't given if it would collide, would confuse or is reserved" {
+  (lists, reserved) = each(("A18-1: C18", ""), ("B18: A18-1, C18", ""), ("A18-1: B18", "5"))
+  tab = open_with(new_layer, lists, reserved: reserved)
+  tab.click("Fill 2 blanks")
+  expect tab.is_visible("Conflicts 0")
+  expect exported_rows(tab) == ["A18-1,A,,1,L1800", "A18-2,A,,6,L1800"]
+}
