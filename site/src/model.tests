@@ -6,6 +6,7 @@ import ./formats/draft { Draft }
 import ./formats/saved_plan { SavedPlan }
 import ./rules/flags { Flags, Status }
 import ./rules/plan { Plan }
+import ./rules/sectors
 
 // There are few antennas and few codes, so that they often meet.
 pub const count = 7
@@ -137,12 +138,16 @@ fn Model.sector_codes(self, a: Int) -> List<Int> {
     .filter_map(b => @codes[b])
 }
 
-pub fn Model.fill_tower(edit self, a: Int) {
-  for id in @rows.filter(id => tower(id) == tower(a) and @codes[id] is none) {
+// Returns the antennas that the message after it names.
+pub fn Model.fill_tower(edit self, a: Int) -> ignorable List<Int> {
+  blanks = @rows.filter(id => tower(id) == tower(a) and @codes[id] is none)
+  for id in blanks {
     offered = @ranking(id).map(offer => offer.0)
     wanted = @sector_codes(id).first()
     @codes[id] = if wanted is some(code) and offered.has(code) { code } else { offered.first() }
   }
+
+  blanks.filter(id => @codes[id] is some(own) and @sector_codes(id).any(code => code != own))
 }
 
 pub fn Model.paste_again(edit self, paste: Repaste) {
@@ -263,8 +268,11 @@ test "a session agrees with the model" (
         model.revert(model.rows[row % size])
       }
       :fill(row) => {
+        blanks = plan.network.tower_of(row % size).filter(id => plan.codes[id] is none)
         plan.fill_blanks(plan.network.tower_of(row % size))
-        model.fill_tower(model.rows[row % size])
+        named = model.fill_tower(model.rows[row % size])
+        expect sectors.mismatched(plan.network, plan.codes, blanks).map(at => model.rows[at])
+          == named
       }
       :paste(paste) => {
         model.paste_again(paste)

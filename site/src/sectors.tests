@@ -19,6 +19,15 @@ fn select(tab: BrowserTab, name: Str) {
   tab.click(css(".directory button", text: name))
 }
 
+// The toasts, without the button that dismisses each.
+fn messages(tab: BrowserTab) -> List<Text> {
+  tab.texts(css("[data-kind]")).map(text => text.replace(" ×", ""))
+}
+
+fn differs(names: Str) -> Text {
+  "Filled with a code that differs from another layer's in the same sector: {names}."
+}
+
 const new_layer = """
   A8-1,0,0,5,0,A,L800
   A8-2,0,0,6,120,A,L800
@@ -35,6 +44,7 @@ test "a new layer gets its sectors' codes as one step, though they aren't ranked
   expect offers.first() == "1 on no other antenna on layer L1800 Unused"
   expect offers.last() == "5 also on C18 9.00 km"
   tab.click("Fill 2 blanks")
+  expect messages(tab).is_empty()
   expect exported_rows(tab) == ["A18-1,A,,5,L1800", "A18-2,A,,6,L1800"]
   tab.click("Undo")
   expect tab.is_visible("Export 0")
@@ -52,6 +62,7 @@ test "a code that's given earlier in the fill counts, whichever antenna is selec
   tab = open_with(new_tower, "N8-1: D")
   tab.click(on_tower(each("N8-1", "N8-2", "N18-1", "N18-2")))
   tab.click("Fill 4 blanks")
+  expect messages(tab).is_empty()
   expect exported_rows(tab)
     == ["N8-1,N,,1,L800", "N8-2,N,,2,L800", "N18-1,N,,1,L1800", "N18-2,N,,2,L1800"]
 }
@@ -61,6 +72,7 @@ const split_sector = "S26,0,0,,0,S,L2600\nS8,0,0,7,360,S,L800\nS18,0,0,4,0,S,L18
 test "a sector with two codes gives that of its first row, and 360 is the same as 0" {
   tab = open_with(split_sector, "")
   tab.click("Fill 1 blank")
+  expect messages(tab) == [differs("S26")]
   expect exported_rows(tab) == ["S26,S,,7,L2600"]
 }
 
@@ -78,8 +90,10 @@ test "antennas with no bearing, or with bearings that are only near, aren't a se
   rows = "P8,0,0,5,,P,L800\nP18,0,0,,,P,L1800\nQ8,2000,0,6,90,Q,L800\nQ18,2000,0,,95,Q,L1800"
   tab = open_with(rows, "P8: Q8")
   tab.click("Fill 1 blank")
+  expect messages(tab).is_empty()
   select(tab, "Q18")
   tab.click("Fill 1 blank")
+  expect messages(tab).is_empty()
   expect exported_rows(tab) == ["P18,P,,0,L1800", "Q18,Q,,1,L1800"]
 }
 
@@ -87,6 +101,29 @@ test "a sector's code isn't given if it would collide, would confuse or is reser
   (lists, reserved) = each(("A18-1: C18", ""), ("B18: A18-1, C18", ""), ("A18-1: B18", "5"))
   tab = open_with(new_layer, lists, reserved: reserved)
   tab.click("Fill 2 blanks")
-  expect tab.is_visible("Conflicts 0")
+  expect messages(tab) == [differs("A18-1")] and tab.is_visible("Conflicts 0")
   expect exported_rows(tab) == ["A18-1,A,,1,L1800", "A18-2,A,,6,L1800"]
+}
+
+test "one message names all that differ as the fill ends, and no antenna that it didn't fill" {
+  rows = """
+    T8,0,0,,0,T,L800
+    T18,0,0,,0,T,L1800
+    T26,0,0,,0,T,L2600
+    U8,0,0,1,120,T,L800
+    U18,0,0,0,120,T,L1800
+    U26,0,0,1,120,T,L2600
+    """
+  tab = open_with(rows, "", reserved: "2-9")
+  tab.click("Fill 3 blanks")
+  expect messages(tab) == [differs("T8, T18, T26")]
+  expect exported_rows(tab) == ["T8,T,,0,L800", "T18,T,,1,L1800", "T26,T,,0,L2600"]
+}
+
+test "a blank that's left differs from nothing, and has its own message" {
+  rows = "T8,0,0,,0,T,L800\nT18,0,0,,0,T,L1800\nD,900,0,0,0,D,L1800"
+  tab = open_with(rows, "T18: D", reserved: "1-9")
+  tab.click("Fill 2 blanks")
+  expect messages(tab) == ["No code is free for T18."]
+  expect exported_rows(tab) == ["T8,T,,0,L800"]
 }

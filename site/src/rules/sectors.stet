@@ -96,3 +96,24 @@ pub fn fill_code(network: Network, codes: Codes, pool: Pool, antenna: AntennaId)
 
   best_code(network, codes, pool, antenna)
 }
+
+// Those of these antennas that have one code, while a partner has another.
+pub fn mismatched(network: Network, codes: Codes, antennas: [AntennaId]) -> List<AntennaId> {
+  require codes.size == network.antennas.size and every id in antennas { id < codes.size }
+  claim every id: AntennaId {
+    result.has(id) == (antennas.has(id) and codes[id] is some(own) and any other in 0..codes.size {
+      are_partners(network, id, other) and codes[other] is some(theirs) and theirs != own
+    })
+  }
+
+  antennas.filter(id => differs_from_a_partner(network, codes, id))
+}
+
+fn differs_from_a_partner(network: Network, codes: Codes, antenna: AntennaId) -> Bool {
+  own = codes[antenna] else return false
+  for other, code in codes {
+    if code is some(theirs) and theirs != own and is_partner(network, antenna, other) { return true }
+  }
+
+  false
+}

@@ -3,6 +3,7 @@ import icons { Icon }
 import widgets/toasts
 import ../rules/network { AntennaId }
 import ../rules/pool { parse_code }
+import ../rules/sectors
 import ../state/workspace
 import ./code_board { CodeBoard }
 import ./conflict_list { ConflictCards }
@@ -43,7 +44,14 @@ view Tower(antenna: AntennaId) {
   live blanks = @siblings.filter(id => workspace.plan.codes[id] is none)
 
   fn fill() {
-    workspace.fill_blanks(copy @blanks)
+    were_blank = copy @blanks
+    workspace.fill_blanks(were_blank)
+    mismatched = sectors.mismatched(workspace.network, workspace.plan.codes, were_blank)
+    if not mismatched.is_empty() {
+      names = mismatched.map(id => workspace.name_of(id)).join(", ")
+      toasts.show("Filled with a code that differs from another layer's in the same sector: {names}.", kind: :warning)
+    }
+
     if not @blanks.is_empty() {
       names = @blanks.map(id => workspace.name_of(id)).join(", ")
       toasts.show("No code is free for {names}.", kind: :warning)
