@@ -127,3 +127,37 @@ test "a blank that's left differs from nothing, and has its own message" {
   expect messages(tab) == ["No code is free for T18."]
   expect exported_rows(tab) == ["T8,T,,0,L800"]
 }
+
+fn warnings(tab: BrowserTab) -> List<Text> { tab.texts(css(".panel .alert")) }
+
+fn unlinked(layer: Str) -> Text {
+  "No list links this tower's antennas on layer {layer} to any other tower, so a code that's used nearby may look free. Check the neighbor lists."
+}
+
+test "a layer of the tower that the lists forget is warned of, whatever links it has within the tower" {
+  tab = open_with(new_layer, each("A18-1: B18", "A18-1: B18\nA8-1: A8-2, A18-1"))
+  tab.click(on_tower("A8-1"))
+  expect warnings(tab) == [unlinked("L800")]
+  tab.click(on_tower("A18-2"))
+  expect warnings(tab).is_empty()
+}
+
+test "a link from any layer, at either end, ends the warning for all of the tower's layer" {
+  tab = open_with(new_layer, "A18-1: B18\n{each("B18: A8-2", "A8-2: B18")}")
+  for name in ["A8-1", "A18-2"] {
+    tab.click(on_tower(name))
+    expect warnings(tab).is_empty()
+  }
+}
+
+test "the warning names the layer of a tower's only antenna too" {
+  tab = open_with(new_layer, "A18-1: B18")
+  select(tab, "C18")
+  expect warnings(tab) == [unlinked("L1800")]
+}
+
+test "a layer is warned of even if another layer's link rules out a code on it" {
+  tab = open_with("T8,0,0,,0,T,L800\nT18,0,0,1,0,T,L1800\nD8,900,0,0,0,D,L800", "T18: D8")
+  expect warnings(tab) == [unlinked("L800")]
+  expect tab.texts(css(".board .is-two_hops_away")) == ["0"]
+}

@@ -301,6 +301,26 @@ pub fn Network.share_a_tower(self, a: AntennaId, b: AntennaId) -> Bool {
   not @is_outside(a) and not @is_outside(b) and @towers[a] == @towers[b]
 }
 
+// Whether no list links any antenna on this one's tower and layer to another tower, or to an
+// outside antenna. The far end can be on any layer.
+pub fn Network.is_cut_off(self, antenna: AntennaId) -> Bool {
+  require antenna < @antennas.size
+  claim result == every own in 0..@antennas.size {
+    if @towers[own] == @towers[antenna] and @layers[own] == @layers[antenna] {
+      every other in 0..@antennas.size + @outside.size {
+        if lists(@antennas, @outside, own, other) or lists(@antennas, @outside, other, own) {
+          other < @antennas.size and @towers[other] == @towers[antenna]
+        }
+      }
+    }
+  }
+
+  @tower_of(antenna).all(
+    own => @layers[own] != @layers[antenna]
+      or @neighbors[own].all(other => @share_a_tower(own, other))
+  )
+}
+
 // A link within a tower needs no list, so it's never one-way.
 pub fn Network.is_one_way(self, a: AntennaId, b: AntennaId) -> Bool {
   @listed_by(a).has(b) != @listed_by(b).has(a) and not @share_a_tower(a, b)

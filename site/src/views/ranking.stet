@@ -14,8 +14,7 @@ pub view Ranking(antenna: AntennaId) {
   live offers = workspace.plan.suggest(antenna)
   live farthest = @offers.filter_map(offer => offer.reuse?.meters).max() else 0
   live shown_count = if @shows_all { @offers.size } else { min(@offers.size, shortlist_size) }
-  live is_tower_cut_off = not workspace.has_outside_nearby
-    and workspace.nearby.all(other => workspace.network.share_a_tower(antenna, other))
+  live is_tower_cut_off = workspace.network.is_cut_off(antenna)
 
   <section>
     <header>
@@ -26,7 +25,12 @@ pub view Ranking(antenna: AntennaId) {
         </button>
       }
     </header>
-    if workspace.network.neighbors[antenna].is_empty() {
+    if @is_tower_cut_off and workspace.has_layers {
+      // A link from another of the tower's layers may still rule out another tower's codes.
+      <p class="alert warning">
+        "No list links this tower's antennas{workspace.on_layer} to any other tower, so a code that's used nearby may look free. Check the neighbor lists."
+      </p>
+    } else if workspace.network.neighbors[antenna].is_empty() {
       <p class="alert warning">
         "No list links this antenna to any other, so nothing rules a code out. Check the neighbor lists."
       </p>
