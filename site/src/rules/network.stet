@@ -306,19 +306,35 @@ pub fn Network.share_a_tower(self, a: AntennaId, b: AntennaId) -> Bool {
 pub fn Network.is_cut_off(self, antenna: AntennaId) -> Bool {
   require antenna < @antennas.size
   claim result == every own in 0..@antennas.size {
-    if @towers[own] == @towers[antenna] and @layers[own] == @layers[antenna] {
-      every other in 0..@antennas.size + @outside.size {
-        if lists(@antennas, @outside, own, other) or lists(@antennas, @outside, other, own) {
-          other < @antennas.size and @towers[other] == @towers[antenna]
-        }
-      }
+    not (@towers[own] == @towers[antenna]
+      and @layers[own] == @layers[antenna]
+      and is_listed_off_tower(self, own))
+  }
+
+  for own, tower in @towers {
+    if tower == @towers[antenna]
+        and @layers[own] == @layers[antenna]
+        and @has_neighbor_off_tower(own) {
+      return false
     }
   }
 
-  @tower_of(antenna).all(
-    own => @layers[own] != @layers[antenna]
-      or @neighbors[own].all(other => @share_a_tower(own, other))
-  )
+  true
+}
+
+fn Network.has_neighbor_off_tower(self, antenna: AntennaId) -> Bool {
+  require antenna < @antennas.size
+  claim result == is_listed_off_tower(self, antenna)
+
+  @neighbors[antenna].keys().any(other => not @share_a_tower(antenna, other))
+}
+
+spec fn is_listed_off_tower(network: Network, antenna: AntennaId) -> Bool {
+  antenna < network.antennas.size and any other in 0..network.neighbors.size {
+    (lists(network.antennas, network.outside, antenna, other)
+        or lists(network.antennas, network.outside, other, antenna))
+      and (other >= network.antennas.size or network.towers[other] != network.towers[antenna])
+  }
 }
 
 // A link within a tower needs no list, so it's never one-way.

@@ -97,13 +97,28 @@ pub fn fill_code(network: Network, codes: Codes, pool: Pool, antenna: AntennaId)
   best_code(network, codes, pool, antenna)
 }
 
+// With no layers, or no bearings, a fill goes by the ranking alone.
+pub proof fn plain_network_gets_the_best(
+  choice: Code?,
+  network: Network,
+  codes: Codes,
+  pool: Pool,
+  antenna: AntennaId,
+) {
+  require (every it in network.antennas { it.layer == "" })
+    or every it in network.antennas { it.bearing is none }
+  claim is_right_fill(choice, network, codes, pool, antenna)
+    == is_best(choice, network, codes, pool, antenna)
+}
+
 // Those of these antennas that have one code, while a partner has another.
 pub fn mismatched(network: Network, codes: Codes, antennas: [AntennaId]) -> List<AntennaId> {
   require codes.size == network.antennas.size and every id in antennas { id < codes.size }
   claim every id: AntennaId {
-    result.has(id) == (antennas.has(id) and codes[id] is some(own) and any other in 0..codes.size {
-      are_partners(network, id, other) and codes[other] is some(theirs) and theirs != own
-    })
+    result.has(id)
+      == (antennas.has(id) and codes[id] is some(own) and any other in 0..codes.size {
+        are_partners(network, id, other) and codes[other] is some(theirs) and theirs != own
+      })
   }
 
   antennas.filter(id => differs_from_a_partner(network, codes, id))
@@ -112,7 +127,9 @@ pub fn mismatched(network: Network, codes: Codes, antennas: [AntennaId]) -> List
 fn differs_from_a_partner(network: Network, codes: Codes, antenna: AntennaId) -> Bool {
   own = codes[antenna] else return false
   for other, code in codes {
-    if code is some(theirs) and theirs != own and is_partner(network, antenna, other) { return true }
+    if code is some(theirs) and theirs != own and is_partner(network, antenna, other) {
+      return true
+    }
   }
 
   false

@@ -49,7 +49,10 @@ view Tower(antenna: AntennaId) {
     mismatched = sectors.mismatched(workspace.network, workspace.plan.codes, were_blank)
     if not mismatched.is_empty() {
       names = mismatched.map(id => workspace.name_of(id)).join(", ")
-      toasts.show("Filled with a code that differs from another layer's in the same sector: {names}.", kind: :warning)
+      toasts.show(
+        "Filled with a code that differs from another layer's in the same sector: {names}.",
+        kind: :warning,
+      )
     }
 
     if not @blanks.is_empty() {
