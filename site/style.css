@@ -57,6 +57,9 @@ aside {
 aside [role="tablist"] { flex: none; padding-inline: 1rem }
 aside [role="tab"] { min-height: 2.75rem }
 
+/* A message after a fill can name sixty antennas. */
+.toast { max-height: 35dvh; overflow-y: auto; align-items: safe center }
+
 /* On a phone the diagram stays in view, and the panel scrolls under it. */
 @media (max-width: 52rem) {
   .planner { display: block; height: auto }

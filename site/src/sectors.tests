@@ -1,5 +1,5 @@
 // The page with sectors that span several layers.
-import test_tabs { BrowserTab, css, open_tab }
+import test_tabs { BrowserTab, css, open_tab, wait }
 import ./views/steps { enter_lists, exported_rows, on_tower, type_code }
 
 with test_tabs
@@ -21,7 +21,7 @@ fn select(tab: BrowserTab, name: Str) {
 
 // The toasts, without the button that dismisses each.
 fn messages(tab: BrowserTab) -> List<Text> {
-  tab.texts(css("[data-kind]")).map(text => text.replace(" ×", ""))
+  tab.texts(css(".toast")).map(text => text.replace(" ×", ""))
 }
 
 fn differs(names: Str) -> Text {
@@ -126,6 +126,18 @@ test "a blank that's left differs from nothing, and has its own message" {
   tab.click("Fill 2 blanks")
   expect messages(tab) == ["No code is free for T18."]
   expect exported_rows(tab) == ["T8,T,,0,L800"]
+}
+
+test "a message that names a whole crowded tower stays within a phone's screen" {
+  names = List.filled_by(60, id => "Northfield-Water-Tower-{id}")
+  rows = List.filled_by(60, id => "{names[id]},0,0,,0,T,L{id % 6}")
+  tab = open_with(rows.join("\n"), "")
+  tab.resize(390, 800)
+  tab.click("Fill 60 blanks")
+  expect messages(tab) == [differs(names.join(", "))]
+  wait(1s)
+  box = tab.bounding_box(css(".toast"))
+  expect box.y >= 0.0 and box.y + box.height <= 800.0
 }
 
 fn warnings(tab: BrowserTab) -> List<Text> { tab.texts(css(".panel .alert")) }
