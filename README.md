@@ -149,10 +149,16 @@ These are **proved**, for any network, of the functions in site/src/rules that t
 - Suggestions are in order of the distance to their nearest other user on the layer, farthest first,
   after any that nobody there uses. Of two that tie, the lower comes first. No change to another
   layer's codes changes the codes that are offered, their order or their distances.
-- Filling a tower gives each blank, in turn, the best code that's free for it by that order, and
-  leaves it blank only if none is. Another order of turns might have filled more.
+- A fill gives each blank, in turn, its sector's code if that's in the pool, isn't reserved and is
+  free for it. Otherwise it gives the best free code by that order, as it always does with no layers
+  or no bearings. It leaves a blank only if none is free. Another order of turns might have filled
+  more.
 - Taking a suggestion never creates a conflict. Nor does filling, which also never uses a reserved
-  code or changes an antenna that had one.
+  code or one outside the pool, and changes only the blanks that it's given.
+- Of the antennas that a fill was given, those found for its message are exactly the ones with a code
+  that differs from another in their sector, on another layer.
+- A tower's layer is found to be unlinked exactly when no list links one of its antennas to another
+  tower or an outside antenna, whichever end lists it.
 - The list of changes has exactly the antennas whose code differs from the pasted one, once each,
   with the old code and the new.
 - Keeping changes through a new paste changes no code but those that were planned, on an antenna of
@@ -180,6 +186,8 @@ These are **only tested**:
   antennas, putting each list on its antenna, and writing the lists back for Edit data. Also the
   cautions about a paste, that a reported problem stops it, and that a good table has none.
 - Finding the layer's column, its spelling, the layers' order and the limit of 60 on a tower.
+- That the page gives a fill, and its message, just the selected tower's blanks, in the order of their
+  rows. Also the words of that message and of Assign's warnings.
 - The formula for a distance, which is compared with another one for generated places.
 - Writing the changes as CSV, and the save as JSON. Thousands of generated sessions, which also
   paste again and reload, are compared with a plain model, from the text to the file.
@@ -202,6 +210,7 @@ which only some antennas have a layer. Its names aren't checked.
 - If a sector's code can't be taken, a fill doesn't try the codes of the sector's later rows. Nor does
   it hold a code back for a later blank's sector.
 - The message after a fill goes by the codes as the fill leaves them. A blank differs from nothing.
+  Like the one about blanks that are left, it goes after five seconds unless the pointer is on it.
 - A layer of `-` is an empty cell, as in the other columns. A table with no header has no layers.
 - Rows with no layer are reported like other bad lines: the first four by number, and all by a mark.
 - A crowded tower is reported at its sixty-first row. The lists aren't read until it's corrected.
