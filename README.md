@@ -132,6 +132,11 @@ some rows have one, the paste stops, and names the lines without.
 
 ## The rules that it keeps
 
+The proofs start from the network as the page has read it. They take as given which tower and layer
+each antenna is on, its bearing, its lists, the distances, and which spellings are one name. So a
+paste that's misread can still hide a conflict, and so can an outside antenna's unknown code. Nor do
+the proofs rule out a panic.
+
 These are **proved**, for any network, of the functions in site/src/rules that the page calls:
 
 - Two antennas are neighbors exactly when either one lists the other, or they're on one tower.
@@ -143,51 +148,52 @@ These are **proved**, for any network, of the functions in site/src/rules that t
 - A tower that has one code twice on a layer is always marked. So are two antennas that have one code
   and layer and are linked to one outside antenna, whichever end lists each link.
 - An antenna is marked exactly when a neighbor has its code and layer, a neighbor's neighbor does, or
-  two of its own neighbors share both. Its state is then never "Fine", "Changed" or "Needs a code".
+  two of its own neighbors share both. Its state in Find is then never "Fine", "Changed" or "Needs a
+  code".
 - A suggested code is in the pool, isn't reserved, and is on no neighbor or neighbor's neighbor of
   the same layer. Every such code is suggested once, and the board of codes calls just those free.
-- Suggestions are in order of the distance to their nearest other user on the layer, farthest first,
-  after any that nobody there uses. Of two that tie, the lower comes first. No change to another
-  layer's codes changes the codes that are offered, their order or their distances.
-- A fill gives each blank, in turn, its sector's code if that's in the pool, isn't reserved and is
-  free for it. Otherwise it gives the best free code by that order, as it always does with no layers
-  or no bearings. It leaves a blank only if none is free. Another order of turns might have filled
-  more.
+- Codes that nobody else on the layer uses are suggested first. The rest go by the distance to their
+  nearest other user there, farthest first. Of two that tie, the lower comes first. The codes on
+  other layers make no difference.
+- A fill gives each blank, in turn, its sector's code if that's among its suggestions, and otherwise
+  its best suggestion. With no layers or no bearings, it's always the best suggestion. A blank is left
+  only if no code is free for it, though another order of turns might have filled more.
 - Taking a suggestion never creates a conflict. Nor does filling, which also never uses a reserved
   code or one outside the pool, and changes only the blanks that it's given.
-- Of the antennas that a fill was given, those found for its message are exactly the ones with a code
-  that differs from another in their sector, on another layer.
-- A tower's layer is found to be unlinked exactly when no list links one of its antennas to another
-  tower or an outside antenna, whichever end lists it.
+- The check after a fill finds exactly the filled antennas whose code differs from another in their
+  sector, on another layer.
+- A tower counts as unlinked on a layer exactly when none of its antennas there is linked to another
+  tower or an outside antenna, whichever end lists the link.
 - The list of changes has exactly the antennas whose code differs from the pasted one, once each,
   with the old code and the new.
-- Keeping changes through a new paste changes no code but those that were planned, on an antenna of
-  the same name and the same old code that hasn't moved between layers. It keeps all of those,
-  provided that no two antennas have one name, which only a save that was edited by hand could break.
+- If you keep your changes through a new paste, a planned code is kept exactly when its antenna has
+  the same name and old code, and hasn't moved between layers. No other code changes. That assumes
+  that no two antennas have one name, which only a save that was edited by hand could break.
 
 And these, of the functions in site/src/formats:
 
 - Unless a problem is reported, there are as many antennas as lines that aren't blank, comments or
   the header, and either all have a layer or none does. No two have one name.
-- Once the neighbor lists are split into names, and the bad lines are set aside, each name that has
-  no row is found as an outside antenna's, and none that has one is. An antenna lists exactly the
-  others that its lines name. An unknown name is reported exactly when some name has no row and
-  hasn't been kept.
+- Of the names that were read from the neighbor lists, just those with no row become outside
+  antennas. Each line links its first name to the others that were read from it, and no other link
+  is made from the lists. Which names are read from a line is only tested.
+- If any of those names has no row and hasn't been kept, at least one is reported as unknown.
+  Otherwise none is. That every such name is reported is only tested.
 - The record that's saved gives back the same antennas, layers, outside antennas, lists, pool and
   codes.
 
-The proofs are about calls that return, so they don't rule out a panic. They take the distance
-between two antennas, and which spellings are one name, as given.
-
 These are **only tested**:
 
-- Splitting the text into lines, cells and names, telling headings and comments from data, and
-  reading numbers, the pool and a table of handovers. Setting bad lines aside, numbering the outside
-  antennas, putting each list on its antenna, and writing the lists back for Edit data. Also the
-  cautions about a paste, that a reported problem stops it, and that a good table has none.
-- Finding the layer's column, its spelling, the layers' order and the limit of 60 on a tower.
-- That the page gives a fill, and its message, just the selected tower's blanks, in the order of their
-  rows. Also the words of that message and of Assign's warnings.
+- Splitting the text into lines, cells and names, telling headings and comments from data, finding
+  each column, and reading numbers, the pool and a table of handovers.
+- Which tower an antenna is on when its row names none. That decides its neighbors, its sector and
+  which fill covers it.
+- Setting bad lines aside, numbering the outside antennas, and putting each list on its antenna.
+- Writing the antennas and the lists back for Edit data and Add tower.
+- The cautions about a paste, that a reported problem stops it, and that a good table has none.
+- A layer's spelling, the layers' order and the limit of 60 on a tower.
+- That a fill, and the check after it, get just the selected tower's blanks, in the order of their
+  rows. Also the words of the fill's message and of Assign's warnings.
 - The formula for a distance, which is compared with another one for generated places.
 - Writing the changes as CSV, and the save as JSON. Thousands of generated sessions, which also
   paste again and reload, are compared with a plain model, from the text to the file.
