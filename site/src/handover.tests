@@ -1,6 +1,6 @@
 // The page with neighbors that come as a table of handovers.
 import test_tabs { css, open_tab }
-import ./views/steps { conflicts_listed, enter_district }
+import ./views/steps { conflicts_listed, enter_district, enter_network, paste_network }
 
 with test_tabs
 
@@ -38,4 +38,33 @@ test "several columns of neighbors are still read as lists" {
   expect conflicts_listed(tab) == [
     "Confusion. 2 can't tell where to hand a call, since these neighbors of it share 5. 5 1 5 3",
   ]
+}
+
+const new_tower_rows = "antenna,x,y,code\nA,0,0,0\nB,1000,0,1\nC,2000,0,2\nN,500,500,"
+const handovers = "ID,Source,Target,Attempts\n1,A,B,40\n2,N,C,12"
+
+test "a list that's added under a table stops the paste" {
+  tab = open_tab("/")
+  enter_network(
+    tab,
+    new_tower_rows,
+    "{handovers}\n{each("N: A, B", "N: A, B, C, A", "N,A")}",
+    "0-3",
+  )
+  expect tab.texts(css(".problems li")) == [
+    "Line 4: This isn't a row of the table above. Write one row of the table for each neighbor.",
+  ]
+  expect tab.is_disabled("Use this network") and tab.count(css("dialog input[type=checkbox]")) == 0
+}
+
+test "a new tower's neighbors can be added as rows of the table" {
+  tab = open_tab("/")
+  paste_network(tab, new_tower_rows, "{handovers}\n3,N,A,0\n4,N,B,0", pool: "0-3")
+  expect tab.is_visible("4 antennas · 4 links") and tab.texts(css(".offer .code-tag")) == ["3"]
+}
+
+test "a row can have a colon inside its first cell, no last cell or an empty target" {
+  tab = open_tab("/")
+  paste_network(tab, new_tower_rows, "ID,Source,Target,Attempts\nA:B,A,B,40\n10:30,N,C\n3,N,,0")
+  expect tab.is_visible("4 antennas · 2 links")
 }

@@ -53,10 +53,14 @@ pub fn enter_lists(tab: BrowserTab, antennas: Str, neighbors: Str) {
   }
 }
 
-pub fn paste_network(tab: BrowserTab, antennas: Str, neighbors: Str, pool: Str = "0-503") {
+pub fn enter_network(tab: BrowserTab, antennas: Str, neighbors: Str, pool: Str) {
   tab.click("Paste network")
   enter_lists(tab, antennas, neighbors)
   tab.type("Pool of codes", pool)
+}
+
+pub fn paste_network(tab: BrowserTab, antennas: Str, neighbors: Str, pool: Str = "0-503") {
+  enter_network(tab, antennas, neighbors, pool)
   tab.click("Use this network")
 }
 
