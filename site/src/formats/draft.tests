@@ -157,3 +157,36 @@ test "a table has just its sources' links to their targets, whatever its other c
 
   expect reading.is_usable(keeps_strangers: false)
 }
+
+// What a list may have after its antenna. With none of these, it has what's between its neighbors.
+const colons: List<Text> = [": ", ":\t", ":\u{a0}", ":,", ":;"]
+
+test "a list under any table stops the paste at its line, unless it looks like a row" (
+  separator: Separator,
+  places: (Name, Name),
+  colon: Name?,
+  between: Separator,
+  owner: Name,
+  first: Name,
+  others: List<Name>,
+) {
+  header = table_row(["ID", "Attempts"], "Source", "Target", places)
+  row = table_row(["7", "40"], "0", "1", places)
+  names = ([first] + others).map(name => "{name}")
+  list = "{owner}{colon.map(at => colons[at]) else between.mark}{names.join(between.mark)}"
+  reading = read(
+    List.filled_by(5, id => "{id},1,{id}").join("\n"),
+    [header.join(separator.mark), row.join(separator.mark), list].join("\n"),
+  )
+
+  unreached = header[min(header.size, names.size + 1)..]
+  looks_like_a_row = colon is none
+    and between == separator
+    and not unreached.any(heading => heading is "Source" | "Target")
+  if not looks_like_a_row { expect not reading.is_usable(keeps_strangers: false) }
+
+  // No box in the dialog lets a list with a colon through.
+  if colon is not none {
+    expect reading.list_problems.map(problem => problem.line) == [3]
+  }
+}
