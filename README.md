@@ -42,6 +42,8 @@ These limits remain:
 - **Lists that aren't a table of handovers are read as nothing but names.** An extra column there
   becomes links, with no error if its values are also antennas' names. That's so with no headings,
   with only two, or with two that fit, as in `Source,Target,Target PCI`.
+- **Under a table of handovers, a list that looks like a row is read as one.** Under
+  `ID,Source,Target`, the line `N,A,B` links A to B, and N to nothing.
 - **A list that's wrapped with none of the signs given below** is misread, with no error.
 - **A stand-in for a tower's name, such as `N/A`, is one tower,** whose antennas are all neighbors.
   Leave the cell empty instead. More than 60 antennas on one tower, on all layers together, stop a
@@ -93,7 +95,9 @@ The neighbors can also be a **table of handovers**, such as one under `ID,Source
 The first line heads a table if it names no antenna and has three cells or more, of which just one
 has "source" or "serving", and just one other has "target", "neighbor" or "neighbour", in any case.
 Only those two columns are then read, and the dialog names the rest as unused. A row with anything
-beyond the last heading stops the paste.
+beyond the last heading stops the paste. So does a list, such as `N: A, B` or `N,A`, which is a line
+whose first cell has a colon that ends a word, or that has a source but ends before the target's
+column. Write one row of the table for each neighbor instead.
 
 ### Frequency layers
 

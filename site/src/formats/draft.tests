@@ -143,19 +143,24 @@ test "a table has just its sources' links to their targets, whatever its other c
   var lines: List<Text> = [
     table_row(["ID", "Attempts"], source, target, places).join(separator.mark),
   ]
+  var links = List<(Name, Name)>(), refused = List<Size>()
   for (from, to, extras) in rows {
     cells = table_row(extras.map(extra => extra.written(separator)), "{from}", "{to}", places)
     lines.push(cells.join(separator.mark))
+
+    // A note in the first cell has a colon, like a list.
+    if cells[0].has(':') { refused.push(lines.size) } else { links.push((from, to)) }
   }
 
   reading = read(List.filled_by(5, id => "{id},1,{id}").join("\n"), lines.join("\n"))
   for a, antenna in reading.network.antennas {
     for b in 0..5 {
-      expect antenna.listed.has(b) == (a != b and rows.any(row => row.0 == a and row.1 == b))
+      expect antenna.listed.has(b) == (a != b and links.any(link => link.0 == a and link.1 == b))
     }
   }
 
-  expect reading.is_usable(keeps_strangers: false)
+  expect reading.list_problems.map(problem => problem.line) == refused
+  expect reading.is_usable(keeps_strangers: false) == refused.is_empty()
 }
 
 // What a list may have after its antenna. With none of these, it has what's between its neighbors.

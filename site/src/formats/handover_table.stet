@@ -33,7 +33,12 @@ pub fn read(lines: [(Size, Text)], is_spaced: Bool) -> HandoverTable? {
   var table = HandoverTable { headings, unused }
   for (line, text) in lines[1..] {
     cells = split_cells(text, separator)
-    if unmatched_quote(line, text) is some(problem) {
+    if is_a_list(cells, source, target) {
+      table.problems.push(Problem {
+        line,
+        message: "This isn't a row of the table above. Write one row of the table for each neighbor.",
+      })
+    } else if unmatched_quote(line, text) is some(problem) {
       table.problems.push(problem)
     } else if filled_width(cells) > width {
       table.problems.push(Problem { line, message: "This row goes beyond the last heading." })
@@ -53,6 +58,17 @@ pub fn read(lines: [(Size, Text)], is_spaced: Bool) -> HandoverTable? {
   }
 
   table
+}
+
+// A list such as "N: A, B" or "N,A" would pass for a row, and its links would be lost.
+fn is_a_list(cells: [Text], source: Size, target: Size) -> Bool {
+  has_source = cells.get(source) is some(cell) and not cell.is_empty()
+  (has_source and cells.size <= target) or (cells.first() is some(cell) and begins_a_list(cell))
+}
+
+// Whether a colon ends one of its words, which the one in "10:30" doesn't.
+pub fn begins_a_list(cell: Str) -> Bool {
+  cell.ends_with(":") or [": ", ":\t", ":\u{a0}", ":,", ":;"].any(end => cell.contains(end))
 }
 
 // The places of the source and the target.

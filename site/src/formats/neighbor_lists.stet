@@ -43,7 +43,8 @@ pub fn read(text: Str, ids: Map<Text, AntennaId>, kept: [Text] = []) -> Neighbor
   known = with_names(ids, kept)
   lines = numbered_lines(text).filter(((_, line)) => has_a_name(line))
   by_spaces = is_spaced(lines, known)
-  split = split_table(lines, known, by_spaces) else split_lists(lines, known, by_spaces)
+  split = split_table(lines, known, by_spaces or has_spaced_rows(lines, known))
+    else split_lists(lines, known, by_spaces)
 
   var problems = split.problems, ownerless = List<Problem>(), usable = List<Row>()
   for row in split.rows {
@@ -243,6 +244,13 @@ fn is_spaced(lines: [(Size, Text)], ids: Map<Text, AntennaId>) -> Bool {
   plain = lines.map(((_, text)) => with_commas(text))
   not ids.any((key, _) => key.has(' '))
     and plain.all(text => not text.has(',') and cut_at_colon(text, ids) is none)
+}
+
+// A list's colon mustn't hide that it's under a table with spaces between its cells. It takes
+// headings and a row to show that, since "Source cell Neighbors" may well head lists.
+fn has_spaced_rows(lines: [(Size, Text)], ids: Map<Text, AntennaId>) -> Bool {
+  rows = lines.filter(((_, text)) => not handover_table.begins_a_list(text.trim().cut(' ').0))
+  is_spaced(rows, ids) and rows.count(((_, text)) => text.trim().has(' ')) > 1
 }
 
 // This is none unless the first line heads a table, and names no antenna however it's split.

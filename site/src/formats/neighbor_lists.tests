@@ -70,6 +70,12 @@ test "a first line of headings is passed over, and handed back" {
     == NeighborLists { lists: [[1], [], [], []], strangers: [], header }
 }
 
+test "headings with spaces between them head no table if only lists follow" {
+  header = "Source cell Neighbors"
+  expect read("{header}\nOld: Mill\nMill", short_ids)
+    == NeighborLists { lists: [[1], [], []], strangers: [], header }
+}
+
 test "unknown names aren't taken for headings" {
   text = each("Target-1: Target-2", "Target-A,Target-B", "Far: Neighborhood", "Cell,Name")
   expect unknown_on(read(text, ids)) == [1, 1]
@@ -187,7 +193,7 @@ test "lines that name nothing change nothing, wherever they are" (fillers: List<
 
 test "a table is read however it's laid out" {
   (header, rows, unused_columns): (Str, Str, List<Text>) = each(
-    (",Source,Target,,", "0,A,B,,\n,A,Old Mill\n2,B", ["column 1"]),
+    (",Source,Target,,", "0,A,B,,\n,A,Old Mill\n2,B,", ["column 1"]),
     ("\"Note\", \"Serving\", \"Neighbor\"", "\"B, 310:7\", \"A\", \"B, Old Mill\"", ["Note"]),
     (
       "Height,Width,Source,Target,Note",
@@ -233,6 +239,8 @@ test "a row that can't be matched with the headings is refused" {
     "Source,Target,Note\nOld,Mill,\"a",
     "Source,Target,Count\nOld;Mill;3",
     "ID Source Target\nOld Mill",
+    "Source Target Count\nOld Mill",
+    ",Source,Target,,\n2,Mill",
   )
   found = read(text, short_ids)
   expect lines_of(found.problems) == [2] and found.lists == [[], [], []]
