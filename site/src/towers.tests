@@ -1,6 +1,8 @@
 // The page with lists that leave out the links within a tower.
-import test_tabs { css, open_blank_tab, open_tab }
-import ./views/steps { conflicts_listed, enter_district, exported_rows, is_drawn_for }
+import test_tabs { BrowserTab, css, open_blank_tab, open_tab }
+import ./views/steps {
+  conflicts_listed, enter_district, exported_rows, is_drawn_for, paste_network,
+}
 
 with test_tabs
 
@@ -84,4 +86,58 @@ test "a city on one tower is refused at once, with just that said" {
   enter_district(tab, rows_on_one_tower(5000), "A1: A4999")
   expect tab.is_disabled("Use this network") and tab.count(css(".problems li")) == 1
   expect tab.has_text(css(".problems"), "Line 62: The tower “N/A”")
+}
+
+const rows_field = css("textarea[aria-label='Antennas']")
+
+// The open dialog's tower cells, where there are no layers.
+fn tower_cells(tab: BrowserTab) -> List<Text> {
+  tab.value(rows_field).lines()[1..].map(row => "{row.cut_last(',').1 else row}")
+}
+
+fn correct(tab: BrowserTab, wrong: Str, right: Str) {
+  tab.type(rows_field, tab.value(rows_field).replace(wrong, right))
+  tab.click("Use this network")
+}
+
+test "an antenna with no tower joins the one that its position is corrected to, after a reload" {
+  tab = open_tab("/")
+  rows = "antenna,x,y,code\nA-1,1000,0,0\nA-2,100,0,\nB,2000,0,1\nC,3000,0,2"
+  paste_network(tab, rows, "A-1: C\nA-2: B", pool: "0-2")
+  tab.reload()
+  tab.click("Edit data")
+  expect tower_cells(tab) == ["", "", "", ""]
+  correct(tab, "A-2,100,", "A-2,1000,")
+  expect tab.is_visible("4 antennas · 3 links") and tab.count(css(".offer")) == 0
+  tab.click("Fill 1 blank")
+  expect tab.is_visible("No code is free for A-2.") and tab.is_visible("Export 0")
+}
+
+const half_named = "antenna,x,y,code,bearing,tower\nT-1,1000,0,4,0,T\nT-2,1000,0,4,120,"
+
+test "an antenna with no tower leaves the one that its position is corrected from" {
+  tab = open_tab("/")
+  paste_network(tab, half_named, "")
+  expect conflicts_listed(tab) == ["Collision. These neighbors both have 4. 4 T-1 4 T-2"]
+  tab.click("Edit data")
+  expect tower_cells(tab) == ["T", ""]
+  correct(tab, "T-2,1000,", "T-2,9000,")
+  expect tab.is_visible("2 antennas · 0 links") and tab.is_visible("Conflicts 0")
+}
+
+test "Add tower leaves an empty tower cell empty" {
+  tab = open_tab("/")
+  paste_network(tab, half_named, "")
+  tab.reload()
+  tab.click("Add tower")
+  tab.press("enter")
+  expect tower_cells(tab) == ["New", "New", "New", "T", ""]
+}
+
+test "an old save keeps the towers that it has, though a row may never have named them" {
+  tab = open_blank_tab()
+  tab.store(:local, "plan", old_save)
+  tab.visit("/")
+  tab.click("Edit data")
+  expect tower_cells(tab) == ["T", "t", "D"]
 }
