@@ -1,0 +1,60 @@
+// Generated rows that may name no tower, from the pasted text to the links.
+import json
+import ../rules/network { Network }
+import ../rules/plan { Plan }
+import ../rules/pool { lte_pool }
+import ./draft { Draft }
+import ./saved_plan { SavedPlan }
+
+// There are few positions and few towers, so that they often meet.
+type Few = Size where it < 3
+
+data Row { x: Few, tower: Few? }
+type Rows = List<Row> where 1 <= it.size <= 6
+
+fn tower_cell(tower: Few?) -> Text { "T{tower else return ""}" }
+
+fn table_of(rows: [Row]) -> Text {
+  lines = List.filled_by(rows.size, id => "A{id},{rows[id].x},0,,,{tower_cell(rows[id].tower)}")
+  "antenna,x,y,code,bearing,tower\n{lines.join("\n")}"
+}
+
+fn network_of(table: Str, lists: Str) -> Network {
+  reading = draft.read(table, lists)
+  expect reading.is_usable(keeps_strangers: false)
+  reading.network
+}
+
+// What Edit data opens with, after a reload.
+fn reopened(take network: Network) -> Draft {
+  Draft.of(json.decode<SavedPlan>(json.encode(SavedPlan.of(Plan(network, lte_pool)))).plan())
+}
+
+type Correction = move(Few) | rename(Few?)
+
+// Changes one cell of one row, and leaves the rest as they're written.
+fn corrected(table: Str, row: Size, correction: Correction) -> Text {
+  var lines = table.lines().map(line => line.split(',').list().map(cell => "{cell}"))
+  match correction {
+    :move(x) => lines[row + 1][1] = "{x}"
+    :rename(tower) => lines[row + 1][5] = tower_cell(tower)
+  }
+
+  lines.map(cells => cells.join(",")).join("\n")
+}
+
+test "correcting rows under Edit data gives the network that pasting them afresh does" (
+  rows: Rows,
+  links: List<(u8, u8)>,
+  corrections: List<(u8, Correction)>,
+) {
+  lists = links.map(((a, b)) => "A{Int(a) % rows.size}: A{Int(b) % rows.size}").join("\n")
+  var table = table_of(rows), network = network_of(table, lists)
+  for (place, correction) in corrections {
+    (row, dialog) = (Int(place) % rows.size, reopened(network))
+    network = network_of(corrected(dialog.antennas, row, correction), dialog.neighbors)
+    table = corrected(table, row, correction)
+    afresh = network_of(table, lists)
+    expect network.towers == afresh.towers and network.neighbors == afresh.neighbors
+  }
+}
