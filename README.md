@@ -213,7 +213,14 @@ which only some antennas have a layer. Its names aren't checked.
 - Antennas on one tower are always neighbors, and otherwise only the lists say who is. The page
   doesn't write a tower's links into the lists, even for Add tower, so they go when an antenna moves
   to another. One that you listed yourself stays. Neither is called listed in only one direction.
-- An antenna with no tower is on the tower at its exact position, so it's those antennas' neighbor.
+- An antenna whose row names no tower is on the tower at its exact position, so it's those antennas'
+  neighbor. If several are named there, that's the first. If none is, the tower goes by its first
+  antenna's name.
+- Edit data and Add tower show an empty tower cell wherever the row had none, so correcting a row
+  gives the same towers and links as pasting the corrected rows afresh. A plan that an older page
+  saved has a name in every tower cell, and keeps those towers until you empty the cells.
+- At the exact position of an antenna that names no tower, Add tower stands a centimeter to the east,
+  so that the antenna stays on the tower that it was on.
 - Assign warns if no list links the selected antenna's tower to any other. With layers, the far end
   of a link can be on any layer, and a tower's only antenna gets the same warning as any other.
 - Bearings have to match exactly, so 90 and 90.5 are two sectors.

@@ -1,7 +1,7 @@
 // Where the diagram puts each antenna, and the patch of ground that it draws for it. The patches
 // only show which antenna is nearest. Who is a neighbor comes from the lists and the towers.
 // Each layer has its own masts and patches, on the same ground as the others'.
-import ../rules/network { Antenna, AntennaId, LayerKey, Network, name_key }
+import ../rules/network { AntennaId, LayerKey, Network }
 import ./geometry { Point, circle, encloses, nearer_part }
 import ./projection { Projection }
 
@@ -38,7 +38,7 @@ pub fn Layout.new(network: Network) -> Layout {
 
   projection = Projection { origin: network.antennas[0].position, units: network.units }
   var masts = List<Mast>(), sectors = List.filled(network.antennas.size, Sector {})
-  for on_layer in split_by_layer(find_masts(network.antennas, projection), network) {
+  for on_layer in split_by_layer(find_masts(network, projection), network) {
     spacing = spacing_of(on_layer)
     for mast in on_layer {
       facings =
@@ -68,7 +68,7 @@ fn split_by_layer(masts: [Mast], network: Network) -> List<List<Mast>> {
   var by_layer = Map<LayerKey, List<Mast>>()
   for mast in masts {
     for layer, antennas in network.by_layer(mast.antennas) {
-      name = network.antennas[antennas[0]].tower
+      name = network.tower_names[antennas[0]]
       edit on_layer = by_layer.get_or_insert(layer, [])
       on_layer.push(Mast { id: on_layer.size, name, at: mast.at, antennas, layer })
     }
@@ -79,21 +79,21 @@ fn split_by_layer(masts: [Mast], network: Network) -> List<List<Mast>> {
   layers
 }
 
-fn find_masts(antennas: [Antenna], projection: Projection) -> List<Mast> {
+fn find_masts(network: Network, projection: Projection) -> List<Mast> {
   var masts = List<Mast>(), by_tower = Map<Text, Size>(), by_spot = Map<(Int, Int), Size>()
-  for id, antenna in antennas {
+  for id, antenna in network.antennas {
     at = projection.point_of(antenna.position)
     spot = ((at.x * 10.0).round().to_int_clamped(), (at.y * 10.0).round().to_int_clamped())
-    own = by_tower.get(name_key(antenna.tower))
+    own = by_tower.get(network.towers[id])
     is_near_own = own is some(known) and masts[known].at.distance_to(at) <= same_mast_meters
     mast = copy ((if is_near_own { own } else { by_spot.get(spot) }) else masts.size)
     if mast == masts.size {
-      masts.push(Mast { id: mast, name: antenna.tower, at, antennas: [] })
+      masts.push(Mast { id: mast, name: network.tower_names[id], at, antennas: [] })
       by_spot[spot] = mast
     }
 
     masts[mast].antennas.push(id)
-    by_tower[name_key(antenna.tower)] = mast
+    by_tower[network.towers[id]] = mast
   }
 
   masts

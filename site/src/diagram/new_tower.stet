@@ -7,8 +7,8 @@ const bearings: List<Bearing> = [0.0, 120.0, 240.0]
 
 // The tower's antennas go first, where they'll be seen, and list those whose ground they touch on
 // their layer. They don't list each other, or they'd stay linked if one moved to another tower.
-pub fn added_to(network: Network, position: Position, layer: Str) -> Network {
-  tower = unused_name(network)
+pub fn added_to(network: Network, wanted: Position, layer: Str) -> Network {
+  (tower, position) = (unused_name(network), unclaimed_position(network, wanted))
   var antennas = List<Antenna>()
   for i, bearing in bearings {
     antennas.push(Antenna { name: "{tower}-{i + 1}", tower, layer, position, bearing })
@@ -27,13 +27,27 @@ pub fn added_to(network: Network, position: Position, layer: Str) -> Network {
   Network(network.units, antennas, outside, layer_order: network.layer_names().keys())
 }
 
+// At the exact position of an antenna that names no tower, the new one would take that antenna from
+// the tower that it's on. So it stands about a centimeter to the east.
+fn unclaimed_position(network: Network, wanted: Position) -> Position {
+  step = if network.units == :degrees { 1.0e-7 } else { 0.01 }
+  var position = wanted
+  while network.antennas.any(
+    antenna => not antenna.names_a_tower() and antenna.position == position
+  ) {
+    position.east = (position.east + step).round_to(7)
+  }
+
+  position
+}
+
 fn renumbered(listed: [AntennaId]) -> List<AntennaId> { listed.map(id => id + bearings.size) }
 
 // An outside antenna's name is in use too, since a row of that name would take over its links.
 fn unused_name(network: Network) -> Text {
   keys = List.filled_by(network.neighbors.size, id => name_key(network.name_of(id)))
   var name = "New", number = 1
-  while network.antennas.any(antenna => name_key(antenna.tower) == name_key(name))
+  while network.tower_names.any(tower => name_key(tower) == name_key(name))
       or keys.any(key => key.starts_with(name_key("{name}-"))) {
     number += 1
     name = "New{number}"

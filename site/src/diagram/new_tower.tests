@@ -28,3 +28,11 @@ test "a new tower's guesses pass over another layer, even one at its own spot" {
   network = added_to(draft.read(table, "").network, middle, "a")
   expect neighbor_lists.write(network).lines() == ["New-1: N", "New-2: SE", "New-3: SW"]
 }
+
+test "a new tower takes no antenna from the tower at its position, and lists those there" {
+  table = "name,{each("x,y", "lon,lat")},tower\nA,0,0,{each("T", "")}\nB,0,0,"
+  before = draft.read(table, "").network
+  network = added_to(before, middle, "")
+  expect network.towers[3..] == before.towers[..] and network.tower_of(0) == [0, 1, 2]
+  expect network.antennas[0].listed == [3, 4] and network.meters_apart(0, 3) == 0
+}

@@ -5,6 +5,7 @@ import ../rules/network {
 }
 import ../rules/pool { Code, highest_code, parse_code }
 import ../rules/position { Position, Units, max_grid_meters }
+import ../rules/towers { name_towers }
 import ./columns { Column, Columns, usual_header }
 import ./lines { Problem, numbered_lines, separator_in }
 
@@ -94,13 +95,14 @@ fn missing_layers(antennas: [Antenna], line_of_name: Map<Text, Size>) -> List<Pr
 // Each is reported once, at its first antenna too many.
 fn crowded_towers(antennas: [Antenna], line_of_name: Map<Text, Size>) -> List<Problem> {
   var counts = Map<Text, Int>(), problems = List<Problem>()
-  for antenna in antennas {
-    edit count = counts.get_or_insert(name_key(antenna.tower), 0)
+  names = name_towers(antennas)
+  for id, antenna in antennas {
+    edit count = counts.get_or_insert(name_key(names[id]), 0)
     count += 1
     if count == most_on_a_tower + 1 {
       problems.push(Problem {
         line: line_of(antenna, line_of_name),
-        message: "The tower “{antenna.tower}” has more than {most_on_a_tower} antennas. If that name is a stand-in, leave its cells empty.",
+        message: "The tower “{names[id]}” has more than {most_on_a_tower} antennas. If that name is a stand-in, leave its cells empty.",
       })
     }
   }
@@ -158,7 +160,6 @@ fn read_rows(
     }
   }
 
-  name_towers(edit table.antennas)
   spell_layers_alike(edit table.antennas)
   (table, line_of_name)
 }
@@ -291,24 +292,6 @@ fn parse_number(cell: Str) -> F64? {
   if number.is_finite() { number } else { none }
 }
 
-// An antenna with no tower joins the one at its spot. If none is named there, the spot's first
-// antenna lends its name.
-fn name_towers(edit antennas: List<Antenna>) {
-  claim antennas.size == (old antennas).size
-  claim every id, antenna in antennas { antenna.name == (old antennas)[id].name }
-
-  var tower_at = Map<(u64, u64), Text>()
-  for antenna in antennas {
-    if not antenna.tower.is_empty() { _ = tower_at.get_or_insert(spot_of(antenna), antenna.tower) }
-  }
-
-  for edit antenna in antennas {
-    if antenna.tower.is_empty() {
-      antenna.tower = tower_at.get_or_insert(spot_of(antenna), antenna.name)
-    }
-  }
-}
-
 // A layer is spelled as in its first row.
 fn spell_layers_alike(edit antennas: List<Antenna>) {
   claim antennas.size == (old antennas).size
@@ -318,10 +301,6 @@ fn spell_layers_alike(edit antennas: List<Antenna>) {
   for edit antenna in antennas {
     antenna.layer = spellings.get_or_insert(name_key(antenna.layer), antenna.layer)
   }
-}
-
-fn spot_of(antenna: Antenna) -> (u64, u64) {
-  (antenna.position.east.bits(), antenna.position.north.bits())
 }
 
 pub fn write(antennas: [Antenna], units: Units) -> Text {

@@ -24,12 +24,12 @@ test "x and y are meters, and columns that mean nothing here are named" {
   table = read("cell id,cell name,y,x,vendor\n41,A,2000,500,Acme")
   expect table.units == :meters and table.ignored_columns == ["cell id", "vendor"]
   expect table.antennas
-    == [Antenna { name: "A", tower: "A", position: Position { east: 500.0, north: 2000.0 } }]
+    == [Antenna { name: "A", tower: "", position: Position { east: 500.0, north: 2000.0 } }]
 }
 
 test "antennas at one spot share a tower, and 0 is a code while a blank isn't" {
   antennas = read("A,1,1,0\nB,1,2,\nC,1,1,?\nD,1,2").antennas
-  expect antennas.map(antenna => antenna.tower) == ["A", "B", "A", "B"]
+  expect name_towers(antennas) == ["A", "B", "A", "B"]
   expect antennas.map(antenna => antenna.code) == [0, none, none, none]
 }
 
@@ -91,7 +91,8 @@ test "between spaces, a bearing doesn't slide into a blank code's place" {
 test "a dash is an empty cell, so it doesn't put two antennas on one tower" {
   antennas = read("A 1 1 7 - -\nNew 1 2 - 120 -").antennas
   expect antennas.map(antenna => (antenna.code, antenna.bearing, antenna.tower))
-    == [(7, none, "A"), (none, 120.0, "New")]
+    == [(7, none, ""), (none, 120.0, "")]
+  expect name_towers(antennas) == ["A", "New"]
 }
 
 test "a stray comma doesn't give a new antenna a code, though its last cell is blank" {
@@ -154,7 +155,7 @@ test "the unit of a column that isn't used doesn't matter" {
 
 test "a new antenna joins the tower at its spot, though it's listed first" {
   antennas = read("name,x,y,tower\nNew,0,0,\nMill-1,0,0,Mill").antennas
-  expect antennas.map(antenna => antenna.tower) == ["Mill", "Mill"]
+  expect name_towers(antennas) == ["Mill", "Mill"]
 }
 
 type Few = Size where it < 3
@@ -168,7 +169,7 @@ test "a blank tower is the first that's named at its spot, or else its first ant
   for id, (spot, _) in rows {
     there = List.filled_by(rows.size, it => it).filter(other => rows[other].0 == spot)
     named = there.filter_map(other => towers[other])
-    expect antennas[id].tower == (towers[id] else named.first() else "A{there[0]}")
+    expect name_towers(antennas)[id] == (towers[id] else named.first() else "A{there[0]}")
   }
 }
 

@@ -14,7 +14,7 @@ pub fn write(plan: Plan) -> Text {
     antenna = plan.network.antennas[change.antenna]
     cells = [
       antenna.name,
-      antenna.tower,
+      plan.network.tower_names[change.antenna],
       cell_for(change.before),
       cell_for(change.after),
       antenna.layer,

@@ -184,7 +184,7 @@ pub proof fn no_conflict_goes_unmarked(plan: Plan, conflict: Conflict, antenna: 
 // Nor may they pass over a tower that has one code twice, whatever the lists say.
 pub proof fn no_tower_repeats_a_code_unmarked(plan: Plan, a: AntennaId, b: AntennaId) {
   require share_a_code(plan, a, b)
-  require name_key(plan.network.antennas[a].tower) == name_key(plan.network.antennas[b].tower)
+  require plan.network.towers[a] == plan.network.towers[b]
   claim if Flags.of(plan) returns flags { flags.state_of(plan, a) == :collision }
 }
 

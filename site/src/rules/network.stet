@@ -3,6 +3,7 @@ import json { Json }
 import unicode
 import ./pool { Code }
 import ./position { Position, Units, meters_between }
+import ./towers { name_towers }
 
 // An antenna is known by its place in the network's list. The outside ones come after the rest.
 pub type AntennaId = Size
@@ -14,7 +15,8 @@ pub type LayerKey = Text
 pub type Bearing = F64 where 0.0 <= it <= 360.0
 
 // `code` is the one that it has on the air today, and `listed` is its own neighbor list. `layer` is
-// its frequency layer, and is empty in a network that has none.
+// its frequency layer, and is empty in a network that has none. `tower` is just what its row says,
+// which may be nothing. The Network knows which tower it's on.
 pub data Antenna {
   name: Text,
   tower: Text,
@@ -68,11 +70,12 @@ pub type Network {
   pub readonly outside: List<OutsideAntenna>,
   pub readonly layer_order: List<LayerKey>,
   pub readonly towers: List<Text>,
+  pub readonly tower_names: List<Text>,
   pub readonly layers: List<LayerKey>,
   pub readonly neighbors: List<Set<AntennaId>>,
 }
-  claim @towers.size == @antennas.size
-  claim every id, antenna in @antennas { @towers[id] == name_key(antenna.tower) }
+  claim @towers.size == @antennas.size and @tower_names.size == @antennas.size
+  claim every id, name in @tower_names { @towers[id] == name_key(name) }
   claim @layers.size == @antennas.size
   claim every id, antenna in @antennas { @layers[id] == name_key(antenna.layer) }
   claim @neighbors.size == @antennas.size + @outside.size
@@ -93,11 +96,12 @@ pub fn Network.new(
     and identical(result.outside, outside)
     and result.layer_order == layer_order
 
-  towers = antennas.map(antenna => name_key(antenna.tower))
+  tower_names = name_towers(antennas)
+  towers = tower_names.map(name => name_key(name))
   layers = antennas.map(antenna => name_key(antenna.layer))
   neighbors =
     both_ways(lists_with_towers(antennas, towers) + outside.map(antenna => antenna.listed))
-  Network { units, antennas, outside, layer_order, towers, layers, neighbors }
+  Network { units, antennas, outside, layer_order, towers, tower_names, layers, neighbors }
 }
 
 // Each antenna's own list, and then those before it on its tower.
@@ -167,6 +171,8 @@ fn both_ways(listed: [List<AntennaId>]) -> List<Set<AntennaId>> {
 
   neighbors
 }
+
+pub fn Antenna.names_a_tower(self) -> Bool { not @tower.is_empty() }
 
 pub fn Antenna.has_layer(self) -> Bool { not @layer.is_empty() }
 
@@ -283,9 +289,7 @@ pub fn Network.ids_by_name(self) -> Map<Text, AntennaId> {
 pub fn Network.tower_of(self, antenna: AntennaId) -> List<AntennaId> {
   require antenna < @antennas.size
   claim every id: AntennaId {
-    result.has(id)
-      == (id < @antennas.size
-        and name_key(@antennas[id].tower) == name_key(@antennas[antenna].tower))
+    result.has(id) == (id < @antennas.size and @towers[id] == @towers[antenna])
   }
 
   var found = List<AntennaId>()

@@ -52,7 +52,7 @@ live own_antennas: List<AntennaId> = if workspace.selected is some(id) {
 }
 
 live own_name: Text = if workspace.selected is some(id) {
-  workspace.network.antennas[id].tower
+  workspace.network.tower_names[id]
 } else {
   ""
 }

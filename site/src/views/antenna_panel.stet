@@ -63,7 +63,7 @@ view Tower(antenna: AntennaId) {
 
   <section class="tower" tabindex="-1">
     <header>
-      <h2>"Tower {workspace.network.antennas[antenna].tower}"</h2>
+      <h2>"Tower {workspace.network.tower_names[antenna]}"</h2>
       if not @blanks.is_empty() {
         <button class="primary small" on.click={fill()}>
           <Icon name={icons.wand_sparkles}/>

@@ -15,7 +15,8 @@ fn row_for(id: AntennaId) -> AntennaRow {
   antenna = workspace.network.antennas[id]
   code = workspace.plan.codes[id]
   state = workspace.flags.state_of(workspace.plan, id).label
-  AntennaRow { id, antenna: antenna.name, tower: antenna.tower, layer: antenna.layer, code, state }
+  tower = workspace.network.tower_names[id]
+  AntennaRow { id, antenna: antenna.name, tower, layer: antenna.layer, code, state }
 }
 
 pub view Directory() {
