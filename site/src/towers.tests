@@ -1,7 +1,7 @@
 // The page with lists that leave out the links within a tower.
 import test_tabs { BrowserTab, css, open_blank_tab, open_tab }
 import ./views/steps {
-  conflicts_listed, enter_district, exported_rows, is_drawn_for, paste_network,
+  conflicts_listed, enter_district, exported_rows, is_drawn_for, on_tower, paste_network,
 }
 
 with test_tabs
@@ -140,4 +140,24 @@ test "an old save keeps the towers that it has, though a row may never have name
   tab.visit("/")
   tab.click("Edit data")
   expect tower_cells(tab) == ["T", "t", "D"]
+}
+
+const numbered = "antenna,x,y,code,bearing,tower\n1011,0,0,5,0,101\n1012,0,0,,120,101"
+
+test "an antenna with no tower stands alone, though a distant tower has its name" {
+  tab = open_tab("/")
+  paste_network(tab, "{numbered}\n101,40000,0,5,,", "", pool: "0-9")
+  expect tab.is_visible("3 antennas · 1 link") and tab.is_visible("Conflicts 0")
+  tab.reload()
+  tab.click("Edit data")
+  tab.click("Use this network")
+  expect tab.is_visible("3 antennas · 1 link") and tab.is_visible("Conflicts 0")
+}
+
+test "a tower's fill leaves out a distant antenna that has the tower's name" {
+  tab = open_tab("/")
+  paste_network(tab, "{numbered}\n101,40000,0,,,", "", pool: "0-9")
+  tab.click(on_tower("1012"))
+  tab.click(css(".tower header button"))
+  expect exported_rows(tab) == ["1012,101,,0"]
 }
