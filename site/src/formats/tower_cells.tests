@@ -12,7 +12,8 @@ type Few = Size where it < 3
 data Row { x: Few, tower: Few? }
 type Rows = List<Row> where 1 <= it.size <= 6
 
-fn tower_cell(tower: Few?) -> Text { "T{tower else return ""}" }
+// The towers have the first antennas' names.
+fn tower_cell(tower: Few?) -> Text { "a{tower else return ""}" }
 
 fn table_of(rows: [Row]) -> Text {
   lines = List.filled_by(rows.size, id => "A{id},{rows[id].x},0,,,{tower_cell(rows[id].tower)}")
@@ -28,6 +29,26 @@ fn network_of(table: Str, lists: Str) -> Network {
 // What Edit data opens with, after a reload.
 fn reopened(take network: Network) -> Draft {
   Draft.of(json.decode<SavedPlan>(json.encode(SavedPlan.of(Plan(network, lte_pool)))).plan())
+}
+
+// The tower that a row names, or else the first that's named at its position.
+fn named_tower(rows: [Row], row: Row) -> Few? {
+  ([row] + rows.filter(other => other.x == row.x)).filter_map(other => other.tower).first()
+}
+
+test "an antenna that names no tower is on the one at its position, and on no other" (rows: Rows) {
+  pasted = network_of(table_of(rows), "")
+  network = each(pasted, network_of(reopened(pasted).antennas, ""))
+  for a, row in rows {
+    tower = named_tower(rows, row)
+    together = List
+      .filled_by(rows.size, b => b)
+      .filter(
+        b => named_tower(rows, rows[b]) == tower and (tower is not none or rows[b].x == row.x)
+      )
+    expect network.tower_of(a) == together
+    expect network.neighbors[a].keys().sorted() == together.filter(b => b != a)
+  }
 }
 
 type Correction = move(Few) | rename(Few?)
