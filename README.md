@@ -215,7 +215,8 @@ which only some antennas have a layer. Its names aren't checked.
   to another. One that you listed yourself stays. Neither is called listed in only one direction.
 - An antenna whose row names no tower is on the tower at its exact position, so it's those antennas'
   neighbor. If several are named there, that's the first. If none is, the tower goes by its first
-  antenna's name.
+  antenna's name. If another tower has that name, the two stay apart, and the page and the export
+  call this one `101 (unnamed)`, say.
 - Edit data and Add tower show an empty tower cell wherever the row had none, so correcting a row
   gives the same towers and links as pasting the corrected rows afresh. A plan that an older page
   saved has a name in every tower cell, and keeps those towers until you empty the cells.

@@ -2,6 +2,7 @@
 // only show which antenna is nearest. Who is a neighbor comes from the lists and the towers.
 // Each layer has its own masts and patches, on the same ground as the others'.
 import ../rules/network { AntennaId, LayerKey, Network }
+import ../rules/towers { TowerKey }
 import ./geometry { Point, circle, encloses, nearer_part }
 import ./projection { Projection }
 
@@ -80,7 +81,7 @@ fn split_by_layer(masts: [Mast], network: Network) -> List<List<Mast>> {
 }
 
 fn find_masts(network: Network, projection: Projection) -> List<Mast> {
-  var masts = List<Mast>(), by_tower = Map<Text, Size>(), by_spot = Map<(Int, Int), Size>()
+  var masts = List<Mast>(), by_tower = Map<TowerKey, Size>(), by_spot = Map<(Int, Int), Size>()
   for id, antenna in network.antennas {
     at = projection.point_of(antenna.position)
     spot = ((at.x * 10.0).round().to_int_clamped(), (at.y * 10.0).round().to_int_clamped())

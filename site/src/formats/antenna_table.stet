@@ -5,7 +5,7 @@ import ../rules/network {
 }
 import ../rules/pool { Code, highest_code, parse_code }
 import ../rules/position { Position, Units, max_grid_meters }
-import ../rules/towers { name_towers }
+import ../rules/towers { TowerKey, find_towers, name_towers }
 import ./columns { Column, Columns, usual_header }
 import ./lines { Problem, numbered_lines, separator_in }
 
@@ -94,10 +94,10 @@ fn missing_layers(antennas: [Antenna], line_of_name: Map<Text, Size>) -> List<Pr
 
 // Each is reported once, at its first antenna too many.
 fn crowded_towers(antennas: [Antenna], line_of_name: Map<Text, Size>) -> List<Problem> {
-  var counts = Map<Text, Int>(), problems = List<Problem>()
-  names = name_towers(antennas)
+  var counts = Map<TowerKey, Int>(), problems = List<Problem>()
+  (towers, names) = (find_towers(antennas), name_towers(antennas))
   for id, antenna in antennas {
-    edit count = counts.get_or_insert(name_key(names[id]), 0)
+    edit count = counts.get_or_insert(towers[id], 0)
     count += 1
     if count == most_on_a_tower + 1 {
       problems.push(Problem {

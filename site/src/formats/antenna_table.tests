@@ -205,3 +205,8 @@ test "a tower's limit counts every layer, and the antennas that join it by their
     "62: The tower “N/A” has more than 60 antennas. If that name is a stand-in, leave its cells empty.",
   ]
 }
+
+test "a distant antenna that has a tower's name isn't counted in its limit" {
+  rows = List.filled_by(60, id => "A{id},0,0,101").join("\n")
+  expect complaints("name,x,y,tower\n{rows}\n101,40000,0,").is_empty()
+}

@@ -22,3 +22,10 @@ test "the layer comes last, and is guarded like the names" {
   expect csv.rows(write(plan), ',')
     == [["antenna", "tower", "old_code", "new_code", "layer"], ["B", "A", "", "6", "'=L8"]]
 }
+
+test "a tower with no name isn't exported under another tower's" {
+  var plan =
+    Plan(draft.read("name,x,y,tower\nA,0,0,101\n101,9000,0,\n102,0,900,", "").network, lte_pool)
+  plan.fill_blanks([0, 1, 2])
+  expect csv.rows(write(plan), ',').map(row => row[1]) == ["tower", "101", "101 (unnamed)", "102"]
+}

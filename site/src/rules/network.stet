@@ -3,7 +3,7 @@ import json { Json }
 import unicode
 import ./pool { Code }
 import ./position { Position, Units, meters_between }
-import ./towers { name_towers }
+import ./towers { TowerKey, find_towers, name_towers }
 
 // An antenna is known by its place in the network's list. The outside ones come after the rest.
 pub type AntennaId = Size
@@ -41,7 +41,7 @@ pub spec fn are_neighbors(network: Network, a: AntennaId, b: AntennaId) -> Bool 
 spec fn are_linked(
   antennas: [Antenna],
   outside: [OutsideAntenna],
-  towers: [Text],
+  towers: [TowerKey],
   a: AntennaId,
   b: AntennaId,
 ) -> Bool {
@@ -61,21 +61,21 @@ spec fn lists(antennas: [Antenna], outside: [OutsideAntenna], a: AntennaId, b: A
   }
 }
 
-// `towers` and `layers` have the keys of each antenna's tower and layer. `neighbors` has a set for
-// each id, including the outside antennas'. `layer_order` is empty unless a tower has been added,
-// after which the rows no longer give the order that the layers were pasted in.
+// `towers` and `layers` have the keys of each antenna's tower and layer. `tower_names` is only for
+// showing, and never says who shares a tower. `neighbors` has a set for each id, including the
+// outside antennas'. `layer_order` is empty unless a tower has been added, after which the rows no
+// longer give the order that the layers were pasted in.
 pub type Network {
   pub readonly units: Units,
   pub readonly antennas: List<Antenna>,
   pub readonly outside: List<OutsideAntenna>,
   pub readonly layer_order: List<LayerKey>,
-  pub readonly towers: List<Text>,
+  pub readonly towers: List<TowerKey>,
   pub readonly tower_names: List<Text>,
   pub readonly layers: List<LayerKey>,
   pub readonly neighbors: List<Set<AntennaId>>,
 }
   claim @towers.size == @antennas.size and @tower_names.size == @antennas.size
-  claim every id, name in @tower_names { @towers[id] == name_key(name) }
   claim @layers.size == @antennas.size
   claim every id, antenna in @antennas { @layers[id] == name_key(antenna.layer) }
   claim @neighbors.size == @antennas.size + @outside.size
@@ -96,8 +96,7 @@ pub fn Network.new(
     and identical(result.outside, outside)
     and result.layer_order == layer_order
 
-  tower_names = name_towers(antennas)
-  towers = tower_names.map(name => name_key(name))
+  (towers, tower_names) = (find_towers(antennas), name_towers(antennas))
   layers = antennas.map(antenna => name_key(antenna.layer))
   neighbors =
     both_ways(lists_with_towers(antennas, towers) + outside.map(antenna => antenna.listed))
@@ -105,7 +104,7 @@ pub fn Network.new(
 }
 
 // Each antenna's own list, and then those before it on its tower.
-fn lists_with_towers(antennas: [Antenna], towers: [Text]) -> List<List<AntennaId>> {
+fn lists_with_towers(antennas: [Antenna], towers: [TowerKey]) -> List<List<AntennaId>> {
   require towers.size == antennas.size
   claim result.size == antennas.size
   claim every a in 0..antennas.size {
@@ -114,9 +113,9 @@ fn lists_with_towers(antennas: [Antenna], towers: [Text]) -> List<List<AntennaId
     }
   }
 
-  var listed = List<List<AntennaId>>(), on_tower = Map<Text, List<AntennaId>>()
+  var listed = List<List<AntennaId>>(), on_tower = Map<TowerKey, List<AntennaId>>()
   for id, antenna in antennas {
-    invariant every tower: Text {
+    invariant every tower: TowerKey {
       every b: AntennaId {
         (on_tower.get(tower) is some(ids) and ids.has(b)) == (b < id and towers[b] == tower)
       }

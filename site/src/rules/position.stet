@@ -13,6 +13,11 @@ pub data Position { east: F64, north: F64 }
 Units is Json
 Position is Json
 
+// An exact position, in a form that can be a Map's key.
+pub type Spot = (u64, u64)
+
+pub fn Position.spot(self) -> Spot { (@east.bits(), @north.bits()) }
+
 // The distance along the ground, to the nearest meter.
 pub fn meters_between(a: Position, b: Position, units: Units) -> Int {
   meters = match units {

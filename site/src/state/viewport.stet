@@ -5,6 +5,7 @@ import ../diagram/layout { Layout }
 import ../diagram/projection { Projection }
 import ../diagram/scene { Scene }
 import ../rules/network { AntennaId }
+import ../rules/towers { TowerKey }
 import ./workspace
 
 var width = 800.0
@@ -15,7 +16,7 @@ var last_move: (Placement, Projection)? = none
 
 // The key of the tower that was selected when the whole network was last asked for, which leaves
 // room round it. This doesn't follow the selection, or a click or a switch would move the view.
-var framed_tower: Text? = none
+var framed_tower: TowerKey? = none
 
 pub live layout = Layout(workspace.network)
 
@@ -68,7 +69,7 @@ fn move_to(place: Placement) { @last_move = (place, @layout.projection) }
 
 fn show_all() {
   @last_move = none
-  @framed_tower = workspace.selected.map(id => "{workspace.network.towers[id]}")
+  @framed_tower = workspace.selected.map(id => workspace.network.towers[id])
 }
 
 pub fn follow(motion: Motion) {
