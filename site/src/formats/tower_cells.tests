@@ -9,14 +9,25 @@ import ./saved_plan { SavedPlan }
 // There are few positions and few towers, so that they often meet.
 type Few = Size where it < 3
 
-data Row { x: Few, tower: Few? }
+// Each of these means the same as the others in its list.
+const zeros: List<Text> = ["0", "-0.0", "0.00"]
+const empty_cells: List<Text> = ["", "-", "\u{a0}"]
+
+// `spelling` chooses how its empty tower cell and its zeros are written.
+data Row { x: Few, tower: Few?, spelling: Few }
 type Rows = List<Row> where 1 <= it.size <= 6
 
 // The towers have the first antennas' names.
 fn tower_cell(tower: Few?) -> Text { "a{tower else return ""}" }
 
+fn Row.written(self, id: Size) -> Text {
+  zero = zeros[@spelling]
+  tower = if @tower is none { empty_cells[@spelling] } else { tower_cell(@tower) }
+  "A{id},{if @x == 0 { zero } else { "{@x}" }},{zero},,,{tower}"
+}
+
 fn table_of(rows: [Row]) -> Text {
-  lines = List.filled_by(rows.size, id => "A{id},{rows[id].x},0,,,{tower_cell(rows[id].tower)}")
+  lines = List.filled_by(rows.size, id => rows[id].written(id))
   "antenna,x,y,code,bearing,tower\n{lines.join("\n")}"
 }
 
