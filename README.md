@@ -229,7 +229,8 @@ which only some antennas have a layer. Its names aren't checked.
   it hold a code back for a later blank's sector.
 - The message after a fill goes by the codes as the fill leaves them. A blank differs from nothing.
   Like the one about blanks that are left, it goes after five seconds unless the pointer is on it.
-- A layer of `-` is an empty cell, as in the other columns. A table with no header has no layers.
+- A tower or a layer of `-`, or of a no-break space, is an empty cell. A table with no header has no
+  layers.
 - Rows with no layer are reported like other bad lines: the first four by number, and all by a mark.
 - A crowded tower is reported at its sixty-first row. The lists aren't read until it's corrected.
 - A conflict's line is drawn if either of its ends is on the shown layer. So an antenna that can't hand

@@ -208,11 +208,11 @@ fn read_antenna(
 
   Antenna {
     name: read_name(columns.cell(row, :antenna)),
-    tower: read_tower(columns.cell(row, :tower)),
+    tower: read_label(columns.cell(row, :tower)),
     position: read_position(row, columns, units),
     code: read_code(columns.cell(row, :code)),
     bearing: read_bearing(columns.cell(row, :bearing)),
-    layer: read_layer(columns.cell(row, :layer)),
+    layer: read_label(columns.cell(row, :layer)),
   }
 }
 
@@ -233,11 +233,8 @@ fn read_name(cell: Str) -> Text {
   cell
 }
 
-fn read_tower(cell: Str) -> Text {
-  if cell == "-" { "" } else { cell }
-}
-
-fn read_layer(cell: Str) -> Text {
+// A tower's name or a layer's, which is empty if the cell only looks so.
+fn read_label(cell: Str) -> Text {
   if name_key(cell) is "" | "-" { "" } else { cell }
 }
 

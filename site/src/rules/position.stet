@@ -16,7 +16,10 @@ Position is Json
 // An exact position, in a form that can be a Map's key.
 pub type Spot = (u64, u64)
 
-pub fn Position.spot(self) -> Spot { (@east.bits(), @north.bits()) }
+pub fn Position.spot(self) -> Spot { (key_of(@east), key_of(@north)) }
+
+// 0.0 and -0.0 are one number, though their bits differ.
+fn key_of(coordinate: F64) -> u64 { if coordinate == 0.0 { 0 } else { coordinate.bits() } }
 
 // The distance along the ground, to the nearest meter.
 pub fn meters_between(a: Position, b: Position, units: Units) -> Int {
