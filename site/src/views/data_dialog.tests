@@ -1,5 +1,7 @@
-import test_tabs { css, open_tab }
-import ./steps { best_offer, codes_on, enter_lists, exported_rows, paste_network, pick, type_code }
+import test_tabs { BrowserTab, css, open_tab }
+import ./steps {
+  best_offer, codes_on, enter_lists, enter_network, exported_rows, paste_network, pick, type_code,
+}
 
 with test_tabs
 
@@ -260,4 +262,29 @@ test "every code that's edited in the dialog is counted, and no other edit is" {
     warning = tab.texts(css(".summary .warning")).first_where(text => text.contains(" edited here"))
     expect (warning else "").cut_text(" edited here").0 == counted
   }
+}
+
+fn enter_reserved(tab: BrowserTab, reserved: Str) {
+  enter_network(tab, "antenna,x,y,code\nA,0,0,1004\nN,1000,0,", "N: A", "1000-1007")
+  tab.type("Reserved codes", reserved)
+}
+
+test "reserved codes with a thousands comma stop the paste, until they're written without it" {
+  tab = open_tab("/")
+  enter_reserved(tab, each("1,000-1,003", "0-1,007"))
+  expect tab.is_disabled("Use this network")
+  expect tab.is_visible("Write 1000 without its comma, or put a space after the comma.")
+  tab.type("Reserved codes", "1000-1003")
+  tab.click("Use this network")
+  tab.click("Fill 1 blank")
+  expect exported_rows(tab) == ["N,N,,1005"]
+}
+
+test "a comma that can't be for thousands separates two reserved codes" {
+  (typed, codes) = each(("1, 003", "1, 3"), ("001,002", "1, 2"), ("1,100", "1, 100"))
+  tab = open_tab("/")
+  enter_reserved(tab, typed)
+  tab.click("Use this network")
+  tab.click("Edit data")
+  expect tab.value("Reserved codes") == codes
 }
