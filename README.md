@@ -241,6 +241,8 @@ which only some antennas have a layer. Its names aren't checked.
   is painted over the legend and the caption. If it has masts that would cover each other, they're
   drawn as one.
 - The diagram's patches show which antenna is nearest, and aren't a prediction of coverage.
+- Reserved codes stop a paste if they have a lone `1`, a comma with no space, and then three digits
+  that begin with 0, since `1,003` may be one code or two. Write `1003` or `1, 003`.
 - Codes go up to 1007, as in 5G. The page knows nothing of rules such as LTE's "mod 3".
 - Reuse distance is along the ground, to the meter.
 - `x` and `y` are always meters. If none is beyond 360, the dialog and the ranking warn that they

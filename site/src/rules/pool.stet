@@ -4,6 +4,8 @@ import json { Json }
 // 5G has the most codes of any mobile standard, from 0 to 1007.
 pub const highest_code = 1007
 
+const digits = ascii_set("0123456789")
+
 pub type Code = Int where 0 <= it <= highest_code
 
 // A run of codes, with both of its ends included.
@@ -43,12 +45,25 @@ pub fn parse_span(text: Str) -> Span? {
 // Reads a list such as "0-5, 17". It's none if any part can't be read, since to skip that part
 // would free codes that were meant to be reserved.
 pub fn parse_spans(text: Str) -> List<Span>? {
+  if has_thousands_comma(text) { return none }
   var spans = List<Span>()
   for part in text.split(',') {
     if not part.is_blank() { spans.push(try parse_span(part)) }
   }
 
   spans
+}
+
+// "1,003" may be one code or two. No code is as high as 1,100, so that can only be two.
+pub fn has_thousands_comma(text: Str) -> Bool {
+  parts = text.split(',').list()
+  for at in 1..parts.size {
+    (before, after) = (parts[at - 1], parts[at])
+    ends_with_one = before[before.trim_end_chars(digits).size..] == "1"
+    if ends_with_one and after.starts_with("0") and after.bytes.skip(0, digits) == 3 { return true }
+  }
+
+  false
 }
 
 pub fn Span.written(self) -> Text {

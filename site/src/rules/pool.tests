@@ -50,3 +50,16 @@ test "reserved codes are read as they were meant, or refused if a comma could be
 
   expect parse_spans(text) == if is_unclear { none } else { some(meant) }
 }
+
+test has_thousands_comma {
+  "1,000-1,003" => true
+  "5,1,099"     => true
+  "990–1,007"   => true
+  "1, 003"      => false
+  "1 ,003"      => false
+  "001,002"     => false
+  "11,003"      => false
+  "1,100"       => false
+  "1,03"        => false
+  "1,0003"      => false
+}

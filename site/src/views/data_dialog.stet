@@ -6,7 +6,7 @@ import ../formats/antenna_table
 import ../formats/draft { Draft, Reading }
 import ../rules/network { has_layers }
 import ../rules/plan { Plan }
-import ../rules/pool { Pool, highest_code, parse_span, parse_spans }
+import ../rules/pool { Pool, has_thousands_comma, highest_code, parse_span, parse_spans }
 import ../state/workspace
 import ./paste_field { PasteField }
 
@@ -187,7 +187,11 @@ view PoolFields(edit range: Text, edit reserved: Text) {
         aria-invalid={@is_reserved_bad}
         value={edit @reserved}
       />
-      if @is_reserved_bad {
+      if has_thousands_comma(@reserved) {
+        <small class="danger">
+          "Write 1000 without its comma, or put a space after the comma."
+        </small>
+      } else if @is_reserved_bad {
         <small class="danger">
           "Write codes or ranges with commas between them, as in 0-5, 17."
         </small>
