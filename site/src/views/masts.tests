@@ -1,4 +1,5 @@
 import test_tabs { BrowserTab, css, open_blank_tab, open_tab }
+import ../diagram/geometry { Point }
 import ./steps { badge, is_drawn_for, paste_network, pick }
 
 with test_tabs
@@ -15,10 +16,14 @@ fn grid() -> Text {
   table
 }
 
-fn select_and_show_all(tab: BrowserTab, name: Str) {
+fn select(tab: BrowserTab, name: Str) {
   tab.click("Find")
   tab.type(css("input[type=search]"), name)
   tab.click(css(".directory button", text: name))
+}
+
+fn select_and_show_all(tab: BrowserTab, name: Str) {
+  select(tab, name)
   tab.click("Show all")
 }
 
@@ -61,4 +66,95 @@ test "a selected tower has its own name and all its badges, though it has two ma
   expect_readable(tab, "T", ["U", "T-1", "T-2"])
   pick(tab, "T-2")
   expect tab.is_visible("Free codes for T-2")
+}
+
+fn open_wide() -> BrowserTab {
+  tab = open_blank_tab()
+  tab.resize(1440, 900)
+  tab.visit("/")
+  tab
+}
+
+fn middles(tab: BrowserTab, target: Str) -> List<Point> {
+  tab.bounding_boxes(target)
+    .map(box => Point { x: box.x + box.width / 2.0, y: box.y + box.height / 2.0 })
+}
+
+// A badge is 24 pixels wide.
+fn overlapping_pairs(tab: BrowserTab) -> Int {
+  centers = middles(tab, css(".antenna circle"))
+  (centers.sum(a => centers.count(b => a.distance_to(b) < 24.0)) - centers.size) / 2
+}
+
+const facing_towers = "antenna,x,y,code,bearing,tower\nA-1,0,0,1,50,A\nA-2,0,0,2,90,A\nB-1,1000,0,3,270,B\nB-2,1000,0,4,310,B\nC,6000,0,2,0,C"
+
+test "two towers that face each other are dots until there's room, and then each badge takes its click" {
+  set_time_limit(120s)
+  tab = open_wide()
+  paste_network(tab, facing_towers, "A-2: C")
+  expect overlapping_pairs(tab) == 0 and is_drawn_for(tab, ".antenna", ["C"])
+  select(tab, "B-1")
+  expect overlapping_pairs(tab) == 0
+  for name in ["A-1", "A-2", "B-1", "B-2"] {
+    pick(tab, name)
+    expect is_drawn_for(tab, ".antenna.selected", [name])
+  }
+}
+
+// Ten by ten towers, 1 km apart, with this many antennas on each of three bearings.
+fn town(on_a_bearing: Size, code: Str = "1") -> Text {
+  var table = "antenna,x,y,code,bearing,tower\n"
+  for tower in 0..100 {
+    for id in 0..3 * on_a_bearing {
+      table.add(
+        "T{tower}-{id},{tower % 10 * 1000},{tower / 10 * -1000},{code},{id % 3 * 120},T{tower}\n"
+      )
+    }
+  }
+
+  table
+}
+
+test "towers of nine antennas aren't a heap of badges" {
+  set_time_limit(120s)
+  tab = open_wide()
+  paste_network(tab, town(3), "")
+  expect overlapping_pairs(tab) == 0
+  select_and_show_all(tab, "T55-0")
+  expect overlapping_pairs(tab) == 0 and tab.count(css(".selected-tower .antenna")) == 9
+}
+
+test "the example and towers of three antennas open with all their badges, one selected or none" {
+  set_time_limit(120s)
+  tab = open_wide()
+  expect tab.count(css(".antenna")) == 69 and overlapping_pairs(tab) == 0
+  paste_network(tab, town(1, code: each("1", "")), "")
+  expect tab.count(css(".antenna")) == 300 and overlapping_pairs(tab) == 0
+}
+
+fn drag_badge(tab: BrowserTab, name: Str, to: Point) {
+  (frame, from) = (tab.bounding_box(css("#diagram")), middles(tab, badge(name))[0])
+  tab.point_at(css("#diagram"), from.x - frame.x, from.y - frame.y)
+  tab.pointer_down()
+  tab.point_at(css("#diagram"), to.x - frame.x, to.y - frame.y)
+  tab.pointer_up()
+}
+
+test "a selected tower's badge takes its click, though it's drawn over a button" {
+  tab = open_wide()
+  drag_badge(tab, "Market-2", middles(tab, "Zoom in")[0])
+  pick(tab, "Market-2")
+  expect is_drawn_for(tab, ".antenna.selected", ["Market-2"])
+}
+
+test "a large tower that's selected at the diagram's edge is brought into view" {
+  set_time_limit(120s)
+  tab = open_wide()
+  paste_network(tab, town(4), "")
+  select(tab, "T55-0")
+  (frame, pole) = (tab.bounding_box(css("#diagram")), middles(tab, css(".selected-tower .pole"))[0])
+  from = middles(tab, badge("T55-0"))[0]
+  drag_badge(tab, "T55-0", Point { x: from.x, y: from.y - pole.y + frame.y + frame.height - 53.0 })
+  select(tab, "T55-1")
+  expect_readable(tab, "T55", List.filled_by(12, id => "T55-{id}").map(name => name[..]))
 }
