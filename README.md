@@ -66,6 +66,7 @@ The first visit shows a made-up town, with a new tower and three conflicts to me
 An antenna whose own code is in a conflict has a red or amber badge. One whose neighbors share a
 code has a warning triangle, and Find says that it **can't hand over**. A tower with no room for its
 badges is a dot, but the selected one always has its badges and its name, with nothing covering them.
+No two badges overlap at any zoom, and a click on one selects its antenna.
 
 The lists may name antennas that have no row, as those over a district's border. Such an **outside
 antenna** has a name and links, but no position, code or tower. It counts as a hop, so two of its
@@ -240,6 +241,8 @@ which only some antennas have a layer. Its names aren't checked.
 - "Show all" fits every layer at once, and leaves room round the selected tower. Elsewhere that tower
   is painted over the legend and the caption. If it has masts that would cover each other, they're
   drawn as one.
+- A tower has room for its badges when the circle round them meets no other tower's on its layer. So
+  one with many antennas, or with close bearings, needs more zoom, and so do those next to it.
 - The diagram's patches show which antenna is nearest, and aren't a prediction of coverage.
 - Reserved codes stop a paste if they have a lone `1`, a comma with no space, and then three digits
   that begin with 0, since `1,003` may be one code or two. Write `1003` or `1, 003`.

@@ -5,10 +5,12 @@ import ./geometry { Point }
 import ./layout { Layout, Mast, most_reach }
 
 // These are in pixels.
-const room_for_badges = 66.0
 const comfortable_room = 110.0
 const closest_room = 400.0
 pub const edge_margin = 50.0
+
+// A tower's name reaches this far beyond its badges.
+const room_for_a_name = 17.0
 
 // This far from the frame's edge, a tower's badges and name are clear of the legend and the
 // caption.
@@ -18,8 +20,8 @@ pub data Camera { place: Placement, width: F64, height: F64, layer: LayerKey }
 
 // The placement that shows the whole network in a frame of this size. It takes in every layer, so
 // that a switch doesn't move it, but not all of a sparse layer's wide patches. It leaves room
-// round the masts at `kept_clear`.
-pub fn fitted(layout: Layout, width: F64, height: F64, kept_clear: [Point]) -> Placement {
+// round the masts in `kept_clear`.
+pub fn fitted(layout: Layout, width: F64, height: F64, kept_clear: [Mast]) -> Placement {
   reach = most_reach * layout.spacing
   var low = layout.masts[0].at, high = layout.masts[0].at
   for sector in layout.sectors {
@@ -33,14 +35,17 @@ pub fn fitted(layout: Layout, width: F64, height: F64, kept_clear: [Point]) -> P
   }
 
   var scale = 0.98 * min(width / (high.x - low.x), height / (high.y - low.y))
-  margin = min(clear_margin, min(width, height) / 2.0)
-  for at in kept_clear {
+  var margin = clear_margin
+  for mast in kept_clear { margin = max(margin, mast.radius + room_for_a_name) }
+  margin = min(margin, min(width, height) / 2.0)
+  points = kept_clear.map(mast => mast.at)
+  for at in points {
     scale = min(scale, (width - margin) / max(at.x - low.x, high.x - at.x))
     scale = min(scale, (height - margin) / max(at.y - low.y, high.y - at.y))
   }
 
   room = margin / scale
-  for at in kept_clear {
+  for at in points {
     low = Point { x: min(low.x, at.x - room), y: min(low.y, at.y - room) }
     high = Point { x: max(high.x, at.x + room), y: max(high.y, at.y + room) }
   }
@@ -52,12 +57,21 @@ fn centered(middle: Point, scale: F64, width: F64, height: F64) -> Placement {
   Placement { x: width / 2.0 - middle.x * scale, y: height / 2.0 - middle.y * scale, scale }
 }
 
-// The scale at which even the two closest masts are well apart.
+// The scale at which even the two closest masts are well apart, and every mast has its badges.
 pub fn closest_scale(layout: Layout) -> F64 {
-  var least_room = layout.spacing
-  for mast in layout.masts { least_room = min(least_room, mast.room) }
-  closest_room / max(least_room, 0.1)
+  var scale = 0.0
+  for mast in layout.masts {
+    scale = max(scale, max(scale_for(mast, closest_room), readable_scale(mast)))
+  }
+
+  scale
 }
+
+// Just over the least scale at which the mast has its badges.
+fn readable_scale(mast: Mast) -> F64 { scale_for(mast, 1.05 * mast.needed_room) }
+
+// The scale at which the nearest other mast is this many pixels away.
+fn scale_for(mast: Mast, pixels: F64) -> F64 { pixels / max(mast.room, 0.1) }
 
 pub fn Camera.on_screen(self, point: Point) -> Point {
   Point { x: @place.x + point.x * @place.scale, y: @place.y + point.y * @place.scale }
@@ -85,7 +99,7 @@ pub fn Camera.may_show_line(self, start: Point, end: Point) -> Bool {
 // A mast gets its badges when it's in view and has room for them. That also limits how many shapes
 // are drawn, however large the network is.
 pub fn Camera.shows_badges(self, mast: Mast) -> Bool {
-  mast.room * @place.scale >= room_for_badges
+  mast.room * @place.scale >= mast.needed_room
     and @shows(mast.at, -edge_margin)
     and mast.layer == @layer
 }
@@ -93,8 +107,7 @@ pub fn Camera.shows_badges(self, mast: Mast) -> Bool {
 // Returns a placement in which the mast's badges can be read, or none if they already can. A mast
 // that's unusually close to another gets the least zoom that will do, to keep its surroundings.
 pub fn Camera.reveal(self, mast: Mast, spacing: F64) -> Placement? {
-  if @shows_badges(mast) and @shows(mast.at, edge_margin) { return none }
-  scale =
-    max(comfortable_room / max(mast.room, spacing), 1.05 * room_for_badges / max(mast.room, 0.1))
+  if @shows_badges(mast) and @shows(mast.at, mast.radius + room_for_a_name) { return none }
+  scale = max(comfortable_room / max(mast.room, spacing), readable_scale(mast))
   centered(mast.at, max(@place.scale, scale), @width, @height)
 }

@@ -18,7 +18,15 @@ pub const most_reach = 5.0
 // Badges that are fewer degrees apart than this are fanned out.
 const least_angle = 40.0
 
-// `room` is the distance to the nearest other mast on its layer.
+// These are in pixels. A badge needs a little more than its radius, for its outline.
+pub const badge_radius = 12.0
+const badge_room = badge_radius + 1.0
+const least_stem = 22.0
+const least_radius = least_stem + badge_room
+
+// `room` is the distance to the nearest other mast on its layer. The last two are in pixels: its
+// badges are within `radius` of it, and clear of every other mast's once `room` is drawn as long as
+// `needed_room`.
 pub data Mast {
   key id: Size,
   name: Text,
@@ -26,6 +34,8 @@ pub data Mast {
   antennas: List<AntennaId>,
   layer: LayerKey = "",
   room: F64 = lone_mast_room,
+  radius: F64 = least_radius,
+  needed_room: F64 = 2.0 * least_radius,
 }
 
 // `facing` is the direction that the antenna is drawn in.
@@ -42,8 +52,7 @@ pub fn Layout.new(network: Network) -> Layout {
   for on_layer in split_by_layer(find_masts(network, projection), network) {
     spacing = spacing_of(on_layer)
     for mast in on_layer {
-      facings =
-        facings_for(mast.antennas.map(antenna => network.antennas[antenna].bearing else 0.0))
+      facings = facings_of(mast.antennas, network)
       ground = ground_of(mast, on_layer, spacing)
       for i, antenna in mast.antennas {
         sectors[antenna] = Sector {
@@ -70,8 +79,9 @@ fn split_by_layer(masts: [Mast], network: Network) -> List<List<Mast>> {
   for mast in masts {
     for layer, antennas in network.by_layer(mast.antennas) {
       name = network.tower_names[antennas[0]]
+      radius = radius_for(facings_of(antennas, network))
       edit on_layer = by_layer.get_or_insert(layer, [])
-      on_layer.push(Mast { id: on_layer.size, name, at: mast.at, antennas, layer })
+      on_layer.push(Mast { id: on_layer.size, name, at: mast.at, antennas, layer, radius })
     }
   }
 
@@ -102,13 +112,23 @@ fn find_masts(network: Network, projection: Projection) -> List<Mast> {
 
 fn measure_rooms(edit masts: List<Mast>) {
   if masts.size == 1 { return }
-  points = masts.map(mast => mast.at)
+  discs = masts.map(mast => (mast.at, mast.radius))
   for edit mast in masts {
-    mast.room = F64.infinity()
-    for other, point in points {
-      if other != mast.id { mast.room = min(mast.room, mast.at.distance_to(point)) }
+    // The nearest mast needn't be the first that it runs into, since a farther one may be larger.
+    var room = F64.infinity(), needed_scale = 0.0
+    for other, (point, radius) in discs {
+      if other == mast.id { continue }
+      distance = mast.at.distance_to(point)
+      room = min(room, distance)
+      needed_scale = max(needed_scale, (mast.radius + radius) / distance)
     }
+
+    (mast.room, mast.needed_room) = (room, room * needed_scale)
   }
+}
+
+fn facings_of(antennas: [AntennaId], network: Network) -> List<F64> {
+  facings_for(antennas.map(antenna => network.antennas[antenna].bearing else 0.0))
 }
 
 // Antennas face their bearings, unless some would cover others, as when they have no bearings. Then
@@ -123,7 +143,15 @@ pub fn facings_for(bearings: [F64]) -> List<F64> {
   facings
 }
 
-pub fn least_gap(bearings: [F64]) -> F64 {
+// How far badges stand from their mast, in pixels. Crowded ones stand farther out.
+pub fn stem_for(facings: [F64]) -> F64 {
+  half_gap = min(least_gap(facings), 180.0).to_radians() / 2.0
+  max(least_stem, badge_room / half_gap.sin())
+}
+
+pub fn radius_for(facings: [F64]) -> F64 { stem_for(facings) + badge_room }
+
+fn least_gap(bearings: [F64]) -> F64 {
   in_order = bearings.sorted_by(bearing => bearing.ordered_bits())
   var gap = 360.0 + in_order[0] - in_order[in_order.size - 1]
   for i in 1..in_order.size { gap = min(gap, in_order[i] - in_order[i - 1]) }

@@ -2,19 +2,19 @@
 import ../rules/network { AntennaId }
 import ./camera { Camera, edge_margin }
 import ./geometry { Point }
-import ./layout { Layout, Mast, facings_for, least_gap }
+import ./layout { Layout, Mast, badge_radius, facings_for, radius_for, stem_for }
 
-// These are in pixels.
-pub const badge_radius = 12.0
+// This is in pixels.
 const room_for_a_sign = 90.0
 
 // `offset` is in pixels from the mast.
 pub data Badge { key antenna: AntennaId, offset: Point }
 
-// A mast with its name and its badges. `at` is on the screen.
-pub data Sign { key mast: Size, name: Text, at: Point, badges: List<Badge> }
+// A mast with its name and its badges. `at` is on the screen, and the badges are within `radius`.
+pub data Sign { key mast: Size, name: Text, at: Point, radius: F64, badges: List<Badge> }
 
-// `selected` has the selected tower's signs, which are drawn whether or not there's room.
+// `selected` has the selected tower's signs, which are drawn whether or not there's room. `others`
+// leaves out any that those would cover.
 pub data Scene {
   camera: Camera,
   selected: List<Sign>,
@@ -25,52 +25,64 @@ pub data Scene {
 // `own` has the selected tower's antennas on the shown layer, and `name` is that tower's.
 pub fn Scene.new(camera: Camera, layout: Layout, own: [AntennaId], name: Str) -> Scene {
   own_masts = Set.of(own.map(antenna => layout.sectors[antenna].mast))
-  selected = joined(own_masts.keys().map(id => Mast { ..layout.masts[id], name }), camera)
-    .map(mast => sign_for(mast, camera, layout))
+  selected = joined(own_masts.keys().map(id => Mast { ..layout.masts[id], name }), camera, layout)
   others = layout.masts
     .filter(mast => camera.shows_badges(mast) and not own_masts.has(mast.id))
     .map(mast => sign_for(mast, camera, layout))
+    .filter(sign => not selected.any(chosen => chosen.covers(sign)))
 
   var badge_centers = Map<AntennaId, Point>()
   for sign in selected + others {
-    for badge in sign.badges {
-      badge_centers[badge.antenna] = Point {
-        x: sign.at.x + badge.offset.x,
-        y: sign.at.y + badge.offset.y,
-      }
-    }
+    for badge in sign.badges { badge_centers[badge.antenna] = sign.center_of(badge) }
   }
 
   Scene { camera, selected, others, badge_centers }
 }
 
-// Those of a tower's masts that are in view. Any that would cover each other are drawn as one.
-fn joined(masts: [Mast], camera: Camera) -> List<Mast> {
-  var kept = List<Mast>()
+// Signs for those of a tower's masts that are in view. Any that would cover each other are drawn as
+// one, which is larger, and so may take in more.
+fn joined(masts: [Mast], camera: Camera, layout: Layout) -> List<Sign> {
+  var kept = List<Sign>()
   for mast in masts {
     if not camera.shows(mast.at, -edge_margin) { continue }
-    near =
-      kept.find_where(other => other.at.distance_to(mast.at) * camera.place.scale < room_for_a_sign)
-    if near is some(at) { kept[at].antennas.extend(mast.antennas) } else { kept.push(mast) }
+    var sign = sign_for(mast, camera, layout)
+    while kept.find_where(other => other.crowds(sign)) is some(at) {
+      first = kept.remove(at)
+      antennas = (first.badges + sign.badges).map(badge => badge.antenna)
+      sign =
+        sign_for(Mast { ..layout.masts[first.mast], name: mast.name, antennas }, camera, layout)
+    }
+
+    kept.push(sign)
   }
 
   kept
 }
 
-// Crowded badges stand farther out.
 fn sign_for(mast: Mast, camera: Camera, layout: Layout) -> Sign {
   var facings = mast.antennas.map(antenna => layout.sectors[antenna].facing)
   is_joined = mast.antennas.size > layout.masts[mast.id].antennas.size
   if is_joined { facings = facings_for(facings) }
-  half_gap = min(least_gap(facings), 180.0).to_radians() / 2.0
-  stem = max(22.0, (badge_radius + 1.0) / half_gap.sin())
+  stem = stem_for(facings)
   badges = List.filled_by(facings.size, i => Badge {
     antenna: mast.antennas[i],
     offset: Point { x: 0.0, y: 0.0 }.moved(facings[i], stem),
   })
 
-  Sign { mast: mast.id, name: mast.name, at: camera.on_screen(mast.at), badges }
+  at = camera.on_screen(mast.at)
+  Sign { mast: mast.id, name: mast.name, at, radius: radius_for(facings), badges }
 }
+
+fn Sign.center_of(self, badge: Badge) -> Point {
+  Point { x: @at.x + badge.offset.x, y: @at.y + badge.offset.y }
+}
+
+fn Sign.crowds(self, other: Sign) -> Bool {
+  @at.distance_to(other.at) < room_for_a_sign or @covers(other) or other.covers(self)
+}
+
+// Whether its badges could lie on the other's.
+fn Sign.covers(self, other: Sign) -> Bool { @at.distance_to(other.at) < @radius + other.radius }
 
 // Where lines to an antenna end: at its badge if that's drawn, and otherwise at its mast.
 pub fn Scene.anchor(self, layout: Layout, antenna: AntennaId) -> Point {

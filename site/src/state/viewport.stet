@@ -31,7 +31,6 @@ live moved_to: Placement? = if @last_move is some((place, projection))
 
 live framed_masts = @layout.masts
   .filter(mast => mast.antennas.any(id => @framed_tower == workspace.network.towers[id]))
-  .map(mast => mast.at)
 
 live whole = fitted(@layout, @width, @height, @framed_masts)
 live most_scale = max(closest_scale(@layout), @whole.scale)

@@ -1,6 +1,7 @@
 // The towers on the diagram. Each antenna is a badge that points its way and shows its code.
 import ../diagram/geometry { Point }
-import ../diagram/scene { Sign, badge_radius }
+import ../diagram/layout { badge_radius }
+import ../diagram/scene { Sign }
 import ../rules/network { AntennaId }
 import ../state/preview
 import ../state/viewport

@@ -82,6 +82,7 @@ fn middles(tab: BrowserTab, target: Str) -> List<Point> {
 
 // A badge is 24 pixels wide.
 fn overlapping_pairs(tab: BrowserTab) -> Int {
+  if tab.count(css(".antenna")) == 0 { return 0 }
   centers = middles(tab, css(".antenna circle"))
   (centers.sum(a => centers.count(b => a.distance_to(b) < 24.0)) - centers.size) / 2
 }
