@@ -239,8 +239,8 @@ which only some antennas have a layer. Its names aren't checked.
 - Add tower's rows go at the top, but the switch keeps its order, from then until the next Paste
   network. Which layer is shown isn't saved.
 - "Show all" fits every layer at once, and leaves room round the selected tower. Elsewhere that tower
-  is painted over the legend and the caption. If it has masts that would cover each other, they're
-  drawn as one.
+  is painted over the legend, the caption and the zoom buttons, and its badges take the clicks there.
+  If it has masts that would cover each other, they're drawn as one.
 - A tower has room for its badges when the circle round them meets no other tower's on its layer. So
   one with many antennas, or with close bearings, needs more zoom, and so do those next to it.
 - The diagram's patches show which antenna is nearest, and aren't a prediction of coverage.

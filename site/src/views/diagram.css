@@ -6,16 +6,15 @@
   background: var(--paper);
 }
 
-svg {
+#diagram {
   position: absolute;
   inset: 0;
-  width: 100%;
-  height: 100%;
   cursor: pointer;
   touch-action: none;
   user-select: none;
   outline-offset: -2px;
 }
 
-svg.placing { cursor: crosshair }
-svg.on-top { z-index: 1; pointer-events: none }
+#diagram.placing { cursor: crosshair }
+svg { display: block; width: 100%; height: 100% }
+svg.on-top { position: absolute; inset: 0; z-index: 1; pointer-events: none }

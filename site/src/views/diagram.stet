@@ -9,7 +9,7 @@ import ../state/workspace
 import ./ground { Ground }
 import ./legend { Caption, Legend }
 import ./lines { ConflictLines, LinkLines, ReuseRing }
-import ./masts { Masts }
+import ./masts { Masts, SelectedTower }
 
 pub view Diagram() {
   var pointers = gestures.Pointers.new()
@@ -55,7 +55,7 @@ pub view Diagram() {
   }
 
   <div class="diagram" on.mount={measure(element)}>
-    <svg
+    <div
       id="diagram"
       class.placing={editor.is_placing}
       role="img"
@@ -68,12 +68,16 @@ pub view Diagram() {
       on.wheel.prevent={viewport.follow(gestures.wheel(event, always_zooms: true))}
       on.keydown={press_key(event)}
     >
-      <Ground/>
-      <ReuseRing/>
-      <LinkLines/>
-      <ConflictLines/>
-      <Masts/>
-    </svg>
+      <svg>
+        <Ground/>
+        <ReuseRing/>
+        <LinkLines/>
+        <ConflictLines/>
+        <Masts/>
+      </svg>
+      // This lies over the caption, the legend and the buttons.
+      <svg class="on-top"><SelectedTower/></svg>
+    </div>
     <Caption/>
     <Legend/>
     <buttons.Buttons
@@ -81,7 +85,5 @@ pub view Diagram() {
       can_zoom_out={viewport.can_zoom_out}
       on.zoom={viewport.zoom(value)}
     />
-    // This paints the selected tower again, over the caption, the legend and the buttons.
-    <svg class="on-top" aria-hidden="true"><use href="#selected-tower"/></svg>
   </div>
 }

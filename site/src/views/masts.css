@@ -14,6 +14,9 @@ text { text-anchor: middle }
   translate: 0 2px;
 }
 
+/* A badge that lies over a button takes the click. */
+.selected-tower .antenna circle { pointer-events: auto }
+
 .antenna {
   --edge: var(--badge-edge);
   --face: var(--card);

@@ -9,7 +9,10 @@ import ../state/workspace
 
 pub view Masts() {
   for sign in viewport.scene.others { <MastSign sign={sign}/> }
-  <g id="selected-tower" class="selected-tower">
+}
+
+pub view SelectedTower() {
+  <g class="selected-tower">
     for sign in viewport.scene.selected { <MastSign sign={sign}/> }
   </g>
 }
