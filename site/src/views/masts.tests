@@ -159,3 +159,27 @@ test "a large tower that's selected at the diagram's edge is brought into view" 
   select(tab, "T55-1")
   expect_readable(tab, "T55", List.filled_by(12, id => "T55-{id}").map(name => name[..]))
 }
+
+// L's name reaches under the lower badges of those on either side, which stand a little lower.
+fn long_named(name: Str) -> Text {
+  "antenna,x,y,code,bearing,tower\nW,-1000,-200,1,180,W\nE,1000,-200,2,180,E\nL,0,0,3,180,{name}\nFar,5000,0,4,0,Far"
+}
+
+test "the selected tower's name hides no badge's code" {
+  tab = open_wide()
+  paste_network(
+    tab,
+    long_named(each("Water tower by the old mill on the ring road", "WWWWWWWWWWWWWWWWWW")),
+    "",
+  )
+  select_and_show_all(tab, "L")
+  name = tab.bounding_box(css(".selected-tower .tower-name"))
+  expect not tab.bounding_boxes(css(".antenna text")).any(code => code.overlaps(name))
+  expect tab.count(badge("Far")) == 1
+}
+
+test "the other towers' names are painted before any badge, so they lie under them" {
+  tab = open_wide()
+  paste_network(tab, long_named("Water tower by the old mill on the ring road"), "")
+  expect tab.texts(css("#diagram text"))[4..] == ["1", "2", "3", "4"]
+}
