@@ -48,6 +48,8 @@ These limits remain:
 - **A stand-in for a tower's name, such as `N/A`, is one tower,** whose antennas are all neighbors.
   Leave the cell empty instead. More than 60 antennas on one tower, on all layers together, stop a
   paste.
+- **The diagram's edge, the legend, the caption and the zoom buttons can hide a badge** of a tower
+  that isn't selected, until you pan.
 - **Saves aren't checked for that limit of 60.** An older one with hundreds on a tower can stall the
   page as it opens, for 20 seconds with 363 of them and for minutes with 675. Edit data and Add tower
   refuse such a network until the tower is corrected.
@@ -242,7 +244,8 @@ which only some antennas have a layer. Its names aren't checked.
   is painted over the legend, the caption and the zoom buttons, and its badges take the clicks there.
   If it has masts that would cover each other, they're drawn as one.
 - A tower has room for its badges when the circle round them meets no other tower's on its layer. So
-  one with many antennas, or with close bearings, needs more zoom, and so do those next to it.
+  one with many antennas, or with close bearings, needs more zoom, and so do those next to it. A
+  tower whose badges would be under the selected one's name is a dot too. Other names go under badges.
 - The diagram's patches show which antenna is nearest, and aren't a prediction of coverage.
 - Reserved codes stop a paste if they have a lone `1`, a comma with no space, and then three digits
   that begin with 0, since `1,003` may be one code or two. Write `1003` or `1, 003`.

@@ -4,8 +4,12 @@ import ./camera { Camera, edge_margin }
 import ./geometry { Point }
 import ./layout { Layout, Mast, badge_radius, facings_for, radius_for, stem_for }
 
-// This is in pixels.
+// These are in pixels.
 const room_for_a_sign = 90.0
+
+// Where a selected tower's letters begin and end, down from its `name_height`.
+const name_top = -8.0
+const name_bottom = 4.0
 
 // `offset` is in pixels from the mast.
 pub data Badge { key antenna: AntennaId, offset: Point }
@@ -81,8 +85,32 @@ fn Sign.crowds(self, other: Sign) -> Bool {
   @at.distance_to(other.at) < room_for_a_sign or @covers(other) or other.covers(self)
 }
 
-// Whether its badges could lie on the other's.
-fn Sign.covers(self, other: Sign) -> Bool { @at.distance_to(other.at) < @radius + other.radius }
+// Whether its badges or its name could lie on the other's badges.
+fn Sign.covers(self, other: Sign) -> Bool {
+  if @at.distance_to(other.at) < @radius + other.radius { return true }
+  (half_width, baseline) = (most_width(@name) / 2.0, @at.y + @name_height())
+  other.badges.any(badge => {
+    center = other.center_of(badge)
+    nearest = Point {
+      x: center.x.clamp(@at.x - half_width, @at.x + half_width),
+      y: center.y.clamp(baseline + name_top, baseline + name_bottom),
+    }
+
+    nearest.distance_to(center) < badge_radius
+  })
+}
+
+// The name goes under the lowest badge.
+pub fn Sign.name_height(self) -> F64 {
+  var lowest = 0.0
+  for badge in @badges { lowest = max(lowest, badge.offset.y) }
+  lowest + badge_radius + 13.0
+}
+
+// The font is the browser's, so this allows for a wide one.
+fn most_width(name: Str) -> F64 {
+  name.char_list().sum(c => if c is ' '..='9' | 'a'..='l' | 'n'..='v' { 8.0 } else { 13.0 })
+}
 
 // Where lines to an antenna end: at its badge if that's drawn, and otherwise at its mast.
 pub fn Scene.anchor(self, layout: Layout, antenna: AntennaId) -> Point {

@@ -7,13 +7,18 @@ import ../state/preview
 import ../state/viewport
 import ../state/workspace
 
+// The names come first, so that a long one goes under the badges beside it.
 pub view Masts() {
+  for sign in viewport.scene.others { <TowerName sign={sign}/> }
   for sign in viewport.scene.others { <MastSign sign={sign}/> }
 }
 
 pub view SelectedTower() {
   <g class="selected-tower">
-    for sign in viewport.scene.selected { <MastSign sign={sign}/> }
+    for sign in viewport.scene.selected {
+      <MastSign sign={sign}/>
+      <TowerName sign={sign}/>
+    }
   </g>
 }
 
@@ -21,15 +26,11 @@ view MastSign(sign: Sign) {
   <g class="mast" transform="translate({sign.at.written()})">
     for badge in sign.badges { <Badge antenna={badge.antenna} at={badge.offset}/> }
     <circle class="pole" r="3.5"/>
-    <text class="tower-name" y={name_height(sign)}>{sign.name}</text>
   </g>
 }
 
-// The name goes under the lowest badge.
-fn name_height(sign: Sign) -> F64 {
-  var lowest = 0.0
-  for badge in sign.badges { lowest = max(lowest, badge.offset.y) }
-  lowest + badge_radius + 13.0
+view TowerName(sign: Sign) {
+  <text class="tower-name" x={sign.at.x} y={sign.at.y + sign.name_height()}>{sign.name}</text>
 }
 
 view Badge(antenna: AntennaId, at: Point) {
