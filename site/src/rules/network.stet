@@ -3,7 +3,7 @@ import json { Json }
 import unicode
 import ./pool { Code }
 import ./position { Position, Units, meters_between }
-import ./towers { TowerKey, find_towers, name_towers }
+import ./towers { TowerKey, find_towers, is_on, name_towers }
 
 // An antenna is known by its place in the network's list. The outside ones come after the rest.
 pub type AntennaId = Size
@@ -76,6 +76,7 @@ pub type Network {
   pub readonly neighbors: List<Set<AntennaId>>,
 }
   claim @towers.size == @antennas.size and @tower_names.size == @antennas.size
+  claim every id, antenna in @antennas { is_on(@antennas, antenna, @towers[id]) }
   claim @layers.size == @antennas.size
   claim every id, antenna in @antennas { @layers[id] == name_key(antenna.layer) }
   claim @neighbors.size == @antennas.size + @outside.size

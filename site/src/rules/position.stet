@@ -19,7 +19,9 @@ pub type Spot = (u64, u64)
 pub fn Position.spot(self) -> Spot { (key_of(@east), key_of(@north)) }
 
 // 0.0 and -0.0 are one number, though their bits differ.
-fn key_of(coordinate: F64) -> u64 { if coordinate == 0.0 { 0 } else { coordinate.bits() } }
+fn key_of(coordinate: F64) -> u64 {
+  if coordinate == 0.0 { 0 } else { coordinate.bits() }
+}
 
 // The distance along the ground, to the nearest meter.
 pub fn meters_between(a: Position, b: Position, units: Units) -> Int {

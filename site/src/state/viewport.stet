@@ -29,8 +29,9 @@ live moved_to: Placement? = if @last_move is some((place, projection))
   none
 }
 
-live framed_masts = @layout.masts
-  .filter(mast => mast.antennas.any(id => @framed_tower == workspace.network.towers[id]))
+live framed_masts = @layout.masts.filter(
+  mast => mast.antennas.any(id => @framed_tower == workspace.network.towers[id])
+)
 
 live whole = fitted(@layout, @width, @height, @framed_masts)
 live most_scale = max(closest_scale(@layout), @whole.scale)
