@@ -13,15 +13,11 @@ It's written in Stet, whose pages are experimental. It has only been tried in Ch
 
 ## Decisions and limits
 
-One question is open, for the owner:
-
-- **Should a fill give a blank its sector's code even if that's reserved, outside the pool or would
-  create a conflict?** Today it doesn't, since a fill must never do those things. The blank gets its
-  best suggestion, and the message after the fill names it. A code that conflicts can still be
-  assigned by hand.
-
 The owner has settled these:
 
+- **A fill never gives a sector's code that's reserved, outside the pool or in conflict.** The blank
+  gets its best suggestion, and the message after the fill names it. A code that conflicts can still
+  be assigned by hand.
 - **A neighbor with no row counts as a hop,** once it's kept as an outside antenna.
 - **Antennas on one tower are always neighbors,** whatever their layers.
 - **Only antennas on one layer conflict.** The layers share one pool and its reserved codes.
@@ -139,13 +135,16 @@ some rows have one, the paste stops, and names the lines without.
 
 ## The rules that it keeps
 
-The proofs start from the network as the page has read it. They take as given which tower and layer
-each antenna is on, its bearing, its lists, the distances, and which spellings are one name. So a
-paste that's misread can still hide a conflict, and so can an outside antenna's unknown code. Nor do
-the proofs rule out a panic.
+The proofs start from the network as the page has read it. They take as given each row's tower cell,
+layer, bearing and lists, the distances, which positions are the same, and which spellings are one
+name. So a paste that's misread can still hide a conflict, and so can an outside antenna's unknown
+code. Nor do the proofs rule out a panic.
 
 These are **proved**, for any network, of the functions in site/src/rules that the page calls:
 
+- An antenna is on the tower that its row names. If it names none, it's on the first that's named at
+  its exact position, or else on one with just the antennas at that position. So its own name never
+  joins it to a tower.
 - Two antennas are neighbors exactly when either one lists the other, or they're on one tower.
 - Every collision and every confusion among known codes is found and listed once, with just the
   antennas that share its code, and nothing else is. Here and below, an outside antenna is a neighbor
@@ -192,11 +191,12 @@ And these, of the functions in site/src/formats:
 These are **only tested**:
 
 - Splitting the text into lines, cells and names, telling headings and comments from data, finding
-  each column, and reading numbers, the pool and a table of handovers.
-- Which tower an antenna is on when its row names none. That decides its neighbors, its sector and
-  which fill covers it.
+  each column, and reading numbers, the pool and a table of handovers. That includes refusing a list
+  under a table, and a thousands comma in the reserved codes.
+- Whether a tower's cell is empty, whether two positions are the same, and what a tower is called.
 - Setting bad lines aside, numbering the outside antennas, and putting each list on its antenna.
-- Writing the antennas and the lists back for Edit data and Add tower.
+- Writing the antennas and the lists back for Edit data and Add tower. Generated corrections are
+  compared with a fresh paste.
 - The cautions about a paste, that a reported problem stops it, and that a good table has none.
 - A layer's spelling, the layers' order and the limit of 60 on a tower.
 - That a fill, and the check after it, get just the selected tower's blanks, in the order of their
@@ -204,6 +204,7 @@ These are **only tested**:
 - The formula for a distance, which is compared with another one for generated places.
 - Writing the changes as CSV, and the save as JSON. Thousands of generated sessions, which also
   paste again and reload, are compared with a plain model, from the text to the file.
+- That no badges overlap, and that each takes its own clicks, for generated towers and zooms.
 - All that the page draws and does, including the switch and its counts, two tabs at once and a
   network of 9,216 antennas on three layers. Twelve random sessions in the page, four of them with
   layers, are compared with that model, with Undo, Redo and reloads.
