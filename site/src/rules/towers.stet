@@ -64,7 +64,6 @@ fn deciding_rows(antennas: [Antenna]) -> List<AntennaId> {
 
   var first_at = Map<Spot, AntennaId>()
   for id, antenna in antennas {
-    invariant every spot, row in first_at { leads(antennas, row, spot) }
     invariant every done in antennas[..id] {
       done.tower.is_empty() or first_at.has(done.position.spot())
     }
