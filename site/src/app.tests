@@ -1,6 +1,6 @@
 import test_tabs { BrowserTab, css, open_blank_tab, open_tab }
 import ./views/steps {
-  best_offer, codes_on, enter_district, enter_lists, exported_rows, type_code, unknown_names,
+  best_offer, codes_on, enter_network, exported_rows, type_code, unknown_names, with_towers,
 }
 
 with test_tabs
@@ -61,7 +61,8 @@ const shows_example = "The saved plan couldn't be read, so this is the example."
 const kept_own_plan = "The saved plan couldn't be read, so this tab has kept its own plan."
 
 fn paste_border(tab: BrowserTab) {
-  enter_district(tab, "New,0,0,,New\nB,5000,0,1,B\nC,1000,0,2,C", "Far: New, B", pool: "1-2")
+  antennas = with_towers("New,0,0,,New\nB,5000,0,1,B\nC,1000,0,2,C")
+  enter_network(tab, antennas, "Far: New, B", pool: "1-2")
   tab.click(unknown_names)
   tab.click("Use this network")
 }
@@ -143,10 +144,7 @@ type Opening = paste | edit_data | add_tower
 
 fn open_dialog(tab: BrowserTab, opening: Opening) {
   match opening {
-    :paste => {
-      tab.click("Paste network")
-      enter_lists(tab, "A,1,1", "")
-    }
+    :paste => enter_network(tab, "A,1,1", "")
     :edit_data => tab.click("Edit data")
     :add_tower => {
       tab.click("Add tower")

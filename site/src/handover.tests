@@ -1,6 +1,6 @@
 // The page with neighbors that come as a table of handovers.
 import test_tabs { css, open_tab }
-import ./views/steps { conflicts_listed, enter_district, enter_network, paste_network }
+import ./views/steps { conflicts_listed, enter_network, lists_field, paste_network, with_towers }
 
 with test_tabs
 
@@ -13,27 +13,27 @@ test "a table's other columns are named as unused, and make no link" {
     ("Source,Target,Attempts\n1,2,3", "Attempts", "1: 2\n"),
   )
   tab = open_tab("/")
-  enter_district(tab, numbered_rows, table)
+  enter_network(tab, with_towers(numbered_rows), table, pool: "0-9")
   expect tab.texts(css(".summary strong")) == ["3 antennas, 0 with no code, and 1 link."]
   expect tab.is_visible("These columns of the neighbor lists aren't used: {unused}.")
   expect tab.count(css(".problems")) == 0
   tab.click("Use this network")
   expect conflicts_listed(tab).is_empty()
   tab.click("Edit data")
-  expect tab.value(css("textarea[aria-label='Neighbor lists']")) == written
+  expect tab.value(lists_field) == written
 }
 
 test "a row that goes beyond the last heading stops the paste" {
   tab = open_tab("/")
-  enter_district(tab, numbered_rows, "Source,Target,Attempts\n1,2,3\n2,3,40,1")
+  lists = "Source,Target,Attempts\n1,2,3\n2,3,40,1"
+  enter_network(tab, with_towers(numbered_rows), lists, pool: "0-9")
   expect tab.texts(css(".problems li")) == ["Line 3: This row goes beyond the last heading."]
   expect tab.is_disabled("Use this network") and tab.count(css("dialog input[type=checkbox]")) == 0
 }
 
 test "several columns of neighbors are still read as lists" {
   tab = open_tab("/")
-  enter_district(tab, numbered_rows, "Cell,Neighbor 1,Neighbor 2\n2,1,3")
-  tab.click("Use this network")
+  paste_network(tab, with_towers(numbered_rows), "Cell,Neighbor 1,Neighbor 2\n2,1,3", pool: "0-9")
   expect tab.is_visible("3 antennas · 2 links")
   expect conflicts_listed(tab) == [
     "Confusion. 2 can't tell where to hand a call, since these neighbors of it share 5. 5 1 5 3",
@@ -45,12 +45,8 @@ const handovers = "ID,Source,Target,Attempts\n1,A,B,40\n2,N,C,12"
 
 test "a list that's added under a table stops the paste" {
   tab = open_tab("/")
-  enter_network(
-    tab,
-    new_tower_rows,
-    "{handovers}\n{each("N: A, B", "N: A, B, C, A", "N,A")}",
-    "0-3",
-  )
+  lists = "{handovers}\n{each("N: A, B", "N: A, B, C, A", "N,A")}"
+  enter_network(tab, new_tower_rows, lists, pool: "0-3")
   expect tab.texts(css(".problems li")) == [
     "Line 4: This isn't a row of the table above. Write one row of the table for each neighbor.",
   ]

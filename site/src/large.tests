@@ -1,7 +1,7 @@
 // The page with a whole city in it.
 import test_tabs { css, open_tab }
 import ./views/steps {
-  best_offer, codes_on, exported_rows, layer_buttons, on_tower, paste_network, type_code,
+  best_offer, exported_rows, layer_buttons, on_tower, paste_network, type_code,
 }
 
 with test_tabs

@@ -1,14 +1,12 @@
 // The page with a network of several frequency layers.
 import test_tabs { BrowserTab, css, open_blank_tab, open_tab }
 import ./views/steps {
-  best_offer, conflicts_listed, enter_district, enter_layers, enter_lists, exported_rows,
-  is_drawn_for, layer_buttons, on_tower, paste_layers, show_layer, shown_layer, type_code,
-  unknown_names,
+  antennas_field, best_offer, conflicts_listed, enter_network, exported_rows, is_drawn_for,
+  layer_buttons, lists_field, on_tower, paste_network, show_layer, shown_layer, type_code,
+  unknown_names, with_layers, with_towers,
 }
 
 with test_tabs
-
-const antennas_field = css("textarea[aria-label='Antennas']")
 
 fn found(tab: BrowserTab) -> List<Text> {
   tab.click("Find")
@@ -26,9 +24,7 @@ const one_collision = "A8,0,0,5,A,L800\nA18,0,0,5,A,L1800\nB8,1000,0,5,B,l800"
 
 test "a sector's one code on two layers is no conflict, and a collision is listed from any layer" {
   tab = open_tab("/")
-  tab.click("Paste network")
-  enter_lists(tab, "antenna,x,y,code,tower,{each("layer", "EARFCN")}\n{one_collision}", "A8: B8")
-  tab.click("Use this network")
+  paste_network(tab, "antenna,x,y,code,tower,{each("layer", "EARFCN")}\n{one_collision}", "A8: B8")
   expect found(tab) == ["A8 L800 5 Collision", "A18 L1800 5 Fine", "B8 L800 5 Collision"]
   expect tab.texts(layer_buttons) == ["L800 1", "L1800 0"]
   show_layer(tab, "L1800")
@@ -41,7 +37,7 @@ test "a sector's one code on two layers is no conflict, and a collision is liste
 
 test "a row with no layer stops the paste" {
   tab = open_tab("/")
-  enter_layers(tab, one_collision.replace("L1800", ""), "A8: B8")
+  enter_network(tab, with_layers(one_collision.replace("L1800", "")), "A8: B8", pool: "0-9")
   expect tab.is_disabled("Use this network")
   expect tab.texts(css(".problems li"))
     == ["Line 3: “A18” has no layer, though other rows have one."]
@@ -49,7 +45,7 @@ test "a row with no layer stops the paste" {
 
 test "Find searches the layer, whichever is shown" {
   tab = open_tab("/")
-  paste_layers(tab, one_collision, "A8: B8")
+  paste_network(tab, with_layers(one_collision), "A8: B8", pool: "0-9")
   tab.click("Find")
   tab.type(css("input[type=search]"), "l1800")
   expect tab.texts(css(".directory tbody tr")) == ["A18 L1800 5 Fine"]
@@ -64,7 +60,7 @@ test "an antenna on another layer, or outside, is confused once on each layer" {
     "Confusion on layer L1800. {reason} 7 C 7 D",
   ]
   tab = open_tab("/")
-  paste_layers(tab, "V,0,0,7,V,L2600\n{rows}", lists)
+  paste_network(tab, with_layers("V,0,0,7,V,L2600\n{rows}"), lists, pool: "0-9")
   expect conflicts_listed(tab) == confusions
   expect tab.texts(layer_buttons) == ["L2600 0", "L800 1", "L1800 1"]
   expect found(tab) == [
@@ -75,7 +71,7 @@ test "an antenna on another layer, or outside, is confused once on each layer" {
     "D L1800 7 Confusion",
   ]
 
-  enter_layers(tab, rows, lists)
+  enter_network(tab, with_layers(rows), lists, pool: "0-9")
   tab.click(unknown_names)
   tab.click("Use this network")
   expect conflicts_listed(tab) == confusions
@@ -94,7 +90,7 @@ const street_export = "antenna,tower,old_code,new_code,layer\nN8,N,,1,L800\n"
 
 fn open_street() -> BrowserTab {
   tab = open_tab("/")
-  paste_layers(tab, street, street_lists, pool: "1-4")
+  paste_network(tab, with_layers(street), street_lists, pool: "1-4")
   tab
 }
 
@@ -116,7 +112,8 @@ test "the ranking, the board, the ring and the verdict count one layer, and say 
 
 test "the suggestions stay where they are when one is taken, though the verdict is longer" {
   tab = open_tab("/")
-  paste_layers(tab, street.replace("L800", "LTE 800 MHz band 20"), street_lists)
+  antennas = with_layers(street.replace("L800", "LTE 800 MHz band 20"))
+  paste_network(tab, antennas, street_lists, pool: "0-9")
   before = tab.bounding_box(best_offer)
   tab.click(best_offer)
   expect tab.bounding_box(best_offer) == before
@@ -159,7 +156,7 @@ test "a fill covers every layer of the tower as one step, and Assign groups them
   tab = open_tab("/")
   rows =
     "T8-1,0,0,,T,L800\nT18-1,0,0,,T,L1800\nT8-2,0,0,,T,L800\nT18-2,0,0,,T,L1800\nD,900,0,0,D,L800"
-  paste_layers(tab, rows, "T18-1: D", pool: "0-1")
+  paste_network(tab, with_layers(rows), "T18-1: D", pool: "0-1")
   tab.click("Fill 4 blanks")
   expect tab.is_visible("No code is free for T8-2.") and tab.is_visible("Conflicts 0")
   tab.click(on_tower("T18-1"))
@@ -180,20 +177,15 @@ test "a plan with no layers is as it was, and keeps its change when layers are p
   if is_from_old_page { tab.store(:local, "plan", old_save) }
   tab.visit("/")
   if not is_from_old_page {
-    enter_district(
-      tab,
-      street.replace(",L800", "").replace(",L1800", ""),
-      street_lists,
-      pool: "1-4",
-    )
-    tab.click("Use this network")
+    antennas = with_towers(street.replace(",L800", "").replace(",L1800", ""))
+    paste_network(tab, antennas, street_lists, pool: "1-4")
     expect tab.texts(css(".offer .code-tag")) == ["4"]
     tab.click("Fill 1 blank")
   }
 
   expect not tab.screen().lower_ascii().contains("layer")
   expect exported(tab) == "antenna,tower,old_code,new_code\nN8,N,,4\n"
-  paste_layers(tab, street, street_lists, pool: "1-4")
+  paste_network(tab, with_layers(street), street_lists, pool: "1-4")
   expect exported_rows(tab) == ["N8,N,,4,L800"]
 }
 
@@ -217,7 +209,7 @@ test "a new tower goes on the shown layer, and the switch keeps its order" {
   rows =
     tab.value(antennas_field).lines().filter(row => row.starts_with("New-")).map(row => "{row}")
   expect rows.size == 3 and rows.all(row => row.ends_with(",New,L1800"))
-  lists = tab.value(css("textarea[aria-label='Neighbor lists']"))
+  lists = tab.value(lists_field)
   guesses = lists.lines().filter(line => line.starts_with("New-"))
   expect not guesses.is_empty() and guesses.all(line => line.ends_with(": D"))
 
@@ -227,7 +219,7 @@ test "a new tower goes on the shown layer, and the switch keeps its order" {
   tab.click("Edit data")
   tab.click("Use this network")
   expect tab.texts(layer_buttons) == ["L800 0", "L1800 0"] and tab.is_disabled("Undo")
-  paste_layers(tab, "A,0,0,1,A,L1800\nB,0,0,1,A,L800", "")
+  paste_network(tab, with_layers("A,0,0,1,A,L1800\nB,0,0,1,A,L800"), "", pool: "0-9")
   expect tab.texts(layer_buttons) == ["L1800 0", "L800 0"]
 }
 
@@ -248,7 +240,7 @@ test "many layers with long names fit a phone" {
     16,
     id => "A{id},0,0,{if id == 0 { "" } else { "1" }},T,NR 3500 MHz carrier {id % 8}",
   )
-  paste_layers(tab, rows.join("\n"), "")
+  paste_network(tab, with_layers(rows.join("\n")), "", pool: "0-9")
   for name in ["Fill 1 blank", "Conflicts 105", "Find"] {
     tab.click(name)
     expect not tab.overflows_horizontally(css("html, .panel, .directory"))

@@ -1,7 +1,8 @@
 // The page with a district whose lists name antennas over its border.
 import test_tabs { BrowserTab, css, open_tab }
 import ./views/steps {
-  conflicts_listed, enter_district, exported_rows, is_drawn_for, unknown_names,
+  antennas_field, conflicts_listed, enter_network, exported_rows, is_drawn_for, lists_field,
+  unknown_names, with_towers,
 }
 
 with test_tabs
@@ -10,7 +11,7 @@ const border_rows = "New,0,0,,New\nB,5000,0,1,B\nC,1000,0,2,C"
 
 test "a code that would confuse a neighbor with no row is neither offered nor filled" {
   tab = open_tab("/")
-  enter_district(tab, border_rows, each("Far: New, B", "New: Far\nB: Far"), pool: "1-2")
+  enter_network(tab, with_towers(border_rows), each("Far: New, B", "New: Far\nB: Far"), pool: "1-2")
   expect tab.is_disabled("Use this network")
   tab.click(unknown_names)
   tab.click("Use this network")
@@ -23,15 +24,13 @@ test "a code that would confuse a neighbor with no row is neither offered nor fi
   expect exported_rows(tab) == ["New,New,,2"]
 }
 
-const antennas_field = css("textarea[aria-label='Antennas']")
-const lists_field = css("textarea[aria-label='Neighbor lists']")
-
 const confusion_at_far =
   "Confusion. Far can't tell where to hand a call, since these neighbors of it share 7. 7 A 7 B"
 
 fn open_chain() -> BrowserTab {
   tab = open_tab("/")
-  enter_district(tab, "A,0,0,7,A\nB,5000,0,7,B\nC,9000,0,7,C", "A: Far\nfar: B\nFar: Yon\nYon: C")
+  antennas = with_towers("A,0,0,7,A\nB,5000,0,7,B\nC,9000,0,7,C")
+  enter_network(tab, antennas, "A: Far\nfar: B\nFar: Yon\nYon: C", pool: "0-9")
   expect tab.texts(css(".summary"))
     == ["3 antennas, 0 with no code, 2 outside antennas, and 4 links."]
   tab.click("Keep 2 unknown names as outside antennas")

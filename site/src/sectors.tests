@@ -1,18 +1,8 @@
 // The page with sectors that span several layers.
 import test_tabs { BrowserTab, css, open_tab, wait }
-import ./views/steps { enter_lists, exported_rows, on_tower, type_code }
+import ./views/steps { exported_rows, on_tower, paste_network, type_code, with_sectors }
 
 with test_tabs
-
-fn open_with(rows: Str, lists: Str, reserved: Str = "") -> BrowserTab {
-  tab = open_tab("/")
-  tab.click("Paste network")
-  enter_lists(tab, "antenna,x,y,code,bearing,tower,layer\n{rows}", lists)
-  tab.type("Pool of codes", "0-9")
-  tab.type("Reserved codes", reserved)
-  tab.click("Use this network")
-  tab
-}
 
 fn select(tab: BrowserTab, name: Str) {
   tab.click("Find")
@@ -38,7 +28,8 @@ const new_layer = """
   """
 
 test "a new layer gets its sectors' codes as one step, though they aren't ranked first" {
-  tab = open_with(new_layer, "A18-1: B18")
+  tab = open_tab("/")
+  paste_network(tab, with_sectors(new_layer), "A18-1: B18", pool: "0-9")
   tab.click("Show all 9")
   offers = tab.texts(css(".offer"))
   expect offers.first() == "1 on no other antenna on layer L1800 Unused"
@@ -59,7 +50,8 @@ const new_tower = """
   """
 
 test "a code that's given earlier in the fill counts, whichever antenna is selected" {
-  tab = open_with(new_tower, "N8-1: D")
+  tab = open_tab("/")
+  paste_network(tab, with_sectors(new_tower), "N8-1: D", pool: "0-9")
   tab.click(on_tower(each("N8-1", "N8-2", "N18-1", "N18-2")))
   tab.click("Fill 4 blanks")
   expect messages(tab).is_empty()
@@ -70,14 +62,16 @@ test "a code that's given earlier in the fill counts, whichever antenna is selec
 const split_sector = "S26,0,0,,0,S,L2600\nS8,0,0,7,360,S,L800\nS18,0,0,4,0,S,L1800"
 
 test "a sector with two codes gives that of its first row, and 360 is the same as 0" {
-  tab = open_with(split_sector, "")
+  tab = open_tab("/")
+  paste_network(tab, with_sectors(split_sector), "", pool: "0-9")
   tab.click("Fill 1 blank")
   expect messages(tab) == [differs("S26")]
   expect exported_rows(tab) == ["S26,S,,7,L2600"]
 }
 
 test "a code that's assigned by hand changes no other antenna, but a fill follows it" {
-  tab = open_with(split_sector, "")
+  tab = open_tab("/")
+  paste_network(tab, with_sectors(split_sector), "", pool: "0-9")
   tab.click(on_tower("S8"))
   type_code(tab, "8")
   expect exported_rows(tab) == ["S8,S,7,8,L800"]
@@ -88,7 +82,8 @@ test "a code that's assigned by hand changes no other antenna, but a fill follow
 
 test "antennas with no bearing, or with bearings that are only near, aren't a sector" {
   rows = "P8,0,0,5,,P,L800\nP18,0,0,,,P,L1800\nQ8,2000,0,6,90,Q,L800\nQ18,2000,0,,95,Q,L1800"
-  tab = open_with(rows, "P8: Q8")
+  tab = open_tab("/")
+  paste_network(tab, with_sectors(rows), "P8: Q8", pool: "0-9")
   tab.click("Fill 1 blank")
   expect messages(tab).is_empty()
   select(tab, "Q18")
@@ -99,7 +94,8 @@ test "antennas with no bearing, or with bearings that are only near, aren't a se
 
 test "a sector's code isn't given if it would collide, would confuse or is reserved" {
   (lists, reserved) = each(("A18-1: C18", ""), ("B18: A18-1, C18", ""), ("A18-1: B18", "5"))
-  tab = open_with(new_layer, lists, reserved: reserved)
+  tab = open_tab("/")
+  paste_network(tab, with_sectors(new_layer), lists, pool: "0-9", reserved: reserved)
   tab.click("Fill 2 blanks")
   expect messages(tab) == [differs("A18-1")] and tab.is_visible("Conflicts 0")
   expect exported_rows(tab) == ["A18-1,A,,1,L1800", "A18-2,A,,6,L1800"]
@@ -114,7 +110,8 @@ test "one message names all that differ as the fill ends, and no antenna that it
     U18,0,0,0,120,T,L1800
     U26,0,0,1,120,T,L2600
     """
-  tab = open_with(rows, "", reserved: "2-9")
+  tab = open_tab("/")
+  paste_network(tab, with_sectors(rows), "", pool: "0-9", reserved: "2-9")
   tab.click("Fill 3 blanks")
   expect messages(tab) == [differs("T8, T18, T26")]
   expect exported_rows(tab) == ["T8,T,,0,L800", "T18,T,,1,L1800", "T26,T,,0,L2600"]
@@ -122,7 +119,8 @@ test "one message names all that differ as the fill ends, and no antenna that it
 
 test "a blank that's left differs from nothing, and has its own message" {
   rows = "T8,0,0,,0,T,L800\nT18,0,0,,0,T,L1800\nD,900,0,0,0,D,L1800"
-  tab = open_with(rows, "T18: D", reserved: "1-9")
+  tab = open_tab("/")
+  paste_network(tab, with_sectors(rows), "T18: D", pool: "0-9", reserved: "1-9")
   tab.click("Fill 2 blanks")
   expect messages(tab) == ["No code is free for T18."]
   expect exported_rows(tab) == ["T8,T,,0,L800"]
@@ -131,7 +129,8 @@ test "a blank that's left differs from nothing, and has its own message" {
 test "a message that names a whole crowded tower stays within a phone's screen" {
   names = List.filled_by(60, id => "Northfield-Water-Tower-{id}")
   rows = List.filled_by(60, id => "{names[id]},0,0,,0,T,L{id % 6}")
-  tab = open_with(rows.join("\n"), "")
+  tab = open_tab("/")
+  paste_network(tab, with_sectors(rows.join("\n")), "", pool: "0-9")
   tab.resize(390, 800)
   tab.click("Fill 60 blanks")
   expect messages(tab) == [differs(names.join(", "))]
@@ -147,7 +146,9 @@ fn unlinked(layer: Str) -> Text {
 }
 
 test "a layer of the tower that the lists forget is warned of, whatever links it has within the tower" {
-  tab = open_with(new_layer, each("A18-1: B18", "A18-1: B18\nA8-1: A8-2, A18-1"))
+  tab = open_tab("/")
+  lists = each("A18-1: B18", "A18-1: B18\nA8-1: A8-2, A18-1")
+  paste_network(tab, with_sectors(new_layer), lists, pool: "0-9")
   tab.click(on_tower("A8-1"))
   expect warnings(tab) == [unlinked("L800")]
   tab.click(on_tower("A18-2"))
@@ -155,7 +156,9 @@ test "a layer of the tower that the lists forget is warned of, whatever links it
 }
 
 test "a link from any layer, at either end, ends the warning for all of the tower's layer" {
-  tab = open_with(new_layer, "A18-1: B18\n{each("B18: A8-2", "A8-2: B18")}")
+  tab = open_tab("/")
+  lists = "A18-1: B18\n{each("B18: A8-2", "A8-2: B18")}"
+  paste_network(tab, with_sectors(new_layer), lists, pool: "0-9")
   for name in ["A8-1", "A18-2"] {
     tab.click(on_tower(name))
     expect warnings(tab).is_empty()
@@ -163,13 +166,16 @@ test "a link from any layer, at either end, ends the warning for all of the towe
 }
 
 test "the warning names the layer of a tower's only antenna too" {
-  tab = open_with(new_layer, "A18-1: B18")
+  tab = open_tab("/")
+  paste_network(tab, with_sectors(new_layer), "A18-1: B18", pool: "0-9")
   select(tab, "C18")
   expect warnings(tab) == [unlinked("L1800")]
 }
 
 test "a layer is warned of even if another layer's link rules out a code on it" {
-  tab = open_with("T8,0,0,,0,T,L800\nT18,0,0,1,0,T,L1800\nD8,900,0,0,0,D,L800", "T18: D8")
+  tab = open_tab("/")
+  antennas = with_sectors("T8,0,0,,0,T,L800\nT18,0,0,1,0,T,L1800\nD8,900,0,0,0,D,L800")
+  paste_network(tab, antennas, "T18: D8", pool: "0-9")
   expect warnings(tab) == [unlinked("L800")]
   expect tab.texts(css(".board .is-two_hops_away")) == ["0"]
 }

@@ -3,7 +3,7 @@
 import random { Rng }
 import test_tabs { BrowserTab, css, open_tab }
 import ./model { Few, Model, Repaste, count }
-import ./views/steps { enter_lists, exported_rows, type_code, unknown_names }
+import ./views/steps { enter_network, exported_rows, type_code, unknown_names }
 
 with test_tabs
 
@@ -32,12 +32,10 @@ fn click_if_there(tab: BrowserTab, target: Str) {
   if tab.count(target) > 0 { tab.click(target) }
 }
 
-fn paste(tab: BrowserTab, model: Model, keeps_changes: Bool) {
+// Answers whatever the dialog asks about the model's network, and uses it.
+fn paste_model(tab: BrowserTab, model: Model, keeps_changes: Bool) {
   typed = model.draft()
-  tab.click("Paste network")
-  enter_lists(tab, typed.antennas, typed.neighbors)
-  tab.type("Pool of codes", typed.range)
-  tab.type("Reserved codes", typed.reserved)
+  enter_network(tab, typed.antennas, typed.neighbors, pool: typed.range, reserved: typed.reserved)
   click_if_there(tab, unknown_names)
   if not keeps_changes {
     click_if_there(tab, css("dialog label", showing: "planned change"))
@@ -71,7 +69,7 @@ fn Session.take_step(edit self, tab: BrowserTab, step: Step) {
     }
     :paste(changes) => {
       next.paste_again(changes)
-      paste(tab, next, changes.keeps_changes)
+      paste_model(tab, next, changes.keeps_changes)
     }
     :edit_nothing => {
       tab.click("Edit data")
@@ -118,7 +116,7 @@ fn Session.expect_shown(self, tab: BrowserTab) {
 
 fn play(start: Model, steps: [Step]) {
   tab = open_tab("/")
-  paste(tab, start, keeps_changes: true)
+  paste_model(tab, start, keeps_changes: true)
 
   // This takes the example out of Undo's reach.
   tab.reload()

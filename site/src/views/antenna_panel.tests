@@ -1,5 +1,5 @@
 // The codes and distances here were worked out from the example's files, apart from this program.
-import test_tabs { css, open_tab, role }
+import test_tabs { css, open_tab }
 import ./steps { best_offer, codes_on, on_tower, pick, type_code }
 
 with test_tabs

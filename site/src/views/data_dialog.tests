@@ -1,6 +1,7 @@
-import test_tabs { BrowserTab, css, open_tab }
+import test_tabs { css, open_tab }
 import ./steps {
-  best_offer, codes_on, enter_lists, enter_network, exported_rows, paste_network, pick, type_code,
+  antennas_field, best_offer, codes_on, enter_lists, enter_network, exported_rows, lists_field,
+  paste_network, pick,
 }
 
 with test_tabs
@@ -10,10 +11,7 @@ const street_lists = "B: New\nC: B\nD: C"
 
 test "a pasted network is planned and exported, with links that all point one way" {
   tab = open_tab("/")
-  tab.click("Paste network")
-  enter_lists(tab, street, street_lists)
-  tab.type("Pool of codes", "0-4")
-  tab.type("Reserved codes", "0")
+  enter_network(tab, street, street_lists, pool: "0-4", reserved: "0")
   expect tab.texts(css(".summary")) == ["4 antennas, 1 with no code, and 3 links."]
   tab.click("Use this network")
   expect tab.texts(css(".offer")) == ["4 on no other antenna Unused", "3 also on D 1.50 km"]
@@ -52,8 +50,7 @@ test "a bad row or a bad pool keeps the network from being used" {
 
 test "unknown neighbors are kept only by choice, and a new one asks again" {
   tab = open_tab("/")
-  tab.click("Paste network")
-  enter_lists(tab, street, "{street_lists}, Far")
+  enter_network(tab, street, "{street_lists}, Far")
   expect tab.texts(css(".problems li")) == ["Line 3: “Far” isn't among the antennas."]
   expect tab.is_disabled("Use this network")
   tab.click("Keep 1 unknown name as an outside antenna")
@@ -64,8 +61,7 @@ test "unknown neighbors are kept only by choice, and a new one asks again" {
 
 test "a line whose first cell is empty can only be left out, and a new one asks again" {
   tab = open_tab("/")
-  tab.click("Paste network")
-  enter_lists(tab, street, "B: Far\n,New,Yon")
+  enter_network(tab, street, "B: Far\n,New,Yon")
   tab.click("Keep 1 unknown name as an outside antenna")
   expect tab.is_disabled("Use this network")
   tab.click("Leave out 1 line that lacks its antenna, and any conflicts there")
@@ -76,8 +72,7 @@ test "a line whose first cell is empty can only be left out, and a new one asks 
 
 test "a column of codes under an unknown heading doesn't go unnoticed" {
   tab = open_tab("/")
-  tab.click("Paste network")
-  enter_lists(tab, street.replace("pci", "ident"), "B: C")
+  enter_network(tab, street.replace("pci", "ident"), "B: C")
   expect tab.texts(css(".summary .warning")) == [
     "These columns aren't used: ident.",
     "No antenna has a code. If some should, head their column “code” or “pci”.",
@@ -88,8 +83,7 @@ test "a column of codes under an unknown heading doesn't go unnoticed" {
 test "degrees under x and y are warned of in the dialog and the ranking, until they're renamed" {
   table = "name,x,y,pci\nNew,-1.53,52.40,\nB,-1.50,52.42,1\nC,-1.52,52.40,2"
   tab = open_tab("/")
-  tab.click("Paste network")
-  enter_lists(tab, table, "New: C")
+  enter_network(tab, table, "New: C")
   expect tab.has_text(css(".summary"), "These positions look like degrees")
   tab.type("Pool of codes", "1-2")
   tab.click("Use this network")
@@ -118,7 +112,7 @@ test "an edit that only adds a link is taken, and flags a code that was free whe
   tab.click(best_offer)
   expect tab.is_visible("Conflicts 0")
   tab.click("Edit data")
-  tab.type(css("textarea[aria-label='Neighbor lists']"), "{street_lists}, New")
+  tab.type(lists_field, "{street_lists}, New")
   tab.click("Use this network")
   tab.reload()
   expect exported_rows(tab) == ["New,New,,3"]
@@ -139,8 +133,7 @@ test "Undo brings back the network that a paste replaced, with its changes" {
   tab.click("Fill 3 blanks")
   pick(tab, "Harbor-3")
   tab.click("Zoom in")
-  tab.click("Paste network")
-  enter_lists(tab, street, street_lists)
+  enter_network(tab, street, street_lists)
   expect tab.has_text(css(".summary"), "3 planned changes will be dropped")
   tab.click("Use this network")
   expect tab.count(css(".antenna")) == 4 and tab.is_visible("Export 0")
@@ -152,11 +145,10 @@ test "Undo brings back the network that a paste replaced, with its changes" {
 
 test "Escape asks before it throws away a paste" {
   tab = open_tab("/")
-  tab.click("Paste network")
-  enter_lists(tab, street, "")
+  enter_network(tab, street, "")
   tab.press_in("Pool of codes", "escape")
   tab.click("Keep editing")
-  expect tab.value(css("textarea[aria-label='Antennas']")) == street
+  expect tab.value(antennas_field) == street
   tab.click("Cancel")
   tab.click("Discard")
   expect tab.count(css("dialog")) == 0 and tab.is_visible("69 antennas · 168 links")
@@ -175,8 +167,7 @@ test "a tower is added where the diagram is clicked, once its rows have been che
   tab.click("Fill 3 blanks")
   tab.click("Add tower")
   pick(tab, "Weir-3")
-  expect tab.value(css("textarea[aria-label='Neighbor lists']"))
-    .starts_with("New-1: Moor-2, Moor-3, Abbey-2, Abbey-3, Weir-1\n")
+  expect tab.value(lists_field).starts_with("New-1: Moor-2, Moor-3, Abbey-2, Abbey-3, Weir-1\n")
   tab.click("Use this network")
   expect tab.is_visible("Free codes for New-1")
 
@@ -224,8 +215,7 @@ test "a network from somewhere else is shown whole, however the last one was zoo
 
 test "a list that runs on to another line stops the paste, until it's on one" {
   tab = open_tab("/")
-  tab.click("Paste network")
-  enter_lists(tab, street, each("New: B,\n  D\nC: D", "New\t\"B\nD\"\nC\tD"))
+  enter_network(tab, street, each("New: B,\n  D\nC: D", "New\t\"B\nD\"\nC\tD"))
   expect tab.is_disabled("Use this network") and tab.has_text(css(".problems"), "Line 2: ")
   expect tab.count(css("dialog input[type=checkbox]")) == 0
   enter_lists(tab, street, "New: B, D\nC: D")
@@ -236,11 +226,10 @@ test "a code that's typed into a new tower's row is pointed out, since it won't 
   tab = open_tab("/")
   tab.click("Add tower")
   tab.press("enter")
-  field = css("textarea[aria-label='Antennas']")
   expect tab.count(css(".summary .warning")) == 0
-  edited = tab.value(field).replace(",,0,New", ",7,0,New")
-  tab.type(field, "")
-  tab.paste(field, edited)
+  edited = tab.value(antennas_field).replace(",,0,New", ",7,0,New")
+  tab.type(antennas_field, "")
+  tab.paste(antennas_field, edited)
   expect tab.texts(css(".summary .warning")) == [
     "1 code was edited here, so it counts as on the air and won't be exported. To plan a change, use Assign.",
   ]
@@ -258,20 +247,17 @@ test "every code that's edited in the dialog is counted, and no other edit is" {
     ("D,1500,0,3\nc,1000,9,2\nB,300,400,1\nNew,0,0,\nExtra,0,900,", ""),
     ("New,0,0,\nB,300,400,1\nC,1000,0,2\nD,1500,0,3\nExtra,0,900,8", "1 code was"),
   ] {
-    tab.type(css("textarea[aria-label='Antennas']"), "name,x,y,code\n{rows}")
+    tab.type(antennas_field, "name,x,y,code\n{rows}")
     warning = tab.texts(css(".summary .warning")).first_where(text => text.contains(" edited here"))
     expect (warning else "").cut_text(" edited here").0 == counted
   }
 }
 
-fn enter_reserved(tab: BrowserTab, reserved: Str) {
-  enter_network(tab, "antenna,x,y,code\nA,0,0,1004\nN,1000,0,", "N: A", "1000-1007")
-  tab.type("Reserved codes", reserved)
-}
+const high_rows = "antenna,x,y,code\nA,0,0,1004\nN,1000,0,"
 
 test "reserved codes with a thousands comma stop the paste, until they're written without it" {
   tab = open_tab("/")
-  enter_reserved(tab, each("1,000-1,003", "0-1,007"))
+  enter_network(tab, high_rows, "N: A", pool: "1000-1007", reserved: each("1,000-1,003", "0-1,007"))
   expect tab.is_disabled("Use this network")
   expect tab.is_visible("Write 1000 without its comma, or put a space after the comma.")
   tab.type("Reserved codes", "1000-1003")
@@ -283,8 +269,7 @@ test "reserved codes with a thousands comma stop the paste, until they're writte
 test "a comma that can't be for thousands separates two reserved codes" {
   (typed, codes) = each(("1, 003", "1, 3"), ("001,002", "1, 2"), ("1,100", "1, 100"))
   tab = open_tab("/")
-  enter_reserved(tab, typed)
-  tab.click("Use this network")
+  paste_network(tab, high_rows, "N: A", pool: "1000-1007", reserved: typed)
   tab.click("Edit data")
   expect tab.value("Reserved codes") == codes
 }

@@ -1,6 +1,6 @@
 import test_tabs { BrowserTab, css, open_tab }
 import ./steps {
-  badge, is_drawn_for, layer_buttons, on_tower, paste_layers, pick, show_layer, shown_layer,
+  is_drawn_for, layer_buttons, on_tower, paste_network, pick, show_layer, shown_layer, with_layers,
 }
 
 with test_tabs
@@ -16,7 +16,7 @@ const rows = """
 
 fn open_layers() -> BrowserTab {
   tab = open_tab("/")
-  paste_layers(tab, rows, "V: A8, B8\nC18: A18")
+  paste_network(tab, with_layers(rows), "V: A8, B8\nC18: A18", pool: "0-9")
   tab
 }
 
@@ -87,7 +87,7 @@ test "a link to another layer ends at that antenna's tower" {
 
 test "when the shown layer goes, the first is shown, and with no layers there's no switch" {
   tab = open_layers()
-  paste_layers(tab, "X,0,0,1,X,n78", "")
+  paste_network(tab, with_layers("X,0,0,1,X,n78"), "", pool: "0-9")
   expect tab.texts(shown_layer) == ["n78 0"]
   tab.click("Undo")
   expect tab.texts(shown_layer) == ["L800 1"]

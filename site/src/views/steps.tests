@@ -44,51 +44,54 @@ pub fn exported_rows(tab: BrowserTab) -> List<Text> {
   file.text().lines()[1..].map(line => "{line.trim()}")
 }
 
-// Fills in the open dialog's two lists, in place of what they had.
+pub const antennas_field = css("textarea[aria-label='Antennas']")
+pub const lists_field = css("textarea[aria-label='Neighbor lists']")
+
+// Fills in the open dialog's two texts, in place of what they had.
 pub fn enter_lists(tab: BrowserTab, antennas: Str, neighbors: Str) {
-  for (label, text) in [("Antennas", antennas), ("Neighbor lists", neighbors)] {
-    field = css("textarea[aria-label='{label}']")
+  for (field, text) in [(antennas_field, antennas), (lists_field, neighbors)] {
     tab.type(field, "")
     tab.paste(field, text)
   }
 }
 
-pub fn enter_network(tab: BrowserTab, antennas: Str, neighbors: Str, pool: Str) {
+// Opens the dialog and fills it in. A field that's given nothing stays as the dialog has it.
+pub fn enter_network(
+  tab: BrowserTab,
+  antennas: Str,
+  neighbors: Str,
+  pool: Str? = none,
+  reserved: Str? = none,
+) {
   tab.click("Paste network")
   enter_lists(tab, antennas, neighbors)
-  tab.type("Pool of codes", pool)
+  if pool is some(range) { tab.type("Pool of codes", range) }
+  if reserved is some(codes) { tab.type("Reserved codes", codes) }
 }
 
-pub fn paste_network(tab: BrowserTab, antennas: Str, neighbors: Str, pool: Str = "0-503") {
-  enter_network(tab, antennas, neighbors, pool)
+// The same, and then uses the network.
+pub fn paste_network(
+  tab: BrowserTab,
+  antennas: Str,
+  neighbors: Str,
+  pool: Str? = none,
+  reserved: Str? = none,
+) {
+  enter_network(tab, antennas, neighbors, pool: pool, reserved: reserved)
   tab.click("Use this network")
 }
+
+// These put a header over some rows.
+pub fn with_towers(rows: Str) -> Text { "antenna,x,y,code,tower\n{rows}" }
+pub fn with_layers(rows: Str) -> Text { "antenna,x,y,code,tower,layer\n{rows}" }
+pub fn with_sectors(rows: Str) -> Text { "antenna,x,y,code,bearing,tower,layer\n{rows}" }
 
 // The dialog's question about names that aren't among the antennas.
 pub const unknown_names = css("dialog label", showing: "unknown name")
 
-// Opens the dialog, and enters rows that have a name, x, y, a code and a tower.
-pub fn enter_district(tab: BrowserTab, rows: Str, neighbors: Str, pool: Str = "0-9") {
-  tab.click("Paste network")
-  enter_lists(tab, "antenna,x,y,code,tower\n{rows}", neighbors)
-  tab.type("Pool of codes", pool)
-}
-
 pub fn conflicts_listed(tab: BrowserTab) -> List<Text> {
   tab.click(css("aside [role=tab]", showing: "Conflicts"))
   tab.texts(css(".conflict"))
-}
-
-// Like `enter_district`, for rows that end with a layer.
-pub fn enter_layers(tab: BrowserTab, rows: Str, neighbors: Str, pool: Str = "0-9") {
-  tab.click("Paste network")
-  enter_lists(tab, "antenna,x,y,code,tower,layer\n{rows}", neighbors)
-  tab.type("Pool of codes", pool)
-}
-
-pub fn paste_layers(tab: BrowserTab, rows: Str, neighbors: Str, pool: Str = "0-9") {
-  enter_layers(tab, rows, neighbors, pool: pool)
-  tab.click("Use this network")
 }
 
 pub const layer_buttons = css(".layer-switch button")
