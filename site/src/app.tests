@@ -1,6 +1,7 @@
-import test_tabs { BrowserTab, css, open_blank_tab, open_tab }
+import test_tabs { BrowserTab, css, open_tab }
 import ./views/steps {
-  best_offer, codes_on, enter_network, exported_rows, type_code, unknown_names, with_towers,
+  best_offer, codes_on, enter_network, exported_rows, open_save, open_sized, type_code,
+  unknown_names, with_towers,
 }
 
 with test_tabs
@@ -44,15 +45,9 @@ test "two tabs work on one plan, and neither can undo the other's change" {
 }
 
 test "a damaged save is reported, and the example takes its place" {
-  tab = open_blank_tab()
   antenna = `{"name":"A","tower":"A","position":{"east":0,"north":0},"listed":[4]}`
   pool = `{"range":{"first":0,"last":9}}`
-  tab.store(
-    :local,
-    "plan",
-    `{"units":"meters","antennas":[` + antenna + `],"pool":` + pool + `,"codes":[1]}`,
-  )
-  tab.visit("/")
+  tab = open_save(`{"units":"meters","antennas":[` + antenna + `],"pool":` + pool + `,"codes":[1]}`)
   expect tab.is_visible("The saved plan couldn't be read, so this is the example.")
   expect tab.is_visible("69 antennas · 168 links")
 }
@@ -111,9 +106,7 @@ test "work goes on when the browser can't save it" {
 }
 
 test "every panel and the dialog fit a phone, and the selected tower's codes can be read" {
-  tab = open_blank_tab()
-  tab.resize(390, 800)
-  tab.visit("/")
+  tab = open_sized(390, 800)
   tab.click("Fill 3 blanks")
   expect codes_on(tab, "Market") == ["13", "17", "11"]
   for name in ["Conflicts 3", "Export 3", "Find", "Assign", "Edit data"] {

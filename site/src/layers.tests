@@ -1,9 +1,9 @@
 // The page with a network of several frequency layers.
-import test_tabs { BrowserTab, css, open_blank_tab, open_tab }
+import test_tabs { BrowserTab, css, open_tab }
 import ./views/steps {
   antennas_field, best_offer, conflicts_listed, enter_network, exported_rows, is_drawn_for,
-  layer_buttons, lists_field, on_tower, paste_network, show_layer, shown_layer, type_code,
-  unknown_names, with_layers, with_towers,
+  layer_buttons, lists_field, middle_of, on_tower, open_save, open_sized, paste_network,
+  point_at_diagram, show_layer, shown_layer, type_code, unknown_names, with_layers, with_towers,
 }
 
 with test_tabs
@@ -173,9 +173,7 @@ const old_save = `{"units":"meters","antennas":[{"name":"N8","tower":"N","positi
 test "a plan with no layers is as it was, and keeps its change when layers are pasted" {
   set_time_limit(120s)
   is_from_old_page = each(false, true)
-  tab = open_blank_tab()
-  if is_from_old_page { tab.store(:local, "plan", old_save) }
-  tab.visit("/")
+  tab = if is_from_old_page { open_save(old_save) } else { open_tab("/") }
   if not is_from_old_page {
     antennas = with_towers(street.replace(",L800", "").replace(",L1800", ""))
     paste_network(tab, antennas, street_lists, pool: "1-4")
@@ -194,16 +192,11 @@ test "a new tower goes on the shown layer, and the switch keeps its order" {
   tab = open_street()
 
   // N is at x 0, and B at x 9000.
-  frame = tab.bounding_box(css("#diagram"))
-  near = tab.bounding_box(css(".mast:has([data-antenna='N8']) .pole"))
-  far = tab.bounding_box(css(".mast:has([data-antenna='B']) .pole"))
+  near = middle_of(tab.bounding_box(css(".mast:has([data-antenna='N8']) .pole")))
+  far = middle_of(tab.bounding_box(css(".mast:has([data-antenna='B']) .pole")))
   show_layer(tab, "L1800")
   tab.click("Add tower")
-  tab.point_at(
-    css("#diagram"),
-    near.x + near.width / 2.0 + (far.x - near.x) / 6.0 - frame.x,
-    near.y + near.height / 2.0 - frame.y,
-  )
+  point_at_diagram(tab, near.toward(far, 1.0 / 6.0))
   tab.pointer_down()
   tab.pointer_up()
   rows =
@@ -233,9 +226,7 @@ test "Find outlasts the layers that it was sorted by" {
 }
 
 test "many layers with long names fit a phone" {
-  tab = open_blank_tab()
-  tab.resize(390, 800)
-  tab.visit("/")
+  tab = open_sized(390, 800)
   rows = List.filled_by(
     16,
     id => "A{id},0,0,{if id == 0 { "" } else { "1" }},T,NR 3500 MHz carrier {id % 8}",

@@ -1,13 +1,8 @@
 // The page with sectors that span several layers.
 import test_tabs { BrowserTab, css, open_tab, wait }
-import ./views/steps { exported_rows, on_tower, paste_network, type_code, with_sectors }
+import ./views/steps { exported_rows, on_tower, paste_network, select, type_code, with_sectors }
 
 with test_tabs
-
-fn select(tab: BrowserTab, name: Str) {
-  tab.click("Find")
-  tab.click(css(".directory button", text: name))
-}
 
 // The toasts, without the button that dismisses each.
 fn messages(tab: BrowserTab) -> List<Text> {

@@ -3,7 +3,7 @@
 import random { Rng }
 import test_tabs { BrowserTab, css, open_tab }
 import ./model { Few, Model, Repaste, count }
-import ./views/steps { enter_network, exported_rows, type_code, unknown_names }
+import ./views/steps { enter_network, exported_rows, select, show_pane, type_code, unknown_names }
 
 with test_tabs
 
@@ -19,13 +19,6 @@ type Step =
   | reload
 
 data Session { now: Model, past: List<Model> = [], undone: List<Model> = [] }
-
-fn show(tab: BrowserTab, pane: Str) { tab.click(css("aside [role=tab]", showing: pane)) }
-
-fn select(tab: BrowserTab, name: Str) {
-  show(tab, "Find")
-  tab.click(css(".directory button", text: name))
-}
 
 // The page leaves out a button that would do nothing. If it wrongly does, the model will differ.
 fn click_if_there(tab: BrowserTab, target: Str) {
@@ -105,7 +98,7 @@ fn travel(
 }
 
 fn Session.expect_shown(self, tab: BrowserTab) {
-  show(tab, "Find")
+  show_pane(tab, "Find")
   expect tab.texts(css(".directory tbody tr")) == @now.rows.map(
     id => "{@now.name(id)} {@now.layer(id).map(layer => "{layer} ") else ""}{@now.codes[id].map(code => "{code}") else "?"} {@now.state(id)}"
   )

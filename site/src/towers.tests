@@ -1,8 +1,8 @@
 // The page with lists that leave out the links within a tower.
-import test_tabs { BrowserTab, css, open_blank_tab, open_tab }
+import test_tabs { BrowserTab, css, open_tab }
 import ./views/steps {
   antennas_field, conflicts_listed, enter_network, exported_rows, is_drawn_for, lists_field,
-  on_tower, paste_network, with_towers,
+  on_tower, open_save, paste_network, with_towers,
 }
 
 with test_tabs
@@ -41,9 +41,7 @@ test "a tower's antennas collide with no list, until one moves to another tower"
 const old_save = `{"units":"meters","antennas":[{"name":"T-1","tower":"T","position":{"east":0,"north":0},"code":5,"listed":[]},{"name":"T-2","tower":"t","position":{"east":0,"north":0},"code":5,"listed":[]},{"name":"D","tower":"D","position":{"east":900,"north":0},"code":1,"listed":[]}],"pool":{"range":{"first":0,"last":9},"reserved":[]},"codes":[5,5,2]}`
 
 test "an old save opens with its planned change, and its tower's collision is flagged" {
-  tab = open_blank_tab()
-  tab.store(:local, "plan", old_save)
-  tab.visit("/")
+  tab = open_save(old_save)
   expect conflicts_listed(tab) == [collision] and exported_rows(tab) == ["D,D,1,2"]
 }
 
@@ -131,9 +129,7 @@ test "Add tower leaves an empty tower cell empty" {
 }
 
 test "an old save keeps the towers that it has, though a row may never have named them" {
-  tab = open_blank_tab()
-  tab.store(:local, "plan", old_save)
-  tab.visit("/")
+  tab = open_save(old_save)
   tab.click("Edit data")
   expect tower_cells(tab) == ["T", "t", "D"]
 }

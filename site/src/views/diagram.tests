@@ -1,5 +1,5 @@
-import test_tabs { BrowserTab, css, open_tab }
-import ./steps { badge, best_offer, is_drawn_for, pick, type_code }
+import test_tabs { css, open_tab }
+import ./steps { badge, best_offer, is_drawn_for, middle_of, pick, type_code }
 
 with test_tabs
 
@@ -61,21 +61,16 @@ test "pointing at a suggestion shows who else has it, and a ring out to the near
   expect tab.texts(css(".caption")) == ["Code 26 is next used 927 m away, on Chapel-3"]
 }
 
-fn middle_of(tab: BrowserTab, target: Str) -> Point {
-  box = tab.bounding_box(target)
-  Point { x: box.x + box.width / 2.0, y: box.y + box.height / 2.0 }
-}
-
 test "a badge, its patch and a link to it are where the antenna faces" {
   tab = open_tab("/")
 
   // Canal-3's bearing is 250 degrees, which is a little south of west.
-  pole = middle_of(tab, css(".mast:has([data-antenna='Canal-3']) .pole"))
-  tip = middle_of(tab, badge("Canal-3"))
+  pole = middle_of(tab.bounding_box(css(".mast:has([data-antenna='Canal-3']) .pole")))
+  tip = middle_of(tab.bounding_box(badge("Canal-3")))
   expect ((pole.x - tip.x) / (tip.y - pole.y)).is_near(2.75, 0.05) and tip.x < pole.x
   expect tab.bounding_box(css(".one-hop[data-antenna='Canal-3']"))
     .overlaps(tab.bounding_box(badge("Canal-3")))
 
-  link = middle_of(tab, css(".link-line[data-antenna='Canal-3']"))
-  expect link.distance_to(middle_of(tab, badge("Market-1")).toward(tip, 0.5)) < 1.0
+  link = middle_of(tab.bounding_box(css(".link-line[data-antenna='Canal-3']")))
+  expect link.distance_to(middle_of(tab.bounding_box(badge("Market-1"))).toward(tip, 0.5)) < 1.0
 }

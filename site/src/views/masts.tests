@@ -1,6 +1,8 @@
-import test_tabs { BrowserTab, css, open_blank_tab, open_tab }
+import test_tabs { BrowserTab, css, open_tab }
 import ../diagram/geometry { Point }
-import ./steps { badge, is_drawn_for, paste_network, pick }
+import ./steps {
+  badge, is_drawn_for, middle_of, open_sized, paste_network, pick, point_at_diagram, select,
+}
 
 with test_tabs
 
@@ -14,12 +16,6 @@ fn grid() -> Text {
   }
 
   table
-}
-
-fn select(tab: BrowserTab, name: Str) {
-  tab.click("Find")
-  tab.type(css("input[type=search]"), name)
-  tab.click(css(".directory button", text: name))
 }
 
 fn select_and_show_all(tab: BrowserTab, name: Str) {
@@ -45,9 +41,7 @@ fn expect_readable(tab: BrowserTab, tower: Str, antennas: [Str]) {
 
 test "the selected tower can be read in a whole city, in its middle or at a corner" {
   set_time_limit(120s)
-  tab = open_blank_tab()
-  tab.resize(each(1280, 390), 800)
-  tab.visit("/")
+  tab = open_sized(each(1280, 390), 800)
   paste_network(tab, grid(), "")
   for tower in ["T15x15", "T0x0", "T29x0", "T0x29"] {
     select_and_show_all(tab, "{tower}-0")
@@ -68,22 +62,10 @@ test "a selected tower has its own name and all its badges, though it has two ma
   expect tab.is_visible("Free codes for T-2")
 }
 
-fn open_wide() -> BrowserTab {
-  tab = open_blank_tab()
-  tab.resize(1440, 900)
-  tab.visit("/")
-  tab
-}
-
-fn middles(tab: BrowserTab, target: Str) -> List<Point> {
-  tab.bounding_boxes(target)
-    .map(box => Point { x: box.x + box.width / 2.0, y: box.y + box.height / 2.0 })
-}
-
 // A badge is 24 pixels wide.
 fn overlapping_pairs(tab: BrowserTab) -> Int {
   if tab.count(css(".antenna")) == 0 { return 0 }
-  centers = middles(tab, css(".antenna circle"))
+  centers = tab.bounding_boxes(css(".antenna circle")).map(middle_of)
   (centers.sum(a => centers.count(b => a.distance_to(b) < 24.0)) - centers.size) / 2
 }
 
@@ -91,7 +73,7 @@ const facing_towers = "antenna,x,y,code,bearing,tower\nA-1,0,0,1,50,A\nA-2,0,0,2
 
 test "two towers that face each other are dots until there's room, and then each badge takes its click" {
   set_time_limit(120s)
-  tab = open_wide()
+  tab = open_sized(1440, 900)
   paste_network(tab, facing_towers, "A-2: C")
   expect overlapping_pairs(tab) == 0 and is_drawn_for(tab, ".antenna", ["C"])
   select(tab, "B-1")
@@ -118,7 +100,7 @@ fn town(on_a_bearing: Size, code: Str = "1") -> Text {
 
 test "towers of nine antennas aren't a heap of badges" {
   set_time_limit(120s)
-  tab = open_wide()
+  tab = open_sized(1440, 900)
   paste_network(tab, town(3), "")
   expect overlapping_pairs(tab) == 0
   select_and_show_all(tab, "T55-0")
@@ -127,34 +109,34 @@ test "towers of nine antennas aren't a heap of badges" {
 
 test "the example and towers of three antennas open with all their badges, one selected or none" {
   set_time_limit(120s)
-  tab = open_wide()
+  tab = open_sized(1440, 900)
   expect tab.count(css(".antenna")) == 69 and overlapping_pairs(tab) == 0
   paste_network(tab, town(1, code: each("1", "")), "")
   expect tab.count(css(".antenna")) == 300 and overlapping_pairs(tab) == 0
 }
 
 fn drag_badge(tab: BrowserTab, name: Str, to: Point) {
-  (frame, from) = (tab.bounding_box(css("#diagram")), middles(tab, badge(name))[0])
-  tab.point_at(css("#diagram"), from.x - frame.x, from.y - frame.y)
+  point_at_diagram(tab, middle_of(tab.bounding_box(badge(name))))
   tab.pointer_down()
-  tab.point_at(css("#diagram"), to.x - frame.x, to.y - frame.y)
+  point_at_diagram(tab, to)
   tab.pointer_up()
 }
 
 test "a selected tower's badge takes its click, though it's drawn over a button" {
-  tab = open_wide()
-  drag_badge(tab, "Market-2", middles(tab, "Zoom in")[0])
+  tab = open_sized(1440, 900)
+  drag_badge(tab, "Market-2", middle_of(tab.bounding_box("Zoom in")))
   pick(tab, "Market-2")
   expect is_drawn_for(tab, ".antenna.selected", ["Market-2"])
 }
 
 test "a large tower that's selected at the diagram's edge is brought into view" {
   set_time_limit(120s)
-  tab = open_wide()
+  tab = open_sized(1440, 900)
   paste_network(tab, town(4), "")
   select(tab, "T55-0")
-  (frame, pole) = (tab.bounding_box(css("#diagram")), middles(tab, css(".selected-tower .pole"))[0])
-  from = middles(tab, badge("T55-0"))[0]
+  frame = tab.bounding_box(css("#diagram"))
+  pole = middle_of(tab.bounding_box(css(".selected-tower .pole")))
+  from = middle_of(tab.bounding_box(badge("T55-0")))
   drag_badge(tab, "T55-0", Point { x: from.x, y: from.y - pole.y + frame.y + frame.height - 53.0 })
   select(tab, "T55-1")
   expect_readable(tab, "T55", List.filled_by(12, id => "T55-{id}").map(name => name[..]))
@@ -166,7 +148,7 @@ fn long_named(name: Str) -> Text {
 }
 
 test "the selected tower's name hides no badge's code" {
-  tab = open_wide()
+  tab = open_sized(1440, 900)
   paste_network(
     tab,
     long_named(each("Water tower by the old mill on the ring road", "WWWWWWWWWWWWWWWWWW")),
@@ -179,7 +161,7 @@ test "the selected tower's name hides no badge's code" {
 }
 
 test "the other towers' names are painted before any badge, so they lie under them" {
-  tab = open_wide()
+  tab = open_sized(1440, 900)
   paste_network(tab, long_named("Water tower by the old mill on the ring road"), "")
   expect tab.texts(css("#diagram text"))[4..] == ["1", "2", "3", "4"]
 }

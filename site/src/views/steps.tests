@@ -1,16 +1,48 @@
 // Steps and questions that the page's tests share.
-import test_tabs { BrowserTab, css }
+import test_tabs { BoundingBox, BrowserTab, css, open_blank_tab }
+import ../diagram/geometry { Point }
+
+// Opens the page in a window that has this size from the start.
+pub fn open_sized(width: Int, height: Int) -> BrowserTab {
+  tab = open_blank_tab()
+  tab.resize(width, height)
+  tab.visit("/")
+  tab
+}
+
+// Opens the page in a browser that has this text as its save.
+pub fn open_save(save: Str) -> BrowserTab {
+  tab = open_blank_tab()
+  tab.store(:local, "plan", save)
+  tab.visit("/")
+  tab
+}
+
+pub fn show_pane(tab: BrowserTab, pane: Str) { tab.click(css("aside [role=tab]", showing: pane)) }
+
+// Selects an antenna under Find, which has to be searched if it's too long to draw every row.
+pub fn select(tab: BrowserTab, name: Str) {
+  show_pane(tab, "Find")
+  button = css(".directory button", text: name)
+  if tab.count(button) == 0 { tab.type(css("input[type=search]"), name) }
+  tab.click(button)
+}
+
+pub fn middle_of(box: BoundingBox) -> Point {
+  Point { x: box.x + box.width / 2.0, y: box.y + box.height / 2.0 }
+}
+
+// Moves the pointer to a point of the window that's over the diagram.
+pub fn point_at_diagram(tab: BrowserTab, point: Point) {
+  frame = tab.bounding_box(css("#diagram"))
+  tab.point_at(css("#diagram"), point.x - frame.x, point.y - frame.y)
+}
 
 pub fn badge(name: Str) -> Text { css(".antenna[data-antenna='{name}'] circle") }
 
 // Clicks the diagram where the antenna's badge is.
 pub fn pick(tab: BrowserTab, name: Str) {
-  (frame, box) = (tab.bounding_box(css("#diagram")), tab.bounding_box(badge(name)))
-  tab.point_at(
-    css("#diagram"),
-    box.x + box.width / 2.0 - frame.x,
-    box.y + box.height / 2.0 - frame.y,
-  )
+  point_at_diagram(tab, middle_of(tab.bounding_box(badge(name))))
   tab.pointer_down()
   tab.pointer_up()
 }
@@ -38,7 +70,7 @@ pub fn on_tower(name: Str) -> Text { css(".tower [aria-label='Select {name}']") 
 
 // Downloads the export, and returns its rows without the header.
 pub fn exported_rows(tab: BrowserTab) -> List<Text> {
-  tab.click(css("aside [role=tab]", showing: "Export"))
+  show_pane(tab, "Export")
   tab.click("Download CSV")
   file = tab.downloads().last() else panic("nothing was downloaded")
   file.text().lines()[1..].map(line => "{line.trim()}")
@@ -90,7 +122,7 @@ pub fn with_sectors(rows: Str) -> Text { "antenna,x,y,code,bearing,tower,layer\n
 pub const unknown_names = css("dialog label", showing: "unknown name")
 
 pub fn conflicts_listed(tab: BrowserTab) -> List<Text> {
-  tab.click(css("aside [role=tab]", showing: "Conflicts"))
+  show_pane(tab, "Conflicts")
   tab.texts(css(".conflict"))
 }
 
