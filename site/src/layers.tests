@@ -1,5 +1,6 @@
 // The page with a network of several frequency layers.
 import test_tabs { BrowserTab, css, open_tab }
+import ./old_saves { before_layers }
 import ./views/steps {
   antennas_field, best_offer, conflicts_listed, enter_network, exported_rows, is_drawn_for,
   layer_buttons, lists_field, middle_of, on_tower, open_save, open_sized, paste_network,
@@ -167,13 +168,10 @@ test "a fill covers every layer of the tower as one step, and Assign groups them
   expect tab.is_visible("Export 0")
 }
 
-// The page wrote this before it knew of layers, after a fill of the street without its last column.
-const old_save = `{"units":"meters","antennas":[{"name":"N8","tower":"N","position":{"east":0,"north":0},"listed":[4]},{"name":"N18","tower":"N","position":{"east":0,"north":0},"code":1,"listed":[2]},{"name":"B","tower":"B","position":{"east":9000,"north":0},"code":2,"listed":[]},{"name":"C","tower":"C","position":{"east":3000,"north":0},"code":3,"listed":[]},{"name":"D","tower":"D","position":{"east":500,"north":0},"code":3,"listed":[]},{"name":"E","tower":"E","position":{"east":2000,"north":0},"code":4,"listed":[]}],"pool":{"range":{"first":1,"last":4},"reserved":[]},"codes":[4,1,2,3,3,4],"outside":[]}`
-
 test "a plan with no layers is as it was, and keeps its change when layers are pasted" {
   set_time_limit(120s)
   is_from_old_page = each(false, true)
-  tab = if is_from_old_page { open_save(old_save) } else { open_tab("/") }
+  tab = if is_from_old_page { open_save(before_layers) } else { open_tab("/") }
   if not is_from_old_page {
     antennas = with_towers(street.replace(",L800", "").replace(",L1800", ""))
     paste_network(tab, antennas, street_lists, pool: "1-4")

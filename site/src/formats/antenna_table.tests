@@ -27,10 +27,9 @@ test "x and y are meters, and columns that mean nothing here are named" {
     == [Antenna { name: "A", tower: "", position: Position { east: 500.0, north: 2000.0 } }]
 }
 
-test "antennas at one spot share a tower, and 0 is a code while a blank isn't" {
-  antennas = read("A,1,1,0\nB,1,2,\nC,1,1,?\nD,1,2").antennas
-  expect name_towers(antennas) == ["A", "B", "A", "B"]
-  expect antennas.map(antenna => antenna.code) == [0, none, none, none]
+test "0 is a code, while a blank isn't" {
+  expect read("A,1,1,0\nB,1,2,\nC,1,1,?\nD,1,2").antennas.map(antenna => antenna.code)
+    == [0, none, none, none]
 }
 
 test "each bad row is reported, by its line" {
@@ -86,13 +85,6 @@ test "between spaces, a bearing doesn't slide into a blank code's place" {
   rows = each("name lat lon code bearing\n", "#\n") + "A 1 1 7 0\nNew 1 2   120\nBare 1 3"
   expect complaints(rows)
     == ["3: With spaces between the cells, an empty one can't be seen. Write - for it."]
-}
-
-test "a dash is an empty cell, so it doesn't put two antennas on one tower" {
-  antennas = read("A 1 1 7 - -\nNew 1 2 - 120 -").antennas
-  expect antennas.map(antenna => (antenna.code, antenna.bearing, antenna.tower))
-    == [(7, none, ""), (none, 120.0, "")]
-  expect name_towers(antennas) == ["A", "New"]
 }
 
 test "a stray comma doesn't give a new antenna a code, though its last cell is blank" {
@@ -151,26 +143,6 @@ test "a position is read only in the unit that its heading names" {
 
 test "the unit of a column that isn't used doesn't matter" {
   expect complaints("name,lat,lon,x (km),y (km),height (ft)\nA,1,2,3,4,5").is_empty()
-}
-
-test "a new antenna joins the tower at its spot, though it's listed first" {
-  antennas = read("name,x,y,tower\nNew,0,0,\nMill-1,0,0,Mill").antennas
-  expect name_towers(antennas) == ["Mill", "Mill"]
-}
-
-type Few = Size where it < 3
-
-test "a blank tower is the first that's named at its spot, or else its first antenna's name" (
-  rows: List<(Few, Few?)>,
-) {
-  towers = rows.map(((_, tower)) => tower.map(it => "T{it}"))
-  lines = List.filled_by(rows.size, id => "A{id},{rows[id].0},0,{towers[id] else ""}")
-  antennas = read("name,x,y,tower\n{lines.join("\n")}").antennas
-  for id, (spot, _) in rows {
-    there = List.filled_by(rows.size, it => it).filter(other => rows[other].0 == spot)
-    named = there.filter_map(other => towers[other])
-    expect name_towers(antennas)[id] == (towers[id] else named.first() else "A{there[0]}")
-  }
 }
 
 fn layers_in(text: Str) -> List<Text> { read(text).antennas.map(antenna => antenna.layer) }

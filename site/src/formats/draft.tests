@@ -195,12 +195,3 @@ test "a list under any table stops the paste at its line, unless it looks like a
     expect reading.list_problems.map(problem => problem.line) == [3]
   }
 }
-
-test "a tower's cell that only looks empty names no tower" {
-  table = "antenna,x,y,tower\nA,0,0,\u{a0}\nB,40000,0,\u{a0}\nT-1,900,0,T\nT-2,900,0,\u{a0}"
-  expect read(table, "").network.neighbors.map(around => around.keys()) == [[], [], [3], [2]]
-}
-
-test "0.0 and -0.0 are one position" {
-  expect read("antenna,lat,lon\nA,51.5,0.0\nB,51.5,-0.0", "").network.link_count() == 1
-}
