@@ -1,8 +1,7 @@
 import ../rules/network { Antenna }
 import ../rules/position { Position }
 import ./antenna_table { is_usable_name }
-
-const ids: Map<Text, AntennaId> = Map.of_pairs([("a", 0), ("b", 1), ("old mill", 2), ("310:7", 3)])
+import ./sample_names { ids, lines_of, short_ids }
 
 test "a list is read however it's laid out" {
   text = each(
@@ -15,10 +14,6 @@ test "a list is read however it's laid out" {
   )
   expect read(text, ids) == NeighborLists { lists: [[1, 2, 3], [], [], []], strangers: [] }
 }
-
-const short_ids: Map<Text, AntennaId> = Map.of_pairs([("old", 0), ("mill", 1), ("310:7", 2)])
-
-fn lines_of(problems: [Problem]) -> List<Size> { problems.map(problem => problem.line) }
 
 fn unknown_on(found: NeighborLists) -> List<Size> { lines_of(found.strangers) }
 
@@ -189,59 +184,4 @@ test "lines that name nothing change nothing, wherever they are" (fillers: List<
   }
 
   expect read(lines.join("\n"), ids) == plain
-}
-
-test "a table is read however it's laid out" {
-  (header, rows, unused_columns): (Str, Str, List<Text>) = each(
-    (",Source,Target,,", "0,A,B,,\n,A,Old Mill\n2,B,", ["column 1"]),
-    ("\"Note\", \"Serving\", \"Neighbor\"", "\"B, 310:7\", \"A\", \"B, Old Mill\"", ["Note"]),
-    (
-      "Height,Width,Source,Target,Note",
-      "1\",2\",A,B,see: B,\n ,,a,old mill,",
-      ["Height", "Width", "Note"],
-    ),
-    ("Target\tRate\tServing neighbor", "B; Old Mill\t0,5\tA", ["Rate"]),
-  )
-  expect read("{header}\n{rows}", ids)
-    == NeighborLists { lists: [[1, 2], [], [], []], strangers: [], header, unused_columns }
-}
-
-test "any other first line heads no table" {
-  first_line = each(
-    "Source,Target",
-    "Source,Neighbor 1,Neighbor 2",
-    "Source,Serving,Target",
-    "Source or target,ID,Count",
-    "Source,Target,310:7",
-    "Source: 310:7, Target, Far",
-  )
-  found = read("{first_line}\nA,B,Old Mill", ids)
-  expect found.lists[0] == [1, 2] and found.unused_columns.is_empty()
-}
-
-test "a line that names an outside antenna heads no table" {
-  found = read("Source,Target,Far\nA,B,Old Mill", ids, kept: ["Far"])
-  expect found.lists[0] == [1, 2] and unknown_on(found) == [1, 1]
-}
-
-test "a table's unknown names and empty sources are reported as a list's are" {
-  found = read("ID,Source,Target\n1,Far,A\n2,,B", ids)
-  expect found.outside == ["Far"]
-    and found.lists == [[], [], [], [], [0]]
-    and unknown_on(found) == [2]
-  expect found.ownerless == [Problem { line: 3, message: "The source cell names no antenna." }]
-}
-
-test "a row that can't be matched with the headings is refused" {
-  text = each(
-    "Source,Target,\nOld,Mill,310:7",
-    "Source,Target,Count,,\nOld,Mill,3,,4",
-    "Source,Target,Note\nOld,Mill,\"a",
-    "Source,Target,Count\nOld;Mill;3",
-    "ID Source Target\nOld Mill",
-    "Source Target Count\nOld Mill",
-    ",Source,Target,,\n2,Mill",
-  )
-  found = read(text, short_ids)
-  expect lines_of(found.problems) == [2] and found.lists == [[], [], []]
 }
