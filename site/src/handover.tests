@@ -1,6 +1,9 @@
 // The page with neighbors that come as a table of handovers.
 import test_tabs { css, open_tab }
-import ./views/steps { conflicts_listed, enter_network, lists_field, paste_network, with_towers }
+import ./views/steps {
+  conflicts_listed, enter_lists, enter_network, lists_field, new_tower_rows, paste_network,
+  with_towers,
+}
 
 with test_tabs
 
@@ -40,7 +43,6 @@ test "several columns of neighbors are still read as lists" {
   ]
 }
 
-const new_tower_rows = "antenna,x,y,code\nA,0,0,0\nB,1000,0,1\nC,2000,0,2\nN,500,500,"
 const handovers = "ID,Source,Target,Attempts\n1,A,B,40\n2,N,C,12"
 
 test "a list that's added under a table stops the paste" {
@@ -63,4 +65,19 @@ test "a row can have a colon inside its first cell, no last cell or an empty tar
   tab = open_tab("/")
   paste_network(tab, new_tower_rows, "ID,Source,Target,Attempts\nA:B,A,B,40\n10:30,N,C\n3,N,,0")
   expect tab.is_visible("4 antennas · 2 links")
+}
+
+test "a table with spaces between its cells refuses a short row and a list, and takes whole rows" {
+  start = "ID Source Target Attempts\n1 A B 40"
+  tab = open_tab("/")
+  enter_network(tab, new_tower_rows, "{start}\n2 N C\nN: A, B")
+  expect tab.is_disabled("Use this network")
+  expect tab.texts(css(".problems li")) == [
+    "Line 3: This row is short of cells, and with spaces between them it's unclear which. Use commas.",
+    "Line 4: This isn't a row of the table above. Write one row of the table for each neighbor.",
+  ]
+  enter_lists(tab, new_tower_rows, "{start}\n2 N C 12")
+  expect tab.is_enabled("Use this network")
+  expect tab.texts(css(".summary strong")) == ["4 antennas, 1 with no code, and 2 links."]
+  expect tab.is_visible("These columns of the neighbor lists aren't used: ID, Attempts.")
 }

@@ -209,3 +209,16 @@ test "a tower's fill leaves out a distant antenna that has the tower's name" wit
   tab.click(css(".tower header button"))
   expect exported_rows(tab) == ["1012,101,,0"]
 }
+
+test "a tower with no name is marked wherever it would pass for another, but not in its cell"
+    with test_tabs {
+  tab = open_tab("/")
+  rows = "antenna,x,y,code,bearing,tower\n1011,0,0,5,0,101\n101,40000,0,,,"
+  paste_network(tab, rows, "", pool: "0-9")
+  expect tab.texts(css(".tower h2")) == ["Tower 101 (unnamed)"]
+  expect tab.texts(css(".selected-tower .tower-name")) == ["101 (unnamed)"]
+  tab.click("Fill 1 blank")
+  expect exported_rows(tab) == ["101,101 (unnamed),,0"]
+  tab.click("Edit data")
+  expect tower_cells(tab) == ["101", ""]
+}

@@ -1,7 +1,7 @@
 import test_tabs { css, open_tab }
 import ./steps {
   antennas_field, best_offer, codes_on, enter_lists, enter_network, exported_rows, lists_field,
-  paste_network, pick,
+  new_tower_rows, paste_network, pick, with_sectors,
 }
 
 with test_tabs
@@ -272,4 +272,55 @@ test "a comma that can't be for thousands separates two reserved codes" {
   paste_network(tab, high_rows, "N: A", pool: "1000-1007", reserved: typed)
   tab.click("Edit data")
   expect tab.value("Reserved codes") == codes
+}
+
+test "the first four bad rows are listed in the order of their lines, and the rest are counted" {
+  rows = """
+    A,0,0,1,0,A,L8
+    B,900,0,2,0,B,
+    a,0,900,3,0,A,L8
+    C,east,0,4,0,C,L8
+    D,0,0,1008,0,D,L8
+    E,0,0,5,361,E,L8
+    """
+  tab = open_tab("/")
+  enter_network(tab, with_sectors(rows), "")
+  expect tab.is_disabled("Use this network")
+  expect tab.texts(css(".problems li")) == [
+    "Line 3: “B” has no layer, though other rows have one.",
+    "Line 4: “a” is already on line 2.",
+    "Line 5: The x “east” isn't a number from -1000000000 to 1000000000.",
+    "Line 6: The code “1008” isn't a whole number from 0 to 1007.",
+    "And 1 more.",
+  ]
+}
+
+test "a pool and reserved codes that can't be read each say how to write them" {
+  tab = open_tab("/")
+  enter_network(tab, new_tower_rows, "", pool: "0-1008", reserved: "3 4")
+  expect tab.is_disabled("Use this network")
+  expect tab.texts(css("dialog small")) == [
+    "Write one range, within 0-1007.",
+    "Write codes or ranges with commas between them, as in 0-5, 17.",
+  ]
+}
+
+test "a wrapped list and a lone quotation mark each say what to do" {
+  tab = open_tab("/")
+  enter_network(tab, new_tower_rows, "N: A,\nB\nC: \"A")
+  expect tab.is_disabled("Use this network")
+  expect tab.texts(css(".problems li")) == [
+    "Line 2: This looks like more of the list above. Join it to that, or put a colon after its first name.",
+    "Line 3: A quotation mark has no partner. Keep each list on one line.",
+  ]
+}
+
+test "a file that isn't UTF-8 is refused, and the field keeps its rows" {
+  tab = open_tab("/")
+  latin_1: [u8] = [0xc9, 't', 0xe9]
+  tab.add_file("cells.csv", "text/csv", concat(["antenna,x,y\n", latin_1, ",0,0"]))
+  enter_network(tab, new_tower_rows, "")
+  tab.type(css(".paste-field:first-child input[type=file]"), "cells.csv")
+  expect tab.is_visible("cells.csv isn't UTF-8 text. Save it as CSV first.")
+  expect tab.value(antennas_field) == new_tower_rows
 }

@@ -1,6 +1,7 @@
 import test_tabs { BrowserTab, css, open_tab }
 import ./steps {
   is_drawn_for, layer_buttons, on_tower, paste_network, pick, show_layer, shown_layer, with_layers,
+  with_sectors,
 }
 
 with test_tabs
@@ -93,4 +94,18 @@ test "when the shown layer goes, the first is shown, and with no layers there's 
   expect tab.texts(shown_layer) == ["L800 1"]
   tab.click("Undo")
   expect tab.count(layer_buttons) == 0 and tab.count(css(".antenna")) == 69
+}
+
+test "going to an antenna that needs a code shows its layer, and its best codes or all of them" {
+  tab = open_tab("/")
+  antennas = with_sectors("A8,0,0,1,0,A,L800\nN8,1000,0,,0,N,L800\nB18,3000,0,2,0,B,L1800")
+  paste_network(tab, antennas, "N8: A8", pool: "0-9")
+  show_layer(tab, "L1800")
+  expect tab.count(css(".antenna.selected")) == 0
+  tab.click("Go to an antenna that needs a code")
+  expect is_drawn_for(tab, ".antenna.selected", ["N8"]) and tab.texts(shown_layer) == ["L800 0"]
+  tab.click("Show all 9")
+  expect tab.texts(css(".offer .code-tag")).join(" ") == "0 2 3 4 5 6 7 8 9"
+  tab.click("Show the best 5")
+  expect tab.texts(css(".offer .code-tag")).join(" ") == "0 2 3 4 5"
 }

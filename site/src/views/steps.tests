@@ -113,6 +113,9 @@ pub fn paste_network(
   tab.click("Use this network")
 }
 
+// Three antennas with codes, and N, which needs one.
+pub const new_tower_rows = "antenna,x,y,code\nA,0,0,0\nB,1000,0,1\nC,2000,0,2\nN,500,500,"
+
 // These put a header over some rows.
 pub fn with_towers(rows: Str) -> Text { "antenna,x,y,code,tower\n{rows}" }
 pub fn with_layers(rows: Str) -> Text { "antenna,x,y,code,tower,layer\n{rows}" }
