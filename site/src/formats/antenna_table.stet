@@ -8,6 +8,7 @@ import ../rules/position { Position, Units, max_grid_meters }
 import ../rules/towers { TowerKey, find_towers, name_towers }
 import ./columns { Column, Columns, usual_header }
 import ./lines { Problem, numbered_lines, separator_in }
+import ./names { can_have_a_row, row_name_rule }
 
 // The antennas that could be read, with empty neighbor lists, and what's wrong with the rest.
 // `has_crowded_tower` is true if one of the problems is a tower with too many.
@@ -216,20 +217,9 @@ fn read_antenna(
   }
 }
 
-// Whether a neighbor list could name this antenna without being misread.
-pub fn is_usable_name(name: Str) -> Bool {
-  not name_key(name).is_empty()
-    and not name.starts_with("#")
-    and not name.contains(": ")
-    and not name.ends_with(":")
-    and not name.bytes.any(c => c is ',' | ';' | '"' | '\t')
-}
-
-pub const name_rule = "A name can't begin with #, or have a comma, a semicolon, a quotation mark or a colon that ends a word."
-
 fn read_name(cell: Str) -> Text {
   if cell.is_empty() { fail BadRow { reason: "The antenna has no name." } }
-  if not is_usable_name(cell) { fail BadRow { reason: name_rule } }
+  if not can_have_a_row(cell) { fail BadRow { reason: row_name_rule } }
   cell
 }
 

@@ -67,7 +67,7 @@ test "a written table reads back" (
 }
 
 test "any text is read without a panic" (text: Text) {
-  expect read(text).antennas.all(antenna => is_usable_name(antenna.name))
+  expect read(text).antennas.all(antenna => can_have_a_row(antenna.name))
 }
 
 test "a comma that could be for thousands is refused, and one that can't be is a decimal" {

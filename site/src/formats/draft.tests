@@ -1,4 +1,5 @@
 import ../rules/pool { lte_pool }
+import ./names { row_name_rule }
 
 test "assumed columns and codes beyond the pool are pointed out" {
   expect read("A,1,1,504\nB,1,2,503", "A: B").cautions(lte_pool) == [
@@ -14,7 +15,7 @@ test "a line of the lists that's taken for headings is pointed out" {
 
 test "an antenna whose name begins with # stops the paste, and so does its list" {
   reading = read("name,lat,lon\nA,1,1\n#1,1,2", "#1: A")
-  expect reading.problems == [Problem { line: 3, message: antenna_table.name_rule }]
+  expect reading.problems == [Problem { line: 3, message: row_name_rule }]
   expect reading.strangers == [Problem { line: 1, message: "“#1” isn't among the antennas." }]
 }
 

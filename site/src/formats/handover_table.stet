@@ -1,6 +1,7 @@
 // Reads neighbors that come as a table, with a column of sources, one of targets, and others that
 // mean nothing to this page.
 import ./lines { Problem, separator_in, unmatched_quote }
+import ./names { looks_like_a_list }
 
 const source_words = "source serving"
 const target_words = "target neighbor neighbour"
@@ -63,12 +64,7 @@ pub fn read(lines: [(Size, Text)], is_spaced: Bool) -> HandoverTable? {
 // A list such as "N: A, B" or "N,A" would pass for a row, and its links would be lost.
 fn is_a_list(cells: [Text], source: Size, target: Size) -> Bool {
   has_source = cells.get(source) is some(cell) and not cell.is_empty()
-  (has_source and cells.size <= target) or (cells.first() is some(cell) and begins_a_list(cell))
-}
-
-// Whether a colon ends one of its words, which the one in "10:30" doesn't.
-pub fn begins_a_list(cell: Str) -> Bool {
-  cell.ends_with(":") or [": ", ":\t", ":\u{a0}", ":,", ":;"].any(end => cell.contains(end))
+  (has_source and cells.size <= target) or (cells.first() is some(cell) and looks_like_a_list(cell))
 }
 
 // The places of the source and the target.

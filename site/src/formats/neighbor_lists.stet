@@ -3,7 +3,8 @@
 // of a line's cells are read.
 import ../rules/network { AntennaId, Network, name_key }
 import ./handover_table
-import ./lines { Problem, is_comment, numbered_lines, unmatched_quote }
+import ./lines { Problem, numbered_lines, unmatched_quote }
+import ./names { can_be_listed, find_closing_colon, looks_like_a_list }
 
 const indent = ascii_set(" ,")
 
@@ -54,7 +55,7 @@ pub fn read(text: Str, ids: Map<Text, AntennaId>, kept: [Text] = []) -> Neighbor
         line: row.line,
         message: "The {split.owner_cell} cell names no antenna.",
       })
-    } else if row.names().first_where(name => not can_be_written(name)) is some(name) {
+    } else if row.names().first_where(name => not can_be_listed(name)) is some(name) {
       problems.push(Problem {
         line: row.line,
         message: "“{name}” can't be an antenna's name. Check the punctuation.",
@@ -74,11 +75,6 @@ pub fn read(text: Str, ids: Map<Text, AntennaId>, kept: [Text] = []) -> Neighbor
     header: split.header,
     unused_columns: split.unused_columns,
   }
-}
-
-// An outside antenna lives in the lists, so its name has to read back from what `write` gives.
-fn can_be_written(name: Str) -> Bool {
-  not (name_key(name).is_empty() or is_comment(name) or name.has(',') or "{name} ".contains(": "))
 }
 
 // Gives the next id to each of these names that has none.
@@ -249,7 +245,7 @@ fn is_spaced(lines: [(Size, Text)], ids: Map<Text, AntennaId>) -> Bool {
 // A list's colon mustn't hide that it's under a table with spaces between its cells. It takes
 // headings and a row to show that, since "Source cell Neighbors" may well head lists.
 fn has_spaced_rows(lines: [(Size, Text)], ids: Map<Text, AntennaId>) -> Bool {
-  rows = lines.filter(((_, text)) => not handover_table.begins_a_list(text.trim().cut(' ').0))
+  rows = lines.filter(((_, text)) => not looks_like_a_list(text.trim().cut(' ').0))
   is_spaced(rows, ids) and rows.count(((_, text)) => text.trim().has(' ')) > 1
 }
 
@@ -302,8 +298,11 @@ fn cut_at_comma(text: Str) -> (Text, Text) {
 // A name may have a colon inside it, so a colon with no space after it only ends the owner's name
 // if that's an antenna's and the whole cell isn't.
 fn cut_at_colon(text: Str, ids: Map<Text, AntennaId>) -> (Text, Text)? {
-  padded = "{text} ".replace(":,", ": ")
-  if padded.cut_text(": ") is (owner, some(list)) { return (owner.trim_start_chars(indent), list) }
+  if find_closing_colon(text) is some(at) {
+    // A second list on the line is then reported as "B: C", even if it has a comma after its colon.
+    return (text[..at].trim_start_chars(indent), text[at + 1..].replace(":,", ": "))
+  }
+
   (owner, some(list)) = text.cut(':') else return none
   if id_of(owner, ids) is none or id_of(text.cut(',').0, ids) is not none { return none }
   (owner, list)

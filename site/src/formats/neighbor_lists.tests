@@ -1,6 +1,6 @@
 import ../rules/network { Antenna }
 import ../rules/position { Position }
-import ./antenna_table { is_usable_name }
+import ./names { can_have_a_row }
 import ./sample_names { ids, lines_of, short_ids }
 
 test "a list is read however it's laid out" {
@@ -49,7 +49,7 @@ test "spaces separate nothing if an antenna's name has one" {
 }
 
 test "a second list on a line isn't added to the first" {
-  found = read("A: B; Old Mill: 310:7", ids)
+  found = read("A: B; Old Mill:{each(" ", ",", "\t")}310:7", ids)
   expect found.lists == [[], [], [], []]
     and found.problems == [
       Problem {
@@ -97,7 +97,7 @@ test "a name that was kept isn't reported again, and is outside only while it's 
 test "written lists read back, for any names that the table accepts" (first: Text, second: Text) {
   names: List<Text> = [first.trim(), second.trim()]
   if name_key(first) == name_key(second) { return }
-  if names.any(name => not is_usable_name(name) or numbered_lines(name) != [(1, name)]) { return }
+  if names.any(name => not can_have_a_row(name) or numbered_lines(name) != [(1, name)]) { return }
 
   position = Position { east: 0.0, north: 0.0 }
   antennas: List<Antenna> = [
