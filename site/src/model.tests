@@ -213,7 +213,7 @@ type Step = assign(Few, Few) | revert(Few) | fill(Few) | paste(Repaste) | edit_n
 
 fn plan_of(typed: Draft) -> Plan {
   reading = draft.read(typed.antennas, typed.neighbors, typed.kept)
-  expect reading.is_usable(keeps_strangers: typed.kept.is_empty())
+  expect reading.is_usable(keeps_unknown_names: typed.kept.is_empty())
   Plan(reading.network, typed.pool() else panic("the pool can be read"))
 }
 

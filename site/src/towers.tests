@@ -67,7 +67,7 @@ fn table_of(rows: [Row]) -> Text {
 
 fn network_of(table: Str, lists: Str) -> Network {
   reading = draft.read(table, lists)
-  expect reading.is_usable(keeps_strangers: false)
+  expect reading.is_usable(keeps_unknown_names: false)
   reading.network
 }
 

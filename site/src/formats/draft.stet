@@ -25,7 +25,7 @@ pub data Draft {
 pub data Reading {
   network: Network,
   problems: List<Problem>,
-  strangers: List<Problem>,
+  unknown_names: List<Problem>,
   ownerless: List<Problem>,
   list_problems: List<Problem>,
   ignored_columns: List<Text>,
@@ -81,7 +81,7 @@ pub fn read(
   Reading {
     network: Network(table.units, antennas, outside, layer_order: layer_order),
     problems: table.problems,
-    strangers: found.strangers,
+    unknown_names: found.unknown_names,
     ownerless: found.ownerless,
     list_problems: found.problems,
     ignored_columns: table.ignored_columns,
@@ -94,11 +94,11 @@ pub fn read(
 
 // Whether a plan may be made of it. Only the user can say to keep the unknown names, which may be
 // typing slips, or to leave out a line.
-pub fn Reading.is_usable(self, keeps_strangers: Bool, skips_ownerless: Bool = false) -> Bool {
+pub fn Reading.is_usable(self, keeps_unknown_names: Bool, skips_ownerless: Bool = false) -> Bool {
   not @network.antennas.is_empty()
     and @problems.is_empty()
     and @list_problems.is_empty()
-    and (@strangers.is_empty() or keeps_strangers)
+    and (@unknown_names.is_empty() or keeps_unknown_names)
     and (@ownerless.is_empty() or skips_ownerless)
 }
 

@@ -16,7 +16,7 @@ test "a line of the lists that's taken for headings is pointed out" {
 test "an antenna whose name begins with # stops the paste, and so does its list" {
   reading = read("name,lat,lon\nA,1,1\n#1,1,2", "#1: A")
   expect reading.problems == [Problem { line: 3, message: row_name_rule }]
-  expect reading.strangers == [Problem { line: 1, message: "“#1” isn't among the antennas." }]
+  expect reading.unknown_names == [Problem { line: 1, message: "“#1” isn't among the antennas." }]
 }
 
 test "comments are counted, in case one was meant as a row" {
@@ -65,8 +65,8 @@ test "however the lists are broken into lines, a paste that's taken has just the
   table = List.filled_by(5, id => "A{id},1,{id}").join("\n")
   text = listings.map(listing => listing.written()).join("\n")
   reading = read(table, text)
-  if text.lines().size == listings.size { expect reading.is_usable(keeps_strangers: false) }
-  if not reading.is_usable(keeps_strangers: true, skips_ownerless: true) { return }
+  if text.lines().size == listings.size { expect reading.is_usable(keeps_unknown_names: false) }
+  if not reading.is_usable(keeps_unknown_names: true, skips_ownerless: true) { return }
   for a, antenna in reading.network.antennas {
     for b in 0..5 {
       expect antenna.listed.has(b) == (a != b and listings.any(it => it.owner == a and it.names(b)))
@@ -91,10 +91,10 @@ test "whatever is kept comes back the same in the dialog, which asks nothing" (
       + names.map(name => odd_names[name]).join(",")
   )
   reading = read("name,x,y\nA,0,0\nB,0,900", lines.join("\n"))
-  if not reading.is_usable(keeps_strangers: true, skips_ownerless: true) { return }
+  if not reading.is_usable(keeps_unknown_names: true, skips_ownerless: true) { return }
   written = Draft.of(Plan(reading.network, lte_pool))
   again = read(written.antennas, written.neighbors, written.kept)
-  expect again.network == reading.network and again.is_usable(keeps_strangers: false)
+  expect again.network == reading.network and again.is_usable(keeps_unknown_names: false)
 }
 
 test "an outside antenna isn't counted among those that have no neighbors" {

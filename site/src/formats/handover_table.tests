@@ -14,7 +14,7 @@ test "a table is read however it's laid out" {
     ("Target\tRate\tServing neighbor", "B; Old Mill\t0,5\tA", ["Rate"]),
   )
   expect neighbor_lists.read("{header}\n{rows}", ids)
-    == NeighborLists { lists: [[1, 2], [], [], []], strangers: [], header, unused_columns }
+    == NeighborLists { lists: [[1, 2], [], [], []], unknown_names: [], header, unused_columns }
 }
 
 test "any other first line heads no table" {
@@ -32,14 +32,14 @@ test "any other first line heads no table" {
 
 test "a line that names an outside antenna heads no table" {
   found = neighbor_lists.read("Source,Target,Far\nA,B,Old Mill", ids, kept: ["Far"])
-  expect found.lists[0] == [1, 2] and lines_of(found.strangers) == [1, 1]
+  expect found.lists[0] == [1, 2] and lines_of(found.unknown_names) == [1, 1]
 }
 
 test "a table's unknown names and empty sources are reported as a list's are" {
   found = neighbor_lists.read("ID,Source,Target\n1,Far,A\n2,,B", ids)
   expect found.outside == ["Far"]
     and found.lists == [[], [], [], [], [0]]
-    and lines_of(found.strangers) == [2]
+    and lines_of(found.unknown_names) == [2]
   expect found.ownerless == [Problem { line: 3, message: "The source cell names no antenna." }]
 }
 
@@ -118,7 +118,7 @@ test "a table has just its sources' links to their targets, whatever its other c
   }
 
   expect reading.list_problems.map(problem => problem.line) == refused
-  expect reading.is_usable(keeps_strangers: false) == refused.is_empty()
+  expect reading.is_usable(keeps_unknown_names: false) == refused.is_empty()
 }
 
 // What a list may have after its antenna. With none of these, it has what's between its neighbors.
@@ -146,7 +146,7 @@ test "a list under any table stops the paste at its line, unless it looks like a
   looks_like_a_row = colon is none
     and between == separator
     and not unreached.any(heading => heading is "Source" | "Target")
-  if not looks_like_a_row { expect not reading.is_usable(keeps_strangers: false) }
+  if not looks_like_a_row { expect not reading.is_usable(keeps_unknown_names: false) }
 
   // No box in the dialog lets a list with a colon through.
   if colon is not none {

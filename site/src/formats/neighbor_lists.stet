@@ -12,13 +12,13 @@ const indent = ascii_set(" ,")
 const heading_words = "neighbouring neighboring neighbours neighbors neighbour neighbor targets target source serving antennas antenna sectors sector cells cell names name list id _ -"
 
 // `outside` has each name that isn't an antenna's. `lists` has one for each antenna, and then one
-// for each of those. `strangers` reports the ones that haven't been kept before, and `ownerless`
-// the lines that lack their first name. `problems` has the lines that can't be used as they are.
-// `header` is the first line, if it was taken for headings.
+// for each of those. `unknown_names` reports the ones that haven't been kept before, and
+// `ownerless` the lines that lack their first name. `problems` has the lines that can't be used as
+// they are. `header` is the first line, if it was taken for headings.
 pub data NeighborLists {
   lists: List<List<AntennaId>>,
   outside: List<Text> = [],
-  strangers: List<Problem>,
+  unknown_names: List<Problem>,
   ownerless: List<Problem> = [],
   problems: List<Problem> = [],
   header: Text? = none,
@@ -69,7 +69,7 @@ pub fn read(text: Str, ids: Map<Text, AntennaId>, kept: [Text] = []) -> Neighbor
   NeighborLists {
     lists: link(usable, with_names(ids, outside)),
     outside,
-    strangers: find_strangers(usable, known),
+    unknown_names: find_unknown_names(usable, known),
     ownerless,
     problems,
     header: split.header,
@@ -179,27 +179,27 @@ spec fn are_known(names: [Text], ids: Map<Text, AntennaId>) -> Bool {
   every name in names { id_of(name, ids) is not none }
 }
 
-fn find_strangers(rows: [Row], ids: Map<Text, AntennaId>) -> List<Problem> {
+fn find_unknown_names(rows: [Row], ids: Map<Text, AntennaId>) -> List<Problem> {
   claim result.is_empty() == every row in rows { are_known(row.names(), ids) }
 
-  var strangers = List<Problem>(), reported = Set<Text>()
+  var unknown_names = List<Problem>(), reported = Set<Text>()
   for row in rows {
     // A name is only passed over as a repeat once something has been reported.
-    invariant if strangers.is_empty() { reported.is_empty() }
+    invariant if unknown_names.is_empty() { reported.is_empty() }
 
-    spec was_empty = strangers.is_empty()
+    spec was_empty = unknown_names.is_empty()
     names = row.names()
     for place, name in names {
-      invariant strangers.is_empty() == (was_empty and are_known(names[..place], ids))
+      invariant unknown_names.is_empty() == (was_empty and are_known(names[..place], ids))
 
       if id_of(name, ids) is not none { continue }
       if reported.add(name_key(name)) {
-        strangers.push(Problem { line: row.line, message: complaint_about(name, ids) })
+        unknown_names.push(Problem { line: row.line, message: complaint_about(name, ids) })
       }
     }
   }
 
-  strangers
+  unknown_names
 }
 
 fn complaint_about(name: Str, ids: Map<Text, AntennaId>) -> Text {

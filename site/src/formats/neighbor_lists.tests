@@ -12,14 +12,14 @@ test "a list is read however it's laid out" {
     "A : B\nA:\tOld Mill, 310:7",
     "A,\"B, Old Mill\"\nA:310:7",
   )
-  expect read(text, ids) == NeighborLists { lists: [[1, 2, 3], [], [], []], strangers: [] }
+  expect read(text, ids) == NeighborLists { lists: [[1, 2, 3], [], [], []], unknown_names: [] }
 }
 
-fn unknown_on(found: NeighborLists) -> List<Size> { lines_of(found.strangers) }
+fn unknown_on(found: NeighborLists) -> List<Size> { lines_of(found.unknown_names) }
 
 test "spaces separate names where nothing else does" {
   expect read("Old  Mill Old\r\n 310:7 Mill ", short_ids)
-    == NeighborLists { lists: [[1], [], [1]], strangers: [] }
+    == NeighborLists { lists: [[1], [], [1]], unknown_names: [] }
 }
 
 test "an unknown name isn't taken for the antennas that its words name" {
@@ -34,7 +34,7 @@ test "an unknown name isn't taken for the antennas that its words name" {
   expect read(text, short_ids) == NeighborLists {
     lists,
     outside: ["Old Mill"],
-    strangers: [
+    unknown_names: [
       Problem {
         line: 1,
         message: "“Old Mill” isn't among the antennas. If it's several, put commas between them.",
@@ -62,13 +62,13 @@ test "a second list on a line isn't added to the first" {
 test "a first line of headings is passed over, and handed back" {
   header = each("Source,Target", "Cell Name\tNeighbour_1\tNeighbour_2", "antenna: neighbors")
   expect read("{header}\r\nA,B", ids)
-    == NeighborLists { lists: [[1], [], [], []], strangers: [], header }
+    == NeighborLists { lists: [[1], [], [], []], unknown_names: [], header }
 }
 
 test "headings with spaces between them head no table if only lists follow" {
   header = "Source cell Neighbors"
   expect read("{header}\nOld: Mill\nMill", short_ids)
-    == NeighborLists { lists: [[1], [], []], strangers: [], header }
+    == NeighborLists { lists: [[1], [], []], unknown_names: [], header }
 }
 
 test "unknown names aren't taken for headings" {
@@ -80,12 +80,13 @@ test "unknown names aren't taken for headings" {
 test "an unknown name is reported once, and is one outside antenna in any case" {
   found = read("A: New Mill, B\nB: new mill", ids)
   expect found.lists == [[4, 1], [4], [], [], []] and found.outside == ["New Mill"]
-  expect found.strangers == [Problem { line: 1, message: "“New Mill” isn't among the antennas." }]
+  expect found.unknown_names
+    == [Problem { line: 1, message: "“New Mill” isn't among the antennas." }]
 }
 
 test "an unknown antenna's neighbors don't become each other's" {
   found = read("C: A, B", ids)
-  expect found.lists == [[], [], [], [], [0, 1]] and found.strangers.size == 1
+  expect found.lists == [[], [], [], [], [0, 1]] and found.unknown_names.size == 1
 }
 
 test "a name that was kept isn't reported again, and is outside only while it's named and has no row" {
@@ -106,13 +107,13 @@ test "written lists read back, for any names that the table accepts" (first: Tex
   ]
   network = Network(:meters, antennas, [])
   found = read(write(network), network.ids_by_name())
-  expect found == NeighborLists { lists: [[1], [0]], strangers: [] }
+  expect found == NeighborLists { lists: [[1], [0]], unknown_names: [] }
 }
 
 test "a row whose first cell is empty is reported, and links nothing" {
   found = read("A\tB\n\tOld Mill\tB\tFar\n,,\n\tB: A", ids)
   expect found.lists == [[1], [0], [], []]
-  expect found.strangers.is_empty()
+  expect found.unknown_names.is_empty()
   expect found.ownerless == [Problem { line: 2, message: "The first cell names no antenna." }]
 }
 
@@ -156,7 +157,7 @@ test "every name that's written is linked, and no other, and the unknown ones ar
     }
   }
 
-  expect found.strangers.map(problem => name_key(problem.message.cut_text("”").0))
+  expect found.unknown_names.map(problem => name_key(problem.message.cut_text("”").0))
     == unknown.keys().map(name => name_key("“{spellings[name]}"))
 }
 

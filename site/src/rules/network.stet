@@ -307,7 +307,7 @@ pub fn Network.share_a_tower(self, a: AntennaId, b: AntennaId) -> Bool {
 
 // Whether no list links any antenna on this one's tower and layer to another tower, or to an
 // outside antenna. The far end can be on any layer.
-pub fn Network.is_cut_off(self, antenna: AntennaId) -> Bool {
+pub fn Network.is_unlinked(self, antenna: AntennaId) -> Bool {
   require antenna < @antennas.size
   claim result == every own in 0..@antennas.size {
     not (@towers[own] == @towers[antenna]

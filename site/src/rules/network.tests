@@ -11,8 +11,8 @@ test "two hops are followed against the direction of the lists, and a third isn'
   expect network.within_two_hops(0).keys().sorted() == [1, 2]
 }
 
-test "a link to an outside antenna keeps its own layer of a tower from being cut off" {
+test "a link to an outside antenna keeps its own layer of a tower from being unlinked" {
   row = on_layers(row_of([none, none], [each((0, 2), (2, 0))], outside_count: 1), ["a", "b"])
   network = Network(:meters, row.antennas.map(it => Antenna { ..it, tower: "T" }), row.outside)
-  expect not network.is_cut_off(0) and network.is_cut_off(1)
+  expect not network.is_unlinked(0) and network.is_unlinked(1)
 }

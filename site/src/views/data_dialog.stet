@@ -15,7 +15,7 @@ const sample_neighbors = "New-1: Mill-1, Mill-2\nMill-1: Mill-2"
 
 pub view DataDialog(title: Str, start: Draft, on.close) {
   var typed = start
-  var keeps_strangers = false
+  var keeps_unknown_names = false
   var skips_ownerless = false
   var keeps_changes = true
   var data_at_opening = (workspace.network, workspace.plan.pool)
@@ -24,7 +24,7 @@ pub view DataDialog(title: Str, start: Draft, on.close) {
   live antennas_text = @typed.antennas
   live neighbors_text = @typed.neighbors
   live reading = draft.read(@antennas_text, @neighbors_text, start.kept, start.layer_order)
-  live strangers = @reading.strangers
+  live unknown_names = @reading.unknown_names
   live ownerless = @reading.ownerless
   live keepable_count = plan_of(@reading, workspace.plan.pool, keeps_changes: true).changes().size
 
@@ -38,15 +38,15 @@ pub view DataDialog(title: Str, start: Draft, on.close) {
 
   live data_now = (workspace.network, workspace.plan.pool)
   live is_overtaken = @data_now != @data_at_opening
-  live is_ready = @reading.is_usable(@keeps_strangers, @skips_ownerless)
+  live is_ready = @reading.is_usable(@keeps_unknown_names, @skips_ownerless)
     and (not @is_overtaken or @replaces_newer_data)
     and @typed.pool() is not none
 
   // A yes to keeping some names isn't a yes to keeping others.
-  task ask_again_about_strangers {
-    restart on @strangers
+  task ask_again_about_unknown_names {
+    restart on @unknown_names
 
-    @keeps_strangers = false
+    @keeps_unknown_names = false
   }
 
   task ask_again_about_ownerless_lines {
@@ -105,7 +105,7 @@ pub view DataDialog(title: Str, start: Draft, on.close) {
           label="Neighbor lists"
           placeholder={sample_neighbors}
           text={edit @typed.neighbors}
-          problems={@reading.list_problems + @ownerless + @strangers}
+          problems={@reading.list_problems + @ownerless + @unknown_names}
         >
           "Each line has an antenna and then its neighbors. A link needs to be listed at only one of its ends."
         </PasteField>
@@ -117,10 +117,10 @@ pub view DataDialog(title: Str, start: Draft, on.close) {
         lost_count={workspace.changes.size - @keepable_count}
         recoded_count={@recoded_count}
       />
-      if not @strangers.is_empty() {
+      if not @unknown_names.is_empty() {
         <label>
-          <input type="checkbox" checked={edit @keeps_strangers}/>
-          "Keep {@strangers.size.with_noun("unknown name as an outside antenna", "unknown names as outside antennas")}"
+          <input type="checkbox" checked={edit @keeps_unknown_names}/>
+          "Keep {@unknown_names.size.with_noun("unknown name as an outside antenna", "unknown names as outside antennas")}"
         </label>
       }
       if not @ownerless.is_empty() {

@@ -14,7 +14,7 @@ pub view Ranking(antenna: AntennaId) {
   live offers = workspace.plan.suggest(antenna)
   live farthest = @offers.filter_map(offer => offer.reuse?.meters).max() else 0
   live shown_count = if @shows_all { @offers.size } else { min(@offers.size, shortlist_size) }
-  live is_tower_cut_off = workspace.network.is_cut_off(antenna)
+  live is_tower_unlinked = workspace.network.is_unlinked(antenna)
 
   <section>
     <header>
@@ -25,7 +25,7 @@ pub view Ranking(antenna: AntennaId) {
         </button>
       }
     </header>
-    if @is_tower_cut_off and workspace.has_layers {
+    if @is_tower_unlinked and workspace.has_layers {
       // A link from another of the tower's layers may still rule out another tower's codes.
       <p class="alert warning">
         "No list links this tower's antennas{workspace.on_layer} to any other tower, so a code that's used nearby may look free. Check the neighbor lists."
@@ -34,7 +34,7 @@ pub view Ranking(antenna: AntennaId) {
       <p class="alert warning">
         "No list links this antenna to any other, so nothing rules a code out. Check the neighbor lists."
       </p>
-    } else if @is_tower_cut_off {
+    } else if @is_tower_unlinked {
       <p class="alert warning">
         "No list links this tower to any other, so only its own codes are ruled out. Check the neighbor lists."
       </p>
