@@ -1,6 +1,6 @@
 test "the example reads cleanly" {
   reading = draft.read(antennas, neighbors)
-  expect reading.problems.is_empty() and reading.unknown_names.is_empty()
+  expect reading.problems.is_empty() and reading.list_findings.unknown_names.is_empty()
   expect reading.network.antennas.size == 69
 }
 

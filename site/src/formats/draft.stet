@@ -5,6 +5,7 @@ import ../rules/pool { Pool, parse_span, parse_spans, write_spans }
 import ./antenna_table { AntennaTable }
 import ./columns { usual_header }
 import ./lines { Problem, comments }
+import ./list_rows { ListFindings }
 import ./neighbor_lists
 
 pub const degrees_caution = "These positions look like degrees, but “x” and “y” are read as meters, so reuse distances mean nothing. Head them “longitude” and “latitude”."
@@ -25,13 +26,9 @@ pub data Draft {
 pub data Reading {
   network: Network,
   problems: List<Problem>,
-  unknown_names: List<Problem>,
-  ownerless: List<Problem>,
-  list_problems: List<Problem>,
+  list_findings: ListFindings,
   ignored_columns: List<Text>,
   lacks_header: Bool,
-  lists_header: Text?,
-  unused_list_columns: List<Text>,
   comments: List<Text>,
 }
 
@@ -81,13 +78,9 @@ pub fn read(
   Reading {
     network: Network(table.units, antennas, outside, layer_order: layer_order),
     problems: table.problems,
-    unknown_names: found.unknown_names,
-    ownerless: found.ownerless,
-    list_problems: found.problems,
+    list_findings: found.findings,
     ignored_columns: table.ignored_columns,
     lacks_header: antenna_table.lacks_header(antennas_text),
-    lists_header: found.header,
-    unused_list_columns: found.unused_columns,
     comments: comments(antennas_text) + comments(neighbors_text),
   }
 }
@@ -97,9 +90,9 @@ pub fn read(
 pub fn Reading.is_usable(self, keeps_unknown_names: Bool, skips_ownerless: Bool = false) -> Bool {
   not @network.antennas.is_empty()
     and @problems.is_empty()
-    and @list_problems.is_empty()
-    and (@unknown_names.is_empty() or keeps_unknown_names)
-    and (@ownerless.is_empty() or skips_ownerless)
+    and @list_findings.problems.is_empty()
+    and (@list_findings.unknown_names.is_empty() or keeps_unknown_names)
+    and (@list_findings.ownerless.is_empty() or skips_ownerless)
 }
 
 // How many antennas have another code than they had in `earlier`, where one that's new had none.
@@ -116,13 +109,13 @@ pub fn Reading.cautions(self, pool: Pool?) -> List<Text> {
   }
 
   if @network.may_be_misread_degrees() { cautions.push(degrees_caution) }
-  if @lists_header is some(header) {
+  if @list_findings.header is some(header) {
     cautions.push("The neighbor lists begin with “{header}”, which is taken for headings.")
   }
 
-  if not @unused_list_columns.is_empty() {
+  if not @list_findings.unused_columns.is_empty() {
     cautions.push(
-      "These columns of the neighbor lists aren't used: {@unused_list_columns.join(", ")}."
+      "These columns of the neighbor lists aren't used: {@list_findings.unused_columns.join(", ")}."
     )
   }
 

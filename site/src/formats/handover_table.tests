@@ -13,8 +13,10 @@ test "a table is read however it's laid out" {
     ),
     ("Target\tRate\tServing neighbor", "B; Old Mill\t0,5\tA", ["Rate"]),
   )
-  expect neighbor_lists.read("{header}\n{rows}", ids)
-    == NeighborLists { lists: [[1, 2], [], [], []], unknown_names: [], header, unused_columns }
+  expect neighbor_lists.read("{header}\n{rows}", ids) == NeighborLists {
+    lists: [[1, 2], [], [], []],
+    findings: ListFindings { header, unused_columns },
+  }
 }
 
 test "any other first line heads no table" {
@@ -27,20 +29,21 @@ test "any other first line heads no table" {
     "Source: 310:7, Target, Far",
   )
   found = neighbor_lists.read("{first_line}\nA,B,Old Mill", ids)
-  expect found.lists[0] == [1, 2] and found.unused_columns.is_empty()
+  expect found.lists[0] == [1, 2] and found.findings.unused_columns.is_empty()
 }
 
 test "a line that names an outside antenna heads no table" {
   found = neighbor_lists.read("Source,Target,Far\nA,B,Old Mill", ids, kept: ["Far"])
-  expect found.lists[0] == [1, 2] and lines_of(found.unknown_names) == [1, 1]
+  expect found.lists[0] == [1, 2] and lines_of(found.findings.unknown_names) == [1, 1]
 }
 
 test "a table's unknown names and empty sources are reported as a list's are" {
   found = neighbor_lists.read("ID,Source,Target\n1,Far,A\n2,,B", ids)
   expect found.outside == ["Far"]
     and found.lists == [[], [], [], [], [0]]
-    and lines_of(found.unknown_names) == [2]
-  expect found.ownerless == [Problem { line: 3, message: "The source cell names no antenna." }]
+    and lines_of(found.findings.unknown_names) == [2]
+  expect found.findings.ownerless
+    == [Problem { line: 3, message: "The source cell names no antenna." }]
 }
 
 test "a row that can't be matched with the headings is refused" {
@@ -54,7 +57,7 @@ test "a row that can't be matched with the headings is refused" {
     ",Source,Target,,\n2,Mill",
   )
   found = neighbor_lists.read(text, short_ids)
-  expect lines_of(found.problems) == [2] and found.lists == [[], [], []]
+  expect lines_of(found.findings.problems) == [2] and found.lists == [[], [], []]
 }
 
 type Name = Size where it < 5
@@ -117,7 +120,7 @@ test "a table has just its sources' links to their targets, whatever its other c
     }
   }
 
-  expect reading.list_problems.map(problem => problem.line) == refused
+  expect reading.list_findings.problems.map(problem => problem.line) == refused
   expect reading.is_usable(keeps_unknown_names: false) == refused.is_empty()
 }
 
@@ -150,6 +153,6 @@ test "a list under any table stops the paste at its line, unless it looks like a
 
   // No box in the dialog lets a list with a colon through.
   if colon is not none {
-    expect reading.list_problems.map(problem => problem.line) == [3]
+    expect reading.list_findings.problems.map(problem => problem.line) == [3]
   }
 }

@@ -10,7 +10,8 @@ test "a colon before a no-break space is refused under a table, but can be in a 
   expect can_have_a_row("Far:\u{a0}B")
   expect neighbor_lists.read("Far:\u{a0}B", ids).outside == ["Far:\u{a0}B"]
   expect neighbor_lists.read("A:\u{a0}B", ids).lists[0] == [1]
-  expect lines_of(neighbor_lists.read("ID,Source,Target\nA:\u{a0}B,A,B", ids).problems) == [2]
+  expect lines_of(neighbor_lists.read("ID,Source,Target\nA:\u{a0}B,A,B", ids).findings.problems)
+    == [2]
 }
 
 test "a name that begins with # can be listed unless it's a comment, but can't have a row" {

@@ -2,9 +2,10 @@
 // so "A: B, C" says the same as the two lines "A,B" and "A,C". Under a table's headings, only two
 // of a line's cells are read.
 import ../rules/network { AntennaId, Network, name_key }
-import ./handover_table
-import ./lines { Problem, numbered_lines, unmatched_quote }
-import ./names { can_be_listed, find_closing_colon, looks_like_a_list }
+import ./handover_table { Headings }
+import ./lines { Problem, numbered_lines, separator_in, unmatched_quote }
+import ./list_rows { ListFindings, Row, Split, id_of, names_in, with_commas }
+import ./names { find_closing_colon, looks_like_a_list }
 
 const indent = ascii_set(" ,")
 
@@ -12,32 +13,12 @@ const indent = ascii_set(" ,")
 const heading_words = "neighbouring neighboring neighbours neighbors neighbour neighbor targets target source serving antennas antenna sectors sector cells cell names name list id _ -"
 
 // `outside` has each name that isn't an antenna's. `lists` has one for each antenna, and then one
-// for each of those. `unknown_names` reports the ones that haven't been kept before, and
-// `ownerless` the lines that lack their first name. `problems` has the lines that can't be used as
-// they are. `header` is the first line, if it was taken for headings.
+// for each of those.
 pub data NeighborLists {
   lists: List<List<AntennaId>>,
   outside: List<Text> = [],
-  unknown_names: List<Problem>,
-  ownerless: List<Problem> = [],
-  problems: List<Problem> = [],
-  header: Text? = none,
-  unused_columns: List<Text> = [],
+  findings: ListFindings = ListFindings {},
 }
-
-// The names on a line. `owner` is empty if its cell is.
-data Row { line: Size, owner: Text, neighbors: List<Text> }
-
-// A text that's been split into names. `owner_cell` is a message's word for where an owner goes.
-data Split {
-  rows: List<Row>,
-  owner_cell: Text,
-  problems: List<Problem>,
-  header: Text?,
-  unused_columns: List<Text> = [],
-}
-
-fn Row.names(self) -> List<Text> { [@owner] + @neighbors }
 
 // `ids` finds an antenna by its `name_key`. `kept` names the outside antennas so far.
 pub fn read(text: Str, ids: Map<Text, AntennaId>, kept: [Text] = []) -> NeighborLists {
@@ -47,33 +28,14 @@ pub fn read(text: Str, ids: Map<Text, AntennaId>, kept: [Text] = []) -> Neighbor
   split = split_table(lines, known, by_spaces or has_spaced_rows(lines, known))
     else split_lists(lines, known, by_spaces)
 
-  var problems = split.problems, ownerless = List<Problem>(), usable = List<Row>()
-  for row in split.rows {
-    if row.owner.is_empty() {
-      // Merged cells paste like this, and the first neighbor would pass for the owner.
-      ownerless.push(Problem {
-        line: row.line,
-        message: "The {split.owner_cell} cell names no antenna.",
-      })
-    } else if row.names().first_where(name => not can_be_listed(name)) is some(name) {
-      problems.push(Problem {
-        line: row.line,
-        message: "“{name}” can't be an antenna's name. Check the punctuation.",
-      })
-    } else {
-      usable.push(row)
-    }
-  }
-
-  outside = find_outside(usable, ids)
+  outside = find_outside(split.rows, ids)
   NeighborLists {
-    lists: link(usable, with_names(ids, outside)),
+    lists: link(split.rows, with_names(ids, outside)),
     outside,
-    unknown_names: find_unknown_names(usable, known),
-    ownerless,
-    problems,
-    header: split.header,
-    unused_columns: split.unused_columns,
+    findings: ListFindings {
+      ..split.findings,
+      unknown_names: find_unknown_names(split.rows, known),
+    },
   }
 }
 
@@ -133,8 +95,6 @@ fn find_outside(rows: [Row], ids: Map<Text, AntennaId>) -> List<Text> {
 fn has_a_name(line: Str) -> Bool {
   not with_commas(line).replace(",", "").replace(":", "").is_blank()
 }
-
-fn id_of(name: Str, ids: Map<Text, AntennaId>) -> AntennaId? { ids.get(name_key(name)) }
 
 // Whether some row begins with one of these antennas, and goes on to name the other.
 spec fn says(rows: [Row], ids: Map<Text, AntennaId>, owner: AntennaId, id: AntennaId) -> Bool {
@@ -232,8 +192,6 @@ fn seems_to_continue(above: Str, line: Str, ids: Map<Text, AntennaId>) -> Bool {
   (is_left_open and is_indented) or cut_at_colon(above, ids) is not none
 }
 
-fn with_commas(line: Str) -> Text { line.replace("\"", "").replace(";", ",").replace("\t", ",") }
-
 // Spaces only separate names where nothing else does, and no antenna's name has one. Otherwise an
 // unknown "Old Mill" would pass for the antennas "Old" and "Mill".
 fn is_spaced(lines: [(Size, Text)], ids: Map<Text, AntennaId>) -> Bool {
@@ -251,22 +209,13 @@ fn has_spaced_rows(lines: [(Size, Text)], ids: Map<Text, AntennaId>) -> Bool {
 
 // This is none unless the first line heads a table, and names no antenna however it's split.
 fn split_table(lines: [(Size, Text)], ids: Map<Text, AntennaId>, by_spaces: Bool) -> Split? {
-  table = try handover_table.read(lines, by_spaces)
-  (line, header) = lines[0]
-  names = table.headings + split_row(line, header, ids, by_spaces).names()
+  (line, header) = try lines.first()
+  separator = separator_in(header)
+  if separator == ' ' and not by_spaces { return none }
+  headings = try Headings.find(header, separator)
+  names = headings.cells + split_row(line, header, ids, by_spaces).names()
   if names.any(name => id_of(name, ids) is not none) { return none }
-
-  Split {
-    rows: table.rows.map(row => Row {
-      line: row.line,
-      owner: with_commas(row.source),
-      neighbors: names_in(with_commas(row.target)),
-    }),
-    owner_cell: "source",
-    problems: table.problems,
-    header: header.trim(),
-    unused_columns: table.unused,
-  }
+  handover_table.split(lines, headings)
 }
 
 fn split_lists(lines: [(Size, Text)], ids: Map<Text, AntennaId>, by_spaces: Bool) -> Split {
@@ -277,17 +226,13 @@ fn split_lists(lines: [(Size, Text)], ids: Map<Text, AntennaId>, by_spaces: Bool
     rows.remove(0)
   }
 
-  Split { rows, owner_cell: "first", problems: find_run_ons(lines, ids), header }
+  Split(rows, ListFindings { problems: find_run_ons(lines, ids), header }, owner_cell: "first")
 }
 
 fn split_row(line: Size, text: Str, ids: Map<Text, AntennaId>, by_spaces: Bool) -> Row {
   plain = if by_spaces { with_commas(text).words().list().join(",") } else { with_commas(text) }
   (owner, list) = cut_at_colon(plain, ids) else cut_at_comma(plain)
   Row { line, owner: owner.trim(), neighbors: names_in(list) }
-}
-
-fn names_in(list: Str) -> List<Text> {
-  list.split(',').list().filter(cell => not cell.is_blank()).map(cell => "{cell.trim()}")
 }
 
 fn cut_at_comma(text: Str) -> (Text, Text) {

@@ -12,14 +12,13 @@ test "a list is read however it's laid out" {
     "A : B\nA:\tOld Mill, 310:7",
     "A,\"B, Old Mill\"\nA:310:7",
   )
-  expect read(text, ids) == NeighborLists { lists: [[1, 2, 3], [], [], []], unknown_names: [] }
+  expect read(text, ids) == NeighborLists { lists: [[1, 2, 3], [], [], []] }
 }
 
-fn unknown_on(found: NeighborLists) -> List<Size> { lines_of(found.unknown_names) }
+fn unknown_on(found: NeighborLists) -> List<Size> { lines_of(found.findings.unknown_names) }
 
 test "spaces separate names where nothing else does" {
-  expect read("Old  Mill Old\r\n 310:7 Mill ", short_ids)
-    == NeighborLists { lists: [[1], [], [1]], unknown_names: [] }
+  expect read("Old  Mill Old\r\n 310:7 Mill ", short_ids) == NeighborLists { lists: [[1], [], [1]] }
 }
 
 test "an unknown name isn't taken for the antennas that its words name" {
@@ -34,12 +33,14 @@ test "an unknown name isn't taken for the antennas that its words name" {
   expect read(text, short_ids) == NeighborLists {
     lists,
     outside: ["Old Mill"],
-    unknown_names: [
-      Problem {
-        line: 1,
-        message: "“Old Mill” isn't among the antennas. If it's several, put commas between them.",
-      },
-    ],
+    findings: ListFindings {
+      unknown_names: [
+        Problem {
+          line: 1,
+          message: "“Old Mill” isn't among the antennas. If it's several, put commas between them.",
+        },
+      ],
+    },
   }
 }
 
@@ -51,7 +52,7 @@ test "spaces separate nothing if an antenna's name has one" {
 test "a second list on a line isn't added to the first" {
   found = read("A: B; Old Mill:{each(" ", ",", "\t")}310:7", ids)
   expect found.lists == [[], [], [], []]
-    and found.problems == [
+    and found.findings.problems == [
       Problem {
         line: 1,
         message: "“Old Mill: 310:7” can't be an antenna's name. Check the punctuation.",
@@ -62,13 +63,13 @@ test "a second list on a line isn't added to the first" {
 test "a first line of headings is passed over, and handed back" {
   header = each("Source,Target", "Cell Name\tNeighbour_1\tNeighbour_2", "antenna: neighbors")
   expect read("{header}\r\nA,B", ids)
-    == NeighborLists { lists: [[1], [], [], []], unknown_names: [], header }
+    == NeighborLists { lists: [[1], [], [], []], findings: ListFindings { header } }
 }
 
 test "headings with spaces between them head no table if only lists follow" {
   header = "Source cell Neighbors"
   expect read("{header}\nOld: Mill\nMill", short_ids)
-    == NeighborLists { lists: [[1], [], []], unknown_names: [], header }
+    == NeighborLists { lists: [[1], [], []], findings: ListFindings { header } }
 }
 
 test "unknown names aren't taken for headings" {
@@ -80,13 +81,13 @@ test "unknown names aren't taken for headings" {
 test "an unknown name is reported once, and is one outside antenna in any case" {
   found = read("A: New Mill, B\nB: new mill", ids)
   expect found.lists == [[4, 1], [4], [], [], []] and found.outside == ["New Mill"]
-  expect found.unknown_names
+  expect found.findings.unknown_names
     == [Problem { line: 1, message: "“New Mill” isn't among the antennas." }]
 }
 
 test "an unknown antenna's neighbors don't become each other's" {
   found = read("C: A, B", ids)
-  expect found.lists == [[], [], [], [], [0, 1]] and found.unknown_names.size == 1
+  expect found.lists == [[], [], [], [], [0, 1]] and found.findings.unknown_names.size == 1
 }
 
 test "a name that was kept isn't reported again, and is outside only while it's named and has no row" {
@@ -107,20 +108,21 @@ test "written lists read back, for any names that the table accepts" (first: Tex
   ]
   network = Network(:meters, antennas, [])
   found = read(write(network), network.ids_by_name())
-  expect found == NeighborLists { lists: [[1], [0]], unknown_names: [] }
+  expect found == NeighborLists { lists: [[1], [0]] }
 }
 
 test "a row whose first cell is empty is reported, and links nothing" {
   found = read("A\tB\n\tOld Mill\tB\tFar\n,,\n\tB: A", ids)
   expect found.lists == [[1], [0], [], []]
-  expect found.unknown_names.is_empty()
-  expect found.ownerless == [Problem { line: 2, message: "The first cell names no antenna." }]
+  expect found.findings.unknown_names.is_empty()
+  expect found.findings.ownerless
+    == [Problem { line: 2, message: "The first cell names no antenna." }]
 }
 
 test "every row that lacks its antenna is reported, however the gap is written" {
   row = each(": A, B", "\"\",A,B", " ;A;B")
   found = read("{row}\n{row}", ids)
-  expect found.lists == [[], [], [], []] and lines_of(found.ownerless) == [1, 2]
+  expect found.lists == [[], [], [], []] and lines_of(found.findings.ownerless) == [1, 2]
 }
 
 // The first four are antennas. The others are made of their names, or look like headings.
@@ -157,17 +159,17 @@ test "every name that's written is linked, and no other, and the unknown ones ar
     }
   }
 
-  expect found.unknown_names.map(problem => name_key(problem.message.cut_text("”").0))
+  expect found.findings.unknown_names.map(problem => name_key(problem.message.cut_text("”").0))
     == unknown.keys().map(name => name_key("“{spellings[name]}"))
 }
 
 test "a table's padding isn't taken for a list that runs on" {
   text = each("A,B,,\nB,A,,", "Old Mill, A\n       A, B", "  A: B,\n    B: A", "A:,B,,\nB:,A,,")
-  expect read(text, ids).problems.is_empty()
+  expect read(text, ids).findings.problems.is_empty()
 }
 
 test "the headings that are handed back are the ones that were passed over" {
-  expect read(",,\nSource,Target\nA,B", ids).header == "Source,Target"
+  expect read(",,\nSource,Target\nA,B", ids).findings.header == "Source,Target"
 }
 
 type Filler = blank | commas | quotes | comment

@@ -24,8 +24,8 @@ pub view DataDialog(title: Str, start: Draft, on.close) {
   live antennas_text = @typed.antennas
   live neighbors_text = @typed.neighbors
   live reading = draft.read(@antennas_text, @neighbors_text, start.kept, start.layer_order)
-  live unknown_names = @reading.unknown_names
-  live ownerless = @reading.ownerless
+  live unknown_names = @reading.list_findings.unknown_names
+  live ownerless = @reading.list_findings.ownerless
   live keepable_count = plan_of(@reading, workspace.plan.pool, keeps_changes: true).changes().size
 
   // A fresh paste starts with no antennas, and its codes are meant to be those on the air.
@@ -105,7 +105,7 @@ pub view DataDialog(title: Str, start: Draft, on.close) {
           label="Neighbor lists"
           placeholder={sample_neighbors}
           text={edit @typed.neighbors}
-          problems={@reading.list_problems + @ownerless + @unknown_names}
+          problems={@reading.list_findings.problems + @ownerless + @unknown_names}
         >
           "Each line has an antenna and then its neighbors. A link needs to be listed at only one of its ends."
         </PasteField>
