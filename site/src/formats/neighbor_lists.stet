@@ -4,6 +4,7 @@
 import ../rules/network { AntennaId, Network, name_key }
 import ./handover_table { Headings }
 import ./lines { Problem, numbered_lines, separator_in, unmatched_quote }
+import ./links { find_outside, find_unknown_names, link, with_names }
 import ./list_rows { ListFindings, Row, Split, id_of, names_in, with_commas }
 import ./names { find_closing_colon, looks_like_a_list }
 
@@ -39,132 +40,9 @@ pub fn read(text: Str, ids: Map<Text, AntennaId>, kept: [Text] = []) -> Neighbor
   }
 }
 
-// Gives the next id to each of these names that has none.
-fn with_names(ids: Map<Text, AntennaId>, names: [Text]) -> Map<Text, AntennaId> {
-  claim every key, id in ids { result.get(key) == id }
-  claim are_known(names, result)
-
-  var all = ids
-  for name in names { _ = all.get_or_insert(name_key(name), all.size) }
-  all
-}
-
-// They're sorted, so that their ids don't depend on the order of the lines.
-fn find_outside(rows: [Row], ids: Map<Text, AntennaId>) -> List<Text> {
-  claim every name in result { id_of(name, ids) is none }
-
-  // No name is dropped, so no link is.
-  claim every row in rows {
-    every name in row.names() {
-      if name_key(name) returns key {
-        ids.has(key) or any other in result { name_key(other) == key }
-      }
-    }
-  }
-
-  var found = Map<Text, Text>()
-  for at, row in rows {
-    invariant every key, name in found { key == name_key(name) and not ids.has(key) }
-    invariant every done in rows[..at] {
-      every name in done.names() { ids.has(name_key(name)) or found.has(name_key(name)) }
-    }
-
-    spec before = found
-    names = row.names()
-    for place, name in names {
-      invariant every key, other in found { key == name_key(other) and not ids.has(key) }
-      invariant every key, _ in before { found.has(key) }
-      invariant every done in names[..place] {
-        ids.has(name_key(done)) or found.has(name_key(done))
-      }
-
-      if id_of(name, ids) is none { _ = found.get_or_insert(name_key(name), name) }
-    }
-  }
-
-  outside = found.values().sorted_by(name => name_key(name))
-  prove every _, name in found { outside.has(name) }
-  prove every key, _ in found {
-    any other in outside { name_key(other) == key }
-  }
-
-  outside
-}
-
 // A spreadsheet's empty row is written as separators alone.
 fn has_a_name(line: Str) -> Bool {
   not with_commas(line).replace(",", "").replace(":", "").is_blank()
-}
-
-// Whether some row begins with one of these antennas, and goes on to name the other.
-spec fn says(rows: [Row], ids: Map<Text, AntennaId>, owner: AntennaId, id: AntennaId) -> Bool {
-  id != owner and any row in rows {
-    id_of(row.owner, ids) == owner and any name in row.neighbors { id_of(name, ids) == id }
-  }
-}
-
-fn link(rows: [Row], ids: Map<Text, AntennaId>) -> List<List<AntennaId>> {
-  claim result.size == ids.size
-  claim every owner in 0..ids.size {
-    every id: AntennaId { result[owner].has(id) == says(rows, ids, owner, id) }
-  }
-
-  var lists = List.filled(ids.size, Set<AntennaId>())
-  for at, row in rows {
-    invariant every owner in 0..ids.size {
-      every id: AntennaId { lists[owner].has(id) == says(rows[..at], ids, owner, id) }
-    }
-
-    owner = id_of(row.owner, ids) else continue
-    lists[owner].add_all(others_in(row.neighbors, owner, ids))
-  }
-
-  lists.map(list => list.keys())
-}
-
-fn others_in(names: [Text], owner: AntennaId, ids: Map<Text, AntennaId>) -> Set<AntennaId> {
-  claim every id: AntennaId {
-    result.has(id) == (id != owner and any name in names { id_of(name, ids) == id })
-  }
-
-  var found = Set<AntennaId>()
-  for name in names {
-    if id_of(name, ids) is some(id) and id != owner { found.add(id) }
-  }
-
-  found
-}
-
-spec fn are_known(names: [Text], ids: Map<Text, AntennaId>) -> Bool {
-  every name in names { id_of(name, ids) is not none }
-}
-
-fn find_unknown_names(rows: [Row], ids: Map<Text, AntennaId>) -> List<Problem> {
-  claim result.is_empty() == every row in rows { are_known(row.names(), ids) }
-
-  var unknown_names = List<Problem>(), reported = Set<Text>()
-  for row in rows {
-    // A name is only passed over as a repeat once something has been reported.
-    invariant if unknown_names.is_empty() { reported.is_empty() }
-
-    spec was_empty = unknown_names.is_empty()
-    names = row.names()
-    for place, name in names {
-      invariant unknown_names.is_empty() == (was_empty and are_known(names[..place], ids))
-
-      if id_of(name, ids) is not none { continue }
-      if reported.add(name_key(name)) {
-        unknown_names.push(Problem { line: row.line, message: complaint_about(name, ids) })
-      }
-    }
-  }
-
-  unknown_names
-}
-
-fn complaint_about(name: Str, ids: Map<Text, AntennaId>) -> Text {
-  may_be_several = name.words().list().count(word => id_of(word, ids) is not none) > 1
-  "“{name}” isn't among the antennas.{if may_be_several { " If it's several, put commas between them." } else { "" }}"
 }
 
 // The rest of a list would pass for a list of its own, and its links would be lost.
