@@ -1,5 +1,6 @@
-import ../rules/network { Antenna }
+import ../rules/network { Antenna, name_key }
 import ../rules/position { Position }
+import ./lines { Problem }
 import ./names { can_have_a_row }
 import ./sample_names { ids, lines_of, short_ids }
 
