@@ -28,6 +28,22 @@ const needed_cells = 3
 
 data BadRow { reason: Text }
 
+// What the table as a whole says about how to read each of its rows.
+data Shape {
+  separator: csv.Separator,
+  columns: Columns,
+  units: Units,
+  // This counts the columns, and any cells beyond them that every row has.
+  padded_width: Size,
+  // If spaces separate the cells, this is the most that any line has, including the header.
+  spaced_width: Size?,
+}
+
+// The rows that could be read, with the line that each antenna came from, and what's wrong with
+// the rest.
+type Rows { antennas: List<Antenna> = [], lines: List<Size> = [], problems: List<Problem> = [] }
+  claim @lines.size == @antennas.size
+
 // Whether the columns have to be assumed, since the table doesn't begin with their headings.
 pub fn lacks_header(text: Str) -> Bool {
   lines = numbered_lines(text)
@@ -69,40 +85,52 @@ pub fn read(text: Str) -> AntennaTable {
     return AntennaTable { problems: [Problem { line: first_number, message }] }
   }
 
-  (table, line_of_name) = read_rows(
-    lines[if has_header { 1 } else { 0 }..],
-    separator_in(first_line),
+  (separator, body) = (separator_in(first_line), lines[if has_header { 1 } else { 0 }..])
+  rows = read_rows(body, Shape {
+    separator,
     columns,
-    first_row.size,
-  )
+    units,
+    padded_width: max(columns.count, fewest_cells(body, separator)),
+    spaced_width: if separator == ' ' { most_words(lines) } else { none },
+  })
 
-  crowded = crowded_towers(table.antennas, line_of_name)
-  problems = table.problems + crowded + missing_layers(table.antennas, line_of_name)
+  crowded = rows.crowded_towers()
+  problems = rows.problems + crowded + rows.missing_layers()
   AntennaTable {
-    ..table,
+    units,
+    antennas: take rows.antennas,
+    ignored_columns: columns.ignored,
     problems: problems.sorted_by(problem => problem.line),
     has_crowded_tower: not crowded.is_empty(),
   }
 }
 
-fn missing_layers(antennas: [Antenna], line_of_name: Map<Text, Size>) -> List<Problem> {
-  if agree_on_layers(antennas) { return [] }
-  antennas.filter(antenna => not antenna.has_layer()).map(antenna => Problem {
-    line: line_of(antenna, line_of_name),
-    message: "“{antenna.name}” has no layer, though other rows have one.",
-  })
+fn Rows.missing_layers(self) -> List<Problem> {
+  claim result.is_empty() == agree_on_layers(@antennas)
+
+  if agree_on_layers(@antennas) { return [] }
+  var problems = List<Problem>()
+  for id, antenna in @antennas {
+    if antenna.has_layer() { continue }
+    problems.push(Problem {
+      line: @lines[id],
+      message: "“{antenna.name}” has no layer, though other rows have one.",
+    })
+  }
+
+  problems
 }
 
 // Each is reported once, at its first antenna too many.
-fn crowded_towers(antennas: [Antenna], line_of_name: Map<Text, Size>) -> List<Problem> {
+fn Rows.crowded_towers(self) -> List<Problem> {
   var counts = Map<TowerKey, Int>(), problems = List<Problem>()
-  (towers, names) = (find_towers(antennas), name_towers(antennas))
-  for id, antenna in antennas {
-    edit count = counts.get_or_insert(towers[id], 0)
+  names = name_towers(@antennas)
+  for id, tower in find_towers(@antennas) {
+    edit count = counts.get_or_insert(tower, 0)
     count += 1
     if count == most_on_a_tower + 1 {
       problems.push(Problem {
-        line: line_of(antenna, line_of_name),
+        line: @lines[id],
         message: "The tower “{names[id]}” has more than {most_on_a_tower} antennas. If that name is a stand-in, leave its cells empty.",
       })
     }
@@ -111,58 +139,35 @@ fn crowded_towers(antennas: [Antenna], line_of_name: Map<Text, Size>) -> List<Pr
   problems
 }
 
-fn line_of(antenna: Antenna, line_of_name: Map<Text, Size>) -> Size {
-  line_of_name.get(name_key(antenna.name)) else panic("every antenna came from a line")
-}
+fn read_rows(lines: [(Size, Text)], shape: Shape) -> Rows {
+  claim has_unique_names(result.antennas)
+  claim result.antennas.size + result.problems.size == lines.size
 
-// `first_width` is the number of cells on the table's first line. This also returns each antenna's
-// line, by the key of its name.
-fn read_rows(
-  lines: [(Size, Text)],
-  separator: csv.Separator,
-  columns: Columns,
-  first_width: Size,
-) -> (AntennaTable, Map<Text, Size>) {
-  claim has_unique_names(result.0.antennas)
-  claim result.0.antennas.size + result.0.problems.size == lines.size
-
-  var table = AntennaTable {
-    units: columns.units() else panic("the header was checked"),
-    ignored_columns: columns.ignored,
-  }
-
-  full_width = if separator == ' ' { max(first_width, most_words(lines)) } else { 0 }
-  padded_width = max(columns.count, fewest_cells(lines, separator))
-  var line_of_name = Map<Text, Size>()
+  var rows = Rows {}, line_of_name = Map<Text, Size>()
   for (line, text) in lines {
     // Every name so far is remembered, which is why none gets in twice.
-    invariant every antenna in table.antennas { line_of_name.has(name_key(antenna.name)) }
+    invariant every antenna in rows.antennas { line_of_name.has(name_key(antenna.name)) }
 
-    antenna = read_antenna(
-      split_cells(text, separator),
-      columns,
-      table.units,
-      full_width,
-      padded_width,
-    ) catch bad {
-      table.problems.push(Problem { line, message: bad.reason })
+    antenna = read_antenna(split_cells(text, shape.separator), shape) catch bad {
+      rows.problems.push(Problem { line, message: bad.reason })
       continue
     }
 
     key = name_key(antenna.name)
     if line_of_name.get(key) is some(first_line) {
-      table.problems.push(Problem {
+      rows.problems.push(Problem {
         line,
         message: "“{antenna.name}” is already on line {first_line}.",
       })
     } else {
       line_of_name[key] = line
-      table.antennas.push(antenna)
+      rows.antennas.push(antenna)
+      rows.lines.push(line)
     }
   }
 
-  spell_layers_alike(edit table.antennas)
-  (table, line_of_name)
+  spell_layers_alike(edit rows.antennas)
+  rows
 }
 
 fn most_words(lines: [(Size, Text)]) -> Size {
@@ -184,17 +189,11 @@ fn split_cells(line: Str, separator: csv.Separator) -> List<Text> {
   rows.flat_map(row => row.map(cell => "{cell.trim()}"))
 }
 
-// `full_width` is 0 unless spaces separate the cells, and then it's the most that any line has.
-// `padded_width` counts the columns, and any cells beyond them that every row has.
-fn read_antenna(
-  row: [Text],
-  columns: Columns,
-  units: Units,
-  full_width: Size,
-  padded_width: Size,
-) -> Antenna {
+fn read_antenna(row: [Text], shape: Shape) -> Antenna {
+  columns = shape.columns
+
   // A blank code would let the bearing slide into its place.
-  if needed_cells < row.size < full_width {
+  if shape.spaced_width is some(width) and needed_cells < row.size < width {
     fail BadRow {
       reason: "With spaces between the cells, an empty one can't be seen. Write - for it.",
     }
@@ -202,7 +201,7 @@ fn read_antenna(
 
   // An unquoted comma would push every later cell into the wrong column. The last may well be
   // blank.
-  if row.size > padded_width
+  if row.size > shape.padded_width
       or (row.size > columns.count and row[columns.count..].any(cell => not cell.is_empty())) {
     fail BadRow { reason: "There are {row.size} cells, but only {columns.count} columns." }
   }
@@ -210,7 +209,7 @@ fn read_antenna(
   Antenna {
     name: read_name(columns.cell(row, :antenna)),
     tower: read_label(columns.cell(row, :tower)),
-    position: read_position(row, columns, units),
+    position: read_position(row, columns, shape.units),
     code: read_code(columns.cell(row, :code)),
     bearing: read_bearing(columns.cell(row, :bearing)),
     layer: read_label(columns.cell(row, :layer)),
