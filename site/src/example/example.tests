@@ -1,6 +1,7 @@
 test "the example reads cleanly" {
   reading = draft.read(antennas, neighbors)
-  expect reading.problems.is_empty() and reading.list_findings.unknown_names.is_empty()
+  expect reading.table_findings.problems.is_empty()
+    and reading.list_findings.unknown_names.is_empty()
   expect reading.network.antennas.size == 69
 }
 

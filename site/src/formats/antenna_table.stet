@@ -10,14 +10,21 @@ import ./columns { Column, Columns, usual_header }
 import ./lines { Problem, numbered_lines, separator_in }
 import ./names { can_have_a_row, row_name_rule }
 
-// The antennas that could be read, with empty neighbor lists, and what's wrong with the rest.
-// `has_crowded_tower` is true if one of the problems is a tower with too many.
+// The antennas that could be read, with empty neighbor lists.
 pub data AntennaTable {
   units: Units = :degrees,
   antennas: List<Antenna> = [],
-  ignored_columns: List<Text> = [],
+  findings: TableFindings = TableFindings {},
+}
+
+// All that the dialog has to say about the table.
+pub data TableFindings {
   problems: List<Problem> = [],
+  // Whether one of the problems is a tower with too many antennas.
   has_crowded_tower: Bool = false,
+  // Whether the columns had to be assumed, since the table doesn't begin with their headings.
+  lacks_header: Bool = false,
+  unused_columns: List<Text> = [],
 }
 
 // A tower's antennas are all neighbors, so hundreds under a stand-in such as N/A stall the page.
@@ -44,8 +51,7 @@ data Shape {
 type Rows { antennas: List<Antenna> = [], lines: List<Size> = [], problems: List<Problem> = [] }
   claim @lines.size == @antennas.size
 
-// Whether the columns have to be assumed, since the table doesn't begin with their headings.
-pub fn lacks_header(text: Str) -> Bool {
+spec fn lacks_header(text: Str) -> Bool {
   lines = numbered_lines(text)
   (_, first_line) = lines.first() else return false
   not is_header(first_row_of(first_line))
@@ -59,10 +65,10 @@ fn first_row_of(line: Str) -> List<Text> {
 
 pub fn read(text: Str) -> AntennaTable {
   claim has_unique_names(result.antennas)
-  claim if result.problems.is_empty() { agree_on_layers(result.antennas) }
+  claim if result.findings.problems.is_empty() { agree_on_layers(result.antennas) }
 
   // If nothing is reported, there's an antenna for every line but the header.
-  claim if result.problems.is_empty() {
+  claim if result.findings.problems.is_empty() {
     result.antennas.size
         + (if lacks_header(text) or numbered_lines(text).is_empty() { 0 } else { 1 })
       == numbered_lines(text).size
@@ -76,13 +82,13 @@ pub fn read(text: Str) -> AntennaTable {
   (true, some(units)) = (columns.places.has(:antenna), columns.units()) else {
     message =
       "The header needs an “antenna” column, and “latitude” and “longitude”, or “x” and “y”."
-    return AntennaTable { problems: [Problem { line: first_number, message }] }
+    return refused(Problem { line: first_number, message })
   }
 
   if has_header and columns.heading_in_other_unit(first_row) is some(heading) {
     message =
       "“{heading}” would be read as {units.name}. Convert the column, or correct its heading."
-    return AntennaTable { problems: [Problem { line: first_number, message }] }
+    return refused(Problem { line: first_number, message })
   }
 
   (separator, body) = (separator_in(first_line), lines[if has_header { 1 } else { 0 }..])
@@ -99,10 +105,18 @@ pub fn read(text: Str) -> AntennaTable {
   AntennaTable {
     units,
     antennas: take rows.antennas,
-    ignored_columns: columns.ignored,
-    problems: problems.sorted_by(problem => problem.line),
-    has_crowded_tower: not crowded.is_empty(),
+    findings: TableFindings {
+      problems: problems.sorted_by(problem => problem.line),
+      has_crowded_tower: not crowded.is_empty(),
+      lacks_header: not has_header,
+      unused_columns: columns.unused,
+    },
   }
+}
+
+// A table whose header keeps any row from being read.
+fn refused(take problem: Problem) -> AntennaTable {
+  AntennaTable { findings: TableFindings { problems: [problem] } }
 }
 
 fn Rows.missing_layers(self) -> List<Problem> {

@@ -7,7 +7,7 @@ const mill = Antenna {
 }
 
 fn complaints(text: Str) -> List<Text> {
-  read(text).problems.map(problem => "{problem.line}: {problem.message}")
+  read(text).findings.problems.map(problem => "{problem.line}: {problem.message}")
 }
 
 test "a row is read whatever separates its cells, with or without a header" {
@@ -17,12 +17,13 @@ test "a row is read whatever separates its cells, with or without a header" {
     "\u{feff}Site\tPCI\tCell_Name\tLon\tLat\tAzimuth (deg)\r\nMill\t7\tMill-1\t-1.25\t52.5\t120\r\n",
     "# Exported today\n\nname;lat;long;code;az;tower\n\"Mill-1\";52,5;-1,25;7;120;Mill;;",
   )
-  expect read(text) == AntennaTable { antennas: [mill] }
+  findings = TableFindings { lacks_header: text.starts_with("Mill-1") }
+  expect read(text) == AntennaTable { antennas: [mill], findings }
 }
 
 test "x and y are meters, and columns that mean nothing here are named" {
   table = read("cell id,cell name,y,x,vendor\n41,A,2000,500,Acme")
-  expect table.units == :meters and table.ignored_columns == ["cell id", "vendor"]
+  expect table.units == :meters and table.findings.unused_columns == ["cell id", "vendor"]
   expect table.antennas
     == [Antenna { name: "A", tower: "", position: Position { east: 500.0, north: 2000.0 } }]
 }
@@ -50,7 +51,7 @@ test "each bad row is reported, by its line" {
 
 test "a header needs a name and both coordinates" {
   table = read("{each("name,lat,code", "lat,lon,code", "name,lat,x")}\nA,1,1")
-  expect table.antennas.is_empty() and table.problems.map(problem => problem.line) == [1]
+  expect table.antennas.is_empty() and table.findings.problems.map(problem => problem.line) == [1]
 }
 
 test "a written table reads back" (
@@ -72,13 +73,14 @@ test "any text is read without a panic" (text: Text) {
 
 test "a comma that could be for thousands is refused, and one that can't be is a decimal" {
   table = read("name\tx\ty\nA\t512,345\t0\nB\t512345,678\t12,5")
-  expect table.problems.map(problem => problem.line) == [2]
+  expect table.findings.problems.map(problem => problem.line) == [2]
   expect table.antennas[0].position == Position { east: 512345.678, north: 12.5 }
 }
 
 test "a column that's headed # doesn't make its header a comment" {
   table = read("#,name,y,x\n1,A,2000,500".replace(",", each(",", "\t")))
-  expect table.ignored_columns == ["#"] and table.antennas.map(antenna => antenna.name) == ["A"]
+  expect table.findings.unused_columns == ["#"]
+    and table.antennas.map(antenna => antenna.name) == ["A"]
 }
 
 test "between spaces, a bearing doesn't slide into a blank code's place" {
@@ -114,7 +116,7 @@ test "a row with a separator too many is refused, wherever it is and however the
   rows = [cells, ["C"] + split[1..]].map(row => row.join(separator) + separator.repeat(padding))
   table = read("name,x,y,code,bearing\n".replace(",", separator) + rows.join("\n"))
   expect table.antennas.map(antenna => (antenna.code, antenna.bearing)) == [(code, bearing)]
-  expect table.problems.map(problem => problem.line) == [3]
+  expect table.findings.problems.map(problem => problem.line) == [3]
 }
 
 test "positions that are headed as kilometers aren't taken for meters" {
@@ -138,7 +140,7 @@ test "a position is read only in the unit that its heading names" {
   header = each("{first} ({note})\t{second}", "{first}\t{second}({note})")
   table = read("name\t{header}\nA\t1\t2")
   expect table.antennas.size == if named == units { 1 } else { 0 }
-  expect table.problems.size == 1 - table.antennas.size
+  expect table.findings.problems.size == 1 - table.antennas.size
 }
 
 test "the unit of a column that isn't used doesn't matter" {
@@ -176,6 +178,12 @@ test "a tower's limit counts every layer, and the antennas that join it by their
   expect complaints("{sixty}\nLast,0,0,{each("N/A", "")},{each("L0", "L9")}") == [
     "62: The tower “N/A” has more than 60 antennas. If that name is a stand-in, leave its cells empty.",
   ]
+}
+
+// Edit data compares an old save's codes with these, and a save isn't held to the limit.
+test "a crowded tower's antennas are read all the same" {
+  table = read(List.filled_by(61, id => "A{id},0,0").join("\n"))
+  expect table.findings.has_crowded_tower and table.antennas.size == 61
 }
 
 test "a distant antenna that has a tower's name isn't counted in its limit" {

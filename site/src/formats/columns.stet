@@ -14,8 +14,8 @@ pub table Column | headings: Str {
   layer          | "layer earfcn nrarfcn arfcn frequency band"
 }
 
-// Where each column is. `ignored` has the headings that mean nothing to this page.
-pub data Columns { places: Map<Column, Size>, count: Size, ignored: List<Text> = [] }
+// Where each column is. `unused` has the headings that mean nothing to this page.
+pub data Columns { places: Map<Column, Size>, count: Size, unused: List<Text> = [] }
 
 // The order that's assumed when there's no header.
 pub const usual_header: List<Text> = [
@@ -31,12 +31,12 @@ pub fn Columns.from_header(cells: [Text]) -> Columns {
     if found.first() is some(place) { places[column] = place }
   }
 
-  var ignored = List<Text>()
+  var unused = List<Text>()
   for place, cell in cells {
-    if not cell.is_empty() and not places.values().has(place) { ignored.push(cell) }
+    if not cell.is_empty() and not places.values().has(place) { unused.push(cell) }
   }
 
-  Columns { places, count: cells.size, ignored }
+  Columns { places, count: cells.size, unused }
 }
 
 // "Cell_Name" and "cell name" are the same heading, and so are "Azimuth (deg)" and "azimuth".

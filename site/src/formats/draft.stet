@@ -1,10 +1,12 @@
 // Everything that's pasted or typed to describe a network, and the plan that it makes.
-import ../rules/network { Antenna, LayerKey, Network, OutsideAntenna, has_unique_names, name_key }
+import ../rules/network {
+  Antenna, LayerKey, Network, OutsideAntenna, has_unique_names, ids_by_name, name_key,
+}
 import ../rules/plan { Plan }
 import ../rules/pool { Pool, parse_span, parse_spans, write_spans }
-import ./antenna_table { AntennaTable }
+import ./antenna_table { TableFindings }
 import ./columns { usual_header }
-import ./lines { Problem, comments }
+import ./lines { comments }
 import ./list_rows { ListFindings }
 import ./neighbor_lists
 
@@ -25,10 +27,8 @@ pub data Draft {
 // as an outside antenna.
 pub data Reading {
   network: Network,
-  problems: List<Problem>,
+  table_findings: TableFindings,
   list_findings: ListFindings,
-  ignored_columns: List<Text>,
-  lacks_header: Bool,
   comments: List<Text>,
 }
 
@@ -63,25 +63,31 @@ pub fn read(
 ) -> Reading {
   claim has_unique_names(result.network.antennas)
 
-  table = antenna_table.read(antennas_text)
+  var table = antenna_table.read(antennas_text)
+  skipped = comments(antennas_text) + comments(neighbors_text)
 
   // Even linking a crowded tower's antennas would stall the page, so no network is made of them.
-  var antennas: List<Antenna> = if table.has_crowded_tower { [] } else { table.antennas }
-  ids = Network(table.units, antennas, []).ids_by_name()
-  found = neighbor_lists.read(if table.has_crowded_tower { "" } else { neighbors_text }, ids, kept)
-  for id in 0..antennas.size { antennas[id].listed = found.lists[id] }
+  if table.findings.has_crowded_tower {
+    return Reading {
+      network: Network(table.units, [], [], layer_order: layer_order),
+      table_findings: table.findings,
+      list_findings: ListFindings {},
+      comments: skipped,
+    }
+  }
+
+  found = neighbor_lists.read(neighbors_text, ids_by_name(table.antennas), kept)
+  for id in 0..table.antennas.size { table.antennas[id].listed = found.lists[id] }
   outside = List.filled_by(found.outside.size, at => OutsideAntenna {
     name: found.outside[at],
-    listed: found.lists[antennas.size + at],
+    listed: found.lists[table.antennas.size + at],
   })
 
   Reading {
-    network: Network(table.units, antennas, outside, layer_order: layer_order),
-    problems: table.problems,
+    network: Network(table.units, take table.antennas, outside, layer_order: layer_order),
+    table_findings: table.findings,
     list_findings: found.findings,
-    ignored_columns: table.ignored_columns,
-    lacks_header: antenna_table.lacks_header(antennas_text),
-    comments: comments(antennas_text) + comments(neighbors_text),
+    comments: skipped,
   }
 }
 
@@ -89,7 +95,7 @@ pub fn read(
 // typing slips, or to leave out a line.
 pub fn Reading.is_usable(self, keeps_unknown_names: Bool, skips_ownerless: Bool = false) -> Bool {
   not @network.antennas.is_empty()
-    and @problems.is_empty()
+    and @table_findings.problems.is_empty()
     and @list_findings.problems.is_empty()
     and (@list_findings.unknown_names.is_empty() or keeps_unknown_names)
     and (@list_findings.ownerless.is_empty() or skips_ownerless)
@@ -104,7 +110,7 @@ pub fn Reading.recoded_count(self, earlier: [Antenna]) -> Int {
 // Things that don't stop a draft from being used, but may mean that it isn't what was meant.
 pub fn Reading.cautions(self, pool: Pool?) -> List<Text> {
   var cautions = List<Text>()
-  if @lacks_header {
+  if @table_findings.lacks_header {
     cautions.push("With no header, the columns are read as {usual_header.join(", ")}.")
   }
 
@@ -125,8 +131,8 @@ pub fn Reading.cautions(self, pool: Pool?) -> List<Text> {
     )
   }
 
-  if not @ignored_columns.is_empty() {
-    cautions.push("These columns aren't used: {@ignored_columns.join(", ")}.")
+  if not @table_findings.unused_columns.is_empty() {
+    cautions.push("These columns aren't used: {@table_findings.unused_columns.join(", ")}.")
   }
 
   if not @network.antennas.is_empty() and @network.antennas.all(antenna => antenna.code is none) {

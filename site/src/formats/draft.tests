@@ -1,4 +1,5 @@
 import ../rules/pool { lte_pool }
+import ./lines { Problem }
 import ./names { row_name_rule }
 
 test "assumed columns and codes beyond the pool are pointed out" {
@@ -15,7 +16,7 @@ test "a line of the lists that's taken for headings is pointed out" {
 
 test "an antenna whose name begins with # stops the paste, and so does its list" {
   reading = read("name,lat,lon\nA,1,1\n#1,1,2", "#1: A")
-  expect reading.problems == [Problem { line: 3, message: row_name_rule }]
+  expect reading.table_findings.problems == [Problem { line: 3, message: row_name_rule }]
   expect reading.list_findings.unknown_names
     == [Problem { line: 1, message: "“#1” isn't among the antennas." }]
 }

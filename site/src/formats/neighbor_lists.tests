@@ -1,4 +1,4 @@
-import ../rules/network { Antenna, name_key }
+import ../rules/network { Antenna, ids_by_name, name_key }
 import ../rules/position { Position }
 import ./lines { Problem }
 import ./names { can_have_a_row }
@@ -108,7 +108,7 @@ test "written lists read back, for any names that the table accepts" (first: Tex
     Antenna { name: names[1], tower: "T", position, listed: [0] },
   ]
   network = Network(:meters, antennas, [])
-  found = read(write(network), network.ids_by_name())
+  found = read(write(network), ids_by_name(antennas))
   expect found == NeighborLists { lists: [[1], [0]] }
 }
 

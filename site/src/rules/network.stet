@@ -276,12 +276,12 @@ pub spec fn has_unique_names(antennas: [Antenna]) -> Bool {
 }
 
 // The keys are those of `name_key`.
-pub fn Network.ids_by_name(self) -> Map<Text, AntennaId> {
-  claim every key, id in result { id < @antennas.size and key == name_key(@antennas[id].name) }
-  claim every antenna in @antennas { result.has(name_key(antenna.name)) }
+pub fn ids_by_name(antennas: [Antenna]) -> Map<Text, AntennaId> {
+  claim every key, id in result { id < antennas.size and key == name_key(antennas[id].name) }
+  claim every antenna in antennas { result.has(name_key(antenna.name)) }
 
   var ids = Map<Text, AntennaId>()
-  for id, antenna in @antennas { ids[name_key(antenna.name)] = id }
+  for id, antenna in antennas { ids[name_key(antenna.name)] = id }
   ids
 }
 

@@ -1,6 +1,6 @@
 // A network, and the code that each of its antennas is planned to have.
 import ./conflicts { Codes, Conflict, exists }
-import ./network { Antenna, AntennaId, Network, has_unique_names, name_key }
+import ./network { Antenna, AntennaId, Network, has_unique_names, ids_by_name, name_key }
 import ./pool { Code, Pool }
 import ./sectors { is_right_fill }
 import ./suggestions { Suggestion, is_free, is_ranking }
@@ -218,7 +218,7 @@ pub fn Plan.carry_over(edit self, earlier: Plan) {
     }
   }
 
-  ids = @network.ids_by_name()
+  ids = ids_by_name(@network.antennas)
   changes = earlier.changes()
   for at, change in changes {
     invariant if has_unique_names(@network.antennas)

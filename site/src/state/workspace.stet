@@ -5,7 +5,7 @@ import extra/undo
 import ../example/example { example_plan }
 import ../formats/saved_plan { SavedPlan }
 import ../rules/flags { Flags }
-import ../rules/network { AntennaId, LayerKey, name_key }
+import ../rules/network { AntennaId, LayerKey, ids_by_name, name_key }
 import ../rules/plan { Plan }
 import ../rules/pool { Code }
 
@@ -97,7 +97,7 @@ pub fn show(pane: Pane) { @pane = pane }
 fn switch_to(take next: Plan) {
   @chosen_layer = @shown_layer
   if @selected is some(id) and next.network.antennas.get(id)?.name != name_of(id) {
-    @selected = next.network.ids_by_name().get(name_key(name_of(id)))
+    @selected = ids_by_name(next.network.antennas).get(name_key(name_of(id)))
   }
 
   @plan = next

@@ -97,7 +97,7 @@ pub view DataDialog(title: Str, start: Draft, on.close) {
           is_first={true}
           placeholder={sample_antennas}
           text={edit @typed.antennas}
-          problems={@reading.problems}
+          problems={@reading.table_findings.problems}
         >
           "A row for each, from a spreadsheet or a CSV file. Give latitude and longitude, or x and y in meters. Leave a new antenna's code blank. A layer column keeps frequencies apart."
         </PasteField>
