@@ -24,9 +24,9 @@ pub data Camera { place: Placement, width: F64, height: F64, layer: LayerKey }
 pub fn fitted(layout: Layout, width: F64, height: F64, kept_clear: [Mast]) -> Placement {
   reach = most_reach * layout.spacing
   var low = layout.masts[0].at, high = layout.masts[0].at
-  for sector in layout.sectors {
-    at = layout.masts[sector.mast].at
-    for corner in sector.patch {
+  for patch in layout.patches {
+    at = layout.masts[patch.mast].at
+    for corner in patch.corners {
       x = corner.x.clamp(at.x - reach, at.x + reach)
       y = corner.y.clamp(at.y - reach, at.y + reach)
       low = Point { x: min(low.x, x), y: min(low.y, y) }

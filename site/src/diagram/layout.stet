@@ -38,27 +38,27 @@ pub data Mast {
   needed_room: F64 = 2.0 * least_radius,
 }
 
-// `facing` is the direction that the antenna is drawn in.
-pub data Sector { mast: Size = 0, facing: F64 = 0.0, patch: List<Point> = [] }
+// One antenna's ground. `facing` is the direction that the antenna is drawn in.
+pub data Patch { mast: Size = 0, facing: F64 = 0.0, corners: List<Point> = [] }
 
-// `sectors` has one for each antenna, and `spacing` is the usual distance between masts.
-pub data Layout { projection: Projection, masts: List<Mast>, sectors: List<Sector>, spacing: F64 }
+// `patches` has one for each antenna, and `spacing` is the usual distance between masts.
+pub data Layout { projection: Projection, masts: List<Mast>, patches: List<Patch>, spacing: F64 }
 
 pub fn Layout.new(network: Network) -> Layout {
   require not network.antennas.is_empty()
 
   projection = Projection { origin: network.antennas[0].position, units: network.units }
-  var masts = List<Mast>(), sectors = List.filled(network.antennas.size, Sector {})
+  var masts = List<Mast>(), patches = List.filled(network.antennas.size, Patch {})
   for on_layer in split_by_layer(find_masts(network, projection), network) {
     spacing = spacing_of(on_layer)
     for mast in on_layer {
       facings = facings_of(mast.antennas, network)
       ground = ground_of(mast, on_layer, spacing)
       for i, antenna in mast.antennas {
-        sectors[antenna] = Sector {
+        patches[antenna] = Patch {
           mast: masts.size,
           facing: facings[i],
-          patch: slice_of(ground, mast, facings, i),
+          corners: slice_of(ground, mast, facings, i),
         }
       }
 
@@ -66,7 +66,7 @@ pub fn Layout.new(network: Network) -> Layout {
     }
   }
 
-  Layout { projection, masts, sectors, spacing: spacing_of(masts) }
+  Layout { projection, masts, patches, spacing: spacing_of(masts) }
 }
 
 fn spacing_of(masts: [Mast]) -> F64 {
@@ -195,11 +195,9 @@ fn slice_of(take ground: List<Point>, mast: Mast, facings: [F64], own: Size) -> 
   ground
 }
 
-pub fn Layout.mast_of(self, antenna: AntennaId) -> read Mast { @masts[@sectors[antenna].mast] }
+pub fn Layout.mast_of(self, antenna: AntennaId) -> read Mast { @masts[@patches[antenna].mast] }
 
 // The antenna on this layer whose patch has the point.
 pub fn Layout.antenna_at(self, point: Point, layer: Str) -> AntennaId? {
-  @sectors.find_where(
-    sector => encloses(sector.patch, point) and @masts[sector.mast].layer == layer
-  )
+  @patches.find_where(patch => encloses(patch.corners, point) and @masts[patch.mast].layer == layer)
 }

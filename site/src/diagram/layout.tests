@@ -46,5 +46,5 @@ test "each layer shares out the ground among its own masts" {
 test "a tower stands at one point on every layer, and its layers don't crowd each other" {
   layout = layout_of("name,x,y,bearing,tower,layer\nA,0,0,90,T,a\nB,20,5,90,T,b\nC,0,0,90,U,c")
   expect layout.masts.map(mast => (mast.name, mast.at.x)) == [("T", 0.0), ("T", 0.0), ("U", 0.0)]
-  expect layout.sectors.all(sector => sector.facing == 90.0)
+  expect layout.patches.all(patch => patch.facing == 90.0)
 }

@@ -58,11 +58,11 @@ fn unused_name(network: Network) -> Text {
 
 // Looks just beyond the edge of the antenna's patch, at several points along each side.
 fn touching(layout: Layout, antenna: AntennaId) -> List<AntennaId> {
-  (mast, patch) = (layout.mast_of(antenna), layout.sectors[antenna].patch)
+  (mast, corners) = (layout.mast_of(antenna), layout.patches[antenna].corners)
   var found = Set.of(mast.antennas)
-  for i, corner in patch {
+  for i, corner in corners {
     for share in [0.05, 0.25, 0.5, 0.75, 0.95] {
-      edge = corner.toward(patch[(i + 1) % patch.size], share)
+      edge = corner.toward(corners[(i + 1) % corners.size], share)
       if layout.antenna_at(mast.at.toward(edge, 1.01), mast.layer) is some(other) {
         found.add(other)
       }

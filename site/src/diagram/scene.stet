@@ -28,7 +28,7 @@ pub data Scene {
 
 // `own` has the selected tower's antennas on the shown layer, and `name` is that tower's.
 pub fn Scene.new(camera: Camera, layout: Layout, own: [AntennaId], name: Str) -> Scene {
-  own_masts = Set.of(own.map(antenna => layout.sectors[antenna].mast))
+  own_masts = Set.of(own.map(antenna => layout.patches[antenna].mast))
   selected = joined(own_masts.keys().map(id => Mast { ..layout.masts[id], name }), camera, layout)
   others = layout.masts
     .filter(mast => camera.shows_badges(mast) and not own_masts.has(mast.id))
@@ -64,7 +64,7 @@ fn joined(masts: [Mast], camera: Camera, layout: Layout) -> List<Sign> {
 }
 
 fn sign_for(mast: Mast, camera: Camera, layout: Layout) -> Sign {
-  var facings = mast.antennas.map(antenna => layout.sectors[antenna].facing)
+  var facings = mast.antennas.map(antenna => layout.patches[antenna].facing)
   is_joined = mast.antennas.size > layout.masts[mast.id].antennas.size
   if is_joined { facings = facings_for(facings) }
   stem = stem_for(facings)

@@ -5,9 +5,9 @@ import ../state/workspace
 
 // Each part is one path in meters, so a pan or a zoom changes only the transform.
 pub view Ground() {
-  live patches = viewport.layout.sectors
-    .filter(sector => viewport.layout.masts[sector.mast].layer == workspace.shown_layer)
-    .map(sector => outline(sector.patch))
+  live patches = viewport.layout.patches
+    .filter(patch => viewport.layout.masts[patch.mast].layer == workspace.shown_layer)
+    .map(patch => outline(patch.corners))
     .join("")
 
   // Every tower has a dot, even if it has nothing on the shown layer.
@@ -21,11 +21,11 @@ pub view Ground() {
       <path
         class={if workspace.neighbors.has(antenna) { "one-hop" } else { "two-hops" }}
         data-antenna={workspace.name_of(antenna)}
-        d={outline(viewport.layout.sectors[antenna].patch)}
+        d={outline(viewport.layout.patches[antenna].corners)}
       />
     }
     if workspace.selected is some(antenna) {
-      <path class="own" d={outline(viewport.layout.sectors[antenna].patch)}/>
+      <path class="own" d={outline(viewport.layout.patches[antenna].corners)}/>
     }
     <path class="dots" d={@dots}/>
   </g>
