@@ -3,14 +3,12 @@ import extra/gestures { Motion, Placement }
 import ../rules/network { LayerKey }
 import ./geometry { Point }
 import ./layout { Layout, Mast, most_reach }
+import ./sign { reach_with_name }
 
 // These are in pixels.
 const comfortable_room = 110.0
 const closest_room = 400.0
 pub const edge_margin = 50.0
-
-// A tower's name reaches this far beyond its badges.
-const room_for_a_name = 17.0
 
 // This far from the frame's edge, a tower's badges and name are clear of the legend and the
 // caption.
@@ -36,7 +34,7 @@ pub fn fitted(layout: Layout, width: F64, height: F64, kept_clear: [Mast]) -> Pl
 
   var scale = 0.98 * min(width / (high.x - low.x), height / (high.y - low.y))
   var margin = clear_margin
-  for mast in kept_clear { margin = max(margin, mast.radius + room_for_a_name) }
+  for mast in kept_clear { margin = max(margin, reach_with_name(mast.radius)) }
   margin = min(margin, min(width, height) / 2.0)
   points = kept_clear.map(mast => mast.at)
   for at in points {
@@ -107,7 +105,7 @@ pub fn Camera.shows_badges(self, mast: Mast) -> Bool {
 // Returns a placement in which the mast's badges can be read, or none if they already can. A mast
 // that's unusually close to another gets the least zoom that will do, to keep its surroundings.
 pub fn Camera.reveal(self, mast: Mast, spacing: F64) -> Placement? {
-  if @shows_badges(mast) and @shows(mast.at, mast.radius + room_for_a_name) { return none }
+  if @shows_badges(mast) and @shows(mast.at, reach_with_name(mast.radius)) { return none }
   scale = max(comfortable_room / max(mast.room, spacing), readable_scale(mast))
   centered(mast.at, max(@place.scale, scale), @width, @height)
 }

@@ -5,6 +5,7 @@ import ../rules/network { AntennaId, LayerKey, Network }
 import ../rules/towers { TowerKey }
 import ./geometry { Point, circle, encloses, nearer_part }
 import ./projection { Projection }
+import ./sign { facings_for, least_radius, radius_for }
 
 // Antennas of one tower that are this near are drawn from one mast, as on a roof's corners.
 const same_mast_meters = 100.0
@@ -14,15 +15,6 @@ const lone_mast_room = 1000.0
 
 // No patch reaches farther than this many times the usual distance between masts.
 pub const most_reach = 5.0
-
-// Badges that are fewer degrees apart than this are fanned out.
-const least_angle = 40.0
-
-// These are in pixels. A badge needs a little more than its radius, for its outline.
-pub const badge_radius = 12.0
-const badge_room = badge_radius + 1.0
-const least_stem = 22.0
-const least_radius = least_stem + badge_room
 
 // `room` is the distance to the nearest other mast on its layer. The last two are in pixels: its
 // badges are within `radius` of it, and clear of every other mast's once `room` is drawn as long as
@@ -131,33 +123,6 @@ fn facings_of(antennas: [AntennaId], network: Network) -> List<F64> {
   facings_for(antennas.map(antenna => network.antennas[antenna].bearing else 0.0))
 }
 
-// Antennas face their bearings, unless some would cover others, as when they have no bearings. Then
-// they're spread evenly, in the same order, and turned to stay as near their bearings as they can.
-pub fn facings_for(bearings: [F64]) -> List<F64> {
-  if least_gap(bearings) >= least_angle { return bearings }
-  order = List.filled_by(bearings.size, i => i).sorted_by(i => bearings[i].ordered_bits())
-  step = 360.0 / F64(bearings.size)
-  turn = (bearings.sum() - step * F64(order.sum())) / F64(bearings.size)
-  var facings = List.filled(bearings.size, 0.0)
-  for place, i in order { facings[i] = (turn + step * F64(place)).floor_mod(360.0) }
-  facings
-}
-
-// How far badges stand from their mast, in pixels. Crowded ones stand farther out.
-pub fn stem_for(facings: [F64]) -> F64 {
-  half_gap = min(least_gap(facings), 180.0).to_radians() / 2.0
-  max(least_stem, badge_room / half_gap.sin())
-}
-
-pub fn radius_for(facings: [F64]) -> F64 { stem_for(facings) + badge_room }
-
-fn least_gap(bearings: [F64]) -> F64 {
-  in_order = bearings.sorted_by(bearing => bearing.ordered_bits())
-  var gap = 360.0 + in_order[0] - in_order[in_order.size - 1]
-  for i in 1..in_order.size { gap = min(gap, in_order[i] - in_order[i - 1]) }
-  gap
-}
-
 // The ground that's nearer to this mast than to any other, out to a plausible reach.
 fn ground_of(mast: Mast, masts: [Mast], spacing: F64) -> List<Point> {
   reach = reach_of(mast, masts, spacing)
@@ -196,6 +161,10 @@ fn slice_of(take ground: List<Point>, mast: Mast, facings: [F64], own: Size) -> 
 }
 
 pub fn Layout.mast_of(self, antenna: AntennaId) -> read Mast { @masts[@patches[antenna].mast] }
+
+pub fn Layout.facings(self, antennas: [AntennaId]) -> List<F64> {
+  antennas.map(antenna => @patches[antenna].facing)
+}
 
 // The antenna on this layer whose patch has the point.
 pub fn Layout.antenna_at(self, point: Point, layer: Str) -> AntennaId? {

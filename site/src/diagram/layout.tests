@@ -20,12 +20,6 @@ test "a tower's name ignores case" {
   expect Layout(network).masts.map(mast => mast.antennas) == [[0, 1], [2]]
 }
 
-test "antennas that face the same way are fanned out around it" {
-  expect facings_for([10.0, 250.0, 130.0]) == [10.0, 250.0, 130.0]
-  expect facings_for([90.0, 270.0, 90.0, 270.0]) == [45.0, 225.0, 135.0, 315.0]
-  expect facings_for([0.0, 0.0, 0.0]) == [240.0, 0.0, 120.0]
-}
-
 test "a network stays in one piece across the date line" {
   layout = layout_of("A,0,179.995\nB,0,-179.995")
   expect layout.mast_of(1).at.x.is_near(1112.0, 0.5)

@@ -3,7 +3,7 @@ text { text-anchor: middle }
 .pole { fill: var(--foreground) }
 .tower-name { font-size: 11px; font-weight: 500; fill: var(--muted-foreground) }
 
-/* Its outline hides the dots and lines behind it. */
+/* Its outline hides the dots and lines behind it. diagram/sign.stet has the room that it takes. */
 .selected-tower .tower-name {
   font-weight: 700;
   fill: var(--foreground);

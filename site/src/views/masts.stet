@@ -1,7 +1,6 @@
 // The towers on the diagram. Each antenna is a badge that points its way and shows its code.
 import ../diagram/geometry { Point }
-import ../diagram/layout { badge_radius }
-import ../diagram/scene { Sign }
+import ../diagram/sign { Sign, badge_radius }
 import ../rules/network { AntennaId }
 import ../state/preview
 import ../state/viewport
@@ -30,7 +29,7 @@ view MastSign(sign: Sign) {
 }
 
 view TowerName(sign: Sign) {
-  <text class="tower-name" x={sign.at.x} y={sign.at.y + sign.name_height()}>{sign.name}</text>
+  <text class="tower-name" x={sign.at.x} y={sign.baseline()}>{sign.name}</text>
 }
 
 view Badge(antenna: AntennaId, at: Point) {
