@@ -5,12 +5,14 @@ import ./geometry { Point }
 import ./layout { Layout, Mast, most_reach }
 import ./sign { reach_with_name }
 
-// These are in pixels.
-const comfortable_room = 110.0
-const closest_room = 400.0
+// How far apart masts are drawn when one is brought into view, and at the closest zoom.
+const comfortable_gap_pixels = 110.0
+const closest_gap_pixels = 400.0
+
+// A mast is still drawn when it's this many pixels outside the frame.
 pub const edge_margin = 50.0
 
-// This far from the frame's edge, a tower's badges and name are clear of the legend and the
+// This many pixels from the frame's edge, a tower's badges and name are clear of the legend and the
 // caption.
 const clear_margin = 115.0
 
@@ -34,7 +36,7 @@ pub fn fitted(layout: Layout, width: F64, height: F64, kept_clear: [Mast]) -> Pl
 
   var scale = 0.98 * min(width / (high.x - low.x), height / (high.y - low.y))
   var margin = clear_margin
-  for mast in kept_clear { margin = max(margin, reach_with_name(mast.radius)) }
+  for mast in kept_clear { margin = max(margin, reach_with_name(mast.radius_pixels)) }
   margin = min(margin, min(width, height) / 2.0)
   points = kept_clear.map(mast => mast.at)
   for at in points {
@@ -59,17 +61,11 @@ fn centered(middle: Point, scale: F64, width: F64, height: F64) -> Placement {
 pub fn closest_scale(layout: Layout) -> F64 {
   var scale = 0.0
   for mast in layout.masts {
-    scale = max(scale, max(scale_for(mast, closest_room), readable_scale(mast)))
+    scale = max(scale, max(mast.scale_for_gap(closest_gap_pixels), mast.readable_scale()))
   }
 
   scale
 }
-
-// Just over the least scale at which the mast has its badges.
-fn readable_scale(mast: Mast) -> F64 { scale_for(mast, 1.05 * mast.needed_room) }
-
-// The scale at which the nearest other mast is this many pixels away.
-fn scale_for(mast: Mast, pixels: F64) -> F64 { pixels / max(mast.room, 0.1) }
 
 pub fn Camera.on_screen(self, point: Point) -> Point {
   Point { x: @place.x + point.x * @place.scale, y: @place.y + point.y * @place.scale }
@@ -97,15 +93,13 @@ pub fn Camera.may_show_line(self, start: Point, end: Point) -> Bool {
 // A mast gets its badges when it's in view and has room for them. That also limits how many shapes
 // are drawn, however large the network is.
 pub fn Camera.shows_badges(self, mast: Mast) -> Bool {
-  mast.room * @place.scale >= mast.needed_room
-    and @shows(mast.at, -edge_margin)
-    and mast.layer == @layer
+  mast.has_room_at(@place.scale) and @shows(mast.at, -edge_margin) and mast.layer == @layer
 }
 
 // Returns a placement in which the mast's badges can be read, or none if they already can. A mast
 // that's unusually close to another gets the least zoom that will do, to keep its surroundings.
 pub fn Camera.reveal(self, mast: Mast, spacing: F64) -> Placement? {
-  if @shows_badges(mast) and @shows(mast.at, reach_with_name(mast.radius)) { return none }
-  scale = max(comfortable_room / max(mast.room, spacing), readable_scale(mast))
+  if @shows_badges(mast) and @shows(mast.at, reach_with_name(mast.radius_pixels)) { return none }
+  scale = max(comfortable_gap_pixels / max(mast.gap_meters, spacing), mast.readable_scale())
   centered(mast.at, max(@place.scale, scale), @width, @height)
 }

@@ -10,24 +10,24 @@ import ./sign { facings_for, least_radius, radius_for }
 // Antennas of one tower that are this near are drawn from one mast, as on a roof's corners.
 const same_mast_meters = 100.0
 
-// The room that a mast is given if it's the only one.
-const lone_mast_room = 1000.0
+// The gap that a mast is given if it's the only one.
+const lone_gap_meters = 1000.0
 
 // No patch reaches farther than this many times the usual distance between masts.
 pub const most_reach = 5.0
 
-// `room` is the distance to the nearest other mast on its layer. The last two are in pixels: its
-// badges are within `radius` of it, and clear of every other mast's once `room` is drawn as long as
-// `needed_room`.
 pub data Mast {
   key id: Size,
   name: Text,
   at: Point,
   antennas: List<AntennaId>,
   layer: LayerKey = "",
-  room: F64 = lone_mast_room,
-  radius: F64 = least_radius,
-  needed_room: F64 = 2.0 * least_radius,
+  // Its badges are within this of it.
+  radius_pixels: F64 = least_radius,
+  // The gap is the distance to the nearest other mast on its layer.
+  gap_meters: F64 = lone_gap_meters,
+  // Once the gap is drawn this long, its badges are clear of every other mast's.
+  least_gap_pixels: F64 = 2.0 * least_radius,
 }
 
 // One antenna's ground. `facing` is the direction that the antenna is drawn in.
@@ -62,7 +62,7 @@ pub fn Layout.new(network: Network) -> Layout {
 }
 
 fn spacing_of(masts: [Mast]) -> F64 {
-  masts.map(mast => mast.room).sorted_by(room => room.ordered_bits())[masts.size / 2]
+  masts.map(mast => mast.gap_meters).sorted_by(gap => gap.ordered_bits())[masts.size / 2]
 }
 
 // Masts are found before they're split, so that a tower stands at one point on all of its layers.
@@ -71,14 +71,14 @@ fn split_by_layer(masts: [Mast], network: Network) -> List<List<Mast>> {
   for mast in masts {
     for layer, antennas in network.by_layer(mast.antennas) {
       name = network.tower_names[antennas[0]]
-      radius = radius_for(facings_of(antennas, network))
+      radius_pixels = radius_for(facings_of(antennas, network))
       edit on_layer = by_layer.get_or_insert(layer, [])
-      on_layer.push(Mast { id: on_layer.size, name, at: mast.at, antennas, layer, radius })
+      on_layer.push(Mast { id: on_layer.size, name, at: mast.at, antennas, layer, radius_pixels })
     }
   }
 
   var layers = by_layer.values()
-  for edit on_layer in layers { measure_rooms(edit on_layer) }
+  for edit on_layer in layers { measure_gaps(edit on_layer) }
   layers
 }
 
@@ -102,20 +102,20 @@ fn find_masts(network: Network, projection: Projection) -> List<Mast> {
   masts
 }
 
-fn measure_rooms(edit masts: List<Mast>) {
+fn measure_gaps(edit masts: List<Mast>) {
   if masts.size == 1 { return }
-  discs = masts.map(mast => (mast.at, mast.radius))
+  discs = masts.map(mast => (mast.at, mast.radius_pixels))
   for edit mast in masts {
     // The nearest mast needn't be the first that it runs into, since a farther one may be larger.
-    var room = F64.infinity(), needed_scale = 0.0
+    var gap = F64.infinity(), needed_scale = 0.0
     for other, (point, radius) in discs {
       if other == mast.id { continue }
       distance = mast.at.distance_to(point)
-      room = min(room, distance)
-      needed_scale = max(needed_scale, (mast.radius + radius) / distance)
+      gap = min(gap, distance)
+      needed_scale = max(needed_scale, (mast.radius_pixels + radius) / distance)
     }
 
-    (mast.room, mast.needed_room) = (room, room * needed_scale)
+    (mast.gap_meters, mast.least_gap_pixels) = (gap, gap * needed_scale)
   }
 }
 
@@ -159,6 +159,15 @@ fn slice_of(take ground: List<Point>, mast: Mast, facings: [F64], own: Size) -> 
 
   ground
 }
+
+// Whether its badges are clear of every other mast's, at this many pixels to the meter.
+pub fn Mast.has_room_at(self, scale: F64) -> Bool { @gap_meters * scale >= @least_gap_pixels }
+
+// The scale at which the nearest other mast is this many pixels away.
+pub fn Mast.scale_for_gap(self, pixels: F64) -> F64 { pixels / max(@gap_meters, 0.1) }
+
+// Just over the least scale at which it has room.
+pub fn Mast.readable_scale(self) -> F64 { @scale_for_gap(1.05 * @least_gap_pixels) }
 
 pub fn Layout.mast_of(self, antenna: AntennaId) -> read Mast { @masts[@patches[antenna].mast] }
 

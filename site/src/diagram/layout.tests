@@ -34,7 +34,7 @@ test "each layer shares out the ground among its own masts" {
   layout = layout_of("name,x,y,layer\nA,0,0,a\nB,400,0,b\nC,1000,0,a")
   point = Point { x: 400.0, y: 0.0 }
   expect layout.antenna_at(point, "a") == 0 and layout.antenna_at(point, "b") == 1
-  expect layout.mast_of(0).room == 1000.0
+  expect layout.mast_of(0).gap_meters == 1000.0
 }
 
 test "a tower stands at one point on every layer, and its layers don't crowd each other" {
