@@ -1,5 +1,5 @@
 // What part of the diagram is on the screen.
-import extra/gestures { Motion, Placement }
+import extra/gestures { Placement }
 import ../rules/network { LayerKey }
 import ./geometry { Point }
 import ./layout { Layout, Mast, most_reach }

@@ -22,7 +22,8 @@ pub type Conflict =
   // to. Its own layer doesn't matter.
   | confusion(via: AntennaId, code: Code, layer: LayerKey)
 
-// What it means for a conflict to exist, in terms of the lists as they were pasted.
+// What it means for a conflict to exist, in terms of the neighbors that the lists and the towers
+// make.
 pub spec fn exists(conflict: Conflict, network: Network, codes: Codes) -> Bool {
   match conflict {
     :collision(a, b, code) => a < b
@@ -123,12 +124,6 @@ pub fn Conflict.place(self) -> AntennaId {
   match self {
     :collision(a, _, _) => a
     :confusion(via, _, _) => via
-  }
-}
-
-pub fn Conflict.code(self) -> Code {
-  match self {
-    :collision(_, _, code) | :confusion(_, code, _) => code
   }
 }
 

@@ -191,10 +191,13 @@ pub fn agree_on_layers(antennas: [Antenna]) -> Bool {
 // Each layer's name, in pasted order. It's empty if there are no layers.
 pub fn Network.layer_names(self) -> Map<LayerKey, Text> {
   var names = Map<LayerKey, Text>()
-  for layer in @layer_order { names[layer] = "" }
-  for id, antenna in @antennas { names[@layers[id]] = antenna.layer }
-  names.retain((_, name) => not name.is_empty())
-  names
+  for id, antenna in @antennas {
+    if antenna.has_layer() { names[@layers[id]] = antenna.layer }
+  }
+
+  // Since `layer_order` was noted, a layer may have gone, or a new one come.
+  in_order = Set.of(@layer_order + names.keys()).keys()
+  Map.of_pairs(in_order.filter_map(layer => (layer, try names.get(layer))))
 }
 
 pub fn Network.by_layer(self, antennas: [AntennaId]) -> Map<LayerKey, List<AntennaId>> {

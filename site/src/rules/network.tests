@@ -16,3 +16,10 @@ test "a link to an outside antenna keeps its own layer of a tower from being unl
   network = Network(:meters, row.antennas.map(it => Antenna { ..it, tower: "T" }), row.outside)
   expect not network.is_unlinked(0) and network.is_unlinked(1)
 }
+
+test "the layers keep the order that was noted, without those that have gone, and new ones follow" {
+  antennas = on_layers(row_of([none, none, none], []), ["New", "B", "A"]).antennas
+  network = Network(:meters, antennas, [], layer_order: ["a", "gone", "b"])
+  expect network.layer_names().values() == ["A", "B", "New"]
+  expect row_of([none], []).layer_names().is_empty()
+}

@@ -67,7 +67,7 @@ pub fn resize(new_width: F64, new_height: F64) {
 
 fn move_to(place: Placement) { @last_move = (place, @layout.projection) }
 
-fn show_all() {
+pub fn show_all() {
   @last_move = none
   @framed_tower = workspace.selected.map(id => workspace.network.towers[id])
 }
@@ -80,11 +80,7 @@ pub fn follow(motion: Motion) {
 }
 
 pub fn zoom(factor: F64) {
-  if factor == 0.0 {
-    show_all()
-  } else {
-    follow(Motion { x: @width / 2.0, y: @height / 2.0, scale: factor })
-  }
+  follow(Motion { x: @width / 2.0, y: @height / 2.0, scale: factor })
 }
 
 pub fn reveal_selection() {

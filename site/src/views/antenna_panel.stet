@@ -39,33 +39,34 @@ view NothingSelected() {
   }
 }
 
+// Fills these antennas, and says which of them didn't match their sectors, or got no code.
+fn fill(take blanks: List<AntennaId>) {
+  workspace.fill_blanks(blanks)
+  mismatched = sectors.mismatched(workspace.network, workspace.plan.codes, blanks)
+  if not mismatched.is_empty() {
+    toasts.show(
+      "Filled with a code that differs from another layer's in the same sector: {names_of(mismatched)}.",
+      kind: :warning,
+    )
+  }
+
+  unfilled = blanks.filter(id => workspace.plan.codes[id] is none)
+  if not unfilled.is_empty() {
+    toasts.show("No code is free for {names_of(unfilled)}.", kind: :warning)
+  }
+}
+
+fn names_of(antennas: [AntennaId]) -> Text { antennas.map(id => workspace.name_of(id)).join(", ") }
+
 view Tower(antenna: AntennaId) {
   live siblings = workspace.network.tower_of(antenna)
   live blanks = @siblings.filter(id => workspace.plan.codes[id] is none)
-
-  fn fill() {
-    were_blank = copy @blanks
-    workspace.fill_blanks(were_blank)
-    mismatched = sectors.mismatched(workspace.network, workspace.plan.codes, were_blank)
-    if not mismatched.is_empty() {
-      names = mismatched.map(id => workspace.name_of(id)).join(", ")
-      toasts.show(
-        "Filled with a code that differs from another layer's in the same sector: {names}.",
-        kind: :warning,
-      )
-    }
-
-    if not @blanks.is_empty() {
-      names = @blanks.map(id => workspace.name_of(id)).join(", ")
-      toasts.show("No code is free for {names}.", kind: :warning)
-    }
-  }
 
   <section class="tower" tabindex="-1">
     <header>
       <h2>"Tower {workspace.network.tower_names[antenna]}"</h2>
       if not @blanks.is_empty() {
-        <button class="primary small" on.click={fill()}>
+        <button class="primary small" on.click={fill(@blanks)}>
           <Icon name={icons.wand_sparkles}/>
           "Fill {@blanks.size.with_noun("blank", "blanks")}"
         </button>
@@ -138,7 +139,7 @@ view NeighborList(antenna: AntennaId) {
     if not @one_way.is_empty() {
       <p class="hint">
         "Listed in only one direction, and checked in both: "
-        "{@one_way.map(id => workspace.name_of(id)).join(", ")}."
+        "{names_of(@one_way)}."
       </p>
     }
   </section>

@@ -11,6 +11,9 @@ import ./legend { Caption, Legend }
 import ./lines { ConflictLines, LinkLines, ReuseRing }
 import ./masts { Masts, SelectedTower }
 
+// The zoom buttons send a factor to zoom by, or this for "Show all".
+const all_the_way_out = 0.0
+
 pub view Diagram() {
   var pointers = gestures.Pointers.new()
   var is_measured = false
@@ -83,7 +86,7 @@ pub view Diagram() {
     <buttons.Buttons
       can_zoom_in={viewport.can_zoom_in}
       can_zoom_out={viewport.can_zoom_out}
-      on.zoom={viewport.zoom(value)}
+      on.zoom={if value == all_the_way_out { viewport.show_all() } else { viewport.zoom(value) }}
     />
   </div>
 }
