@@ -1,7 +1,7 @@
 import test_tabs { BrowserTab, css, open_tab }
 import ./views/steps {
-  best_offer, codes_on, enter_network, exported_rows, open_save, open_sized, type_code,
-  unknown_names, with_towers,
+  best_offer, codes_on, enter_network, exported_rows, open_save, open_sized, paste_network,
+  type_code, unknown_names, with_towers,
 }
 
 with test_tabs
@@ -10,6 +10,27 @@ test "the example town is drawn" {
   tab = open_tab("/")
   expect tab.is_visible("69 antennas · 168 links")
   expect tab.count(css(".antenna")) == 69
+}
+
+test "README.md's example runs as it's shown there" {
+  rows = """
+    antenna, x,    y,   code, bearing, tower
+    Mill-1,  0,    0,   1,    0,       Mill
+    Mill-2,  0,    0,   2,    180,     Mill
+    Park-1,  3000, 0,   3,    270,     Park
+    Hill-1,  9000, 0,   4,    270,     Hill
+    New-1,   1000, 500, ,     0,       New
+    New-2,   1000, 500, ,     180,     New
+    """
+  tab = open_tab("/")
+  paste_network(tab, rows, "New-1: Mill-1\nPark-1: Hill-1", pool: "1-4")
+  expect tab.is_visible("Free codes for New-1")
+  expect tab.texts(css(".offer")) == ["4 also on Hill-1 8.02 km", "3 also on Park-1 2.06 km"]
+  tab.click("Fill 2 blanks")
+  expect exported_rows(tab) == ["New-1,New,,4", "New-2,New,,3"]
+  file = tab.downloads()[0]
+  expect file.name == "code-changes.csv"
+    and file.text().starts_with("antenna,tower,old_code,new_code\r\n")
 }
 
 test "Undo takes back one step at a time, and a click that changed nothing isn't one" {
